@@ -36,7 +36,9 @@ pub fn Pattern.new(key: Str) -> Pattern {
 
 // A pattern's longest common subsequence with the keys that were added so far, joined together. A
 // transcript often has several words for one code name, as "use state" is for `useState`.
-pub type Comparison { unmatched: u64 = u64.max_value(), heard_size: Size = 0 }
+pub type Comparison { unmatched: u64, heard_size: Size }
+
+pub fn Comparison.new() -> Comparison { Comparison { unmatched: u64.max_value(), heard_size: 0 } }
 
 // This is Hyyrö's bit-parallel method, in which `unmatched` has a 0 for each byte in common.
 pub fn Comparison.add(edit self, pattern: Pattern, key: Str) {

@@ -1,6 +1,6 @@
 fn likeness_of(written: Str, heard: [Str]) -> Int {
   pattern = Pattern(key(written))
-  var comparison = Comparison {}
+  var comparison = Comparison()
   for word in heard { comparison.add(pattern, key(word)) }
   comparison.likeness(pattern)
 }

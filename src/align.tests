@@ -1,0 +1,108 @@
+import random
+
+// Shows what each word of the script was heard as, with "?" after a pair that doesn't agree.
+fn aligned(script: Str, heard: Str) -> Text {
+  heard_words = heard.words().list()
+  shown = match_words(script.words().list(), heard_words).map(found => match found {
+    none => "-"
+    some(it) => heard_words[it.heard.from..it.heard.to].join("+") + if it.agrees { "" } else { "?" }
+  })
+
+  shown.join(" ")
+}
+
+test "case, accents and punctuation don't matter" {
+  expect aligned("Olá, essa é a função.", "ola essa e a funcao") == "ola essa e a funcao"
+}
+
+test "a code name takes all the words that it was heard as" {
+  expect aligned("chame useState e console.log aqui", "chame iuse esteite e console ponto log aqui")
+    == "chame iuse+esteite e console+ponto+log aqui"
+}
+
+test "a word that was misheard is paired, but doesn't agree" {
+  expect aligned("o React renderiza", "o riéqui renderiza") == "o riéqui? renderiza"
+}
+
+test "words that only one side has are skipped" {
+  expect aligned("vamos criar componentes", "vamos né tipo criar componentes")
+    == "vamos criar componentes"
+  expect aligned("vamos logo agora criar", "vamos criar") == "vamos - - criar"
+  expect aligned("um dois", "") == "- -"
+}
+
+test "a word stays with its neighbors, though the speech that's left out has it too" {
+  script = "fim. Agora o componente".words().list()
+  heard = "fim deixa agora eu beber o meu café agora o componente".words().list()
+  expect match_words(script, heard).map(it => it?.heard.from else -1) == [0, 8, 9, 10]
+}
+
+type Few = de | para | use | state | usestate | x
+
+test "every word gets an answer, and matches go forward without sharing a word" (
+  script: List<Few>,
+  heard: List<Few>,
+) {
+  matches = match_words(script.map(it => it.name), heard.map(it => it.name))
+  expect matches.size == script.size
+  var reached = 0
+  for found in matches {
+    some(it) = found else continue
+    expect reached <= it.heard.from < it.heard.to <= heard.size
+    reached = it.heard.to
+  }
+}
+
+test "a script that equals its transcript is matched word for word" (words: List<Few>) {
+  names = words.map(it => it.name)
+  for at, found in match_words(names, names) {
+    expect found == Match { heard: Span { from: at, to: at + 1 }, agrees: true }
+  }
+}
+
+const syllables: List<Text> = [
+  "de", "a", "con", "ta", "mos", "ri", "que", "pa", "lu", "ven", "si", "go",
+]
+
+// A few words are very common and most are rare, as in speech.
+fn made_up_word(edit rng: random.Rng) -> Text {
+  var word = "", number = Int(F64(2000).pow(rng.float()).to_int_clamped(1, 2000))
+  while number > 0 {
+    word.add(syllables[number % syllables.size])
+    number /= syllables.size
+  }
+
+  word
+}
+
+test "a long, noisy lesson with a digression is aligned" {
+  var rng = random.new(each(1, 2, 3))
+  var script = List<Text>(), heard = List<Text>(), spoken_at = List<Int>()
+  for at in 0..6000 {
+    if at == 3000 {
+      for _ in 0..800 { heard.push(made_up_word(edit rng)) }
+    }
+
+    if rng.below(20) == 0 { heard.push("né") }
+    word = made_up_word(edit rng)
+    spoken_at.push(heard.size)
+    heard.push(if rng.below(6) == 0 { made_up_word(edit rng) } else { word })
+    script.push(word)
+  }
+
+  var close = 0
+  for at, found in match_words(script.map(it => it[..]), heard.map(it => it[..])) {
+    if found is some(it) and (it.heard.from - spoken_at[at]).abs() <= 1 { close += 1 }
+  }
+
+  expect close >= 5940
+}
+
+test "another lesson's script is spread over the transcript, and little of it agrees" {
+  var rng = random.new(1)
+  script = List.filled_by(900, _ => made_up_word(edit rng))
+  heard = List.filled_by(1000, _ => made_up_word(edit rng))
+  matches = match_words(script.map(it => it[..]), heard.map(it => it[..]))
+  expect matches.size == 900 and matches.count(it => it is not none) > 600
+  expect matches.count(it => it?.agrees else false) < 450
+}
