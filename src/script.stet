@@ -51,3 +51,10 @@ pub fn parse(text: Str) -> List<Word> {
 fn is_control(c: Char) -> Bool {
   c is '\u{0}'..='\u{1f}' | '\u{7f}'..='\u{9f}' and not c.is_space()
 }
+
+const closers = ascii_set("\"')]")
+
+pub fn Word.ends_sentence(self) -> Bool {
+  text = @text.trim_chars(closers).trim_suffix("”")
+  text.last_bytes(1) is "." | "!" | "?" or text.ends_with("…")
+}

@@ -87,3 +87,8 @@ test "any script is read as a plain model reads it" (symbols: List<Symbol>) {
     if is_tied { expect words[at].gap is :inside_code }
   }
 }
+
+test "a sentence ends with its punctuation, even inside quotes" {
+  words = parse("fim. viu?) “não!” então… console.log mas,")
+  expect words.map(word => word.ends_sentence()) == [true, true, true, true, false, false]
+}

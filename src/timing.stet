@@ -1,0 +1,78 @@
+// Carries a transcript's timings over to a script's words.
+import ./align { Span }
+import ./script { Word }
+import ./transcript { HeardWord }
+
+// The pace that's assumed for words that weren't heard, which is that of ordinary speech.
+const unheard_ms_per_character = 70
+
+// `heard` is the transcribed words that this one answers for: its match, and any after that which
+// the script leaves out. The first word also answers for those before it.
+pub data TimedWord { word: Word, start_ms: Int, end_ms: Int, agrees: Bool, heard: Span }
+
+pub fn carry_over(words: [Word], heard: [HeardWord]) -> List<TimedWord> {
+  claim result.size == words.size and every at, timed in result { timed.word == words[at] }
+
+  matches = align.match_words(words.map(word => word.text[..]), heard.map(word => word.text[..]))
+  times = times_of(words, matches, heard)
+  spans = answered_for(matches, heard.size)
+  List.filled_by(words.size, at => TimedWord {
+    word: words[at],
+    start_ms: times[at].start_ms,
+    end_ms: times[at].end_ms,
+    agrees: matches[at] is some(found) and found.agrees,
+    heard: spans[at],
+  })
+}
+
+data Period { start_ms: Int, end_ms: Int }
+
+fn times_of(words: [Word], matches: [align.Match?], heard: [HeardWord]) -> List<Period> {
+  var times = List<Period>()
+  for at, found in matches {
+    some(align.Match { heard: span, .. }) = found else continue
+    start_ms = heard[span.from].start_ms
+    add_unheard(edit times, words[..at], start_ms)
+    times.push(Period { start_ms, end_ms: heard[span.to - 1].end_ms })
+  }
+
+  add_unheard(edit times, words, none)
+  times
+}
+
+// Gives times to the words that have none yet, in the silence before the next word that was heard.
+// They're squeezed to fit, since moving that word would put the captions out of time.
+fn add_unheard(edit times: List<Period>, words: [Word], next_start_ms: Int?) {
+  unheard = words[times.size..]
+  if unheard.is_empty() { return }
+
+  characters = unheard.sum(word => word.width + 1)
+  var start_ms = times.last()?.end_ms else 0, duration = characters * unheard_ms_per_character
+  if next_start_ms is some(next) {
+    start_ms = min(start_ms, next)
+    duration = min(duration, next - start_ms)
+
+    // Words that open a sentence belong with what follows them.
+    if unheard[0].gap is :paragraph or words[times.size - 1].ends_sentence() {
+      start_ms = next - duration
+    }
+  }
+
+  var done = 0
+  for word in unheard {
+    from = start_ms + duration * done / characters
+    done += word.width + 1
+    times.push(Period { start_ms: from, end_ms: start_ms + duration * done / characters })
+  }
+}
+
+fn answered_for(matches: [align.Match?], heard_count: Size) -> List<Span> {
+  var spans = List<Span>(), to = heard_count
+  for at, found in reverse matches {
+    from = if at == 0 { 0 } else { found?.heard.from else to }
+    spans.push(Span { from, to })
+    to = from
+  }
+
+  spans.reversed()
+}

@@ -1,0 +1,20 @@
+// An automatic transcript, whose words are rough and whose timings are good.
+
+// A time in a lesson's recording, which is at most a day long.
+pub type Millis = Int where 0 <= it <= 86_400_000
+
+pub type HeardText = Text where it.size <= 200
+
+pub data HeardWord { text: HeardText, start_ms: Millis, end_ms: Millis }
+
+// Returns the position of the first word that ends before it starts, or starts before the word
+// ahead of it does. Words may overlap or take no time, since recognizers do report those.
+pub fn find_out_of_order(words: [HeardWord]) -> Size? {
+  for at, word in words {
+    if word.end_ms < word.start_ms or (at > 0 and word.start_ms < words[at - 1].start_ms) {
+      return at
+    }
+  }
+
+  none
+}
