@@ -1,0 +1,57 @@
+// Cuts timed words into captions.
+import ./layout { Layout }
+import ./limits { Limits }
+import ./script { Word }
+import ./timing { TimedWord }
+
+// It's on screen from `start_ms` until just before `end_ms`. `bottom` is empty if it has one line.
+pub data Caption { start_ms: Int, end_ms: Int, top: List<Word>, bottom: List<Word> }
+
+pub fn Caption.lines(self) -> List<Text> {
+  top = line_text(@top)
+  if @bottom.is_empty() { [top] } else { [top, line_text(@bottom)] }
+}
+
+fn line_text(words: [Word]) -> Text { words.map(word => word.text[..]).join(" ") }
+
+pub spec fn words_in(captions: [Caption]) -> [Word] {
+  captions.flat_map(caption => caption.top + caption.bottom)
+}
+
+// Each caption is on screen for a while, and is gone before any later one appears.
+pub spec fn never_overlap(captions: [Caption]) -> Bool {
+  (every caption in captions { 0 <= caption.start_ms < caption.end_ms })
+    and every later in 0..captions.size {
+      every earlier in 0..later { captions[earlier].end_ms <= captions[later].start_ms }
+    }
+}
+
+// No line begins in the middle of a code name.
+pub spec fn keeps_code_whole(caption: Caption) -> Bool {
+  caption.top.size > 0
+    and caption.top[0].gap is not :inside_code
+    and (caption.bottom.size == 0 or caption.bottom[0].gap is not :inside_code)
+}
+
+pub fn cut(words: [TimedWord], limits: Limits) -> List<Caption> {
+  require words.is_empty() or words[0].word.gap is not :inside_code
+  claim words_in(result) == words.map(timed => timed.word)
+  claim never_overlap(result)
+  claim every caption in result { keeps_code_whole(caption) }
+
+  plan = Layout(words, limits)
+  var captions = List<Caption>(), from = 0, free_from_ms = 0
+  while from < words.size {
+    layout.Cut { middle, to } = plan.cut(words, from)
+
+    // Words that take no time still get a millisecond, which the next caption gives up.
+    start_ms = max(words[from].start_ms, free_from_ms)
+    end_ms = max(layout.shown_until(words, to), start_ms + 1)
+    top = words[from..middle].map(timed => timed.word)
+    bottom = words[middle..to].map(timed => timed.word)
+    captions.push(Caption { start_ms, end_ms, top, bottom })
+    (from, free_from_ms) = (to, end_ms)
+  }
+
+  captions
+}
