@@ -7,8 +7,9 @@ import ./transcript { HeardWord }
 const unheard_ms_per_character = 70
 
 // `heard` is the transcribed words that this one answers for: its match, and any after that which
-// the script leaves out. The first word also answers for those before it.
-pub data TimedWord { word: Word, start_ms: Int, end_ms: Int, agrees: Bool, heard: Span }
+// the script leaves out. The first word also answers for those before it. `agreeing_heard` is how
+// many of them agree with it.
+pub data TimedWord { word: Word, start_ms: Int, end_ms: Int, heard: Span, agreeing_heard: Size }
 
 pub fn carry_over(words: [Word], heard: [HeardWord]) -> List<TimedWord> {
   claim result.size == words.size and every at, timed in result { timed.word == words[at] }
@@ -20,8 +21,8 @@ pub fn carry_over(words: [Word], heard: [HeardWord]) -> List<TimedWord> {
     word: words[at],
     start_ms: times[at].start_ms,
     end_ms: times[at].end_ms,
-    agrees: matches[at] is some(found) and found.agrees,
     heard: spans[at],
+    agreeing_heard: if matches[at] is some(found) and found.agrees { found.heard.size() } else { 0 },
   })
 }
 

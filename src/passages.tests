@@ -1,0 +1,56 @@
+import ./helpers { spoken }
+
+fn passages_of(text: Str, heard: [HeardWord], limits: Limits = Limits {}) -> List<Passage> {
+  words = timing.carry_over(script.parse(text), heard)
+  find(captions.cut(words, limits), words, heard, limits)
+}
+
+test "mangled code names and a filler aren't worth the teacher's time" {
+  heard = spoken("agora né chame iuse esteite dentro do riéqui e console ponto log")
+  expect passages_of("Agora chame `useState` dentro do React e `console.log`.", heard).is_empty()
+}
+
+test "captions that were rewritten make one passage, with what was heard there" {
+  text = "Bom dia.\n\nInstale tudo.\n\nReinicie logo.\n\nAté mais."
+  expect passages_of(text, spoken("bom dia baixa os pacotes viu até mais", word_ms: 900)) == [
+    Passage { from: 1, to: 3, flags: Flags { low_agreement: true }, heard: "baixa os pacotes viu" },
+  ]
+}
+
+test "speech that the script leaves out is flagged" {
+  heard = spoken("bom dia deixa eu fechar esta janela aqui vamos começar")
+  [passage] = passages_of("Bom dia.\n\nVamos começar.", heard) else panic("not one passage")
+  expect passage.flags == Flags { low_agreement: true }
+  expect passage.heard == "bom dia deixa eu fechar esta janela aqui"
+}
+
+test "agreement that's exactly at the limit is enough" {
+  for (agreement_percent, count) in [(50, 0), (51, 1)] {
+    expect passages_of("bom xyz", spoken("bom dia"), Limits { agreement_percent }).size == count
+  }
+}
+
+test "a caption is flagged once it's a millisecond too fast" {
+  // The first caption has 17 characters, and ends when the next word starts.
+  text = "ação configurável\n\nfim"
+  expect passages_of(text, spoken(text, word_ms: 500)).is_empty()
+
+  var heard = spoken(text, word_ms: 500)
+  heard[2].start_ms -= 1
+  expect passages_of(text, heard).map(it => (it.from, it.to, it.flags))
+    == [(0, 1, Flags { too_fast: true })]
+}
+
+test "a code name that's wider than a line is flagged" {
+  text = "`npm install eslint`"
+  expect passages_of(text, spoken(text), Limits { line_characters: 18 }).is_empty()
+  expect passages_of(text, spoken(text), Limits { line_characters: 17 }).map(it => it.flags)
+    == [Flags { long_line: true }]
+}
+
+test "a passage has the flags of all its captions" {
+  text = "`npm install eslint`\n\nninguém falou\n\nfim"
+  passages = passages_of(text, spoken("npm install eslint fim"), Limits { line_characters: 17 })
+  expect passages.map(it => it.flags)
+    == [Flags { low_agreement: true, too_fast: true, long_line: true }]
+}
