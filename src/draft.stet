@@ -1,0 +1,56 @@
+// Builds a lesson's captions and flagged passages from its script and its transcript.
+import codec
+import sha256
+import ./captions { Caption }
+import ./limits { Limits }
+import ./passages { Passage }
+import ./script
+import ./timing
+import ./transcript { HeardWord }
+import ./webvtt
+
+// This is about five hours of speech. It applies to a script and to a transcript.
+pub const max_lesson_words = 50_000
+
+pub data TooManyWords {}
+
+// An id is a hash of all that the teacher judges. So a decision that names one can't apply to
+// anything that they didn't see, and still holds if a later upload leaves that part as it was.
+pub data Draft { id: Text, script: Text, captions: List<Caption>, flagged: List<Flagged> }
+pub data Flagged { id: Text, passage: Passage }
+
+pub fn build(text: Str, heard: [HeardWord], limits: Limits) -> Draft {
+  claim if succeeds { captions.words_in(result.captions) == script.parse(text) }
+  claim if succeeds { captions.never_overlap(result.captions) }
+  claim if succeeds {
+    every caption in result.captions { captions.keeps_code_whole(caption) }
+  }
+
+  claim if succeeds {
+    every at, caption in result.captions {
+      if passages.exceeds_reading_speed(caption, limits) {
+        passages.is_flagged_too_fast(result.flagged.map(it => it.passage), at)
+      }
+    }
+  }
+
+  words = script.parse(text)
+  if words.size > max_lesson_words { fail TooManyWords {} }
+
+  timed = timing.carry_over(words, heard)
+  cut = captions.cut(timed, limits)
+  flagged = passages.find(cut, timed, heard, limits)
+    .map(passage => Flagged { id: passage_id(passage, cut), passage })
+  Draft { id: draft_id(cut, flagged), script: text, captions: cut, flagged }
+}
+
+fn passage_id(passage: Passage, cut: [Caption]) -> Text {
+  fingerprint([webvtt.write(cut[passage.from..passage.to]), "{passage.flags}", passage.heard])
+}
+
+fn draft_id(cut: [Caption], flagged: [Flagged]) -> Text {
+  fingerprint([webvtt.write(cut), flagged.map(it => it.id[..]).join(" ")])
+}
+
+// Only the last part can have a zero byte, so different parts give different bytes.
+fn fingerprint(parts: [Text]) -> Text { codec.hex(sha256.sha256(parts.join("\u{0}"))[..16]) }
