@@ -1,8 +1,8 @@
 // Chooses where captions and their lines break. Each choice has a cost, and the layout is the one
 // whose total is lowest.
+import unicode
 import ./limits { Limits }
 import ./timing { TimedWord }
-import unicode
 
 // A caption doesn't hold more speech than this, or span such a pause, except for one code name.
 const max_speech_ms = 7000
@@ -20,7 +20,7 @@ const brief_caption_cost = 100
 const unread_character_cost = 10
 
 // What a break comes after.
-table Seam | cost: Int {
+table Seam     | cost: Int {
   sentence     | 0
   clause       | 40
   phrase       | 80
@@ -31,12 +31,14 @@ table Seam | cost: Int {
 // Portuguese determiners, prepositions and conjunctions. They're read with the word after them, so
 // they start a phrase.
 const leaning_words: Set<Text> = Set.of(
-  ("o a os as um uma de do da dos das em no na nos nas ao à com sem por pelo pela para pra pro "
-    + "e ou mas que se esse essa este esta meu minha seu sua nosso nossa").words().map(word => Text(word)),
+  (
+    "o a os as um uma de do da dos das em no na nos nas ao à com sem por pelo pela para pra pro "
+      + "e ou mas que se esse essa este esta meu minha seu sua nosso nossa"
+  ).words().map(word => Text(word))
 )
 
-// One caption, whose top line ends before the word at `middle`, and bottom line before `to`. They're
-// the same if it has one line.
+// One caption, whose top line ends before the word at `middle`, and bottom line before `to`.
+// They're the same if it has one line.
 pub data Cut { middle: Size, to: Size }
 
 // `offsets[at]` is the width of the words before `at`, with a space after each. `costs[at]` is the
@@ -95,7 +97,10 @@ fn Layout.line_end(self, words: [TimedWord], from: Size, to: Size) -> Size? {
   for middle in from + 1..to {
     fits = max(@width(from, middle), @width(middle, to)) <= @limits.line_characters
     if not fits or not can_break_before(words, middle) { continue }
-    if best is some(other) and @line_cost(from, other, to) <= @line_cost(from, middle, to) { continue }
+    if best is some(other) and @line_cost(from, other, to) <= @line_cost(from, middle, to) {
+      continue
+    }
+
     best = middle
   }
 

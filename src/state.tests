@@ -1,7 +1,7 @@
 // These tests break each rule in `State.rules` on purpose. The routes never do, so nothing else
 // would notice if a rule were weakened or removed.
 
-fn course_by(teacher: Str) -> Course { Course { title: "React", teacher } }
+fn course_by(teacher: Str) -> Course { Course { title: "React", teacher, limits: Limits {} } }
 
 // Ana teaches the course "react".
 fn sample_state() -> State {

@@ -22,7 +22,11 @@ pub fn carry_over(words: [Word], heard: [HeardWord]) -> List<TimedWord> {
     start_ms: times[at].start_ms,
     end_ms: times[at].end_ms,
     heard: spans[at],
-    agreeing_heard: if matches[at] is some(found) and found.agrees { found.heard.size() } else { 0 },
+    agreeing_heard: if matches[at] is some(found) and found.agrees {
+      found.heard.size()
+    } else {
+      0
+    },
   })
 }
 

@@ -18,4 +18,6 @@ fn timestamp(ms: Int) -> Text {
 }
 
 // Escaping ">" also keeps "-->" out of a caption's text, where it would start another caption.
-fn escape(line: Str) -> Text { line.replace("&", "&amp;").replace("<", "&lt;").replace(">", "&gt;") }
+fn escape(line: Str) -> Text {
+  line.replace("&", "&amp;").replace("<", "&lt;").replace(">", "&gt;")
+}

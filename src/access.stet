@@ -1,0 +1,40 @@
+// Who may do what. Handlers don't test the caller themselves.
+import error
+import server/http
+import server/private_rows { Reader }
+import server/saved_state { Tx }
+import ./state { Course, Role, State }
+
+// A member of one course. `reader` is private, so that handlers can't read a row themselves.
+pub check Viewer { reader: Reader, pub readonly role: Role, pub readonly course: Course }
+
+// Someone else's course gets 404, as if it didn't exist.
+pub fn viewer_for(state: State, caller: http.SignedIn<Text>, course_id: Str) -> Viewer {
+  claim if succeeds { state.membership(result.reader.owner, caller.id) is not none }
+
+  (course, role) = error.found(state.membership(course_id, caller.id))
+  Viewer { reader: private_rows.read_as(course_id), role, course }
+}
+
+pub type Action = upload | review | manage
+
+table may(role: Role, action: Action) -> Bool {
+  :teacher   | _       => true
+  :assistant | :upload => true
+  :assistant | _       => false
+}
+
+// The same inside a change, where it also fails unless the member's role allows `action`.
+pub fn writer_for(state: State, tx: Tx, course_id: Str, action: Action) -> Viewer {
+  claim if succeeds {
+    state.membership(result.reader.owner, tx.user_id) is some((_, role))
+      and (role is :teacher or action is :upload)
+  }
+
+  (course, role) = error.found(state.membership(course_id, tx.user_id))
+  if not may(role, action) {
+    fail error.forbidden("only the course's teacher can do that", code: "teacher_only")
+  }
+
+  Viewer { reader: private_rows.read_as(course_id), role, course }
+}
