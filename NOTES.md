@@ -11,6 +11,8 @@ SPEC.md is silent on these. Each says what the service does until the owner deci
 - **What if the script has words that were never spoken?** They're kept, and the captions around them
   stay in time with the speech. If there's no silence to show them in, they flash by, and are flagged.
 - **May the teacher accept a passage that's too fast?** Yes, by approving it. It stays flagged.
+- **Who may use the service?** Anyone who can reach it may join, and teaches the courses that they
+  create. A teacher adds an assistant by name, without asking them. The assistant may leave.
 
 ## Rules that must always hold
 1. My captions have every word of the corrected script, exactly once and in order.

@@ -16,19 +16,19 @@ pub fn viewer_for(state: State, caller: http.SignedIn<Text>, course_id: Str) -> 
   Viewer { reader: private_rows.read_as(course_id), role, course }
 }
 
-pub type Action = upload | review | manage
+pub type Action = upload | leave | review | manage
 
 table may(role: Role, action: Action) -> Bool {
-  :teacher   | _       => true
-  :assistant | :upload => true
-  :assistant | _       => false
+  :teacher   | _                 => true
+  :assistant | :upload or :leave => true
+  :assistant | _                 => false
 }
 
 // The same inside a change, where it also fails unless the member's role allows `action`.
 pub fn writer_for(state: State, tx: Tx, course_id: Str, action: Action) -> Viewer {
   claim if succeeds {
     state.membership(result.reader.owner, tx.user_id) is some((_, role))
-      and (role is :teacher or action is :upload)
+      and (role is :teacher or action is :upload | :leave)
   }
 
   (course, role) = error.found(state.membership(course_id, tx.user_id))

@@ -1,4 +1,5 @@
-// The routes for courses.
+// The routes for courses and their assistants.
+import error
 import json { Json }
 import server/http { Created, Reply, Request, Response, SignedIn }
 import server/verbs { Verbs }
@@ -11,6 +12,9 @@ pub fn add_routes(edit router: http.Router<Text>) {
   router.read("GET /courses", list)
   router.read("GET /courses/:course", show)
   router.write("DELETE /courses/:course", delete)
+  router.write("POST /courses/:course/assistants", add_assistant)
+  router.read("GET /courses/:course/assistants", list_assistants)
+  router.write("DELETE /courses/:course/assistants/:member", remove_assistant)
 }
 
 data CourseView is Json { id: Text, title: Text, role: Role, limits: Limits }
@@ -46,6 +50,51 @@ fn delete(caller: SignedIn<Text>, request: Request, course: Str) -> Response {
   database.write(request, caller, (state, tx) => {
     _ = access.writer_for(state, tx, course, :manage)
     state.remove_course(course)
+    http.empty(204)
+  })
+}
+
+data NewAssistant is Json { name: Text }
+data AssistantView is Json { id: Text, name: Text }
+
+fn add_assistant(
+  caller: SignedIn<Text>,
+  request: Request,
+  course: Str,
+  new: NewAssistant,
+) -> Response {
+  database.write(request, caller, (state, tx) => {
+    _ = access.writer_for(state, tx, course, :manage)
+    member = tx.members.by_name(new.name)
+      else fail error.bad_request("nobody has joined under that name", code: "unknown_member")
+    error.check(member.id != tx.user_id, "you already teach this course", code: "is_teacher")
+    state.add_assistant(course, member.id, member.name)
+    Created(AssistantView { id: member.id, name: member.name }).respond()
+  })
+}
+
+data AssistantList is Json { assistants: List<AssistantView> }
+
+fn list_assistants(caller: SignedIn<Text>, request: Request, course: Str) -> AssistantList {
+  database.read(request, state => {
+    _ = access.viewer_for(state, caller, course)
+    AssistantList {
+      assistants: state.assistants_of(course).map(((id, name)) => AssistantView { id, name }),
+    }
+  })
+}
+
+fn remove_assistant(
+  caller: SignedIn<Text>,
+  request: Request,
+  course: Str,
+  member: Str,
+) -> Response {
+  database.write(request, caller, (state, tx) => {
+    _ = access.writer_for(state, tx, course, if member == tx.user_id { :leave } else { :manage })
+    if state.membership(course, member) is not some((_, :assistant)) { fail error.not_found() }
+    state.remove_assistant(course, member)
+    tx.withhold_stored_responses(member)
     http.empty(204)
   })
 }

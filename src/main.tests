@@ -49,6 +49,32 @@ test "a teacher creates, lists and deletes courses" with scenarios {
   })
 }
 
+// Returns the path that removes them again.
+fn add_assistant(teacher: TestClient, course: Str, assistant: TestClient) -> Text {
+  added = teacher.post("{course}/assistants", json.object().put("name", assistant.name).finish())
+  "{course}/assistants/{added.text_at("id")}"
+}
+
+test "an assistant has the course until they're removed or leave" with scenarios {
+  with_server(() => {
+    (ana, bia) = (sign_up("ana"), sign_up("bia"))
+    course = add_course(ana)
+    for name in ["nobody", "ana"] {
+      expect ana.post("{course}/assistants", json.object().put("name", name).finish()).status()
+        == 400
+    }
+
+    for remover in [ana, bia] {
+      seat = add_assistant(ana, course, bia)
+      expect ana.get("{course}/assistants").text_at("assistants.0.name") == "bia"
+      expect bia.get("/courses").text_at("courses.0.role") == "assistant"
+      expect bia.delete(course).status() == 403
+      expect remover.delete(seat).status() == 204
+      expect bia.get(course).status() == 404
+    }
+  })
+}
+
 test "an old session needs the password to delete the account" with scenarios {
   with_server(() => {
     ana = sign_up("ana")
@@ -60,14 +86,30 @@ test "an old session needs the password to delete the account" with scenarios {
 
 // The next three tests find each route by themselves, starting from this.
 fn set_up_customer(name: Str) -> Customer {
-  (teacher, spare) = (sign_up(name), log_in(name))
-  _ = add_course(teacher)
-  Customer { people: [teacher], leavers: [(spare, spare.new_request("POST", "/logout", ""))] }
+  (teacher, spare_session) = (sign_up(name), log_in(name))
+  (assistant, dismissed) = (sign_up("{name}-assistant"), sign_up("{name}-dismissed"))
+  course = add_course(teacher)
+  _ = add_assistant(teacher, course, assistant)
+  Customer {
+    people: [teacher, assistant],
+    refused: [
+      (assistant, "DELETE /courses/:course"),
+      (assistant, "POST DELETE /courses/:course/assistants/*"),
+    ],
+    leavers: [
+      (spare_session, spare_session.new_request("POST", "/logout", "")),
+      (dismissed, teacher.new_request("DELETE", add_assistant(teacher, course, dismissed), "")),
+    ],
+  }
 }
 
 test "each route keeps customers apart" with scenarios {
   set_time_limit(5m)
-  access_test.run(with_server, set_up_customer)
+
+  // A teacher may name any member as an assistant, even one who helps another teacher too.
+  access_test.run(with_server, set_up_customer, [
+    :shared_input("POST /courses/:course/assistants", "name"),
+  ])
 }
 
 // This fails if a generated request breaks a rule in state.stet, causes a panic or gets a 500.

@@ -6,6 +6,7 @@ import server/store
 import ./limits { Limits }
 
 const max_courses = 50
+const max_assistants = 50
 
 pub type Title = Text where 1 <= it.char_count() <= 200
 
@@ -20,9 +21,21 @@ CourseIndexes is store.Indexes<Text, Course> {
   fn add_keys(edit self, _id: Text, course: Course) { @teacher.add(course.teacher) }
 }
 
+pub data Assistant { name: Text }
+
+data AssistantIndexes { member: store.Index<Text> }
+
+AssistantIndexes is store.Indexes<(Text, Text), Assistant> {
+  fn add_keys(edit self, key: (Text, Text), _assistant: Assistant) { @member.add(key.1) }
+}
+
 pub type State {
-  // This is private, so that other modules only get a course by naming one of its members.
+  // These are private, so that other modules only get a course by naming one of its members.
   courses: store.Table<Text, Course, store.InMemory, CourseIndexes> = store.Table(),
+
+  // By course and member.
+  assistants: store.Table<(Text, Text), Assistant, store.InMemory, AssistantIndexes> =
+    store.Table(),
 }
 
 pub State is store.Tables
@@ -32,23 +45,45 @@ pub const database = saved_state.Database<State>.new()
 pub fn State.add_course(edit self, id: Str, take course: Course) { @courses.insert(id, course) }
 
 pub fn State.remove_course(edit self, id: Str) {
-  State { courses: _ } = self  // A new table won't compile until it's listed here.
+  State { courses: _, assistants: _ } = self  // A new table won't compile until it's listed here.
   @courses.remove(id)
+  _ = @assistants.remove_range(:under(id))
 }
 
 // Returns none unless the member belongs to that course.
 pub fn State.membership(self, course_id: Str, member: Str) -> (Course, Role)? {
   course = try @courses.get(course_id)
-  if course.teacher == member { (course, :teacher) } else { none }
+  if course.teacher == member { return (course, :teacher) }
+  if @assistants.has((course_id, member)) { (course, :assistant) } else { none }
 }
 
 pub fn State.course_ids(self, member: Str) -> List<Text> {
   @courses.all_with_key(it => it.teacher, member).keys()
+    + @assistants.all_with_key(it => it.member, member).keys().map(((course_id, _)) => course_id)
 }
 
-// Deletes the courses that a removed member taught. The library calls it as that member.
+// Returns each assistant's id and name.
+pub fn State.assistants_of(self, course_id: Str) -> List<(Text, Text)> {
+  @assistants.all().under(course_id).to_list().map((((_, id), assistant)) => (id, assistant.name))
+}
+
+pub fn State.add_assistant(edit self, course_id: Str, member: Str, name: Str) {
+  @assistants.put((course_id, member), Assistant { name })
+}
+
+pub fn State.remove_assistant(edit self, course_id: Str, member: Str) {
+  @assistants.remove((course_id, member))
+}
+
+fn State.teaches(self, member: Str, course_id: Str) -> Bool {
+  @membership(course_id, member) is some((_, :teacher))
+}
+
+// Deletes the courses that a removed member taught, and takes them off the others. The library
+// calls it as that member.
 pub fn State.remove_member(edit self, edit tx: Tx, _member_id: Str) {
   for id in @courses.all_with_key(it => it.teacher, tx.user_id).keys() { @remove_course(id) }
+  for id in @course_ids(tx.user_id) { @remove_assistant(id, tx.user_id) }
 }
 
 pub State is saved_state.Stored {
@@ -57,7 +92,7 @@ pub State is saved_state.Stored {
   // This runs after every change, whichever route made it. If a rule is broken, nothing is saved.
   fn rules(before: State, after: State, edit tx: Tx) {
     // A new table won't compile until it's listed here.
-    State { courses } = after
+    State { courses, assistants } = after
 
     by_teacher = courses.all_old_rows(before.courses, course => course.teacher == tx.user_id)
       and courses.all_new_values(before.courses, course => course.teacher, id => id == tx.user_id)
@@ -67,6 +102,22 @@ pub State is saved_state.Stored {
       "a teacher's courses are within the quota",
       courses.count_by(it => it.teacher, tx.user_id) <= max_courses,
       message: "You have too many courses.",
+    )
+
+    chosen = assistants.all_changes(before.assistants, ((course_id, member), _, seat) => {
+      before.teaches(tx.user_id, course_id) or (member == tx.user_id and seat is none)
+    })
+
+    tx.guard_rule("a teacher chooses the assistants, who may only leave", chosen)
+
+    few_enough = assistants.all_changes(before.assistants, ((course_id, _), _, _) => {
+      assistants.count_under(course_id) <= max_assistants
+    })
+
+    tx.guard_rule(
+      "a course's assistants are within the quota",
+      few_enough,
+      message: "The course has too many assistants.",
     )
   }
 }
