@@ -1,8 +1,9 @@
 // Who may do what. Handlers don't test the caller themselves.
 import error
 import server/http
-import server/private_rows { Reader }
+import server/private_rows { Private, Reader }
 import server/saved_state { Tx }
+import server/store
 import ./state { Course, Role, State }
 
 // A member of one course. `reader` is private, so that handlers can't read a row themselves.
@@ -37,4 +38,18 @@ pub fn writer_for(state: State, tx: Tx, course_id: Str, action: Action) -> Viewe
   }
 
   Viewer { reader: private_rows.read_as(course_id), role, course }
+}
+
+pub fn Viewer.course_id(self) -> Str { @reader.owner }
+
+pub fn Viewer.key(self, lesson_id: Str) -> (Text, Text) { (@course_id(), lesson_id) }
+
+// Returns a lesson's row in `table`. Every member of a course may read all of it.
+pub fn Viewer.row<T: Copy + Owned + store.Row>(
+  self,
+  table: store.Table<(Text, Text), Private<T>>,
+  lesson_id: Str,
+) -> T? {
+  stored = try table.get(@key(lesson_id))
+  stored.read(@reader)
 }

@@ -12,7 +12,9 @@ import server/private_rows
 import server/saved_state
 import ./accounts
 import ./courses
+import ./lessons
 import ./state { database }
+import ./uploads
 import ./access
 
 // A course's rows can only be read for one of its members. That takes this claim and those in
@@ -22,6 +24,8 @@ claim never uses private_rows.read_as except [access.viewer_for, access.writer_f
 fn add_routes(edit router: http.Router<Text>) {
   accounts.add_routes(edit router)
   courses.add_routes(edit router)
+  lessons.add_routes(edit router)
+  uploads.add_routes(edit router)
   router.health("/healthz", () => true)
 }
 
@@ -35,7 +39,7 @@ fn main() {
   host = settings.host("HOST") else "127.0.0.1"
   port = settings.port("PORT") else 8080
 
-  http_config = http.Config { max_body: 65_536, logged_params: ["course", "member"] }
+  http_config = http.Config { max_body: 65_536, logged_params: ["course", "lesson", "member"] }
 
   // Check the settings first, since opening the data may upgrade it, and that can't be undone.
   http_config.validate(host)

@@ -2,8 +2,9 @@
 import json
 import server/access_test { Customer }
 import server/request_search
-import server/scenarios { TestClient, anonymous, as_user, day, kill, start, wait }
+import server/scenarios { Reply, TestClient, anonymous, as_user, day, kill, start, wait }
 import server/two_worlds
+import ./helpers { spoken }
 
 fn with_server(scenario: fn()) { scenarios.run(main, scenario) }
 
@@ -75,6 +76,51 @@ test "an assistant has the course until they're removed or leave" with scenarios
   })
 }
 
+fn put_transcript(client: TestClient, course: Str, lesson: Str, heard: Str) -> Reply {
+  client.put(
+    "{course}/lessons/{lesson}/transcript",
+    json.object().put("words", spoken(heard)).finish(),
+  )
+}
+
+// Ana teaches a new course, whose path is last, and Bia assists her.
+fn staffed_course() -> (TestClient, TestClient, Text) {
+  (ana, bia) = (sign_up("ana"), sign_up("bia"))
+  course = add_course(ana)
+  _ = add_assistant(ana, course, bia)
+  (ana, bia, course)
+}
+
+test "a transcript creates a lesson, which only the teacher can delete" with scenarios {
+  with_server(() => {
+    (ana, bia, course) = staffed_course()
+    expect put_transcript(bia, course, "aula-02", "boa noite").status() == 201
+    expect put_transcript(bia, course, "aula-01", "bom").status() == 201
+    expect put_transcript(bia, course, "aula-01", "bom dia turma").status() == 200
+    expect put_transcript(bia, course, "Aula%201", "bom").status() == 404
+    expect ana.get("{course}/lessons").int_at("lessons.0.transcript_words") == 3
+
+    expect bia.delete("{course}/lessons/aula-01").status() == 403
+    expect ana.delete("{course}/lessons/aula-01").status() == 204
+    expect ana.delete("{course}/lessons/aula-01").status() == 404
+    expect ana.get("{course}/lessons").text_at("lessons.0.id") == "aula-02"
+  })
+}
+
+test "a transcript's times are checked, and a recognizer's extra fields are ignored"
+    with scenarios {
+  with_server(() => {
+    (_, bia, course) = staffed_course()
+    path = "{course}/lessons/aula-01/transcript"
+    expect bia.put(path, `{"words":[]}`).status() == 400
+    expect bia.put(path, `{"words":[{"text":"a","start_ms":-1,"end_ms":5}]}`).status() == 400
+    expect bia.put(path, `{"words":[{"text":"a","start_ms":9,"end_ms":5}]}`).text_at("field")
+      == "words[0]"
+    expect bia.put(path, `{"words":[{"text":"a","start_ms":0,"end_ms":5,"score":0.9}]}`).status()
+      == 201
+  })
+}
+
 test "an old session needs the password to delete the account" with scenarios {
   with_server(() => {
     ana = sign_up("ana")
@@ -90,10 +136,12 @@ fn set_up_customer(name: Str) -> Customer {
   (assistant, dismissed) = (sign_up("{name}-assistant"), sign_up("{name}-dismissed"))
   course = add_course(teacher)
   _ = add_assistant(teacher, course, assistant)
+  _ = put_transcript(assistant, course, "aula-01", "bom dia {name} … baixa os pacotes")
   Customer {
     people: [teacher, assistant],
     refused: [
       (assistant, "DELETE /courses/:course"),
+      (assistant, "DELETE /courses/:course/lessons/:lesson"),
       (assistant, "POST DELETE /courses/:course/assistants/*"),
     ],
     leavers: [

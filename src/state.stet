@@ -1,9 +1,11 @@
 // The stored data, and the rules that it follows. Rows are kept in memory, and each change is
 // synced to a log on disk before its response is sent.
 import json
+import server/private_rows { Private }
 import server/saved_state { Tx }
 import server/store
 import ./limits { Limits }
+import ./transcript { HeardWord }
 
 const max_courses = 50
 const max_assistants = 50
@@ -29,6 +31,16 @@ AssistantIndexes is store.Indexes<(Text, Text), Assistant> {
   fn add_keys(edit self, key: (Text, Text), _assistant: Assistant) { @member.add(key.1) }
 }
 
+const lesson_id_bytes = ascii_set_where(c => c is 'a'..='z' | '0'..='9' | '-' | '_')
+
+pub type LessonId = Text where 1 <= it.size <= 100 and it.skip(0, lesson_id_bytes) == it.size
+
+// A lesson's large parts have tables of their own, so that listing a course doesn't read them.
+// `version` is new at each upload.
+pub data Lesson { version: Text, transcript_words: Size }
+
+pub data Transcript { words: List<HeardWord> }
+
 pub type State {
   // These are private, so that other modules only get a course by naming one of its members.
   courses: store.Table<Text, Course, store.InMemory, CourseIndexes> = store.Table(),
@@ -36,6 +48,10 @@ pub type State {
   // By course and member.
   assistants: store.Table<(Text, Text), Assistant, store.InMemory, AssistantIndexes> =
     store.Table(),
+
+  // By course and lesson. Each row's owner is its course.
+  pub lessons: store.Table<(Text, Text), Private<Lesson>> = store.Table(),
+  pub transcripts: store.Table<(Text, Text), Private<Transcript>> = store.Table(),
 }
 
 pub State is store.Tables
@@ -45,9 +61,16 @@ pub const database = saved_state.Database<State>.new()
 pub fn State.add_course(edit self, id: Str, take course: Course) { @courses.insert(id, course) }
 
 pub fn State.remove_course(edit self, id: Str) {
-  State { courses: _, assistants: _ } = self  // A new table won't compile until it's listed here.
+  for (_, lesson_id) in @lessons.all().under(id).keys() { @remove_lesson(id, lesson_id) }
   @courses.remove(id)
   _ = @assistants.remove_range(:under(id))
+}
+
+pub fn State.remove_lesson(edit self, course_id: Str, lesson_id: Str) {
+  // A new table won't compile until it's listed here.
+  State { courses: _, assistants: _, lessons: _, transcripts: _ } = self
+  @lessons.remove((course_id, lesson_id))
+  @transcripts.remove((course_id, lesson_id))
 }
 
 // Returns none unless the member belongs to that course.
@@ -79,6 +102,14 @@ fn State.teaches(self, member: Str, course_id: Str) -> Bool {
   @membership(course_id, member) is some((_, :teacher))
 }
 
+// Whether `member` may leave a row of that course as `row`, which is none if they remove it.
+fn State.may_upload<T>(self, member: Str, course_id: Str, row: Private<T>?) -> Bool {
+  match row {
+    some(saved) => saved.owner == course_id and @membership(course_id, member) is not none
+    none => @teaches(member, course_id)
+  }
+}
+
 // Deletes the courses that a removed member taught, and takes them off the others. The library
 // calls it as that member.
 pub fn State.remove_member(edit self, edit tx: Tx, _member_id: Str) {
@@ -92,7 +123,7 @@ pub State is saved_state.Stored {
   // This runs after every change, whichever route made it. If a rule is broken, nothing is saved.
   fn rules(before: State, after: State, edit tx: Tx) {
     // A new table won't compile until it's listed here.
-    State { courses, assistants } = after
+    State { courses, assistants, lessons, transcripts } = after
 
     by_teacher = courses.all_old_rows(before.courses, course => course.teacher == tx.user_id)
       and courses.all_new_values(before.courses, course => course.teacher, id => id == tx.user_id)
@@ -119,5 +150,15 @@ pub State is saved_state.Stored {
       few_enough,
       message: "The course has too many assistants.",
     )
+
+    by_members = lessons.all_changes(
+      before.lessons,
+      ((id, _), _, row) => before.may_upload(tx.user_id, id, row),
+    )
+      and transcripts.all_changes(
+        before.transcripts,
+        ((id, _), _, row) => before.may_upload(tx.user_id, id, row),
+      )
+    tx.guard_rule("only a course's members upload to it, and only its teacher deletes", by_members)
   }
 }

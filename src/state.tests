@@ -1,13 +1,18 @@
 // These tests break each rule in `State.rules` on purpose. The routes never do, so nothing else
 // would notice if a rule were weakened or removed.
+import ./helpers { spoken }
 
 fn course_by(teacher: Str) -> Course { Course { title: "React", teacher, limits: Limits {} } }
 
-// Ana teaches the course "react", and Bia assists her.
+const key: (Text, Text) = ("react", "aula-01")
+
+// Ana teaches the course "react", and Bia assists her. It has one lesson.
 fn sample_state() -> State {
   var state = State {}
   state.add_course("react", course_by("ana"))
   state.add_assistant("react", "bia", "bia")
+  state.lessons.put(key, Private("react", Lesson { version: "1", transcript_words: 0 }))
+  state.transcripts.put(key, Private("react", Transcript { words: [] }))
   state
 }
 
@@ -47,11 +52,27 @@ test "a course has at most 50 assistants" {
   expect not is_allowed("ana", state => for i in 1..51 { state.add_assistant("react", "{i}", "") })
 }
 
+fn save_lesson_row(edit state: State, table: Int, owner: Str) {
+  match table {
+    0 => state.lessons.put(key, Private(owner, Lesson { version: "2", transcript_words: 2 }))
+    else => state.transcripts.put(key, Private(owner, Transcript { words: spoken("boa noite") }))
+  }
+}
+
+test "only a course's members upload to it, and only its teacher deletes" {
+  table = each(0..2)
+  expect is_allowed(each("ana", "bia"), state => save_lesson_row(edit state, table, "react"))
+  expect not is_allowed("caio", state => save_lesson_row(edit state, table, "react"))
+  expect not is_allowed("ana", state => save_lesson_row(edit state, table, "vue"))
+  expect is_allowed("ana", state => state.remove_lesson("react", "aula-01"))
+  expect not is_allowed("bia", state => state.remove_lesson("react", "aula-01"))
+}
+
 test "a removed member's courses are deleted, and nobody else's are" {
   var state = sample_state(), tx = saved_state.fake_tx("ana", Moment.epoch())
   state.add_course("vue", course_by("caio"))
   state.add_assistant("vue", "ana", "ana")
   state.remove_member(edit tx, "ana")
-  expect state.assistants.size() == 0
+  expect state.assistants.size() + state.lessons.size() + state.transcripts.size() == 0
   expect state.courses.all().keys() == ["vue"]
 }

@@ -1,4 +1,5 @@
 // An automatic transcript, whose words are rough and whose timings are good.
+import json { Json }
 
 // A time in a lesson's recording, which is at most a day long.
 pub type Millis = Int where 0 <= it <= 86_400_000
@@ -6,6 +7,7 @@ pub type Millis = Int where 0 <= it <= 86_400_000
 pub type HeardText = Text where it.size <= 200
 
 pub data HeardWord { text: HeardText, start_ms: Millis, end_ms: Millis }
+pub HeardWord is Json
 
 // Returns the position of the first word that ends before it starts, or starts before the word
 // ahead of it does. Words may overlap or take no time, since recognizers do report those.
