@@ -19,6 +19,8 @@ pub data TooManyWords {}
 pub data Draft { id: Text, script: Text, captions: List<Caption>, flagged: List<Flagged> }
 pub data Flagged { id: Text, passage: Passage }
 
+pub fn Draft.word_count(self) -> Size { @captions.sum(it => it.top.size + it.bottom.size) }
+
 pub fn build(text: Str, heard: [HeardWord], limits: Limits) -> Draft {
   claim if succeeds { captions.words_in(result.captions) == script.parse(text) }
   claim if succeeds { captions.never_overlap(result.captions) }

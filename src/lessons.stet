@@ -11,12 +11,17 @@ pub fn add_routes(edit router: http.Router<Text>) {
   router.write("DELETE /courses/:course/lessons/:lesson", delete)
 }
 
-pub data LessonView { id: Text, transcript_words: Size }
-pub LessonView is Json
+pub data LessonView { id: Text, transcript_words: Size, draft: Text?, passages: Size }
+pub LessonView is Json { writes_null = true }
 
 pub fn lesson_view(state: State, viewer: Viewer, id: Str) -> LessonView {
   lesson = error.found(viewer.row(state.lessons, id))
-  LessonView { id, transcript_words: lesson.transcript_words }
+  LessonView {
+    id,
+    transcript_words: lesson.transcript_words,
+    draft: lesson.draft?.id,
+    passages: lesson.draft?.passage_ids.size else 0,
+  }
 }
 
 pub data LessonList { lessons: List<LessonView> }

@@ -1,10 +1,13 @@
 // These tests run the real server on a simulated network, disk and clock.
 import json
+import tasks
 import server/access_test { Customer }
 import server/request_search
 import server/scenarios { Reply, TestClient, anonymous, as_user, day, kill, start, wait }
 import server/two_worlds
 import ./helpers { spoken }
+import ./draft
+import ./limits
 
 fn with_server(scenario: fn()) { scenarios.run(main, scenario) }
 
@@ -121,6 +124,73 @@ test "a transcript's times are checked, and a recognizer's extra fields are igno
   })
 }
 
+data Script is json.Json { lesson: Text, text: Text }
+
+fn post_scripts(client: TestClient, course: Str, scripts: [(Text, Text)]) -> Reply {
+  listed = scripts.map(((lesson, text)) => Script { lesson, text })
+  client.post("{course}/scripts", json.object().put("scripts", listed).finish())
+}
+
+// The second and third sentences of this script are flagged, as separate passages.
+const rough = "use iuse esteite … baixa os pacotes … muito bem … tchau"
+const corrected = "Use `useState`. Instale tudo. Muito bem. Encerramos aqui."
+
+test "one upload builds the drafts of a whole course" with scenarios {
+  with_server(() => {
+    (_, bia, course) = staffed_course()
+    _ = put_transcript(bia, course, "aula-01", rough)
+    _ = put_transcript(bia, course, "aula-02", "bom dia")
+    built = post_scripts(bia, course, [("aula-01", corrected), ("aula-02", "Bom dia!")])
+    expect built.int_at("lessons.0.passages") == 2 and built.int_at("lessons.1.passages") == 0
+    expect bia.get("{course}/lessons").body == built.body
+
+    // A new transcript is aligned with the script that's already there.
+    expect put_transcript(bia, course, "aula-02", "outra coisa").int_at("passages") == 1
+  })
+}
+
+test "an upload with one faulty script saves nothing, and says what's wrong" with scenarios {
+  with_server(() => {
+    (_, bia, course) = staffed_course()
+    for lesson in ["aula-01", "aula-02"] { _ = put_transcript(bia, course, lesson, rough) }
+    for (lesson, text, code) in [
+      ("aula-02", "Certo.\nUse `useState aqui.", "unclosed_mark"),
+      ("aula-02", "a\u{7}", "control_character"),
+      ("aula-02", " ", "no_words"),
+      ("aula-01", corrected, "repeated_lesson"),
+      ("aula-03", corrected, "no_transcript"),
+    ] {
+      refused = post_scripts(bia, course, [("aula-01", corrected), (lesson, text)])
+      expect refused.status() == 400 and refused.text_at("error") == code
+      expect refused.text_at("field") == "scripts[1]"
+      if code == "unclosed_mark" { expect refused.contains("line 2") }
+    }
+
+    expect bia.get("{course}/lessons").json_at("lessons.0.draft") == "null"
+  })
+}
+
+test "uploads at the same time never leave a draft that was built from old inputs" with scenarios {
+  with_server(() => {
+    (ana, bia, course) = staffed_course()
+    _ = put_transcript(bia, course, "aula-01", "bom dia")
+    _ = post_scripts(bia, course, [("aula-01", "Bom dia.")])
+    statuses = simulate(only: [], () => tasks.map_index(2, i => {
+      if i == 0 {
+        put_transcript(ana, course, "aula-01", "… boa noite").status()
+      } else {
+        post_scripts(bia, course, [("aula-01", "Boa noite.")]).status()
+      }
+    }))
+
+    expect statuses.has(200) and statuses.all(status => status is 200 | 409)
+    heard = spoken(if statuses[0] == 200 { "… boa noite" } else { "bom dia" })
+    text = if statuses[1] == 200 { "Boa noite." } else { "Bom dia." }
+    expect ana.get("{course}/lessons").text_at("lessons.0.draft")
+      == draft.build(text, heard, limits.Limits {}).id
+  })
+}
+
 test "an old session needs the password to delete the account" with scenarios {
   with_server(() => {
     ana = sign_up("ana")
@@ -137,6 +207,7 @@ fn set_up_customer(name: Str) -> Customer {
   course = add_course(teacher)
   _ = add_assistant(teacher, course, assistant)
   _ = put_transcript(assistant, course, "aula-01", "bom dia {name} … baixa os pacotes")
+  _ = post_scripts(assistant, course, [("aula-01", "Bom dia, {name}. Instale tudo.")])
   Customer {
     people: [teacher, assistant],
     refused: [

@@ -4,6 +4,7 @@ import json
 import server/private_rows { Private }
 import server/saved_state { Tx }
 import server/store
+import ./draft { Draft }
 import ./limits { Limits }
 import ./transcript { HeardWord }
 
@@ -37,7 +38,8 @@ pub type LessonId = Text where 1 <= it.size <= 100 and it.skip(0, lesson_id_byte
 
 // A lesson's large parts have tables of their own, so that listing a course doesn't read them.
 // `version` is new at each upload.
-pub data Lesson { version: Text, transcript_words: Size }
+pub data Lesson { version: Text, transcript_words: Size, draft: DraftSummary? = none }
+pub data DraftSummary { id: Text, words: Size, passage_ids: List<Text> }
 
 pub data Transcript { words: List<HeardWord> }
 
@@ -52,6 +54,7 @@ pub type State {
   // By course and lesson. Each row's owner is its course.
   pub lessons: store.Table<(Text, Text), Private<Lesson>> = store.Table(),
   pub transcripts: store.Table<(Text, Text), Private<Transcript>> = store.Table(),
+  pub drafts: store.Table<(Text, Text), Private<Draft>> = store.Table(),
 }
 
 pub State is store.Tables
@@ -68,9 +71,10 @@ pub fn State.remove_course(edit self, id: Str) {
 
 pub fn State.remove_lesson(edit self, course_id: Str, lesson_id: Str) {
   // A new table won't compile until it's listed here.
-  State { courses: _, assistants: _, lessons: _, transcripts: _ } = self
+  State { courses: _, assistants: _, lessons: _, transcripts: _, drafts: _ } = self
   @lessons.remove((course_id, lesson_id))
   @transcripts.remove((course_id, lesson_id))
+  @drafts.remove((course_id, lesson_id))
 }
 
 // Returns none unless the member belongs to that course.
@@ -102,12 +106,17 @@ fn State.teaches(self, member: Str, course_id: Str) -> Bool {
   @membership(course_id, member) is some((_, :teacher))
 }
 
-// Whether `member` may leave a row of that course as `row`, which is none if they remove it.
-fn State.may_upload<T>(self, member: Str, course_id: Str, row: Private<T>?) -> Bool {
-  match row {
+// Whether `member` may make these changes to one of the lessons' tables.
+fn State.allows_uploads<T: Copy + Owned + Equal + store.Row>(
+  self,
+  member: Str,
+  before: store.Table<(Text, Text), Private<T>>,
+  after: store.Table<(Text, Text), Private<T>>,
+) -> Bool {
+  after.all_changes(before, ((course_id, _), _, row) => match row {
     some(saved) => saved.owner == course_id and @membership(course_id, member) is not none
     none => @teaches(member, course_id)
-  }
+  })
 }
 
 // Deletes the courses that a removed member taught, and takes them off the others. The library
@@ -123,7 +132,7 @@ pub State is saved_state.Stored {
   // This runs after every change, whichever route made it. If a rule is broken, nothing is saved.
   fn rules(before: State, after: State, edit tx: Tx) {
     // A new table won't compile until it's listed here.
-    State { courses, assistants, lessons, transcripts } = after
+    State { courses, assistants, lessons, transcripts, drafts } = after
 
     by_teacher = courses.all_old_rows(before.courses, course => course.teacher == tx.user_id)
       and courses.all_new_values(before.courses, course => course.teacher, id => id == tx.user_id)
@@ -151,14 +160,9 @@ pub State is saved_state.Stored {
       message: "The course has too many assistants.",
     )
 
-    by_members = lessons.all_changes(
-      before.lessons,
-      ((id, _), _, row) => before.may_upload(tx.user_id, id, row),
-    )
-      and transcripts.all_changes(
-        before.transcripts,
-        ((id, _), _, row) => before.may_upload(tx.user_id, id, row),
-      )
+    by_members = before.allows_uploads(tx.user_id, before.lessons, lessons)
+      and before.allows_uploads(tx.user_id, before.transcripts, transcripts)
+      and before.allows_uploads(tx.user_id, before.drafts, drafts)
     tx.guard_rule("only a course's members upload to it, and only its teacher deletes", by_members)
   }
 }

@@ -4,6 +4,10 @@ import ./helpers { spoken }
 
 fn course_by(teacher: Str) -> Course { Course { title: "React", teacher, limits: Limits {} } }
 
+fn draft_of(text: Str) -> Draft {
+  draft.build(text, spoken("baixa os pacotes"), Limits {}) catch _ { panic("the script is valid") }
+}
+
 const key: (Text, Text) = ("react", "aula-01")
 
 // Ana teaches the course "react", and Bia assists her. It has one lesson.
@@ -13,6 +17,7 @@ fn sample_state() -> State {
   state.add_assistant("react", "bia", "bia")
   state.lessons.put(key, Private("react", Lesson { version: "1", transcript_words: 0 }))
   state.transcripts.put(key, Private("react", Transcript { words: [] }))
+  state.drafts.put(key, Private("react", draft_of("Instale tudo.")))
   state
 }
 
@@ -55,12 +60,13 @@ test "a course has at most 50 assistants" {
 fn save_lesson_row(edit state: State, table: Int, owner: Str) {
   match table {
     0 => state.lessons.put(key, Private(owner, Lesson { version: "2", transcript_words: 2 }))
-    else => state.transcripts.put(key, Private(owner, Transcript { words: spoken("boa noite") }))
+    1 => state.transcripts.put(key, Private(owner, Transcript { words: spoken("boa noite") }))
+    else => state.drafts.put(key, Private(owner, draft_of("Boa noite.")))
   }
 }
 
 test "only a course's members upload to it, and only its teacher deletes" {
-  table = each(0..2)
+  table = each(0..3)
   expect is_allowed(each("ana", "bia"), state => save_lesson_row(edit state, table, "react"))
   expect not is_allowed("caio", state => save_lesson_row(edit state, table, "react"))
   expect not is_allowed("ana", state => save_lesson_row(edit state, table, "vue"))
@@ -74,5 +80,6 @@ test "a removed member's courses are deleted, and nobody else's are" {
   state.add_assistant("vue", "ana", "ana")
   state.remove_member(edit tx, "ana")
   expect state.assistants.size() + state.lessons.size() + state.transcripts.size() == 0
+  expect state.drafts.size() == 0
   expect state.courses.all().keys() == ["vue"]
 }

@@ -1,25 +1,37 @@
-// The routes that take transcripts.
+// The routes that take transcripts and scripts, and rebuild their lessons' drafts.
+//
+// Building a draft takes too long for a change, which other writers wait for. So it's done in a
+// read, and the change only saves it if the lesson is still at the version that was read.
 import error
 import json { Json }
 import server/http { Request, Response, SignedIn }
 import server/private_rows { Private }
 import server/verbs { Verbs }
 import ./access { Viewer }
-import ./draft { max_lesson_words }
-import ./lessons
-import ./state { database, Lesson, LessonId, State, Transcript }
+import ./draft { Draft, max_lesson_words, TooManyWords }
+import ./lessons { LessonList }
+import ./script { Fault }
+import ./state { database, DraftSummary, Lesson, LessonId, State, Transcript }
 import ./transcript { HeardWord }
 
 const max_lessons = 1000
 
-// This is over a hundred hours of speech.
+// This is over a hundred hours of speech. It applies to the scripts, and to the transcripts.
 const max_course_words = 1_000_000
 
 pub fn add_routes(edit router: http.Router<Text>) {
   // A recognizer adds fields of its own to each word, such as a confidence.
-  options = http.Options { max_body: 12_000_000, cpu: 2s, ignores_unknown_names: true }
+  options = http.Options {
+    max_body: 12_000_000,
+    cpu: 5s,
+    memory: 1 << 30,
+    time_limit: 2m,
+    ignores_unknown_names: true,
+  }
+
   router.with(options, group => {
     group.write("PUT /courses/:course/lessons/:lesson/transcript", put_transcript)
+    group.write("POST /courses/:course/scripts", post_scripts)
   })
 }
 
@@ -35,30 +47,147 @@ fn put_transcript(
 ) -> Response {
   if transcript.find_out_of_order(new.words) is some(at) {
     refusal = error.bad_request(
-      "ends before it starts, or starts before the last word",
+      "ends before it starts, or starts before the previous word",
       code: "out_of_order",
     )
     fail error.with_field(refusal, "words[{at}]")
   }
 
+  (version, rebuilt) = database.read(request, state => {
+    viewer = access.viewer_for(state, caller, course)
+    built = viewer.row(state.drafts, lesson).map(saved => {
+      Frozen.of(build(saved.script, new.words, viewer) catch _ { panic("a saved script is valid") })
+    })
+
+    (viewer.row(state.lessons, lesson)?.version, built)
+  })
+
   database.write(request, caller, (state, tx) => {
     viewer = access.writer_for(state, tx, course, :upload)
-    key = viewer.key(lesson)
-    status: u16 = if state.lessons.has(key) { 200 } else { 201 }
-    state.lessons.put(key, Private(course, Lesson {
-      version: tx.new_id(),
-      transcript_words: new.words.size,
-    }))
-
-    state.transcripts.put(key, Private(course, Transcript { words: new.words }))
+    check_unchanged(viewer.row(state.lessons, lesson), version)
+    state.transcripts.put(viewer.key(lesson), Private(course, Transcript { words: new.words }))
+    row = Lesson { version: tx.new_id(), transcript_words: new.words.size }
+    state.lessons.put(viewer.key(lesson), Private(course, row))
+    if rebuilt is some(built) { save_draft(edit state, viewer, lesson, row, built) }
     check_quota(state, viewer)
-    http.json_of(status, lessons.lesson_view(state, viewer, lesson))
+    http.json_of(
+      if version is none { 201 } else { 200 },
+      lessons.lesson_view(state, viewer, lesson),
+    )
   })
+}
+
+data NewScript { lesson: LessonId, text: Text }
+type ScriptList = List<NewScript> where 1 <= it.size <= max_lessons
+data NewScripts is Json { scripts: ScriptList }
+
+// A draft, and the lesson as it was when the draft was built.
+data Built { id: Text, lesson: Lesson, draft: Frozen<Draft> }
+
+// Saves all of the scripts, or none.
+fn post_scripts(
+  caller: SignedIn<Text>,
+  request: Request,
+  course: Str,
+  new: NewScripts,
+) -> Response {
+  all_built = database.read(request, state => {
+    build_all(state, access.viewer_for(state, caller, course), new.scripts)
+  })
+
+  database.write(request, caller, (state, tx) => {
+    viewer = access.writer_for(state, tx, course, :upload)
+    for built in all_built {
+      check_unchanged(viewer.row(state.lessons, built.id), built.lesson.version)
+      save_draft(
+        edit state,
+        viewer,
+        built.id,
+        Lesson { ..built.lesson, version: tx.new_id() },
+        built.draft,
+      )
+    }
+
+    check_quota(state, viewer)
+    http.json_of(200, LessonList {
+      lessons: all_built.map(it => lessons.lesson_view(state, viewer, it.id)),
+    })
+  })
+}
+
+fn build_all(state: State, viewer: Viewer, scripts: [NewScript]) -> List<Built> {
+  var all_built = List<Built>(), words = 0
+  for at, new in scripts {
+    built = {
+      is_repeated = all_built.any(other => other.id == new.lesson)
+      error.check(not is_repeated, "names a lesson for the second time", code: "repeated_lesson")
+      build_one(state, viewer, new)
+    } catch refusal {
+      fail error.with_field(refusal, "scripts[{at}]")
+    }
+
+    // This stops an upload that could never be saved before it fills the memory.
+    words += built.draft.word_count()
+    if words > max_course_words { fail course_full() }
+    all_built.push(built)
+  }
+
+  all_built
+}
+
+fn build_one(state: State, viewer: Viewer, new: NewScript) -> Built {
+  lesson = viewer.row(state.lessons, new.lesson)
+    else fail error.bad_request("names a lesson that has no transcript", code: "no_transcript")
+  heard = viewer.row(state.transcripts, new.lesson) else panic("every lesson has a transcript")
+  Built { id: new.lesson, lesson, draft: Frozen.of(build(new.text, heard.words, viewer)) }
+}
+
+fn build(text: Str, heard: [HeardWord], viewer: Viewer) -> Draft {
+  draft.build(text, heard, viewer.course.limits) catch e {
+    fail match e {
+      Fault(:unclosed_mark(line)) =>
+        error.bad_request("line {line} has a backtick that isn't closed", code: "unclosed_mark")
+      Fault(:control_character(line)) =>
+        error.bad_request("line {line} has a control character", code: "control_character")
+      Fault(:no_words) => error.bad_request("has no words", code: "no_words")
+      TooManyWords(_) =>
+        error.bad_request("has over {max_lesson_words} words", code: "too_many_words")
+    }
+  }
+}
+
+fn check_unchanged(lesson: Lesson?, version: Text?) {
+  if lesson?.version != version {
+    fail error.conflict(
+      "a lesson changed during this upload, so send it again",
+      code: "lesson_changed",
+    )
+  }
+}
+
+fn save_draft(edit state: State, viewer: Viewer, id: Str, lesson: Lesson, built: Draft) {
+  summary = DraftSummary {
+    id: built.id,
+    words: built.word_count(),
+    passage_ids: built.flagged.map(it => it.id),
+  }
+
+  state.lessons.put(
+    viewer.key(id),
+    Private(viewer.course_id(), Lesson { ..lesson, draft: summary }),
+  )
+  state.drafts.put(viewer.key(id), Private(viewer.course_id(), built))
 }
 
 fn check_quota(state: State, viewer: Viewer) {
   saved = lessons.ids(state, viewer).filter_map(id => viewer.row(state.lessons, id))
-  if saved.size > max_lessons or saved.sum(lesson => lesson.transcript_words) > max_course_words {
-    fail error.conflict("the course has too many lessons or words", code: "course_full")
+  if saved.size > max_lessons
+      or saved.sum(lesson => lesson.transcript_words) > max_course_words
+      or saved.sum(lesson => lesson.draft?.words else 0) > max_course_words {
+    fail course_full()
   }
+}
+
+fn course_full() -> error.Error {
+  error.conflict("the course would have too many lessons or words", code: "course_full")
 }
