@@ -4,7 +4,7 @@ import server/http
 import server/private_rows { Private, Reader }
 import server/saved_state { Tx }
 import server/store
-import ./state { Course, Role, State }
+import ./state { Course, Review, Role, State }
 
 // A member of one course. `reader` is private, so that handlers can't read a row themselves.
 pub check Viewer { reader: Reader, pub readonly role: Role, pub readonly course: Course }
@@ -51,5 +51,10 @@ pub fn Viewer.row<T: Copy + Owned + store.Row>(
   lesson_id: Str,
 ) -> T? {
   stored = try table.get(@key(lesson_id))
+  stored.read(@reader)
+}
+
+pub fn Viewer.review(self, state: State, lesson_id: Str, passage_id: Str) -> Review? {
+  stored = try state.reviews.get((@course_id(), lesson_id, passage_id))
   stored.read(@reader)
 }

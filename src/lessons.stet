@@ -4,24 +4,45 @@ import json { Json }
 import server/http { Request, Response, SignedIn }
 import server/verbs { Verbs }
 import ./access { Viewer }
-import ./state { database, State }
+import ./state { database, Lesson, State, Verdict }
 
 pub fn add_routes(edit router: http.Router<Text>) {
   router.read("GET /courses/:course/lessons", list)
   router.write("DELETE /courses/:course/lessons/:lesson", delete)
 }
 
-pub data LessonView { id: Text, transcript_words: Size, draft: Text?, passages: Size }
+pub type Status = needs_script | in_review | needs_changes | ready
+
+// `open_passages` is how many of the draft's `passages` haven't been approved.
+pub data LessonView {
+  id: Text,
+  status: Status,
+  transcript_words: Size,
+  draft: Text?,
+  passages: Size,
+  open_passages: Size,
+}
+
 pub LessonView is Json { writes_null = true }
 
 pub fn lesson_view(state: State, viewer: Viewer, id: Str) -> LessonView {
   lesson = error.found(viewer.row(state.lessons, id))
+  passage_ids = lesson.draft?.passage_ids else []
+  verdicts = passage_ids.map(passage_id => viewer.review(state, id, passage_id)?.verdict)
   LessonView {
     id,
+    status: status(lesson, verdicts),
     transcript_words: lesson.transcript_words,
     draft: lesson.draft?.id,
-    passages: lesson.draft?.passage_ids.size else 0,
+    passages: verdicts.size,
+    open_passages: verdicts.count(verdict => verdict != :approved),
   }
+}
+
+fn status(lesson: Lesson, verdicts: [Verdict?]) -> Status {
+  if lesson.draft is none { return :needs_script }
+  if verdicts.has(:needs_changes) { return :needs_changes }
+  if verdicts.has(none) { :in_review } else { :ready }
 }
 
 pub data LessonList { lessons: List<LessonView> }

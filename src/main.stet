@@ -13,6 +13,7 @@ import server/saved_state
 import ./accounts
 import ./courses
 import ./lessons
+import ./review
 import ./state { database }
 import ./uploads
 import ./access
@@ -26,6 +27,7 @@ fn add_routes(edit router: http.Router<Text>) {
   courses.add_routes(edit router)
   lessons.add_routes(edit router)
   uploads.add_routes(edit router)
+  review.add_routes(edit router)
   router.health("/healthz", () => true)
 }
 
@@ -39,7 +41,10 @@ fn main() {
   host = settings.host("HOST") else "127.0.0.1"
   port = settings.port("PORT") else 8080
 
-  http_config = http.Config { max_body: 65_536, logged_params: ["course", "lesson", "member"] }
+  http_config = http.Config {
+    max_body: 65_536,
+    logged_params: ["course", "lesson", "passage", "member"],
+  }
 
   // Check the settings first, since opening the data may upgrade it, and that can't be undone.
   http_config.validate(host)

@@ -131,7 +131,7 @@ fn post_scripts(client: TestClient, course: Str, scripts: [(Text, Text)]) -> Rep
   client.post("{course}/scripts", json.object().put("scripts", listed).finish())
 }
 
-// The second and third sentences of this script are flagged, as separate passages.
+// The second and fourth sentences of this script are flagged, as separate passages.
 const rough = "use iuse esteite … baixa os pacotes … muito bem … tchau"
 const corrected = "Use `useState`. Instale tudo. Muito bem. Encerramos aqui."
 
@@ -191,6 +191,55 @@ test "uploads at the same time never leave a draft that was built from old input
   })
 }
 
+// Adds "aula-01" with the corrected script, and returns its path.
+fn add_lesson(client: TestClient, course: Str) -> Text {
+  _ = put_transcript(client, course, "aula-01", rough)
+  _ = post_scripts(client, course, [("aula-01", corrected)])
+  "{course}/lessons/aula-01"
+}
+
+fn review_path(client: TestClient, lesson: Str, passage: Int) -> Text {
+  "{lesson}/passages/{client.get("{lesson}/draft").text_at("passages.{passage}.id")}/review"
+}
+
+const approval = `{"verdict":"approved"}`
+
+test "the teacher sees each flagged passage beside what was heard, and reviews it" with scenarios {
+  with_server(() => {
+    (ana, bia, course) = staffed_course()
+    lesson = add_lesson(bia, course)
+    shown = ana.get("{lesson}/draft")
+    expect shown.json_at("captions.0") == `{"start_ms":0,"end_ms":2500,"lines":["Use useState."]}`
+    expect shown.text_at("passages.0.captions.0.lines.0") == "Instale tudo."
+    expect shown.text_at("passages.0.heard") == "baixa os pacotes"
+    expect shown.json_at("passages.0.flags")
+      == `{"low_agreement":true,"too_fast":false,"long_line":false}`
+
+    (first, second) = (review_path(ana, lesson, 0), review_path(ana, lesson, 1))
+    expect bia.put(first, approval).status() == 403
+    expect ana.put(first, approval).text_at("status") == "in_review"
+    expect ana.put(second, `{"verdict":"needs_changes","note":"É tchau."}`).text_at("status")
+      == "needs_changes"
+    expect bia.get("{lesson}/draft").text_at("passages.1.review.note") == "É tchau."
+    expect ana.put(second, approval).text_at("status") == "ready"
+  })
+}
+
+test "a new script keeps the reviews of only the passages that it leaves alone" with scenarios {
+  with_server(() => {
+    (ana, bia, course) = staffed_course()
+    lesson = add_lesson(bia, course)
+    (first, second) = (review_path(ana, lesson, 0), review_path(ana, lesson, 1))
+    for path in [first, second] { _ = ana.put(path, approval) }
+
+    changed = post_scripts(bia, course, [("aula-01", corrected.replace("aqui", "assim"))])
+    expect changed.int_at("lessons.0.passages") == 2
+      and changed.int_at("lessons.0.open_passages") == 1
+    expect ana.get("{lesson}/draft").json_at("passages.1.review") == "null"
+    expect ana.put(second, approval).status() == 404
+  })
+}
+
 test "an old session needs the password to delete the account" with scenarios {
   with_server(() => {
     ana = sign_up("ana")
@@ -200,7 +249,7 @@ test "an old session needs the password to delete the account" with scenarios {
   })
 }
 
-// The next three tests find each route by themselves, starting from this.
+// The next two tests find each route by themselves, starting from this.
 fn set_up_customer(name: Str) -> Customer {
   (teacher, spare_session) = (sign_up(name), log_in(name))
   (assistant, dismissed) = (sign_up("{name}-assistant"), sign_up("{name}-dismissed"))
@@ -208,10 +257,12 @@ fn set_up_customer(name: Str) -> Customer {
   _ = add_assistant(teacher, course, assistant)
   _ = put_transcript(assistant, course, "aula-01", "bom dia {name} … baixa os pacotes")
   _ = post_scripts(assistant, course, [("aula-01", "Bom dia, {name}. Instale tudo.")])
+  _ = teacher.put(review_path(teacher, "{course}/lessons/aula-01", 0), approval)
   Customer {
     people: [teacher, assistant],
     refused: [
       (assistant, "DELETE /courses/:course"),
+      (assistant, "PUT /courses/:course/lessons/:lesson/passages/*"),
       (assistant, "DELETE /courses/:course/lessons/:lesson"),
       (assistant, "POST DELETE /courses/:course/assistants/*"),
     ],
@@ -236,13 +287,16 @@ test "no sequence of requests breaks a rule" (seed: request_search.Seed) with sc
   request_search.run(with_server, seed, set_up_customer)
 }
 
+// This tries every id and word of its scene in every input, so the scene has to be small.
 test "nobody else can tell that Ana has a course" with scenarios {
+  set_time_limit(5m)
   two_worlds.run(with_server, worlds => {
-    (ana, caio) = (set_up_customer("ana").people[0], set_up_customer("caio").people[0])
-    _ = worlds.secretly(
-      owner: ana,
-      outsiders: [caio, anonymous()],
-      () => ana.post("/courses", `{"title":"Segredo"}`),
-    )
+    (ana, caio) = (sign_up("ana"), sign_up("caio"))
+    _ = add_course(caio)
+    _ = worlds.secretly(owner: ana, outsiders: [caio, anonymous()], () => {
+      course = add_course(ana)
+      _ = put_transcript(ana, course, "aula-01", "oi")
+      post_scripts(ana, course, [("aula-01", "Segredo")])
+    })
   })
 }

@@ -1,4 +1,5 @@
 // Flags the passages that the teacher has to review.
+import json
 import ./captions { Caption }
 import ./limits { Limits }
 import ./script { Word }
@@ -6,6 +7,7 @@ import ./timing { TimedWord }
 import ./transcript { HeardWord }
 
 pub data Flags { low_agreement: Bool = false, too_fast: Bool = false, long_line: Bool = false }
+pub Flags is json.Json
 
 fn Flags.any(self) -> Bool { @low_agreement or @too_fast or @long_line }
 

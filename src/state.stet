@@ -43,6 +43,13 @@ pub data DraftSummary { id: Text, words: Size, passage_ids: List<Text> }
 
 pub data Transcript { words: List<HeardWord> }
 
+pub type Verdict = approved | needs_changes
+pub type Note = Text where it.char_count() <= 2000
+
+// What the teacher decided about a flagged passage.
+pub data Review { verdict: Verdict, note: Note = "" }
+pub Review is json.Json
+
 pub type State {
   // These are private, so that other modules only get a course by naming one of its members.
   courses: store.Table<Text, Course, store.InMemory, CourseIndexes> = store.Table(),
@@ -55,6 +62,9 @@ pub type State {
   pub lessons: store.Table<(Text, Text), Private<Lesson>> = store.Table(),
   pub transcripts: store.Table<(Text, Text), Private<Transcript>> = store.Table(),
   pub drafts: store.Table<(Text, Text), Private<Draft>> = store.Table(),
+
+  // By course, lesson and passage.
+  pub reviews: store.Table<(Text, Text, Text), Private<Review>> = store.Table(),
 }
 
 pub State is store.Tables
@@ -71,10 +81,11 @@ pub fn State.remove_course(edit self, id: Str) {
 
 pub fn State.remove_lesson(edit self, course_id: Str, lesson_id: Str) {
   // A new table won't compile until it's listed here.
-  State { courses: _, assistants: _, lessons: _, transcripts: _, drafts: _ } = self
+  State { courses: _, assistants: _, lessons: _, transcripts: _, drafts: _, reviews: _ } = self
   @lessons.remove((course_id, lesson_id))
   @transcripts.remove((course_id, lesson_id))
   @drafts.remove((course_id, lesson_id))
+  _ = @reviews.remove_range(:under((course_id, lesson_id)))
 }
 
 // Returns none unless the member belongs to that course.
@@ -132,7 +143,7 @@ pub State is saved_state.Stored {
   // This runs after every change, whichever route made it. If a rule is broken, nothing is saved.
   fn rules(before: State, after: State, edit tx: Tx) {
     // A new table won't compile until it's listed here.
-    State { courses, assistants, lessons, transcripts, drafts } = after
+    State { courses, assistants, lessons, transcripts, drafts, reviews } = after
 
     by_teacher = courses.all_old_rows(before.courses, course => course.teacher == tx.user_id)
       and courses.all_new_values(before.courses, course => course.teacher, id => id == tx.user_id)
@@ -164,5 +175,13 @@ pub State is saved_state.Stored {
       and before.allows_uploads(tx.user_id, before.transcripts, transcripts)
       and before.allows_uploads(tx.user_id, before.drafts, drafts)
     tx.guard_rule("only a course's members upload to it, and only its teacher deletes", by_members)
+
+    // An assistant's upload removes the reviews of the passages that it replaces.
+    reviewed = reviews.all_changes(before.reviews, ((course_id, _, _), _, row) => match row {
+      some(saved) => saved.owner == course_id and before.teaches(tx.user_id, course_id)
+      none => before.membership(course_id, tx.user_id) is not none
+    })
+
+    tx.guard_rule("only the teacher reviews a passage", reviewed)
   }
 }

@@ -10,7 +10,8 @@ fn draft_of(text: Str) -> Draft {
 
 const key: (Text, Text) = ("react", "aula-01")
 
-// Ana teaches the course "react", and Bia assists her. It has one lesson.
+// Ana teaches the course "react", and Bia assists her. It has one lesson, whose passage is
+// approved.
 fn sample_state() -> State {
   var state = State {}
   state.add_course("react", course_by("ana"))
@@ -18,6 +19,7 @@ fn sample_state() -> State {
   state.lessons.put(key, Private("react", Lesson { version: "1", transcript_words: 0 }))
   state.transcripts.put(key, Private("react", Transcript { words: [] }))
   state.drafts.put(key, Private("react", draft_of("Instale tudo.")))
+  review(edit state, :approved)
   state
 }
 
@@ -74,12 +76,27 @@ test "only a course's members upload to it, and only its teacher deletes" {
   expect not is_allowed("bia", state => state.remove_lesson("react", "aula-01"))
 }
 
+// Reviews the draft's only passage.
+fn review(edit state: State, verdict: Verdict) {
+  state.reviews.put(
+    ("react", "aula-01", draft_of("Instale tudo.").flagged[0].id),
+    Private("react", Review { verdict }),
+  )
+}
+
+test "only the teacher reviews a passage" {
+  expect is_allowed("ana", state => review(edit state, :needs_changes))
+  expect not is_allowed(each("bia", "caio"), state => review(edit state, :needs_changes))
+  expect is_allowed("bia", state => state.reviews.clear())
+  expect not is_allowed("caio", state => state.reviews.clear())
+}
+
 test "a removed member's courses are deleted, and nobody else's are" {
   var state = sample_state(), tx = saved_state.fake_tx("ana", Moment.epoch())
   state.add_course("vue", course_by("caio"))
   state.add_assistant("vue", "ana", "ana")
   state.remove_member(edit tx, "ana")
   expect state.assistants.size() + state.lessons.size() + state.transcripts.size() == 0
-  expect state.drafts.size() == 0
+  expect state.drafts.size() + state.reviews.size() == 0
   expect state.courses.all().keys() == ["vue"]
 }

@@ -1,0 +1,81 @@
+// The routes for reviewing a lesson's draft.
+import error
+import json { Json }
+import server/http { Request, Response, SignedIn }
+import server/private_rows { Private }
+import server/verbs { Verbs }
+import ./access
+import ./captions { Caption }
+import ./lessons
+import ./passages { Flags }
+import ./state { database, Note, Review, Verdict }
+
+pub fn add_routes(edit router: http.Router<Text>) {
+  router.read("GET /courses/:course/lessons/:lesson/draft", show_draft)
+  router.write("PUT /courses/:course/lessons/:lesson/passages/:passage/review", put_review)
+}
+
+data CaptionView { start_ms: Int, end_ms: Int, lines: List<Text> }
+
+data PassageView {
+  id: Text,
+  flags: Flags,
+  captions: List<CaptionView>,
+  heard: Text,
+  review: Review?,
+}
+
+PassageView is Json { writes_null = true }
+
+data DraftView is Json {
+  id: Text,
+  passages: List<PassageView>,
+  captions: List<CaptionView>,
+  script: Text,
+}
+
+fn caption_view(caption: Caption) -> CaptionView {
+  CaptionView { start_ms: caption.start_ms, end_ms: caption.end_ms, lines: caption.lines() }
+}
+
+fn show_draft(caller: SignedIn<Text>, request: Request, course: Str, lesson: Str) -> DraftView {
+  database.read(request, state => {
+    viewer = access.viewer_for(state, caller, course)
+    draft = error.found(viewer.row(state.drafts, lesson))
+    flagged = draft.flagged.map(it => PassageView {
+      id: it.id,
+      flags: it.passage.flags,
+      captions: draft.captions[it.passage.from..it.passage.to].map(caption_view),
+      heard: it.passage.heard,
+      review: viewer.review(state, lesson, it.id),
+    })
+
+    DraftView {
+      id: draft.id,
+      passages: flagged,
+      captions: draft.captions.map(caption_view),
+      script: draft.script,
+    }
+  })
+}
+
+data NewReview is Json { verdict: Verdict, note: Note = "" }
+
+// A passage that an upload has replaced gets 404.
+fn put_review(
+  caller: SignedIn<Text>,
+  request: Request,
+  course: Str,
+  lesson: Str,
+  passage: Str,
+  new: NewReview,
+) -> Response {
+  database.write(request, caller, (state, tx) => {
+    viewer = access.writer_for(state, tx, course, :review)
+    summary = error.found(viewer.row(state.lessons, lesson)?.draft)
+    if not summary.passage_ids.has(passage) { fail error.not_found() }
+    review = Review { verdict: new.verdict, note: new.note }
+    state.reviews.put((course, lesson, passage), Private(course, review))
+    http.json_of(200, lessons.lesson_view(state, viewer, lesson))
+  })
+}
