@@ -74,6 +74,7 @@ fn anchors(script: [Text], heard: [Text]) -> List<Anchor> {
 // The keys of both sides, and the matches of the script's words so far.
 type Aligner { script: List<Text>, heard: List<Text>, matches: List<Match?> = [] }
 
+// allow(may-not-terminate): each level halves both spans.
 fn Aligner.align(edit self, script: Span, heard: Span) {
   if min(script.size(), heard.size()) <= max_search_side {
     found = search(@script[script.from..script.to], @heard[heard.from..heard.to], heard.from)

@@ -4,14 +4,14 @@ import json { Json }
 import server/http { Request, Response, SignedIn }
 import server/verbs { Verbs }
 import ./access { Viewer }
-import ./state { database, Lesson, State, Verdict }
+import ./state { database, State, Verdict }
 
 pub fn add_routes(edit router: http.Router<Text>) {
   router.read("GET /courses/:course/lessons", list)
   router.write("DELETE /courses/:course/lessons/:lesson", delete)
 }
 
-pub type Status = needs_script | in_review | needs_changes | ready
+pub type Status = needs_script | in_review | needs_changes | ready | accepted
 
 // `open_passages` is how many of the draft's `passages` haven't been approved.
 pub data LessonView {
@@ -19,6 +19,7 @@ pub data LessonView {
   status: Status,
   transcript_words: Size,
   draft: Text?,
+  accepted_draft: Text?,
   passages: Size,
   open_passages: Size,
 }
@@ -29,19 +30,22 @@ pub fn lesson_view(state: State, viewer: Viewer, id: Str) -> LessonView {
   lesson = error.found(viewer.row(state.lessons, id))
   passage_ids = lesson.draft?.passage_ids else []
   verdicts = passage_ids.map(passage_id => viewer.review(state, id, passage_id)?.verdict)
+  accepted_draft = viewer.row(state.accepted, id)?.draft
   LessonView {
     id,
-    status: status(lesson, verdicts),
+    status: status(lesson.draft?.id, accepted_draft, verdicts),
     transcript_words: lesson.transcript_words,
     draft: lesson.draft?.id,
+    accepted_draft,
     passages: verdicts.size,
     open_passages: verdicts.count(verdict => verdict != :approved),
   }
 }
 
-fn status(lesson: Lesson, verdicts: [Verdict?]) -> Status {
-  if lesson.draft is none { return :needs_script }
+fn status(draft: Text?, accepted_draft: Text?, verdicts: [Verdict?]) -> Status {
+  if draft is none { return :needs_script }
   if verdicts.has(:needs_changes) { return :needs_changes }
+  if draft == accepted_draft { return :accepted }
   if verdicts.has(none) { :in_review } else { :ready }
 }
 

@@ -18,9 +18,13 @@ import ./state { database }
 import ./uploads
 import ./access
 
-// A course's rows can only be read for one of its members. That takes this claim and those in
-// access.stet. It trusts sign-in, and doesn't follow what has already been read.
-claim never uses private_rows.read_as except [access.viewer_for, access.writer_for]
+// A course's rows can only be read for one of its members, or by the rules. That takes this claim
+// and those in access.stet. It trusts sign-in, and doesn't follow what has already been read.
+claim never uses private_rows.read_as except [
+  access.viewer_for,
+  access.writer_for,
+  state.State.rules,
+]
 
 fn add_routes(edit router: http.Router<Text>) {
   accounts.add_routes(edit router)

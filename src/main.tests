@@ -240,6 +240,107 @@ test "a new script keeps the reviews of only the passages that it leaves alone" 
   })
 }
 
+fn accept(client: TestClient, lesson: Str, draft_id: Str) -> Reply {
+  client.post("{lesson}/accept", json.object().put("draft", draft_id).finish())
+}
+
+// Approves every passage, and returns the draft's id.
+fn approve_all(teacher: TestClient, lesson: Str) -> Text {
+  shown = teacher.get("{lesson}/draft")
+  for at in 0..shown.int_at("passages.size") {
+    expect teacher.put(review_path(teacher, lesson, at), approval).status() == 200
+  }
+
+  shown.text_at("id")
+}
+
+test "the teacher accepts a lesson once every passage is approved" with scenarios {
+  with_server(() => {
+    (ana, bia, course) = staffed_course()
+    lesson = add_lesson(bia, course)
+    id = ana.get("{lesson}/draft").text_at("id")
+    _ = ana.put(review_path(ana, lesson, 0), approval)
+    expect accept(ana, lesson, id).text_at("error") == "open_passages"
+    _ = ana.put(review_path(ana, lesson, 1), `{"verdict":"needs_changes"}`)
+    expect accept(ana, lesson, id).text_at("error") == "open_passages"
+
+    _ = approve_all(ana, lesson)
+    expect accept(bia, lesson, id).status() == 403
+    expect ana.get("{lesson}/captions.vtt").status() == 404
+    expect accept(ana, lesson, id).text_at("status") == "accepted"
+
+    file = bia.get("{lesson}/captions.vtt")
+    expect file.header("content-type") == "text/vtt; charset=utf-8"
+    expect file.body.starts_with("WEBVTT\n\n00:00:00.000 --> 00:00:02.500\nUse useState.\n")
+    expect file.body == bia.get("{lesson}/draft.vtt").body
+  })
+}
+
+test "accepted captions outlast later uploads, until the teacher accepts others" with scenarios {
+  with_server(() => {
+    (ana, bia, course) = staffed_course()
+    lesson = add_lesson(bia, course)
+    first = approve_all(ana, lesson)
+    _ = accept(ana, lesson, first)
+    file = ana.get("{lesson}/captions.vtt").body
+    expect post_scripts(bia, course, [("aula-01", corrected)]).text_at("lessons.0.status")
+      == "accepted"
+
+    _ = post_scripts(bia, course, [("aula-01", corrected.replace("bem.", "bem!"))])
+    expect put_transcript(bia, course, "aula-01", rough).text_at("status") == "ready"
+    expect accept(ana, lesson, first).text_at("error") == "draft_changed"
+    expect ana.get("{lesson}/captions.vtt").body == file
+
+    _ = accept(ana, lesson, approve_all(ana, lesson))
+    expect ana.get("{lesson}/captions.vtt").contains("Muito bem!")
+  })
+}
+
+test "an upload that races with the teacher is never accepted unseen" with scenarios {
+  with_server(() => {
+    (ana, bia, course) = staffed_course()
+    lesson = add_lesson(bia, course)
+    (id, seen) = (approve_all(ana, lesson), ana.get("{lesson}/draft.vtt").body)
+    replies = simulate(only: [], () => tasks.map_index(2, i => {
+      if i == 0 {
+        accept(ana, lesson, id)
+      } else {
+        post_scripts(bia, course, [("aula-01", corrected.replace("bem.", "bem!"))])
+      }
+    }))
+
+    expect replies[1].status() == 200
+    file = ana.get("{lesson}/captions.vtt")
+    if replies[0].status() == 200 {
+      expect file.body == seen
+    } else {
+      expect replies[0].text_at("error") == "draft_changed" and file.status() == 404
+    }
+  })
+}
+
+// This runs with a crash, a power loss, a full disk or a failed sync at each write in turn.
+test "whatever fails, an upload is saved whole or not at all, and what's acknowledged is kept"
+    with scenarios {
+  with_server(() => {
+    (ana, bia, course) = staffed_course()
+    lesson = add_lesson(bia, course)
+    for id in ["aula-02", "aula-03"] { _ = put_transcript(bia, course, id, "bom dia") }
+    (draft_id, seen) = (approve_all(ana, lesson), ana.get("{lesson}/draft.vtt").body)
+    (upload, acceptance) = simulate(
+      () => (
+        post_scripts(bia, course, [("aula-02", "Bom dia."), ("aula-03", "Bom dia!")]),
+        accept(ana, lesson, draft_id),
+      )
+    )
+
+    saved = ana.get("{course}/lessons")
+    expect saved.text_at("lessons.1.status") == saved.text_at("lessons.2.status")
+    if upload.end is :status(200) { expect saved.text_at("lessons.1.status") == "ready" }
+    if acceptance.end is :status(200) { expect ana.get("{lesson}/captions.vtt").body == seen }
+  })
+}
+
 test "an old session needs the password to delete the account" with scenarios {
   with_server(() => {
     ana = sign_up("ana")
@@ -257,11 +358,13 @@ fn set_up_customer(name: Str) -> Customer {
   _ = add_assistant(teacher, course, assistant)
   _ = put_transcript(assistant, course, "aula-01", "bom dia {name} … baixa os pacotes")
   _ = post_scripts(assistant, course, [("aula-01", "Bom dia, {name}. Instale tudo.")])
-  _ = teacher.put(review_path(teacher, "{course}/lessons/aula-01", 0), approval)
+  lesson = "{course}/lessons/aula-01"
+  _ = accept(teacher, lesson, approve_all(teacher, lesson))
   Customer {
     people: [teacher, assistant],
     refused: [
       (assistant, "DELETE /courses/:course"),
+      (assistant, "POST /courses/:course/lessons/:lesson/accept"),
       (assistant, "PUT /courses/:course/lessons/:lesson/passages/*"),
       (assistant, "DELETE /courses/:course/lessons/:lesson"),
       (assistant, "POST DELETE /courses/:course/assistants/*"),
@@ -293,10 +396,16 @@ test "nobody else can tell that Ana has a course" with scenarios {
   two_worlds.run(with_server, worlds => {
     (ana, caio) = (sign_up("ana"), sign_up("caio"))
     _ = add_course(caio)
-    _ = worlds.secretly(owner: ana, outsiders: [caio, anonymous()], () => {
-      course = add_course(ana)
+    secret = worlds.secretly(owner: ana, outsiders: [caio, anonymous()], () => {
+      created = ana.post("/courses", `{"title":"Segredo"}`)
+      course = "/courses/{created.text_at("id")}"
       _ = put_transcript(ana, course, "aula-01", "oi")
-      post_scripts(ana, course, [("aula-01", "Segredo")])
+      _ = post_scripts(ana, course, [("aula-01", "Oi!")])
+      created
     })
+
+    lesson = "/courses/{secret.text_at("id")}/lessons/aula-01"
+    draft_id = draft.build("Oi!", spoken("oi"), limits.Limits {}).id
+    for outsider in [caio, anonymous()] { _ = accept(outsider, lesson, draft_id) }
   })
 }

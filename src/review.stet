@@ -1,4 +1,4 @@
-// The routes for reviewing a lesson's draft.
+// The routes for reviewing and accepting a lesson's draft, and for downloading its captions.
 import error
 import json { Json }
 import server/http { Request, Response, SignedIn }
@@ -8,11 +8,15 @@ import ./access
 import ./captions { Caption }
 import ./lessons
 import ./passages { Flags }
-import ./state { database, Note, Review, Verdict }
+import ./state { Accepted, database, Note, Review, Verdict }
+import ./webvtt
 
 pub fn add_routes(edit router: http.Router<Text>) {
   router.read("GET /courses/:course/lessons/:lesson/draft", show_draft)
   router.write("PUT /courses/:course/lessons/:lesson/passages/:passage/review", put_review)
+  router.write("POST /courses/:course/lessons/:lesson/accept", accept)
+  router.read("GET /courses/:course/lessons/:lesson/draft.vtt", download_draft)
+  router.read("GET /courses/:course/lessons/:lesson/captions.vtt", download_accepted)
 }
 
 data CaptionView { start_ms: Int, end_ms: Int, lines: List<Text> }
@@ -78,4 +82,54 @@ fn put_review(
     state.reviews.put((course, lesson, passage), Private(course, review))
     http.json_of(200, lessons.lesson_view(state, viewer, lesson))
   })
+}
+
+// The teacher names the draft that they looked at, in case an upload has replaced it since.
+data Acceptance is Json { draft: Text }
+
+fn accept(
+  caller: SignedIn<Text>,
+  request: Request,
+  course: Str,
+  lesson: Str,
+  seen: Acceptance,
+) -> Response {
+  database.write(request, caller, (state, tx) => {
+    viewer = access.writer_for(state, tx, course, :review)
+    draft = error.found(viewer.row(state.drafts, lesson))
+    if draft.id != seen.draft {
+      fail error.conflict("that isn't the lesson's current draft", code: "draft_changed")
+    }
+
+    if lessons.lesson_view(state, viewer, lesson).open_passages > 0 {
+      fail error.conflict("some flagged passages aren't approved", code: "open_passages")
+    }
+
+    accepted = Accepted { draft: draft.id, file: webvtt.write(draft.captions) }
+    state.accepted.put(viewer.key(lesson), Private(course, accepted))
+    http.json_of(200, lessons.lesson_view(state, viewer, lesson))
+  })
+}
+
+fn download_draft(caller: SignedIn<Text>, request: Request, course: Str, lesson: Str) -> Response {
+  webvtt_response(database.read(request, state => {
+    viewer = access.viewer_for(state, caller, course)
+    webvtt.write(error.found(viewer.row(state.drafts, lesson)).captions)
+  }))
+}
+
+fn download_accepted(
+  caller: SignedIn<Text>,
+  request: Request,
+  course: Str,
+  lesson: Str,
+) -> Response {
+  webvtt_response(database.read(request, state => {
+    viewer = access.viewer_for(state, caller, course)
+    error.found(viewer.row(state.accepted, lesson)).file
+  }))
+}
+
+fn webvtt_response(take file: Text) -> Response {
+  http.bytes(200, "text/vtt; charset=utf-8", file.into_bytes())
 }

@@ -1,12 +1,13 @@
 // The stored data, and the rules that it follows. Rows are kept in memory, and each change is
 // synced to a log on disk before its response is sent.
 import json
-import server/private_rows { Private }
+import server/private_rows { Private, Reader }
 import server/saved_state { Tx }
 import server/store
 import ./draft { Draft }
 import ./limits { Limits }
 import ./transcript { HeardWord }
+import ./webvtt
 
 const max_courses = 50
 const max_assistants = 50
@@ -50,6 +51,9 @@ pub type Note = Text where it.char_count() <= 2000
 pub data Review { verdict: Verdict, note: Note = "" }
 pub Review is json.Json
 
+// The file itself is saved, so that neither an upload nor a later release can change it.
+pub data Accepted { draft: Text, file: Text }
+
 pub type State {
   // These are private, so that other modules only get a course by naming one of its members.
   courses: store.Table<Text, Course, store.InMemory, CourseIndexes> = store.Table(),
@@ -62,6 +66,7 @@ pub type State {
   pub lessons: store.Table<(Text, Text), Private<Lesson>> = store.Table(),
   pub transcripts: store.Table<(Text, Text), Private<Transcript>> = store.Table(),
   pub drafts: store.Table<(Text, Text), Private<Draft>> = store.Table(),
+  pub accepted: store.Table<(Text, Text), Private<Accepted>> = store.Table(),
 
   // By course, lesson and passage.
   pub reviews: store.Table<(Text, Text, Text), Private<Review>> = store.Table(),
@@ -81,10 +86,20 @@ pub fn State.remove_course(edit self, id: Str) {
 
 pub fn State.remove_lesson(edit self, course_id: Str, lesson_id: Str) {
   // A new table won't compile until it's listed here.
-  State { courses: _, assistants: _, lessons: _, transcripts: _, drafts: _, reviews: _ } = self
+  State {
+    courses: _,
+    assistants: _,
+    lessons: _,
+    transcripts: _,
+    drafts: _,
+    accepted: _,
+    reviews: _,
+  } = self
+
   @lessons.remove((course_id, lesson_id))
   @transcripts.remove((course_id, lesson_id))
   @drafts.remove((course_id, lesson_id))
+  @accepted.remove((course_id, lesson_id))
   _ = @reviews.remove_range(:under((course_id, lesson_id)))
 }
 
@@ -130,6 +145,18 @@ fn State.allows_uploads<T: Copy + Owned + Equal + store.Row>(
   })
 }
 
+// Whether `row` holds the lesson's draft, and every passage of that draft is approved.
+fn State.is_approved_draft(self, reader: Reader, lesson_id: Str, row: Private<Accepted>) -> Bool {
+  accepted = row.read(reader) else return false
+  stored = @drafts.get((reader.owner, lesson_id)) else return false
+  current = stored.read(reader) else return false
+  accepted == Accepted { draft: current.id, file: webvtt.write(current.captions) }
+    and current.flagged.all(passage => {
+      @reviews.get((reader.owner, lesson_id, passage.id)) is some(review)
+        and review.read(reader)?.verdict == :approved
+    })
+}
+
 // Deletes the courses that a removed member taught, and takes them off the others. The library
 // calls it as that member.
 pub fn State.remove_member(edit self, edit tx: Tx, _member_id: Str) {
@@ -143,7 +170,7 @@ pub State is saved_state.Stored {
   // This runs after every change, whichever route made it. If a rule is broken, nothing is saved.
   fn rules(before: State, after: State, edit tx: Tx) {
     // A new table won't compile until it's listed here.
-    State { courses, assistants, lessons, transcripts, drafts, reviews } = after
+    State { courses, assistants, lessons, transcripts, drafts, accepted, reviews } = after
 
     by_teacher = courses.all_old_rows(before.courses, course => course.teacher == tx.user_id)
       and courses.all_new_values(before.courses, course => course.teacher, id => id == tx.user_id)
@@ -183,5 +210,17 @@ pub State is saved_state.Stored {
     })
 
     tx.guard_rule("only the teacher reviews a passage", reviewed)
+
+    approved = accepted.all_changes(before.accepted, ((course_id, lesson_id), _, row) => {
+      before.teaches(tx.user_id, course_id) and match row {
+        some(saved) => before.is_approved_draft(private_rows.read_as(course_id), lesson_id, saved)
+        none => not lessons.has((course_id, lesson_id))
+      }
+    })
+
+    tx.guard_rule(
+      "accepted captions change only when the teacher accepts an approved draft",
+      approved,
+    )
   }
 }

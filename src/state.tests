@@ -25,7 +25,10 @@ fn sample_state() -> State {
 
 // Returns whether the rules let `user_id` make this edit to the sample.
 fn is_allowed(user_id: Str, make_edit: fn(edit State)) -> Bool {
-  before = sample_state()
+  is_allowed_from(sample_state(), user_id, make_edit)
+}
+
+fn is_allowed_from(before: State, user_id: Str, make_edit: fn(edit State)) -> Bool {
   var after = copy before, tx = saved_state.fake_tx(user_id, Moment.epoch())
   make_edit(edit after)
   saved_state.run_rules(before, after, edit tx)
@@ -91,12 +94,42 @@ test "only the teacher reviews a passage" {
   expect not is_allowed("caio", state => state.reviews.clear())
 }
 
+// Accepts the captions of `text` under the id of the lesson's draft.
+fn accept(edit state: State, text: Str = "Instale tudo.") {
+  accepted = Accepted {
+    draft: draft_of("Instale tudo.").id,
+    file: webvtt.write(draft_of(text).captions),
+  }
+
+  state.accepted.put(key, Private("react", accepted))
+}
+
+test "only the teacher accepts, and only the draft whose passages are all approved" {
+  expect is_allowed("ana", state => accept(edit state))
+  expect not is_allowed(each("bia", "caio"), state => accept(edit state))
+  expect not is_allowed("ana", state => accept(edit state, "Outra coisa."))
+
+  var before = sample_state()
+  review(edit before, :needs_changes)
+  expect not is_allowed_from(before, "ana", state => accept(edit state))
+  before.reviews.clear()
+  expect not is_allowed_from(before, "ana", state => accept(edit state))
+}
+
+test "accepted captions are only removed with their lesson" {
+  var before = sample_state()
+  accept(edit before)
+  expect not is_allowed_from(before, each("ana", "bia"), state => state.accepted.remove(key))
+  expect is_allowed_from(before, "ana", state => state.remove_lesson("react", "aula-01"))
+}
+
 test "a removed member's courses are deleted, and nobody else's are" {
   var state = sample_state(), tx = saved_state.fake_tx("ana", Moment.epoch())
   state.add_course("vue", course_by("caio"))
   state.add_assistant("vue", "ana", "ana")
+  accept(edit state)
   state.remove_member(edit tx, "ana")
   expect state.assistants.size() + state.lessons.size() + state.transcripts.size() == 0
-  expect state.drafts.size() + state.reviews.size() == 0
+  expect state.drafts.size() + state.reviews.size() + state.accepted.size() == 0
   expect state.courses.all().keys() == ["vue"]
 }
