@@ -77,7 +77,8 @@ fn put_transcript(
   })
 }
 
-data NewScript { lesson: LessonId, text: Text }
+type ScriptText = Text where it.size <= 1_000_000
+data NewScript { lesson: LessonId, text: ScriptText }
 type ScriptList = List<NewScript> where 1 <= it.size <= max_lessons
 data NewScripts is Json { scripts: ScriptList }
 

@@ -1,9 +1,29 @@
 #!/usr/bin/env python3
-"""Tries the built server, on real sockets and files."""
+"""Takes the largest course that the quotas allow through the built server."""
+import html
+import itertools
 import json
 import os
+import random
+import re
 import subprocess
+import time
+import urllib.error
 import urllib.request
+
+LESSON_WORDS = 50_000
+LESSONS = 20
+
+# Each code name, and what a recognizer makes of it.
+CODE = [
+    ("`useState`", "iuse esteite"),
+    ("`console.log`", "console ponto log"),
+    ("`<div>`", "divi"),
+    ("`git commit --amend`", "guite comite amende"),
+]
+SYLLABLES = "de a con ta mos ri que pa lu ção".split()
+WORDS = ["".join(parts) for n in (1, 2, 3) for parts in itertools.product(SYLLABLES, repeat=n)]
+WEIGHTS = list(itertools.accumulate(1 / rank for rank in range(1, len(WORDS) + 1)))
 
 
 def start():
@@ -28,10 +48,124 @@ def join(name):
     return call(None, "POST", "/join", {"name": name, "password": "a long password"})["token"]
 
 
+def refusal(*request):
+    try:
+        call(*request)
+    except urllib.error.HTTPError as reply:
+        return json.load(reply)["error"]
+
+
+def timed(label, *request):
+    began = time.monotonic()
+    reply = call(*request)
+    print(f"{label}: {time.monotonic() - began:.2f} s", flush=True)
+    return reply
+
+
+def make_lesson(seed):
+    """Returns a script, a noisy transcript, and the time at which each written word was spoken."""
+    rng = random.Random(seed)
+    script, heard, spoken_at = [], [], []
+
+    def common_word():
+        return rng.choices(WORDS, cum_weights=WEIGHTS)[0]
+
+    while len(heard) < LESSON_WORDS:
+        roll, word = rng.random(), common_word()
+        if len(heard) > LESSON_WORDS - 5:
+            written, said = word, word
+        elif roll < 0.04:
+            written, said = rng.choice(CODE)
+        elif roll < 0.10:
+            written, said = word, common_word()
+        elif roll < 0.13:
+            written, said = word + ",", word + " né"
+        else:
+            written, said = word + ("." if roll > 0.92 else ""), word
+        script.append(written)
+        spoken_at += [400 * (len(heard) + n) for n in range(len(written.split()))]
+        for text in said.split():
+            heard.append({"text": text, "start_ms": 400 * len(heard), "end_ms": 400 * len(heard) + 350})
+    return " ".join(script), heard, spoken_at
+
+
+def milliseconds(timestamp):
+    hours, minutes, seconds, ms = map(int, re.split("[:.]", timestamp))
+    return ((hours * 60 + minutes) * 60 + seconds) * 1000 + ms
+
+
+def check_file(file, script, spoken_at):
+    words, last_end, in_time = [], 0, 0
+    cues = file.split("\n\n")[1:]
+    for cue in cues:
+        times, *lines = cue.splitlines()
+        start_ms, end_ms = map(milliseconds, times.split(" --> "))
+        assert last_end <= start_ms < end_ms, cue
+        last_end = end_ms
+        in_time += abs(start_ms - spoken_at[len(words)]) <= 400
+        for line in map(html.unescape, lines):
+            assert len(line) <= 42, cue
+            words += line.split()
+    assert words == script.replace("`", "").split()
+    assert file.count("git commit --amend") == script.count("git commit --amend")
+    assert in_time >= 0.99 * len(cues), (in_time, len(cues))
+
+
+def check_most_lessons(token):
+    course = "/courses/" + call(token, "POST", "/courses", {"title": "Git"})["id"]
+    transcript = {"words": [{"text": "oi", "start_ms": 0, "end_ms": 86_400_000}]}
+    for n in range(1000):
+        call(token, "PUT", f"{course}/lessons/{n}/transcript", transcript)
+    assert refusal(token, "PUT", course + "/lessons/more/transcript", transcript) == "course_full"
+
+    # These scripts use up the course's words, so none of them can grow.
+    scripts = [{"lesson": str(n), "text": "palavra " * 1000} for n in range(1000)]
+    timed("most lessons", token, "POST", course + "/scripts", {"scripts": scripts})
+    longer = {"scripts": [{"lesson": "0", "text": "palavra " * 1001}]}
+    assert refusal(token, "POST", course + "/scripts", longer) == "course_full"
+
+
 def main():
     server = start()
     try:
-        assert call(join("ana"), "POST", "/courses", {"title": "React"})["title"] == "React"
+        ana, bia = join("ana"), join("bia")
+        course = "/courses/" + call(ana, "POST", "/courses", {"title": "React"})["id"]
+        call(ana, "POST", course + "/assistants", {"name": "bia"})
+        scripts, transcripts, spoken_at = zip(*map(make_lesson, range(LESSONS)))
+        for n, words in enumerate(transcripts):
+            call(bia, "PUT", f"{course}/lessons/{n:02}/transcript", {"words": words})
+        one_more = {"words": transcripts[0][:1]}
+        assert refusal(bia, "PUT", course + "/lessons/more/transcript", one_more) == "course_full"
+
+        def upload(label, texts):
+            body = {"scripts": [{"lesson": f"{n:02}", "text": text} for n, text in enumerate(texts)]}
+            return timed(label, bia, "POST", course + "/scripts", body)["lessons"]
+
+        # The slowest alignment, and then the most captions and passages.
+        assert all(it["passages"] for it in upload("wrong lessons", scripts[1:] + scripts[:1]))
+        upload("a caption for each word", [
+            "\n\n".join(word["text"] if n % 2 else "x" for n, word in enumerate(words))
+            for words in transcripts
+        ])
+        upload("whole course", scripts)
+
+        lesson = course + "/lessons/00"
+        timed("new transcript", bia, "PUT", lesson + "/transcript", {"words": transcripts[0]})
+        draft = timed("draft", ana, "GET", lesson + "/draft")
+        print(f"{len(draft['passages'])} passages in {len(draft['captions'])} captions")
+        for passage in draft["passages"]:
+            call(ana, "PUT", f"{lesson}/passages/{passage['id']}/review", {"verdict": "approved"})
+        timed("accept", ana, "POST", lesson + "/accept", {"draft": draft["id"]})
+
+        server.kill()
+        server.wait()
+        server = start()
+        check_file(call(bia, "GET", lesson + "/captions.vtt"), scripts[0], spoken_at[0])
+        for n in range(1, LESSONS):
+            check_file(call(ana, "GET", f"{course}/lessons/{n:02}/draft.vtt"), scripts[n], spoken_at[n])
+
+        timed("delete", ana, "DELETE", course)
+        check_most_lessons(ana)
         server.terminate()
         assert server.wait(10) == 0, "the server didn't stop cleanly"
     finally:
