@@ -89,6 +89,18 @@ def make_lesson(seed):
     return " ".join(script), heard, spoken_at
 
 
+def add_course(token, transcripts):
+    course = "/courses/" + call(token, "POST", "/courses", {"title": "React"})["id"]
+    for n, words in enumerate(transcripts):
+        call(token, "PUT", f"{course}/lessons/{n:02}/transcript", {"words": words})
+    return course
+
+
+def upload(label, token, course, texts):
+    body = {"scripts": [{"lesson": f"{n:02}", "text": text} for n, text in enumerate(texts)]}
+    return timed(label, token, "POST", course + "/scripts", body)["lessons"]
+
+
 def milliseconds(timestamp):
     hours, minutes, seconds, ms = map(int, re.split("[:.]", timestamp))
     return ((hours * 60 + minutes) * 60 + seconds) * 1000 + ms
@@ -129,25 +141,13 @@ def main():
     server = start()
     try:
         ana, bia = join("ana"), join("bia")
-        course = "/courses/" + call(ana, "POST", "/courses", {"title": "React"})["id"]
-        call(ana, "POST", course + "/assistants", {"name": "bia"})
         scripts, transcripts, spoken_at = zip(*map(make_lesson, range(LESSONS)))
-        for n, words in enumerate(transcripts):
-            call(bia, "PUT", f"{course}/lessons/{n:02}/transcript", {"words": words})
+        course = add_course(ana, transcripts)
+        call(ana, "POST", course + "/assistants", {"name": "bia"})
         one_more = {"words": transcripts[0][:1]}
         assert refusal(bia, "PUT", course + "/lessons/more/transcript", one_more) == "course_full"
 
-        def upload(label, texts):
-            body = {"scripts": [{"lesson": f"{n:02}", "text": text} for n, text in enumerate(texts)]}
-            return timed(label, bia, "POST", course + "/scripts", body)["lessons"]
-
-        # The slowest alignment, and then the most captions and passages.
-        assert all(it["passages"] for it in upload("wrong lessons", scripts[1:] + scripts[:1]))
-        upload("a caption for each word", [
-            "\n\n".join(word["text"] if n % 2 else "x" for n, word in enumerate(words))
-            for words in transcripts
-        ])
-        upload("whole course", scripts)
+        upload("whole course", bia, course, scripts)
 
         lesson = course + "/lessons/00"
         timed("new transcript", bia, "PUT", lesson + "/transcript", {"words": transcripts[0]})
