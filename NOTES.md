@@ -23,3 +23,30 @@ SPEC.md is silent on these. Each says what the service does until the owner deci
    approved.
 6. The captions that I accepted stay as they are until I accept others or delete them.
 7. Nobody but me and my assistants can see or change my course.
+
+## Other rules
+- A word is what stands between whitespace, with its punctuation. Any run of whitespace becomes one
+  space, even in a code name. A blank line in a script starts a new caption.
+- A script is refused if it has no words, a control character, or a line with an odd number of
+  backticks.
+- A transcript's words have to be in order of their starts. They may overlap, or take no time.
+- Words are compared without case, accents or punctuation. One written word may stand for up to four
+  transcribed ones, and they agree if 70% of their letters are in common.
+- A caption's agreement is the share of its written and transcribed words that agree. Speech that the
+  script leaves out counts against the caption before it, or against the first one.
+- Reading speed is measured for each caption. Spaces and the break between its lines count as
+  characters, and a combining accent doesn't.
+- A caption has at most 7 seconds of speech and spans no pause of 2 seconds, unless it's one word or
+  code name. It stays for up to a second after its last word, even at the end of the lesson.
+- Flagged captions that follow each other make one passage.
+- An upload keeps the review of a passage whose captions, times, flags and heard words are the same,
+  and drops the others. A lesson whose draft comes out the same stays accepted.
+- Asking for changes in an accepted lesson doesn't withdraw its accepted captions.
+- If two uploads change one lesson at the same time, one may get 409 `lesson_changed`, and saves
+  nothing.
+- Captions are only offered as WebVTT, since SRT can't escape a code name such as `<div>`.
+- A lesson's id has up to 100 lower-case letters, digits, `-` and `_`. Lessons are listed in the order
+  of their ids as text, so `aula-02` comes before `aula-10`, and `aula-2` after it.
+- A teacher may have 50 courses. A course may have 50 assistants, 1,000 lessons, and a million words
+  each of scripts and transcripts. A lesson may have 50,000 words of each, and times up to 24 hours.
+  A script may be 1 MB, a transcribed word 200 bytes, and an upload 12 MB.

@@ -1,4 +1,99 @@
 # Course Caption Corrections
 
 An HTTP service that aligns a teacher's corrected scripts with rough timed transcripts, and rebuilds
-a whole course's captions without breaking code names.
+a whole course's captions without breaking code names. An assistant uploads the transcripts and the
+scripts. The teacher reviews the flagged passages, and accepts the captions lesson by lesson.
+
+## Running it
+
+    stet build
+    tmp/main
+
+It listens on 127.0.0.1:8080 and keeps its data in data/. Set `HOST`, `PORT` and `DATA` to change
+those. In another shell:
+
+```sh
+api=127.0.0.1:8080
+field() { grep -o "\"$1\":\"[^\"]*" | sed -n "${2:-1}s/.*\"//p"; }
+join() { curl -s $api/join --json "{\"name\":\"$1\",\"password\":\"a long password\"}" | field token; }
+ana="Authorization: Bearer $(join ana)"
+bia="Authorization: Bearer $(join bia)"
+
+# Ana teaches a course, and Bia assists her.
+course=$api/courses/$(curl -s $api/courses -H "$ana" --json '{"title":"React"}' | field id)
+curl -s $course/assistants -H "$ana" --json '{"name":"bia"}'
+
+# Bia uploads each lesson's transcript, and then all the scripts. Backticks mark a code name.
+lesson=$course/lessons/aula-01
+curl -s -X PUT $lesson/transcript -H "$bia" --json '{"words":[
+  {"text":"chama","start_ms":0,"end_ms":400},     {"text":"o","start_ms":400,"end_ms":500},
+  {"text":"iuse","start_ms":500,"end_ms":900},    {"text":"esteite","start_ms":900,"end_ms":1500},
+  {"text":"roda","start_ms":4000,"end_ms":4400},  {"text":"aquilo","start_ms":4400,"end_ms":5200}]}'
+curl -s $course/scripts -H "$bia" --json '{"scripts":[
+  {"lesson":"aula-01","text":"Chama o `useState`. Rode `npm run dev`."}]}'
+
+# The second sentence is flagged. Ana approves it, and accepts the lesson.
+draft=$(curl -s $lesson/draft -H "$ana")
+curl -s -X PUT $lesson/passages/$(echo "$draft" | field id 2)/review -H "$ana" --json '{"verdict":"approved"}'
+curl -s $lesson/accept -H "$ana" --json "{\"draft\":\"$(echo "$draft" | field id)\"}"
+curl -s $lesson/captions.vtt -H "$ana"
+```
+
+The last command prints:
+
+    WEBVTT
+
+    00:00:00.000 --> 00:00:02.500
+    Chama o useState.
+
+    00:00:04.000 --> 00:00:06.830
+    Rode npm run dev.
+
+## Routes
+
+`C` stands for `/courses/:course`, and `L` for `C/lessons/:lesson`. Those marked * are for the
+course's teacher alone. A refusal looks like `{"error":"open_passages","message":"…"}`.
+
+| Route | Body | What it does |
+|-|-|-|
+| `POST /join`, `POST /login` | `name`, `password` | Returns a bearer `token` |
+| `POST /logout`, `DELETE /me` | | Ends the session, or deletes the account and its courses. Deleting needs `password` from ten minutes after logging in |
+| `POST /courses` | `title`, and optional `limits` with `line_characters`, `characters_per_second` and `agreement_percent` | Creates a course |
+| `GET /courses`, `GET C`, `DELETE C`* | | Lists, shows or deletes courses |
+| `POST C/assistants`* | `name` | Adds an assistant |
+| `GET C/assistants`, `DELETE C/assistants/:member`* | | Lists or removes them. An assistant may remove themselves |
+| `PUT L/transcript` | `words`, each with `text`, `start_ms` and `end_ms` | Creates a lesson, or replaces its transcript and rebuilds its draft |
+| `POST C/scripts` | `scripts`, each with `lesson` and `text` | Rebuilds those lessons' drafts, all or none |
+| `GET C/lessons`, `DELETE L`* | | Lists or deletes lessons. A `status` is `needs_script`, `in_review`, `needs_changes`, `ready` or `accepted` |
+| `GET L/draft`, `GET L/draft.vtt` | | Shows the draft, with each flagged passage beside what was heard, or just its captions |
+| `PUT L/passages/:passage/review`* | `verdict` (`approved` or `needs_changes`), and an optional `note` | Reviews a passage |
+| `POST L/accept`* | `draft`, the id of the one that was reviewed | Accepts the captions, once every passage is approved |
+| `GET L/captions.vtt` | | Returns the accepted captions |
+
+A passage is flagged for `low_agreement` with the transcript, for being `too_fast` to read, or for a
+`long_line`. NOTES.md has the details and the quotas.
+
+## What's proved, and what's only tested
+
+**Proved,** of every draft that's built (src/draft.stet):
+- Its captions have every word that was read from the script, exactly once and in order.
+- Each caption ends after it starts, and no two overlap in time.
+- No line or caption begins inside a code name.
+- Every caption that's over the reading speed is in a passage that's flagged as too fast.
+
+Those start from the script's words, and end before the captions are written out. Finding the words
+and their marks, counting their characters, and writing the WebVTT and JSON are only tested. A test
+with generated lessons checks all four promises from the script's text to the WebVTT file.
+
+It's also proved that a route can only open a lesson's stored rows for a member of its course. That
+trusts the library's sign-in and store.
+
+**Checked on every change to the data** (src/state.stet): only a course's members upload to it, only
+its teacher reviews passages or deletes lessons, and accepted captions change only when the teacher
+accepts the current draft with all its passages approved, or deletes the lesson.
+
+**Only tested:** that a valid script is always built, how well words are aligned and timed, where
+lines break, the other two flags, that courses are hidden from outsiders, and that races, crashes
+and disk faults lose nothing that was acknowledged. test/course.py takes a course of a million words
+through the built server. On a four-core machine that upload took 2 seconds, or 13 if every script
+was another lesson's, as in slow/worst_cases.py.
