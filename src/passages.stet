@@ -47,6 +47,7 @@ pub fn find(
 
   var passages = List<Passage>(), first_word = 0
   for at, caption in captions {
+    // A passage only grows and gains flags, so a caption that has been flagged stays so.
     invariant every done in 0..at {
       if exceeds_reading_speed(captions[done], limits) { is_flagged_too_fast(passages, done) }
     }

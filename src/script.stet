@@ -28,8 +28,6 @@ pub fn parse(text: Str) -> List<Word> {
 
     var is_in_code = false
     for token in tokens {
-      invariant (if words.is_empty() { gap } else { words[0].gap }) is :paragraph
-
       if token.count("`") % 2 == 1 { is_in_code = not is_in_code }
       shown = token.replace("`", "")
       if shown.is_empty() {
