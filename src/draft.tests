@@ -22,6 +22,72 @@ test "a script has at most 50,000 words" {
   expect build("a ".repeat(50_001), spoken("a"), Limits {}) fails TooManyWords {}
 }
 
+// Reads a transcript such as "bom 0-400, dia 400-900", whose times are in milliseconds.
+fn transcribed(text: Str) -> List<HeardWord> {
+  text.split(',').map(entry => {
+    [word, start, end] = entry.replace("-", " ").words().list() else panic("a word and two times")
+    HeardWord {
+      text: word,
+      start_ms: start.to_int() else panic("a number"),
+      end_ms: end.to_int() else panic("a number"),
+    }
+  })
+}
+
+// The captions of a draft in which nothing is flagged, with "/" between a caption's lines.
+fn unflagged_captions(text: Str, heard: Str) -> List<Text> {
+  built = build(text, transcribed(heard), Limits {})
+  expect built.flagged.is_empty()
+  built.captions.map(it => "{it.start_ms}-{it.end_ms} {it.lines().join("/")}")
+}
+
+test "a filler before a long pause doesn't bring the next code name forward" {
+  heard = "vamos 0-400, esperar 400-1000, né 1000-1200, use 21000-21300, state 21300-21800, "
+    + "guarda 21800-22300, o 22300-22400, valor 22400-23000"
+  expect unflagged_captions("Vamos esperar. `useState` guarda o valor.", heard)
+    == ["0-2000 Vamos esperar.", "21000-24000 useState guarda o valor."]
+}
+
+test "a filler after a long pause doesn't keep the last code name on screen" {
+  heard = "agora 0-400, chame 400-800, o 800-900, use 900-1200, state 1200-1700, "
+    + "é 21000-21200, terminou 21200-21800, sem 21800-22000, erros 22000-22600"
+  expect unflagged_captions("Agora chame o `useState`. Terminou sem erros.", heard)
+    == ["0-2700 Agora chame o useState.", "21200-23600 Terminou sem erros."]
+}
+
+test "a filler before a long pause doesn't bring an ordinary word forward" {
+  heard = "vamos 0-400, esperar 400-1000, tá 1000-1200, pra 21000-21300, terminar 21300-21800, "
+    + "salve 21800-22300"
+  expect unflagged_captions("Vamos esperar. Para terminar, salve.", heard)
+    == ["0-2000 Vamos esperar.", "21000-23300 Para terminar, salve."]
+}
+
+test "a pause of exactly two seconds is long" {
+  heard = "vamos 0-400, esperar 400-1000, né 1000-1200, use 3200-3500, state 3500-4000, "
+    + "guarda 4000-4500, o 4500-4600, valor 4600-5200"
+  expect unflagged_captions("Vamos esperar. `useState` guarda o valor.", heard)
+    == ["0-2000 Vamos esperar.", "3200-6200 useState guarda o valor."]
+}
+
+test "a word may span a pause of just under two seconds" {
+  heard = "vou 0-300, digitar 300-900, use 900-1500, state 3499-4200, aqui 4200-4600"
+  expect unflagged_captions("Vou digitar `useState` aqui.", heard)
+    == ["0-5600 Vou digitar useState aqui."]
+}
+
+test "a word with a long pause in its middle is shown on one side of it" {
+  heard = "vou 0-300, digitar 300-900, use 900-1500, state 21000-21700, aqui 21700-22100"
+  shown = build("Vou digitar `useState` aqui.", transcribed(heard), Limits {}).captions
+  expect shown.flat_map(it => it.lines()).join(" ") == "Vou digitar useState aqui."
+  expect shown.all(it => it.end_ms <= 2500 or it.start_ms >= 21_000)
+}
+
+test "a code name of several words may span a long pause" {
+  heard = "vou 0-300, digitar 300-900, npm 900-1500, run 5000-5300, dev 5300-5700, aqui 5700-6100"
+  expect unflagged_captions("Vou digitar `npm run dev` aqui.", heard)
+    == ["0-7100 Vou digitar npm run dev aqui."]
+}
+
 // The rest checks the spec's promises on the WebVTT file, as a player would read it.
 
 table Piece | written: Str                          | heard: Str {
