@@ -4,6 +4,7 @@
 // two anchors, a search pairs the words that are most alike.
 import diff
 import ./likeness { Comparison, Pattern }
+import ./transcript { HeardWord }
 
 // A shorter run, such as "a gente vai", is too often the same by chance.
 const min_anchor_words = 4
@@ -30,8 +31,16 @@ pub fn Span.size(self) -> Size { @to - @from }
 pub data Match { heard: Span, agrees: Bool }
 
 // Returns the match of each word in `script`, or none for a word that wasn't heard.
-pub fn match_words(script: [Str], heard: [Str]) -> List<Match?> {
-  var aligner = Aligner { script: script.map(likeness.key), heard: heard.map(likeness.key) }
+pub fn match_words(script: [Str], heard: [HeardWord]) -> List<Match?> {
+  claim every found in result {
+    if found is some(it) { transcript.has_no_long_pause(heard, it.heard.from, it.heard.to) }
+  }
+
+  var aligner = Aligner {
+    script: script.map(likeness.key),
+    heard: heard.map(word => likeness.key(word.text)),
+  }
+
   var heard_at = 0
   for anchor in anchors(aligner.script, aligner.heard) {
     aligner.align(

@@ -1,9 +1,11 @@
 import random
+import ./helpers { spoken }
 
 // Shows what each word of the script was heard as, with "?" after a pair that doesn't agree.
 fn aligned(script: Str, heard: Str) -> Text {
-  heard_words = heard.words().list()
-  shown = match_words(script.words().list(), heard_words).map(found => match found {
+  transcribed = spoken(heard)
+  heard_words = transcribed.map(it => it.text)
+  shown = match_words(script.words().list(), transcribed).map(found => match found {
     none => "-"
     some(it) => heard_words[it.heard.from..it.heard.to].join("+") + if it.agrees { "" } else { "?" }
   })
@@ -33,7 +35,7 @@ test "words that only one side has are skipped" {
 
 test "a word stays with its neighbors, though the speech that's left out has it too" {
   script = "fim. Agora o componente".words().list()
-  heard = "fim deixa agora eu beber o meu café agora o componente".words().list()
+  heard = spoken("fim deixa agora eu beber o meu café agora o componente")
   expect match_words(script, heard).map(it => it?.heard.from else -1) == [0, 8, 9, 10]
 }
 
@@ -43,7 +45,7 @@ test "every word gets an answer, and matches go forward without sharing a word" 
   script: List<Few>,
   heard: List<Few>,
 ) {
-  matches = match_words(script.map(it => it.name), heard.map(it => it.name))
+  matches = match_words(script.map(it => it.name), spoken(heard.map(it => it.name).join(" ")))
   expect matches.size == script.size
   var reached = 0
   for found in matches {
@@ -55,7 +57,7 @@ test "every word gets an answer, and matches go forward without sharing a word" 
 
 test "a script that equals its transcript is matched word for word" (words: List<Few>) {
   names = words.map(it => it.name)
-  for at, found in match_words(names, names) {
+  for at, found in match_words(names, spoken(names.join(" "))) {
     expect found == Match { heard: Span { from: at, to: at + 1 }, agrees: true }
   }
 }
@@ -91,7 +93,7 @@ test "a long, noisy lesson with a digression is aligned" {
   }
 
   var close = 0
-  for at, found in match_words(script.map(it => it[..]), heard.map(it => it[..])) {
+  for at, found in match_words(script.map(it => it[..]), spoken(heard.join(" "))) {
     if found is some(it) and (it.heard.from - spoken_at[at]).abs() <= 1 { close += 1 }
   }
 
@@ -102,7 +104,7 @@ test "another lesson's script is spread over the transcript, and little of it ag
   var rng = random.new(1)
   script = List.filled_by(900, _ => made_up_word(edit rng))
   heard = List.filled_by(1000, _ => made_up_word(edit rng))
-  matches = match_words(script.map(it => it[..]), heard.map(it => it[..]))
+  matches = match_words(script.map(it => it[..]), spoken(heard.join(" ")))
   expect matches.size == 900 and matches.count(it => it is not none) > 600
   expect matches.count(it => it?.agrees else false) < 450
 }

@@ -88,6 +88,38 @@ test "a code name of several words may span a long pause" {
     == ["0-7100 Vou digitar npm run dev aqui."]
 }
 
+table Term | written: Str    | heard: Str {
+  exact    | "componente"    | "componente"
+  clipped  | "para"          | "pra"
+  split    | "`useState`"    | "use state"
+  mangled  | "`useEffect`"   | "iuse efect"
+  dotted   | "`console.log`" | "console ponto log"
+}
+
+table Filler | heard: Str {
+  absent     | ""
+  short      | "é"
+  usual      | "né"
+  similar    | "tá"
+  double     | "hum então"
+}
+
+test "captions keep to their own side of a long pause, whatever fillers are beside it" {
+  (last, next) = (each(Term.all), each(Term.all))
+  before = spoken("agora chame {last.heard} {each(Filler.all).heard}", word_ms: 400)
+  paused_ms = before[before.size - 1].end_ms
+  resumed_ms = paused_ms + each(2000, 20_000)
+  after = spoken("{each(Filler.all).heard} {next.heard} guarda isso", word_ms: 400).map(word => {
+    HeardWord { ..word, start_ms: resumed_ms + word.start_ms, end_ms: resumed_ms + word.end_ms }
+  })
+
+  (opening, closing) = ("Agora chame {last.written}.", "{next.written} guarda isso.")
+  [first, second] =
+    build("{opening} {closing}", before + after, Limits {}).captions else panic("not two captions")
+  expect first.lines() == [opening.replace("`", "")] and first.end_ms <= paused_ms + 1000
+  expect second.lines() == [closing.replace("`", "")] and second.start_ms >= resumed_ms
+}
+
 // The rest checks the spec's promises on the WebVTT file, as a player would read it.
 
 table Piece | written: Str                          | heard: Str {

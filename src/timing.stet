@@ -11,10 +11,22 @@ const unheard_ms_per_character = 70
 // many of them agree with it.
 pub data TimedWord { word: Word, start_ms: Int, end_ms: Int, heard: Span, agreeing_heard: Size }
 
+spec fn is_time_of(start_ms: Int, end_ms: Int, heard: [HeardWord], span: Span) -> Bool {
+  heard.get(span.from)?.start_ms == start_ms and heard.get(span.to - 1)?.end_ms == end_ms
+}
+
 pub fn carry_over(words: [Word], heard: [HeardWord]) -> List<TimedWord> {
   claim result.size == words.size and every at, timed in result { timed.word == words[at] }
 
-  matches = align.match_words(words.map(word => word.text[..]), heard.map(word => word.text[..]))
+  // A word that was heard takes its time from transcribed words on one side of any long pause.
+  claim every at, timed in result {
+    if align.match_words(words.map(word => word.text[..]), heard).get(at) is some(some(it)) {
+      transcript.has_no_long_pause(heard, it.heard.from, it.heard.to)
+        and is_time_of(timed.start_ms, timed.end_ms, heard, it.heard)
+    }
+  }
+
+  matches = align.match_words(words.map(word => word.text[..]), heard)
   times = times_of(words, matches, heard)
   spans = answered_for(matches, heard.size)
   List.filled_by(words.size, at => TimedWord {
@@ -33,6 +45,12 @@ pub fn carry_over(words: [Word], heard: [HeardWord]) -> List<TimedWord> {
 data Period { start_ms: Int, end_ms: Int }
 
 fn times_of(words: [Word], matches: [align.Match?], heard: [HeardWord]) -> List<Period> {
+  claim every at, found in matches {
+    if found is some(it) {
+      at < result.size and is_time_of(result[at].start_ms, result[at].end_ms, heard, it.heard)
+    }
+  }
+
   var times = List<Period>()
   for at, found in matches {
     some(align.Match { heard: span, .. }) = found else continue

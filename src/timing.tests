@@ -28,3 +28,31 @@ test "each transcribed word is answered for once, including those that the scrip
   )
   expect timed.map(it => (it.heard.from, it.heard.to)) == [(0, 3), (3, 5), (5, 7)]
 }
+
+type Few = de | para | pra | ne | use | state | usestate
+
+// How long after one transcribed word's end the next one starts.
+table Silence | ms: Int {
+  overlap     | -100
+  no_gap      | 0
+  almost_long | 1999
+  barely_long | 2000
+  typing      | 20_000
+}
+
+test "no written word lasts through a long pause, whatever was said" (
+  written: List<Few>,
+  said: List<(Few, Silence)>,
+) {
+  var heard = List<HeardWord>(), long_pauses = List<Period>(), now = 0
+  for (word, silence) in said {
+    heard.push(HeardWord { text: word.name, start_ms: now, end_ms: now + 300 })
+    pause = Period { start_ms: now + 300, end_ms: now + 300 + silence.ms }
+    if silence is :barely_long | :typing { long_pauses.push(pause) }
+    now = pause.end_ms
+  }
+
+  for timed in carry_over(script.parse("Olá {written.map(it => it.name).join(" ")}"), heard) {
+    expect long_pauses.all(pause => timed.start_ms > pause.start_ms or timed.end_ms < pause.end_ms)
+  }
+}

@@ -9,6 +9,13 @@ pub type HeardText = Text where it.size <= 200
 pub data HeardWord { text: HeardText, start_ms: Millis, end_ms: Millis }
 pub HeardWord is Json
 
+// Whether there's no pause of 2 seconds or more between the words in `from..to`.
+pub spec fn has_no_long_pause(words: [HeardWord], from: Int, to: Int) -> Bool {
+  every at in from + 1..to {
+    0 < at < words.size and words[at].start_ms - words[at - 1].end_ms < 2000
+  }
+}
+
 // Returns the position of the first word that ends before it starts, or starts before the word
 // ahead of it does. Words may overlap or take no time, since recognizers do report those.
 pub fn find_out_of_order(words: [HeardWord]) -> Size? {
