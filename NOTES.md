@@ -23,6 +23,9 @@ SPEC.md is silent on these. Each says what the service does until the owner deci
    approved.
 6. The captions that I accepted stay as they are until I accept others or delete them.
 7. Nobody but me and my assistants can see or change my course.
+8. A written word, code or not, never takes its time from both sides of a long pause, so a filler on
+   the far side never stretches it across. A long pause is 2 seconds or more from the end of one
+   transcribed word to the start of the next.
 
 ## Other rules
 - A word is what stands between whitespace, with its punctuation. Any run of whitespace becomes one
@@ -32,12 +35,15 @@ SPEC.md is silent on these. Each says what the service does until the owner deci
 - A transcript's words have to be in order of their starts. They may overlap, or take no time.
 - Words are compared without case, accents or punctuation. One written word may stand for up to four
   transcribed ones, and they agree if 70% of their letters are in common.
+- What a written word leaves on the other side of a long pause is free for another word, or is speech
+  that the script leaves out. A code name of several written words may span a long pause.
 - A caption's agreement is the share of its written and transcribed words that agree. Speech that the
   script leaves out counts against the caption before it, or against the first one.
 - Reading speed is measured for each caption. Spaces and the break between its lines count as
   characters, and a combining accent doesn't.
-- A caption has at most 7 seconds of speech and spans no pause of 2 seconds, unless it's one word or
-  code name. It stays for up to a second after its last word, even at the end of the lesson.
+- A caption has at most 7 seconds of speech, unless it's one word or code name. It ends wherever its
+  next word is 2 seconds or more away, except inside a code name. It stays for up to a second after
+  its last word, even at the end of the lesson.
 - Flagged captions that follow each other make one passage.
 - An upload keeps the review of a passage whose captions, times, flags and heard words are the same,
   and drops the others. A lesson whose draft comes out the same stays accepted.

@@ -73,6 +73,11 @@ course's teacher alone. A refusal looks like `{"error":"open_passages","message"
 A passage is flagged for `low_agreement` with the transcript, for being `too_fast` to read, or for a
 `long_line`. NOTES.md has the details and the quotas.
 
+A written word takes its time from just one side of a long pause, which is 2 seconds or more between
+two transcribed words. So if the teacher really paused in the middle of one, as in "use … state" for
+`useState`, it's shown on one side of the pause, and that may be either side. A code name of several
+written words, such as `npm run dev`, may span a long pause, and stays whole.
+
 ## What's proved, and what's only tested
 
 **Proved,** of every draft that's built (src/draft.stet):
@@ -84,6 +89,10 @@ A passage is flagged for `low_agreement` with the transcript, for being `too_fas
 Those start from the script's words, and end before the captions are written out. Finding the words
 and their marks, counting their characters, and writing the WebVTT and JSON are only tested. A test
 with generated lessons checks all four promises from the script's text to the WebVTT file.
+
+It's proved too that a written word that's matched with transcribed words starts with the first of
+them and ends with the last, and that there's no long pause between them (src/timing.stet). That it's
+matched with the right ones, and that its caption appears and goes with it, are only tested.
 
 It's also proved that a route can only open a lesson's stored rows for a member of its course. That
 trusts the library's sign-in and store.

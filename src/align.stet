@@ -1,10 +1,11 @@
 // Aligns a script's words with a transcript's, in order.
 //
 // Runs of words that are the same on both sides are anchors, which a diff finds quickly. Between
-// two anchors, a search pairs the words that are most alike.
+// two anchors, a search pairs the words that are most alike. It never joins transcribed words
+// across a long pause.
 import diff
 import ./likeness { Comparison, Pattern }
-import ./transcript { HeardWord }
+import ./transcript { HeardWord, long_pause_ms }
 
 // A shorter run, such as "a gente vai", is too often the same by chance.
 const min_anchor_words = 4
@@ -33,16 +34,14 @@ pub data Match { heard: Span, agrees: Bool }
 // Returns the match of each word in `script`, or none for a word that wasn't heard.
 pub fn match_words(script: [Str], heard: [HeardWord]) -> List<Match?> {
   claim every found in result {
-    if found is some(it) { transcript.has_no_long_pause(heard, it.heard.from, it.heard.to) }
+    if found is some(it) {
+      transcript.has_no_long_pause(heard, it.heard.from, it.heard.to)
+    }
   }
 
-  var aligner = Aligner {
-    script: script.map(likeness.key),
-    heard: heard.map(word => likeness.key(word.text)),
-  }
-
+  var aligner = Aligner { script: script.map(likeness.key), heard: heard_keys(heard) }
   var heard_at = 0
-  for anchor in anchors(aligner.script, aligner.heard) {
+  for anchor in anchors(aligner.script, aligner.heard.map(it => it.key)) {
     aligner.align(
       Span { from: aligner.matches.size, to: anchor.script_at },
       Span { from: heard_at, to: anchor.heard_at },
@@ -60,6 +59,21 @@ pub fn match_words(script: [Str], heard: [HeardWord]) -> List<Match?> {
   )
 
   aligner.matches
+}
+
+// What the search knows of a transcribed word.
+data HeardKey { key: Text, follows_long_pause: Bool }
+
+// Whether no long pause falls between the words in `from..to`.
+spec fn is_unbroken(heard: [HeardKey], from: Int, to: Int) -> Bool {
+  every at in from + 1..to { 0 < at < heard.size and not heard[at].follows_long_pause }
+}
+
+fn heard_keys(words: [HeardWord]) -> List<HeardKey> {
+  List.filled_by(words.size, at => HeardKey {
+    key: likeness.key(words[at].text),
+    follows_long_pause: at > 0 and words[at].start_ms - words[at - 1].end_ms >= long_pause_ms,
+  })
 }
 
 data Anchor { script_at: Size, heard_at: Size, size: Size }
@@ -81,10 +95,15 @@ fn anchors(script: [Text], heard: [Text]) -> List<Anchor> {
 }
 
 // The keys of both sides, and the matches of the script's words so far.
-type Aligner { script: List<Text>, heard: List<Text>, matches: List<Match?> = [] }
+type Aligner { script: List<Text>, heard: List<HeardKey>, matches: List<Match?> = [] }
+  claim every found in @matches {
+    if found is some(it) { is_unbroken(@heard, it.heard.from, it.heard.to) }
+  }
 
 // allow(may-not-terminate): each level halves both spans.
 fn Aligner.align(edit self, script: Span, heard: Span) {
+  claim @heard == old @heard
+
   if min(script.size(), heard.size()) <= max_search_side {
     found = search(@script[script.from..script.to], @heard[heard.from..heard.to], heard.from)
     @matches.append(found)
@@ -116,7 +135,13 @@ fn Cell.best_score(self) -> Int {
 
 // Finds the matches with the best total score. `offset` is the position of `heard` in the
 // transcript.
-fn search(script: [Text], heard: [Text], offset: Size) -> List<Match?> {
+fn search(script: [Text], heard: [HeardKey], offset: Size) -> List<Match?> {
+  claim every found in result {
+    if found is some(it) {
+      is_unbroken(heard, it.heard.from - offset, it.heard.to - offset)
+    }
+  }
+
   cells = score_cells(script, heard)
   var matches = List<Match?>(), at = 0, is_skipping = false
   while matches.size < script.size {
@@ -142,7 +167,13 @@ fn search(script: [Text], heard: [Text], offset: Size) -> List<Match?> {
 }
 
 // Fills in a cell for every two positions, from the end backward.
-fn score_cells(script: [Text], heard: [Text]) -> List<List<Cell>> {
+fn score_cells(script: [Text], heard: [HeardKey]) -> List<List<Cell>> {
+  claim every row in result[..script.size] {
+    every j, cell in row {
+      if cell.pairing is some(it) { is_unbroken(heard, j, j + it.span) }
+    }
+  }
+
   var cells = List.filled(script.size + 1, List.filled(heard.size + 1, Cell {}))
 
   // Ending on a pair costs nothing, where any other cell of the last row or column costs a skip.
@@ -160,13 +191,18 @@ fn score_cells(script: [Text], heard: [Text]) -> List<List<Cell>> {
 }
 
 // `after[n]` is the cell that follows if `word` stands for the first n words of `heard`.
-fn best_pairing(word: Str, pattern: Pattern, heard: [Text], after: [Cell]) -> Pairing {
+fn best_pairing(word: Str, pattern: Pattern, heard: [HeardKey], after: [Cell]) -> Pairing {
+  claim is_unbroken(heard, 0, result.span)
+
   var comparison = Comparison(), best: Pairing? = none
   for at, heard_word in heard.first_items(max_span) {
-    // A word that was heard exactly doesn't also stand for its neighbors.
-    if at > 0 and (heard[0] == word or heard_word == word) { break }
+    // A word takes the time of all that it stands for, so it would last through the pause.
+    if at > 0 and heard_word.follows_long_pause { break }
 
-    comparison.add(pattern, heard_word)
+    // A word that was heard exactly doesn't also stand for its neighbors.
+    if at > 0 and (heard[0].key == word or heard_word.key == word) { break }
+
+    comparison.add(pattern, heard_word.key)
     alike = comparison.likeness(pattern)
     score = i32(alike - at * extra_word_cost + after[at + 1].best_score())
     if best is some(other) and other.score >= score { continue }

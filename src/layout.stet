@@ -3,10 +3,10 @@
 import unicode
 import ./limits { Limits }
 import ./timing { TimedWord }
+import ./transcript { long_pause_ms }
 
-// A caption doesn't hold more speech than this, or span such a pause, except for one code name.
+// A caption doesn't hold more speech than this, or span a long pause, except for one code name.
 const max_speech_ms = 7000
-const long_pause_ms = 2000
 
 // A caption stays this long after its last word, unless the next one is due.
 const linger_ms = 1000

@@ -9,6 +9,9 @@ pub type HeardText = Text where it.size <= 200
 pub data HeardWord { text: HeardText, start_ms: Millis, end_ms: Millis }
 pub HeardWord is Json
 
+// A silence of this length or more, from one word's end to the next one's start, is a long pause.
+pub const long_pause_ms = 2000
+
 // Whether there's no pause of 2 seconds or more between the words in `from..to`.
 pub spec fn has_no_long_pause(words: [HeardWord], from: Int, to: Int) -> Bool {
   every at in from + 1..to {
