@@ -88,6 +88,13 @@ test "a code name of several words may span a long pause" {
     == ["0-7100 Vou digitar npm run dev aqui."]
 }
 
+test "a misheard word stays with its sentence, though a filler across the pause is more like it" {
+  heard = "agora 0-400, salve 400-800, tudo 800-1200, então 1200-1600, riéqui 21000-21500, "
+    + "mostra 21500-22000, o 22000-22100, valor 22100-22600"
+  expect unflagged_captions("Agora salve tudo. React mostra o valor.", heard)
+    == ["0-2200 Agora salve tudo.", "21000-23600 React mostra o valor."]
+}
+
 table Term | written: Str    | heard: Str {
   exact    | "componente"    | "componente"
   clipped  | "para"          | "pra"
