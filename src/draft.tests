@@ -111,20 +111,30 @@ table Filler | heard: Str {
   double     | "hum então"
 }
 
-test "captions keep to their own side of a long pause, whatever fillers are beside it" {
-  (last, next) = (each(Term.all), each(Term.all))
+// Speaks a sentence that ends with `last`, and after a long pause one that starts as given.
+fn check_sides(last: Term, next_written: Str, next_heard: Str) {
   before = spoken("agora chame {last.heard} {each(Filler.all).heard}", word_ms: 400)
   paused_ms = before[before.size - 1].end_ms
   resumed_ms = paused_ms + each(2000, 20_000)
-  after = spoken("{each(Filler.all).heard} {next.heard} guarda isso", word_ms: 400).map(word => {
+  after = spoken("{each(Filler.all).heard} {next_heard} guarda isso", word_ms: 400).map(word => {
     HeardWord { ..word, start_ms: resumed_ms + word.start_ms, end_ms: resumed_ms + word.end_ms }
   })
 
-  (opening, closing) = ("Agora chame {last.written}.", "{next.written} guarda isso.")
+  (opening, closing) = ("Agora chame {last.written}.", "{next_written} guarda isso.")
   [first, second] =
     build("{opening} {closing}", before + after, Limits {}).captions else panic("not two captions")
   expect first.lines() == [opening.replace("`", "")] and first.end_ms <= paused_ms + 1000
   expect second.lines() == [closing.replace("`", "")] and second.start_ms >= resumed_ms
+}
+
+test "captions keep to their own side of a long pause, whatever fillers are beside it" {
+  next = each(Term.all)
+  check_sides(each(Term.all), next.written, next.heard)
+}
+
+test "a sentence that starts with a misheard word, or one like a filler, starts after the pause" {
+  (written, heard) = each(("React", "riéqui"), ("`key`", "qui"), ("Então", "então"), ("É", "é"))
+  check_sides(each(Term.all), written, heard)
 }
 
 // The rest checks the spec's promises on the WebVTT file, as a player would read it.
