@@ -37,6 +37,9 @@ SPEC.md is silent on these. Each says what the service does until the owner deci
   transcribed ones, and they agree if 70% of their letters are in common.
 - What a written word leaves on the other side of a long pause is free for another word, or is speech
   that the script leaves out. A code name of several written words may span a long pause.
+- If a sentence's first word is matched before a long pause, and the rest of the sentence comes after
+  it, that word moves to any left-out word that directly precedes the rest. It stays if it agrees
+  where it is, unless the left-out word is exactly it.
 - A caption's agreement is the share of its written and transcribed words that agree. Speech that the
   script leaves out counts against the caption before it, or against the first one.
 - Reading speed is measured for each caption. Spaces and the break between its lines count as

@@ -5,6 +5,7 @@
 // across a long pause.
 import diff
 import ./likeness { Comparison, Pattern }
+import ./script { Word }
 import ./transcript { HeardWord, long_pause_ms }
 
 // A shorter run, such as "a gente vai", is too often the same by chance.
@@ -32,14 +33,18 @@ pub fn Span.size(self) -> Size { @to - @from }
 pub data Match { heard: Span, agrees: Bool }
 
 // Returns the match of each word in `script`, or none for a word that wasn't heard.
-pub fn match_words(script: [Str], heard: [HeardWord]) -> List<Match?> {
+pub fn match_words(script: [Word], heard: [HeardWord]) -> List<Match?> {
   claim every found in result {
     if found is some(it) {
       transcript.has_no_long_pause(heard, it.heard.from, it.heard.to)
     }
   }
 
-  var aligner = Aligner { script: script.map(likeness.key), heard: heard_keys(heard) }
+  var aligner = Aligner {
+    script: script.map(word => likeness.key(word.text)),
+    heard: heard_keys(heard),
+  }
+
   var heard_at = 0
   for anchor in anchors(aligner.script, aligner.heard.map(it => it.key)) {
     aligner.align(
@@ -57,6 +62,12 @@ pub fn match_words(script: [Str], heard: [HeardWord]) -> List<Match?> {
     Span { from: aligner.matches.size, to: script.size },
     Span { from: heard_at, to: heard.size },
   )
+
+  for second in 1..script.size {
+    if starts_sentence(script, second - 1) and not starts_sentence(script, second) {
+      aligner.rejoin_sentence(second - 1)
+    }
+  }
 
   aligner.matches
 }
@@ -115,6 +126,30 @@ fn Aligner.align(edit self, script: Span, heard: Span) {
   (script_middle, heard_middle) = ((script.from + script.to) / 2, (heard.from + heard.to) / 2)
   @align(Span { ..script, to: script_middle }, Span { ..heard, to: heard_middle })
   @align(Span { ..script, from: script_middle }, Span { ..heard, from: heard_middle })
+}
+
+// The text alone can't tell a misheard or repeated word from a filler, but a teacher seldom stops
+// after a sentence's first word. So if such a word is matched before a long pause, and speech is
+// left out just before the sentence's second word, it moves there.
+//
+// A last word has no such rule, since a teacher often types something and then names it.
+fn Aligner.rejoin_sentence(edit self, first: Size) {
+  claim @heard == old @heard
+
+  found = @matches[first] else return
+  next = (@matches[first + 1] else return).heard.from
+  is_parted = @heard[found.heard.to..next].any(it => it.follows_long_pause)
+  if not is_parted or @heard[next].follows_long_pause { return }
+
+  is_exact = @heard[next - 1].key == @script[first]
+  if is_exact or not found.agrees {
+    @matches[first] = Match { heard: Span { from: next - 1, to: next }, agrees: is_exact }
+  }
+}
+
+// Whether the word at `at` is the first of a sentence.
+fn starts_sentence(words: [Word], at: Size) -> Bool {
+  at == 0 or words[at].gap is :paragraph or words[at - 1].ends_sentence()
 }
 
 // The best way to pair a written word with the transcribed words that come next. Its score includes

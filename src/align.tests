@@ -1,11 +1,16 @@
 import random
 import ./helpers { spoken }
 
+// Unlike `script.parse`, this takes a text that has no words.
+fn written(text: Str) -> List<Word> {
+  text.words().map(word => Word { text: word, width: word.char_count(), gap: :space })
+}
+
 // Shows what each word of the script was heard as, with "?" after a pair that doesn't agree.
 fn aligned(script: Str, heard: Str) -> Text {
   transcribed = spoken(heard)
   heard_words = transcribed.map(it => it.text)
-  shown = match_words(script.words().list(), transcribed).map(found => match found {
+  shown = match_words(written(script), transcribed).map(found => match found {
     none => "-"
     some(it) => heard_words[it.heard.from..it.heard.to].join("+") + if it.agrees { "" } else { "?" }
   })
@@ -34,18 +39,33 @@ test "words that only one side has are skipped" {
 }
 
 test "a word stays with its neighbors, though the speech that's left out has it too" {
-  script = "fim. Agora o componente".words().list()
+  script = written("fim. Agora o componente")
   heard = spoken("fim deixa agora eu beber o meu café agora o componente")
   expect match_words(script, heard).map(it => it?.heard.from else -1) == [0, 8, 9, 10]
 }
 
+test "a word stays before a long pause unless its sentence has a better place for it" {
+  expect aligned("Agora vamos", "agora … né vamos") == "agora vamos"
+  expect aligned("React mostra", "riéqui … mostra") == "riéqui? mostra"
+  expect aligned("React mostra", "riéqui … né … mostra") == "riéqui? mostra"
+  expect aligned("React. Mostra", "riéqui … né mostra") == "riéqui? mostra"
+  expect aligned("o React mostra", "o riéqui … né mostra") == "o riéqui? mostra"
+  expect aligned("importe o React.", "importe o né … riéqui") == "importe o riéqui?"
+}
+
+test "what a word leaves across a long pause is free for the next one" {
+  expect aligned("useState estado", "use … state") == "use? state?"
+}
+
 type Few = de | para | use | state | usestate | x
+
+fn text_of(words: [Few]) -> Text { words.map(it => it.name).join(" ") }
 
 test "every word gets an answer, and matches go forward without sharing a word" (
   script: List<Few>,
   heard: List<Few>,
 ) {
-  matches = match_words(script.map(it => it.name), spoken(heard.map(it => it.name).join(" ")))
+  matches = match_words(written(text_of(script)), spoken(text_of(heard)))
   expect matches.size == script.size
   var reached = 0
   for found in matches {
@@ -56,8 +76,8 @@ test "every word gets an answer, and matches go forward without sharing a word" 
 }
 
 test "a script that equals its transcript is matched word for word" (words: List<Few>) {
-  names = words.map(it => it.name)
-  for at, found in match_words(names, spoken(names.join(" "))) {
+  text = text_of(words)
+  for at, found in match_words(written(text), spoken(text)) {
     expect found == Match { heard: Span { from: at, to: at + 1 }, agrees: true }
   }
 }
@@ -93,7 +113,7 @@ test "a long, noisy lesson with a digression is aligned" {
   }
 
   var close = 0
-  for at, found in match_words(script.map(it => it[..]), spoken(heard.join(" "))) {
+  for at, found in match_words(written(script.join(" ")), spoken(heard.join(" "))) {
     if found is some(it) and (it.heard.from - spoken_at[at]).abs() <= 1 { close += 1 }
   }
 
@@ -104,7 +124,7 @@ test "another lesson's script is spread over the transcript, and little of it ag
   var rng = random.new(1)
   script = List.filled_by(900, _ => made_up_word(edit rng))
   heard = List.filled_by(1000, _ => made_up_word(edit rng))
-  matches = match_words(script.map(it => it[..]), spoken(heard.join(" ")))
+  matches = match_words(written(script.join(" ")), spoken(heard.join(" ")))
   expect matches.size == 900 and matches.count(it => it is not none) > 600
   expect matches.count(it => it?.agrees else false) < 450
 }

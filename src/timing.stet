@@ -20,13 +20,13 @@ pub fn carry_over(words: [Word], heard: [HeardWord]) -> List<TimedWord> {
 
   // A word that was heard takes its time from transcribed words on one side of any long pause.
   claim every at, timed in result {
-    if align.match_words(words.map(word => word.text[..]), heard).get(at) is some(some(it)) {
+    if align.match_words(words, heard).get(at) is some(some(it)) {
       transcript.has_no_long_pause(heard, it.heard.from, it.heard.to)
         and is_time_of(timed.start_ms, timed.end_ms, heard, it.heard)
     }
   }
 
-  matches = align.match_words(words.map(word => word.text[..]), heard)
+  matches = align.match_words(words, heard)
   times = times_of(words, matches, heard)
   spans = answered_for(matches, heard.size)
   List.filled_by(words.size, at => TimedWord {
