@@ -1,18 +1,12 @@
 # Notes
 
 ## Open questions
-SPEC.md is silent on these. Each says what the service does until the owner decides otherwise.
-
-- **How is a code name marked?** With backticks, as in Markdown, opened and closed on one line. The
-  marks aren't shown in the captions, so a caption can't contain a backtick.
-- **What are the limits?** 17 characters a second, two lines of 42 characters, and 60% agreement.
-  The teacher can choose other numbers when creating a course, and not afterward.
-- **What if a code name is longer than a line?** It stays whole on a line of its own, and is flagged.
-- **What if the script has words that were never spoken?** They're kept, and the captions around them
-  stay in time with the speech. If there's no silence to show them in, they flash by, and are flagged.
-- **May the teacher accept a passage that's too fast?** Yes, by approving it. It stays flagged.
-- **Who may use the service?** Anyone who can reach it may join, and teaches the courses that they
-  create. A teacher adds an assistant by name, without asking them. The assistant may leave.
+- **What if a filler across a long pause could pass for the written word itself?** With "riéqui", a
+  pause and then "então", a sentence that ends in "React" may have that word timed as the "então".
+  It's then wholly on the wrong side of the pause, and its caption may not be flagged. A sentence's
+  first word is kept with its sentence, as below. Any other goes where the text fits best. Flagging
+  every misheard word that has left-out speech across a pause would catch most of these, but would
+  also flag captions that are right, so for now the service doesn't.
 
 ## Rules that must always hold
 1. My captions have every word of the corrected script, exactly once and in order.
@@ -28,6 +22,16 @@ SPEC.md is silent on these. Each says what the service does until the owner deci
    transcribed word to the start of the next.
 
 ## Other rules
+- A code name is marked with backticks, as in Markdown, opened and closed on one line. The marks
+  aren't shown in the captions, so a caption can't contain a backtick.
+- The limits are 17 characters a second, two lines of 42 characters, and 60% agreement. The teacher
+  can choose other numbers when creating a course, and not afterward.
+- A code name that's longer than a line stays whole on a line of its own, and is flagged.
+- Words in the script that were never spoken are kept, and the captions around them stay in time with
+  the speech. If there's no silence to show them in, they flash by, and are flagged.
+- The teacher may accept a passage that's too fast, by approving it. It stays flagged.
+- Anyone who can reach the service may join, and teaches the courses that they create. A teacher adds
+  an assistant by name, without asking them. The assistant may leave.
 - A word is what stands between whitespace, with its punctuation. Any run of whitespace becomes one
   space, even in a code name. A blank line in a script starts a new caption.
 - A script is refused if it has no words, a control character, or a line with an odd number of

@@ -76,7 +76,8 @@ A passage is flagged for `low_agreement` with the transcript, for being `too_fas
 A written word takes its time from just one side of a long pause, which is 2 seconds or more between
 two transcribed words. So if the teacher really paused in the middle of one, as in "use … state" for
 `useState`, it's shown on one side of the pause, and that may be either side. A code name of several
-written words, such as `npm run dev`, may span a long pause, and stays whole.
+written words, such as `npm run dev`, may span a long pause, and stays whole. A badly heard word can
+still be mistaken for a filler on the other side, which is the open question in NOTES.md.
 
 ## What's proved, and what's only tested
 
@@ -92,7 +93,8 @@ with generated lessons checks all four promises from the script's text to the We
 
 It's proved too that a written word that's matched with transcribed words starts with the first of
 them and ends with the last, and that there's no long pause between them (src/timing.stet). That it's
-matched with the right ones, and that its caption appears and goes with it, are only tested.
+matched with the right ones, that its caption appears and goes with it, and the times of words that
+weren't heard are only tested.
 
 It's also proved that a route can only open a lesson's stored rows for a member of its course. That
 trusts the library's sign-in and store.
