@@ -240,6 +240,26 @@ test "a new script keeps the reviews of only the passages that it leaves alone" 
   })
 }
 
+test "a dropped review doesn't come back with its passage" with scenarios {
+  with_server(() => {
+    (ana, bia, course) = staffed_course()
+    lesson = add_lesson(bia, course)
+    id = approve_all(ana, lesson)
+    if each(true, false) {
+      _ = post_scripts(bia, course, [("aula-01", corrected.replace("aqui", "assim"))])
+    } else {
+      _ = put_transcript(bia, course, "aula-01", rough.replace("tchau", "falou"))
+    }
+
+    _ = add_lesson(bia, course)
+    shown = ana.get("{lesson}/draft")
+    expect shown.text_at("id") == id
+    expect shown.text_at("passages.0.review.verdict") == "approved"
+    expect shown.json_at("passages.1.review") == "null"
+    expect accept(ana, lesson, id).text_at("error") == "open_passages"
+  })
+}
+
 fn accept(client: TestClient, lesson: Str, draft_id: Str) -> Reply {
   client.post("{lesson}/accept", json.object().put("draft", draft_id).finish())
 }

@@ -67,8 +67,12 @@ fn put_transcript(
     check_unchanged(viewer.row(state.lessons, lesson), version)
     state.transcripts.put(viewer.key(lesson), Private(course, Transcript { words: new.words }))
     row = Lesson { version: tx.new_id(), transcript_words: new.words.size }
-    state.lessons.put(viewer.key(lesson), Private(course, row))
-    if rebuilt is some(built) { save_draft(edit state, viewer, lesson, row, built) }
+    if rebuilt is some(built) {
+      save_draft(edit state, viewer, lesson, row, built)
+    } else {
+      state.lessons.put(viewer.key(lesson), Private(course, row))
+    }
+
     check_quota(state, viewer)
     http.json_of(
       if version is none { 201 } else { 200 },
@@ -173,11 +177,22 @@ fn save_draft(edit state: State, viewer: Viewer, id: Str, lesson: Lesson, built:
     passage_ids: built.flagged.map(it => it.id),
   }
 
+  drop_outdated_reviews(edit state, viewer, id, summary.passage_ids)
   state.lessons.put(
     viewer.key(id),
     Private(viewer.course_id(), Lesson { ..lesson, draft: summary }),
   )
   state.drafts.put(viewer.key(id), Private(viewer.course_id(), built))
+}
+
+// Keeps only the reviews of passages that both the saved draft and the next one have. Earlier
+// releases left reviews of replaced passages behind, and those mustn't come back either.
+fn drop_outdated_reviews(edit state: State, viewer: Viewer, id: Str, next_passage_ids: [Text]) {
+  saved_ids = viewer.row(state.lessons, id)?.draft?.passage_ids else []
+  kept = Set.of(saved_ids).intersection(Set.of(next_passage_ids))
+  for key in state.reviews.keys_in(:under(viewer.key(id))) {
+    if not kept.has(key.2) { state.reviews.remove(key) }
+  }
 }
 
 fn check_quota(state: State, viewer: Viewer) {
