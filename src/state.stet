@@ -42,6 +42,14 @@ pub type LessonId = Text where 1 <= it.size <= 100 and it.skip(0, lesson_id_byte
 pub data Lesson { version: Text, transcript_words: Size, draft: DraftSummary? = none }
 pub data DraftSummary { id: Text, words: Size, passage_ids: List<Text> }
 
+pub fn DraftSummary.of(built: Draft) -> DraftSummary {
+  DraftSummary {
+    id: built.id,
+    words: built.word_count(),
+    passage_ids: built.flagged.map(it => it.id),
+  }
+}
+
 pub data Transcript { words: List<HeardWord> }
 
 pub type Verdict = approved | needs_changes
@@ -157,6 +165,26 @@ fn State.is_approved_draft(self, reader: Reader, lesson_id: Str, row: Private<Ac
     })
 }
 
+fn State.version(self, reader: Reader, lesson_id: Str) -> Text? {
+  try @lessons.read((reader.owner, lesson_id), stored => stored.read(reader)?.version)
+}
+
+// The ids of the flagged passages in a lesson's draft.
+fn State.passage_ids(self, reader: Reader, lesson_id: Str) -> List<Text> {
+  stored = @lessons.get((reader.owner, lesson_id)) else return []
+  stored.read(reader)?.draft?.passage_ids else []
+}
+
+// Whether a change leaves a lesson with reviews of only its draft's passages, carries over none
+// that was already out of date, and drops no other.
+fn reviews_follow_draft(before: State, after: State, reader: Reader, lesson_id: Str) -> Bool {
+  old_ids = Set.of(before.passage_ids(reader, lesson_id))
+  new_ids = Set.of(after.passage_ids(reader, lesson_id))
+  keys = before.reviews.keys_in(:under((reader.owner, lesson_id)))
+    + after.reviews.keys_in(:under((reader.owner, lesson_id)))
+  keys.all(key => after.reviews.has(key) == (old_ids.has(key.2) and new_ids.has(key.2)))
+}
+
 // Deletes the courses that a removed member taught, and takes them off the others. The library
 // calls it as that member.
 pub fn State.remove_member(edit self, edit tx: Tx, _member_id: Str) {
@@ -210,6 +238,18 @@ pub State is saved_state.Stored {
     })
 
     tx.guard_rule("only the teacher reviews a passage", reviewed)
+
+    // An upload may drop thousands of reviews, so a changed lesson's are all checked together.
+    are_current = lessons.all_changes(before.lessons, ((course_id, lesson_id), _, _) => {
+      reviews_follow_draft(before, after, private_rows.read_as(course_id), lesson_id)
+    })
+      and reviews.all_changes(before.reviews, ((course_id, lesson_id, passage_id), _, row) => {
+        reader = private_rows.read_as(course_id)
+        before.version(reader, lesson_id) != after.version(reader, lesson_id)
+          or (row is not none) == after.passage_ids(reader, lesson_id).has(passage_id)
+      })
+
+    tx.guard_rule("a review lasts for just as long as its passage is in the draft", are_current)
 
     approved = accepted.all_changes(before.accepted, ((course_id, lesson_id), _, row) => {
       before.teaches(tx.user_id, course_id) and match row {

@@ -10,15 +10,21 @@ fn draft_of(text: Str) -> Draft {
 
 const key: (Text, Text) = ("react", "aula-01")
 
+// Saves the draft of `text`, and leaves the reviews alone.
+fn upload(edit state: State, text: Str) {
+  lesson = Lesson { version: text, transcript_words: 3, draft: DraftSummary.of(draft_of(text)) }
+  state.lessons.put(key, Private("react", lesson))
+  state.drafts.put(key, Private("react", draft_of(text)))
+}
+
 // Ana teaches the course "react", and Bia assists her. It has one lesson, whose passage is
 // approved.
 fn sample_state() -> State {
   var state = State {}
   state.add_course("react", course_by("ana"))
   state.add_assistant("react", "bia", "bia")
-  state.lessons.put(key, Private("react", Lesson { version: "1", transcript_words: 0 }))
-  state.transcripts.put(key, Private("react", Transcript { words: [] }))
-  state.drafts.put(key, Private("react", draft_of("Instale tudo.")))
+  state.transcripts.put(key, Private("react", Transcript { words: spoken("baixa os pacotes") }))
+  upload(edit state, "Instale tudo.")
   review(edit state, :approved)
   state
 }
@@ -64,7 +70,14 @@ test "a course has at most 50 assistants" {
 
 fn save_lesson_row(edit state: State, table: Int, owner: Str) {
   match table {
-    0 => state.lessons.put(key, Private(owner, Lesson { version: "2", transcript_words: 2 }))
+    0 => {
+      summary = DraftSummary.of(draft_of("Instale tudo."))
+      state.lessons.put(key, Private(owner, Lesson {
+        version: "2",
+        transcript_words: 3,
+        draft: summary,
+      }))
+    }
     1 => state.transcripts.put(key, Private(owner, Transcript { words: spoken("boa noite") }))
     else => state.drafts.put(key, Private(owner, draft_of("Boa noite.")))
   }
@@ -90,8 +103,31 @@ fn review(edit state: State, verdict: Verdict) {
 test "only the teacher reviews a passage" {
   expect is_allowed("ana", state => review(edit state, :needs_changes))
   expect not is_allowed(each("bia", "caio"), state => review(edit state, :needs_changes))
-  expect is_allowed("bia", state => state.reviews.clear())
   expect not is_allowed("caio", state => state.reviews.clear())
+}
+
+test "a review lasts for just as long as its passage is in the draft" {
+  expect is_allowed("bia", state => upload(edit state, "Instale  tudo."))
+  expect not is_allowed("bia", state => upload(edit state, "Boa noite."))
+  expect not is_allowed(each("ana", "bia"), state => state.reviews.clear())
+  for (text, is_replaced) in [("Boa noite.", true), ("Instale  tudo.", false)] {
+    expect is_replaced == is_allowed("bia", state => {
+      upload(edit state, text)
+      state.reviews.clear()
+    })
+  }
+
+  approval = Private("react", Review { verdict: :approved })
+  stray = ("react", each("aula-01", "aula-02"), "other")
+  expect not is_allowed("ana", state => state.reviews.put(stray, approval))
+}
+
+test "a review that an earlier release left behind may be dropped, and can't come back" {
+  var before = sample_state()
+  upload(edit before, "Boa noite.")
+  expect is_allowed_from(before, "bia", state => state.reviews.clear())
+  expect not is_allowed_from(before, "caio", state => state.reviews.clear())
+  expect not is_allowed_from(before, "bia", state => upload(edit state, "Instale tudo."))
 }
 
 // Accepts the captions of `text` under the id of the lesson's draft.

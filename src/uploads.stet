@@ -171,12 +171,7 @@ fn check_unchanged(lesson: Lesson?, version: Text?) {
 }
 
 fn save_draft(edit state: State, viewer: Viewer, id: Str, lesson: Lesson, built: Draft) {
-  summary = DraftSummary {
-    id: built.id,
-    words: built.word_count(),
-    passage_ids: built.flagged.map(it => it.id),
-  }
-
+  summary = DraftSummary.of(built)
   drop_outdated_reviews(edit state, viewer, id, summary.passage_ids)
   state.lessons.put(
     viewer.key(id),
