@@ -165,6 +165,29 @@ fn State.is_approved_draft(self, reader: Reader, lesson_id: Str, row: Private<Ac
     })
 }
 
+// Whether a lesson's rows belong together: either it has none, or it has a course and a transcript,
+// and its summary describes that transcript and its draft.
+fn State.is_whole(self, reader: Reader, lesson_id: Str) -> Bool {
+  key = (Text(reader.owner), Text(lesson_id))
+  stored = @lessons.get(key)
+    else return not (@transcripts.has(key) or @drafts.has(key) or @accepted.has(key))
+  lesson = stored.read(reader) else return false
+  heard_count = @transcripts.read(key, row => row.read(reader)?.words.size) else none
+  summary = @drafts.read(key, row => row.read(reader).map(it => DraftSummary.of(it))) else none
+  @courses.has(reader.owner) and heard_count == lesson.transcript_words and summary == lesson.draft
+}
+
+// Whether every lesson that has a changed row in this table is whole.
+fn State.keeps_whole<T: Copy + Owned + Equal + store.Row>(
+  self,
+  before: store.Table<(Text, Text), Private<T>>,
+  after: store.Table<(Text, Text), Private<T>>,
+) -> Bool {
+  after.all_changes(before, ((course_id, lesson_id), _, _) => {
+    @is_whole(private_rows.read_as(course_id), lesson_id)
+  })
+}
+
 fn State.version(self, reader: Reader, lesson_id: Str) -> Text? {
   try @lessons.read((reader.owner, lesson_id), stored => stored.read(reader)?.version)
 }
@@ -230,6 +253,18 @@ pub State is saved_state.Stored {
       and before.allows_uploads(tx.user_id, before.transcripts, transcripts)
       and before.allows_uploads(tx.user_id, before.drafts, drafts)
     tx.guard_rule("only a course's members upload to it, and only its teacher deletes", by_members)
+
+    are_whole = after.keeps_whole(before.lessons, lessons)
+      and after.keeps_whole(before.transcripts, transcripts)
+      and after.keeps_whole(before.drafts, drafts)
+      and after.keeps_whole(before.accepted, accepted)
+    tx.guard_rule("a lesson's rows are saved and deleted together", are_whole)
+
+    leaves_nothing = courses.all_changes(before.courses, (id, _, course) => {
+      course is not none or lessons.count_under(id) + assistants.count_under(id) == 0
+    })
+
+    tx.guard_rule("a course is deleted with its lessons and assistants", leaves_nothing)
 
     // An assistant's upload removes the reviews of the passages that it replaces.
     reviewed = reviews.all_changes(before.reviews, ((course_id, _, _), _, row) => match row {

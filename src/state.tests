@@ -35,15 +35,21 @@ fn is_allowed(user_id: Str, make_edit: fn(edit State)) -> Bool {
 }
 
 fn is_allowed_from(before: State, user_id: Str, make_edit: fn(edit State)) -> Bool {
+  broken_rule(before, user_id, make_edit) is none
+}
+
+// Returns the name of the first rule that the edit breaks.
+fn broken_rule(before: State, user_id: Str, make_edit: fn(edit State)) -> Text? {
   var after = copy before, tx = saved_state.fake_tx(user_id, Moment.epoch())
   make_edit(edit after)
   saved_state.run_rules(before, after, edit tx)
-  tx.broken_rule is none
+  tx.broken_rule.map(broken => "{broken}")
 }
 
 test "only its teacher changes a course" {
-  expect is_allowed("ana", state => state.courses.remove("react"))
-  expect not is_allowed("bia", state => state.courses.remove("react"))
+  expect is_allowed("ana", state => state.remove_course("react"))
+  expect broken_rule(sample_state(), "bia", state => state.courses.remove("react"))
+    == "only its teacher changes a course"
   expect not is_allowed("bia", state => state.courses.put("react", course_by("bia")))
   expect not is_allowed("bia", state => state.add_course("vue", course_by("ana")))
 }
@@ -68,18 +74,14 @@ test "a course has at most 50 assistants" {
   expect not is_allowed("ana", state => for i in 1..51 { state.add_assistant("react", "{i}", "") })
 }
 
+// Changes one of the lesson's rows, in a way that still fits the others.
 fn save_lesson_row(edit state: State, table: Int, owner: Str) {
+  built = draft_of("Instale  tudo.")
+  lesson = Lesson { version: "2", transcript_words: 3, draft: DraftSummary.of(built) }
   match table {
-    0 => {
-      summary = DraftSummary.of(draft_of("Instale tudo."))
-      state.lessons.put(key, Private(owner, Lesson {
-        version: "2",
-        transcript_words: 3,
-        draft: summary,
-      }))
-    }
-    1 => state.transcripts.put(key, Private(owner, Transcript { words: spoken("boa noite") }))
-    else => state.drafts.put(key, Private(owner, draft_of("Boa noite.")))
+    0 => state.lessons.put(key, Private(owner, lesson))
+    1 => state.transcripts.put(key, Private(owner, Transcript { words: spoken("boa noite turma") }))
+    else => state.drafts.put(key, Private(owner, built))
   }
 }
 
@@ -87,9 +89,43 @@ test "only a course's members upload to it, and only its teacher deletes" {
   table = each(0..3)
   expect is_allowed(each("ana", "bia"), state => save_lesson_row(edit state, table, "react"))
   expect not is_allowed("caio", state => save_lesson_row(edit state, table, "react"))
-  expect not is_allowed("ana", state => save_lesson_row(edit state, table, "vue"))
+  expect broken_rule(sample_state(), "ana", state => save_lesson_row(edit state, table, "vue"))
+    == "only a course's members upload to it, and only its teacher deletes"
   expect is_allowed("ana", state => state.remove_lesson("react", "aula-01"))
   expect not is_allowed("bia", state => state.remove_lesson("react", "aula-01"))
+}
+
+test "a lesson's rows are saved and deleted together" {
+  var before = sample_state()
+  accept(edit before)
+  slip = each(0..8)
+  broken = broken_rule(before, "ana", state => match slip {
+    0 => state.lessons.remove(key)
+    1 => state.transcripts.remove(key)
+    2 => state.drafts.remove(key)
+    3 => state.lessons.put(key, Private("react", Lesson { version: "2", transcript_words: 3 }))
+    4 => state.transcripts.put(key, Private("react", Transcript { words: spoken("boa noite") }))
+    5 => state.drafts.put(key, Private("react", draft_of("Boa noite.")))
+    6 => state.drafts.put(("react", "aula-02"), Private("react", draft_of("Boa noite.")))
+    else => {
+      state.remove_lesson("react", "aula-01")
+      accept(edit state)
+    }
+  })
+
+  expect broken == "a lesson's rows are saved and deleted together"
+}
+
+test "a course is deleted with its lessons and assistants" {
+  keeps_lesson = each(true, false)
+  expect not is_allowed("ana", state => {
+    state.courses.remove("react")
+    if keeps_lesson {
+      state.remove_assistant("react", "bia")
+    } else {
+      state.remove_lesson("react", "aula-01")
+    }
+  })
 }
 
 // Reviews the draft's only passage.
