@@ -4,7 +4,9 @@ import server/http
 import server/private_rows { Private, Reader }
 import server/saved_state { Tx }
 import server/store
+import ./draft { Sourced }
 import ./state { Course, Review, Role, State }
+import ./transcript { HeardWord }
 
 // A member of one course. `reader` is private, so that handlers can't read a row themselves.
 pub check Viewer { reader: Reader, pub readonly role: Role, pub readonly course: Course }
@@ -57,4 +59,18 @@ pub fn Viewer.row<T: Copy + Owned + store.Row>(
 pub fn Viewer.review(self, state: State, lesson_id: Str, passage_id: Str) -> Review? {
   stored = try state.reviews.get((@course_id(), lesson_id, passage_id))
   stored.read(@reader)
+}
+
+pub fn Viewer.put_draft(self, edit state: State, lesson_id: Str, built: Sourced) {
+  state.put_draft(@reader, lesson_id, built)
+}
+
+pub fn Viewer.put_transcript(
+  self,
+  edit state: State,
+  lesson_id: Str,
+  words: [HeardWord],
+  rebuilt: Frozen<Sourced>?,
+) {
+  state.put_transcript(@reader, lesson_id, words, rebuilt)
 }

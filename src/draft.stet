@@ -23,6 +23,7 @@ pub fn Draft.word_count(self) -> Size { @captions.sum(it => it.top.size + it.bot
 
 pub fn build(text: Str, heard: [HeardWord], limits: Limits) -> Draft {
   claim if succeeds { captions.words_in(result.captions) == script.parse(text) }
+  claim if succeeds { result.script == text }
   claim if succeeds { captions.never_overlap(result.captions) }
   claim if succeeds {
     every caption in result.captions { captions.keeps_code_whole(caption) }
@@ -44,6 +45,25 @@ pub fn build(text: Str, heard: [HeardWord], limits: Limits) -> Draft {
   flagged = passages.find(cut, timed, heard, limits)
     .map(passage => Flagged { id: passage_id(passage, cut), passage })
   Draft { id: draft_id(cut, flagged), script: text, captions: cut, flagged }
+}
+
+// A draft beside the transcript and the limits that it was built from, so that whoever saves it can
+// compare those with the lesson's.
+pub type Sourced {
+  pub readonly draft: Draft,
+  pub readonly heard: List<HeardWord>,
+  pub readonly limits: Limits,
+}
+  claim is_built_from(@draft, @heard, @limits)
+
+pub spec fn is_built_from(draft: Draft, heard: [HeardWord], limits: Limits) -> Bool {
+  heard.size <= Size.max_items()
+    and build(draft.script, heard, limits) returns built
+    and built == draft
+}
+
+pub fn Sourced.new(text: Str, take heard: List<HeardWord>, limits: Limits) -> Sourced {
+  Sourced { draft: build(text, heard, limits), heard, limits }
 }
 
 fn passage_id(passage: Passage, cut: [Caption]) -> Text {

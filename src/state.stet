@@ -4,7 +4,7 @@ import json
 import server/private_rows { Private, Reader }
 import server/saved_state { Tx }
 import server/store
-import ./draft { Draft }
+import ./draft { Draft, Sourced }
 import ./limits { Limits }
 import ./transcript { HeardWord }
 import ./webvtt
@@ -70,10 +70,11 @@ pub type State {
   assistants: store.Table<(Text, Text), Assistant, store.InMemory, AssistantIndexes> =
     store.Table(),
 
-  // By course and lesson. Each row's owner is its course.
+  // By course and lesson. Each row's owner is its course. Other modules can only save a transcript
+  // or a draft through `put_transcript` and `put_draft`, which keep the two in step.
   pub lessons: store.Table<(Text, Text), Private<Lesson>> = store.Table(),
-  pub transcripts: store.Table<(Text, Text), Private<Transcript>> = store.Table(),
-  pub drafts: store.Table<(Text, Text), Private<Draft>> = store.Table(),
+  pub readonly transcripts: store.Table<(Text, Text), Private<Transcript>> = store.Table(),
+  pub readonly drafts: store.Table<(Text, Text), Private<Draft>> = store.Table(),
   pub accepted: store.Table<(Text, Text), Private<Accepted>> = store.Table(),
 
   // By course, lesson and passage.
@@ -109,6 +110,53 @@ pub fn State.remove_lesson(edit self, course_id: Str, lesson_id: Str) {
   @drafts.remove((course_id, lesson_id))
   @accepted.remove((course_id, lesson_id))
   _ = @reviews.remove_range(:under((course_id, lesson_id)))
+}
+
+// Whether a lesson's draft, if it has one, is the one that's built from its script, the saved
+// transcript and the course's limits.
+spec fn State.has_true_draft(self, reader: Reader, key: (Text, Text)) -> Bool {
+  stored = @drafts.row(key) else return true
+  stored.read(reader) is some(saved)
+    and @transcripts.row(key) is some(transcript)
+    and transcript.read(reader) is some(heard)
+    and @courses.row(key.0) is some(course)
+    and draft.is_built_from(saved, heard.words, course.limits)
+}
+
+// Building the draft again would take too long for a change, so this compares its sources instead.
+pub fn State.put_draft(edit self, reader: Reader, lesson_id: Str, built: Sourced) {
+  claim @has_true_draft(reader, (reader.owner, lesson_id))
+  claim @drafts.differs_only_at(old @drafts, (reader.owner, lesson_id))
+  claim identical(self, State { ..old self, drafts: @drafts })
+
+  key = (Text(reader.owner), Text(lesson_id))
+  stored = @transcripts.get(key) else panic("every lesson has a transcript")
+  if stored.read(reader)?.words != built.heard or @courses.get(key.0)?.limits != built.limits {
+    panic("a draft is built from its lesson's transcript and its course's limits")
+  }
+
+  @drafts.put(key, Private(reader.owner, built.draft))
+}
+
+// If the lesson has a draft, `rebuilt` has to replace it with one that's built from `words`.
+pub fn State.put_transcript(
+  edit self,
+  reader: Reader,
+  lesson_id: Str,
+  words: [HeardWord],
+  rebuilt: Frozen<Sourced>?,
+) {
+  claim @has_true_draft(reader, (reader.owner, lesson_id))
+  claim @drafts.differs_only_at(old @drafts, (reader.owner, lesson_id))
+  claim @transcripts.differs_only_at(old @transcripts, (reader.owner, lesson_id))
+  claim identical(self, State { ..old self, transcripts: @transcripts, drafts: @drafts })
+
+  @transcripts.put((reader.owner, lesson_id), Private(reader.owner, Transcript { words }))
+  if rebuilt is some(built) {
+    @put_draft(reader, lesson_id, built)
+  } else if @drafts.has((reader.owner, lesson_id)) {
+    panic("a draft is rebuilt with its transcript")
+  }
 }
 
 // Returns none unless the member belongs to that course.
@@ -222,6 +270,12 @@ pub State is saved_state.Stored {
   fn rules(before: State, after: State, edit tx: Tx) {
     // A new table won't compile until it's listed here.
     State { courses, assistants, lessons, transcripts, drafts, accepted, reviews } = after
+
+    same_limits = courses.all_changes(before.courses, (_, old_row, new_row) => {
+      old_row is none or new_row is none or old_row?.limits == new_row?.limits
+    })
+
+    tx.guard_rule("a course's limits never change", same_limits)
 
     by_teacher = courses.all_old_rows(before.courses, course => course.teacher == tx.user_id)
       and courses.all_new_values(before.courses, course => course.teacher, id => id == tx.user_id)

@@ -54,6 +54,13 @@ test "only its teacher changes a course" {
   expect not is_allowed("bia", state => state.add_course("vue", course_by("ana")))
 }
 
+test "a course's limits never change" {
+  renamed = Course { ..course_by("ana"), title: "Vue" }
+  expect is_allowed("ana", state => state.courses.put("react", renamed))
+  narrowed = Course { ..course_by("ana"), limits: Limits { line_characters: 20 } }
+  expect not is_allowed("ana", state => state.courses.put("react", narrowed))
+}
+
 test "a teacher has at most 50 courses" {
   expect is_allowed("ana", state => for i in 1..50 { state.add_course("{i}", course_by("ana")) })
   expect not is_allowed(

@@ -8,10 +8,10 @@ import server/http { Request, Response, SignedIn }
 import server/private_rows { Private }
 import server/verbs { Verbs }
 import ./access { Viewer }
-import ./draft { Draft, max_lesson_words, TooManyWords }
+import ./draft { max_lesson_words, Sourced, TooManyWords }
 import ./lessons { LessonList }
 import ./script { Fault }
-import ./state { database, DraftSummary, Lesson, LessonId, State, Transcript }
+import ./state { database, DraftSummary, Lesson, LessonId, State }
 import ./transcript { HeardWord }
 
 const max_lessons = 1000
@@ -65,13 +65,12 @@ fn put_transcript(
   database.write(request, caller, (state, tx) => {
     viewer = access.writer_for(state, tx, course, :upload)
     check_unchanged(viewer.row(state.lessons, lesson), version)
-    state.transcripts.put(viewer.key(lesson), Private(course, Transcript { words: new.words }))
-    row = Lesson { version: tx.new_id(), transcript_words: new.words.size }
-    if rebuilt is some(built) {
-      save_draft(edit state, viewer, lesson, row, built)
-    } else {
-      state.lessons.put(viewer.key(lesson), Private(course, row))
-    }
+    viewer.put_transcript(edit state, lesson, new.words, rebuilt)
+    save_lesson(edit state, viewer, lesson, Lesson {
+      version: tx.new_id(),
+      transcript_words: new.words.size,
+      draft: rebuilt.map(built => DraftSummary.of(built.draft)),
+    })
 
     check_quota(state, viewer)
     http.json_of(
@@ -87,7 +86,7 @@ type ScriptList = List<NewScript> where 1 <= it.size <= max_lessons
 data NewScripts is Json { scripts: ScriptList }
 
 // A draft, and the lesson as it was when the draft was built.
-data Built { id: Text, lesson: Lesson, draft: Frozen<Draft> }
+data Built { id: Text, lesson: Lesson, sourced: Frozen<Sourced> }
 
 // Saves all of the scripts, or none.
 fn post_scripts(
@@ -104,13 +103,12 @@ fn post_scripts(
     viewer = access.writer_for(state, tx, course, :upload)
     for built in all_built {
       check_unchanged(viewer.row(state.lessons, built.id), built.lesson.version)
-      save_draft(
-        edit state,
-        viewer,
-        built.id,
-        Lesson { ..built.lesson, version: tx.new_id() },
-        built.draft,
-      )
+      viewer.put_draft(edit state, built.id, built.sourced)
+      save_lesson(edit state, viewer, built.id, Lesson {
+        ..built.lesson,
+        version: tx.new_id(),
+        draft: DraftSummary.of(built.sourced.draft),
+      })
     }
 
     check_quota(state, viewer)
@@ -132,7 +130,7 @@ fn build_all(state: State, viewer: Viewer, scripts: [NewScript]) -> List<Built> 
     }
 
     // This stops an upload that could never be saved before it fills the memory.
-    words += built.draft.word_count()
+    words += built.sourced.draft.word_count()
     if words > max_course_words { fail course_full() }
     all_built.push(built)
   }
@@ -144,11 +142,11 @@ fn build_one(state: State, viewer: Viewer, new: NewScript) -> Built {
   lesson = viewer.row(state.lessons, new.lesson)
     else fail error.bad_request("names a lesson that has no transcript", code: "no_transcript")
   heard = viewer.row(state.transcripts, new.lesson) else panic("every lesson has a transcript")
-  Built { id: new.lesson, lesson, draft: Frozen.of(build(new.text, heard.words, viewer)) }
+  Built { id: new.lesson, lesson, sourced: Frozen.of(build(new.text, heard.words, viewer)) }
 }
 
-fn build(text: Str, heard: [HeardWord], viewer: Viewer) -> Draft {
-  draft.build(text, heard, viewer.course.limits) catch e {
+fn build(text: Str, take heard: List<HeardWord>, viewer: Viewer) -> Sourced {
+  Sourced(text, heard, viewer.course.limits) catch e {
     fail match e {
       Fault(:unclosed_mark(line)) =>
         error.bad_request("line {line} has a backtick that isn't closed", code: "unclosed_mark")
@@ -170,24 +168,16 @@ fn check_unchanged(lesson: Lesson?, version: Text?) {
   }
 }
 
-fn save_draft(edit state: State, viewer: Viewer, id: Str, lesson: Lesson, built: Draft) {
-  summary = DraftSummary.of(built)
-  drop_outdated_reviews(edit state, viewer, id, summary.passage_ids)
-  state.lessons.put(
-    viewer.key(id),
-    Private(viewer.course_id(), Lesson { ..lesson, draft: summary }),
-  )
-  state.drafts.put(viewer.key(id), Private(viewer.course_id(), built))
-}
-
 // Keeps only the reviews of passages that both the saved draft and the next one have. Earlier
 // releases left reviews of replaced passages behind, and those mustn't come back either.
-fn drop_outdated_reviews(edit state: State, viewer: Viewer, id: Str, next_passage_ids: [Text]) {
+fn save_lesson(edit state: State, viewer: Viewer, id: Str, lesson: Lesson) {
   saved_ids = viewer.row(state.lessons, id)?.draft?.passage_ids else []
-  kept = Set.of(saved_ids).intersection(Set.of(next_passage_ids))
+  kept = Set.of(saved_ids).intersection(Set.of(lesson.draft?.passage_ids else []))
   for key in state.reviews.keys_in(:under(viewer.key(id))) {
     if not kept.has(key.2) { state.reviews.remove(key) }
   }
+
+  state.lessons.put(viewer.key(id), Private(viewer.course_id(), lesson))
 }
 
 fn check_quota(state: State, viewer: Viewer) {
