@@ -34,6 +34,7 @@ pub data Match { heard: Span, agrees: Bool }
 
 // Returns the match of each word in `script`, or none for a word that wasn't heard.
 pub fn match_words(script: [Word], heard: [HeardWord]) -> List<Match?> {
+  claim result.size == script.size
   claim every found in result {
     if found is some(it) {
       transcript.has_no_long_pause(heard, it.heard.from, it.heard.to)
@@ -114,6 +115,7 @@ type Aligner { script: List<Text>, heard: List<HeardKey>, matches: List<Match?> 
 // allow(may-not-terminate): each level halves both spans.
 fn Aligner.align(edit self, script: Span, heard: Span) {
   claim @heard == old @heard
+  claim @matches.size == old @matches.size + script.size()
 
   if min(script.size(), heard.size()) <= max_search_side {
     found = search(@script[script.from..script.to], @heard[heard.from..heard.to], heard.from)
@@ -134,7 +136,7 @@ fn Aligner.align(edit self, script: Span, heard: Span) {
 //
 // A last word has no such rule, since a teacher often types something and then names it.
 fn Aligner.rejoin_sentence(edit self, first: Size) {
-  claim @heard == old @heard
+  claim @heard == old @heard and @matches.size == old @matches.size
 
   found = @matches[first] else return
   next = (@matches[first + 1] else return).heard.from
@@ -171,6 +173,7 @@ fn Cell.best_score(self) -> Int {
 // Finds the matches with the best total score. `offset` is the position of `heard` in the
 // transcript.
 fn search(script: [Text], heard: [HeardKey], offset: Size) -> List<Match?> {
+  claim result.size == script.size
   claim every found in result {
     if found is some(it) {
       is_unbroken(heard, it.heard.from - offset, it.heard.to - offset)

@@ -31,6 +31,15 @@ test "a word that was misheard is paired, but doesn't agree" {
   expect aligned("o React renderiza", "o riéqui renderiza") == "o riéqui? renderiza"
 }
 
+test "a pair agrees from 70% of its letters in common" {
+  expect aligned("abcdefghij", "abcdefgxyz") == "abcdefgxyz"
+  expect aligned("abcdefghijklm", "abcdefghiwxyz") == "abcdefghiwxyz?"
+}
+
+test "a written word stands for at most four transcribed ones" {
+  expect aligned("aabbccdde", "aa bb cc dd e") == "aa+bb+cc+dd"
+}
+
 test "words that only one side has are skipped" {
   expect aligned("vamos criar componentes", "vamos né tipo criar componentes")
     == "vamos criar componentes"

@@ -18,6 +18,18 @@ pub spec fn words_in(captions: [Caption]) -> [Word] {
   captions.flat_map(caption => caption.top + caption.bottom)
 }
 
+pub spec fn words_before(captions: [Caption], at: Int) -> Int {
+  claim result >= 0
+
+  captions[..at.clamp(0, captions.size)].sum(caption => caption.top.size + caption.bottom.size)
+}
+
+// Those of `words` that the caption at `at` shows.
+pub spec fn timed_words(captions: [Caption], at: Int, words: [TimedWord]) -> [TimedWord] {
+  (from, to) = (words_before(captions, at), words_before(captions, at + 1))
+  if from <= to <= words.size { words[from..to] } else { [] }
+}
+
 // Each caption is on screen for a while, and is gone before any later one appears.
 pub spec fn never_overlap(captions: [Caption]) -> Bool {
   (every caption in captions { 0 <= caption.start_ms < caption.end_ms })

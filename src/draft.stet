@@ -37,6 +37,14 @@ pub fn build(text: Str, heard: [HeardWord], limits: Limits) -> Draft {
     }
   }
 
+  // A caption is in a passage just if it breaks a limit, and a passage has just its captions'
+  // flags.
+  claim if succeeds {
+    timed_words = timing.carry_over(script.parse(text), heard)
+    faults = passages.all_faults(result.captions, timed_words, limits)
+    passages.are_runs_of(result.flagged.map(it => it.passage), faults, result.captions.size)
+  }
+
   words = script.parse(text)
   if words.size > max_lesson_words { fail TooManyWords {} }
 

@@ -30,27 +30,76 @@ pub spec fn exceeds_reading_speed(caption: Caption, limits: Limits) -> Bool {
   characters * 1000 > limits.characters_per_second * (caption.end_ms - caption.start_ms)
 }
 
+pub spec fn has_long_line(caption: Caption, limits: Limits) -> Bool {
+  caption.top.sum(word => word.width) + caption.top.size - 1 > limits.line_characters
+    or caption.bottom.sum(word => word.width) + caption.bottom.size - 1 > limits.line_characters
+}
+
+// Too few of these words, and of the transcribed ones that they answer for, are in agreeing pairs.
+pub spec fn agrees_too_little(words: [TimedWord], limits: Limits) -> Bool {
+  agreeing = words.count(word => word.agreeing_heard > 0) + words.sum(word => word.agreeing_heard)
+  total = words.size + words.sum(word => word.heard.to - word.heard.from)
+  agreeing * 100 < limits.agreement_percent * total
+}
+
+// The limits that the caption at `at` breaks.
+pub spec fn faults(cut: [Caption], at: Int, words: [TimedWord], limits: Limits) -> Flags {
+  opaque
+  caption = cut.get(at) else return Flags {}
+  Flags {
+    low_agreement: agrees_too_little(captions.timed_words(cut, at, words), limits),
+    too_fast: exceeds_reading_speed(caption, limits),
+    long_line: has_long_line(caption, limits),
+  }
+}
+
+pub spec fn all_faults(cut: [Caption], words: [TimedWord], limits: Limits) -> [Flags] {
+  range_list(0, cut.size).map(at => faults(cut, at, words, limits))
+}
+
+// Every caption of the passage has a fault, and the passage's flags are just those faults.
+spec fn describes(passage: Passage, found: [Flags]) -> Bool {
+  passage.from < passage.to <= found.size
+    and (every at in passage.from..passage.to { found[at] != Flags {} })
+    and passage.flags.low_agreement
+      == (any at in passage.from..passage.to { found[at].low_agreement })
+    and passage.flags.too_fast == (any at in passage.from..passage.to { found[at].too_fast })
+    and passage.flags.long_line == (any at in passage.from..passage.to { found[at].long_line })
+}
+
+pub spec fn is_flagged(passages: [Passage], at: Int) -> Bool {
+  any passage in passages { passage.from <= at < passage.to }
+}
+
+// The passages are the runs of captions with a fault, in order, among the first `count`.
+pub spec fn are_runs_of(passages: [Passage], found: [Flags], count: Int) -> Bool {
+  count <= found.size
+    and (every passage in passages { passage.to <= count and describes(passage, found) })
+    and (every next in 1..passages.size { passages[next - 1].to < passages[next].from })
+    and every at in 0..count { found[at] == Flags {} or is_flagged(passages, at) }
+}
+
 pub spec fn is_flagged_too_fast(passages: [Passage], at: Int) -> Bool {
   any passage in passages { passage.from <= at < passage.to and passage.flags.too_fast }
 }
 
 // `words` are those that the captions were cut from.
 pub fn find(
-  captions: [Caption],
+  cut: [Caption],
   words: [TimedWord],
   heard: [HeardWord],
   limits: Limits,
 ) -> List<Passage> {
-  claim every at, caption in captions {
+  claim are_runs_of(result, all_faults(cut, words, limits), cut.size)
+  claim every at, caption in cut {
     if exceeds_reading_speed(caption, limits) { is_flagged_too_fast(result, at) }
   }
 
+  spec found = all_faults(cut, words, limits)
   var passages = List<Passage>(), first_word = 0
-  for at, caption in captions {
-    // A passage only grows and gains flags, so a caption that has been flagged stays so.
-    invariant every done in 0..at {
-      if exceeds_reading_speed(captions[done], limits) { is_flagged_too_fast(passages, done) }
-    }
+  for at, caption in cut {
+    invariant first_word == captions.words_before(cut, at)
+    invariant are_runs_of(passages, found, at)
 
     own_words = words[first_word..first_word + caption.top.size + caption.bottom.size]
     first_word += own_words.size
@@ -60,22 +109,30 @@ pub fn find(
       long_line: max(width(caption.top), width(caption.bottom)) > limits.line_characters,
     }
 
+    prove own_words == captions.timed_words(cut, at, words)
+    prove flags == faults(cut, at, words, limits)
+    prove flags == found[at]
     if flags.any() {
-      add_caption(edit passages, at, flags, heard_text(own_words, heard))
+      add_caption(edit passages, at, flags, heard_text(own_words, heard), proof_only(found))
     }
   }
 
+  prove every at, caption in cut { found[at].too_fast == exceeds_reading_speed(caption, limits) }
   passages
 }
 
 // Adds a caption to the last passage if it comes right after it, and otherwise starts a new one.
-fn add_caption(edit passages: List<Passage>, at: Size, flags: Flags, heard: Str) {
-  claim every other: Int {
-    if is_flagged_too_fast(old passages, other) { is_flagged_too_fast(passages, other) }
-  }
+fn add_caption(
+  edit passages: List<Passage>,
+  at: Size,
+  flags: Flags,
+  heard: Str,
+  found: ProofOnly<List<Flags>>,
+) {
+  proved require are_runs_of(passages, found, at) and found.get(at) == flags and flags != Flags {}
+  claim are_runs_of(passages, found, at + 1)
 
-  claim if flags.too_fast { is_flagged_too_fast(passages, at) }
-
+  spec earlier = passages
   if edit passages.last() is some(last) and last.from <= at and last.to == at {
     last.to = at + 1
     last.flags = last.flags.with_those_of(flags)
@@ -83,6 +140,12 @@ fn add_caption(edit passages: List<Passage>, at: Size, flags: Flags, heard: Str)
     last.heard.add(heard)
   } else {
     passages.push(Passage { from: at, to: at + 1, flags, heard })
+  }
+
+  prove describes(passages[passages.size - 1], found)
+  prove is_flagged(passages, at)
+  prove every other in 0..at {
+    if is_flagged(earlier, other) { is_flagged(passages, other) }
   }
 }
 
@@ -98,6 +161,8 @@ fn is_too_fast(caption: Caption, limits: Limits) -> Bool {
 // Agreement is the share of the words, written and transcribed together, that are in agreeing
 // pairs. So it falls both when the script adds words and when it leaves speech out.
 fn has_low_agreement(words: [TimedWord], limits: Limits) -> Bool {
+  claim result == agrees_too_little(words, limits)
+
   agreeing = words.sum(word => if word.agreeing_heard > 0 { 1 + word.agreeing_heard } else { 0 })
   total = words.sum(word => 1 + word.heard.size())
   agreeing * 100 < limits.agreement_percent * total

@@ -15,6 +15,14 @@ spec fn is_time_of(start_ms: Int, end_ms: Int, heard: [HeardWord], span: Span) -
   heard.get(span.from)?.start_ms == start_ms and heard.get(span.to - 1)?.end_ms == end_ms
 }
 
+// Whether the spans, if there are any, follow each other from 0 to `count`.
+spec fn covers_once(spans: [Span], count: Int) -> Bool {
+  spans.size == 0
+    or (spans[0].from == 0
+      and spans[spans.size - 1].to == count
+      and every at in 1..spans.size { spans[at - 1].to == spans[at].from })
+}
+
 pub fn carry_over(words: [Word], heard: [HeardWord]) -> List<TimedWord> {
   claim result.size == words.size and every at, timed in result { timed.word == words[at] }
 
@@ -23,6 +31,15 @@ pub fn carry_over(words: [Word], heard: [HeardWord]) -> List<TimedWord> {
     if align.match_words(words, heard).get(at) is some(some(it)) {
       transcript.has_no_long_pause(heard, it.heard.from, it.heard.to)
         and is_time_of(timed.start_ms, timed.end_ms, heard, it.heard)
+    }
+  }
+
+  // Agreement counts every transcribed word once, and only counts a match that agrees as agreeing.
+  claim covers_once(result.map(timed => timed.heard), heard.size)
+  claim every at, timed in result {
+    timed.agreeing_heard == match align.match_words(words, heard).get(at) {
+      some(some(it)) if it.agrees => it.heard.to - it.heard.from
+      else => 0
     }
   }
 
@@ -90,8 +107,14 @@ fn add_unheard(edit times: List<Period>, words: [Word], next_start_ms: Int?) {
 }
 
 fn answered_for(matches: [align.Match?], heard_count: Size) -> List<Span> {
+  claim result.size == matches.size and covers_once(result, heard_count)
+
   var spans = List<Span>(), to = heard_count
   for at, found in reverse matches {
+    invariant spans.size == matches.size - at and to == (spans.last()?.from else heard_count)
+    invariant spans.is_empty() or (spans[0].to == heard_count and (at > 0 or to == 0))
+    invariant every next in 1..spans.size { spans[next].to == spans[next - 1].from }
+
     from = if at == 0 { 0 } else { found?.heard.from else to }
     spans.push(Span { from, to })
     to = from
