@@ -45,15 +45,39 @@ pub spec fn keeps_code_whole(caption: Caption) -> Bool {
     and (caption.bottom.size == 0 or caption.bottom[0].gap is not :inside_code)
 }
 
+// The caption at `at` holds words that may share one. It appears with the first of them, or once
+// the caption before has gone. It goes a second after the last, or when the next word starts if
+// that's sooner, but stays for at least a millisecond.
+pub spec fn follows_speech(captions: [Caption], at: Int, words: [TimedWord]) -> Bool {
+  caption = captions.get(at) else return false
+  free_from_ms = if at == 0 { 0 } else { captions[at - 1].end_ms }
+  shows_in_time(caption, words, words_before(captions, at), free_from_ms)
+}
+
+spec fn shows_in_time(caption: Caption, words: [TimedWord], from: Int, free_from_ms: Int) -> Bool {
+  to = from + caption.top.size + caption.bottom.size
+  if not layout.may_share_caption(words, from, to) { return false }
+
+  lingering = words[to - 1].end_ms + 1000
+  due = if to < words.size { min(lingering, words[to].start_ms) } else { lingering }
+  caption.start_ms == max(words[from].start_ms, free_from_ms)
+    and caption.end_ms == max(due, caption.start_ms + 1)
+}
+
 pub fn cut(words: [TimedWord], limits: Limits) -> List<Caption> {
   require words.is_empty() or words[0].word.gap is not :inside_code
   claim words_in(result) == words.map(timed => timed.word)
   claim never_overlap(result)
   claim every caption in result { keeps_code_whole(caption) }
+  claim every at in 0..result.size { follows_speech(result, at, words) }
 
   plan = Layout(words, limits)
   var captions = List<Caption>(), from = 0, free_from_ms = 0
   while from < words.size {
+    invariant from == words_before(captions, captions.size)
+    invariant free_from_ms == (captions.last()?.end_ms else 0)
+    invariant every at in 0..captions.size { follows_speech(captions, at, words) }
+
     layout.Cut { middle, to } = plan.cut(words, from)
 
     // Words that take no time still get a millisecond, which the next caption gives up.
@@ -61,7 +85,10 @@ pub fn cut(words: [TimedWord], limits: Limits) -> List<Caption> {
     end_ms = max(layout.shown_until(words, to), start_ms + 1)
     top = words[from..middle].map(timed => timed.word)
     bottom = words[middle..to].map(timed => timed.word)
+    spec earlier = captions
     captions.push(Caption { start_ms, end_ms, top, bottom })
+    prove every at in 0..=earlier.size { words_before(captions, at) == words_before(earlier, at) }
+    prove follows_speech(captions, earlier.size, words)
     (from, free_from_ms) = (to, end_ms)
   }
 

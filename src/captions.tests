@@ -1,4 +1,5 @@
 import ./helpers { spoken }
+import ./transcript { HeardWord }
 
 fn captions_of(text: Str, heard: Str, limits: Limits = Limits {}) -> List<Caption> {
   cut(timing.carry_over(script.parse(text), spoken(heard, word_ms: 400)), limits)
@@ -36,6 +37,16 @@ test "a long pause ends a caption, which lingers for a second" {
   captions = captions_of("vamos esperar pronto", "vamos esperar … pronto")
   expect captions.map(it => (it.start_ms, it.end_ms)) == [(0, 1800), (10_800, 12_200)]
   expect captions_of("`npm start`", "npm … start").size == 1
+}
+
+test "words that weren't heard can fill enough of a long pause to carry a caption over it" {
+  heard = spoken("vamos criar").map(it => {
+    if it.text == "criar" { HeardWord { ..it, start_ms: 2600, end_ms: 3000 } } else { it }
+  })
+
+  for (text, count) in [("vamos criar", 2), ("vamos logo criar", 1)] {
+    expect cut(timing.carry_over(script.parse(text), heard), Limits {}).size == count
+  }
 }
 
 test "a caption holds at most seven seconds of speech" {

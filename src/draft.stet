@@ -37,6 +37,14 @@ pub fn build(text: Str, heard: [HeardWord], limits: Limits) -> Draft {
     }
   }
 
+  // A caption comes and goes with its words, and ends at a long pause outside a code name.
+  claim if succeeds {
+    timed_words = timing.carry_over(script.parse(text), heard)
+    every at in 0..result.captions.size {
+      captions.follows_speech(result.captions, at, timed_words)
+    }
+  }
+
   // A caption is in a passage just if it breaks a limit, and a passage has just its captions'
   // flags.
   claim if succeeds {

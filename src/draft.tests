@@ -209,7 +209,13 @@ test "the file keeps the spec's promises, whatever the timings" (
     expect lines.sum(line => line.count(name)) == text.count(name)
   }
 
+  timed = timing.carry_over(script.parse(text), heard)
+  var first_word = 0
   for at, cue in cues {
+    // Each earlier caption can hold this one up by a millisecond, and no more.
+    expect 0 <= cue.start_ms - timed[first_word].start_ms <= at
+    first_word += cue.lines.sum(line => line.words().count())
+
     expect cue.start_ms < cue.end_ms and 1 <= cue.lines.size <= 2
     if at > 0 { expect cues[at - 1].end_ms <= cue.start_ms }
 

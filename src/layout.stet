@@ -60,12 +60,26 @@ pub fn Layout.new(words: [TimedWord], limits: Limits) -> Layout {
   layout
 }
 
+// Whether the words in `from..to` may share a caption. Outside a code name, none starts a paragraph
+// or comes 2 seconds or more after the one before. They take at most 7 seconds, unless they're one
+// word or code name.
+pub spec fn may_share_caption(words: [TimedWord], from: Int, to: Int) -> Bool {
+  0 <= from < to <= words.size
+    and (every at in from + 1..to {
+      words[at].word.gap is :inside_code
+        or (words[at].word.gap is :space and words[at].start_ms - words[at - 1].end_ms < 2000)
+    })
+    and (words[to - 1].end_ms - words[from].start_ms <= 7000
+      or every at in from + 1..to { words[at].word.gap is :inside_code })
+}
+
 // Returns the best caption that starts with the word at `from`.
 pub fn Layout.cut(self, words: [TimedWord], from: Size) -> Cut {
   require from < words.size
   claim from < result.middle <= result.to <= words.size
   claim result.middle == words.size or words[result.middle].word.gap is not :inside_code
   claim result.to == words.size or words[result.to].word.gap is not :inside_code
+  claim may_share_caption(words, from, result.to)
 
   // The first word or code name is always an option, however wide or slow it is.
   var first_end = from + 1
