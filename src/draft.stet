@@ -24,6 +24,12 @@ pub fn Draft.word_count(self) -> Size { @captions.sum(it => it.top.size + it.bot
 pub fn build(text: Str, heard: [HeardWord], limits: Limits) -> Draft {
   claim if succeeds { captions.words_in(result.captions) == script.parse(text) }
   claim if succeeds { result.script == text }
+  claim if succeeds {
+    script.as_written(captions.words_in(result.captions)) == script.written_in(text.lines())
+  }
+
+  claim succeeds
+    == (script.is_valid(text.lines()) and script.written_in(text.lines()).size <= 50_000)
   claim if succeeds { captions.never_overlap(result.captions) }
   claim if succeeds {
     every caption in result.captions { captions.keeps_code_whole(caption) }

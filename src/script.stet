@@ -11,39 +11,126 @@ pub data Word { text: Text, width: Size, gap: Gap }
 
 pub type Fault = unclosed_mark(line: Int) | control_character(line: Int) | no_words
 
+// What a script says, for the claims. A token is what stands between whitespace, with its marks.
+pub spec data Written { text: List<u8>, gap: Gap }
+
+spec fn unmarked(token: Str) -> [u8] { token.bytes.replace("`", "") }
+
+spec fn is_inside_marks(earlier: [Str]) -> Bool {
+  earlier.sum(token => token.bytes.count_occurrences("`")) % 2 == 1
+}
+
+// Every token is a word, unless it's only marks. A word is tied to one that's directly before it if
+// the space between them is inside a pair of marks.
+spec fn written_on_line(tokens: [Str], first_gap: Gap) -> [Written] {
+  token = tokens.last() else return []
+  earlier = tokens[..tokens.size - 1]
+  before = written_on_line(earlier, first_gap)
+  if unmarked(token).size == 0 { return before }
+
+  before + [
+    Written {
+      text: unmarked(token),
+      gap: if before.size == 0 { first_gap } else { gap_after(earlier) },
+    },
+  ]
+}
+
+spec fn gap_after(tokens: [Str]) -> Gap {
+  ends_with_word = tokens.last() is some(token) and unmarked(token).size > 0
+  if ends_with_word and is_inside_marks(tokens) { :inside_code } else { :space }
+}
+
+// A word starts a paragraph if it's the first, or the first since a blank line.
+spec fn gap_after_lines(lines: [Str]) -> Gap {
+  claim result is not :inside_code
+
+  line = lines.last() else return :paragraph
+  tokens = unicode.words(line)
+  if tokens.size == 0 { return :paragraph }
+  if any token in tokens { unmarked(token).size > 0 } { return :space }
+  gap_after_lines(lines[..lines.size - 1])
+}
+
+pub spec fn written_in(lines: [Str]) -> [Written] {
+  line = lines.last() else return []
+  earlier = lines[..lines.size - 1]
+  written_in(earlier) + written_on_line(unicode.words(line), gap_after_lines(earlier))
+}
+
+pub spec fn as_written(words: [Word]) -> [Written] {
+  words.map(word => Written { text: word.text.bytes, gap: word.gap })
+}
+
+spec fn is_valid_line(line: Str) -> Bool {
+  not line.chars.any(is_control) and not is_inside_marks(unicode.words(line))
+}
+
+pub spec fn is_valid(lines: [Str]) -> Bool {
+  written_in(lines).size > 0 and every line in lines { is_valid_line(line) }
+}
+
 pub fn parse(text: Str) -> List<Word> {
+  claim succeeds == is_valid(text.lines())
   claim if succeeds { result.size > 0 and result[0].gap is :paragraph }
+  claim if succeeds { as_written(result) == written_in(text.lines()) }
+  claim if succeeds {
+    every word in result { word.width == unicode.grapheme_count(word.text) }
+  }
 
   var words = List<Word>(), gap = Gap.paragraph
-  for index, line in text.lines() {
+  lines = text.lines()
+  for index, line in lines {
     invariant (if words.is_empty() { gap } else { words[0].gap }) is :paragraph
+    invariant as_written(words) == written_in(lines[..index])
+    invariant gap == gap_after_lines(lines[..index])
 
     if line.chars.any(is_control) { fail Fault.control_character(index + 1) }
 
-    // If a mark could close on a later line, one slip would swap code and prose for the whole rest.
-    if line.count("`") % 2 == 1 { fail Fault.unclosed_mark(index + 1) }
-
     tokens = unicode.words(line)
+    line_words = parse_line(tokens, gap) else fail Fault.unclosed_mark(index + 1)
     if tokens.is_empty() { gap = :paragraph }
-
-    var is_in_code = false
-    for token in tokens {
-      if token.count("`") % 2 == 1 { is_in_code = not is_in_code }
-      shown = token.replace("`", "")
-      if shown.is_empty() {
-        // A mark that stands alone ends the code name, if one was open.
-        if gap is :inside_code { gap = :space }
-        continue
-      }
-
-      words.push(Word { text: shown, width: Size(unicode.grapheme_count(shown)), gap })
-      gap = if is_in_code { :inside_code } else { :space }
-    }
+    if not line_words.is_empty() { gap = :space }
+    words.append(line_words)
   }
 
   if words.is_empty() { fail Fault.no_words }
 
   words
+}
+
+// Returns none if a mark is left open. If it could close on a later line, one slip would swap code
+// and prose for the whole rest.
+fn parse_line(tokens: [Str], first_gap: Gap) -> List<Word>? {
+  require first_gap is not :inside_code
+  claim (result is none) == is_inside_marks(tokens)
+  claim if result is some(words) {
+    as_written(words) == written_on_line(tokens, first_gap)
+      and (words.size > 0) == (any token in tokens { unmarked(token).size > 0 })
+      and (words.is_empty() or words[0].gap == first_gap)
+      and every word in words { word.width == unicode.grapheme_count(word.text) }
+  }
+
+  var words = List<Word>(), gap = first_gap, is_in_code = false
+  for at, token in tokens {
+    invariant as_written(words) == written_on_line(tokens[..at], first_gap)
+    invariant is_in_code == is_inside_marks(tokens[..at])
+    invariant gap == if words.is_empty() { first_gap } else { gap_after(tokens[..at]) }
+    invariant (words.size > 0) == (any done in 0..at { unmarked(tokens[done]).size > 0 })
+
+    if token.count("`") % 2 == 1 { is_in_code = not is_in_code }
+    shown = token.replace("`", "")
+    if shown.is_empty() {
+      // A mark that stands alone ends the code name, if one was open.
+      if gap is :inside_code { gap = :space }
+      continue
+    }
+
+    words.push(Word { text: shown, width: Size(unicode.grapheme_count(shown)), gap })
+    gap = if is_in_code { :inside_code } else { :space }
+  }
+
+  if is_in_code { none } else { words }
 }
 
 fn is_control(c: Char) -> Bool {

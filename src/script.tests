@@ -43,49 +43,58 @@ test "a faulty script is refused, with the line" {
   expect parse(each("", " \n\u{a0}", "``")) fails :no_words
 }
 
-type Symbol = letter | accent | space | wide_space | line_end | mark
-
-table spelled(symbol: Symbol) -> Str {
-  :letter     => "a"
-  :accent     => "é"
-  :space      => " "
-  :wide_space => "\u{a0}"
-  :line_end   => "\n"
-  :mark       => "`"
+test "every kind of whitespace ends a word, so none can break a caption's line" {
+  for code in 0..=0x3000 {
+    c = Char.of(u32(code)) else continue
+    if c.is_space() { expect shown("a{c}b") == "¶a b" }
+  }
 }
 
-// The model reads one symbol at a time, and notes whether each word's gap lies within one pair of
-// marks.
+// Each of the first four is one character to a viewer.
+table Symbol | spelled: Str {
+  letter     | "a"
+  accent     | "é"
+  combined   | "e\u{301}"
+  emoji      | "\u{1f469}\u{200d}\u{1f4bb}"
+  space      | " "
+  wide_space | "\u{a0}"
+  line_end   | "\n"
+  crlf       | "\r\n"
+  mark       | "`"
+}
+
+// The model reads one symbol at a time, and shares no library with `parse` or its claims. A word is
+// tied to the one before it if a single run of whitespace parts them, within a pair of marks.
 test "any script is read as a plain model reads it" (symbols: List<Symbol>) {
-  var expected = List<(Text, Bool)>(), marks = 0, marks_at_last_letter = 0, is_in_word = false
-  var text = ""
+  var text = "", expected = List<Word>(), is_in_code = false
+  var is_line_blank = true, is_after_space = false, next_gap: Gap? = :paragraph
   for symbol in symbols + [:letter, :line_end] {
-    if symbol is :line_end and marks % 2 == 1 {
+    is_line_end = symbol is :line_end | :crlf
+    if symbol is :mark or (is_line_end and is_in_code) {
       text.add("`")
-      marks += 1
+      (is_in_code, is_line_blank, is_after_space) = (not is_in_code, false, false)
+      if symbol is :mark { continue }
     }
 
-    text.add(spelled(symbol))
-    match symbol {
-      :mark => marks += 1
-      :space | :wide_space | :line_end => is_in_word = false
-      :letter | :accent => {
-        if not is_in_word {
-          expected.push(("", marks % 2 == 1 and marks == marks_at_last_letter))
-        }
-
-        expected[expected.size - 1].0.add(spelled(symbol))
-        is_in_word = true
-        marks_at_last_letter = marks
+    text.add(symbol.spelled)
+    if is_line_end or symbol is :space | :wide_space {
+      if is_line_end and is_line_blank {
+        next_gap = :paragraph
+      } else if not is_after_space and next_gap != :paragraph {
+        next_gap = if is_in_code and next_gap is none { :inside_code } else { :space }
       }
+
+      (is_line_blank, is_after_space) = (is_line_blank or is_line_end, true)
+    } else {
+      if next_gap is some(gap) { expected.push(Word { text: "", width: 0, gap }) }
+      edit word = expected[expected.size - 1]
+      word.text.add(symbol.spelled)
+      word.width += 1
+      (next_gap, is_line_blank, is_after_space) = (none, false, false)
     }
   }
 
-  words = parse(text)
-  expect words.map(word => word.text) == expected.map(((word, _)) => word)
-  for at, (_, is_tied) in expected {
-    if is_tied { expect words[at].gap is :inside_code }
-  }
+  expect parse(text) == expected
 }
 
 test "a sentence ends with its punctuation, even inside quotes" {
