@@ -8,11 +8,16 @@ import ./timing { TimedWord }
 pub data Caption { start_ms: Int, end_ms: Int, top: List<Word>, bottom: List<Word> }
 
 pub fn Caption.lines(self) -> List<Text> {
+  claim result.size == (if @bottom.is_empty() { 1 } else { 2 }) and result[0].bytes == spaced(@top)
+  claim result.size < 2 or result[1].bytes == spaced(@bottom)
+
   top = line_text(@top)
   if @bottom.is_empty() { [top] } else { [top, line_text(@bottom)] }
 }
 
 fn line_text(words: [Word]) -> Text { words.map(word => word.text[..]).join(" ") }
+
+pub spec fn spaced(words: [Word]) -> [u8] { words.map(word => word.text.bytes).join(" ") }
 
 pub spec fn words_in(captions: [Caption]) -> [Word] {
   captions.flat_map(caption => caption.top + caption.bottom)
