@@ -316,6 +316,163 @@ test "accepted captions outlast later uploads, until the teacher accepts others"
   })
 }
 
+// A lesson's script and transcript each have two wordings for either flagged sentence. The script
+// also has two for a sentence that isn't flagged.
+table Sentence | written: Str | heard: Str {
+  first        | "tudo"       | "pacotes"
+  second       | "aqui"       | "tchau"
+}
+
+type Step =
+  | rewrite(Sentence)
+  | rehear(Sentence)
+  | polish
+  | approve(Sentence)
+  | reject(Sentence)
+  | approve_both
+  | accept
+  | start_over
+  | crash
+
+type Steps = List<Step> where it.size <= 12
+
+data ModelPassage { is_rewritten: Bool = false, is_reheard: Bool = false, verdict: Text? = none }
+
+// `accepted` is the wording that the teacher accepted, and `file` is what they saw then.
+data ModelLesson {
+  passages: List<ModelPassage> = [ModelPassage {}, ModelPassage {}],
+  is_polished: Bool = false,
+  accepted: (Text, Text)? = none,
+  file: Text? = none,
+}
+
+// The script and the transcript.
+fn ModelLesson.wording(self) -> (Text, Text) {
+  var text = corrected.replace("bem.", if @is_polished { "bem!" } else { "bem." })
+  var heard = Text(rough)
+  for at, sentence in Sentence.all {
+    if @passages[at].is_rewritten {
+      text = text.replace(sentence.written, sentence.written.upper_ascii())
+    }
+
+    if @passages[at].is_reheard { heard = heard.replace(sentence.heard, "{sentence.heard}?") }
+  }
+
+  (text, heard)
+}
+
+fn ModelLesson.status(self) -> Str {
+  if @passages.any(it => it.verdict == "needs_changes") { return "needs_changes" }
+  if @accepted == @wording() { return "accepted" }
+  if @passages.any(it => it.verdict is none) { "in_review" } else { "ready" }
+}
+
+fn ModelLesson.review(edit self, teacher: TestClient, lesson: Str, at: Int, verdict: Str) {
+  body = json.object().put("verdict", verdict).finish()
+  expect teacher.put(review_path(teacher, lesson, at), body).status() == 200
+  @passages[at].verdict = verdict
+}
+
+fn ModelLesson.check(self, client: TestClient, course: Str, lesson: Str) {
+  (text, heard) = @wording()
+  built = draft.build(text, spoken(heard), limits.Limits {})
+  shown = client.get("{lesson}/draft")
+  expect shown.text_at("id") == built.id and shown.text_at("script") == text
+  expect shown.int_at("passages.size") == 2
+  for at, passage in @passages {
+    expect shown.json_at("passages.{at}.review") == match passage.verdict {
+      some(verdict) => json.object().put("verdict", verdict).put("note", "").finish()
+      none => "null"
+    }
+  }
+
+  expect client.get("{course}/lessons").text_at("lessons.0.status") == @status()
+  served = client.get("{lesson}/captions.vtt")
+  if @file is some(file) { expect served.body == file } else { expect served.status() == 404 }
+}
+
+test "a lesson's reviews and accepted captions follow a plain model" (steps: Steps) with scenarios {
+  set_time_limit(2m)
+  with_server(() => {
+    (ana, bia, course) = staffed_course()
+    lesson = add_lesson(bia, course)
+    var model = ModelLesson {}
+    for step in steps {
+      match step {
+        :rewrite(sentence) | :rehear(sentence) => {
+          edit passage = model.passages[Int(sentence)]
+          edit is_changed = if step is :rewrite(_) {
+            passage.is_rewritten
+          } else {
+            passage.is_reheard
+          }
+
+          is_changed = not is_changed
+          passage.verdict = none
+        }
+        :polish => model.is_polished = not model.is_polished
+        :approve(sentence) => model.review(ana, lesson, Int(sentence), "approved")
+        :reject(sentence) => model.review(ana, lesson, Int(sentence), "needs_changes")
+        :approve_both => for at in 0..2 { model.review(ana, lesson, at, "approved") }
+        :accept => {
+          seen = ana.get("{lesson}/draft.vtt").body
+          reply = accept(ana, lesson, ana.get("{lesson}/draft").text_at("id"))
+          is_ready = model.passages.all(it => it.verdict == "approved")
+          expect reply.status() == if is_ready { 200 } else { 409 }
+          if is_ready { (model.accepted, model.file) = (model.wording(), seen) }
+        }
+        :start_over => {
+          expect ana.delete(lesson).status() == 204
+          _ = add_lesson(bia, course)
+          model = ModelLesson {}
+        }
+        :crash => {
+          kill()
+          start([])
+        }
+      }
+
+      (text, heard) = model.wording()
+      if step is :rehear(_) {
+        expect put_transcript(bia, course, "aula-01", heard).status() == 200
+      }
+
+      if step is :rewrite(_) | :polish {
+        expect post_scripts(bia, course, [("aula-01", text)]).status() == 200
+      }
+
+      model.check(ana, course, lesson)
+    }
+  })
+}
+
+test "both uploads use the course's own limits, and the JSON shows what the file does"
+    with scenarios {
+  with_server(() => {
+    ana = sign_up("ana")
+    created = ana.post(
+      "/courses",
+      `{"title":"Git","limits":{"line_characters":16,"characters_per_second":5}}`,
+    )
+    course = "/courses/{created.text_at("id")}"
+    lesson = "{course}/lessons/aula-01"
+    _ = put_transcript(ana, course, "aula-01", "oi … agora rode git add file")
+    _ = post_scripts(ana, course, [("aula-01", "Oi. Agora rode `git add <file>`.")])
+    if each(false, true) {
+      expect put_transcript(ana, course, "aula-01", "Oi … agora rode git add file").status() == 200
+    }
+
+    shown = ana.get("{lesson}/draft")
+    fast = `{"start_ms":10500,"end_ms":14000,"lines":["Agora rode","git add <file>."]}`
+    expect shown.int_at("captions.size") == 2 and shown.json_at("captions.1") == fast
+    expect shown.int_at("passages.size") == 1 and shown.json_at("passages.0.captions") == "[{fast}]"
+    expect shown.json_at("passages.0.flags")
+      == `{"low_agreement":false,"too_fast":true,"long_line":false}`
+    expect ana.get("{lesson}/draft.vtt").body
+      .ends_with("\n\n00:00:10.500 --> 00:00:14.000\nAgora rode\ngit add &lt;file&gt;.\n")
+  })
+}
+
 test "an upload that races with the teacher is never accepted unseen" with scenarios {
   with_server(() => {
     (ana, bia, course) = staffed_course()
