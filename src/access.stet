@@ -14,6 +14,11 @@ pub check Viewer { reader: Reader, pub readonly role: Role, pub readonly course:
 // Someone else's course gets 404, as if it didn't exist.
 pub fn viewer_for(state: State, caller: http.SignedIn<Text>, course_id: Str) -> Viewer {
   claim if succeeds { state.membership(result.reader.owner, caller.id) is not none }
+  claim if state.membership(course_id, caller.id) is some((saved, role)) {
+    succeeds and result.reader.owner == course_id and result.course == saved and result.role == role
+  } else {
+    fails refusal and identical(refusal, error.not_found())
+  }
 
   (course, role) = error.found(state.membership(course_id, caller.id))
   Viewer { reader: private_rows.read_as(course_id), role, course }
@@ -33,6 +38,14 @@ pub fn writer_for(state: State, tx: Tx, course_id: Str, action: Action) -> Viewe
     state.membership(result.reader.owner, tx.user_id) is some((_, role))
       and (role is :teacher or action is :upload | :leave)
   }
+
+  claim if state.membership(course_id, tx.user_id) is some((_, role)) {
+    succeeds == (role is :teacher or action is :upload | :leave)
+  } else {
+    fails refusal and identical(refusal, error.not_found())
+  }
+
+  claim if succeeds { result.reader.owner == course_id }
 
   (course, role) = error.found(state.membership(course_id, tx.user_id))
   if not may(role, action) {

@@ -576,13 +576,15 @@ test "nobody else can tell that Ana has a course" with scenarios {
     secret = worlds.secretly(owner: ana, outsiders: [caio, anonymous()], () => {
       created = ana.post("/courses", `{"title":"Segredo"}`)
       course = "/courses/{created.text_at("id")}"
-      _ = put_transcript(ana, course, "aula-01", "oi")
+      _ = put_transcript(ana, course, "aula-01", "tchau")
       _ = post_scripts(ana, course, [("aula-01", "Oi!")])
+      path = "{course}/lessons/aula-01"
+      expect accept(ana, path, approve_all(ana, path)).int_at("passages") == 1
       created
     })
 
     lesson = "/courses/{secret.text_at("id")}/lessons/aula-01"
-    draft_id = draft.build("Oi!", spoken("oi"), limits.Limits {}).id
+    draft_id = draft.build("Oi!", spoken("tchau"), limits.Limits {}).id
     for outsider in [caio, anonymous()] { _ = accept(outsider, lesson, draft_id) }
   })
 }

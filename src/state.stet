@@ -161,6 +161,16 @@ pub fn State.put_transcript(
 
 // Returns none unless the member belongs to that course.
 pub fn State.membership(self, course_id: Str, member: Str) -> (Course, Role)? {
+  // The routes, their claims and the rules all call this, so only this claim would notice a slip.
+  claim match (@courses.row(course_id), result) {
+    (none, found) => found is none
+    (some(saved), some((found, :teacher))) => found == saved and saved.teacher == member
+    (some(saved), some((found, :assistant))) => found == saved
+      and saved.teacher != member
+      and @assistants.row((course_id, member)) is not none
+    (some(saved), none) => saved.teacher != member and @assistants.row((course_id, member)) is none
+  }
+
   course = try @courses.get(course_id)
   if course.teacher == member { return (course, :teacher) }
   if @assistants.has((course_id, member)) { (course, :assistant) } else { none }
