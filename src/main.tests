@@ -496,6 +496,27 @@ test "an upload that races with the teacher is never accepted unseen" with scena
   })
 }
 
+test "a review that races with an upload doesn't outlast its passage" with scenarios {
+  with_server(() => {
+    (ana, bia, course) = staffed_course()
+    lesson = add_lesson(bia, course)
+    paths = [review_path(ana, lesson, 0), review_path(ana, lesson, 1)]
+    statuses = simulate(only: [], () => tasks.map_index(3, i => {
+      if i < 2 {
+        ana.put(paths[i], approval).status()
+      } else {
+        post_scripts(bia, course, [("aula-01", corrected.replace("aqui", "assim"))]).status()
+      }
+    }))
+
+    expect statuses[0] == 200 and statuses[1] is 200 | 404 and statuses[2] == 200
+    _ = add_lesson(bia, course)
+    shown = ana.get("{lesson}/draft")
+    expect shown.text_at("passages.0.review.verdict") == "approved"
+    expect shown.json_at("passages.1.review") == "null"
+  })
+}
+
 // This runs with a crash, a power loss, a full disk or a failed sync at each write in turn.
 test "whatever fails, an upload is saved whole or not at all, and what's acknowledged is kept"
     with scenarios {
