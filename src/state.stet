@@ -50,6 +50,13 @@ pub fn DraftSummary.of(built: Draft) -> DraftSummary {
   }
 }
 
+fn DraftSummary.describes(self, saved: Draft) -> Bool {
+  @id == saved.id
+    and @words == saved.word_count()
+    and @passage_ids.size == saved.flagged.size
+    and every at, flagged in saved.flagged { @passage_ids[at] == flagged.id }
+}
+
 pub data Transcript { words: List<HeardWord> }
 
 pub type Verdict = approved | needs_changes
@@ -130,8 +137,8 @@ pub fn State.put_draft(edit self, reader: Reader, lesson_id: Str, built: Sourced
   claim identical(self, State { ..old self, drafts: @drafts })
 
   key = (Text(reader.owner), Text(lesson_id))
-  stored = @transcripts.get(key) else panic("every lesson has a transcript")
-  if stored.read(reader)?.words != built.heard or @courses.get(key.0)?.limits != built.limits {
+  is_same = @transcripts.read(key, row => row.read(reader) is some(it) and it.words == built.heard)
+  if is_same != true or @courses.get(key.0)?.limits != built.limits {
     panic("a draft is built from its lesson's transcript and its course's limits")
   }
 
@@ -198,17 +205,29 @@ fn State.teaches(self, member: Str, course_id: Str) -> Bool {
   @membership(course_id, member) is some((_, :teacher))
 }
 
-// Whether `member` may make these changes to one of the lessons' tables.
-fn State.allows_uploads<T: Copy + Owned + Equal + store.Row>(
-  self,
-  member: Str,
+// A change to one of a lesson's rows. `owner` is that of the new row, or none if it was removed.
+data RowChange { key: (Text, Text), owner: Text? }
+
+// Comparing large rows is slow, so the rules share this list.
+fn row_changes<T: Copy + Owned + Equal + store.Row>(
   before: store.Table<(Text, Text), Private<T>>,
   after: store.Table<(Text, Text), Private<T>>,
-) -> Bool {
-  after.all_changes(before, ((course_id, _), _, row) => match row {
-    some(saved) => saved.owner == course_id and @membership(course_id, member) is not none
-    none => @teaches(member, course_id)
+) -> List<RowChange> {
+  var changes = List<RowChange>()
+  _ = after.all_changes(before, (key, _, row) => {
+    changes.push(RowChange { key, owner: row?.owner })
+    true
   })
+
+  changes
+}
+
+fn State.allows_upload(self, member: Str, change: RowChange) -> Bool {
+  (course_id, _) = change.key
+  match change.owner {
+    some(owner) => owner == course_id and @membership(course_id, member) is not none
+    none => @teaches(member, course_id)
+  }
 }
 
 // Whether `row` holds the lesson's draft, and every passage of that draft is approved.
@@ -227,23 +246,20 @@ fn State.is_approved_draft(self, reader: Reader, lesson_id: Str, row: Private<Ac
 // and its summary describes that transcript and its draft.
 fn State.is_whole(self, reader: Reader, lesson_id: Str) -> Bool {
   key = (Text(reader.owner), Text(lesson_id))
-  stored = @lessons.get(key)
-    else return not (@transcripts.has(key) or @drafts.has(key) or @accepted.has(key))
-  lesson = stored.read(reader) else return false
-  heard_count = @transcripts.read(key, row => row.read(reader)?.words.size) else none
-  summary = @drafts.read(key, row => row.read(reader).map(it => DraftSummary.of(it))) else none
-  @courses.has(reader.owner) and heard_count == lesson.transcript_words and summary == lesson.draft
+  fits = @lessons.read(key, row => row.read(reader) is some(lesson) and @fits(reader, key, lesson))
+  fits else (not (@transcripts.has(key) or @drafts.has(key) or @accepted.has(key)))
 }
 
-// Whether every lesson that has a changed row in this table is whole.
-fn State.keeps_whole<T: Copy + Owned + Equal + store.Row>(
-  self,
-  before: store.Table<(Text, Text), Private<T>>,
-  after: store.Table<(Text, Text), Private<T>>,
-) -> Bool {
-  after.all_changes(before, ((course_id, lesson_id), _, _) => {
-    @is_whole(private_rows.read_as(course_id), lesson_id)
+// This reads the rows where they are, since a whole course's are too large to copy in a change.
+fn State.fits(self, reader: Reader, key: (Text, Text), lesson: Lesson) -> Bool {
+  heard_count = @transcripts.read(key, row => row.read(reader)?.words.size) else none
+  fits_draft = @drafts.read(key, row => {
+    row.read(reader) is some(saved) and lesson.draft is some(summary) and summary.describes(saved)
   })
+
+  @courses.has(key.0)
+    and heard_count == lesson.transcript_words
+    and (fits_draft else (lesson.draft is none))
 }
 
 fn State.version(self, reader: Reader, lesson_id: Str) -> Text? {
@@ -259,10 +275,16 @@ fn State.passage_ids(self, reader: Reader, lesson_id: Str) -> List<Text> {
 // Whether a change leaves a lesson with reviews of only its draft's passages, carries over none
 // that was already out of date, and drops no other.
 fn reviews_follow_draft(before: State, after: State, reader: Reader, lesson_id: Str) -> Bool {
-  old_ids = Set.of(before.passage_ids(reader, lesson_id))
-  new_ids = Set.of(after.passage_ids(reader, lesson_id))
+  if not after.lessons.has((reader.owner, lesson_id)) {
+    return after.reviews.count_under((reader.owner, lesson_id)) == 0
+  }
+
   keys = before.reviews.keys_in(:under((reader.owner, lesson_id)))
     + after.reviews.keys_in(:under((reader.owner, lesson_id)))
+  if keys.is_empty() { return true }
+
+  old_ids = Set.of(before.passage_ids(reader, lesson_id))
+  new_ids = Set.of(after.passage_ids(reader, lesson_id))
   keys.all(key => after.reviews.has(key) == (old_ids.has(key.2) and new_ids.has(key.2)))
 }
 
@@ -313,15 +335,17 @@ pub State is saved_state.Stored {
       message: "The course has too many assistants.",
     )
 
-    by_members = before.allows_uploads(tx.user_id, before.lessons, lessons)
-      and before.allows_uploads(tx.user_id, before.transcripts, transcripts)
-      and before.allows_uploads(tx.user_id, before.drafts, drafts)
+    uploaded = row_changes(before.lessons, lessons)
+      + row_changes(before.transcripts, transcripts)
+      + row_changes(before.drafts, drafts)
+    by_members = uploaded.all(change => before.allows_upload(tx.user_id, change))
     tx.guard_rule("only a course's members upload to it, and only its teacher deletes", by_members)
 
-    are_whole = after.keeps_whole(before.lessons, lessons)
-      and after.keeps_whole(before.transcripts, transcripts)
-      and after.keeps_whole(before.drafts, drafts)
-      and after.keeps_whole(before.accepted, accepted)
+    touched = Set.of((uploaded + row_changes(before.accepted, accepted)).map(change => change.key))
+    are_whole = touched.all(((course_id, lesson_id)) => {
+      after.is_whole(private_rows.read_as(course_id), lesson_id)
+    })
+
     tx.guard_rule("a lesson's rows are saved and deleted together", are_whole)
 
     leaves_nothing = courses.all_changes(before.courses, (id, _, course) => {

@@ -160,6 +160,11 @@ test "a review lasts for just as long as its passage is in the draft" {
     })
   }
 
+  expect not is_allowed("ana", state => {
+    state.remove_lesson("react", "aula-01")
+    review(edit state, :approved)
+  })
+
   approval = Private("react", Review { verdict: :approved })
   stray = ("react", each("aula-01", "aula-02"), "other")
   expect not is_allowed("ana", state => state.reviews.put(stray, approval))

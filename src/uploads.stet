@@ -171,10 +171,13 @@ fn check_unchanged(lesson: Lesson?, version: Text?) {
 // Keeps only the reviews of passages that both the saved draft and the next one have. Earlier
 // releases left reviews of replaced passages behind, and those mustn't come back either.
 fn save_lesson(edit state: State, viewer: Viewer, id: Str, lesson: Lesson) {
-  saved_ids = viewer.row(state.lessons, id)?.draft?.passage_ids else []
-  kept = Set.of(saved_ids).intersection(Set.of(lesson.draft?.passage_ids else []))
-  for key in state.reviews.keys_in(:under(viewer.key(id))) {
-    if not kept.has(key.2) { state.reviews.remove(key) }
+  reviewed = state.reviews.keys_in(:under(viewer.key(id)))
+  if not reviewed.is_empty() {
+    saved_ids = viewer.row(state.lessons, id)?.draft?.passage_ids else []
+    kept = Set.of(saved_ids).intersection(Set.of(lesson.draft?.passage_ids else []))
+    for key in reviewed {
+      if not kept.has(key.2) { state.reviews.remove(key) }
+    }
   }
 
   state.lessons.put(viewer.key(id), Private(viewer.course_id(), lesson))
