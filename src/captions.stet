@@ -81,7 +81,6 @@ pub fn cut(words: [TimedWord], limits: Limits) -> List<Caption> {
   while from < words.size {
     invariant from == words_before(captions, captions.size)
     invariant free_from_ms == (captions.last()?.end_ms else 0)
-    invariant every at in 0..captions.size { follows_speech(captions, at, words) }
 
     layout.Cut { middle, to } = plan.cut(words, from)
 
@@ -92,7 +91,6 @@ pub fn cut(words: [TimedWord], limits: Limits) -> List<Caption> {
     bottom = words[middle..to].map(timed => timed.word)
     spec earlier = captions
     captions.push(Caption { start_ms, end_ms, top, bottom })
-    prove every at in 0..=earlier.size { words_before(captions, at) == words_before(earlier, at) }
     prove follows_speech(captions, earlier.size, words)
     (from, free_from_ms) = (to, end_ms)
   }

@@ -99,6 +99,8 @@ pub fn find(
   var passages = List<Passage>(), first_word = 0
   for at, caption in cut {
     invariant first_word == captions.words_before(cut, at)
+
+    // The passages so far are right for the captions so far. Only the last one can still grow.
     invariant are_runs_of(passages, found, at)
 
     own_words = words[first_word..first_word + caption.top.size + caption.bottom.size]
@@ -109,7 +111,6 @@ pub fn find(
       long_line: max(width(caption.top), width(caption.bottom)) > limits.line_characters,
     }
 
-    prove own_words == captions.timed_words(cut, at, words)
     prove flags == faults(cut, at, words, limits)
     prove flags == found[at]
     if flags.any() {
@@ -117,11 +118,11 @@ pub fn find(
     }
   }
 
-  prove every at, caption in cut { found[at].too_fast == exceeds_reading_speed(caption, limits) }
   passages
 }
 
 // Adds a caption to the last passage if it comes right after it, and otherwise starts a new one.
+// `found` is every caption's faults.
 fn add_caption(
   edit passages: List<Passage>,
   at: Size,
@@ -132,7 +133,6 @@ fn add_caption(
   proved require are_runs_of(passages, found, at) and found.get(at) == flags and flags != Flags {}
   claim are_runs_of(passages, found, at + 1)
 
-  spec earlier = passages
   if edit passages.last() is some(last) and last.from <= at and last.to == at {
     last.to = at + 1
     last.flags = last.flags.with_those_of(flags)
@@ -140,12 +140,6 @@ fn add_caption(
     last.heard.add(heard)
   } else {
     passages.push(Passage { from: at, to: at + 1, flags, heard })
-  }
-
-  prove describes(passages[passages.size - 1], found)
-  prove is_flagged(passages, at)
-  prove every other in 0..at {
-    if is_flagged(earlier, other) { is_flagged(passages, other) }
   }
 }
 

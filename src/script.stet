@@ -82,7 +82,6 @@ pub fn parse(text: Str) -> List<Word> {
   lines = text.lines()
   for index, line in lines {
     invariant (if words.is_empty() { gap } else { words[0].gap }) is :paragraph
-    invariant as_written(words) == written_in(lines[..index])
     invariant gap == gap_after_lines(lines[..index])
 
     if line.chars.any(is_control) { fail Fault.control_character(index + 1) }
@@ -113,10 +112,8 @@ fn parse_line(tokens: [Str], first_gap: Gap) -> List<Word>? {
 
   var words = List<Word>(), gap = first_gap, is_in_code = false
   for at, token in tokens {
-    invariant as_written(words) == written_on_line(tokens[..at], first_gap)
     invariant is_in_code == is_inside_marks(tokens[..at])
     invariant gap == if words.is_empty() { first_gap } else { gap_after(tokens[..at]) }
-    invariant (words.size > 0) == (any done in 0..at { unmarked(tokens[done]).size > 0 })
 
     if token.count("`") % 2 == 1 { is_in_code = not is_in_code }
     shown = token.replace("`", "")

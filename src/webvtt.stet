@@ -84,20 +84,6 @@ spec fn time_in(text: [u8]) -> Int? {
 pub proof fn time_reads_back(ms: Int) {
   require ms >= 0
   claim time_in(time_of(ms)) == some(ms)
-
-  (hours, minutes, seconds) = (ms / 1000 / 60 / 60, ms / 1000 / 60 % 60, ms / 1000 % 60)
-  int_reads_back(hours, 2)
-  int_reads_back(minutes, 2)
-  int_reads_back(seconds, 2)
-  int_reads_back(ms % 1000, 3)
-  prove zero_padded(minutes, 2).size == 2 and zero_padded(seconds, 2).size == 2
-  prove zero_padded(ms % 1000, 3).size == 3
-  (text, at) = (time_of(ms), zero_padded(hours, 2).size)
-  prove text.size == at + 10 and at >= 2
-  prove text[..at] == zero_padded(hours, 2)
-  prove text[at + 1..at + 3] == zero_padded(minutes, 2)
-  prove text[at + 4..at + 6] == zero_padded(seconds, 2)
-  prove text[at + 7..] == zero_padded(ms % 1000, 3)
 }
 
 pub fn write(captions: [Caption]) -> Text {

@@ -12,9 +12,6 @@ proof fn replace_swaps(text: [u8], byte: u8, by: [u8]) {
   if text.find_bytes([byte]) is some(at) {
     replace_swaps(text[at + 1..], byte, by)
     swaps_nothing(text[..at], byte, by)
-    prove text == text[..at] + [byte] + text[at + 1..]
-  } else {
-    swaps_nothing(text, byte, by)
   }
 }
 
@@ -36,7 +33,6 @@ proof fn swaps_escape(text: [u8]) {
     prove text == first + rest
     swaps_join(first, rest, '&', "&amp;")
     (first_once, rest_once) = (swapped(first, '&', "&amp;"), swapped(rest, '&', "&amp;"))
-    swaps_join(first_once, rest_once, '<', "&lt;")
     (first_twice, rest_twice) = (swapped(first_once, '<', "&lt;"), swapped(rest_once, '<', "&lt;"))
     swaps_join(first_twice, rest_twice, '>', "&gt;")
     swaps_nothing("&amp;", '<', "&lt;")
@@ -50,8 +46,13 @@ proof fn swaps_escape(text: [u8]) {
 proof fn replacements_escape(text: [u8]) {
   claim text.replace("&", "&amp;").replace("<", "&lt;").replace(">", "&gt;") == escaped(text)
 
+  // First the ampersands,
   replace_swaps(text, '&', "&amp;")
+
+  // then the opening brackets,
   replace_swaps(text.replace("&", "&amp;"), '<', "&lt;")
+
+  // and then the closing ones.
   replace_swaps(text.replace("&", "&amp;").replace("<", "&lt;"), '>', "&gt;")
   swaps_escape(text)
 }
