@@ -7,6 +7,11 @@
   first word is kept with its sentence, as below. Any other goes where the text fits best. Flagging
   every misheard word that has left-out speech across a pause would catch most of these, but would
   also flag captions that are right, so for now the service doesn't.
+- **Should words that weren't heard carry a caption over a long pause?** They're timed in the
+  silence, so they can bring the next word within 2 seconds, and the caption may then go on. For now
+  it may, since it has words to show during the pause.
+- **Should doubled backticks mark a code name, as they do in Markdown?** For now each backtick opens
+  or closes a name, so two together mark nothing, and the words between two such pairs may be split.
 
 ## Rules that must always hold
 1. My captions have every word of the corrected script, exactly once and in order.
@@ -20,6 +25,10 @@
 8. A written word, code or not, never takes its time from both sides of a long pause, so a filler on
    the far side never stretches it across. A long pause is 2 seconds or more from the end of one
    transcribed word to the start of the next.
+9. A review lasts for just as long as its passage is in the lesson's draft. Once an upload has
+   dropped it, it doesn't come back, even if the passage does.
+10. A lesson's draft is the one that's built from its script, its transcript and my course's limits.
+11. A caption is flagged if it's too fast, has a long line or agrees too little, and otherwise isn't.
 
 ## Other rules
 - A code name is marked with backticks, as in Markdown, opened and closed on one line. The marks
@@ -53,7 +62,8 @@
   its last word, even at the end of the lesson.
 - Flagged captions that follow each other make one passage.
 - An upload keeps the review of a passage whose captions, times, flags and heard words are the same,
-  and drops the others. A lesson whose draft comes out the same stays accepted.
+  and drops the others. A lesson whose draft comes out the same as the accepted one is accepted,
+  even if an upload in between has dropped its reviews.
 - Asking for changes in an accepted lesson doesn't withdraw its accepted captions.
 - If two uploads change one lesson at the same time, one may get 409 `lesson_changed`, and saves
   nothing.

@@ -81,30 +81,59 @@ still be mistaken for a filler on the other side, which is the open question in 
 
 ## What's proved, and what's only tested
 
-**Proved,** of every draft that's built (src/draft.stet):
-- Its captions have every word that was read from the script, exactly once and in order.
+**Proved of every draft that's built** (src/draft.stet):
+- A script is refused just if it has no words, over 50,000, a control character or an unclosed mark.
+- Its captions have every word of the script, without the marks, exactly once and in order.
 - Each caption ends after it starts, and no two overlap in time.
-- No line or caption begins inside a code name.
-- Every caption that's over the reading speed is in a passage that's flagged as too fast.
+- No line or caption begins between two words that are inside one pair of marks.
+- A caption appears with its first word, or when the one before it goes if that's later. It goes a
+  second after its last word, or when the next word starts if that's sooner, but lasts at least a
+  millisecond.
+- Outside a code name, a caption ends at a blank line, and wherever its next word is 2 seconds or
+  more away. It has at most 7 seconds of speech, unless it's one word or code name.
+- A caption is in a flagged passage just if it's too fast, has a long line or agrees too little. Each
+  passage is a whole run of such captions, and has their flags and no others.
 
-Those start from the script's words, and end before the captions are written out. Finding the words
-and their marks, counting their characters, and writing the WebVTT and JSON are only tested. A test
-with generated lessons checks all four promises from the script's text to the WebVTT file.
+**Proved of the steps around that:**
+- A word's width is its number of characters, as the library counts them (src/script.stet).
+- A written word that's matched with transcribed words starts with the first of them and ends with
+  the last, and there's no long pause between them. Agreement counts each transcribed word once
+  (src/timing.stet).
+- The WebVTT file has one cue for each caption, with its times and lines, and nothing else. Each time
+  reads back exactly. So does each line, and nothing in it can be taken for a tag or a cue's arrow
+  (src/webvtt.stet).
+- A route can only open a lesson's stored rows for the teacher or an assistant of its course. The
+  check lets each of them do just what their role allows, and gives everyone else the same 404,
+  whether or not the course exists (src/access.stet).
 
-It's proved too that a written word that's matched with transcribed words starts with the first of
-them and ends with the last, and that there's no long pause between them (src/timing.stet). That it's
-matched with the right ones, that its caption appears and goes with it, and the times of words that
-weren't heard are only tested.
+**Where the proofs stop.** They're about calls that return, so they don't rule out a panic or running
+out of time. They trust the library's sign-in and store, and its way of splitting text into lines and
+words and of counting characters. They take the alignment as given: which words are matched, whether
+a pair agrees, and the times of words that weren't heard.
 
-It's also proved that a route can only open a lesson's stored rows for a member of its course. That
-trusts the library's sign-in and store.
+**Checked on every change to the data** (src/state.stet), whichever route makes it:
+- Only a course's members upload to it, and only its teacher reviews passages or deletes lessons.
+- Accepted captions change only when the teacher accepts the current draft with all its passages
+  approved, or deletes the lesson.
+- A review is of a passage in the current draft, and is dropped just when that passage goes.
+- A lesson's summary fits its transcript and its draft. Its rows are deleted together, and with their
+  course. A course's limits never change.
+- A saved draft is the one that's built from its script, the saved transcript and the course's limits.
+  Routes have only two ways to save a draft or a transcript, and both compare what the draft was
+  built from with what's saved. It's proved that this comparison is enough.
 
-**Checked on every change to the data** (src/state.stet): only a course's members upload to it, only
-its teacher reviews passages or deletes lessons, and accepted captions change only when the teacher
-accepts the current draft with all its passages approved, or deletes the lesson.
+Rows that an earlier release saved aren't checked until they change.
 
-**Only tested:** that a valid script is always built, how well words are aligned and timed, where
-lines break, the other two flags, that courses are hidden from outsiders, and that races, crashes
-and disk faults lose nothing that was acknowledged. test/course.py takes a course of a million words
-through the built server. On a four-core machine that upload took 2 seconds, or 13 if every script
-was another lesson's, as in slow/worst_cases.py.
+**Only tested:**
+- how well words are aligned, which caption answers for speech that the script leaves out, and the
+  heard text that's shown beside a passage
+- which of the allowed breaks are chosen, that only a single word or code name makes a long line, and
+  that a caption is held up by at most a millisecond for each one before it
+- the library's part in reading a script, against a plain model, and reading a whole WebVTT file back
+- the JSON replies, that an id changes with what the teacher sees, and that valid requests succeed. A
+  lesson's reviews, status and accepted captions are compared with a plain model
+- that no route's reply tells an outsider anything about a course
+- that races, crashes and disk faults lose nothing that was acknowledged
+
+test/course.py takes a course of a million words through the built server. On a four-core machine
+that upload took 2 to 3 seconds, or 13 to 26 for the costliest scripts, as in slow/worst_cases.py.

@@ -33,6 +33,8 @@ test "marks that stand alone aren't words" {
   expect shown("`a ` ` b`") == "¶a b"
 }
 
+test "doubled marks don't make a code name" { expect shown("``npm run``") == "¶npm run" }
+
 test "an accent adds no width, however it's encoded" {
   expect parse("ação ac\u{327}a\u{303}o").map(word => word.width) == [4, 4]
 }
