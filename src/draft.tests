@@ -95,6 +95,19 @@ test "a misheard word stays with its sentence, though a filler across the pause 
     == ["0-2200 Agora salve tudo.", "21000-23600 React mostra o valor."]
 }
 
+test "words that weren't heard around a long pause stay with their own sentences" {
+  heard = "agora 0-400, salve 400-800, o 800-900, arquivo 900-1600, vamos 21600-22000, "
+    + "rodar 22000-22400, o 22400-22500, teste 22500-23000"
+  expect unflagged_captions("Agora salve o arquivo todo. E vamos rodar o teste.", heard)
+    == ["0-3020 Agora salve o arquivo todo.", "21460-24000 E vamos rodar o teste."]
+}
+
+test "a word that wasn't heard doesn't stretch its code name across a long pause" {
+  heard = "agora 0-400, digite 400-1000, run 21000-21400, dev 21400-21800, aqui 21800-22200"
+  expect unflagged_captions("Agora digite `npm run dev` aqui.", heard)
+    == ["0-2000 Agora digite", "20720-23200 npm run dev aqui."]
+}
+
 table Term | written: Str    | heard: Str {
   exact    | "componente"    | "componente"
   clipped  | "para"          | "pra"
