@@ -56,3 +56,41 @@ test "no written word lasts through a long pause, whatever was said" (
     expect long_pauses.all(pause => timed.start_ms > pause.start_ms or timed.end_ms < pause.end_ms)
   }
 }
+
+// Says which stretch of speech each word is timed in, if all but the words in `dropped` are heard.
+// The stretches are ten seconds apart, and a word belongs to the one that it's nearest to.
+fn stretches(text: Str, spoken_in: [Int], dropped: [Bool]) -> List<Int> {
+  words = script.parse(text)
+  var heard = List<HeardWord>()
+  for at, word in words {
+    start_ms = 10_000 * spoken_in[at] + 300 * at
+    if not dropped[at] {
+      heard.push(HeardWord { text: word.text, start_ms, end_ms: start_ms + 300 })
+    }
+  }
+
+  carry_over(words, heard).map(timed => (timed.start_ms + 4000) / 10_000)
+}
+
+test "a sentence keeps to its side of a long pause, whichever of its words weren't heard" {
+  text = each(
+    "Salve o arquivo. E vamos rodar.",
+    "Salve o arquivo\n\nE vamos rodar",
+    "Rode `npm start`. `git status` mostra.",
+    "`ls . -l` `cd .. x`",
+  )
+
+  dropped = List.filled_by(6, _ => each(false, true))
+  if not dropped[..3].has(false) or not dropped[3..].has(false) { return }
+
+  spoken_in = [0, 0, 0, 1, 1, 1]
+  expect stretches(text, spoken_in, dropped) == spoken_in
+}
+
+test "a code name that's said at one go is timed there, whichever of its words weren't heard" {
+  text = each("Agora digite `npm run dev` aqui", "Agora digite `git . -v` aqui")
+  dropped = List.filled_by(6, _ => each(false, true))
+  if not dropped[2..5].has(false) { return }
+
+  expect stretches(text, [0, 0, 1, 1, 1, 2], dropped)[2..5] == [1, 1, 1]
+}
