@@ -5,7 +5,7 @@
 // across a long pause.
 import diff
 import ./likeness { Comparison, Pattern }
-import ./script { Word }
+import ./script { starts_sentence, Word }
 import ./transcript { HeardWord, long_pause_ms }
 
 // A shorter run, such as "a gente vai", is too often the same by chance.
@@ -147,11 +147,6 @@ fn Aligner.rejoin_sentence(edit self, first: Size) {
   if is_exact or not found.agrees {
     @matches[first] = Match { heard: Span { from: next - 1, to: next }, agrees: is_exact }
   }
-}
-
-// Whether the word at `at` is the first of a sentence.
-fn starts_sentence(words: [Word], at: Size) -> Bool {
-  at == 0 or words[at].gap is :paragraph or words[at - 1].ends_sentence()
 }
 
 // The best way to pair a written word with the transcribed words that come next. Its score includes

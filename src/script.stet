@@ -140,3 +140,13 @@ pub fn Word.ends_sentence(self) -> Bool {
   text = @text.trim_chars(closers).trim_suffix("”")
   text.last_bytes(1) is "." | "!" | "?" or text.ends_with("…")
 }
+
+// Whether the word at `at` is the first of a sentence. None starts inside a code name, such as
+// `find . -name`.
+pub fn starts_sentence(words: [Word], at: Size) -> Bool {
+  match words[at].gap {
+    :paragraph => true
+    :space => at == 0 or words[at - 1].ends_sentence()
+    :inside_code => false
+  }
+}

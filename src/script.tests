@@ -99,6 +99,11 @@ test "any script is read as a plain model reads it" (symbols: List<Symbol>) {
   expect parse(text) == expected
 }
 
+test "no sentence starts inside a code name" {
+  words = parse("Rode `find . -name`. Pronto")
+  expect List.filled_by(5, at => starts_sentence(words, at)) == [true, false, false, false, true]
+}
+
 test "a sentence ends with its punctuation, even inside quotes" {
   words = parse("fim. viu?) “não!” então… console.log mas,")
   expect words.map(word => word.ends_sentence()) == [true, true, true, true, false, false]

@@ -1,7 +1,7 @@
 // Carries a transcript's timings over to a script's words.
 import ./align { Span }
-import ./script { Word }
-import ./transcript { HeardWord }
+import ./script { starts_sentence, Word }
+import ./transcript { HeardWord, long_pause_ms }
 
 // The pace that's assumed for words that weren't heard, which is that of ordinary speech.
 const unheard_ms_per_character = 70
@@ -72,38 +72,52 @@ fn times_of(words: [Word], matches: [align.Match?], heard: [HeardWord]) -> List<
   for at, found in matches {
     some(align.Match { heard: span, .. }) = found else continue
     start_ms = heard[span.from].start_ms
-    add_unheard(edit times, words[..at], start_ms)
+    add_unheard(edit times, words, at, start_ms)
     times.push(Period { start_ms, end_ms: heard[span.to - 1].end_ms })
   }
 
-  add_unheard(edit times, words, none)
+  add_unheard(edit times, words, words.size, none)
   times
 }
 
-// Gives times to the words that have none yet, in the silence before the next word that was heard.
+// Gives times to the words before `to` that have none yet, in the silence before that word starts.
 // They're squeezed to fit, since moving that word would put the captions out of time.
-fn add_unheard(edit times: List<Period>, words: [Word], next_start_ms: Int?) {
-  unheard = words[times.size..]
-  if unheard.is_empty() { return }
+fn add_unheard(edit times: List<Period>, words: [Word], to: Size, next_start_ms: Int?) {
+  from = times.size
+  if from == to { return }
 
-  characters = unheard.sum(word => word.width + 1)
+  characters = words[from..to].sum(word => word.width + 1)
   var start_ms = times.last()?.end_ms else 0, duration = characters * unheard_ms_per_character
+
+  // What's left of the silence goes before the word at `resumes_at`.
+  var spare_ms = 0, resumes_at = to
   if next_start_ms is some(next) {
     start_ms = min(start_ms, next)
     duration = min(duration, next - start_ms)
-
-    // Words that open a sentence belong with what follows them.
-    if unheard[0].gap is :paragraph or words[times.size - 1].ends_sentence() {
-      start_ms = next - duration
+    spare_ms = next - start_ms - duration
+    if next - start_ms >= long_pause_ms or starts_sentence(words, from) {
+      resumes_at = first_to_lead_in(words, from, to)
     }
   }
 
   var done = 0
-  for word in unheard {
-    from = start_ms + duration * done / characters
-    done += word.width + 1
-    times.push(Period { start_ms: from, end_ms: start_ms + duration * done / characters })
+  for at in from..to {
+    if at == resumes_at { start_ms += spare_ms }
+    word_start_ms = start_ms + duration * done / characters
+    done += words[at].width + 1
+    times.push(Period { start_ms: word_start_ms, end_ms: start_ms + duration * done / characters })
   }
+}
+
+// Returns the first word in `from..to` that belongs with the word at `to`, because it starts a
+// sentence or that word's code name. If none does, it returns `to`.
+fn first_to_lead_in(words: [Word], from: Size, to: Size) -> Size {
+  for at in from..to {
+    if starts_sentence(words, at) { return at }
+  }
+
+  name_start = words[from..=to].find_last_where(word => word.gap is not :inside_code)
+  from + (name_start else return to)
 }
 
 fn answered_for(matches: [align.Match?], heard_count: Size) -> List<Span> {

@@ -57,19 +57,19 @@ test "no written word lasts through a long pause, whatever was said" (
   }
 }
 
-// Says which stretch of speech each word is timed in, if all but the words in `dropped` are heard.
-// The stretches are ten seconds apart, and a word belongs to the one that it's nearest to.
+// Says which stretch of speech each word is timed in, if all but the words in `dropped` are heard
+// and rightly matched. The stretches are ten seconds apart.
 fn stretches(text: Str, spoken_in: [Int], dropped: [Bool]) -> List<Int> {
   words = script.parse(text)
-  var heard = List<HeardWord>()
+  var heard = List<HeardWord>(), matches = List<align.Match?>.filled(words.size, none)
   for at, word in words {
+    if dropped[at] { continue }
+    matches[at] = align.Match { heard: Span { from: heard.size, to: heard.size + 1 }, agrees: true }
     start_ms = 10_000 * spoken_in[at] + 300 * at
-    if not dropped[at] {
-      heard.push(HeardWord { text: word.text, start_ms, end_ms: start_ms + 300 })
-    }
+    heard.push(HeardWord { text: word.text, start_ms, end_ms: start_ms + 300 })
   }
 
-  carry_over(words, heard).map(timed => (timed.start_ms + 4000) / 10_000)
+  times_of(words, matches, heard).map(period => (period.start_ms + 4000) / 10_000)
 }
 
 test "a sentence keeps to its side of a long pause, whichever of its words weren't heard" {
