@@ -95,6 +95,13 @@ test "a misheard word stays with its sentence, though a filler across the pause 
     == ["0-2200 Agora salve tudo.", "21000-23600 React mostra o valor."]
 }
 
+test "a filler doesn't take the place of a sentence's first word that was heard exactly" {
+  heard = "agora 0-400, salve 400-800, tudo 800-1200, tá 1200-1400, a 21000-21100, "
+    + "própis 21100-21700, guarda 21700-22200, o 22200-22300, valor 22300-22800"
+  expect unflagged_captions("Agora salve tudo. A `props` guarda o valor.", heard)
+    == ["0-2200 Agora salve tudo.", "21000-23800 A props guarda o valor."]
+}
+
 test "words that weren't heard around a long pause stay with their own sentences" {
   heard = "agora 0-400, salve 400-800, o 800-900, arquivo 900-1600, vamos 21600-22000, "
     + "rodar 22000-22400, o 22400-22500, teste 22500-23000"
