@@ -157,6 +157,21 @@ test "a sentence that starts with a misheard word, or one like a filler, starts 
   check_sides(each(Term.all), written, heard)
 }
 
+test "a first word that was heard exactly starts after the pause, however the second was heard" {
+  first = each("O", "A", "É", "Na", "Então")
+  (written, heard) = each(
+    ("componente", "componente"),
+    ("React", "riéqui"),
+    ("`props`", "própis"),
+    ("`array`", "a rei"),
+    ("`useEffect`", "iuse efect"),
+    ("`onClick`", "um clique"),
+    ("`console.log`", "console ponto log"),
+  )
+
+  check_sides(:exact, "{first} {written}", "{first} {heard}")
+}
+
 // The rest checks the spec's promises on the WebVTT file, as a player would read it.
 
 table Piece | written: Str                          | heard: Str {
