@@ -37,7 +37,8 @@
   can choose other numbers when creating a course, and not afterward.
 - A code name that's longer than a line stays whole on a line of its own, and is flagged.
 - Words in the script that were never spoken are kept, and the captions around them stay in time with
-  the speech. If there's no silence to show them in, they flash by, and are flagged.
+  the speech. If there's no silence to show them in, they flash by, and are flagged. In a long pause
+  they follow the word before, except those that open the next sentence or code name.
 - The teacher may accept a passage that's too fast, by approving it. It stays flagged.
 - Anyone who can reach the service may join, and teaches the courses that they create. A teacher adds
   an assistant by name, without asking them. The assistant may leave.
@@ -51,8 +52,9 @@
 - What a written word leaves on the other side of a long pause is free for another word, or is speech
   that the script leaves out. A code name of several written words may span a long pause.
 - If a sentence's first word is matched before a long pause, and the rest of the sentence comes after
-  it, that word moves to any left-out word that directly precedes the rest. It stays if it agrees
-  where it is, unless the left-out word is exactly it.
+  it, that word moves to where it was heard exactly, between the pause and the end of the second
+  word. Failing that, it moves to any left-out word that directly precedes the rest, unless it agrees
+  where it is.
 - A caption's agreement is the share of its written and transcribed words that agree. Speech that the
   script leaves out counts against the caption before it, or against the first one.
 - Reading speed is measured for each caption. Spaces and the break between its lines count as

@@ -131,22 +131,37 @@ fn Aligner.align(edit self, script: Span, heard: Span) {
 }
 
 // The text alone can't tell a misheard or repeated word from a filler, but a teacher seldom stops
-// after a sentence's first word. So if such a word is matched before a long pause, and speech is
-// left out just before the sentence's second word, it moves there.
+// after a sentence's first word. So if such a word is matched before a long pause, and there's
+// speech to spare between that pause and the sentence's second word, it moves there.
 //
 // A last word has no such rule, since a teacher often types something and then names it.
 fn Aligner.rejoin_sentence(edit self, first: Size) {
   claim @heard == old @heard and @matches.size == old @matches.size
 
   found = @matches[first] else return
-  next = (@matches[first + 1] else return).heard.from
-  is_parted = @heard[found.heard.to..next].any(it => it.follows_long_pause)
-  if not is_parted or @heard[next].follows_long_pause { return }
+  second = (@matches[first + 1] else return).heard
+  pause = @heard[found.heard.to..=second.from].find_last_where(it => it.follows_long_pause)
+  resumed = found.heard.to + (pause else return)
 
-  is_exact = @heard[next - 1].key == @script[first]
-  if is_exact or not found.agrees {
-    @matches[first] = Match { heard: Span { from: next - 1, to: next }, agrees: is_exact }
+  // If the second word was misheard, it may have taken in the first as a part of itself.
+  exact = @heard[resumed..second.to - 1].find_last_where(it => it.key == @script[first])
+  if exact is some(offset) {
+    to = resumed + offset + 1
+    @matches[first] = Match { heard: Span { from: to - 1, to }, agrees: true }
+    if to > second.from {
+      agrees = are_alike(@script[first + 1], @heard[to..second.to])
+      @matches[first + 1] = Match { heard: Span { ..second, from: to }, agrees }
+    }
+  } else if resumed < second.from and not found.agrees {
+    @matches[first] = Match { heard: Span { from: second.from - 1, to: second.from }, agrees: false }
   }
+}
+
+fn are_alike(word: Str, heard: [HeardKey]) -> Bool {
+  pattern = Pattern(word)
+  var comparison = Comparison()
+  for heard_word in heard { comparison.add(pattern, heard_word.key) }
+  comparison.likeness(pattern) >= agreeing_likeness
 }
 
 // The best way to pair a written word with the transcribed words that come next. Its score includes

@@ -62,6 +62,12 @@ test "a word stays before a long pause unless its sentence has a better place fo
   expect aligned("importe o React.", "importe o né … riéqui") == "importe o riéqui?"
 }
 
+test "a second word that gives the first one back is judged by what it keeps" {
+  expect aligned("A props", "tá … né a própis") == "a própis"
+  expect aligned("A array", "a … a ray") == "a ray"
+  expect aligned("A alias", "tá … a li") == "a li?"
+}
+
 test "what a word leaves across a long pause is free for the next one" {
   expect aligned("useState estado", "use … state") == "use? state?"
 }
