@@ -26,6 +26,11 @@ test "a line breaks around a code name, and not inside it" {
     == ["Agora rode/git commit --amend bem aqui"]
 }
 
+test "a line doesn't break inside a code name in doubled marks" {
+  expect laid_out("Agora rode ``git commit --amend`` bem aqui", 30)
+    == ["Agora rode/git commit --amend bem aqui"]
+}
+
 test "a code name that's wider than a line gets a caption to itself" {
   expect laid_out("Rode `npm install --save-dev typescript` agora", 16)
     == ["Rode", "npm install --save-dev typescript", "agora"]
