@@ -33,7 +33,33 @@ test "marks that stand alone aren't words" {
   expect shown("`a ` ` b`") == "¶a b"
 }
 
-test "doubled marks don't make a code name" { expect shown("``npm run``") == "¶npm run" }
+// A code name, how it's shown, and the longest run of backticks that's a part of it.
+table Name | spelled: Str       | shown: Str     | inner_mark: Int {
+  single   | "ls"               | "ls"           | 0
+  several  | "npm run dev"      | "npm_run_dev"  | 0
+  template | "tag `a b` + c"    | "tag_a_b_+_c"  | 1
+  spaced   | "echo ` date ` -n" | "echo_date_-n" | 1
+  doubled  | "x ``y`` z"        | "x_y_z"        | 2
+}
+
+type MarkSize = Int where 1 <= it <= 4
+
+data Marked { name: Name, mark: MarkSize, is_padded: Bool, follows_prose: Bool }
+
+test "a name's words are tied together, and no others, however Markdown lets it be marked" (
+  names: List<Marked>,
+) {
+  var text = "Rode", expected = "¶Rode"
+  for marked in names {
+    mark = "`".repeat(marked.name.inner_mark + marked.mark)
+    padding = if marked.is_padded { " " } else { "" }
+    prose = if marked.follows_prose { " e depois" } else { "" }
+    text.add("{prose} {mark}{padding}{marked.name.spelled}{padding}{mark}")
+    expected.add("{prose} {marked.name.shown}")
+  }
+
+  expect shown("{text} aqui") == "{expected} aqui"
+}
 
 test "an accent adds no width, however it's encoded" {
   expect parse("ação ac\u{327}a\u{303}o").map(word => word.width) == [4, 4]
