@@ -10,8 +10,6 @@
 - **Should words that weren't heard carry a caption over a long pause?** They're timed in the
   silence, so they can bring the next word within 2 seconds, and the caption may then go on. For now
   it may, since it has words to show during the pause.
-- **Should doubled backticks mark a code name, as they do in Markdown?** For now each backtick opens
-  or closes a name, so two together mark nothing, and the words between two such pairs may be split.
 
 ## Rules that must always hold
 1. My captions have every word of the corrected script, exactly once and in order.
@@ -32,7 +30,8 @@
 
 ## Other rules
 - A code name is marked with backticks, as in Markdown, opened and closed on one line. The marks
-  aren't shown in the captions, so a caption can't contain a backtick.
+  aren't shown in the captions, so a caption can't contain a backtick. Two or more together open a
+  name that lasts until the next run of just as many, and mark nothing if the line has no such run.
 - The limits are 17 characters a second, two lines of 42 characters, and 60% agreement. The teacher
   can choose other numbers when creating a course, and not afterward.
 - A code name that's longer than a line stays whole on a line of its own, and is flagged.

@@ -85,7 +85,8 @@ still be mistaken for a filler on the other side, which is the open question in 
 - A script is refused just if it has no words, over 50,000, a control character or an unclosed mark.
 - Its captions have every word of the script, without the marks, exactly once and in order.
 - Each caption ends after it starts, and no two overlap in time.
-- No line or caption begins between two words that are inside one pair of marks.
+- No line or caption begins between two words that are inside one pair of single marks, or that were
+  found to be inside doubled ones. Finding those is only tested.
 - A caption appears with its first word, or when the one before it goes if that's later. It goes a
   second after its last word, or when the next word starts if that's sooner, but lasts at least a
   millisecond.
@@ -129,7 +130,8 @@ Rows that an earlier release saved aren't checked until they change.
   heard text that's shown beside a passage
 - which of the allowed breaks are chosen, that only a single word or code name makes a long line, and
   that a caption is held up by at most a millisecond for each one before it
-- the library's part in reading a script, against a plain model, and reading a whole WebVTT file back
+- which words are inside doubled marks (src/code_spans.stet) and the library's part in reading a
+  script, both against a plain model, and reading a whole WebVTT file back
 - the JSON replies, that an id changes with what the teacher sees, and that valid requests succeed. A
   lesson's reviews, status and accepted captions are compared with a plain model
 - that no route's reply tells an outsider anything about a course

@@ -1,6 +1,7 @@
 // Reads a corrected script: plain text in which backticks mark code names, and a blank line starts
 // a paragraph.
 import unicode
+import ./code_spans
 
 // What separates a word from the one before it.
 pub type Gap = space | paragraph | inside_code
@@ -21,19 +22,17 @@ spec fn is_inside_marks(earlier: [Str]) -> Bool {
 }
 
 // Every token is a word, unless it's only marks. A word is tied to one that's directly before it if
-// the space between them is inside a pair of marks.
-spec fn written_on_line(tokens: [Str], first_gap: Gap) -> [Written] {
+// the space between them is inside a pair of marks. It's also tied if `continues` says so, as it
+// does inside doubled marks.
+spec fn written_on_line(tokens: [Str], continues: [Bool], first_gap: Gap) -> [Written] {
   token = tokens.last() else return []
   earlier = tokens[..tokens.size - 1]
-  before = written_on_line(earlier, first_gap)
+  before = written_on_line(earlier, continues, first_gap)
   if unmarked(token).size == 0 { return before }
 
-  before + [
-    Written {
-      text: unmarked(token),
-      gap: if before.size == 0 { first_gap } else { gap_after(earlier) },
-    },
-  ]
+  later_gap = if continues.get(earlier.size) == true { Gap.inside_code } else { gap_after(earlier) }
+  before
+    + [Written { text: unmarked(token), gap: if before.size == 0 { first_gap } else { later_gap } }]
 }
 
 spec fn gap_after(tokens: [Str]) -> Gap {
@@ -55,7 +54,9 @@ spec fn gap_after_lines(lines: [Str]) -> Gap {
 pub spec fn written_in(lines: [Str]) -> [Written] {
   line = lines.last() else return []
   earlier = lines[..lines.size - 1]
-  written_in(earlier) + written_on_line(unicode.words(line), gap_after_lines(earlier))
+  tokens = unicode.words(line)
+  written_in(earlier)
+    + written_on_line(tokens, code_spans.continued_by(tokens), gap_after_lines(earlier))
 }
 
 pub spec fn as_written(words: [Word]) -> [Written] {
@@ -104,12 +105,13 @@ fn parse_line(tokens: [Str], first_gap: Gap) -> List<Word>? {
   require first_gap is not :inside_code
   claim (result is none) == is_inside_marks(tokens)
   claim if result is some(words) {
-    as_written(words) == written_on_line(tokens, first_gap)
+    as_written(words) == written_on_line(tokens, code_spans.continued_by(tokens), first_gap)
       and (words.size > 0) == (any token in tokens { unmarked(token).size > 0 })
       and (words.is_empty() or words[0].gap == first_gap)
       and every word in words { word.width == unicode.grapheme_count(word.text) }
   }
 
+  continues = code_spans.continued_by(tokens)
   var words = List<Word>(), gap = first_gap, is_in_code = false
   for at, token in tokens {
     invariant is_in_code == is_inside_marks(tokens[..at])
@@ -123,6 +125,7 @@ fn parse_line(tokens: [Str], first_gap: Gap) -> List<Word>? {
       continue
     }
 
+    if continues[at] and not words.is_empty() { gap = :inside_code }
     words.push(Word { text: shown, width: Size(unicode.grapheme_count(shown)), gap })
     gap = if is_in_code { :inside_code } else { :space }
   }

@@ -33,6 +33,11 @@ test "marks that stand alone aren't words" {
   expect shown("`a ` ` b`") == "¶a b"
 }
 
+test "doubled marks inside a name, or with none to close them, mark nothing" {
+  expect shown("`a `` b` c") == "¶a_b c"
+  expect shown("disse ``bom dia'' e `a b` ali") == "¶disse bom dia'' e a_b ali"
+}
+
 // A code name, how it's shown, and the longest run of backticks that's a part of it.
 table Name | spelled: Str       | shown: Str     | inner_mark: Int {
   single   | "ls"               | "ls"           | 0
@@ -91,38 +96,76 @@ table Symbol | spelled: Str {
   mark       | "`"
 }
 
-// The model reads one symbol at a time, and shares no library with `parse` or its claims. A word is
-// tied to the one before it if a single run of whitespace parts them, within a pair of marks.
-test "any script is read as a plain model reads it" (symbols: List<Symbol>) {
-  var text = "", expected = List<Word>(), is_in_code = false
-  var is_line_blank = true, is_after_space = false, next_gap: Gap? = :paragraph
-  for symbol in symbols + [:letter, :line_end] {
-    is_line_end = symbol is :line_end | :crlf
-    if symbol is :mark or (is_line_end and is_in_code) {
-      text.add("`")
-      (is_in_code, is_line_blank, is_after_space) = (not is_in_code, false, false)
-      if symbol is :mark { continue }
+// Adds a mark to each line that has an odd number of them.
+fn with_marks_closed(symbols: [Symbol]) -> List<Symbol> {
+  var closed = List<Symbol>()
+  for symbol in symbols {
+    if symbol is :line_end | :crlf and closed.count(it => it is :mark) % 2 == 1 {
+      closed.push(:mark)
     }
 
-    text.add(symbol.spelled)
-    if is_line_end or symbol is :space | :wide_space {
+    closed.push(symbol)
+  }
+
+  closed
+}
+
+// The size of the run of marks that starts at `at`, or 0 if none starts there.
+fn run_at(symbols: [Symbol], at: Int) -> Int {
+  if at > 0 and symbols[at - 1] is :mark { return 0 }
+  symbols[at..].find_where(it => it is not :mark) else panic("a line's end comes last")
+}
+
+// Whether two symbols are inside one of Markdown's code spans.
+fn share_span(symbols: [Symbol], first: Int, second: Int) -> Bool {
+  var closed_at = -1
+  for open in 0..first {
+    if open <= closed_at or run_at(symbols, open) == 0 { continue }
+    for close in open + 1..symbols.size {
+      if symbols[close] is :line_end | :crlf { break }
+      if run_at(symbols, close) == run_at(symbols, open) {
+        closed_at = close
+        break
+      }
+    }
+  }
+
+  second < closed_at
+}
+
+// The model reads one symbol at a time, and shares no library with `parse` or its claims. A word is
+// tied to the one before it if a single run of whitespace parts them, within a pair of marks, or if
+// all the whitespace between them is within one span.
+test "any script is read as a plain model reads it" (drawn: List<Symbol>) {
+  symbols = with_marks_closed(drawn + [:letter, :line_end])
+  var expected = List<Word>(), is_in_code = false, last_shown = 0, last_space = 0
+  var is_line_blank = true, is_after_space = false, next_gap: Gap? = :paragraph
+  for at, symbol in symbols {
+    is_line_end = symbol is :line_end | :crlf
+    if symbol is :mark {
+      (is_in_code, is_line_blank, is_after_space) = (not is_in_code, false, false)
+    } else if is_line_end or symbol is :space | :wide_space {
       if is_line_end and is_line_blank {
         next_gap = :paragraph
       } else if not is_after_space and next_gap != :paragraph {
         next_gap = if is_in_code and next_gap is none { :inside_code } else { :space }
       }
 
-      (is_line_blank, is_after_space) = (is_line_blank or is_line_end, true)
+      (is_line_blank, is_after_space, last_space) = (is_line_blank or is_line_end, true, at)
     } else {
-      if next_gap is some(gap) { expected.push(Word { text: "", width: 0, gap }) }
+      if next_gap is some(gap) {
+        is_tied = share_span(symbols, last_shown, last_space)
+        expected.push(Word { text: "", width: 0, gap: if is_tied { :inside_code } else { gap } })
+      }
+
       edit word = expected[expected.size - 1]
       word.text.add(symbol.spelled)
       word.width += 1
-      (next_gap, is_line_blank, is_after_space) = (none, false, false)
+      (next_gap, is_line_blank, is_after_space, last_shown) = (none, false, false, at)
     }
   }
 
-  expect parse(text) == expected
+  expect parse(symbols.map(it => it.spelled).join("")) == expected
 }
 
 test "no sentence starts inside a code name" {
