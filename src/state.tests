@@ -1,6 +1,9 @@
 // These tests break each rule in `State.rules` on purpose. The routes never do, so nothing else
 // would notice if a rule were weakened or removed.
+import tasks
+import ./access
 import ./helpers { spoken }
+import ./lessons as views
 
 fn course_by(teacher: Str) -> Course { Course { title: "React", teacher, limits: Limits {} } }
 
@@ -216,4 +219,20 @@ test "a removed member's courses are deleted, and nobody else's are" {
   expect state.assistants.size() + state.lessons.size() + state.transcripts.size() == 0
   expect state.drafts.size() + state.reviews.size() + state.accepted.size() == 0
   expect state.courses.all().keys() == ["vue"]
+}
+
+// A course's list has a view of each lesson, and so has an upload's reply, which writers wait for.
+test "a lesson's view doesn't copy its accepted file" {
+  var state = sample_state()
+  state.accepted.put(key, Private("react", Accepted {
+    draft: "d",
+    file: "&amp;".repeat(1_000_000),
+  }))
+
+  viewer = access.writer_for(state, saved_state.fake_tx("ana", Moment.epoch()), "react", :review)
+  view = tasks.isolated(limits: tasks.Limits { memory: 1_000_000 }, () => {
+    views.lesson_view(state, viewer, "aula-01")
+  })
+
+  expect view.accepted_draft == "d"
 }
