@@ -69,6 +69,11 @@ pub fn Viewer.row<T: Copy + Owned + store.Row>(
   stored.read(@reader)
 }
 
+// The id of the draft that was accepted. This doesn't copy the row, whose file may be large.
+pub fn Viewer.accepted_draft(self, state: State, lesson_id: Str) -> Text? {
+  try state.accepted.read(@key(lesson_id), stored => stored.read(@reader)?.draft)
+}
+
 pub fn Viewer.review(self, state: State, lesson_id: Str, passage_id: Str) -> Review? {
   stored = try state.reviews.get((@course_id(), lesson_id, passage_id))
   stored.read(@reader)

@@ -30,7 +30,7 @@ pub fn lesson_view(state: State, viewer: Viewer, id: Str) -> LessonView {
   lesson = error.found(viewer.row(state.lessons, id))
   passage_ids = lesson.draft?.passage_ids else []
   verdicts = passage_ids.map(passage_id => viewer.review(state, id, passage_id)?.verdict)
-  accepted_draft = viewer.row(state.accepted, id)?.draft
+  accepted_draft = viewer.accepted_draft(state, id)
   LessonView {
     id,
     status: status(lesson.draft?.id, accepted_draft, verdicts),
