@@ -153,7 +153,10 @@ fn Aligner.rejoin_sentence(edit self, first: Size) {
       @matches[first + 1] = Match { heard: Span { ..second, from: to }, agrees }
     }
   } else if resumed < second.from and not found.agrees {
-    @matches[first] = Match { heard: Span { from: second.from - 1, to: second.from }, agrees: false }
+    @matches[first] = Match {
+      heard: Span { from: second.from - 1, to: second.from },
+      agrees: false,
+    }
   }
 }
 
