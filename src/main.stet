@@ -10,8 +10,10 @@ import server/http
 import server/members
 import server/private_rows
 import server/saved_state
+import server/slots
 import ./accounts
 import ./courses
+import ./draft
 import ./lessons
 import ./review
 import ./state { database }
@@ -25,6 +27,9 @@ claim never uses private_rows.read_as except [
   access.writer_for,
   state.State.rules,
 ]
+
+// Building a draft may take seconds and hundreds of megabytes, so it always waits for its turn.
+claim before draft.Sourced.new(_, _, _) inside slots.run_when_free { true }
 
 fn add_routes(edit router: http.Router<Text>) {
   accounts.add_routes(edit router)
