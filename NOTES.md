@@ -66,8 +66,10 @@
   and drops the others. A lesson whose draft comes out the same as the accepted one is accepted,
   even if an upload in between has dropped its reviews.
 - Asking for changes in an accepted lesson doesn't withdraw its accepted captions.
-- If two uploads change one lesson at the same time, one may get 409 `lesson_changed`, and saves
-  nothing.
+- An account's uploads run one at a time. One that has waited a minute for its turn gets 429
+  `uploads_waiting`, and saves nothing.
+- If two people's uploads change one lesson at the same time, one may get 409 `lesson_changed`, and
+  saves nothing.
 - Captions are only offered as WebVTT, since SRT can't escape a code name such as `<div>`.
 - A lesson's id has up to 100 lower-case letters, digits, `-` and `_`. Lessons are listed in the order
   of their ids as text, so `aula-02` comes before `aula-10`, and `aula-2` after it.

@@ -106,6 +106,8 @@ still be mistaken for a filler on the other side, which is the open question in 
 - A route can only open a lesson's stored rows for the teacher or an assistant of its course. The
   check lets each of them do just what their role allows, and gives everyone else the same 404,
   whether or not the course exists (src/access.stet).
+- A route only builds a draft to save after waiting for a turn (src/main.stet). That an account has
+  one turn at a time, and so leaves memory for the others, is only tested (test/crowd.py).
 
 **Where the proofs stop.** They're about calls that return, so they don't rule out a panic or running
 out of time. They trust the library's sign-in and store, and its way of splitting text into lines and

@@ -191,6 +191,24 @@ test "uploads at the same time never leave a draft that was built from old input
   })
 }
 
+test "one account's uploads at the same time take turns, so all are saved" with scenarios {
+  with_server(() => {
+    (_, bia, course) = staffed_course()
+    _ = put_transcript(bia, course, "aula-01", "bom dia")
+    statuses = simulate(only: [], () => tasks.map_index(3, i => {
+      if i == 0 {
+        put_transcript(bia, course, "aula-01", "boa noite").status()
+      } else {
+        post_scripts(bia, course, [("aula-01", "Boa noite.")]).status()
+      }
+    }))
+
+    expect statuses == [200, 200, 200]
+    expect bia.get("{course}/lessons").text_at("lessons.0.draft")
+      == draft.build("Boa noite.", spoken("boa noite"), limits.Limits {}).id
+  })
+}
+
 // Adds "aula-01" with the corrected script, and returns its path.
 fn add_lesson(client: TestClient, course: Str) -> Text {
   _ = put_transcript(client, course, "aula-01", rough)

@@ -6,6 +6,7 @@ import error
 import json { Json }
 import server/http { Request, Response, SignedIn }
 import server/private_rows { Private }
+import server/slots
 import server/verbs { Verbs }
 import ./access { Viewer }
 import ./draft { max_lesson_words, Sourced, TooManyWords }
@@ -35,6 +36,13 @@ pub fn add_routes(edit router: http.Router<Text>) {
   })
 }
 
+// Runs an account's uploads one at a time, since even a tiny one may take seconds and hundreds of
+// megabytes. The wait leaves half of the time limit for the upload itself.
+fn in_turn(caller: SignedIn<Text>, upload: fn() -> Response fails error.Error) -> Response {
+  slots.run_when_free("uploads by {caller.id}", () => 1, 1m, upload)
+    else fail error.new(429, "your other uploads are still running", code: "uploads_waiting")
+}
+
 type HeardWords = List<HeardWord> where 1 <= it.size <= max_lesson_words
 data NewTranscript is Json { words: HeardWords }
 
@@ -53,30 +61,34 @@ fn put_transcript(
     fail error.with_field(refusal, "words[{at}]")
   }
 
-  (version, rebuilt) = database.read(request, state => {
-    viewer = access.viewer_for(state, caller, course)
-    built = viewer.row(state.drafts, lesson).map(saved => {
-      Frozen.of(build(saved.script, new.words, viewer) catch _ { panic("a saved script is valid") })
+  in_turn(caller, () => {
+    (version, rebuilt) = database.read(request, state => {
+      viewer = access.viewer_for(state, caller, course)
+      built = viewer.row(state.drafts, lesson).map(saved => {
+        Frozen.of(build(saved.script, new.words, viewer) catch _ {
+          panic("a saved script is valid")
+        })
+      })
+
+      (viewer.row(state.lessons, lesson)?.version, built)
     })
 
-    (viewer.row(state.lessons, lesson)?.version, built)
-  })
+    database.write(request, caller, (state, tx) => {
+      viewer = access.writer_for(state, tx, course, :upload)
+      check_unchanged(viewer.row(state.lessons, lesson), version)
+      viewer.put_transcript(edit state, lesson, new.words, rebuilt)
+      save_lesson(edit state, viewer, lesson, Lesson {
+        version: tx.new_id(),
+        transcript_words: new.words.size,
+        draft: rebuilt.map(built => DraftSummary.of(built.draft)),
+      })
 
-  database.write(request, caller, (state, tx) => {
-    viewer = access.writer_for(state, tx, course, :upload)
-    check_unchanged(viewer.row(state.lessons, lesson), version)
-    viewer.put_transcript(edit state, lesson, new.words, rebuilt)
-    save_lesson(edit state, viewer, lesson, Lesson {
-      version: tx.new_id(),
-      transcript_words: new.words.size,
-      draft: rebuilt.map(built => DraftSummary.of(built.draft)),
+      check_quota(state, viewer)
+      http.json_of(
+        if version is none { 201 } else { 200 },
+        lessons.lesson_view(state, viewer, lesson),
+      )
     })
-
-    check_quota(state, viewer)
-    http.json_of(
-      if version is none { 201 } else { 200 },
-      lessons.lesson_view(state, viewer, lesson),
-    )
   })
 }
 
@@ -95,25 +107,27 @@ fn post_scripts(
   course: Str,
   new: NewScripts,
 ) -> Response {
-  all_built = database.read(request, state => {
-    build_all(state, access.viewer_for(state, caller, course), new.scripts)
-  })
+  in_turn(caller, () => {
+    all_built = database.read(request, state => {
+      build_all(state, access.viewer_for(state, caller, course), new.scripts)
+    })
 
-  database.write(request, caller, (state, tx) => {
-    viewer = access.writer_for(state, tx, course, :upload)
-    for built in all_built {
-      check_unchanged(viewer.row(state.lessons, built.id), built.lesson.version)
-      viewer.put_draft(edit state, built.id, built.sourced)
-      save_lesson(edit state, viewer, built.id, Lesson {
-        ..built.lesson,
-        version: tx.new_id(),
-        draft: DraftSummary.of(built.sourced.draft),
+    database.write(request, caller, (state, tx) => {
+      viewer = access.writer_for(state, tx, course, :upload)
+      for built in all_built {
+        check_unchanged(viewer.row(state.lessons, built.id), built.lesson.version)
+        viewer.put_draft(edit state, built.id, built.sourced)
+        save_lesson(edit state, viewer, built.id, Lesson {
+          ..built.lesson,
+          version: tx.new_id(),
+          draft: DraftSummary.of(built.sourced.draft),
+        })
+      }
+
+      check_quota(state, viewer)
+      http.json_of(200, LessonList {
+        lessons: all_built.map(it => lessons.lesson_view(state, viewer, it.id)),
       })
-    }
-
-    check_quota(state, viewer)
-    http.json_of(200, LessonList {
-      lessons: all_built.map(it => lessons.lesson_view(state, viewer, it.id)),
     })
   })
 }
