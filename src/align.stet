@@ -6,7 +6,7 @@
 import diff
 import ./likeness { Comparison, Pattern }
 import ./script { starts_sentence, Word }
-import ./transcript { HeardWord, long_pause_ms }
+import ./transcript { HeardWord }
 
 // A shorter run, such as "a gente vai", is too often the same by chance.
 const min_anchor_words = 4
@@ -84,7 +84,7 @@ spec fn is_unbroken(heard: [HeardKey], from: Int, to: Int) -> Bool {
 fn heard_keys(words: [HeardWord]) -> List<HeardKey> {
   List.filled_by(words.size, at => HeardKey {
     key: likeness.key(words[at].text),
-    follows_long_pause: at > 0 and words[at].start_ms - words[at - 1].end_ms >= long_pause_ms,
+    follows_long_pause: transcript.follows_long_pause(words, at),
   })
 }
 

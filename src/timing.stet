@@ -1,7 +1,7 @@
 // Carries a transcript's timings over to a script's words.
 import ./align { Span }
 import ./script { starts_sentence, Word }
-import ./transcript { HeardWord, long_pause_ms }
+import ./transcript { HeardWord }
 
 // The pace that's assumed for words that weren't heard, which is that of ordinary speech.
 const unheard_ms_per_character = 70
@@ -72,17 +72,23 @@ fn times_of(words: [Word], matches: [align.Match?], heard: [HeardWord]) -> List<
   for at, found in matches {
     some(align.Match { heard: span, .. }) = found else continue
     start_ms = heard[span.from].start_ms
-    add_unheard(edit times, words, at, start_ms)
+    add_unheard(edit times, words, at, start_ms, transcript.follows_long_pause(heard, span.from))
     times.push(Period { start_ms, end_ms: heard[span.to - 1].end_ms })
   }
 
-  add_unheard(edit times, words, words.size, none)
+  add_unheard(edit times, words, words.size, none, is_long_pause: false)
   times
 }
 
 // Gives times to the words before `to` that have none yet, in the silence before that word starts.
 // They're squeezed to fit, since moving that word would put the captions out of time.
-fn add_unheard(edit times: List<Period>, words: [Word], to: Size, next_start_ms: Int?) {
+fn add_unheard(
+  edit times: List<Period>,
+  words: [Word],
+  to: Size,
+  next_start_ms: Int?,
+  is_long_pause: Bool,
+) {
   from = times.size
   if from == to { return }
 
@@ -95,7 +101,7 @@ fn add_unheard(edit times: List<Period>, words: [Word], to: Size, next_start_ms:
     start_ms = min(start_ms, next)
     duration = min(duration, next - start_ms)
     spare_ms = next - start_ms - duration
-    if next - start_ms >= long_pause_ms or starts_sentence(words, from) {
+    if is_long_pause or starts_sentence(words, from) {
       resumes_at = first_to_lead_in(words, from, to)
     }
   }

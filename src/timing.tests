@@ -94,3 +94,15 @@ test "a code name that's said at one go is timed there, whichever of its words w
 
   expect stretches(text, [0, 0, 1, 1, 1, 2], dropped)[2..5] == [1, 1, 1]
 }
+
+test "speech that the script leaves out isn't a long pause, so it parts no unheard words" {
+  heard = spoken("salve um dois três quatro cinco vamos")
+  matches = [0, -1, -1, 6].map(at => if at < 0 {
+    none
+  } else {
+    some(align.Match { heard: Span { from: Size(at), to: Size(at + 1) }, agrees: true })
+  })
+
+  expect times_of(script.parse("Salve tudo. E vamos"), matches, heard).map(it => it.start_ms)
+    == [0, 500, 920, 3000]
+}

@@ -12,6 +12,10 @@ pub HeardWord is Json
 // A silence of this length or more, from one word's end to the next one's start, is a long pause.
 pub const long_pause_ms = 2000
 
+pub fn follows_long_pause(words: [HeardWord], at: Size) -> Bool {
+  at > 0 and words[at].start_ms - words[at - 1].end_ms >= long_pause_ms
+}
+
 // Whether there's no pause of 2 seconds or more between the words in `from..to`.
 pub spec fn has_no_long_pause(words: [HeardWord], from: Int, to: Int) -> Bool {
   every at in from + 1..to {
