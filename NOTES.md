@@ -1,15 +1,24 @@
 # Notes
 
 ## Open questions
-- **What if a filler across a long pause could pass for the written word itself?** With "riéqui", a
+- **Should a caption be flagged if it has a misheard word beside a long pause?** With "riéqui", a
   pause and then "então", a sentence that ends in "React" may have that word timed as the "então".
-  It's then wholly on the wrong side of the pause, and its caption may not be flagged. A sentence's
-  first word is kept with its sentence, as below. Any other goes where the text fits best. Flagging
-  every misheard word that has left-out speech across a pause would catch most of these, but would
-  also flag captions that are right, so for now the service doesn't.
+  A word that wasn't heard at all may take a filler or a similar word across the pause too, and in a
+  name such as `npm run dev` that keeps the whole name on screen through the pause. For now such a
+  caption often isn't flagged. In generated lessons with many fillers and pauses, 145 of 6,887
+  captions were over 2.5 seconds off and not flagged. The flag would leave 4, but the teacher would
+  review 12% of the captions instead of 4%.
+- **Which take counts if the teacher starts a sentence again?** For now its opening words may be
+  timed by the abandoned take and the rest by the second, often with no flag. The alternative is to
+  prefer the last take.
 - **Should words that weren't heard carry a caption over a long pause?** They're timed in the
   silence, so they can bring the next word within 2 seconds, and the caption may then go on. For now
-  it may, since it has words to show during the pause.
+  it may, since it has words to show during the pause. It still holds at most 7 seconds. The
+  alternative is to end a caption at every long pause in the transcript.
+- **How much may a stranger store?** Anyone may join, everything is kept in memory, and the quotas
+  count words. Fifty full courses take 6 GB, and 400 lessons of one 1 MB word take 3 GB. Once memory
+  is three quarters full, everyone's uploads are refused. The alternatives are joining by invitation,
+  or a quota of bytes for each teacher, which further accounts would get around.
 
 ## Rules that must always hold
 1. My captions have every word of the corrected script, exactly once and in order.
@@ -65,6 +74,7 @@
 - An upload keeps the review of a passage whose captions, times, flags and heard words are the same,
   and drops the others. A lesson whose draft comes out the same as the accepted one is accepted,
   even if an upload in between has dropped its reviews.
+- A draft that an earlier release built stays as it is until the lesson's next upload.
 - Asking for changes in an accepted lesson doesn't withdraw its accepted captions.
 - An account's uploads run one at a time. One that has waited a minute for its turn gets 429
   `uploads_waiting`, and saves nothing.

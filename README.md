@@ -77,7 +77,7 @@ A written word takes its time from just one side of a long pause, which is 2 sec
 two transcribed words. So if the teacher really paused in the middle of one, as in "use … state" for
 `useState`, it's shown on one side of the pause, and that may be either side. A code name of several
 written words, such as `npm run dev`, may span a long pause, and stays whole. A badly heard word can
-still be mistaken for a filler on the other side, which is the open question in NOTES.md.
+still be mistaken for a filler on the other side, which is an open question in NOTES.md.
 
 ## What's proved, and what's only tested
 
@@ -128,8 +128,8 @@ a pair agrees, and the times of words that weren't heard.
 Rows that an earlier release saved aren't checked until they change.
 
 **Only tested:**
-- how well words are aligned, which caption answers for speech that the script leaves out, and the
-  heard text that's shown beside a passage
+- how well words are aligned, where words that weren't heard are timed, which caption answers for
+  speech that the script leaves out, and the heard text that's shown beside a passage
 - which of the allowed breaks are chosen, that only a single word or code name makes a long line, and
   that a caption is held up by at most a millisecond for each one before it
 - which words are inside doubled marks (src/code_spans.stet) and the library's part in reading a
