@@ -85,6 +85,10 @@ pub fn parse(text: Str) -> List<Word> {
     invariant (if words.is_empty() { gap } else { words[0].gap }) is :paragraph
     invariant gap == gap_after_lines(lines[..index])
 
+    // The prover can find these two by itself, but only after a long search.
+    invariant as_written(words) == written_in(lines[..index])
+    invariant every earlier in lines[..index] { is_valid_line(earlier) }
+
     if line.chars.any(is_control) { fail Fault.control_character(index + 1) }
 
     tokens = unicode.words(line)
