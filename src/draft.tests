@@ -1,5 +1,6 @@
 import unicode
 import ./helpers { spoken }
+import ./passages { Flags }
 
 test "an id changes with what the teacher would see, and with nothing else" {
   heard = spoken("bom dia … baixa os pacotes … até mais")
@@ -16,6 +17,20 @@ test "an id changes with what the teacher would see, and with nothing else" {
   reheard = build(first.script, spoken("bom dia … baixa as pacotes … até mais"), Limits {})
   expect reheard.captions == first.captions
   expect reheard.id != first.id and reheard.flagged[0].id != first.flagged[0].id
+}
+
+// Reviews and acceptances are saved by these ids, so a release that changed them would drop those.
+test "ids are the ones that earlier releases saved" {
+  text = "Instale tudo.\n\nBom dia.\n\n`npm install eslint`\n\nBom dia.\n\nConfigurações."
+  heard = spoken("baixa os pacotes bom dia npm install eslint bom dia configurações", word_ms: 600)
+  built = build(text, heard, Limits { line_characters: 17, characters_per_second: 8 })
+  expect built.flagged.map(it => (it.passage.flags, it.id)) == [
+    (Flags { low_agreement: true }, "08906490f8ed0f61f842bbb124b4723d"),
+    (Flags { too_fast: true, long_line: true }, "bdfeeec129d139a945d228287088403f"),
+    (Flags { too_fast: true }, "afe73ccc72739eff36969a7696d296bb"),
+  ]
+
+  expect built.id == "eefac55ec91dd5e2cdda8238b0c6650a"
 }
 
 test "a script has at most 50,000 words" {
@@ -255,7 +270,7 @@ test "the file keeps the spec's promises, whatever the timings" (
     if at > 0 { expect cues[at - 1].end_ms <= cue.start_ms }
 
     flags = built.flagged.first_where(it => it.passage.from <= at < it.passage.to)?.passage.flags
-      else passages.Flags {}
+      else Flags {}
     characters = unicode.grapheme_count(cue.lines.join(" "))
     if characters * 1000 > limits.characters_per_second * (cue.end_ms - cue.start_ms) {
       expect flags.too_fast
