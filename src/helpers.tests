@@ -15,3 +15,18 @@ pub fn spoken(text: Str, word_ms: Int = 500) -> List<HeardWord> {
 
   words
 }
+
+// A transcript whose words start every 400 ms and last 350, in which "…" delays the rest.
+pub fn paced(text: Str, delay_ms: Int = 12_000) -> List<HeardWord> {
+  var words = List<HeardWord>(), now = 0
+  for word in text.words() {
+    if word == "…" {
+      now += delay_ms
+    } else {
+      words.push(HeardWord { text: word, start_ms: now, end_ms: now + 350 })
+      now += 400
+    }
+  }
+
+  words
+}

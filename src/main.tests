@@ -5,9 +5,10 @@ import server/access_test { Customer }
 import server/request_search
 import server/scenarios { Reply, TestClient, anonymous, as_user, day, kill, start, wait }
 import server/two_worlds
-import ./helpers { spoken }
+import ./helpers { paced, spoken }
 import ./draft
 import ./limits
+import ./transcript { HeardWord }
 
 fn with_server(scenario: fn()) { scenarios.run(main, scenario) }
 
@@ -79,11 +80,12 @@ test "an assistant has the course until they're removed or leave" with scenarios
   })
 }
 
+fn put_words(client: TestClient, course: Str, lesson: Str, words: List<HeardWord>) -> Reply {
+  client.put("{course}/lessons/{lesson}/transcript", json.object().put("words", words).finish())
+}
+
 fn put_transcript(client: TestClient, course: Str, lesson: Str, heard: Str) -> Reply {
-  client.put(
-    "{course}/lessons/{lesson}/transcript",
-    json.object().put("words", spoken(heard)).finish(),
-  )
+  put_words(client, course, lesson, spoken(heard))
 }
 
 // Ana teaches a new course, whose path is last, and Bia assists her.
@@ -311,6 +313,27 @@ test "the teacher accepts a lesson once every passage is approved" with scenario
     expect file.header("content-type") == "text/vtt; charset=utf-8"
     expect file.body.starts_with("WEBVTT\n\n00:00:00.000 --> 00:00:02.500\nUse useState.\n")
     expect file.body == bia.get("{lesson}/draft.vtt").body
+  })
+}
+
+test "a word that may be on the wrong side of a long pause has to be approved" with scenarios {
+  with_server(() => {
+    (ana, bia, course) = staffed_course()
+    lesson = "{course}/lessons/aula-01"
+    heard = "agora a gente importa o riéqui … então vamos salvar e olhar o navegador"
+    _ = put_words(bia, course, "aula-01", paced(heard))
+    text = "Agora a gente importa o React. Vamos salvar e olhar o navegador."
+    _ = post_scripts(bia, course, [("aula-01", text)])
+
+    shown = ana.get("{lesson}/draft")
+    refused = accept(ana, lesson, shown.text_at("id"))
+    expect refused.status() == 409 and refused.text_at("error") == "open_passages"
+    expect shown.json_at("passages.0.flags.unsure_timing") == "true"
+    expect shown.json_at("passages.0.captions").contains("React.")
+    expect accept(ana, lesson, approve_all(ana, lesson)).text_at("status") == "accepted"
+
+    reheard = paced(heard.replace("riéqui", "react"))
+    expect put_words(bia, course, "aula-01", reheard).int_at("passages") == 0
   })
 }
 
