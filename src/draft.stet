@@ -1,6 +1,7 @@
 // Builds a lesson's captions and flagged passages from its script and its transcript.
 import codec
 import sha256
+import ./align
 import ./captions { Caption }
 import ./limits { Limits }
 import ./passages { Passage }
@@ -39,6 +40,19 @@ pub fn build(text: Str, heard: [HeardWord], limits: Limits) -> Draft {
     every at, caption in result.captions {
       if passages.exceeds_reading_speed(caption, limits) {
         passages.is_flagged_too_fast(result.flagged.map(it => it.passage), at)
+      }
+    }
+  }
+
+  // The teacher is shown every word that may be on the wrong side of a long pause.
+  claim if succeeds {
+    matches = align.match_words(script.parse(text), heard)
+    every at in 0..result.captions.size {
+      from = captions.words_before(result.captions, at)
+      every word in from..captions.words_before(result.captions, at + 1) {
+        if timing.is_unsure(matches, word, heard) {
+          passages.is_flagged(result.flagged.map(it => it.passage), at)
+        }
       }
     }
   }

@@ -1,5 +1,5 @@
 import unicode
-import ./helpers { spoken }
+import ./helpers { paced, spoken }
 import ./passages { Flags }
 
 test "an id changes with what the teacher would see, and with nothing else" {
@@ -185,6 +185,49 @@ test "a first word that was heard exactly starts after the pause, however the se
   )
 
   check_sides(:exact, "{first} {written}", "{first} {heard}")
+}
+
+// These limits flag as little as any can.
+const lax = Limits { line_characters: 120, characters_per_second: 100, agreement_percent: 0 }
+
+type Event = heard | misheard | unheard | filler | full_stop | long_pause
+type Events = List<Event> where it.size <= 20
+
+test "a word that isn't flagged is timed between the same long pauses as it was spoken" (
+  events: Events,
+) {
+  var text = "Olá", said = "olá", pauses = 0, pauses_before: List<Int> = [0]
+  for at, event in events + [:heard] {
+    word = "{Char(u8('a' + at))}".repeat(6)
+    if event is :heard | :misheard | :unheard {
+      text.add(" {word}")
+      pauses_before.push(pauses)
+    }
+
+    match event {
+      :heard => said.add(" {word}")
+      :misheard => said.add(" {word[..2]}xyz")
+      :unheard => {}
+      :filler => said.add(" né")
+      :full_stop => text.add(".")
+      :long_pause => {
+        said.add(" …")
+        pauses += 1
+      }
+    }
+  }
+
+  heard = paced(said, delay_ms: 100_000)
+  (built, timed) = (build(text, heard, lax), timing.carry_over(script.parse(text), heard))
+  var from = 0
+  for at, caption in built.captions {
+    to = from + caption.top.size + caption.bottom.size
+    if not built.flagged.any(it => it.passage.from <= at < it.passage.to) {
+      expect timed[from..to].map(it => it.start_ms / 100_000) == pauses_before[from..to]
+    }
+
+    from = to
+  }
 }
 
 // The rest checks the spec's promises on the WebVTT file, as a player would read it.

@@ -23,6 +23,30 @@ spec fn covers_once(spans: [Span], count: Int) -> Bool {
       and every at in 1..spans.size { spans[at - 1].to == spans[at].from })
 }
 
+// The position of the last transcribed word that agrees in `matches`, or else of the first word.
+spec fn last_agreeing(matches: [align.Match?]) -> Int {
+  found = matches.last() else return 0
+  if found is some(it) and it.agrees { return it.heard.to - 1 }
+  last_agreeing(matches[..matches.size - 1])
+}
+
+// The position of the first transcribed word that agrees in `matches`, or else of the last word.
+spec fn first_agreeing(matches: [align.Match?], heard: [HeardWord]) -> Int {
+  found = matches.first() else return heard.size - 1
+  if found is some(it) and it.agrees { return it.heard.from }
+  first_agreeing(matches[1..], heard)
+}
+
+// The written word at `at` doesn't agree, and there's a long pause between the nearest ones that
+// do. So nothing says which side of that pause it was spoken on.
+pub spec fn is_unsure(matches: [align.Match?], at: Int, heard: [HeardWord]) -> Bool {
+  found = matches.get(at) else return false
+  if found is some(it) and it.agrees { return false }
+
+  (before, after) = (last_agreeing(matches[..at]), first_agreeing(matches[at..], heard))
+  not transcript.has_no_long_pause(heard, before, after + 1)
+}
+
 pub fn carry_over(words: [Word], heard: [HeardWord]) -> List<TimedWord> {
   claim result.size == words.size and every at, timed in result { timed.word == words[at] }
 
