@@ -1,20 +1,9 @@
 # Notes
 
 ## Open questions
-- **Should a caption be flagged if it has a misheard word beside a long pause?** With "riéqui", a
-  pause and then "então", a sentence that ends in "React" may have that word timed as the "então".
-  A word that wasn't heard at all may take a filler or a similar word across the pause too, and in a
-  name such as `npm run dev` that keeps the whole name on screen through the pause. For now such a
-  caption often isn't flagged. In generated lessons with many fillers and pauses, 145 of 6,887
-  captions were over 2.5 seconds off and not flagged. The flag would leave 4, but the teacher would
-  review 12% of the captions instead of 4%.
 - **Which take counts if the teacher starts a sentence again?** For now its opening words may be
   timed by the abandoned take and the rest by the second, often with no flag. The alternative is to
   prefer the last take.
-- **Should words that weren't heard carry a caption over a long pause?** They're timed in the
-  silence, so they can bring the next word within 2 seconds, and the caption may then go on. For now
-  it may, since it has words to show during the pause. It still holds at most 7 seconds. The
-  alternative is to end a caption at every long pause in the transcript.
 - **How much may a stranger store?** Anyone may join, everything is kept in memory, and the quotas
   count words. Fifty full courses take 6 GB, and 400 lessons of one 1 MB word take 3 GB. Once memory
   is three quarters full, everyone's uploads are refused. The alternatives are joining by invitation,
@@ -35,7 +24,8 @@
 9. A review lasts for just as long as its passage is in the lesson's draft. Once an upload has
    dropped it, it doesn't come back, even if the passage does.
 10. A lesson's draft is the one that's built from its script, its transcript and my course's limits.
-11. A caption is flagged if it's too fast, has a long line or agrees too little, and otherwise isn't.
+11. A caption is flagged if it's too fast, has a long line, agrees too little or has an unsure word,
+    and otherwise isn't.
 
 ## Other rules
 - A code name is marked with backticks, as in Markdown, opened and closed on one line. The marks
@@ -46,7 +36,8 @@
 - A code name that's longer than a line stays whole on a line of its own, and is flagged.
 - Words in the script that were never spoken are kept, and the captions around them stay in time with
   the speech. If there's no silence to show them in, they flash by, and are flagged. In a long pause
-  they follow the word before, except those that open the next sentence or code name.
+  they follow the word before, except those that open the next sentence or code name. They may carry
+  a caption over that pause.
 - The teacher may accept a passage that's too fast, by approving it. It stays flagged.
 - Anyone who can reach the service may join, and teaches the courses that they create. A teacher adds
   an assistant by name, without asking them. The assistant may leave.
@@ -74,7 +65,8 @@
 - An upload keeps the review of a passage whose captions, times, flags and heard words are the same,
   and drops the others. A lesson whose draft comes out the same as the accepted one is accepted,
   even if an upload in between has dropped its reviews.
-- A draft that an earlier release built stays as it is until the lesson's next upload.
+- A draft that an earlier release built stays as it is until the lesson's next upload, so it may have
+  unsure words that aren't flagged. A passage that gains that flag has to be reviewed again.
 - Asking for changes in an accepted lesson doesn't withdraw its accepted captions.
 - An account's uploads run one at a time. One that has waited a minute for its turn gets 429
   `uploads_waiting`, and saves nothing.

@@ -70,14 +70,18 @@ course's teacher alone. A refusal looks like `{"error":"open_passages","message"
 | `POST L/accept`* | `draft`, the id of the one that was reviewed | Accepts the captions, once every passage is approved |
 | `GET L/captions.vtt` | | Returns the accepted captions |
 
-A passage is flagged for `low_agreement` with the transcript, for being `too_fast` to read, or for a
-`long_line`. NOTES.md has the details and the quotas.
+A passage is flagged for `low_agreement` with the transcript, for being `too_fast` to read, for a
+`long_line`, or for `unsure_timing`. NOTES.md has the details and the quotas.
 
 A written word takes its time from just one side of a long pause, which is 2 seconds or more between
 two transcribed words. So if the teacher really paused in the middle of one, as in "use … state" for
 `useState`, it's shown on one side of the pause, and that may be either side. A code name of several
-written words, such as `npm run dev`, may span a long pause, and stays whole. A badly heard word can
-still be mistaken for a filler on the other side, which is an open question in NOTES.md.
+written words, such as `npm run dev`, may span a long pause, and stays whole.
+
+A word that was misheard, or not heard at all, can be timed on the wrong side of a long pause. So a
+written word is *unsure* if it doesn't agree, and the transcript has a long pause between the nearest
+agreeing words before and after it. Where there's no such word, the transcript's first or last word
+stands in. Its caption is flagged for `unsure_timing`, whatever the course's limits.
 
 ## What's proved, and what's only tested
 
@@ -92,8 +96,8 @@ still be mistaken for a filler on the other side, which is an open question in N
   millisecond.
 - Outside a code name, a caption ends at a blank line, and wherever its next word is 2 seconds or
   more away. It has at most 7 seconds of speech, unless it's one word or code name.
-- A caption is in a flagged passage just if it's too fast, has a long line or agrees too little. Each
-  passage is a whole run of such captions, and has their flags and no others.
+- A caption is in a flagged passage just if it's too fast, has a long line, agrees too little or has
+  an unsure word. Each passage is a whole run of such captions, and has their flags and no others.
 
 **Proved of the steps around that:**
 - A word's width is its number of characters, as the library counts them (src/script.stet).

@@ -4,7 +4,7 @@ import sha256
 import ./align
 import ./captions { Caption }
 import ./limits { Limits }
-import ./passages { Passage }
+import ./passages { Flags, Passage }
 import ./script
 import ./timing
 import ./transcript { HeardWord }
@@ -65,8 +65,8 @@ pub fn build(text: Str, heard: [HeardWord], limits: Limits) -> Draft {
     }
   }
 
-  // A caption is in a passage just if it breaks a limit, and a passage has just its captions'
-  // flags.
+  // A caption is in a passage just if it breaks a limit or has an unsure word, and a passage has
+  // just its captions' flags.
   claim if succeeds {
     timed_words = timing.carry_over(script.parse(text), heard)
     faults = passages.all_faults(result.captions, timed_words, limits)
@@ -103,7 +103,15 @@ pub fn Sourced.new(text: Str, take heard: List<HeardWord>, limits: Limits) -> So
 }
 
 fn passage_id(passage: Passage, cut: [Caption]) -> Text {
-  fingerprint([webvtt.write(cut[passage.from..passage.to]), "{passage.flags}", passage.heard])
+  fingerprint([webvtt.write(cut[passage.from..passage.to]), id_text(passage.flags), passage.heard])
+}
+
+// Reviews and acceptances are saved by id, so this text has to stay the same between releases. A
+// new flag may only add to it where that flag is set.
+fn id_text(flags: Flags) -> Text {
+  Flags { low_agreement, too_fast, long_line, unsure_timing } = flags
+  "Flags \{ low_agreement: {low_agreement}, too_fast: {too_fast}, long_line: {long_line} }"
+    + if unsure_timing { " unsure_timing" } else { "" }
 }
 
 fn draft_id(cut: [Caption], flagged: [Flagged]) -> Text {

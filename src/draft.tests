@@ -19,6 +19,15 @@ test "an id changes with what the teacher would see, and with nothing else" {
   expect reheard.id != first.id and reheard.flagged[0].id != first.flagged[0].id
 }
 
+test "a passage whose timing becomes unsure gets a new id" {
+  [sure, unsure] = [1949, 1950].map(delay_ms => {
+    build("Instale tudo.\n\nAté mais.", paced("baixa os pacotes … até mais", delay_ms), Limits {})
+  }) else panic("two drafts")
+
+  expect sure.captions[0] == unsure.captions[0]
+  expect sure.flagged[0].id != unsure.flagged[0].id
+}
+
 // Reviews and acceptances are saved by these ids, so a release that changed them would drop those.
 test "ids are the ones that earlier releases saved" {
   text = "Instale tudo.\n\nBom dia.\n\n`npm install eslint`\n\nBom dia.\n\nConfigurações."
@@ -49,44 +58,50 @@ fn transcribed(text: Str) -> List<HeardWord> {
   })
 }
 
-// The captions of a draft in which nothing is flagged, with "/" between a caption's lines.
-fn unflagged_captions(text: Str, heard: Str) -> List<Text> {
+// A draft's captions, with "/" between a caption's lines. Only unsure timing may be flagged, and
+// those captions end with " (unsure)".
+fn shown_captions(text: Str, heard: Str) -> List<Text> {
   built = build(text, transcribed(heard), Limits {})
-  expect built.flagged.is_empty()
-  built.captions.map(it => "{it.start_ms}-{it.end_ms} {it.lines().join("/")}")
+  var shown = built.captions.map(it => "{it.start_ms}-{it.end_ms} {it.lines().join("/")}")
+  for flagged in built.flagged {
+    expect flagged.passage.flags == Flags { unsure_timing: true }
+    for at in flagged.passage.from..flagged.passage.to { shown[at].add(" (unsure)") }
+  }
+
+  shown
 }
 
 test "a filler before a long pause doesn't bring the next code name forward" {
   heard = "vamos 0-400, esperar 400-1000, né 1000-1200, use 21000-21300, state 21300-21800, "
     + "guarda 21800-22300, o 22300-22400, valor 22400-23000"
-  expect unflagged_captions("Vamos esperar. `useState` guarda o valor.", heard)
+  expect shown_captions("Vamos esperar. `useState` guarda o valor.", heard)
     == ["0-2000 Vamos esperar.", "21000-24000 useState guarda o valor."]
 }
 
 test "a filler after a long pause doesn't keep the last code name on screen" {
   heard = "agora 0-400, chame 400-800, o 800-900, use 900-1200, state 1200-1700, "
     + "é 21000-21200, terminou 21200-21800, sem 21800-22000, erros 22000-22600"
-  expect unflagged_captions("Agora chame o `useState`. Terminou sem erros.", heard)
+  expect shown_captions("Agora chame o `useState`. Terminou sem erros.", heard)
     == ["0-2700 Agora chame o useState.", "21200-23600 Terminou sem erros."]
 }
 
 test "a filler before a long pause doesn't bring an ordinary word forward" {
   heard = "vamos 0-400, esperar 400-1000, tá 1000-1200, pra 21000-21300, terminar 21300-21800, "
     + "salve 21800-22300"
-  expect unflagged_captions("Vamos esperar. Para terminar, salve.", heard)
+  expect shown_captions("Vamos esperar. Para terminar, salve.", heard)
     == ["0-2000 Vamos esperar.", "21000-23300 Para terminar, salve."]
 }
 
 test "a pause of exactly two seconds is long" {
   heard = "vamos 0-400, esperar 400-1000, né 1000-1200, use 3200-3500, state 3500-4000, "
     + "guarda 4000-4500, o 4500-4600, valor 4600-5200"
-  expect unflagged_captions("Vamos esperar. `useState` guarda o valor.", heard)
+  expect shown_captions("Vamos esperar. `useState` guarda o valor.", heard)
     == ["0-2000 Vamos esperar.", "3200-6200 useState guarda o valor."]
 }
 
 test "a word may span a pause of just under two seconds" {
   heard = "vou 0-300, digitar 300-900, use 900-1500, state 3499-4200, aqui 4200-4600"
-  expect unflagged_captions("Vou digitar `useState` aqui.", heard)
+  expect shown_captions("Vou digitar `useState` aqui.", heard)
     == ["0-5600 Vou digitar useState aqui."]
 }
 
@@ -99,35 +114,37 @@ test "a word with a long pause in its middle is shown on one side of it" {
 
 test "a code name of several words may span a long pause" {
   heard = "vou 0-300, digitar 300-900, npm 900-1500, run 5000-5300, dev 5300-5700, aqui 5700-6100"
-  expect unflagged_captions("Vou digitar `npm run dev` aqui.", heard)
+  expect shown_captions("Vou digitar `npm run dev` aqui.", heard)
     == ["0-7100 Vou digitar npm run dev aqui."]
 }
 
 test "a misheard word stays with its sentence, though a filler across the pause is more like it" {
   heard = "agora 0-400, salve 400-800, tudo 800-1200, então 1200-1600, riéqui 21000-21500, "
     + "mostra 21500-22000, o 22000-22100, valor 22100-22600"
-  expect unflagged_captions("Agora salve tudo. React mostra o valor.", heard)
-    == ["0-2200 Agora salve tudo.", "21000-23600 React mostra o valor."]
+  expect shown_captions("Agora salve tudo. React mostra o valor.", heard)
+    == ["0-2200 Agora salve tudo.", "21000-23600 React mostra o valor. (unsure)"]
 }
 
 test "a filler doesn't take the place of a sentence's first word that was heard exactly" {
   heard = "agora 0-400, salve 400-800, tudo 800-1200, tá 1200-1400, a 21000-21100, "
     + "própis 21100-21700, guarda 21700-22200, o 22200-22300, valor 22300-22800"
-  expect unflagged_captions("Agora salve tudo. A `props` guarda o valor.", heard)
+  expect shown_captions("Agora salve tudo. A `props` guarda o valor.", heard)
     == ["0-2200 Agora salve tudo.", "21000-23800 A props guarda o valor."]
 }
 
 test "words that weren't heard around a long pause stay with their own sentences" {
   heard = "agora 0-400, salve 400-800, o 800-900, arquivo 900-1600, vamos 21600-22000, "
     + "rodar 22000-22400, o 22400-22500, teste 22500-23000"
-  expect unflagged_captions("Agora salve o arquivo todo. E vamos rodar o teste.", heard)
-    == ["0-3020 Agora salve o arquivo todo.", "21460-24000 E vamos rodar o teste."]
+  expect shown_captions("Agora salve o arquivo todo. E vamos rodar o teste.", heard) == [
+    "0-3020 Agora salve o arquivo todo. (unsure)",
+    "21460-24000 E vamos rodar o teste. (unsure)",
+  ]
 }
 
 test "a word that wasn't heard doesn't stretch its code name across a long pause" {
   heard = "agora 0-400, digite 400-1000, run 21000-21400, dev 21400-21800, aqui 21800-22200"
-  expect unflagged_captions("Agora digite `npm run dev` aqui.", heard)
-    == ["0-2000 Agora digite", "20720-23200 npm run dev aqui."]
+  expect shown_captions("Agora digite `npm run dev` aqui.", heard)
+    == ["0-2000 Agora digite", "20720-23200 npm run dev aqui. (unsure)"]
 }
 
 table Term | written: Str    | heard: Str {

@@ -233,7 +233,7 @@ test "the teacher sees each flagged passage beside what was heard, and reviews i
     expect shown.text_at("passages.0.captions.0.lines.0") == "Instale tudo."
     expect shown.text_at("passages.0.heard") == "baixa os pacotes"
     expect shown.json_at("passages.0.flags")
-      == `{"low_agreement":true,"too_fast":false,"long_line":false}`
+      == `{"low_agreement":true,"too_fast":false,"long_line":false,"unsure_timing":true}`
 
     (first, second) = (review_path(ana, lesson, 0), review_path(ana, lesson, 1))
     expect bia.put(first, approval).status() == 403
@@ -508,7 +508,7 @@ test "both uploads use the course's own limits, and the JSON shows what the file
     expect shown.int_at("captions.size") == 2 and shown.json_at("captions.1") == fast
     expect shown.int_at("passages.size") == 1 and shown.json_at("passages.0.captions") == "[{fast}]"
     expect shown.json_at("passages.0.flags")
-      == `{"low_agreement":false,"too_fast":true,"long_line":false}`
+      == `{"low_agreement":false,"too_fast":true,"long_line":false,"unsure_timing":false}`
     expect ana.get("{lesson}/draft.vtt").body
       .ends_with("\n\n00:00:10.500 --> 00:00:14.000\nAgora rode\ngit add &lt;file&gt;.\n")
   })

@@ -6,16 +6,23 @@ import ./script { Word }
 import ./timing { TimedWord }
 import ./transcript { HeardWord }
 
-pub data Flags { low_agreement: Bool = false, too_fast: Bool = false, long_line: Bool = false }
+pub data Flags {
+  low_agreement: Bool = false,
+  too_fast: Bool = false,
+  long_line: Bool = false,
+  unsure_timing: Bool = false,
+}
+
 pub Flags is json.Json
 
-fn Flags.any(self) -> Bool { @low_agreement or @too_fast or @long_line }
+fn Flags.any(self) -> Bool { @low_agreement or @too_fast or @long_line or @unsure_timing }
 
 fn Flags.with_those_of(self, other: Flags) -> Flags {
   Flags {
     low_agreement: @low_agreement or other.low_agreement,
     too_fast: @too_fast or other.too_fast,
     long_line: @long_line or other.long_line,
+    unsure_timing: @unsure_timing or other.unsure_timing,
   }
 }
 
@@ -42,7 +49,7 @@ pub spec fn agrees_too_little(words: [TimedWord], limits: Limits) -> Bool {
   agreeing * 100 < limits.agreement_percent * total
 }
 
-// The limits that the caption at `at` breaks.
+// The limits that the caption at `at` breaks, and whether it has an unsure word.
 pub spec fn faults(cut: [Caption], at: Int, words: [TimedWord], limits: Limits) -> Flags {
   opaque
   caption = cut.get(at) else return Flags {}
@@ -50,6 +57,7 @@ pub spec fn faults(cut: [Caption], at: Int, words: [TimedWord], limits: Limits) 
     low_agreement: agrees_too_little(captions.timed_words(cut, at, words), limits),
     too_fast: exceeds_reading_speed(caption, limits),
     long_line: has_long_line(caption, limits),
+    unsure_timing: captions.timed_words(cut, at, words).any(word => word.is_unsure),
   }
 }
 
@@ -65,6 +73,8 @@ spec fn describes(passage: Passage, found: [Flags]) -> Bool {
       == (any at in passage.from..passage.to { found[at].low_agreement })
     and passage.flags.too_fast == (any at in passage.from..passage.to { found[at].too_fast })
     and passage.flags.long_line == (any at in passage.from..passage.to { found[at].long_line })
+    and passage.flags.unsure_timing
+      == (any at in passage.from..passage.to { found[at].unsure_timing })
 }
 
 pub spec fn is_flagged(passages: [Passage], at: Int) -> Bool {
@@ -95,6 +105,12 @@ pub fn find(
     if exceeds_reading_speed(caption, limits) { is_flagged_too_fast(result, at) }
   }
 
+  claim every at in 0..cut.size {
+    every word in captions.words_before(cut, at)..captions.words_before(cut, at + 1) {
+      if word < words.size and words[word].is_unsure { is_flagged(result, at) }
+    }
+  }
+
   spec found = all_faults(cut, words, limits)
   var passages = List<Passage>(), first_word = 0
   for at, caption in cut {
@@ -109,6 +125,7 @@ pub fn find(
       low_agreement: has_low_agreement(own_words, limits),
       too_fast: is_too_fast(caption, limits),
       long_line: max(width(caption.top), width(caption.bottom)) > limits.line_characters,
+      unsure_timing: own_words.any(word => word.is_unsure),
     }
 
     prove flags == faults(cut, at, words, limits)

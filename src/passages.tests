@@ -1,4 +1,4 @@
-import ./helpers { spoken }
+import ./helpers { paced, spoken }
 
 fn passages_of(text: Str, heard: [HeardWord], limits: Limits = Limits {}) -> List<Passage> {
   words = timing.carry_over(script.parse(text), heard)
@@ -53,4 +53,39 @@ test "a passage has the flags of all its captions" {
   passages = passages_of(text, spoken("npm install eslint fim"), Limits { line_characters: 17 })
   expect passages.map(it => it.flags)
     == [Flags { low_agreement: true, too_fast: true, long_line: true }]
+}
+
+// Each passage's flags and text.
+fn flagged(text: Str, heard: [HeardWord], limits: Limits = Limits {}) -> List<(Flags, Text)> {
+  cut = captions.cut(timing.carry_over(script.parse(text), heard), limits)
+  passages_of(text, heard, limits).map(passage => {
+    (passage.flags, cut[passage.from..passage.to].flat_map(it => it.lines()).join(" "))
+  })
+}
+
+const unsure = Flags { unsure_timing: true }
+
+test "a misheard word is unsure beside a pause of two seconds, whatever the limits" {
+  text = "Agora a gente importa o React. Vamos salvar e olhar o navegador."
+  heard = "agora a gente importa o riéqui … vamos salvar e olhar o navegador"
+  limits = each(Limits {}, Limits { characters_per_second: 100, agreement_percent: 0 })
+
+  // There are already 50 ms between one word and the next.
+  expect flagged(text, paced(heard, delay_ms: 1949), limits).is_empty()
+  expect flagged(text, paced(heard, delay_ms: 1950), limits)
+    == [(unsure, "Agora a gente importa o React.")]
+}
+
+test "a word that wasn't heard is unsure beside a long pause, with or without a filler" {
+  text = "Vamos esperar o servidor. Eu vou abrir o navegador agora."
+  heard = paced("vamos esperar o servidor {each("né", "")} … vou abrir o navegador agora")
+  [(flags, shown)] = flagged(text, heard) else panic("not one passage")
+  expect flags.unsure_timing and shown.contains("Eu")
+}
+
+test "a passage isn't unsure for a long pause that agreeing words part it from" {
+  heard = paced("bom dia … vamos baixar os pacotes agora … até mais")
+  expect flagged("Bom dia. Vamos instalar tudo agora. Até mais.", heard, Limits {
+    agreement_percent: 80,
+  }) == [(Flags { low_agreement: true }, "Vamos instalar tudo agora.")]
 }

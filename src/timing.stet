@@ -8,8 +8,15 @@ const unheard_ms_per_character = 70
 
 // `heard` is the transcribed words that this one answers for: its match, and any after that which
 // the script leaves out. The first word also answers for those before it. `agreeing_heard` is how
-// many of them agree with it.
-pub data TimedWord { word: Word, start_ms: Int, end_ms: Int, heard: Span, agreeing_heard: Size }
+// many of them agree with it. If it `is_unsure`, it may be timed on the wrong side of a long pause.
+pub data TimedWord {
+  word: Word,
+  start_ms: Int,
+  end_ms: Int,
+  heard: Span,
+  agreeing_heard: Size,
+  is_unsure: Bool,
+}
 
 spec fn is_time_of(start_ms: Int, end_ms: Int, heard: [HeardWord], span: Span) -> Bool {
   heard.get(span.from)?.start_ms == start_ms and heard.get(span.to - 1)?.end_ms == end_ms
@@ -67,9 +74,14 @@ pub fn carry_over(words: [Word], heard: [HeardWord]) -> List<TimedWord> {
     }
   }
 
+  claim every at, timed in result {
+    timed.is_unsure == is_unsure(align.match_words(words, heard), at, heard)
+  }
+
   matches = align.match_words(words, heard)
   times = times_of(words, matches, heard)
   spans = answered_for(matches, heard.size)
+  unsure = find_unsure(matches, heard)
   List.filled_by(words.size, at => TimedWord {
     word: words[at],
     start_ms: times[at].start_ms,
@@ -80,7 +92,35 @@ pub fn carry_over(words: [Word], heard: [HeardWord]) -> List<TimedWord> {
     } else {
       0
     },
+    is_unsure: unsure[at],
   })
+}
+
+// Says for each word whether it's unsure. Those between two agreeing words all get the same answer.
+fn find_unsure(matches: [align.Match?], heard: [HeardWord]) -> List<Bool> {
+  claim result.size == matches.size
+  claim every at, unsure in result { unsure == is_unsure(matches, at, heard) }
+
+  var unsure = List<Bool>(), before = 0
+  for at, found in matches {
+    invariant unsure.size <= at and before == last_agreeing(matches[..at])
+    invariant every done, answer in unsure { answer == is_unsure(matches, done, heard) }
+
+    // The words that have no answer yet don't agree, and have the same nearest ones that do.
+    invariant every word in unsure.size..at {
+      not (matches[word] is some(it) and it.agrees)
+        and last_agreeing(matches[..word]) == before
+        and first_agreeing(matches[word..], heard) == first_agreeing(matches[at..], heard)
+    }
+
+    some(align.Match { heard: span, agrees: true }) = found else continue
+    unsure.grow_to(at, transcript.has_long_pause(heard, before, span.from + 1))
+    unsure.push(false)
+    before = span.to - 1
+  }
+
+  unsure.grow_to(matches.size, transcript.has_long_pause(heard, before, heard.size))
+  unsure
 }
 
 data Period { start_ms: Int, end_ms: Int }

@@ -106,3 +106,23 @@ test "speech that the script leaves out isn't a long pause, so it parts no unhea
   expect times_of(script.parse("Salve tudo. E vamos"), matches, heard).map(it => it.start_ms)
     == [0, 500, 920, 3000]
 }
+
+fn unsure_words(text: Str, heard: Str) -> Text {
+  timed = carry_over(script.parse(text), spoken(heard))
+  timed.filter(it => it.is_unsure).map(it => it.word.text[..]).join(" ")
+}
+
+test "all the words between two agreeing ones are unsure if a long pause is between those" {
+  expect unsure_words("abra React Vue Deno depois", "abra riéqui viu dinu … depois")
+    == "React Vue Deno"
+  expect unsure_words("abra React depois", "abra riéqui hum é tipo assim … né depois") == "React"
+  expect unsure_words("chame `useState` React", "chame … use state riéqui") == ""
+}
+
+test "where no word agrees, the transcript's first or last word stands in" {
+  expect unsure_words("React mostra", "hum … riéqui mostra") == "React"
+  expect unsure_words("React mostra", "… riéqui mostra") == ""
+  expect unsure_words("importe React", "importe riéqui … hum") == "React"
+  expect unsure_words("React", "riéqui … hum") == "React"
+  expect unsure_words("React", "riéqui hum") == ""
+}

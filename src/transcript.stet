@@ -23,6 +23,16 @@ pub spec fn has_no_long_pause(words: [HeardWord], from: Int, to: Int) -> Bool {
   }
 }
 
+pub fn has_long_pause(words: [HeardWord], from: Size, to: Size) -> Bool {
+  claim result != has_no_long_pause(words, from, to)
+
+  for at in from + 1..to {
+    if follows_long_pause(words, at) { return true }
+  }
+
+  false
+}
+
 // Returns the position of the first word that ends before it starts, or starts before the word
 // ahead of it does. Words may overlap or take no time, since recognizers do report those.
 pub fn find_out_of_order(words: [HeardWord]) -> Size? {
