@@ -204,6 +204,30 @@ test "a first word that was heard exactly starts after the pause, however the se
   check_sides(:exact, "{first} {written}", "{first} {heard}")
 }
 
+// When each caption starts and what it says, in a draft that has no passage.
+fn starts(text: Str, heard: Str) -> List<(Int, Text)> {
+  built = build(text, paced(heard), Limits {})
+  expect built.flagged.is_empty()
+  built.captions.map(it => (it.start_ms, it.lines().join(" ")))
+}
+
+test "a sentence that's started again is timed by its last take" {
+  text = "Agora vamos criar o componente de botão."
+  (abandoned, start_ms) = each(
+    ("agora vamos criar o componente de não pera …", 15_200),
+    ("agora vamos …", 12_800),
+    ("agora vamos criar o não pera", 2400),
+  )
+
+  expect starts(text, "{abandoned} agora vamos criar o componente de botão") == [(start_ms, text)]
+}
+
+test "an opening that the script has twice is shown twice" {
+  heard = "agora vamos … agora vamos criar o componente de botão"
+  expect starts("Agora vamos. Agora vamos criar o componente de botão.", heard)
+    == [(0, "Agora vamos."), (12_800, "Agora vamos criar o componente de botão.")]
+}
+
 // These limits flag as little as any can.
 const lax = Limits { line_characters: 120, characters_per_second: 100, agreement_percent: 0 }
 
