@@ -143,3 +143,49 @@ test "another lesson's script is spread over the transcript, and little of it ag
   expect matches.size == 900 and matches.count(it => it is not none) > 600
   expect matches.count(it => it?.agrees else false) < 450
 }
+
+// What the teacher wrote, and what the recognizer makes of each word, with "+" between its parts.
+table Line        | written: Str                               | heard: Str {
+  plain           | "Agora vamos criar o componente de botão." | "agora vamos criar o componente de botão"
+  short           | "Muito bem."                               | "muito bem"
+  same_words      | "O botão mostra o valor e o texto."        | "o botão mostra o valor e o texto"
+  same_opening    | "Vamos lá, vamos lá ver."                  | "vamos lá vamos lá ver"
+  name_first      | "`useEffect` roda depois da tela."         | "iuse+efect roda depois da tela"
+  name_inside     | "Crie o `useState` no topo."               | "crie o use+state no topo"
+  misheard_first  | "React mostra o valor na tela."            | "riéqui mostra o valor na tela"
+  misheard_inside | "Importe o React no topo do arquivo."      | "importe o riéqui no topo do arquivo"
+  misheard_last   | "Depois a gente importa o React."          | "depois a gente importa o riéqui"
+}
+
+// The first `count` words of a line, as they're heard.
+fn Line.take_of(self, count: Int) -> Text {
+  @heard.words().list()[..count].join(" ").replace("+", " ")
+}
+
+test "every word of a restarted sentence is matched in its last take" {
+  line = each(Line.all)
+  size = line.heard.words().count()
+  (text_before, heard_before) = each(("", ""), ("Salve esse projeto.", "salve esse projeto"))
+  (text_after, heard_after) = each(
+    ("", ""),
+    ("Ficou pronto.", "ficou pronto"),
+    ("`key` ficou pronto.", "qui ficou pronto"),
+    ("Agora vamos testar isso.", "agora vamos testar isso"),
+  )
+
+  // There are one or two abandoned takes, which may stop anywhere, or even be complete.
+  ending = each("", "…", "não pera", "não pera …")
+  counts = [each(0, 1, size - 1), each(1..=size)].filter(count => count > 0)
+  abandoned = "{heard_before} {counts.map(it => "{line.take_of(it)} {ending}").join(" ")}"
+  matches = match_words(
+    script.parse("{text_before} {line.written} {text_after}"),
+    spoken("{abandoned} {line.take_of(size)} {heard_after}"),
+  )
+
+  var from = spoken(abandoned).size
+  for at, word in line.heard.words().list() {
+    to = from + word.split('+').count()
+    expect matches[text_before.words().count() + at]?.heard == Span { from, to }
+    from = to
+  }
+}
