@@ -46,24 +46,8 @@ pub fn match_words(script: [Word], heard: [HeardWord]) -> List<Match?> {
     heard: heard_keys(heard),
   }
 
-  var heard_at = 0
-  for anchor in anchors(aligner.script, aligner.heard.map(it => it.key)) {
-    aligner.align(
-      Span { from: aligner.matches.size, to: anchor.script_at },
-      Span { from: heard_at, to: anchor.heard_at },
-    )
-
-    heard_at = anchor.heard_at + anchor.size
-    for at in anchor.heard_at..heard_at {
-      aligner.matches.push(Match { heard: Span { from: at, to: at + 1 }, agrees: true })
-    }
-  }
-
-  aligner.align(
-    Span { from: aligner.matches.size, to: script.size },
-    Span { from: heard_at, to: heard.size },
-  )
-
+  aligner.matches =
+    aligner.align(Span { from: 0, to: script.size }, Span { from: 0, to: heard.size })
   for second in 1..script.size {
     if starts_sentence(script, second - 1) and not starts_sentence(script, second) {
       aligner.rejoin_sentence(second - 1)
@@ -79,6 +63,12 @@ data HeardKey { key: Text, follows_long_pause: Bool }
 // Whether no long pause falls between the words in `from..to`.
 spec fn is_unbroken(heard: [HeardKey], from: Int, to: Int) -> Bool {
   every at in from + 1..to { 0 < at < heard.size and not heard[at].follows_long_pause }
+}
+
+spec fn are_unbroken(heard: [HeardKey], matches: [Match?]) -> Bool {
+  every found in matches {
+    if found is some(it) { is_unbroken(heard, it.heard.from, it.heard.to) }
+  }
 }
 
 fn heard_keys(words: [HeardWord]) -> List<HeardKey> {
@@ -106,28 +96,53 @@ fn anchors(script: [Text], heard: [Text]) -> List<Anchor> {
   runs.filter(run => run.size >= min_anchor_words)
 }
 
-// The keys of both sides, and the matches of the script's words so far.
+// The keys of both sides, and the matches of the script's words.
 type Aligner { script: List<Text>, heard: List<HeardKey>, matches: List<Match?> = [] }
-  claim every found in @matches {
-    if found is some(it) { is_unbroken(@heard, it.heard.from, it.heard.to) }
+  claim are_unbroken(@heard, @matches)
+
+// Returns the matches of a part of the script within a part of the transcript.
+fn Aligner.align(self, script: Span, heard: Span) -> List<Match?> {
+  claim result.size == script.size() and are_unbroken(@heard, result)
+
+  keys = @heard[heard.from..heard.to].map(it => it.key)
+  var matches = List<Match?>(), heard_at = heard.from
+  for anchor in anchors(@script[script.from..script.to], keys) {
+    anchor_from = heard.from + anchor.heard_at
+    matches.append(
+      @align_unanchored(
+        Span { from: script.from + matches.size, to: script.from + anchor.script_at },
+        Span { from: heard_at, to: anchor_from },
+      )
+    )
+
+    heard_at = anchor_from + anchor.size
+    for at in anchor_from..heard_at {
+      matches.push(Match { heard: Span { from: at, to: at + 1 }, agrees: true })
+    }
   }
 
+  matches + @align_unanchored(
+    Span { ..script, from: script.from + matches.size },
+    Span { ..heard, from: heard_at },
+  )
+}
+
 // allow(may-not-terminate): each level halves both spans.
-fn Aligner.align(edit self, script: Span, heard: Span) {
-  claim @heard == old @heard
-  claim @matches.size == old @matches.size + script.size()
+fn Aligner.align_unanchored(self, script: Span, heard: Span) -> List<Match?> {
+  claim result.size == script.size() and are_unbroken(@heard, result)
 
   if min(script.size(), heard.size()) <= max_search_side {
-    found = search(@script[script.from..script.to], @heard[heard.from..heard.to], heard.from)
-    @matches.append(found)
-    return
+    return search(@script[script.from..script.to], @heard[heard.from..heard.to], heard.from)
   }
 
   // So many words without an anchor have little in common, as when a script is another lesson's.
   // The best guess is that they went at an even pace.
   (script_middle, heard_middle) = ((script.from + script.to) / 2, (heard.from + heard.to) / 2)
-  @align(Span { ..script, to: script_middle }, Span { ..heard, to: heard_middle })
-  @align(Span { ..script, from: script_middle }, Span { ..heard, from: heard_middle })
+  @align_unanchored(Span { ..script, to: script_middle }, Span { ..heard, to: heard_middle })
+    + @align_unanchored(
+      Span { ..script, from: script_middle },
+      Span { ..heard, from: heard_middle },
+    )
 }
 
 // The text alone can't tell a misheard or repeated word from a filler, but a teacher seldom stops
