@@ -1,9 +1,6 @@
 # Notes
 
 ## Open questions
-- **Which take counts if the teacher starts a sentence again?** For now its opening words may be
-  timed by the abandoned take and the rest by the second, often with no flag. The alternative is to
-  prefer the last take.
 - **How much may a stranger store?** Anyone may join, everything is kept in memory, and the quotas
   count words. Fifty full courses take 6 GB, and 400 lessons of one 1 MB word take 3 GB. Once memory
   is three quarters full, everyone's uploads are refused. The alternatives are joining by invitation,
@@ -54,6 +51,11 @@
   it, that word moves to where it was heard exactly, between the pause and the end of the second
   word. Failing that, it moves to any left-out word that directly precedes the rest, unless it agrees
   where it is.
+- A sentence that's said again in full is timed by its last take too, unless it's one word, or the
+  next sentence opens with the same words. A restart in the middle of a sentence isn't followed.
+- A retake isn't followed if fewer written words would agree in it, as when "React" is heard right in
+  the first take and as "riéqui" in the last. Nor is it if the opening's words don't outnumber those
+  that would go unheard, or be heard less well than they are in and after the repeat.
 - A caption's agreement is the share of its written and transcribed words that agree. Speech that the
   script leaves out counts against the caption before it, or against the first one.
 - Reading speed is measured for each caption. Spaces and the break between its lines count as

@@ -83,6 +83,12 @@ written word is *unsure* if it doesn't agree, and the transcript has a long paus
 agreeing words before and after it. Where there's no such word, the transcript's first or last word
 stands in. Its caption is flagged for `unsure_timing`, whatever the course's limits.
 
+If the teacher starts a sentence again, the last take counts. When the transcript repeats a sentence's
+opening word for word, directly before the rest of it, the opening takes its time from the repeat,
+with or without a pause, unless other written words need the repeat. The abandoned take is speech that
+the script leaves out. A reworded retake may still be timed by the first take, with no flag. So may
+one that has a filler between the opening and the rest.
+
 ## What's proved, and what's only tested
 
 **Proved of every draft that's built** (src/draft.stet):
@@ -132,8 +138,9 @@ a pair agrees, and the times of words that weren't heard.
 Rows that an earlier release saved aren't checked until they change.
 
 **Only tested:**
-- how well words are aligned, where words that weren't heard are timed, which caption answers for
-  speech that the script leaves out, and the heard text that's shown beside a passage
+- how well words are aligned, that a restarted sentence follows its last take, where words that weren't
+  heard are timed, which caption answers for speech that the script leaves out, and the heard text
+  that's shown beside a passage
 - which of the allowed breaks are chosen, that only a single word or code name makes a long line, and
   that a caption is held up by at most a millisecond for each one before it
 - which words are inside doubled marks (src/code_spans.stet) and the library's part in reading a

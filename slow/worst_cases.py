@@ -23,5 +23,13 @@ try:
         "\n\n".join(word["text"] if n % 2 else "x" for n, word in enumerate(words))
         for words in transcripts
     ])
+
+    # A long sentence with no anchor, whose first word is repeated, is searched again for each repeat.
+    restarted = [
+        [dict(word, text="a" if n < 3 else word["text"] + "q") for n, word in enumerate(words[:-1])]
+        + [dict(words[-1], text="fim")]
+        for words in transcripts
+    ]
+    upload("restarts", ana, add_course(ana, restarted), ["a " + "x " * 198 + "fim"] * LESSONS)
 finally:
     server.kill()

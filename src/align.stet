@@ -2,7 +2,7 @@
 //
 // Runs of words that are the same on both sides are anchors, which a diff finds quickly. Between
 // two anchors, a search pairs the words that are most alike. It never joins transcribed words
-// across a long pause.
+// across a long pause. Then each sentence that was started again moves to its last take.
 import diff
 import ./likeness { Comparison, Pattern }
 import ./script { starts_sentence, Word }
@@ -48,6 +48,15 @@ pub fn match_words(script: [Word], heard: [HeardWord]) -> List<Match?> {
 
   aligner.matches =
     aligner.align(Span { from: 0, to: script.size }, Span { from: 0, to: heard.size })
+
+  // This goes backward, since a sentence that moves may free speech that the one before it needs.
+  var to = script.size
+  for from in reverse 0..script.size {
+    if from > 0 and not starts_sentence(script, from) { continue }
+    aligner.follow_last_take(Span { from, to })
+    to = from
+  }
+
   for second in 1..script.size {
     if starts_sentence(script, second - 1) and not starts_sentence(script, second) {
       aligner.rejoin_sentence(second - 1)
@@ -145,6 +154,114 @@ fn Aligner.align_unanchored(self, script: Span, heard: Span) -> List<Match?> {
     )
 }
 
+// If the teacher starts a sentence again, the last take counts. `align` can't see to that, since an
+// abandoned take matches just as well.
+fn Aligner.follow_last_take(edit self, sentence: Span) {
+  claim @heard == old @heard and @matches.size == old @matches.size
+
+  own = @matches[sentence.from..sentence.to]
+  last_agreeing = own.find_last_where(agrees) else return
+  last = own.filter_map(found => found).last() else panic("a word agrees")
+  @move_to_retake(sentence, sentence.to, last.heard.to)
+
+  // All of the sentence may be matched in abandoned takes, so look at the speech after it too. But
+  // one word could come up there by chance, and words that also open the next sentence could be an
+  // abandoned take of that one.
+  known = @script[sentence.from..=sentence.from + last_agreeing]
+  if known.size == 1 or @script[sentence.to..].starts_with(known) { return }
+
+  // The words after it that don't agree may have been matched with that speech.
+  var next = sentence.to
+  while next < @matches.size and not agrees(@matches[next]) { next += 1 }
+  until = if @matches.get(next) is some(some(found)) { found.heard.from } else { @heard.size }
+  @move_to_retake(sentence, next, until)
+}
+
+fn agrees(found: Match?) -> Bool { found?.agrees else false }
+
+// Moves a sentence to its last retake that ends by `until`, if it has one. The words after it, up
+// to `next`, make way for it.
+fn Aligner.move_to_retake(edit self, sentence: Span, next: Size, until: Size) {
+  claim @heard == old @heard and @matches.size == old @matches.size
+
+  words = Span { ..sentence, to: next }
+  for repeat in @last_repeats(sentence, until) {
+    retake = @align(words, Span { ..repeat, to: until })
+    own = retake[..sentence.size()].filter_map(found => found)
+
+    // Other words need the repeat if fewer would agree without it. And a word or two may repeat by
+    // chance, so the opening has to outnumber the words that would be worse off.
+    if retake.count(agrees) < @matches[words.from..words.to].count(agrees) { continue }
+    var worse_off = 0
+    for at, found in retake {
+      if @would_lose(words.from + at, found, repeat.from) { worse_off += 1 }
+    }
+
+    if count_opening(own, repeat) <= worse_off { continue }
+
+    end = own[own.size - 1].heard.to
+    are_in_way = @matches[sentence.to..next].any(found => found is some(it) and it.heard.from < end)
+    for at, found in retake {
+      if at < sentence.size() or are_in_way { @matches[words.from + at] = found }
+    }
+  }
+}
+
+// Returns the last place before `until` where the transcript repeats the speech that the sentence
+// starts with, and still has the sentence's other agreeing words to come. That place may be inside
+// a misheard word, as in "a a rei" for "A `array`", so a repeat just before it comes first.
+fn Aligner.last_repeats(self, sentence: Span, until: Size) -> List<Span> {
+  var first = sentence.from, limit = until
+  while @matches[first] is none { first += 1 }
+  for at in reverse first + 1..sentence.to {
+    some(Match { heard: span, agrees: true }) = @matches[at] else continue
+    parts = @heard[span.from..span.to]
+    limit = @heard[..limit].find_last_where(word => {
+      parts.any(part => part.key == word.key) or are_alike(@script[at], [word])
+    }) else panic("matches go forward")
+  }
+
+  // A first word that was misheard may have taken in a filler, so it may start at any of its parts.
+  parts = (@matches[first] else panic("it was found above")).heard
+  for start in parts.from..parts.to {
+    last = @find_repeat(start, limit) else continue
+    return [@find_repeat(start, last, within: max_span), last].filter_map(place => {
+      from = try place
+      var to = from + 1
+      while to < until and @heard[to].key == @heard[start + to - from].key { to += 1 }
+      Span { from, to }
+    })
+  }
+
+  []
+}
+
+// Returns where the word at `at` is last heard again, among the `within` words before `limit`.
+fn Aligner.find_repeat(self, at: Size, limit: Size, within: Size = Size.max_items()) -> Size? {
+  from = max(at + 1, limit - within)
+  from + try @heard[from..limit].find_last_where(word => word.key == @heard[at].key)
+}
+
+// Returns how many of a sentence's matches are in `repeat`, if that's its opening and comes
+// directly before any rest of it. Otherwise it returns 0, as it does if no word there agrees.
+fn count_opening(matches: [Match], repeat: Span) -> Int {
+  count = matches.count(found => found.heard.to <= repeat.to)
+  is_opening = matches.first()?.heard.from == repeat.from
+    and (count == matches.size or matches[count].heard.from <= repeat.to)
+    and matches.first_items(count + 1).any(found => found.agrees)
+  if is_opening { count } else { 0 }
+}
+
+// Whether the word at `at` would be worse off with `new`, its match in a retake that starts at
+// `restart`. How alike it is to speech before that doesn't count, since that take is abandoned.
+fn Aligner.would_lose(self, at: Size, new: Match?, restart: Size) -> Bool {
+  current = (@matches[at] else return false).heard
+  moved = (new else return true).heard
+  current.to > restart
+    and likeness_to(@script[at], @heard[moved.from..moved.to])
+      < likeness_to(@script[at], @heard[current.from..current.to])
+}
+
 // The text alone can't tell a misheard or repeated word from a filler, but a teacher seldom stops
 // after a sentence's first word. So if such a word is matched before a long pause, and there's
 // speech to spare between that pause and the sentence's second word, it moves there.
@@ -175,11 +292,13 @@ fn Aligner.rejoin_sentence(edit self, first: Size) {
   }
 }
 
-fn are_alike(word: Str, heard: [HeardKey]) -> Bool {
+fn are_alike(word: Str, heard: [HeardKey]) -> Bool { likeness_to(word, heard) >= agreeing_likeness }
+
+fn likeness_to(word: Str, heard: [HeardKey]) -> Int {
   pattern = Pattern(word)
   var comparison = Comparison()
   for heard_word in heard { comparison.add(pattern, heard_word.key) }
-  comparison.likeness(pattern) >= agreeing_likeness
+  comparison.likeness(pattern)
 }
 
 // The best way to pair a written word with the transcribed words that come next. Its score includes

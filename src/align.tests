@@ -80,7 +80,20 @@ test "every word gets an answer, and matches go forward without sharing a word" 
   script: List<Few>,
   heard: List<Few>,
 ) {
-  matches = match_words(written(text_of(script)), spoken(text_of(heard)))
+  check_order(written(text_of(script)), spoken(text_of(heard)))
+}
+
+test "matches go forward when there are sentences and pauses too" (
+  script: List<(Few, Bool)>,
+  heard: List<(Few, Bool)>,
+) {
+  text = script.map(((word, is_last)) => word.name + if is_last { "." } else { "" }).join(" ")
+  said = heard.map(((word, pauses)) => word.name + if pauses { " …" } else { "" }).join(" ")
+  check_order(written(text), spoken(said))
+}
+
+fn check_order(script: [Word], heard: [HeardWord]) {
+  matches = match_words(script, heard)
   expect matches.size == script.size
   var reached = 0
   for found in matches {
@@ -154,6 +167,7 @@ table Line        | written: Str                               | heard: Str {
   name_inside     | "Crie o `useState` no topo."               | "crie o use+state no topo"
   misheard_first  | "React mostra o valor na tela."            | "riéqui mostra o valor na tela"
   misheard_inside | "Importe o React no topo do arquivo."      | "importe o riéqui no topo do arquivo"
+  echoing_name    | "A `array` tem os itens."                  | "a a+rei tem os itens"
   misheard_last   | "Depois a gente importa o React."          | "depois a gente importa o riéqui"
 }
 
@@ -188,4 +202,64 @@ test "every word of a restarted sentence is matched in its last take" {
     expect matches[text_before.words().count() + at]?.heard == Span { from, to }
     from = to
   }
+}
+
+// Where each word's match starts, or -1 if it has none.
+fn positions(text: Str, heard: Str) -> List<Int> {
+  match_words(script.parse(text), spoken(heard)).map(found => found?.heard.from else -1)
+}
+
+test "an opening stays where it is if other words need its repeat" {
+  expect positions("Agora vamos, agora vamos criar.", "agora vamos … agora vamos criar")
+    == [0, 1, 2, 3, 4]
+  expect positions(
+    "Agora vamos criar, vamos criar isso.",
+    "agora vamos criar … agora vamos criar isso",
+  ) == [0, 1, 2, 4, 5, 6]
+  expect positions("O React mostra.", "o riéqui o mostra") == [0, 1, 3]
+  expect positions("A `array` cresce.", "a a rei cresce") == [0, 1, 3]
+}
+
+test "speech that the script leaves out isn't a retake for having some of a sentence's words" {
+  expect positions("O botão mostra valores.", "o botão mostra o seu novo valores") == [0, 1, 2, 6]
+  expect positions("O botão mostra isso.", "o botão cadê o botão sumiu mostra isso") == [0, 1, 6, 7]
+  expect positions("Vamos criar o botão.", "vamos criar o botão vamos criar o formulário")
+    == [0, 1, 2, 3]
+  expect positions("Salve o arquivo.", "salve o arquivo salve sempre o seu arquivo") == [0, 1, 2]
+  expect positions("O React.", "o riéqui o bom mesmo") == [0, 1]
+}
+
+test "a retake is followed though its words come up again later" {
+  heard = "salve o … salve o arquivo salve sempre o seu arquivo"
+  expect positions("Salve o arquivo.", heard) == [2, 3, 4]
+}
+
+test "a retake is followed though an abandoned take is more like its misheard word" {
+  heard = "a gente importa o então … a gente importa o riéqui"
+  expect positions("A gente importa o React.", heard) == [5, 6, 7, 8, 9]
+  expect positions("O React mostra.", "o não pera o riéqui mostra") == [3, 4, 5]
+}
+
+test "a retake is followed though a word is heard a little differently, or not at all" {
+  heard = "crie o componente de … crie o componenti de botão"
+  expect positions("Crie o componente de botão.", heard) == [4, 5, 6, 7, 8]
+  expect positions("Agora vamos lá criar.", "agora vamos … agora vamos criar") == [2, 3, -1, 4]
+}
+
+test "a sentence isn't moved to an abandoned take of the next one" {
+  heard = "salve isso … salve isso de … salve isso de novo"
+  expect positions("Salve isso. Salve isso de novo.", heard) == [0, 1, 5, 6, 7, 8]
+}
+
+test "sentences that are started again one after another are each matched in their last take" {
+  heard = "muito bem … muito bem riéqui mostra não pera riéqui mostra o valor"
+  expect positions("Muito bem. React mostra o valor.", heard) == [2, 3, 8, 9, 10, 11]
+  expect positions("Muito bem. Vamos lá ver.", "muito bem vamos … muito bem vamos lá ver")
+    == [3, 4, 5, 6, 7]
+}
+
+test "an opening may be of any length" {
+  words = List.filled_by(500, at => "palavra{at}")
+  found = positions(words.join(" "), (words[..450] + words).join(" "))
+  expect found == List.filled_by(500, at => 450 + at)
 }
