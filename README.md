@@ -96,7 +96,8 @@ one that has a filler between the opening and the rest.
 - Its captions have every word of the script, without the marks, exactly once and in order.
 - Each caption ends after it starts, and no two overlap in time.
 - No line or caption begins between two words that are inside one pair of single marks, or that were
-  found to be inside doubled ones. Finding those is only tested.
+  found to be inside doubled ones. On a line without doubled backticks, those in single marks are the
+  only words that are tied together. Which others are tied on a line that has some is only tested.
 - A caption appears with its first word, or when the one before it goes if that's later. It goes a
   second after its last word, or when the next word starts if that's sooner, but lasts at least a
   millisecond.

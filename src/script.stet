@@ -15,15 +15,14 @@ pub type Fault = unclosed_mark(line: Int) | control_character(line: Int) | no_wo
 // What a script says, for the claims. A token is what stands between whitespace, with its marks.
 pub spec data Written { text: List<u8>, gap: Gap }
 
-spec fn unmarked(token: Str) -> [u8] { token.bytes.replace("`", "") }
+pub spec fn unmarked(token: Str) -> [u8] { token.bytes.replace("`", "") }
 
-spec fn is_inside_marks(earlier: [Str]) -> Bool {
+pub spec fn is_inside_marks(earlier: [Str]) -> Bool {
   earlier.sum(token => token.bytes.count_occurrences("`")) % 2 == 1
 }
 
 // Every token is a word, unless it's only marks. A word is tied to one that's directly before it if
-// the space between them is inside a pair of marks. It's also tied if `continues` says so, as it
-// does inside doubled marks.
+// the space between them is inside a pair of marks. It's also tied if `continues` says so.
 spec fn written_on_line(tokens: [Str], continues: [Bool], first_gap: Gap) -> [Written] {
   token = tokens.last() else return []
   earlier = tokens[..tokens.size - 1]
@@ -35,9 +34,14 @@ spec fn written_on_line(tokens: [Str], continues: [Bool], first_gap: Gap) -> [Wr
     + [Written { text: unmarked(token), gap: if before.size == 0 { first_gap } else { later_gap } }]
 }
 
-spec fn gap_after(tokens: [Str]) -> Gap {
+pub spec fn gap_after(tokens: [Str]) -> Gap {
   ends_with_word = tokens.last() is some(token) and unmarked(token).size > 0
   if ends_with_word and is_inside_marks(tokens) { :inside_code } else { :space }
+}
+
+// The ties that doubled marks add. A line without any has just the ties of its single marks.
+spec fn doubled_ties(tokens: [Str]) -> [Bool] {
+  if code_spans.has_doubled_marks(tokens) { code_spans.continued_by(tokens) } else { [] }
 }
 
 // A word starts a paragraph if it's the first, or the first since a blank line.
@@ -55,8 +59,7 @@ pub spec fn written_in(lines: [Str]) -> [Written] {
   line = lines.last() else return []
   earlier = lines[..lines.size - 1]
   tokens = unicode.words(line)
-  written_in(earlier)
-    + written_on_line(tokens, code_spans.continued_by(tokens), gap_after_lines(earlier))
+  written_in(earlier) + written_on_line(tokens, doubled_ties(tokens), gap_after_lines(earlier))
 }
 
 pub spec fn as_written(words: [Word]) -> [Written] {
@@ -107,9 +110,10 @@ pub fn parse(text: Str) -> List<Word> {
 // and prose for the whole rest.
 fn parse_line(tokens: [Str], first_gap: Gap) -> List<Word>? {
   require first_gap is not :inside_code
+  proved require every token in tokens { not token.is_empty() }
   claim (result is none) == is_inside_marks(tokens)
   claim if result is some(words) {
-    as_written(words) == written_on_line(tokens, code_spans.continued_by(tokens), first_gap)
+    as_written(words) == written_on_line(tokens, doubled_ties(tokens), first_gap)
       and (words.size > 0) == (any token in tokens { unmarked(token).size > 0 })
       and (words.is_empty() or words[0].gap == first_gap)
       and every word in words { word.width == unicode.grapheme_count(word.text) }
@@ -120,6 +124,7 @@ fn parse_line(tokens: [Str], first_gap: Gap) -> List<Word>? {
   for at, token in tokens {
     invariant is_in_code == is_inside_marks(tokens[..at])
     invariant gap == if words.is_empty() { first_gap } else { gap_after(tokens[..at]) }
+    invariant as_written(words) == written_on_line(tokens[..at], doubled_ties(tokens), first_gap)
 
     if token.count("`") % 2 == 1 { is_in_code = not is_in_code }
     shown = token.replace("`", "")

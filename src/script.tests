@@ -28,6 +28,10 @@ test "the words of a code name are tied together, and its marks are dropped" {
   expect shown("`a` `b`") == "¶a b"
 }
 
+test "prose around a code name isn't tied" {
+  expect shown("Agora rode `npm run dev` no terminal.") == "¶Agora rode npm_run_dev no terminal."
+}
+
 test "marks that stand alone aren't words" {
   expect shown("` a b ` c `` d") == "¶a_b c d"
   expect shown("`a ` ` b`") == "¶a b"
