@@ -23,6 +23,7 @@
 10. A lesson's draft is the one that's built from its script, its transcript and my course's limits.
 11. A caption is flagged if it's too fast, has a long line, agrees too little or has an unsure word,
     and otherwise isn't.
+12. An upload that's answered as a success was saved, and one that's refused saves nothing.
 
 ## Other rules
 - A code name is marked with backticks, as in Markdown, opened and closed on one line. The marks

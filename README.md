@@ -119,6 +119,10 @@ one that has a filler between the opening and the rest.
   whether or not the course exists (src/access.stet).
 - A route only builds a draft to save after waiting for a turn (src/main.stet). That an account has
   one turn at a time, and so leaves memory for the others, is only tested (test/crowd.py).
+- An upload's route succeeds just if the store says that its change was saved, and then gives that
+  change's reply (src/uploads.stet). That the change holds what was uploaded, that a refusal saves
+  nothing, and the 429 after a minute's wait, are only tested. After a crash or a failed sync, an
+  upload that got no answer or a 5xx may have been saved.
 
 **Where the proofs stop.** They're about calls that return, so they don't rule out a panic or running
 out of time. They trust the library's sign-in and store, and its way of splitting text into lines and

@@ -3,7 +3,9 @@ import json
 import tasks
 import server/access_test { Customer }
 import server/request_search
-import server/scenarios { Reply, TestClient, anonymous, as_user, day, kill, start, wait }
+import server/scenarios {
+  Reply, TestClient, anonymous, as_user, day, kill, set_disk_fault, start, wait,
+}
 import server/two_worlds
 import ./helpers { paced, spoken }
 import ./draft
@@ -211,11 +213,60 @@ test "one account's uploads at the same time take turns, so all are saved" with 
   })
 }
 
-// Adds "aula-01" with the corrected script, and returns its path.
-fn add_lesson(client: TestClient, course: Str) -> Text {
-  _ = put_transcript(client, course, "aula-01", rough)
-  _ = post_scripts(client, course, [("aula-01", corrected)])
-  "{course}/lessons/aula-01"
+test "an upload that has waited a minute for its turn is refused, and saves nothing"
+    with scenarios {
+  with_server(() => {
+    (_, assistant, course) = staffed_course()
+    (bia, upload) = (assistant.with_timeout(5m), each(Upload.all))
+    ids = List.filled_by(5, at => "aula-0{at}")
+    drafts = ids.map(id => "{add_lesson(bia, course, id)}/draft")
+    before = bia.get(drafts[0]).body
+
+    // On a slow disk, the first few of these take over a minute together.
+    set_disk_fault(:slow(25s))
+    began = Clock.monotonic()
+    replies = tasks.map_index(ids.size, at => {
+      reply = upload.send(bia, course, ids[at])
+      if reply.status() == 429 { expect Clock.monotonic() - began >= 1m }
+      reply
+    })
+
+    set_disk_fault(:ok)
+    expect replies.any(reply => reply.status() == 429)
+    for at, reply in replies {
+      if reply.status() != 200 {
+        expect reply.status() == 429 and reply.text_at("error") == "uploads_waiting"
+        expect bia.get(drafts[at]).body == before
+        expect upload.send(bia, course, ids[at]).status() == 200
+      }
+
+      expect bia.get(drafts[at]).text_at("id") == upload.draft_id()
+    }
+  })
+}
+
+// The two ways to change the draft that `add_lesson` builds.
+type Upload = script | transcript
+
+fn Upload.send(self, client: TestClient, course: Str, lesson: Str) -> Reply {
+  match self {
+    :script => post_scripts(client, course, [(lesson, "Boa noite.")])
+    :transcript => put_transcript(client, course, lesson, "boa noite")
+  }
+}
+
+fn Upload.draft_id(self) -> Text {
+  match self {
+    :script => draft.build("Boa noite.", spoken(rough), limits.Limits {}).id
+    :transcript => draft.build(corrected, spoken("boa noite"), limits.Limits {}).id
+  }
+}
+
+// Adds a lesson with the corrected script, and returns its path.
+fn add_lesson(client: TestClient, course: Str, id: Str = "aula-01") -> Text {
+  _ = put_transcript(client, course, id, rough)
+  _ = post_scripts(client, course, [(id, corrected)])
+  "{course}/lessons/{id}"
 }
 
 fn review_path(client: TestClient, lesson: Str, passage: Int) -> Text {
@@ -577,6 +628,24 @@ test "whatever fails, an upload is saved whole or not at all, and what's acknowl
     expect saved.text_at("lessons.1.status") == saved.text_at("lessons.2.status")
     if upload.end is :status(200) { expect saved.text_at("lessons.1.status") == "ready" }
     if acceptance.end is :status(200) { expect ana.get("{lesson}/captions.vtt").body == seen }
+  })
+}
+
+test "whatever fails, an upload that succeeds was saved, and one that's refused wasn't"
+    with scenarios {
+  with_server(() => {
+    (ana, bia, course) = staffed_course()
+    lesson = add_lesson(bia, course)
+    (before, upload) = (ana.get("{lesson}/draft").text_at("id"), each(Upload.all))
+    reply = simulate(() => upload.send(bia, course, "aula-01"))
+    saved = ana.get("{lesson}/draft").text_at("id")
+    match reply.end {
+      :status(200..=299) => expect saved == upload.draft_id()
+      :status(400..=499) | :status(507) => expect saved == before
+
+      // After a crash or a failed sync, the server itself can't say.
+      else => expect saved == upload.draft_id() or saved == before
+    }
   })
 }
 

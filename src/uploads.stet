@@ -6,6 +6,7 @@ import error
 import json { Json }
 import server/http { Request, Response, SignedIn }
 import server/private_rows { Private }
+import server/saved_state
 import server/slots
 import server/verbs { Verbs }
 import ./access { Viewer }
@@ -53,6 +54,12 @@ fn put_transcript(
   lesson: LessonId,
   new: NewTranscript,
 ) -> Response {
+  // It succeeds just if its change was saved, and then answers with that change's reply.
+  claim succeeds == (saved_state.Database.write returned _)
+  claim every saved_state.Database.write(_, _, _, _) returned reply {
+    succeeds and identical(result, reply)
+  }
+
   if transcript.find_out_of_order(new.words) is some(at) {
     refusal = error.bad_request(
       "ends before it starts, or starts before the previous word",
@@ -107,6 +114,12 @@ fn post_scripts(
   course: Str,
   new: NewScripts,
 ) -> Response {
+  // It succeeds just if its change was saved, and then answers with that change's reply.
+  claim succeeds == (saved_state.Database.write returned _)
+  claim every saved_state.Database.write(_, _, _, _) returned reply {
+    succeeds and identical(result, reply)
+  }
+
   in_turn(caller, () => {
     all_built = database.read(request, state => {
       build_all(state, access.viewer_for(state, caller, course), new.scripts)
