@@ -1,10 +1,10 @@
 # Notes
 
 ## Open questions
-- **How much may a stranger store?** Anyone may join, everything is kept in memory, and the quotas
-  count words. Fifty full courses take 6 GB, and 400 lessons of one 1 MB word take 3 GB. Once memory
-  is three quarters full, everyone's uploads are refused. The alternatives are joining by invitation,
-  or a quota of bytes for each teacher, which further accounts would get around.
+- **Should a retake count if the recognizer hears it worse than the abandoned take?** With "importe o
+  react … importe o riéqui no topo", the transcript doesn't repeat the first take word for word. For
+  now that counts as reworded, so the first take may time the opening, with no flag. Following it
+  would also follow some speech that the script leaves out, if that starts as the sentence does.
 
 ## Rules that must always hold
 1. My captions have every word of the corrected script, exactly once and in order.
@@ -54,9 +54,9 @@
   where it is.
 - A sentence that's said again in full is timed by its last take too, unless it's one word, or the
   next sentence opens with the same words. A restart in the middle of a sentence isn't followed.
-- A retake isn't followed if fewer written words would agree in it, as when "React" is heard right in
-  the first take and as "riéqui" in the last. Nor is it if the opening's words don't outnumber those
-  that would go unheard, or be heard less well than they are in and after the repeat.
+- Other words need a repeat if fewer words would agree without it. They also do if the repeated words
+  don't outnumber those that would be left unheard, or with a worse match than they have in or after
+  the repeat.
 - A caption's agreement is the share of its written and transcribed words that agree. Speech that the
   script leaves out counts against the caption before it, or against the first one.
 - Reading speed is measured for each caption. Spaces and the break between its lines count as

@@ -10,7 +10,13 @@ scripts. The teacher reviews the flagged passages, and accepts the captions less
     tmp/main
 
 It listens on 127.0.0.1:8080 and keeps its data in data/. Set `HOST`, `PORT` and `DATA` to change
-those. In another shell:
+those.
+
+**Only let people you trust reach the service.** Anyone who can reach it may join, and everything is
+kept in memory, so a stranger can fill the memory without passing a quota. Fifty full courses take
+6 GB. Once memory is three quarters full, everyone's uploads are refused.
+
+In another shell:
 
 ```sh
 api=127.0.0.1:8080
