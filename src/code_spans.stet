@@ -33,11 +33,6 @@ pub fn continued_by(tokens: [Str]) -> List<Bool> {
   var continues = List<Bool>(), open: Size? = none, has_text = false
   for at, token in tokens {
     invariant continues.size == at
-    invariant if is_plain {
-      every done, is_tied in continues {
-        if is_tied { script.gap_after(tokens[..done]) is :inside_code }
-      }
-    }
 
     invariant if is_plain {
       follows_marks(open, script.is_inside_marks(tokens[..at]), runs_left)

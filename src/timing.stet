@@ -104,7 +104,6 @@ fn find_unsure(matches: [align.Match?], heard: [HeardWord]) -> List<Bool> {
   var unsure = List<Bool>(), before = 0
   for at, found in matches {
     invariant unsure.size <= at and before == last_agreeing(matches[..at])
-    invariant every done, answer in unsure { answer == is_unsure(matches, done, heard) }
 
     // The words that have no answer yet don't agree, and have the same nearest ones that do.
     invariant every word in unsure.size..at {

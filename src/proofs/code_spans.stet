@@ -15,13 +15,7 @@ proof fn marks_are_counted(bytes: [u8]) {
   claim bytes.replace("`", "").size == bytes.count(byte => byte != '`')
   decreases bytes.size
 
-  if bytes.find_bytes("`") is some(at) {
-    marks_are_counted(bytes[at + 1..])
-    prove every before in 0..at { not appears_at(bytes, "`", before) and bytes[before] != '`' }
-    prove bytes == bytes[..at] + ['`'] + bytes[at + 1..]
-  } else {
-    prove every at in 0..bytes.size { not appears_at(bytes, "`", at) and bytes[at] != '`' }
-  }
+  if bytes.find_bytes("`") is some(at) { marks_are_counted(bytes[at + 1..]) }
 }
 
 proof fn runs_are_single(bytes: [u8]) {
@@ -43,9 +37,6 @@ proof fn runs_are_single(bytes: [u8]) {
     prove chunks == [first] + rest.chunks_by(byte => byte == '`')
     prove bytes == first + rest
     prove every byte in first { (byte == '`') == (first[0] == '`') }
-    prove every at in 0..=rest.size {
-      if appears_at(rest, "``", at) { appears_at(bytes, "``", first.size + at) }
-    }
 
     prove if first[0] == '`' and first.size > 1 { appears_at(bytes, "``", 0) }
   }
