@@ -162,4 +162,5 @@ Rows that an earlier release saved aren't checked until they change.
 - that races, crashes and disk faults lose nothing that was acknowledged
 
 test/course.py takes a course of a million words through the built server. On a four-core machine
-that upload took 2 to 3 seconds, or 13 to 26 for the costliest scripts, as in slow/worst_cases.py.
+that upload took 2 to 3 seconds, or 13 to 26 for another lesson's scripts or a caption for each word.
+Input that's made to be as costly as possible took a minute. Those are in slow/worst_cases.py.
