@@ -1,10 +1,9 @@
 # Notes
 
 ## Open questions
-- **Should a retake count if the recognizer hears it worse than the abandoned take?** With "importe o
-  react … importe o riéqui no topo", the transcript doesn't repeat the first take word for word. For
-  now that counts as reworded, so the first take may time the opening, with no flag. Following it
-  would also follow some speech that the script leaves out, if that starts as the sentence does.
+- **Should a course's list of lessons show that a correction was dropped?** For now only the draft
+  does. So if the drop leaves no open passage, the lesson is listed as `ready`, or as `accepted` if
+  its draft is the accepted one again, and the teacher may not think to look.
 
 ## Rules that must always hold
 1. My captions have every word of the corrected script, exactly once and in order.
@@ -17,13 +16,20 @@
 7. Nobody but me and my assistants can see or change my course.
 8. A written word, code or not, never takes its time from both sides of a long pause, so a filler on
    the far side never stretches it across. A long pause is 2 seconds or more from the end of one
-   transcribed word to the start of the next.
-9. A review lasts for just as long as its passage is in the lesson's draft. Once an upload has
-   dropped it, it doesn't come back, even if the passage does.
-10. A lesson's draft is the one that's built from its script, its transcript and my course's limits.
+   transcribed word to the start of the next. This doesn't bind the captions that I correct.
+9. A review lasts for just as long as its passage is in the lesson's draft. Once an upload or a
+   correction has dropped it, it doesn't come back, even if the passage does.
+10. A lesson's draft is the one that's built from its script, its transcript and my course's limits,
+    with my corrections in place of the captions that they replaced.
 11. A caption is flagged if it's too fast, has a long line, agrees too little or has an unsure word,
-    and otherwise isn't.
-12. An upload that's answered as a success was saved, and one that's refused saves nothing.
+    and otherwise isn't. One that I corrected is only flagged if it's too fast or has a long line.
+12. An upload or a correction that's answered as a success was saved, and one that's refused saves
+    nothing.
+13. My corrected captions stay exactly as I gave them, until I change or remove them, or the draft
+    tells me that they were dropped. It goes on telling me until I accept the lesson.
+14. Only I make or remove a correction, and that changes no other caption or its flags.
+15. An upload keeps a correction just if the built captions that it replaced come out with the same
+    lines and times, and my captions are still allowed there. A dropped one never comes back.
 
 ## Other rules
 - A code name is marked with backticks, as in Markdown, opened and closed on one line. The marks
@@ -40,7 +46,7 @@
 - Anyone who can reach the service may join, and teaches the courses that they create. A teacher adds
   an assistant by name, without asking them. The assistant may leave.
 - A word is what stands between whitespace, with its punctuation. Any run of whitespace becomes one
-  space, even in a code name. A blank line in a script starts a new caption.
+  space, even in a code name. A blank line in a script starts a new built caption.
 - A script is refused if it has no words, a control character, or a line with an odd number of
   backticks.
 - A transcript's words have to be in order of their starts. They may overlap, or take no time.
@@ -54,6 +60,7 @@
   where it is.
 - A sentence that's said again in full is timed by its last take too, unless it's one word, or the
   next sentence opens with the same words. A restart in the middle of a sentence isn't followed.
+- A retake that's heard worse than the abandoned take counts as reworded.
 - Other words need a repeat if fewer words would agree without it. They also do if the repeated words
   don't outnumber those that would be left unheard, or with a worse match than they have in or after
   the repeat.
@@ -61,23 +68,29 @@
   script leaves out counts against the caption before it, or against the first one.
 - Reading speed is measured for each caption. Spaces and the break between its lines count as
   characters, and a combining accent doesn't.
-- A caption has at most 7 seconds of speech, unless it's one word or code name. It ends wherever its
-  next word is 2 seconds or more away, except inside a code name. It stays for up to a second after
-  its last word, even at the end of the lesson.
+- A built caption has at most 7 seconds of speech, unless it's one word or code name. It ends wherever
+  its next word is 2 seconds or more away, except inside a code name. It stays for up to a second
+  after its last word, even at the end of the lesson.
 - Flagged captions that follow each other make one passage.
-- An upload keeps the review of a passage whose captions, times, flags and heard words are the same,
-  and drops the others. A lesson whose draft comes out the same as the accepted one is accepted,
-  even if an upload in between has dropped its reviews.
+- An upload or a correction keeps the review of a passage whose captions, times, flags and heard
+  words are the same, and drops the others. A lesson whose draft comes out the same as the accepted
+  one is accepted, even if a change in between has dropped its reviews.
+- A correction's lines are written as the draft shows them, without backticks. One that changes no
+  line, time or flag is still listed and kept, and leaves the draft's id as it was.
+- Two corrections meet if no built caption is left between them, however far apart their times are,
+  and also when an upload takes away the captions between them. A correction's id changes with its
+  captions, so the id of one that has since changed or grown gets 404.
 - A draft that an earlier release built stays as it is until the lesson's next upload, so it may have
-  unsure words that aren't flagged. A passage that gains that flag has to be reviewed again.
+  unsure words that aren't flagged. A passage that gains that flag has to be reviewed again. If this
+  release would build the draft differently, a correction gets 409 `draft_outdated` until then.
 - Asking for changes in an accepted lesson doesn't withdraw its accepted captions.
-- An account's uploads run one at a time. One that has waited a minute for its turn gets 429
-  `uploads_waiting`, and saves nothing.
-- If two people's uploads change one lesson at the same time, one may get 409 `lesson_changed`, and
-  saves nothing.
+- An account's uploads and corrections run one at a time. One that has waited a minute for its turn
+  gets 429 `uploads_waiting`, and saves nothing.
+- If someone else's upload or correction changes a lesson during an upload, that upload may get 409
+  `lesson_changed`, and saves nothing.
 - Captions are only offered as WebVTT, since SRT can't escape a code name such as `<div>`.
 - A lesson's id has up to 100 lower-case letters, digits, `-` and `_`. Lessons are listed in the order
   of their ids as text, so `aula-02` comes before `aula-10`, and `aula-2` after it.
 - A teacher may have 50 courses. A course may have 50 assistants, 1,000 lessons, and a million words
   each of scripts and transcripts. A lesson may have 50,000 words of each, and times up to 24 hours.
-  A script may be 1 MB, a transcribed word 200 bytes, and an upload 12 MB.
+  A script may be 1 MB, a transcribed word 200 bytes, and an upload or a correction 12 MB.
