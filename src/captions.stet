@@ -1,11 +1,27 @@
 // Cuts timed words into captions.
+import json { Json }
 import ./layout { Layout }
 import ./limits { Limits }
 import ./script { Word }
 import ./timing { TimedWord }
 
 // It's on screen from `start_ms` until just before `end_ms`. `bottom` is empty if it has one line.
-pub data Caption { start_ms: Int, end_ms: Int, top: List<Word>, bottom: List<Word> }
+// If it `is_corrected`, the teacher chose its times and breaks.
+pub data Caption {
+  start_ms: Int,
+  end_ms: Int,
+  top: List<Word>,
+  bottom: List<Word>,
+  is_corrected: Bool = false,
+}
+
+// A caption as the teacher reads and writes it.
+pub data Cue { start_ms: Int, end_ms: Int, lines: List<Text> }
+pub Cue is Json
+
+pub fn cues_of(captions: [Caption]) -> List<Cue> {
+  captions.map(it => Cue { start_ms: it.start_ms, end_ms: it.end_ms, lines: it.lines() })
+}
 
 pub fn Caption.lines(self) -> List<Text> {
   claim result.size == (if @bottom.is_empty() { 1 } else { 2 }) and result[0].bytes == spaced(@top)

@@ -1,4 +1,5 @@
 // Helpers that several modules' tests share.
+import ./captions { Cue }
 import ./transcript { HeardWord }
 
 // A transcript in which each word takes `word_ms`, and "…" is a silence of ten seconds.
@@ -30,3 +31,18 @@ pub fn paced(text: Str, delay_ms: Int = 12_000) -> List<HeardWord> {
 
   words
 }
+
+// A caption with "/" between its lines.
+pub fn cue(start_ms: Int, end_ms: Int, text: Str) -> Cue {
+  Cue { start_ms, end_ms, lines: text.split('/').map(line => Text(line)) }
+}
+
+// A lesson of four captions. "React." is timed after the first pause, and the last isn't heard.
+pub const react_script = "Agora a gente importa o React. Vamos salvar e olhar o navegador. "
+  + "Depois rode `npm run dev` no terminal. Pronto, subiu."
+
+pub const react_heard = "agora a gente importa o riéqui … então vamos salvar e olhar o navegador … "
+  + "depois rode npm run dev no terminal … tá bom"
+
+// Its third caption, which is shown from 29200 to 32950.
+pub const third_line = "Depois rode npm run dev no terminal."

@@ -5,7 +5,7 @@ import server/http { Request, Response, SignedIn }
 import server/private_rows { Private }
 import server/verbs { Verbs }
 import ./access
-import ./captions { Caption }
+import ./captions { Cue, cues_of }
 import ./lessons
 import ./passages { Flags }
 import ./state { Accepted, database, Note, Review, Verdict }
@@ -19,28 +19,11 @@ pub fn add_routes(edit router: http.Router<Text>) {
   router.read("GET /courses/:course/lessons/:lesson/captions.vtt", download_accepted)
 }
 
-data CaptionView { start_ms: Int, end_ms: Int, lines: List<Text> }
-
-data PassageView {
-  id: Text,
-  flags: Flags,
-  captions: List<CaptionView>,
-  heard: Text,
-  review: Review?,
-}
+data PassageView { id: Text, flags: Flags, captions: List<Cue>, heard: Text, review: Review? }
 
 PassageView is Json { writes_null = true }
 
-data DraftView is Json {
-  id: Text,
-  passages: List<PassageView>,
-  captions: List<CaptionView>,
-  script: Text,
-}
-
-fn caption_view(caption: Caption) -> CaptionView {
-  CaptionView { start_ms: caption.start_ms, end_ms: caption.end_ms, lines: caption.lines() }
-}
+data DraftView is Json { id: Text, passages: List<PassageView>, captions: List<Cue>, script: Text }
 
 fn show_draft(caller: SignedIn<Text>, request: Request, course: Str, lesson: Str) -> DraftView {
   database.read(request, state => {
@@ -49,7 +32,7 @@ fn show_draft(caller: SignedIn<Text>, request: Request, course: Str, lesson: Str
     flagged = draft.flagged.map(it => PassageView {
       id: it.id,
       flags: it.passage.flags,
-      captions: draft.captions[it.passage.from..it.passage.to].map(caption_view),
+      captions: cues_of(draft.captions[it.passage.from..it.passage.to]),
       heard: it.passage.heard,
       review: viewer.review(state, lesson, it.id),
     })
@@ -57,7 +40,7 @@ fn show_draft(caller: SignedIn<Text>, request: Request, course: Str, lesson: Str
     DraftView {
       id: draft.id,
       passages: flagged,
-      captions: draft.captions.map(caption_view),
+      captions: cues_of(draft.captions),
       script: draft.script,
     }
   })

@@ -1,0 +1,68 @@
+// Puts the teacher's own captions in place of built ones.
+import unicode
+import ./captions { Caption, Cue }
+import ./script { Word }
+import ./transcript { Millis }
+
+// Why a correction isn't allowed. If several apply, the first of them is given.
+pub type Refusal = bad_caption | words_differ | splits_code_name | overlap
+
+// Returns the captions that `cues` describe, if they may replace `run` between its neighbors.
+fn fit(cues: [Cue], run: [Caption], previous_end_ms: Int, next_start_ms: Int?) -> List<Caption> {
+  if not cues.all(is_well_formed) { fail Refusal.bad_caption }
+
+  own = with_words(cues, run.flat_map(it => it.top + it.bottom))
+  if own.any(splits_code_name) { fail Refusal.splits_code_name }
+
+  var free_from_ms = previous_end_ms
+  for caption in own {
+    if caption.start_ms < free_from_ms { fail Refusal.overlap }
+    free_from_ms = caption.end_ms
+  }
+
+  if next_start_ms is some(next) and next < free_from_ms { fail Refusal.overlap }
+  own
+}
+
+fn is_well_formed(cue: Cue) -> Bool {
+  1 <= cue.lines.size <= 2
+    and cue.lines.all(line => not unicode.trim(line).is_empty())
+    and Millis.of(cue.start_ms) is not none
+    and Millis.of(cue.end_ms) is not none
+    and cue.start_ms < cue.end_ms
+}
+
+// The captions get the script's own words, which know whether they're inside a code name.
+fn with_words(cues: [Cue], words: [Word]) -> List<Caption> {
+  var own = List<Caption>(), from = 0
+  for cue in cues {
+    middle = line_end(cue.lines[0], words, from)
+    to = if cue.lines.get(1) is some(line) { line_end(line, words, middle) } else { middle }
+    own.push(Caption {
+      start_ms: cue.start_ms,
+      end_ms: cue.end_ms,
+      top: words[from..middle],
+      bottom: words[middle..to],
+      is_corrected: true,
+    })
+
+    from = to
+  }
+
+  if from < words.size { fail Refusal.words_differ }
+  own
+}
+
+// Returns where `line` ends among `words`, and fails unless it has just those from `from` to there.
+fn line_end(line: Str, words: [Word], from: Size) -> Size {
+  given = unicode.words(line)
+  for at, text in given {
+    if not (words.get(from + at) is some(word) and word.text == text) { fail Refusal.words_differ }
+  }
+
+  from + given.size
+}
+
+fn splits_code_name(caption: Caption) -> Bool {
+  caption.top[0].gap is :inside_code or caption.bottom.first()?.gap == :inside_code
+}
