@@ -89,7 +89,7 @@ pub fn cut(words: [TimedWord], limits: Limits) -> List<Caption> {
   require words.is_empty() or words[0].word.gap is not :inside_code
   claim words_in(result) == words.map(timed => timed.word)
   claim never_overlap(result)
-  claim every caption in result { keeps_code_whole(caption) }
+  claim every caption in result { keeps_code_whole(caption) and not caption.is_corrected }
   claim every at in 0..result.size { follows_speech(result, at, words) }
 
   plan = Layout(words, limits)

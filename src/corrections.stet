@@ -1,8 +1,59 @@
 // Puts the teacher's own captions in place of built ones.
 import unicode
-import ./captions { Caption, Cue }
+import ./captions { Caption, Cue, cues_of }
 import ./script { Word }
 import ./transcript { Millis }
+
+// A whole run of corrected captions, and the run of built ones that it replaced. Neither is empty.
+pub data Correction { replaced: List<Cue>, captions: List<Cue> }
+
+pub fn Correction.start_ms(self) -> Int { @captions[0].start_ms }
+
+// A lesson's captions, and the corrections that they show, in order.
+pub data Corrected { captions: List<Caption>, kept: List<Correction> }
+
+// Keeps each correction whose built captions are still there, and whose own are still allowed.
+pub fn apply(corrections: [Correction], take built: List<Caption>) -> Corrected {
+  if corrections.is_empty() { return Corrected { captions: built, kept: [] } }
+
+  var shown = List<Caption>(), kept = List<Correction>(), done = 0
+  for correction in corrections {
+    from = done + (find_start(built[done..], correction.replaced[0].start_ms) else continue)
+    to = from + correction.replaced.size
+    if to > built.size or cues_of(built[from..to]) != correction.replaced { continue }
+
+    shown.extend(built[done..from])
+    done = from
+    previous_end_ms = shown.last()?.end_ms else 0
+    own = fit(
+      correction.captions,
+      built[from..to],
+      previous_end_ms,
+      built.get(to)?.start_ms,
+    ) catch _ {
+      continue
+    }
+
+    // Two meet if an upload has taken away the captions between them.
+    if shown.last()?.is_corrected == true and edit kept.last() is some(last) {
+      last.replaced.extend(correction.replaced)
+      last.captions.extend(correction.captions)
+    } else {
+      kept.push(correction)
+    }
+
+    shown.append(own)
+    done = to
+  }
+
+  shown.extend(built[done..])
+  Corrected { captions: shown, kept }
+}
+
+fn find_start(cut: [Caption], start_ms: Int) -> Size? {
+  at = cut.partition_point(it => it.start_ms < start_ms)
+  if cut.get(at)?.start_ms == start_ms { at } else { none }
+}
 
 // Why a correction isn't allowed. If several apply, the first of them is given.
 pub type Refusal = bad_caption | words_differ | splits_code_name | overlap

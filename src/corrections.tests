@@ -1,4 +1,3 @@
-import ./captions { cues_of }
 import ./helpers { cue, paced, react_heard, react_script, third_line }
 import ./limits { Limits }
 import ./timing
@@ -77,4 +76,83 @@ test "the first refusal that applies is given, whichever caption it's about" {
     overlapping,
     cue(30_000, 32_950, "run dev no terminal."),
   ]) fails :splits_code_name
+}
+
+// Moves "React." back before the pause.
+fn first_two_corrected() -> Correction {
+  Correction {
+    replaced: cues_of(built_from()[..2]),
+    captions: [
+      cue(0, 3350, "Agora a gente importa o React."),
+      cue(14_800, 18_150, "Vamos salvar e olhar o navegador."),
+    ],
+  }
+}
+
+test "a correction takes the place of its built captions, wherever an upload has moved them" {
+  correction = Correction {
+    replaced: cues_of(built_from()[2..3]),
+    captions: [cue(29_000, 32_950, third_line)],
+  }
+
+  built = built_from(react_script.replace("Vamos", each("Vamos", "\n\nVamos", "E vamos")))
+  corrected = apply([correction], built)
+  at = built.size - 2
+  expect corrected.kept == [correction]
+    and cues_of(corrected.captions[at..=at]) == correction.captions
+  expect corrected.captions[..at] == built[..at] and corrected.captions[at + 1..] == built[at + 1..]
+}
+
+test "a correction is dropped if its built captions have other lines or times" {
+  built = each(
+    built_from(react_script.replace("salvar", "gravar")),
+    built_from(react_script.replace("Vamos", "\n\nVamos")),
+    built_from(heard: "… {react_heard}"),
+    built_from(heard: react_heard.replace("então", "então então")),
+    copy built_from()[..1],
+  )
+
+  expect apply([first_two_corrected()], built) == Corrected { captions: built, kept: [] }
+}
+
+test "a correction follows the script's new marks" {
+  tied = built_from(react_script.replace("React. Vamos", "`React. Vamos`"))
+  expect cues_of(tied) == cues_of(built_from())
+  expect apply([first_two_corrected()], tied) == Corrected { captions: tied, kept: [] }
+
+  harmless = built_from(react_script.replace("e olhar", "`e olhar`"))
+  corrected = apply([first_two_corrected()], harmless)
+  expect corrected.kept == [first_two_corrected()]
+  expect corrected.captions[1].top[3].gap is :inside_code
+}
+
+test "a correction is dropped if a new neighbor overlaps it" {
+  var built = built_from()
+  filling = Correction {
+    replaced: cues_of(built[2..3]),
+    captions: [cue(18_150, 44_000, third_line)],
+  }
+
+  expect apply([filling], built).kept == [filling]
+  if each(true, false) { built[1].end_ms += 1 } else { built[3].start_ms -= 1 }
+  expect apply([filling], built) == Corrected { captions: built, kept: [] }
+}
+
+test "two corrections become one if the captions between them go" {
+  var built = built_from()
+  last = Correction {
+    replaced: cues_of(built[3..]),
+    captions: [cue(40_000, 45_000, "Pronto,/subiu.")],
+  }
+
+  first = first_two_corrected()
+  expect apply([first, last], built).kept == [first, last]
+
+  _ = built.remove(2)
+  expect apply([first, last], built).kept == [
+    Correction {
+      replaced: first.replaced + last.replaced,
+      captions: first.captions + last.captions,
+    },
+  ]
 }

@@ -3,6 +3,7 @@ import codec
 import sha256
 import ./align
 import ./captions { Caption }
+import ./corrections { Corrected, Correction }
 import ./limits { Limits }
 import ./passages { Flags, Passage }
 import ./script
@@ -17,12 +18,20 @@ pub data TooManyWords {}
 
 // An id is a hash of all that the teacher judges. So a decision that names one can't apply to
 // anything that they didn't see, and still holds if a later upload leaves that part as it was.
-pub data Draft { id: Text, script: Text, captions: List<Caption>, flagged: List<Flagged> }
+pub data Draft {
+  id: Text,
+  script: Text,
+  captions: List<Caption>,
+  flagged: List<Flagged>,
+  corrections: List<Correction> = [],
+}
+
 pub data Flagged { id: Text, passage: Passage }
 
 pub fn Draft.word_count(self) -> Size { @captions.sum(it => it.top.size + it.bottom.size) }
 
-pub fn build(text: Str, heard: [HeardWord], limits: Limits) -> Draft {
+// The draft has those of the `wanted` corrections that still apply.
+pub fn build(text: Str, heard: [HeardWord], limits: Limits, wanted: [Correction] = []) -> Draft {
   claim if succeeds { captions.words_in(result.captions) == script.parse(text) }
   claim if succeeds { result.script == text }
   claim if succeeds {
@@ -44,25 +53,28 @@ pub fn build(text: Str, heard: [HeardWord], limits: Limits) -> Draft {
     }
   }
 
-  // The teacher is shown every word that may be on the wrong side of a long pause.
+  // The teacher is shown every word that may be on the wrong side of a long pause, unless they've
+  // timed its caption themselves.
   claim if succeeds {
     matches = align.match_words(script.parse(text), heard)
     every at in 0..result.captions.size {
       from = captions.words_before(result.captions, at)
       every word in from..captions.words_before(result.captions, at + 1) {
-        if timing.is_unsure(matches, word, heard) {
+        if timing.is_unsure(matches, word, heard) and not result.captions[at].is_corrected {
           passages.is_flagged(result.flagged.map(it => it.passage), at)
         }
       }
     }
   }
 
-  // A caption comes and goes with its words, and ends at a long pause outside a code name.
+  // A built caption comes and goes with its words, and ends at a long pause outside a code name.
+  // The draft has no other captions but corrected ones.
   claim if succeeds {
     timed_words = timing.carry_over(script.parse(text), heard)
-    every at in 0..result.captions.size {
-      captions.follows_speech(result.captions, at, timed_words)
-    }
+    built = captions.cut(timed_words, limits)
+    (every at in 0..built.size { captions.follows_speech(built, at, timed_words) })
+      and (every caption in result.captions { caption.is_corrected or built.has(caption) })
+      and (wanted.size > 0 or result.captions == built)
   }
 
   // A caption is in a passage just if it breaks a limit or has an unsure word, and a passage has
@@ -77,10 +89,10 @@ pub fn build(text: Str, heard: [HeardWord], limits: Limits) -> Draft {
   if words.size > max_lesson_words { fail TooManyWords {} }
 
   timed = timing.carry_over(words, heard)
-  cut = captions.cut(timed, limits)
+  Corrected { captions: cut, kept } = corrections.apply(wanted, captions.cut(timed, limits))
   flagged = passages.find(cut, timed, heard, limits)
     .map(passage => Flagged { id: passage_id(passage, cut), passage })
-  Draft { id: draft_id(cut, flagged), script: text, captions: cut, flagged }
+  Draft { id: draft_id(cut, flagged), script: text, captions: cut, flagged, corrections: kept }
 }
 
 // A draft beside the transcript and the limits that it was built from, so that whoever saves it can

@@ -1,5 +1,5 @@
 import unicode
-import ./helpers { paced, spoken }
+import ./helpers { cue, paced, react_heard, react_script, spoken }
 import ./passages { Flags }
 
 test "an id changes with what the teacher would see, and with nothing else" {
@@ -40,6 +40,22 @@ test "ids are the ones that earlier releases saved" {
   ]
 
   expect built.id == "eefac55ec91dd5e2cdda8238b0c6650a"
+}
+
+test "a corrected caption is only flagged if it's too fast or has a long line" {
+  built = build(react_script, paced(react_heard), Limits {})
+  expect built.flagged[1].passage.flags == Flags { low_agreement: true, unsure_timing: true }
+
+  replaced = captions.cues_of(built.captions[3..])
+  [timed, rushed] = [45_750, 44_100].map(end_ms => {
+    wanted = Correction { replaced, captions: [cue(44_000, end_ms, "Pronto, subiu.")] }
+    build(react_script, paced(react_heard), Limits {}, [wanted])
+  }) else panic("two drafts")
+
+  expect timed.flagged == built.flagged[..1] and timed.id != built.id
+  expect rushed.flagged[0] == built.flagged[0]
+  expect rushed.flagged[1].passage
+    == Passage { from: 3, to: 4, flags: Flags { too_fast: true }, heard: "tá bom" }
 }
 
 test "a script has at most 50,000 words" {

@@ -49,15 +49,18 @@ pub spec fn agrees_too_little(words: [TimedWord], limits: Limits) -> Bool {
   agreeing * 100 < limits.agreement_percent * total
 }
 
-// The limits that the caption at `at` breaks, and whether it has an unsure word.
+// The limits that the caption at `at` breaks, and whether it has an unsure word. The teacher has
+// checked a corrected one against the speech.
 pub spec fn faults(cut: [Caption], at: Int, words: [TimedWord], limits: Limits) -> Flags {
   opaque
   caption = cut.get(at) else return Flags {}
   Flags {
-    low_agreement: agrees_too_little(captions.timed_words(cut, at, words), limits),
+    low_agreement: not caption.is_corrected
+      and agrees_too_little(captions.timed_words(cut, at, words), limits),
     too_fast: exceeds_reading_speed(caption, limits),
     long_line: has_long_line(caption, limits),
-    unsure_timing: captions.timed_words(cut, at, words).any(word => word.is_unsure),
+    unsure_timing: not caption.is_corrected
+      and captions.timed_words(cut, at, words).any(word => word.is_unsure),
   }
 }
 
@@ -107,7 +110,9 @@ pub fn find(
 
   claim every at in 0..cut.size {
     every word in captions.words_before(cut, at)..captions.words_before(cut, at + 1) {
-      if word < words.size and words[word].is_unsure { is_flagged(result, at) }
+      if word < words.size and words[word].is_unsure and not cut[at].is_corrected {
+        is_flagged(result, at)
+      }
     }
   }
 
@@ -122,10 +127,10 @@ pub fn find(
     own_words = words[first_word..first_word + caption.top.size + caption.bottom.size]
     first_word += own_words.size
     flags = Flags {
-      low_agreement: has_low_agreement(own_words, limits),
+      low_agreement: not caption.is_corrected and has_low_agreement(own_words, limits),
       too_fast: is_too_fast(caption, limits),
       long_line: max(width(caption.top), width(caption.bottom)) > limits.line_characters,
-      unsure_timing: own_words.any(word => word.is_unsure),
+      unsure_timing: not caption.is_corrected and own_words.any(word => word.is_unsure),
     }
 
     prove flags == faults(cut, at, words, limits)
