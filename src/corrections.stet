@@ -50,13 +50,52 @@ pub fn apply(corrections: [Correction], take built: List<Caption>) -> Corrected 
   Corrected { captions: shown, kept }
 }
 
+// Returns a draft's corrections once `cues` have replaced the run of its `shown` captions that
+// start from `first_ms` to `last_ms`. The new one takes in any that it overlaps or meets.
+pub fn add(
+  corrections: [Correction],
+  shown: [Caption],
+  first_ms: Int,
+  last_ms: Int,
+  cues: [Cue],
+) -> List<Correction> {
+  from = find_start(shown, first_ms) else fail Refusal.no_such_captions
+  to = from + 1 + (find_start(shown[from..], last_ms) else fail Refusal.no_such_captions)
+  own = fit(cues, shown[from..to], shown[..from].last()?.end_ms else 0, shown.get(to)?.start_ms)
+
+  var start = from, end = to
+  while start > 0 and shown[start - 1].is_corrected { start -= 1 }
+  while end < shown.size and shown[end].is_corrected { end += 1 }
+
+  first = corrections.partition_point(it => it.start_ms() < shown[start].start_ms)
+  after = corrections.partition_point(it => it.start_ms() <= shown[end - 1].start_ms)
+  joined = Correction {
+    replaced: as_built(shown[start..end], corrections[first..after]),
+    captions: cues_of(shown[start..from]) + cues_of(own) + cues_of(shown[to..end]),
+  }
+
+  corrections[..first] + [joined] + corrections[after..]
+}
+
+// What `run` would be without `corrections`, which are all those in it.
+fn as_built(run: [Caption], corrections: [Correction]) -> List<Cue> {
+  var built = List<Cue>(), done = 0
+  for correction in corrections {
+    from = find_start(run, correction.start_ms()) else panic("a draft shows its corrections")
+    built.append(cues_of(run[done..from]) + correction.replaced)
+    done = from + correction.captions.size
+  }
+
+  built + cues_of(run[done..])
+}
+
 fn find_start(cut: [Caption], start_ms: Int) -> Size? {
   at = cut.partition_point(it => it.start_ms < start_ms)
   if cut.get(at)?.start_ms == start_ms { at } else { none }
 }
 
 // Why a correction isn't allowed. If several apply, the first of them is given.
-pub type Refusal = bad_caption | words_differ | splits_code_name | overlap
+pub type Refusal = no_such_captions | bad_caption | words_differ | splits_code_name | overlap
 
 // Returns the captions that `cues` describe, if they may replace `run` between its neighbors.
 fn fit(cues: [Cue], run: [Caption], previous_end_ms: Int, next_start_ms: Int?) -> List<Caption> {

@@ -156,3 +156,37 @@ test "two corrections become one if the captions between them go" {
     },
   ]
 }
+
+// Replaces a run of the captions that `corrections` give.
+fn added(corrections: [Correction], first_ms: Int, last_ms: Int, cues: [Cue]) -> List<Correction> {
+  add(corrections, apply(corrections, built_from()).captions, first_ms, last_ms, cues)
+}
+
+test "a run is named by the starts of its first and last captions" {
+  expect added([], 0, 14_400, first_two_corrected().captions) == [first_two_corrected()]
+  (first_ms, last_ms) = each((29_201, 29_200), (29_200, 29_201), (29_200, 14_400), (-1, 50_000))
+  expect added([], first_ms, last_ms, [cue(5, 5, "")]) fails :no_such_captions
+}
+
+test "corrected captions are a run's neighbors, and can be corrected again" {
+  first = first_two_corrected()
+  expect added([first], 14_400, 14_400, first.captions[1..]) fails :no_such_captions
+  expect added([first], 14_800, 14_800, [
+    cue(3349, 18_150, "Vamos salvar e olhar o navegador."),
+  ]) fails :overlap
+
+  again = [cue(3350, 15_000, "Vamos salvar"), cue(15_000, 18_150, "e olhar o navegador.")]
+  expect added([first], 14_800, 14_800, again)
+    == [Correction { ..first, captions: first.captions[..1] + again }]
+}
+
+test "corrections stay apart until another meets them both" {
+  (first, last) = (first_two_corrected(), cue(44_000, 46_000, "Pronto, subiu."))
+  apart = added([first], 44_000, 44_000, [last])
+  expect apart == [first, Correction { replaced: cues_of(built_from()[3..]), captions: [last] }]
+  expect added(apart[1..], 0, 14_400, first.captions) == apart
+
+  third = cue(29_000, 32_950, third_line)
+  expect added(apart, 29_200, 29_200, [third])
+    == [Correction { replaced: cues_of(built_from()), captions: first.captions + [third, last] }]
+}
