@@ -4,6 +4,7 @@ import server/http
 import server/private_rows { Private, Reader }
 import server/saved_state { Tx }
 import server/store
+import ./corrections { Correction }
 import ./draft { Sourced }
 import ./state { Course, Review, Role, State }
 import ./transcript { HeardWord }
@@ -24,7 +25,7 @@ pub fn viewer_for(state: State, caller: http.SignedIn<Text>, course_id: Str) -> 
   Viewer { reader: private_rows.read_as(course_id), role, course }
 }
 
-pub type Action = upload | leave | review | manage
+pub type Action = upload | leave | review | correct | manage
 
 table may(role: Role, action: Action) -> Bool {
   :teacher   | _                 => true
@@ -72,6 +73,12 @@ pub fn Viewer.row<T: Copy + Owned + store.Row>(
 // The id of the draft that was accepted. This doesn't copy the row, whose file may be large.
 pub fn Viewer.accepted_draft(self, state: State, lesson_id: Str) -> Text? {
   try state.accepted.read(@key(lesson_id), stored => stored.read(@reader)?.draft)
+}
+
+// The corrections in a lesson's draft. This doesn't copy the rest of that.
+pub fn Viewer.corrections(self, state: State, lesson_id: Str) -> List<Correction> {
+  found = state.drafts.read(@key(lesson_id), stored => stored.read(@reader)?.corrections) else none
+  found else []
 }
 
 pub fn Viewer.review(self, state: State, lesson_id: Str, passage_id: Str) -> Review? {

@@ -1,5 +1,6 @@
 // Builds a lesson's captions and flagged passages from its script and its transcript.
 import codec
+import json
 import sha256
 import ./align
 import ./captions { Caption }
@@ -105,13 +106,22 @@ pub type Sourced {
   claim is_built_from(@draft, @heard, @limits)
 
 pub spec fn is_built_from(draft: Draft, heard: [HeardWord], limits: Limits) -> Bool {
-  heard.size <= Size.max_items()
-    and build(draft.script, heard, limits) returns built
-    and built == draft
+  heard.size <= Size.max_items() and any wanted: List<Correction> {
+    build(draft.script, heard, limits, wanted) returns built and built == draft
+  }
 }
 
-pub fn Sourced.new(text: Str, take heard: List<HeardWord>, limits: Limits) -> Sourced {
-  Sourced { draft: build(text, heard, limits), heard, limits }
+pub fn Sourced.new(
+  text: Str,
+  take heard: List<HeardWord>,
+  limits: Limits,
+  wanted: [Correction],
+) -> Sourced {
+  Sourced { draft: build(text, heard, limits, wanted), heard, limits }
+}
+
+pub fn correction_id(correction: Correction) -> Text {
+  fingerprint([json.encode(correction.captions)])
 }
 
 fn passage_id(passage: Passage, cut: [Caption]) -> Text {

@@ -12,6 +12,7 @@ import server/private_rows
 import server/saved_state
 import server/slots
 import ./accounts
+import ./correcting
 import ./courses
 import ./draft
 import ./lessons
@@ -29,7 +30,7 @@ claim never uses private_rows.read_as except [
 ]
 
 // Building a draft may take seconds and hundreds of megabytes, so it always waits for its turn.
-claim before draft.Sourced.new(_, _, _) inside slots.run_when_free { true }
+claim before draft.Sourced.new(_, _, _, _) inside slots.run_when_free { true }
 
 fn add_routes(edit router: http.Router<Text>) {
   accounts.add_routes(edit router)
@@ -37,6 +38,7 @@ fn add_routes(edit router: http.Router<Text>) {
   lessons.add_routes(edit router)
   uploads.add_routes(edit router)
   review.add_routes(edit router)
+  correcting.add_routes(edit router)
   router.health("/healthz", () => true)
 }
 

@@ -7,7 +7,8 @@ import server/scenarios {
   Reply, TestClient, anonymous, as_user, day, kill, set_disk_fault, start, wait,
 }
 import server/two_worlds
-import ./helpers { paced, spoken }
+import ./captions { Cue }
+import ./helpers { cue, paced, react_heard, react_script, spoken, third_line }
 import ./draft
 import ./limits
 import ./transcript { HeardWord }
@@ -649,6 +650,174 @@ test "whatever fails, an upload that succeeds was saved, and one that's refused 
   })
 }
 
+// Ana, Bia, the course's path and the lesson's, whose two passages Ana has approved.
+fn react_lesson() -> (TestClient, TestClient, Text, Text) {
+  (ana, bia, course) = staffed_course()
+  _ = put_words(bia, course, "aula-01", paced(react_heard))
+  _ = post_scripts(bia, course, [("aula-01", react_script)])
+  lesson = "{course}/lessons/aula-01"
+  _ = approve_all(ana, lesson)
+  (ana, bia, course, lesson)
+}
+
+fn correction_body(draft_id: Str, first_ms: Int, last_ms: Int, cues: List<Cue>) -> Text {
+  json.object()
+    .put("draft", draft_id)
+    .put("first_ms", first_ms)
+    .put("last_ms", last_ms)
+    .put("captions", cues)
+    .finish()
+}
+
+// Corrects the lesson's current draft.
+fn correct(client: TestClient, lesson: Str, first_ms: Int, last_ms: Int, cues: List<Cue>) -> Reply {
+  draft_id = client.get("{lesson}/draft").text_at("id")
+  client.post("{lesson}/corrections", correction_body(draft_id, first_ms, last_ms, cues))
+}
+
+// These move "React." back before the pause.
+const first_two: List<Cue> = [
+  cue(0, 3350, "Agora a gente importa o React."),
+  cue(14_800, 18_150, "Vamos salvar e olhar o navegador."),
+]
+
+test "the teacher alone corrects a run of captions, and accepts them" with scenarios {
+  with_server(() => {
+    (ana, bia, _, lesson) = react_lesson()
+    before = ana.get("{lesson}/draft")
+    (path, body) =
+      ("{lesson}/corrections", correction_body(before.text_at("id"), 0, 14_400, first_two))
+    expect bia.post(path, body).status() == 403
+    expect sign_up("caio").post(path, body).status() == 404
+
+    reply = ana.post(path, body)
+    expect reply.status() == 201 and reply.text_at("status") == "ready"
+    shown = ana.get("{lesson}/draft")
+    expect shown.text_at("id") == reply.text_at("draft")
+      and shown.text_at("id") != before.text_at("id")
+    expect shown.int_at("corrections.size") == 1
+    expect shown.json_at("corrections.0.captions") == json.encode(first_two)
+    expect shown.json_at("captions") == json.encode(
+      first_two + [cue(29_200, 32_950, third_line), cue(44_000, 45_750, "Pronto, subiu.")]
+    )
+    expect shown.json_at("passages") == "[{before.json_at("passages.1")}]"
+    expect shown.text_at("passages.0.review.verdict") == "approved"
+
+    kill()
+    start([])
+    expect ana.get("{lesson}/draft").body == shown.body
+    expect bia.post(path, body).status() == 403
+    for stale in [ana.post(path, body), accept(ana, lesson, before.text_at("id"))] {
+      expect stale.status() == 409 and stale.text_at("error") == "draft_changed"
+    }
+
+    expect accept(ana, lesson, shown.text_at("id")).text_at("status") == "accepted"
+    file = ana.get("{lesson}/captions.vtt").body
+    expect file == ana.get("{lesson}/draft.vtt").body
+      and file.starts_with(
+        "WEBVTT\n\n00:00:00.000 --> 00:00:03.350\nAgora a gente importa o React.\n\n"
+          + "00:00:14.800 --> 00:00:18.150\nVamos salvar e olhar o navegador.\n\n"
+      )
+  })
+}
+
+test "a refused correction says why, and leaves the draft as it was" with scenarios {
+  with_server(() => {
+    (ana, _, _, lesson) = react_lesson()
+    before = ana.get("{lesson}/draft").body
+    halves = [cue(29_200, 31_000, "Depois rode npm"), cue(31_000, 32_950, "run dev no terminal.")]
+    refusals: List<(Int, List<Cue>, Str)> = [
+      (29_200, [cue(29_200, 32_950, "Depois rode npm/run dev no terminal.")], "splits_code_name"),
+      (29_200, halves, "splits_code_name"),
+      (29_200, [cue(29_200, 32_950, "Depois roda npm run dev no terminal.")], "words_differ"),
+      (29_200, [cue(29_200, 32_950, "Depois rode/npm run dev/no terminal.")], "bad_caption"),
+      (29_200, [cue(29_200, 29_200, third_line)], "bad_caption"),
+      (29_200, [cue(-1, 86_400_001, third_line)], "bad_caption"),
+      (29_200, [cue(18_149, 32_950, third_line)], "overlap"),
+      (29_200, [cue(29_200, 44_001, third_line)], "overlap"),
+      (29_201, [cue(29_200, 32_950, third_line)], "no_such_captions"),
+      (29_200, [], "bad_request"),
+      (29_200, List.filled(500, halves[0]), "words_differ"),
+      (29_200, List.filled(501, halves[0]), "bad_request"),
+    ]
+
+    for (first_ms, cues, code) in refusals {
+      refused = correct(ana, lesson, first_ms, 29_200, cues)
+      expect refused.status() == 400 and refused.text_at("error") == code
+      expect ana.get("{lesson}/draft").body == before
+    }
+
+    expect ana.post("{lesson}/corrections", correction_body("old", 1, 1, halves)).status() == 409
+    expect correct(ana, lesson, 29_200, 29_200, [cue(18_150, 44_000, third_line)]).status() == 201
+  })
+}
+
+test "a corrected caption that's too fast joins the passages beside it" with scenarios {
+  with_server(() => {
+    (ana, _, _, lesson) = react_lesson()
+    passages = ana.get("{lesson}/draft").json_at("passages")
+    _ = correct(ana, lesson, 29_200, 29_200, [cue(29_200, 31_318, third_line)])
+    expect ana.get("{lesson}/draft").json_at("passages") == passages
+
+    _ = correct(ana, lesson, 29_200, 29_200, [cue(29_200, 31_317, third_line)])
+    shown = ana.get("{lesson}/draft")
+    expect shown.int_at("passages.size") == 1 and shown.int_at("passages.0.captions.size") == 3
+    expect shown.json_at("passages.0.flags")
+      == `{"low_agreement":true,"too_fast":true,"long_line":false,"unsure_timing":true}`
+    expect shown.json_at("passages.0.review") == "null"
+    expect accept(ana, lesson, shown.text_at("id")).text_at("error") == "open_passages"
+  })
+}
+
+test "a corrected caption may span a long pause, and is flagged for a long line" with scenarios {
+  with_server(() => {
+    (ana, _, _, lesson) = react_lesson()
+    text = "React. Vamos salvar e olhar o navegador. Depois/rode npm run dev no terminal."
+    expect correct(ana, lesson, 14_400, 29_200, [cue(14_400, 32_950, text)]).status() == 201
+    shown = ana.get("{lesson}/draft")
+    expect shown.int_at("passages.size") == 1 and shown.int_at("passages.0.captions.size") == 2
+    expect shown.json_at("passages.0.flags")
+      == `{"low_agreement":true,"too_fast":false,"long_line":true,"unsure_timing":true}`
+    expect shown.text_at("passages.0.heard")
+      .ends_with("navegador depois rode npm run dev no terminal tá bom")
+  })
+}
+
+// The same, once Ana has corrected the first two captions and accepted the lesson.
+fn corrected_lesson() -> (TestClient, TestClient, Text, Text) {
+  (ana, bia, course, lesson) = react_lesson()
+  draft_id = correct(ana, lesson, 0, 14_400, first_two).text_at("draft")
+  expect accept(ana, lesson, draft_id).status() == 200
+  (ana, bia, course, lesson)
+}
+
+test "a correction outlasts uploads that leave its captions alone" with scenarios {
+  with_server(() => {
+    (ana, bia, course, lesson) = corrected_lesson()
+    before = ana.get("{lesson}/draft")
+    expect put_words(bia, course, "aula-01", paced(react_heard)).text_at("status") == "accepted"
+    expect post_scripts(bia, course, [("aula-01", react_script)]).text_at("lessons.0.status")
+      == "accepted"
+    expect ana.get("{lesson}/draft").body == before.body
+
+    _ = post_scripts(bia, course, [("aula-01", react_script.replace("terminal.", "terminal!"))])
+    shown = ana.get("{lesson}/draft")
+    expect shown.json_at("corrections") == before.json_at("corrections")
+    expect shown.json_at("captions.1") == json.encode(first_two[1]) and shown.contains("terminal!")
+  })
+}
+
+test "a correction that's repeated under its idempotency key gets its first reply" with scenarios {
+  with_server(() => {
+    (teacher, _, _, lesson) = react_lesson()
+    body = correction_body(teacher.get("{lesson}/draft").text_at("id"), 0, 14_400, first_two)
+    ana = teacher.with_header("idempotency-key", "k")
+    for _ in 0..2 {
+      expect ana.post("{lesson}/corrections", body).status() == 201
+    }
+  })
+}
+
 test "an old session needs the password to delete the account" with scenarios {
   with_server(() => {
     ana = sign_up("ana")
@@ -667,6 +836,7 @@ fn set_up_customer(name: Str) -> Customer {
   _ = put_transcript(assistant, course, "aula-01", "bom dia {name} … baixa os pacotes")
   _ = post_scripts(assistant, course, [("aula-01", "Bom dia, {name}. Instale tudo.")])
   lesson = "{course}/lessons/aula-01"
+  _ = correct(teacher, lesson, 0, 0, [cue(0, 3000, "Bom dia,/{name}.")])
   _ = accept(teacher, lesson, approve_all(teacher, lesson))
   Customer {
     people: [teacher, assistant],
@@ -674,6 +844,7 @@ fn set_up_customer(name: Str) -> Customer {
       (assistant, "DELETE /courses/:course"),
       (assistant, "POST /courses/:course/lessons/:lesson/accept"),
       (assistant, "PUT /courses/:course/lessons/:lesson/passages/*"),
+      (assistant, "POST /courses/:course/lessons/:lesson/corrections/*"),
       (assistant, "DELETE /courses/:course/lessons/:lesson"),
       (assistant, "POST DELETE /courses/:course/assistants/*"),
     ],
@@ -716,6 +887,9 @@ test "nobody else can tell that Ana has a course" with scenarios {
 
     lesson = "/courses/{secret.text_at("id")}/lessons/aula-01"
     draft_id = draft.build("Oi!", spoken("tchau"), limits.Limits {}).id
-    for outsider in [caio, anonymous()] { _ = accept(outsider, lesson, draft_id) }
+    for outsider in [caio, anonymous()] {
+      _ = accept(outsider, lesson, draft_id)
+      _ = outsider.post("{lesson}/corrections", correction_body(draft_id, 0, 0, [cue(0, 9, "Oi!")]))
+    }
   })
 }

@@ -6,6 +6,7 @@ import server/private_rows { Private }
 import server/verbs { Verbs }
 import ./access
 import ./captions { Cue, cues_of }
+import ./draft { correction_id }
 import ./lessons
 import ./passages { Flags }
 import ./state { Accepted, database, Note, Review, Verdict }
@@ -23,7 +24,15 @@ data PassageView { id: Text, flags: Flags, captions: List<Cue>, heard: Text, rev
 
 PassageView is Json { writes_null = true }
 
-data DraftView is Json { id: Text, passages: List<PassageView>, captions: List<Cue>, script: Text }
+data CorrectionView { id: Text, captions: List<Cue> }
+
+data DraftView is Json {
+  id: Text,
+  passages: List<PassageView>,
+  captions: List<Cue>,
+  corrections: List<CorrectionView>,
+  script: Text,
+}
 
 fn show_draft(caller: SignedIn<Text>, request: Request, course: Str, lesson: Str) -> DraftView {
   database.read(request, state => {
@@ -41,6 +50,10 @@ fn show_draft(caller: SignedIn<Text>, request: Request, course: Str, lesson: Str
       id: draft.id,
       passages: flagged,
       captions: cues_of(draft.captions),
+      corrections: draft.corrections.map(it => CorrectionView {
+        id: correction_id(it),
+        captions: it.captions,
+      }),
       script: draft.script,
     }
   })

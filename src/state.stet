@@ -38,7 +38,7 @@ const lesson_id_bytes = ascii_set_where(c => c is 'a'..='z' | '0'..='9' | '-' | 
 pub type LessonId = Text where 1 <= it.size <= 100 and it.skip(0, lesson_id_bytes) == it.size
 
 // A lesson's large parts have tables of their own, so that listing a course doesn't read them.
-// `version` is new at each upload.
+// `version` is new at each upload or correction.
 pub data Lesson { version: Text, transcript_words: Size, draft: DraftSummary? = none }
 pub data DraftSummary { id: Text, words: Size, passage_ids: List<Text> }
 
@@ -120,7 +120,7 @@ pub fn State.remove_lesson(edit self, course_id: Str, lesson_id: Str) {
 }
 
 // Whether a lesson's draft, if it has one, is the one that's built from its script, the saved
-// transcript and the course's limits.
+// transcript, the course's limits and some corrections.
 spec fn State.has_true_draft(self, reader: Reader, key: (Text, Text)) -> Bool {
   stored = @drafts.row(key) else return true
   stored.read(reader) is some(saved)

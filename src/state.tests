@@ -1,7 +1,9 @@
 // These tests break each rule in `State.rules` on purpose. The routes never do, so nothing else
 // would notice if a rule were weakened or removed.
+import error
 import tasks
 import ./access
+import ./correcting
 import ./helpers { spoken }
 import ./lessons as views
 
@@ -235,4 +237,14 @@ test "a lesson's view doesn't copy its accepted file" {
   })
 
   expect view.accepted_draft == "d"
+}
+
+test "a draft that an earlier release built differently can't be corrected" {
+  var state = sample_state()
+  viewer = access.writer_for(state, saved_state.fake_tx("ana", Moment.epoch()), "react", :correct)
+  expect correcting.rebuild(state, viewer, "aula-01", _ => []).sourced.draft
+    == draft_of("Instale tudo.")
+
+  state.drafts.put(key, Private("react", Draft { ..draft_of("Instale tudo."), flagged: [] }))
+  expect correcting.rebuild(state, viewer, "aula-01", _ => []) fails error.Error { status: 409, .. }
 }

@@ -10,6 +10,7 @@ import server/saved_state
 import server/slots
 import server/verbs { Verbs }
 import ./access { Viewer }
+import ./corrections { Correction }
 import ./draft { max_lesson_words, Sourced, TooManyWords }
 import ./lessons { LessonList }
 import ./script { Fault }
@@ -21,17 +22,17 @@ const max_lessons = 1000
 // This is over a hundred hours of speech. It applies to the scripts, and to the transcripts.
 const max_course_words = 1_000_000
 
+// The limits of a route that builds drafts.
+pub const route_options = http.Options {
+  max_body: 12_000_000,
+  cpu: 5s,
+  memory: 1 << 30,
+  time_limit: 2m,
+}
+
 pub fn add_routes(edit router: http.Router<Text>) {
   // A recognizer adds fields of its own to each word, such as a confidence.
-  options = http.Options {
-    max_body: 12_000_000,
-    cpu: 5s,
-    memory: 1 << 30,
-    time_limit: 2m,
-    ignores_unknown_names: true,
-  }
-
-  router.with(options, group => {
+  router.with(http.Options { ..route_options, ignores_unknown_names: true }, group => {
     group.write("PUT /courses/:course/lessons/:lesson/transcript", put_transcript)
     group.write("POST /courses/:course/scripts", post_scripts)
   })
@@ -39,7 +40,7 @@ pub fn add_routes(edit router: http.Router<Text>) {
 
 // Runs an account's uploads one at a time, since even a tiny one may take seconds and hundreds of
 // megabytes. The wait leaves half of the time limit for the upload itself.
-fn in_turn(caller: SignedIn<Text>, upload: fn() -> Response fails error.Error) -> Response {
+pub fn in_turn(caller: SignedIn<Text>, upload: fn() -> Response fails error.Error) -> Response {
   slots.run_when_free("uploads by {caller.id}", () => 1, 1m, upload)
     else fail error.new(429, "your other uploads are still running", code: "uploads_waiting")
 }
@@ -72,7 +73,7 @@ fn put_transcript(
     (version, rebuilt) = database.read(request, state => {
       viewer = access.viewer_for(state, caller, course)
       built = viewer.row(state.drafts, lesson).map(saved => {
-        Frozen.of(build(saved.script, new.words, viewer) catch _ {
+        Frozen.of(build(saved.script, new.words, viewer, saved.corrections) catch _ {
           panic("a saved script is valid")
         })
       })
@@ -105,7 +106,7 @@ type ScriptList = List<NewScript> where 1 <= it.size <= max_lessons
 data NewScripts is Json { scripts: ScriptList }
 
 // A draft, and the lesson as it was when the draft was built.
-data Built { id: Text, lesson: Lesson, sourced: Frozen<Sourced> }
+pub data Built { id: Text, lesson: Lesson, sourced: Frozen<Sourced> }
 
 // Saves all of the scripts, or none.
 fn post_scripts(
@@ -129,12 +130,7 @@ fn post_scripts(
       viewer = access.writer_for(state, tx, course, :upload)
       for built in all_built {
         check_unchanged(viewer.row(state.lessons, built.id), built.lesson.version)
-        viewer.put_draft(edit state, built.id, built.sourced)
-        save_lesson(edit state, viewer, built.id, Lesson {
-          ..built.lesson,
-          version: tx.new_id(),
-          draft: DraftSummary.of(built.sourced.draft),
-        })
+        save_built(edit state, viewer, built, tx.new_id())
       }
 
       check_quota(state, viewer)
@@ -151,7 +147,7 @@ fn build_all(state: State, viewer: Viewer, scripts: [NewScript]) -> List<Built> 
     built = {
       is_repeated = all_built.any(other => other.id == new.lesson)
       error.check(not is_repeated, "names a lesson for the second time", code: "repeated_lesson")
-      build_one(state, viewer, new)
+      build_one(state, viewer, new.lesson, new.text, viewer.corrections(state, new.lesson))
     } catch refusal {
       fail error.with_field(refusal, "scripts[{at}]")
     }
@@ -165,15 +161,15 @@ fn build_all(state: State, viewer: Viewer, scripts: [NewScript]) -> List<Built> 
   all_built
 }
 
-fn build_one(state: State, viewer: Viewer, new: NewScript) -> Built {
-  lesson = viewer.row(state.lessons, new.lesson)
+pub fn build_one(state: State, viewer: Viewer, id: Str, text: Str, wanted: [Correction]) -> Built {
+  lesson = viewer.row(state.lessons, id)
     else fail error.bad_request("names a lesson that has no transcript", code: "no_transcript")
-  heard = viewer.row(state.transcripts, new.lesson) else panic("every lesson has a transcript")
-  Built { id: new.lesson, lesson, sourced: Frozen.of(build(new.text, heard.words, viewer)) }
+  heard = viewer.row(state.transcripts, id) else panic("every lesson has a transcript")
+  Built { id, lesson, sourced: Frozen.of(build(text, heard.words, viewer, wanted)) }
 }
 
-fn build(text: Str, take heard: List<HeardWord>, viewer: Viewer) -> Sourced {
-  Sourced(text, heard, viewer.course.limits) catch e {
+fn build(text: Str, take heard: List<HeardWord>, viewer: Viewer, wanted: [Correction]) -> Sourced {
+  Sourced(text, heard, viewer.course.limits, wanted) catch e {
     fail match e {
       Fault(:unclosed_mark(line)) =>
         error.bad_request("line {line} has a backtick that isn't closed", code: "unclosed_mark")
@@ -193,6 +189,15 @@ fn check_unchanged(lesson: Lesson?, version: Text?) {
       code: "lesson_changed",
     )
   }
+}
+
+pub fn save_built(edit state: State, viewer: Viewer, built: Built, version: Str) {
+  viewer.put_draft(edit state, built.id, built.sourced)
+  save_lesson(edit state, viewer, built.id, Lesson {
+    ..built.lesson,
+    version,
+    draft: DraftSummary.of(built.sourced.draft),
+  })
 }
 
 // Keeps only the reviews of passages that both the saved draft and the next one have. Earlier

@@ -1,0 +1,125 @@
+// The routes by which the teacher corrects captions by hand. Like an upload, each rebuilds the
+// lesson's draft.
+import error
+import json { Json }
+import server/http { Request, Response, SignedIn }
+import server/saved_state
+import server/verbs { Verbs }
+import ./access { Viewer }
+import ./captions { Cue }
+import ./corrections { Correction, Refusal }
+import ./draft { Draft }
+import ./lessons
+import ./state { database, State }
+import ./uploads { Built }
+
+pub fn add_routes(edit router: http.Router<Text>) {
+  router.with(uploads.route_options, group => {
+    group.write("POST /courses/:course/lessons/:lesson/corrections", post_correction)
+  })
+}
+
+type Cues = List<Cue> where 1 <= it.size <= 500
+data NewCorrection is Json { draft: Text, first_ms: Int, last_ms: Int, captions: Cues }
+
+fn post_correction(
+  caller: SignedIn<Text>,
+  request: Request,
+  course: Str,
+  lesson: Str,
+  new: NewCorrection,
+) -> Response {
+  revise(
+    caller,
+    request,
+    course,
+    lesson,
+    saved => with_correction(saved, new),
+    (state, viewer) => {
+      http.json_of(201, lessons.lesson_view(state, viewer, lesson))
+    },
+  )
+}
+
+fn with_correction(saved: Draft, new: NewCorrection) -> List<Correction> {
+  if saved.id != new.draft {
+    fail error.conflict("that isn't the lesson's current draft", code: "draft_changed")
+  }
+
+  corrections.add(
+    saved.corrections, saved.captions, new.first_ms, new.last_ms, new.captions,
+  ) catch refusal {
+    fail as_error(refusal)
+  }
+}
+
+fn as_error(refusal: Refusal) -> error.Error {
+  match refusal {
+    :no_such_captions =>
+      error.bad_request("those starts name no run of captions", code: "no_such_captions")
+    :bad_caption => error.bad_request(
+      "a caption needs one or two lines with words, and has to end after it starts, within 24 hours",
+      code: "bad_caption",
+    )
+    :words_differ => error.bad_request("the words aren't exactly the run's", code: "words_differ")
+    :splits_code_name =>
+      error.bad_request("a line begins inside a code name", code: "splits_code_name")
+    :overlap => error.bad_request("a caption starts before the one before it ends", code: "overlap")
+  }
+}
+
+// Saves the lesson's draft with the corrections that `change` returns for it.
+fn revise(
+  caller: SignedIn<Text>,
+  request: Request,
+  course: Str,
+  lesson: Str,
+  change: fn(Draft) -> List<Correction> fails error.Error,
+  reply: fn(State, Viewer) -> Response fails error.Error,
+) -> Response {
+  // It succeeds just if its change was saved, and then answers with that change's reply.
+  claim succeeds == (saved_state.Database.write returned _)
+  claim every saved_state.Database.write(_, _, _, _) returned response {
+    succeeds and identical(result, response)
+  }
+
+  uploads.in_turn(caller, () => {
+    // This only spares other writers the wait. Refusals are left to the change, so that a repeat
+    // under an idempotency key gets its first reply.
+    ready: Built? = database.read(request, state => {
+      viewer = access.viewer_for(state, caller, course)
+      some(rebuild(state, viewer, lesson, change)) catch _ { none }
+    })
+
+    database.write(request, caller, (state, tx) => {
+      viewer = access.writer_for(state, tx, course, :correct)
+      built = match ready {
+        some(it) if viewer.row(state.lessons, lesson)?.version == it.lesson.version => it
+        else => rebuild(state, viewer, lesson, change)
+      }
+
+      uploads.save_built(edit state, viewer, built, tx.new_id())
+      reply(state, viewer)
+    })
+  })
+}
+
+pub fn rebuild(
+  state: State,
+  viewer: Viewer,
+  lesson: Str,
+  change: fn(Draft) -> List<Correction> fails error.Error,
+) -> Built {
+  saved = error.found(viewer.row(state.drafts, lesson))
+  wanted = change(saved)
+
+  // If an earlier release built the draft differently, rebuilding it would change other captions.
+  if uploads.build_one(state, viewer, lesson, saved.script, saved.corrections).sourced.draft
+      != saved {
+    fail error.conflict("upload this lesson's script again first", code: "draft_outdated")
+  }
+
+  built = uploads.build_one(state, viewer, lesson, saved.script, wanted)
+  if built.sourced.draft.corrections != wanted { panic("an allowed correction is kept") }
+  built
+}
