@@ -8,7 +8,7 @@ import server/verbs { Verbs }
 import ./access { Viewer }
 import ./captions { Cue }
 import ./corrections { Correction, Refusal }
-import ./draft { Draft }
+import ./draft { correction_id, Draft }
 import ./lessons
 import ./state { database, State }
 import ./uploads { Built }
@@ -16,6 +16,10 @@ import ./uploads { Built }
 pub fn add_routes(edit router: http.Router<Text>) {
   router.with(uploads.route_options, group => {
     group.write("POST /courses/:course/lessons/:lesson/corrections", post_correction)
+    group.write(
+      "DELETE /courses/:course/lessons/:lesson/corrections/:correction",
+      delete_correction,
+    )
   })
 }
 
@@ -66,6 +70,28 @@ fn as_error(refusal: Refusal) -> error.Error {
       error.bad_request("a line begins inside a code name", code: "splits_code_name")
     :overlap => error.bad_request("a caption starts before the one before it ends", code: "overlap")
   }
+}
+
+fn delete_correction(
+  caller: SignedIn<Text>,
+  request: Request,
+  course: Str,
+  lesson: Str,
+  correction: Str,
+) -> Response {
+  revise(
+    caller,
+    request,
+    course,
+    lesson,
+    saved => without_correction(saved, correction),
+    (_, _) => http.empty(204),
+  )
+}
+
+fn without_correction(saved: Draft, id: Str) -> List<Correction> {
+  at = error.found(saved.corrections.find_where(it => correction_id(it) == id))
+  saved.corrections[..at] + saved.corrections[at + 1..]
 }
 
 // Saves the lesson's draft with the corrections that `change` returns for it.

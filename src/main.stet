@@ -54,7 +54,7 @@ fn main() {
 
   http_config = http.Config {
     max_body: 65_536,
-    logged_params: ["course", "lesson", "passage", "member"],
+    logged_params: ["course", "lesson", "passage", "correction", "member"],
   }
 
   // Check the settings first, since opening the data may upgrade it, and that can't be undone.

@@ -7,7 +7,7 @@ import server/scenarios {
   Reply, TestClient, anonymous, as_user, day, kill, set_disk_fault, start, wait,
 }
 import server/two_worlds
-import ./captions { Cue }
+import ./captions { Cue, cues_of }
 import ./helpers { cue, paced, react_heard, react_script, spoken, third_line }
 import ./draft
 import ./limits
@@ -791,6 +791,37 @@ fn corrected_lesson() -> (TestClient, TestClient, Text, Text) {
   (ana, bia, course, lesson)
 }
 
+fn correction_path(client: TestClient, lesson: Str) -> Text {
+  "{lesson}/corrections/{client.get("{lesson}/draft").text_at("corrections.0.id")}"
+}
+
+test "corrections that meet are one, and removing it brings back the built captions"
+    with scenarios {
+  with_server(() => {
+    (ana, bia, _, lesson) = corrected_lesson()
+    (smaller, file) = (correction_path(ana, lesson), ana.get("{lesson}/captions.vtt").body)
+    third = cue(29_000, 32_950, third_line)
+    _ = correct(ana, lesson, 29_200, 29_200, [third])
+    joined = ana.get("{lesson}/draft")
+    expect joined.int_at("corrections.size") == 1
+    expect joined.json_at("corrections.0.captions") == json.encode(first_two + [third])
+    expect ana.delete(smaller).status() == 404
+
+    path = correction_path(ana, lesson)
+    expect bia.delete(path).status() == 403
+    expect ana.delete(path).status() == 204
+    expect ana.delete(path).status() == 404
+
+    built = draft.build(react_script, paced(react_heard), limits.Limits {})
+    shown = ana.get("{lesson}/draft")
+    expect shown.text_at("id") == built.id and shown.json_at("corrections") == "[]"
+    expect shown.json_at("captions") == json.encode(cues_of(built.captions))
+    expect shown.json_at("passages.0.review") == "null"
+    expect shown.text_at("passages.1.review.verdict") == "approved"
+    expect ana.get("{lesson}/captions.vtt").body == file
+  })
+}
+
 test "a correction outlasts uploads that leave its captions alone" with scenarios {
   with_server(() => {
     (ana, bia, course, lesson) = corrected_lesson()
@@ -836,6 +867,8 @@ fn set_up_customer(name: Str) -> Customer {
   _ = put_transcript(assistant, course, "aula-01", "bom dia {name} … baixa os pacotes")
   _ = post_scripts(assistant, course, [("aula-01", "Bom dia, {name}. Instale tudo.")])
   lesson = "{course}/lessons/aula-01"
+  _ = correct(teacher, lesson, 0, 0, [cue(0, 2000, "Bom dia, {name}.")])
+  _ = teacher.delete(correction_path(teacher, lesson))
   _ = correct(teacher, lesson, 0, 0, [cue(0, 3000, "Bom dia,/{name}.")])
   _ = accept(teacher, lesson, approve_all(teacher, lesson))
   Customer {
@@ -844,7 +877,7 @@ fn set_up_customer(name: Str) -> Customer {
       (assistant, "DELETE /courses/:course"),
       (assistant, "POST /courses/:course/lessons/:lesson/accept"),
       (assistant, "PUT /courses/:course/lessons/:lesson/passages/*"),
-      (assistant, "POST /courses/:course/lessons/:lesson/corrections/*"),
+      (assistant, "POST DELETE /courses/:course/lessons/:lesson/corrections/*"),
       (assistant, "DELETE /courses/:course/lessons/:lesson"),
       (assistant, "POST DELETE /courses/:course/assistants/*"),
     ],
