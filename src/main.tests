@@ -818,6 +818,7 @@ test "corrections that meet are one, and removing it brings back the built capti
     expect shown.json_at("captions") == json.encode(cues_of(built.captions))
     expect shown.json_at("passages.0.review") == "null"
     expect shown.text_at("passages.1.review.verdict") == "approved"
+    expect shown.json_at("dropped_corrections") == "[]"
     expect ana.get("{lesson}/captions.vtt").body == file
   })
 }
@@ -835,6 +836,64 @@ test "a correction outlasts uploads that leave its captions alone" with scenario
     shown = ana.get("{lesson}/draft")
     expect shown.json_at("corrections") == before.json_at("corrections")
     expect shown.json_at("captions.1") == json.encode(first_two[1]) and shown.contains("terminal!")
+  })
+}
+
+// Checks that the lesson has just the captions that are built from these, and lists these drops.
+fn expect_dropped(client: TestClient, lesson: Str, text: Str, heard: [HeardWord], starts: Str) {
+  built = draft.build(text, heard, limits.Limits {})
+  shown = client.get("{lesson}/draft")
+  expect shown.text_at("id") == built.id and shown.int_at("passages.size") == 2
+  expect shown.json_at("captions") == json.encode(cues_of(built.captions))
+  expect shown.json_at("corrections") == "[]" and shown.json_at("dropped_corrections") == starts
+}
+
+test "a dropped correction never comes back, and is listed until the lesson is accepted"
+    with scenarios {
+  with_server(() => {
+    (ana, bia, course, lesson) = corrected_lesson()
+    for text in [react_script.replace("salvar", "gravar"), react_script] {
+      _ = post_scripts(bia, course, [("aula-01", text)])
+      expect_dropped(ana, lesson, text, paced(react_heard), "[0]")
+    }
+
+    _ = put_words(bia, course, "aula-01", paced(react_heard))
+    expect accept(ana, lesson, ana.get("{lesson}/draft").text_at("id")).status() == 409
+    expect_dropped(ana, lesson, react_script, paced(react_heard), "[0]")
+
+    expect accept(ana, lesson, approve_all(ana, lesson)).text_at("status") == "accepted"
+    expect_dropped(ana, lesson, react_script, paced(react_heard), "[]")
+  })
+}
+
+const tied_script = react_script.replace("React. Vamos", "`React. Vamos`")
+
+test "a correction is dropped if it would split a new code name" with scenarios {
+  with_server(() => {
+    (ana, bia, course, lesson) = corrected_lesson()
+    _ = post_scripts(bia, course, [("aula-01", tied_script)])
+    expect_dropped(ana, lesson, tied_script, paced(react_heard), "[0]")
+    expect ana.get("{lesson}/draft").text_at("id")
+      == draft.build(react_script, paced(react_heard), limits.Limits {}).id
+  })
+}
+
+test "a correction is dropped if its neighbor now overlaps it, and drops are listed once, in order"
+    with scenarios {
+  with_server(() => {
+    (ana, bia, course, lesson) = react_lesson()
+    _ = correct(ana, lesson, 29_200, 29_200, [cue(18_150, 32_950, third_line)])
+    var heard = paced(react_heard)
+    heard[heard.find_where(it => it.text == "navegador") else panic("it's heard")].end_ms += 100
+    _ = put_words(bia, course, "aula-01", heard)
+    expect_dropped(ana, lesson, react_script, heard, "[18150]")
+
+    for _ in 0..2 {
+      _ = post_scripts(bia, course, [("aula-01", react_script)])
+      expect correct(ana, lesson, 0, 14_400, first_two).status() == 201
+      _ = post_scripts(bia, course, [("aula-01", tied_script)])
+      expect_dropped(ana, lesson, tied_script, heard, "[0,18150]")
+    }
   })
 }
 

@@ -9,7 +9,7 @@ import ./captions { Cue, cues_of }
 import ./draft { correction_id }
 import ./lessons
 import ./passages { Flags }
-import ./state { Accepted, database, Note, Review, Verdict }
+import ./state { Accepted, database, Lesson, Note, Review, Verdict }
 import ./webvtt
 
 pub fn add_routes(edit router: http.Router<Text>) {
@@ -31,6 +31,7 @@ data DraftView is Json {
   passages: List<PassageView>,
   captions: List<Cue>,
   corrections: List<CorrectionView>,
+  dropped_corrections: List<Int>,
   script: Text,
 }
 
@@ -54,6 +55,7 @@ fn show_draft(caller: SignedIn<Text>, request: Request, course: Str, lesson: Str
         id: correction_id(it),
         captions: it.captions,
       }),
+      dropped_corrections: error.found(viewer.row(state.lessons, lesson)).dropped_corrections,
       script: draft.script,
     }
   })
@@ -103,6 +105,14 @@ fn accept(
 
     accepted = Accepted { draft: draft.id, file: webvtt.write(draft.captions) }
     state.accepted.put(viewer.key(lesson), Private(course, accepted))
+    if viewer.row(state.lessons, lesson) is some(saved)
+        and not saved.dropped_corrections.is_empty() {
+      state.lessons.put(
+        viewer.key(lesson),
+        Private(course, Lesson { ..saved, dropped_corrections: [] }),
+      )
+    }
+
     http.json_of(200, lessons.lesson_view(state, viewer, lesson))
   })
 }

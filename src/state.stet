@@ -38,8 +38,15 @@ const lesson_id_bytes = ascii_set_where(c => c is 'a'..='z' | '0'..='9' | '-' | 
 pub type LessonId = Text where 1 <= it.size <= 100 and it.skip(0, lesson_id_bytes) == it.size
 
 // A lesson's large parts have tables of their own, so that listing a course doesn't read them.
-// `version` is new at each upload or correction.
-pub data Lesson { version: Text, transcript_words: Size, draft: DraftSummary? = none }
+// `version` is new at each upload or correction. `dropped_corrections` has the starts of those that
+// uploads have dropped since the lesson was last accepted.
+pub data Lesson {
+  version: Text,
+  transcript_words: Size,
+  draft: DraftSummary? = none,
+  dropped_corrections: List<Int> = [],
+}
+
 pub data DraftSummary { id: Text, words: Size, passage_ids: List<Text> }
 
 pub fn DraftSummary.of(built: Draft) -> DraftSummary {

@@ -70,7 +70,7 @@ fn put_transcript(
   }
 
   in_turn(caller, () => {
-    (version, rebuilt) = database.read(request, state => {
+    (version, rebuilt, dropped) = database.read(request, state => {
       viewer = access.viewer_for(state, caller, course)
       built = viewer.row(state.drafts, lesson).map(saved => {
         Frozen.of(build(saved.script, new.words, viewer, saved.corrections) catch _ {
@@ -78,7 +78,9 @@ fn put_transcript(
         })
       })
 
-      (viewer.row(state.lessons, lesson)?.version, built)
+      lost =
+        corrections.dropped(viewer.corrections(state, lesson), built?.draft.corrections else [])
+      (viewer.row(state.lessons, lesson)?.version, built, lost)
     })
 
     database.write(request, caller, (state, tx) => {
@@ -89,6 +91,7 @@ fn put_transcript(
         version: tx.new_id(),
         transcript_words: new.words.size,
         draft: rebuilt.map(built => DraftSummary.of(built.draft)),
+        dropped_corrections: dropped,
       })
 
       check_quota(state, viewer)
@@ -105,8 +108,9 @@ data NewScript { lesson: LessonId, text: ScriptText }
 type ScriptList = List<NewScript> where 1 <= it.size <= max_lessons
 data NewScripts is Json { scripts: ScriptList }
 
-// A draft, and the lesson as it was when the draft was built.
-pub data Built { id: Text, lesson: Lesson, sourced: Frozen<Sourced> }
+// A draft, the lesson as it was when the draft was built, and the starts of the corrections that it
+// couldn't keep.
+pub data Built { id: Text, lesson: Lesson, sourced: Frozen<Sourced>, dropped: List<Int> }
 
 // Saves all of the scripts, or none.
 fn post_scripts(
@@ -165,7 +169,9 @@ pub fn build_one(state: State, viewer: Viewer, id: Str, text: Str, wanted: [Corr
   lesson = viewer.row(state.lessons, id)
     else fail error.bad_request("names a lesson that has no transcript", code: "no_transcript")
   heard = viewer.row(state.transcripts, id) else panic("every lesson has a transcript")
-  Built { id, lesson, sourced: Frozen.of(build(text, heard.words, viewer, wanted)) }
+  sourced = Frozen.of(build(text, heard.words, viewer, wanted))
+  dropped = corrections.dropped(wanted, sourced.draft.corrections)
+  Built { id, lesson, sourced, dropped }
 }
 
 fn build(text: Str, take heard: List<HeardWord>, viewer: Viewer, wanted: [Correction]) -> Sourced {
@@ -197,22 +203,32 @@ pub fn save_built(edit state: State, viewer: Viewer, built: Built, version: Str)
     ..built.lesson,
     version,
     draft: DraftSummary.of(built.sourced.draft),
+    dropped_corrections: built.dropped,
   })
 }
 
 // Keeps only the reviews of passages that both the saved draft and the next one have. Earlier
 // releases left reviews of replaced passages behind, and those mustn't come back either.
+//
+// The lesson's dropped corrections are added to the saved ones. Those have to be read in the
+// change, since accepting empties them without a new version.
 fn save_lesson(edit state: State, viewer: Viewer, id: Str, lesson: Lesson) {
+  saved = viewer.row(state.lessons, id)
   reviewed = state.reviews.keys_in(:under(viewer.key(id)))
   if not reviewed.is_empty() {
-    saved_ids = viewer.row(state.lessons, id)?.draft?.passage_ids else []
+    saved_ids = saved?.draft?.passage_ids else []
     kept = Set.of(saved_ids).intersection(Set.of(lesson.draft?.passage_ids else []))
     for key in reviewed {
       if not kept.has(key.2) { state.reviews.remove(key) }
     }
   }
 
-  state.lessons.put(viewer.key(id), Private(viewer.course_id(), lesson))
+  var dropped = ((saved?.dropped_corrections else []) + lesson.dropped_corrections).sorted()
+  dropped.dedup()
+  state.lessons.put(
+    viewer.key(id),
+    Private(viewer.course_id(), Lesson { ..lesson, dropped_corrections: dropped }),
+  )
 }
 
 fn check_quota(state: State, viewer: Viewer) {
