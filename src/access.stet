@@ -75,10 +75,8 @@ pub fn Viewer.accepted_draft(self, state: State, lesson_id: Str) -> Text? {
   try state.accepted.read(@key(lesson_id), stored => stored.read(@reader)?.draft)
 }
 
-// The corrections in a lesson's draft. This doesn't copy the rest of that.
 pub fn Viewer.corrections(self, state: State, lesson_id: Str) -> List<Correction> {
-  found = state.drafts.read(@key(lesson_id), stored => stored.read(@reader)?.corrections) else none
-  found else []
+  state.corrections_in(@reader, lesson_id)
 }
 
 pub fn Viewer.review(self, state: State, lesson_id: Str, passage_id: Str) -> Review? {

@@ -4,6 +4,7 @@ import json
 import server/private_rows { Private, Reader }
 import server/saved_state { Tx }
 import server/store
+import ./corrections { Correction }
 import ./draft { Draft, Sourced }
 import ./limits { Limits }
 import ./transcript { HeardWord }
@@ -295,6 +296,41 @@ fn reviews_follow_draft(before: State, after: State, reader: Reader, lesson_id: 
   keys.all(key => after.reviews.has(key) == (old_ids.has(key.2) and new_ids.has(key.2)))
 }
 
+// The corrections in a lesson's draft. This doesn't copy the rest of that.
+pub fn State.corrections_in(self, reader: Reader, lesson_id: Str) -> List<Correction> {
+  found = @drafts.read((reader.owner, lesson_id), row => row.read(reader)?.corrections) else none
+  found else []
+}
+
+fn State.script(self, reader: Reader, lesson_id: Str) -> Text? {
+  try @drafts.read((reader.owner, lesson_id), row => row.read(reader)?.script)
+}
+
+fn State.dropped_starts(self, reader: Reader, lesson_id: Str) -> Set<Int> {
+  stored = @lessons.get((reader.owner, lesson_id)) else return Set()
+  Set.of(stored.read(reader)?.dropped_corrections else [])
+}
+
+// Whether a change leaves a lesson's corrected captions just as they were, apart from whole
+// corrections that it lists as dropped.
+fn keeps_corrections(before: State, after: State, reader: Reader, lesson_id: Str) -> Bool {
+  earlier = before.corrections_in(reader, lesson_id)
+  later = after.corrections_in(reader, lesson_id)
+  if earlier == later { return true }
+
+  dropped = Set.of(corrections.dropped(earlier, later))
+  kept = earlier.filter(it => not dropped.has(it.start_ms()))
+  after.dropped_starts(reader, lesson_id).has_all(dropped)
+    and later.flat_map(it => it.captions) == kept.flat_map(it => it.captions)
+}
+
+fn State.is_accepted(self, reader: Reader, lesson_id: Str) -> Bool {
+  key = (Text(reader.owner), Text(lesson_id))
+  accepted_id = @accepted.read(key, row => row.read(reader)?.draft) else none
+  accepted_id is not none
+    and accepted_id == (@drafts.read(key, row => row.read(reader)?.id) else none)
+}
+
 // Deletes the courses that a removed member taught, and takes them off the others. The library
 // calls it as that member.
 pub fn State.remove_member(edit self, edit tx: Tx, _member_id: Str) {
@@ -342,9 +378,9 @@ pub State is saved_state.Stored {
       message: "The course has too many assistants.",
     )
 
-    uploaded = row_changes(before.lessons, lessons)
-      + row_changes(before.transcripts, transcripts)
-      + row_changes(before.drafts, drafts)
+    reheard = row_changes(before.transcripts, transcripts)
+    rebuilt = row_changes(before.drafts, drafts)
+    uploaded = row_changes(before.lessons, lessons) + reheard + rebuilt
     by_members = uploaded.all(change => before.allows_upload(tx.user_id, change))
     tx.guard_rule("only a course's members upload to it, and only its teacher deletes", by_members)
 
@@ -380,6 +416,30 @@ pub State is saved_state.Stored {
       })
 
     tx.guard_rule("a review lasts for just as long as its passage is in the draft", are_current)
+
+    // A teacher's change that leaves the script and the transcript alone counts as made by hand.
+    corrections_stay = rebuilt.filter(change => change.owner is not none).all(change => {
+      (course_id, lesson_id) = change.key
+      reader = private_rows.read_as(course_id)
+      is_by_hand = before.teaches(tx.user_id, course_id)
+        and not reheard.any(other => other.key == change.key)
+        and before.script(reader, lesson_id) == after.script(reader, lesson_id)
+      is_by_hand or keeps_corrections(before, after, reader, lesson_id)
+    })
+
+    tx.guard_rule(
+      "only the teacher changes a correction, unless it's listed as dropped",
+      corrections_stay,
+    )
+
+    drops_stay = lessons.all_changes(before.lessons, ((course_id, lesson_id), _, row) => {
+      reader = private_rows.read_as(course_id)
+      row is none
+        or after.dropped_starts(reader, lesson_id).has_all(before.dropped_starts(reader, lesson_id))
+        or (before.teaches(tx.user_id, course_id) and after.is_accepted(reader, lesson_id))
+    })
+
+    tx.guard_rule("a dropped correction is listed until the teacher accepts the lesson", drops_stay)
 
     approved = accepted.all_changes(before.accepted, ((course_id, lesson_id), _, row) => {
       before.teaches(tx.user_id, course_id) and match row {

@@ -3,8 +3,9 @@
 import error
 import tasks
 import ./access
+import ./captions
 import ./correcting
-import ./helpers { spoken }
+import ./helpers { cue, spoken }
 import ./lessons as views
 
 fn course_by(teacher: Str) -> Course { Course { title: "React", teacher, limits: Limits {} } }
@@ -181,6 +182,80 @@ test "a review that an earlier release left behind may be dropped, and can't com
   expect is_allowed_from(before, "bia", state => state.reviews.clear())
   expect not is_allowed_from(before, "caio", state => state.reviews.clear())
   expect not is_allowed_from(before, "bia", state => upload(edit state, "Instale tudo."))
+}
+
+// Saves a draft of `text`, whose only caption is corrected to end at `end_ms` if that's given.
+fn save_corrected(edit state: State, text: Str, end_ms: Int?, dropped: List<Int> = []) {
+  var wanted = List<Correction>()
+  if end_ms is some(end) {
+    replaced = captions.cues_of(draft_of(text).captions)
+    wanted.push(Correction { replaced, captions: [cue(7, end, "Instale tudo.")] })
+  }
+
+  built = draft.build(text, spoken("baixa os pacotes"), Limits {}, wanted) catch _ {
+    panic("the script is valid")
+  }
+
+  lesson = Lesson {
+    version: "{text} {end_ms else 0}",
+    transcript_words: 3,
+    draft: DraftSummary.of(built),
+    dropped_corrections: dropped,
+  }
+
+  state.lessons.put(key, Private("react", lesson))
+  state.drafts.put(key, Private("react", built))
+  state.reviews.clear()
+}
+
+test "only the teacher changes a correction, unless it's listed as dropped" {
+  (same, uploaded) = ("Instale tudo.", "Instale  tudo.")
+  rule = "only the teacher changes a correction, unless it's listed as dropped"
+  expect is_allowed("ana", state => save_corrected(edit state, same, 3000))
+  expect broken_rule(sample_state(), "bia", state => save_corrected(edit state, same, 3000)) == rule
+
+  var before = sample_state()
+  save_corrected(edit before, same, 3000)
+  uploader = each("ana", "bia")
+  expect is_allowed_from(before, uploader, state => save_corrected(edit state, uploaded, 3000))
+  expect is_allowed_from(before, uploader, state => save_corrected(edit state, uploaded, none, [7]))
+  expect broken_rule(before, uploader, state => save_corrected(edit state, uploaded, 4000, [7]))
+    == rule
+
+  end_ms: Int? = each(some(4000), none)
+  expect is_allowed_from(before, "ana", state => save_corrected(edit state, same, end_ms))
+  expect broken_rule(before, "bia", state => save_corrected(edit state, same, end_ms)) == rule
+  expect broken_rule(before, uploader, state => save_corrected(edit state, uploaded, end_ms, [0]))
+    == rule
+  expect broken_rule(before, uploader, state => {
+    state.transcripts.put(key, Private("react", Transcript { words: spoken("baixa os pacotes!") }))
+    save_corrected(edit state, same, end_ms)
+  }) == rule
+}
+
+fn list_dropped(edit state: State, dropped_corrections: List<Int>) {
+  draft = DraftSummary.of(draft_of("Instale tudo."))
+  state.lessons.put(key, Private("react", Lesson {
+    version: "2",
+    transcript_words: 3,
+    draft,
+    dropped_corrections,
+  }))
+}
+
+test "a dropped correction is listed until the teacher accepts the lesson" {
+  var before = sample_state()
+  list_dropped(edit before, [7])
+  expect is_allowed_from(before, "bia", state => list_dropped(edit state, [7, 9]))
+  expect not is_allowed_from(before, each("ana", "bia"), state => list_dropped(edit state, [9]))
+  expect is_allowed_from(before, "ana", state => state.remove_lesson("react", "aula-01"))
+  expect is_allowed_from(before, "ana", state => {
+    accept(edit state)
+    list_dropped(edit state, [])
+  })
+
+  accept(edit before)
+  expect not is_allowed_from(before, "bia", state => list_dropped(edit state, []))
 }
 
 // Accepts the captions of `text` under the id of the lesson's draft.
