@@ -1,6 +1,9 @@
+import ./draft { Draft }
 import ./helpers { cue, paced, react_heard, react_script, third_line }
 import ./limits { Limits }
+import ./passages { Flags }
 import ./timing
+import ./transcript { HeardWord }
 
 fn built_from(text: Str = react_script, heard: Str = react_heard) -> List<Caption> {
   captions.cut(timing.carry_over(script.parse(text), paced(heard)), Limits {})
@@ -189,4 +192,219 @@ test "corrections stay apart until another meets them both" {
   third = cue(29_000, 32_950, third_line)
   expect added(apart, 29_200, 29_200, [third])
     == [Correction { replaced: cues_of(built_from()), captions: first.captions + [third, last] }]
+}
+
+// The rest compares any series of corrections and uploads with a plain model.
+
+table Sentence | written: Str             | heard: Str              | name: Str {
+  first        | "Abra o terminal agora." | "abra o terminal agora" | "o terminal"
+  second       | "Rode npm run dev."      | "rode eme pe dev"       | "npm run dev"
+  third        | "Veja a porta aberta."   | "veja a porta aberta"   | "a porta"
+  fourth       | "Pronto, tudo subiu."    | "tá bom"                | "Pronto, tudo"
+}
+
+// How a sentence differs from the table in the latest uploads.
+type Wording = plain | reworded | marked | omitted | drawn_out
+
+// When a correction's captions are shown.
+type Pace = as_before | rushed | filling | too_early | too_late
+
+// In `breaks`, each word after the first takes two bits, which say whether it starts a line or a
+// caption.
+type Step =
+  | correct(first: u8, more: u8, breaks: u16, pace: Pace)
+  | remove(u8)
+  | upload(Sentence, Wording)
+
+type Steps = List<Step> where it.size <= 16
+
+// One built caption, or a correction.
+data Part { built: List<Cue>, shown: List<Cue>, is_corrected: Bool }
+
+data Model { wordings: List<Wording> = List.filled(4, Wording.plain), parts: List<Part> = [] }
+
+fn Model.build(self, wanted: [Correction]) -> Draft {
+  var text = "Olá.", heard = paced("olá")
+  for at, sentence in Sentence.all {
+    text += " " + match @wordings[at] {
+      :plain | :drawn_out => Text(sentence.written)
+      :reworded => sentence.written.replace(".", "!")
+      :marked => sentence.written.replace(sentence.name, "`{sentence.name}`")
+      :omitted => ""
+    }
+
+    heard += paced("… {sentence.heard}", delay_ms: 10_000 * (at + 1))
+    if @wordings[at] is :drawn_out { heard[heard.size - 1].end_ms += 100 }
+  }
+
+  draft.build(text, heard, Limits {}, wanted) catch _ { panic("the script is valid") }
+}
+
+fn Model.refusal(self, before: [Cue], own: [Cue], after: [Cue]) -> Refusal? {
+  all = before + own + after
+  lines = all.flat_map(it => it.lines)
+  if own.any(it => it.start_ms < 0 or it.end_ms <= it.start_ms) { return :bad_caption }
+  for at, sentence in Sentence.all {
+    if @wordings[at] is :marked and not lines.any(it => it.contains(sentence.name)) {
+      return :splits_code_name
+    }
+  }
+
+  if any at in 1..all.size { all[at].start_ms < all[at - 1].end_ms } { :overlap } else { none }
+}
+
+fn as_parts(built: [Cue]) -> List<Part> {
+  built.map(it => Part { built: [it], shown: [it], is_corrected: false })
+}
+
+fn Model.join_corrections(edit self) {
+  for at in reverse 1..@parts.size {
+    if @parts[at - 1].is_corrected and @parts[at].is_corrected {
+      next = @parts.remove(at)
+      @parts[at - 1].built += next.built
+      @parts[at - 1].shown += next.shown
+    }
+  }
+}
+
+fn Model.correct(edit self, from: Int, to: Int, own: [Cue]) {
+  var at = 0
+  for edit part in @parts {
+    var shown = List<Cue>()
+    for caption in copy part.shown {
+      if at == from { shown += own }
+      if from <= at < to { part.is_corrected = true } else { shown.push(caption) }
+      at += 1
+    }
+
+    part.shown = shown
+  }
+}
+
+// Returns the starts of the corrections that it drops.
+fn Model.upload(edit self) -> List<Int> {
+  built = cues_of(@build([]).captions)
+  var parts = as_parts(built), lost = List<Int>()
+  for part in @parts.filter(it => it.is_corrected).reversed() {
+    from = built.find(part.built[0]) else built.size
+    to = from + part.built.size
+    if to <= built.size
+        and built[from..to] == part.built
+        and @refusal(built[..from], part.shown, built[to..]) is none {
+      parts = parts[..from] + [part] + parts[to..]
+    } else {
+      lost.insert(0, part.shown[0].start_ms)
+    }
+  }
+
+  @parts = parts
+  lost
+}
+
+// New captions with the words of `shown[from..to]`.
+fn recut(shown: [Cue], from: Int, to: Int, breaks: u16, pace: Pace) -> List<Cue> {
+  var texts = List<Text>()
+  for at, word in shown[from..to].flat_map(it => it.lines).join(" ").words().list() {
+    choice = (breaks >> (at % 8 * 2)) & 3
+    if at == 0 or choice == 3 {
+      texts.push(word)
+    } else {
+      edit text = texts[texts.size - 1]
+      text.add(if choice == 2 and not text.contains("/") { "/{word}" } else { " {word}" })
+    }
+  }
+
+  (earliest, latest) = (shown[..from].last()?.end_ms else 0, shown.get(to)?.start_ms else 90_000)
+  (start_ms, end_ms) = match pace {
+    :as_before => (shown[from].start_ms, shown[to - 1].end_ms)
+    :rushed => (shown[from].start_ms, shown[from].start_ms + 50)
+    :filling => (earliest, latest)
+    :too_early => (earliest - 1, latest)
+    :too_late => (earliest, latest + 1)
+  }
+
+  times = List.filled_by(texts.size + 1, at => start_ms + (end_ms - start_ms) * at / texts.size)
+  List.filled_by(texts.size, at => cue(times[at], times[at + 1], texts[at]))
+}
+
+fn Model.check(self, saved: Draft) {
+  expect cues_of(saved.captions) == @parts.flat_map(it => it.shown)
+  expect saved.corrections == @parts
+    .filter(it => it.is_corrected)
+    .map(it => Correction { replaced: it.built, captions: it.shown })
+
+  plain = @build([])
+  if saved.corrections.is_empty() { expect saved == plain }
+
+  var at = 0
+  for part in @parts {
+    for caption in part.shown {
+      is_too_fast =
+        caption.lines.join(" ").char_count() * 1000 > 17 * (caption.end_ms - caption.start_ms)
+      expect is_flagged(saved, at)
+        == if part.is_corrected {
+          is_too_fast or caption.lines.any(it => it.char_count() > 42)
+        } else {
+          is_flagged(plain, cues_of(plain.captions).find(caption) else panic("it was built"))
+        }
+
+      at += 1
+    }
+  }
+}
+
+fn is_flagged(saved: Draft, at: Int) -> Bool {
+  saved.flagged.any(it => it.passage.from <= at < it.passage.to)
+}
+
+test "corrections and uploads follow a plain model" (steps: Steps) {
+  var model = Model {}, saved = model.build([])
+  _ = model.upload()
+  for step in steps {
+    match step {
+      :correct(first, more, breaks, pace) => {
+        shown = cues_of(saved.captions)
+        from = first % shown.size
+        to = min(from + 1 + more % 3, shown.size)
+        own = recut(shown, from, to, breaks, pace)
+        refusal = model.refusal(shown[..from], own, shown[to..])
+        wanted = add(
+          saved.corrections,
+          saved.captions,
+          shown[from].start_ms,
+          shown[to - 1].start_ms,
+          own,
+        ) catch given {
+          expect refusal == given
+          continue
+        }
+
+        expect refusal is none
+        model.correct(from, to, own)
+        saved = model.build(wanted)
+        expect saved.corrections == wanted
+      }
+      :remove(choice) => {
+        if saved.corrections.is_empty() { continue }
+        var wanted = copy saved.corrections
+        gone = wanted.remove(choice % wanted.size)
+        model.parts = model.parts.flat_map(it => if it.shown == gone.captions {
+          as_parts(it.built)
+        } else {
+          [it]
+        })
+
+        saved = model.build(wanted)
+      }
+      :upload(sentence, wording) => {
+        model.wordings[Int(sentence)] = wording
+        next = model.build(saved.corrections)
+        expect dropped(saved.corrections, next.corrections) == model.upload()
+        saved = next
+      }
+    }
+
+    model.join_corrections()
+    model.check(saved)
+  }
 }
