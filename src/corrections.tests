@@ -1,9 +1,7 @@
 import ./draft { Draft }
 import ./helpers { cue, paced, react_heard, react_script, third_line }
 import ./limits { Limits }
-import ./passages { Flags }
 import ./timing
-import ./transcript { HeardWord }
 
 fn built_from(text: Str = react_script, heard: Str = react_heard) -> List<Caption> {
   captions.cut(timing.carry_over(script.parse(text), paced(heard)), Limits {})

@@ -908,6 +908,107 @@ test "a correction that's repeated under its idempotency key gets its first repl
   })
 }
 
+test "corrections, and the list of dropped ones, go with their lesson" with scenarios {
+  with_server(() => {
+    (ana, bia, course, lesson) = corrected_lesson()
+    _ = post_scripts(bia, course, [("aula-01", tied_script)])
+    expect correct(ana, lesson, 29_200, 29_200, [cue(29_000, 32_950, third_line)]).status() == 201
+    expect ana.delete(lesson).status() == 204
+
+    _ = put_words(bia, course, "aula-01", paced(react_heard))
+    expect ana.post("{lesson}/corrections", correction_body("", 0, 14_400, first_two)).status()
+      == 404
+    _ = post_scripts(bia, course, [("aula-01", react_script)])
+    expect_dropped(ana, lesson, react_script, paced(react_heard), "[]")
+  })
+}
+
+test "of two corrections to one draft at the same time, just one is saved" with scenarios {
+  with_server(() => {
+    (ana, _, _, lesson) = react_lesson()
+    draft_id = ana.get("{lesson}/draft").text_at("id")
+    cues = [cue(29_000, 32_950, third_line), cue(29_200, 33_000, third_line)]
+    statuses = simulate(only: [], () => tasks.map_index(2, i => {
+      ana.post("{lesson}/corrections", correction_body(draft_id, 29_200, 29_200, [cues[i]]))
+        .status()
+    }))
+
+    expect statuses.sorted() == [201, 409]
+    saved = cues[if statuses[0] == 201 { 0 } else { 1 }]
+    expect ana.get("{lesson}/draft").json_at("captions.2") == json.encode(saved)
+  })
+}
+
+test "a correction that races with an upload is kept, refused or listed as dropped" with scenarios {
+  with_server(() => {
+    (ana, bia, course, lesson) = react_lesson()
+    body = correction_body(ana.get("{lesson}/draft").text_at("id"), 0, 14_400, first_two)
+
+    // Neither script changes the draft's id, but only the first allows the correction.
+    (text, allows) = each(("{react_script} ", true), (Text(tied_script), false))
+    replies = simulate(only: [], () => tasks.map_index(2, i => {
+      if i == 0 {
+        ana.post("{lesson}/corrections", body)
+      } else {
+        post_scripts(bia, course, [("aula-01", text)])
+      }
+    }))
+
+    (is_corrected, is_uploaded) = (replies[0].status() == 201, replies[1].status() == 200)
+    expect is_corrected
+      or (is_uploaded and not allows and replies[0].text_at("error") == "splits_code_name")
+    expect is_uploaded or replies[1].text_at("error") == "lesson_changed"
+
+    shown = ana.get("{lesson}/draft")
+    is_kept = is_corrected and (allows or not is_uploaded)
+    expect (shown.text_at("script") == text) == is_uploaded
+    expect shown.int_at("corrections.size") == (if is_kept { 1 } else { 0 })
+    expect shown.json_at("dropped_corrections")
+      == if is_corrected and not is_kept { "[0]" } else { "[]" }
+  })
+}
+
+test "an upload that races with a removal or an acceptance brings nothing back" with scenarios {
+  with_server(() => {
+    (ana, bia, course, lesson) = corrected_lesson()
+    _ = post_scripts(bia, course, [("aula-01", tied_script)])
+    _ = correct(ana, lesson, 29_200, 29_200, [cue(29_000, 32_950, third_line)])
+    (path, draft_id, removes) =
+      (correction_path(ana, lesson), approve_all(ana, lesson), each(true, false))
+    statuses = simulate(only: [], () => tasks.map_index(2, i => {
+      if i == 0 {
+        return post_scripts(bia, course, [("aula-01", react_script)]).status()
+      }
+
+      if removes { ana.delete(path).status() } else { accept(ana, lesson, draft_id).status() }
+    }))
+
+    shown = ana.get("{lesson}/draft")
+    if removes {
+      expect statuses[0] is 200 | 409
+        and statuses[1] == 204
+        and shown.json_at("corrections") == "[]"
+    } else {
+      expect statuses == [200, 200] and shown.json_at("dropped_corrections") == "[]"
+    }
+  })
+}
+
+test "whatever fails, a correction that succeeds was saved, and one that's refused wasn't"
+    with scenarios {
+  with_server(() => {
+    (ana, _, _, lesson) = react_lesson()
+    before = ana.get("{lesson}/draft")
+    body = correction_body(before.text_at("id"), 0, 14_400, first_two)
+    reply = simulate(() => ana.post("{lesson}/corrections", body))
+    shown = ana.get("{lesson}/draft")
+    is_saved = shown.json_at("corrections").contains(json.encode(first_two))
+    expect is_saved or shown.body == before.body
+    if reply.end is :status(200..=299) { expect is_saved }
+    if reply.end is :status(400..=499) | :status(507) { expect not is_saved }
+  })
+}
+
 test "an old session needs the password to delete the account" with scenarios {
   with_server(() => {
     ana = sign_up("ana")
