@@ -8,7 +8,7 @@ import pathlib
 import sys
 
 sys.path.insert(0, str(pathlib.Path(__file__).resolve().parent.parent / "test"))
-from course import LESSONS, add_course, join, make_lesson, start, upload
+from course import LESSONS, add_course, call, correct, join, make_lesson, start, upload
 
 server = start()
 try:
@@ -19,10 +19,22 @@ try:
     # The slowest alignment, and then the most captions and passages.
     lessons = upload("wrong lessons", ana, course, scripts[1:] + scripts[:1])
     assert all(lesson["passages"] for lesson in lessons)
-    upload("a caption for each word", ana, course, [
+    spread = [
         "\n\n".join(word["text"] if n % 2 else "x" for n, word in enumerate(words))
         for words in transcripts
-    ])
+    ]
+    upload("a caption for each word", ana, course, spread)
+
+    # The most built captions that corrections can replace, in an upload that keeps half and drops half.
+    for n in range(LESSONS):
+        lesson = f"{course}/lessons/{n:02}"
+        draft = call(ana, "GET", lesson + "/draft")
+        run = draft["captions"]
+        whole = dict(run[-1], start_ms=0, lines=[" ".join(caption["lines"][0] for caption in run)])
+        correct("a whole lesson's correction", ana, lesson, draft["id"], run, [whole])
+    upload("corrected lessons", ana, course, [text + "!" * (n % 2) for n, text in enumerate(spread)])
+    for n in range(LESSONS):
+        assert call(ana, "GET", f"{course}/lessons/{n:02}/draft")["dropped_corrections"] == [0] * (n % 2)
 
     # A long sentence with no anchor, whose first word is repeated, is searched again for each repeat.
     restarted = [

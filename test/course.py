@@ -123,6 +123,41 @@ def check_file(file, script, spoken_at):
     assert in_time >= 0.99 * len(cues), (in_time, len(cues))
 
 
+def correct(label, token, lesson, draft_id, run, captions):
+    body = {"draft": draft_id, "first_ms": run[0]["start_ms"], "last_ms": run[-1]["start_ms"]}
+    return timed(label, token, "POST", lesson + "/corrections", dict(body, captions=captions))["draft"]
+
+
+def check_corrections(token, lesson, transcript):
+    built = call(token, "GET", lesson + "/draft")
+    run = built["captions"]
+
+    # These 500 captions hold the whole lesson, and their request is padded to nearly 12 MB.
+    parts = [run[len(run) * n // 500:len(run) * (n + 1) // 500] for n in range(500)]
+    own = [
+        {
+            "start_ms": part[0]["start_ms"],
+            "end_ms": part[-1]["end_ms"],
+            "lines": [" ".join(line for caption in part for line in caption["lines"])],
+        }
+        for part in parts
+    ]
+    padded = [dict(caption, lines=[caption["lines"][0] + " " * 22_000]) for caption in own]
+    draft_id = correct("largest correction", token, lesson, built["id"], run, padded)
+
+    body = {"draft": draft_id, "first_ms": own[0]["start_ms"], "last_ms": own[0]["start_ms"]}
+    wordy = [dict(own[0], lines=["a " * 5_900_000])]
+    assert refusal(token, "POST", lesson + "/corrections", dict(body, captions=wordy)) == "words_differ"
+
+    call(token, "PUT", lesson + "/transcript", {"words": transcript})
+    draft = call(token, "GET", lesson + "/draft")
+    [correction] = draft["corrections"]
+    assert draft["captions"] == correction["captions"] == own
+
+    timed("removal", token, "DELETE", f"{lesson}/corrections/{correction['id']}")
+    assert call(token, "GET", lesson + "/draft") == built
+
+
 def check_most_lessons(token):
     course = "/courses/" + call(token, "POST", "/courses", {"title": "Git"})["id"]
     transcript = {"words": [{"text": "oi", "start_ms": 0, "end_ms": 86_400_000}]}
@@ -164,6 +199,7 @@ def main():
         for n in range(1, LESSONS):
             check_file(call(ana, "GET", f"{course}/lessons/{n:02}/draft.vtt"), scripts[n], spoken_at[n])
 
+        check_corrections(ana, course + "/lessons/01", transcripts[1])
         timed("delete", ana, "DELETE", course)
         check_most_lessons(ana)
         server.terminate()
