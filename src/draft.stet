@@ -78,6 +78,8 @@ pub fn build(text: Str, heard: [HeardWord], limits: Limits, wanted: [Correction]
       and (wanted.size > 0 or result.captions == built)
   }
 
+  claim if succeeds { corrections.shows_just(result.captions, result.corrections) }
+
   // A caption is in a passage just if it breaks a limit or has an unsure word, and a passage has
   // just its captions' flags.
   claim if succeeds {
