@@ -94,7 +94,12 @@ fn without_correction(saved: Draft, id: Str) -> List<Correction> {
   saved.corrections[..at] + saved.corrections[at + 1..]
 }
 
-// Saves the lesson's draft with the corrections that `change` returns for it.
+// A refusal is left for the change to give, so that a wrong role comes before it, and a repeat
+// under an idempotency key gets its first reply.
+type Outcome = built(Built) | refused(error.Error)
+
+// Saves the lesson's draft with the corrections that `change` returns for it. If an upload is saved
+// meanwhile, it starts again, since the teacher's request may still be good.
 fn revise(
   caller: SignedIn<Text>,
   request: Request,
@@ -110,23 +115,34 @@ fn revise(
   }
 
   uploads.in_turn(caller, () => {
-    // This only spares other writers the wait. Refusals are left to the change, so that a repeat
-    // under an idempotency key gets its first reply.
-    ready: Built? = database.read(request, state => {
-      viewer = access.viewer_for(state, caller, course)
-      some(rebuild(state, viewer, lesson, change)) catch _ { none }
-    })
+    loop {
+      (version, outcome) = database.read(request, state => {
+        viewer = access.viewer_for(state, caller, course)
+        rebuilt = Outcome.built(rebuild(state, viewer, lesson, change)) catch refusal {
+          Outcome.refused(refusal)
+        }
 
-    database.write(request, caller, (state, tx) => {
-      viewer = access.writer_for(state, tx, course, :correct)
-      built = match ready {
-        some(it) if viewer.row(state.lessons, lesson)?.version == it.lesson.version => it
-        else => rebuild(state, viewer, lesson, change)
+        (viewer.row(state.lessons, lesson)?.version, rebuilt)
+      })
+
+      return database.write(request, caller, (state, tx) => {
+        viewer = access.writer_for(state, tx, course, :correct)
+        if viewer.row(state.lessons, lesson)?.version != version {
+          tx.rollback()  // so that this request may write again
+          fail error.conflict(code: "lesson_changed")
+        }
+
+        match outcome {
+          :built(built) => uploads.save_built(edit state, viewer, built, tx.new_id())
+          :refused(refusal) => fail refusal
+        }
+
+        reply(state, viewer)
+      }) catch refusal {
+        if refusal.client_code() == "lesson_changed" { continue }
+        fail refusal
       }
-
-      uploads.save_built(edit state, viewer, built, tx.new_id())
-      reply(state, viewer)
-    })
+    }
   })
 }
 
