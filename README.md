@@ -2,7 +2,8 @@
 
 An HTTP service that aligns a teacher's corrected scripts with rough timed transcripts, and rebuilds
 a whole course's captions without breaking code names. An assistant uploads the transcripts and the
-scripts. The teacher reviews the flagged passages, and accepts the captions lesson by lesson.
+scripts. The teacher reviews the flagged passages, corrects any captions by hand, and accepts the
+captions lesson by lesson.
 
 ## Running it
 
@@ -71,8 +72,10 @@ course's teacher alone. A refusal looks like `{"error":"open_passages","message"
 | `PUT L/transcript` | `words`, each with `text`, `start_ms` and `end_ms` | Creates a lesson, or replaces its transcript and rebuilds its draft |
 | `POST C/scripts` | `scripts`, each with `lesson` and `text` | Rebuilds those lessons' drafts, all or none |
 | `GET C/lessons`, `DELETE L`* | | Lists or deletes lessons. A `status` is `needs_script`, `in_review`, `needs_changes`, `ready` or `accepted` |
-| `GET L/draft`, `GET L/draft.vtt` | | Shows the draft, with each flagged passage beside what was heard, or just its captions |
+| `GET L/draft`, `GET L/draft.vtt` | | Shows the draft, with each flagged passage beside what was heard, its `corrections` and its `dropped_corrections`, or just its captions |
 | `PUT L/passages/:passage/review`* | `verdict` (`approved` or `needs_changes`), and an optional `note` | Reviews a passage |
+| `POST L/corrections`* | `draft`, `first_ms`, `last_ms`, and 1 to 500 `captions`, each with `start_ms`, `end_ms` and `lines` | Replaces a run of the draft's captions |
+| `DELETE L/corrections/:correction`* | | Brings back the built captions |
 | `POST L/accept`* | `draft`, the id of the one that was reviewed | Accepts the captions, once every passage is approved |
 | `GET L/captions.vtt` | | Returns the accepted captions |
 
@@ -95,22 +98,50 @@ with or without a pause, unless other written words need the repeat. The abandon
 the script leaves out. A reworded retake may still be timed by the first take, with no flag. So may
 one that has a filler between the opening and the rest.
 
+## Correcting captions
+
+The teacher may set the times and breaks of any run of captions. Words are still changed in the
+script. `draft` is the id of the draft that they saw, and `first_ms` and `last_ms` are the starts of
+the run's first and last captions. Whitespace in a line is treated as in a script. A refusal saves
+nothing, and is the first of these that applies:
+
+| Refusal | Why |
+|-|-|
+| 409 `draft_changed` | That isn't the current draft |
+| 400 `no_such_captions` | Those starts name no run |
+| 400 `bad_caption` | A caption doesn't have one or two lines with words on each, doesn't end after it starts, or is outside 0 to 24 hours |
+| 400 `words_differ` | The words aren't exactly the run's, in order |
+| 400 `splits_code_name` | A line or caption begins inside a code name |
+| 400 `overlap` | A caption starts before the one before it ends, counting the run's neighbors |
+| 409 `draft_outdated` | An earlier release built the draft differently, so upload its script again |
+
+The rules on pauses, blank lines and seven seconds don't bind a corrected caption, and it's only
+flagged for `too_fast` or `long_line`. The draft lists each whole run of corrected captions as one of
+its `corrections`, with an `id` and its `captions`.
+
+An upload keeps a correction if the captions that it replaced are built again with the same lines and
+times, and its own are still allowed there. Otherwise it drops the whole correction for good, and the
+draft's `dropped_corrections` lists the start of its first caption until the lesson is accepted.
+
 ## What's proved, and what's only tested
 
-**Proved of every draft that's built** (src/draft.stet):
+**Proved of every draft that's built,** with or without corrections (src/draft.stet):
 - A script is refused just if it has no words, over 50,000, a control character or an unclosed mark.
 - Its captions have every word of the script, without the marks, exactly once and in order.
 - Each caption ends after it starts, and no two overlap in time.
 - No line or caption begins between two words that are inside one pair of single marks, or that were
   found to be inside doubled ones. On a line without doubled backticks, those in single marks are the
   only words that are tied together. Which others are tied on a line that has some is only tested.
-- A caption appears with its first word, or when the one before it goes if that's later. It goes a
-  second after its last word, or when the next word starts if that's sooner, but lasts at least a
-  millisecond.
-- Outside a code name, a caption ends at a blank line, and wherever its next word is 2 seconds or
-  more away. It has at most 7 seconds of speech, unless it's one word or code name.
-- A caption is in a flagged passage just if it's too fast, has a long line, agrees too little or has
-  an unsure word. Each passage is a whole run of such captions, and has their flags and no others.
+- Its corrected captions are just those of the corrections that it lists, with their times and their
+  words on each line. Every other caption is a built one, as it would be without corrections.
+- A built caption appears with its first word, or when the built one before it goes if that's later.
+  It goes a second after its last word, or when the next word starts if that's sooner, but lasts at
+  least a millisecond.
+- Outside a code name, a built caption ends at a blank line, and wherever its next word is 2 seconds
+  or more away. It has at most 7 seconds of speech, unless it's one word or code name.
+- A caption is in a flagged passage just if it's too fast or has a long line, or is a built one that
+  agrees too little or has an unsure word. Each passage is a whole run of such captions, and has their
+  flags and no others.
 
 **Proved of the steps around that:**
 - A word's width is its number of characters, as the library counts them (src/script.stet).
@@ -128,7 +159,8 @@ one that has a filler between the opening and the rest.
 - An upload's route succeeds just if the store says that its change was saved, and then gives that
   change's reply (src/uploads.stet). That the change holds what was uploaded, that a refusal saves
   nothing, and the 429 after a minute's wait, are only tested. After a crash or a failed sync, an
-  upload that got no answer or a 5xx may have been saved.
+  upload that got no answer or a 5xx may have been saved. The same goes for making or removing a
+  correction (src/correcting.stet), whose 429 has no test of its own.
 
 **Where the proofs stop.** They're about calls that return, so they don't rule out a panic or running
 out of time. They trust the library's sign-in and store, and its way of splitting text into lines and
@@ -140,11 +172,15 @@ a pair agrees, and the times of words that weren't heard.
 - Accepted captions change only when the teacher accepts the current draft with all its passages
   approved, or deletes the lesson.
 - A review is of a passage in the current draft, and is dropped just when that passage goes.
+- Corrected captions stay as they are, unless their whole correction goes and is listed as dropped.
+  Only the teacher can get around that, in a change that leaves the script and the transcript alone.
+  Only the teacher takes one off that list, in a change that leaves the current draft accepted.
 - A lesson's summary fits its transcript and its draft. Its rows are deleted together, and with their
   course. A course's limits never change.
-- A saved draft is the one that's built from its script, the saved transcript and the course's limits.
-  Routes have only two ways to save a draft or a transcript, and both compare what the draft was
-  built from with what's saved. It's proved that this comparison is enough.
+- A saved draft is the one that's built from its script, the saved transcript and the course's limits,
+  with some corrections. Routes have only two ways to save a draft or a transcript, and both compare
+  the transcript and the limits that the draft was built from with what's saved. It's proved that
+  this comparison is enough.
 
 Rows that an earlier release saved aren't checked until they change.
 
@@ -156,6 +192,8 @@ Rows that an earlier release saved aren't checked until they change.
   that a caption is held up by at most a millisecond for each one before it
 - which words are inside doubled marks (src/code_spans.stet) and the library's part in reading a
   script, both against a plain model, and reading a whole WebVTT file back
+- which corrections are refused and why, that an allowed one is listed as it was sent, how they're
+  joined and removed, and which ones an upload keeps. Those are compared with a plain model
 - the JSON replies, that an id changes with what the teacher sees, and that valid requests succeed. A
   lesson's reviews, status and accepted captions are compared with a plain model
 - that no route's reply tells an outsider anything about a course
@@ -163,4 +201,6 @@ Rows that an earlier release saved aren't checked until they change.
 
 test/course.py takes a course of a million words through the built server. On a four-core machine
 that upload took 2 to 3 seconds, or 13 to 26 for another lesson's scripts or a caption for each word.
-Input that's made to be as costly as possible took a minute. Those are in slow/worst_cases.py.
+Input that's made to be as costly as possible took a minute. Those are in slow/worst_cases.py. A
+correction aligns its lesson twice, which took half a second for 50,000 words, or 2 to 3 seconds if
+the script was badly matched.
