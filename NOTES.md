@@ -1,9 +1,9 @@
 # Notes
 
 ## Open questions
-- **Should a course's list of lessons show that a correction was dropped?** For now only the draft
-  does. So if the drop leaves no open passage, the lesson is listed as `ready`, or as `accepted` if
-  its draft is the accepted one again, and the teacher may not think to look.
+- **Should a correction outlast a change of limits that cuts its captions differently?** For now the
+  change treats it as an upload does (rule 15). So shorter lines may drop a correction that would fit
+  them. It's listed as dropped, and setting the old limits again doesn't bring it back.
 
 ## Rules that must always hold
 1. My captions have every word of the corrected script, exactly once and in order.
@@ -17,26 +17,30 @@
 8. A written word, code or not, never takes its time from both sides of a long pause, so a filler on
    the far side never stretches it across. A long pause is 2 seconds or more from the end of one
    transcribed word to the start of the next. This doesn't bind the captions that I correct.
-9. A review lasts for just as long as its passage is in the lesson's draft. Once an upload or a
-   correction has dropped it, it doesn't come back, even if the passage does.
+9. A review lasts for just as long as its passage is in the lesson's draft. Once an upload, a
+   correction or a change of limits has dropped it, it doesn't come back, even if the passage does.
 10. A lesson's draft is the one that's built from its script, its transcript and my course's limits,
     with my corrections in place of the captions that they replaced.
 11. A caption is flagged if it's too fast, has a long line, agrees too little or has an unsure word,
     and otherwise isn't. One that I corrected is only flagged if it's too fast or has a long line.
-12. An upload or a correction that's answered as a success was saved, and one that's refused saves
-    nothing.
+12. An upload, a correction or a change of limits that's answered as a success was saved, and one
+    that's refused saves nothing.
 13. My corrected captions stay exactly as I gave them, until I change or remove them, or the draft
     tells me that they were dropped. It goes on telling me until I accept the lesson.
 14. Only I make or remove a correction, and that changes no other caption or its flags.
-15. An upload keeps a correction just if the built captions that it replaced come out with the same
-    lines and times, and my captions are still allowed there. A dropped one never comes back.
+15. An upload or a change of limits keeps a correction just if the built captions that it replaced
+    come out with the same lines and times, and my captions are still allowed there. A dropped one
+    never comes back.
+16. Only I change my course's limits, and a change reaches all of its lessons or none of them.
+17. A course whose limits I don't change keeps its captions, flags and ids, whatever limits another
+    course gets. So does one whose limits I set to what they already are.
 
 ## Other rules
 - A code name is marked with backticks, as in Markdown, opened and closed on one line. The marks
   aren't shown in the captions, so a caption can't contain a backtick. Two or more together open a
   name that lasts until the next run of just as many, and mark nothing if the line has no such run.
 - The limits are 17 characters a second, two lines of 42 characters, and 60% agreement. The teacher
-  can choose other numbers when creating a course, and not afterward.
+  can choose other numbers when creating a course, and change them afterward.
 - A code name that's longer than a line stays whole on a line of its own, and is flagged.
 - Words in the script that were never spoken are kept, and the captions around them stay in time with
   the speech. If there's no silence to show them in, they flash by, and are flagged. In a long pause
@@ -72,22 +76,26 @@
   its next word is 2 seconds or more away, except inside a code name. It stays for up to a second
   after its last word, even at the end of the lesson.
 - Flagged captions that follow each other make one passage.
-- An upload or a correction keeps the review of a passage whose captions, times, flags and heard
-  words are the same, and drops the others. A lesson whose draft comes out the same as the accepted
-  one is accepted, even if a change in between has dropped its reviews.
+- An upload, a correction or a change of limits keeps the review of a passage whose captions, times,
+  flags and heard words are the same, and drops the others. A lesson whose draft comes out the same
+  as the accepted one is accepted, even if a change in between has dropped its reviews.
+- Wherever a lesson is shown with its `status`, `dropped_corrections` counts the starts that its draft
+  lists under that name. They don't affect the status.
 - A correction's lines are written as the draft shows them, without backticks. One that changes no
   line, time or flag is still listed and kept, and leaves the draft's id as it was.
 - Two corrections meet if no built caption is left between them, however far apart their times are,
   and also when an upload takes away the captions between them. A correction's id changes with its
   captions, so the id of one that has since changed or grown gets 404.
-- A draft that an earlier release built stays as it is until the lesson's next upload, so it may have
-  unsure words that aren't flagged. A passage that gains that flag has to be reviewed again. If this
-  release would build the draft differently, a correction gets 409 `draft_outdated` until then.
+- A draft that an earlier release built stays as it is until the lesson's next upload or change of
+  limits, so it may have unsure words that aren't flagged. A passage that gains that flag has to be
+  reviewed again. If this release would build the draft differently, a correction gets 409
+  `draft_outdated` until then.
 - Asking for changes in an accepted lesson doesn't withdraw its accepted captions.
-- An account's uploads and corrections run one at a time. One that has waited a minute for its turn
-  gets 429 `uploads_waiting`, and saves nothing.
-- If someone else's upload or correction changes a lesson during an upload, that upload may get 409
-  `lesson_changed`, and saves nothing.
+- An account's uploads, corrections and changes of limits run one at a time. One that has waited a
+  minute for its turn gets 429 `uploads_waiting`, and saves nothing.
+- If someone else's upload, correction or change of limits is saved during an upload, that upload may
+  get 409 `lesson_changed`, and saves nothing. A change of limits gets the same if one of the course's
+  drafts is added, rebuilt or deleted meanwhile.
 - Captions are only offered as WebVTT, since SRT can't escape a code name such as `<div>`.
 - A lesson's id has up to 100 lower-case letters, digits, `-` and `_`. Lessons are listed in the order
   of their ids as text, so `aula-02` comes before `aula-10`, and `aula-2` after it.
