@@ -71,7 +71,7 @@ course's teacher alone. A refusal looks like `{"error":"open_passages","message"
 | `GET C/assistants`, `DELETE C/assistants/:member`* | | Lists or removes them. An assistant may remove themselves |
 | `PUT L/transcript` | `words`, each with `text`, `start_ms` and `end_ms` | Creates a lesson, or replaces its transcript and rebuilds its draft |
 | `POST C/scripts` | `scripts`, each with `lesson` and `text` | Rebuilds those lessons' drafts, all or none |
-| `GET C/lessons`, `DELETE L`* | | Lists or deletes lessons. A `status` is `needs_script`, `in_review`, `needs_changes`, `ready` or `accepted` |
+| `GET C/lessons`, `DELETE L`* | | Lists or deletes lessons. A `status` is `needs_script`, `in_review`, `needs_changes`, `ready` or `accepted`. Beside it, `dropped_corrections` is how many the draft lists |
 | `GET L/draft`, `GET L/draft.vtt` | | Shows the draft, with each flagged passage beside what was heard, its `corrections` and its `dropped_corrections`, or just its captions |
 | `PUT L/passages/:passage/review`* | `verdict` (`approved` or `needs_changes`), and an optional `note` | Reviews a passage |
 | `POST L/corrections`* | `draft`, `first_ms`, `last_ms`, and 1 to 500 `captions`, each with `start_ms`, `end_ms` and `lines` | Replaces a run of the draft's captions |

@@ -22,6 +22,7 @@ pub data LessonView {
   accepted_draft: Text?,
   passages: Size,
   open_passages: Size,
+  dropped_corrections: Size,
 }
 
 pub LessonView is Json { writes_null = true }
@@ -39,6 +40,7 @@ pub fn lesson_view(state: State, viewer: Viewer, id: Str) -> LessonView {
     accepted_draft,
     passages: verdicts.size,
     open_passages: verdicts.count(verdict => verdict != :approved),
+    dropped_corrections: lesson.dropped_corrections.size,
   }
 }
 

@@ -866,6 +866,26 @@ test "a dropped correction never comes back, and is listed until the lesson is a
   })
 }
 
+test "a lesson is shown with how many corrections were dropped, until it's accepted"
+    with scenarios {
+  with_server(() => {
+    (ana, bia, course, lesson) = react_lesson()
+    expect put_transcript(bia, course, "aula-02", "bom dia").int_at("dropped_corrections") == 0
+    expect ana.get("{course}/lessons").int_at("lessons.0.dropped_corrections") == 0
+
+    _ = correct(ana, lesson, 29_200, 29_200, [cue(29_000, 32_950, third_line)])
+    text = react_script.replace("terminal.", "terminal!")
+    for reply in [post_scripts(bia, course, [("aula-01", text)]), ana.get("{course}/lessons")] {
+      expect reply.text_at("lessons.0.status") == "ready"
+      expect reply.int_at("lessons.0.dropped_corrections") == 1
+    }
+
+    accepted = accept(ana, lesson, ana.get("{lesson}/draft").text_at("id"))
+    expect accepted.int_at("dropped_corrections") == 0
+    expect ana.get("{course}/lessons").int_at("lessons.0.dropped_corrections") == 0
+  })
+}
+
 const tied_script = react_script.replace("React. Vamos", "`React. Vamos`")
 
 test "a correction is dropped if it would split a new code name" with scenarios {
@@ -893,6 +913,7 @@ test "a correction is dropped if its neighbor now overlaps it, and drops are lis
       expect correct(ana, lesson, 0, 14_400, first_two).status() == 201
       _ = post_scripts(bia, course, [("aula-01", tied_script)])
       expect_dropped(ana, lesson, tied_script, heard, "[0,18150]")
+      expect ana.get("{course}/lessons").int_at("lessons.0.dropped_corrections") == 2
     }
   })
 }
