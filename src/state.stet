@@ -39,8 +39,8 @@ const lesson_id_bytes = ascii_set_where(c => c is 'a'..='z' | '0'..='9' | '-' | 
 pub type LessonId = Text where 1 <= it.size <= 100 and it.skip(0, lesson_id_bytes) == it.size
 
 // A lesson's large parts have tables of their own, so that listing a course doesn't read them.
-// `version` is new at each upload or correction. `dropped_corrections` has the starts of those that
-// uploads have dropped since the lesson was last accepted.
+// `version` is new whenever the transcript or the draft is saved. `dropped_corrections` has the
+// starts of the corrections that have been dropped since the lesson was last accepted.
 pub data Lesson {
   version: Text,
   transcript_words: Size,
@@ -86,7 +86,7 @@ pub type State {
     store.Table(),
 
   // By course and lesson. Each row's owner is its course. Other modules can only save a transcript
-  // or a draft through `put_transcript` and `put_draft`, which keep the two in step.
+  // or a draft through `put_transcript`, `put_draft` and `put_limits`, which keep them in step.
   pub lessons: store.Table<(Text, Text), Private<Lesson>> = store.Table(),
   pub readonly transcripts: store.Table<(Text, Text), Private<Transcript>> = store.Table(),
   pub readonly drafts: store.Table<(Text, Text), Private<Draft>> = store.Table(),
@@ -171,6 +171,21 @@ pub fn State.put_transcript(
     @put_draft(reader, lesson_id, built)
   } else if @drafts.has((reader.owner, lesson_id)) {
     panic("a draft is rebuilt with its transcript")
+  }
+}
+
+// `rebuilt` has to have a draft that's built with `limits` for each lesson that has one, by its id.
+pub fn State.put_limits(
+  edit self,
+  reader: Reader,
+  limits: Limits,
+  rebuilt: Map<Text, Frozen<Sourced>>,
+) {
+  course = @courses.get(reader.owner) else panic("a reader's course exists")
+  @courses.put(reader.owner, Course { ..course, limits })
+  for (_, lesson_id) in @drafts.keys_in(:under(reader.owner)) {
+    built = rebuilt.get(lesson_id) else panic("every draft is rebuilt with its course's limits")
+    @put_draft(reader, lesson_id, built)
   }
 }
 
@@ -346,15 +361,19 @@ pub State is saved_state.Stored {
     // A new table won't compile until it's listed here.
     State { courses, assistants, lessons, transcripts, drafts, accepted, reviews } = after
 
-    same_limits = courses.all_changes(before.courses, (_, old_row, new_row) => {
-      old_row is none or new_row is none or old_row?.limits == new_row?.limits
-    })
-
-    tx.guard_rule("a course's limits never change", same_limits)
-
     by_teacher = courses.all_old_rows(before.courses, course => course.teacher == tx.user_id)
       and courses.all_new_values(before.courses, course => course.teacher, id => id == tx.user_id)
     tx.guard_rule("only its teacher changes a course", by_teacher)
+
+    // A draft may come out the same, so its lesson's version is what shows that it was rebuilt.
+    reaches_all = courses.all_changes(before.courses, (id, old_row, new_row) => {
+      reader = private_rows.read_as(id)
+      old_row?.limits == new_row?.limits or drafts.keys_in(:under(id)).all(((_, lesson_id)) => {
+        before.version(reader, lesson_id) != after.version(reader, lesson_id)
+      })
+    })
+
+    tx.guard_rule("a change of limits reaches all of the course's drafts", reaches_all)
 
     tx.guard_rule(
       "a teacher's courses are within the quota",
@@ -417,11 +436,13 @@ pub State is saved_state.Stored {
 
     tx.guard_rule("a review lasts for just as long as its passage is in the draft", are_current)
 
-    // A teacher's change that leaves the script and the transcript alone counts as made by hand.
+    // A teacher's change that leaves the script, the transcript and the limits alone counts as made
+    // by hand.
     corrections_stay = rebuilt.filter(change => change.owner is not none).all(change => {
       (course_id, lesson_id) = change.key
       reader = private_rows.read_as(course_id)
       is_by_hand = before.teaches(tx.user_id, course_id)
+        and before.courses.get(course_id)?.limits == courses.get(course_id)?.limits
         and not reheard.any(other => other.key == change.key)
         and before.script(reader, lesson_id) == after.script(reader, lesson_id)
       is_by_hand or keeps_corrections(before, after, reader, lesson_id)

@@ -17,10 +17,10 @@ fn draft_of(text: Str) -> Draft {
 const key: (Text, Text) = ("react", "aula-01")
 
 // Saves the draft of `text`, and leaves the reviews alone.
-fn upload(edit state: State, text: Str) {
+fn upload(edit state: State, text: Str, id: Str = "aula-01") {
   lesson = Lesson { version: text, transcript_words: 3, draft: DraftSummary.of(draft_of(text)) }
-  state.lessons.put(key, Private("react", lesson))
-  state.drafts.put(key, Private("react", draft_of(text)))
+  state.lessons.put(("react", id), Private("react", lesson))
+  state.drafts.put(("react", id), Private("react", draft_of(text)))
 }
 
 // Ana teaches the course "react", and Bia assists her. It has one lesson, whose passage is
@@ -60,11 +60,54 @@ test "only its teacher changes a course" {
   expect not is_allowed("bia", state => state.add_course("vue", course_by("ana")))
 }
 
-test "a course's limits never change" {
+// The sample's draft comes out the same with these.
+const narrow = Limits { line_characters: 20 }
+
+// Changes the course's limits, and none of its lessons.
+fn narrow_course(edit state: State) {
+  state.courses.put("react", Course { ..course_by("ana"), limits: narrow })
+}
+
+// The sample with a second lesson like the first, and a third that has no script.
+fn three_lessons() -> State {
+  var state = sample_state()
+  heard = Private("react", Transcript { words: spoken("baixa os pacotes") })
+  for id in ["aula-02", "aula-03"] {
+    state.transcripts.put(("react", id), heard)
+    state.lessons.put(("react", id), Private("react", Lesson { version: "1", transcript_words: 3 }))
+  }
+
+  upload(edit state, "Instale tudo.", "aula-02")
+  state
+}
+
+test "only the teacher changes a course's limits, and that reaches all of its drafts" {
   renamed = Course { ..course_by("ana"), title: "Vue" }
   expect is_allowed("ana", state => state.courses.put("react", renamed))
-  narrowed = Course { ..course_by("ana"), limits: Limits { line_characters: 20 } }
-  expect not is_allowed("ana", state => state.courses.put("react", narrowed))
+
+  (user_id, rebuilt) = (each("ana", "bia"), each(0..4))
+  broken = broken_rule(three_lessons(), user_id, state => {
+    narrow_course(edit state)
+    if rebuilt is 1 | 3 { upload(edit state, "Instale  tudo.", "aula-01") }
+    if rebuilt is 2 | 3 { upload(edit state, "Instale  tudo.", "aula-02") }
+  })
+
+  if user_id == "bia" {
+    expect broken == "only its teacher changes a course"
+  } else if rebuilt < 3 {
+    expect broken == "a change of limits reaches all of the course's drafts"
+  } else {
+    expect broken is none
+  }
+}
+
+test "new limits are saved with the drafts that were built with them" {
+  var state = three_lessons()
+  (reader, limits) = (private_rows.read_as("react"), Limits { agreement_percent: 0 })
+  built = Frozen.of(Sourced("Instale tudo.", spoken("baixa os pacotes"), limits, []))
+  state.put_limits(reader, limits, Map.of_pairs([("aula-01", built), ("aula-02", built)]))
+  expect state.courses.get("react") == Course { ..course_by("ana"), limits }
+  expect state.drafts.all().values().map(row => row.read(reader)?.flagged.size) == [0, 0]
 }
 
 test "a teacher has at most 50 courses" {
@@ -231,6 +274,16 @@ test "only the teacher changes a correction, unless it's listed as dropped" {
     state.transcripts.put(key, Private("react", Transcript { words: spoken("baixa os pacotes!") }))
     save_corrected(edit state, same, end_ms)
   }) == rule
+
+  expect broken_rule(before, "ana", state => {
+    narrow_course(edit state)
+    save_corrected(edit state, same, end_ms)
+  }) == rule
+
+  expect is_allowed_from(before, "ana", state => {
+    narrow_course(edit state)
+    save_corrected(edit state, same, none, [7])
+  })
 }
 
 fn list_dropped(edit state: State, dropped_corrections: List<Int>) {
