@@ -6,6 +6,7 @@ import server/saved_state { Tx }
 import server/store
 import ./corrections { Correction }
 import ./draft { Sourced }
+import ./limits { Limits }
 import ./state { Course, Review, Role, State }
 import ./transcript { HeardWord }
 
@@ -49,11 +50,15 @@ pub fn writer_for(state: State, tx: Tx, course_id: Str, action: Action) -> Viewe
   claim if succeeds { result.reader.owner == course_id }
 
   (course, role) = error.found(state.membership(course_id, tx.user_id))
-  if not may(role, action) {
+  viewer = Viewer { reader: private_rows.read_as(course_id), role, course }
+  viewer.check_may(action)
+  viewer
+}
+
+pub fn Viewer.check_may(self, action: Action) {
+  if not may(@role, action) {
     fail error.forbidden("only the course's teacher can do that", code: "teacher_only")
   }
-
-  Viewer { reader: private_rows.read_as(course_id), role, course }
 }
 
 pub fn Viewer.course_id(self) -> Str { @reader.owner }
@@ -73,6 +78,10 @@ pub fn Viewer.row<T: Copy + Owned + store.Row>(
 // The id of the draft that was accepted. This doesn't copy the row, whose file may be large.
 pub fn Viewer.accepted_draft(self, state: State, lesson_id: Str) -> Text? {
   try state.accepted.read(@key(lesson_id), stored => stored.read(@reader)?.draft)
+}
+
+pub fn Viewer.script(self, state: State, lesson_id: Str) -> Text? {
+  state.script(@reader, lesson_id)
 }
 
 pub fn Viewer.corrections(self, state: State, lesson_id: Str) -> List<Correction> {
@@ -96,4 +105,13 @@ pub fn Viewer.put_transcript(
   rebuilt: Frozen<Sourced>?,
 ) {
   state.put_transcript(@reader, lesson_id, words, rebuilt)
+}
+
+pub fn Viewer.put_limits(
+  self,
+  edit state: State,
+  limits: Limits,
+  rebuilt: Map<Text, Frozen<Sourced>>,
+) {
+  state.put_limits(@reader, limits, rebuilt)
 }

@@ -153,15 +153,15 @@ pub fn rebuild(
   change: fn(Draft) -> List<Correction> fails error.Error,
 ) -> Built {
   saved = error.found(viewer.row(state.drafts, lesson))
-  wanted = change(saved)
+  (wanted, limits) = (change(saved), viewer.course.limits)
 
   // If an earlier release built the draft differently, rebuilding it would change other captions.
-  if uploads.build_one(state, viewer, lesson, saved.script, saved.corrections).sourced.draft
+  if uploads.build_one(state, viewer, lesson, saved.script, limits, saved.corrections).sourced.draft
       != saved {
     fail error.conflict("upload this lesson's script again first", code: "draft_outdated")
   }
 
-  built = uploads.build_one(state, viewer, lesson, saved.script, wanted)
+  built = uploads.build_one(state, viewer, lesson, saved.script, limits, wanted)
   if built.sourced.draft.corrections != wanted { panic("an allowed correction is kept") }
   built
 }

@@ -17,9 +17,10 @@ pub fn add_routes(edit router: http.Router<Text>) {
   router.write("DELETE /courses/:course/assistants/:member", remove_assistant)
 }
 
-data CourseView is Json { id: Text, title: Text, role: Role, limits: Limits }
+pub data CourseView { id: Text, title: Text, role: Role, limits: Limits }
+pub CourseView is Json
 
-fn course_view(id: Str, viewer: Viewer) -> CourseView {
+pub fn course_view(id: Str, viewer: Viewer) -> CourseView {
   CourseView { id, title: viewer.course.title, role: viewer.role, limits: viewer.course.limits }
 }
 

@@ -16,6 +16,7 @@ import ./correcting
 import ./courses
 import ./draft
 import ./lessons
+import ./limit_changes
 import ./review
 import ./state { database }
 import ./uploads
@@ -39,6 +40,7 @@ fn add_routes(edit router: http.Router<Text>) {
   uploads.add_routes(edit router)
   review.add_routes(edit router)
   correcting.add_routes(edit router)
+  limit_changes.add_routes(edit router)
   router.health("/healthz", () => true)
 }
 

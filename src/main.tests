@@ -1030,6 +1030,144 @@ test "whatever fails, a correction that succeeds was saved, and one that's refus
   })
 }
 
+fn set_limits(client: TestClient, course: Str, fields: Str) -> Reply {
+  client.patch(course, "\{\"limits\":\{{fields}}}")
+}
+
+fn limits_json(line: Int, speed: Int, agreement: Int) -> Text {
+  json.object()
+    .put("line_characters", line)
+    .put("characters_per_second", speed)
+    .put("agreement_percent", agreement)
+    .finish()
+}
+
+const narrower = `"line_characters":32`
+
+// What `react_lesson`'s captions become with those lines.
+const narrow_captions: List<Cue> = [
+  cue(0, 2950, "Agora a gente importa o"),
+  cue(14_400, 18_150, "React. Vamos salvar/e olhar o navegador."),
+  cue(29_200, 32_950, "Depois rode npm run dev/no terminal."),
+  cue(44_000, 45_750, "Pronto, subiu."),
+]
+
+// All that's shown of a course that has just this lesson.
+fn all_shown(client: TestClient, course: Str, lesson: Str) -> List<Text> {
+  [Text(course), "{course}/lessons", "{lesson}/draft"].map(path => client.get(path).body)
+}
+
+test "new limits cut a draft again at once, and a passage that's the same keeps its review"
+    with scenarios {
+  with_server(() => {
+    (ana, _, course, lesson) = react_lesson()
+    reply = set_limits(ana, course, narrower)
+    expect reply.status() == 200 and reply.json_at("limits") == limits_json(32, 17, 60)
+    for _ in 0..2 {
+      expect ana.get(course).body == reply.body
+      shown = ana.get("{lesson}/draft")
+      expect shown.json_at("captions") == json.encode(narrow_captions)
+      expect shown.json_at("passages.0.review") == "null"
+      expect shown.text_at("passages.1.review.verdict") == "approved"
+      expect ana.get("{course}/lessons").text_at("lessons.0.status") == "in_review"
+      kill()
+      start([])
+    }
+  })
+}
+
+test "a limit that's left out stays, and the old limits bring back the draft but no review"
+    with scenarios {
+  with_server(() => {
+    (ana, _, course, lesson) = react_lesson()
+    first_id = ana.get("{lesson}/draft").text_at("id")
+    _ = set_limits(ana, course, narrower)
+    expect set_limits(ana, course, `"agreement_percent":0`).json_at("limits")
+      == limits_json(32, 17, 0)
+    lenient = ana.get("{lesson}/draft")
+    expect lenient.json_at("passages.1.flags")
+      == `{"low_agreement":false,"too_fast":false,"long_line":false,"unsure_timing":true}`
+    expect lenient.json_at("passages.1.review") == "null"
+
+    _ = set_limits(ana, course, `"line_characters":42,"agreement_percent":60`)
+    shown = ana.get("{lesson}/draft")
+    expect shown.text_at("id") == first_id
+    for at in 0..2 { expect shown.json_at("passages.{at}.review") == "null" }
+  })
+}
+
+test "limits that leave a draft the same, or stay the same themselves, keep its id and reviews"
+    with scenarios {
+  with_server(() => {
+    (ana, _, course, lesson) = react_lesson()
+    before = ana.get("{lesson}/draft").body
+    for fields in [`"characters_per_second":20`, `"characters_per_second":20`, ""] {
+      reply = set_limits(ana, course, fields)
+      expect reply.status() == 200 and reply.json_at("limits") == limits_json(42, 20, 60)
+      expect ana.get("{lesson}/draft").body == before
+      expect ana.get("{course}/lessons").text_at("lessons.0.status") == "ready"
+    }
+  })
+}
+
+test "new limits apply to later uploads, and to no other course" with scenarios {
+  with_server(() => {
+    (ana, bia, course, _) = react_lesson()
+    _ = put_words(bia, course, "aula-02", paced(react_heard))
+    other = add_course(ana)
+    _ = put_words(ana, other, "aula-01", paced(react_heard))
+    _ = post_scripts(ana, other, [("aula-01", react_script)])
+    before = all_shown(ana, other, "{other}/lessons/aula-01")
+
+    expect set_limits(ana, course, narrower).status() == 200
+    expect ana.get("{course}/lessons").text_at("lessons.1.status") == "needs_script"
+    expect post_scripts(bia, course, [("aula-02", react_script)]).status() == 200
+    expect put_words(bia, course, "aula-01", paced(react_heard)).status() == 200
+    for id in ["aula-01", "aula-02"] {
+      expect ana.get("{course}/lessons/{id}/draft").json_at("captions")
+        == json.encode(narrow_captions)
+    }
+
+    expect all_shown(ana, other, "{other}/lessons/aula-01") == before
+  })
+}
+
+test "only the teacher changes the limits, and a refused change leaves everything as it was"
+    with scenarios {
+  with_server(() => {
+    (ana, bia, course, lesson) = react_lesson()
+    (before, caio) = (all_shown(ana, course, lesson), sign_up("caio"))
+    for fields in [narrower, ""] {
+      refused = set_limits(bia, course, fields)
+      expect refused.status() == 403 and refused.text_at("error") == "teacher_only"
+      expect set_limits(caio, course, fields).status() == 404
+    }
+
+    for body in [`{}`, `{"limits":null}`, `{"limits":[]}`, `{"limits":{},"title":"Vue"}`] {
+      expect ana.patch(course, body).status() == 400
+    }
+
+    for fields in [
+      `"lines":3`,
+      `"line_characters":null`,
+      `"characters_per_second":null`,
+      `"agreement_percent":null`,
+      `"line_characters":32,"characters_per_second":101`,
+      `"line_characters":15`,
+      `"line_characters":121`,
+      `"characters_per_second":0`,
+      `"agreement_percent":-1`,
+      `"agreement_percent":101`,
+      `"line_characters":32.5`,
+      `"line_characters":"32"`,
+    ] {
+      expect set_limits(ana, course, fields).status() == 400
+    }
+
+    expect all_shown(ana, course, lesson) == before
+  })
+}
+
 test "an old session needs the password to delete the account" with scenarios {
   with_server(() => {
     ana = sign_up("ana")
@@ -1051,11 +1189,12 @@ fn set_up_customer(name: Str) -> Customer {
   _ = correct(teacher, lesson, 0, 0, [cue(0, 2000, "Bom dia, {name}.")])
   _ = teacher.delete(correction_path(teacher, lesson))
   _ = correct(teacher, lesson, 0, 0, [cue(0, 3000, "Bom dia,/{name}.")])
+  _ = set_limits(teacher, course, narrower)
   _ = accept(teacher, lesson, approve_all(teacher, lesson))
   Customer {
     people: [teacher, assistant],
     refused: [
-      (assistant, "DELETE /courses/:course"),
+      (assistant, "PATCH DELETE /courses/:course"),
       (assistant, "POST /courses/:course/lessons/:lesson/accept"),
       (assistant, "PUT /courses/:course/lessons/:lesson/passages/*"),
       (assistant, "POST DELETE /courses/:course/lessons/:lesson/corrections/*"),
@@ -1102,6 +1241,7 @@ test "nobody else can tell that Ana has a course" with scenarios {
     lesson = "/courses/{secret.text_at("id")}/lessons/aula-01"
     draft_id = draft.build("Oi!", spoken("tchau"), limits.Limits {}).id
     for outsider in [caio, anonymous()] {
+      _ = set_limits(outsider, "/courses/{secret.text_at("id")}", narrower)
       _ = accept(outsider, lesson, draft_id)
       _ = outsider.post("{lesson}/corrections", correction_body(draft_id, 0, 0, [cue(0, 9, "Oi!")]))
     }

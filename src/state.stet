@@ -317,7 +317,7 @@ pub fn State.corrections_in(self, reader: Reader, lesson_id: Str) -> List<Correc
   found else []
 }
 
-fn State.script(self, reader: Reader, lesson_id: Str) -> Text? {
+pub fn State.script(self, reader: Reader, lesson_id: Str) -> Text? {
   try @drafts.read((reader.owner, lesson_id), row => row.read(reader)?.script)
 }
 

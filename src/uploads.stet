@@ -13,6 +13,7 @@ import ./access { Viewer }
 import ./corrections { Correction }
 import ./draft { max_lesson_words, Sourced, TooManyWords }
 import ./lessons { LessonList }
+import ./limits { Limits }
 import ./script { Fault }
 import ./state { database, DraftSummary, Lesson, LessonId, State }
 import ./transcript { HeardWord }
@@ -73,7 +74,7 @@ fn put_transcript(
     (version, rebuilt, dropped) = database.read(request, state => {
       viewer = access.viewer_for(state, caller, course)
       built = viewer.row(state.drafts, lesson).map(saved => {
-        Frozen.of(build(saved.script, new.words, viewer, saved.corrections) catch _ {
+        Frozen.of(build(saved.script, new.words, viewer.course.limits, saved.corrections) catch _ {
           panic("a saved script is valid")
         })
       })
@@ -151,7 +152,8 @@ fn build_all(state: State, viewer: Viewer, scripts: [NewScript]) -> List<Built> 
     built = {
       is_repeated = all_built.any(other => other.id == new.lesson)
       error.check(not is_repeated, "names a lesson for the second time", code: "repeated_lesson")
-      build_one(state, viewer, new.lesson, new.text, viewer.corrections(state, new.lesson))
+      wanted = viewer.corrections(state, new.lesson)
+      build_one(state, viewer, new.lesson, new.text, viewer.course.limits, wanted)
     } catch refusal {
       fail error.with_field(refusal, "scripts[{at}]")
     }
@@ -165,17 +167,24 @@ fn build_all(state: State, viewer: Viewer, scripts: [NewScript]) -> List<Built> 
   all_built
 }
 
-pub fn build_one(state: State, viewer: Viewer, id: Str, text: Str, wanted: [Correction]) -> Built {
+pub fn build_one(
+  state: State,
+  viewer: Viewer,
+  id: Str,
+  text: Str,
+  limits: Limits,
+  wanted: [Correction],
+) -> Built {
   lesson = viewer.row(state.lessons, id)
     else fail error.bad_request("names a lesson that has no transcript", code: "no_transcript")
   heard = viewer.row(state.transcripts, id) else panic("every lesson has a transcript")
-  sourced = Frozen.of(build(text, heard.words, viewer, wanted))
+  sourced = Frozen.of(build(text, heard.words, limits, wanted))
   dropped = corrections.dropped(wanted, sourced.draft.corrections)
   Built { id, lesson, sourced, dropped }
 }
 
-fn build(text: Str, take heard: List<HeardWord>, viewer: Viewer, wanted: [Correction]) -> Sourced {
-  Sourced(text, heard, viewer.course.limits, wanted) catch e {
+fn build(text: Str, take heard: List<HeardWord>, limits: Limits, wanted: [Correction]) -> Sourced {
+  Sourced(text, heard, limits, wanted) catch e {
     fail match e {
       Fault(:unclosed_mark(line)) =>
         error.bad_request("line {line} has a backtick that isn't closed", code: "unclosed_mark")
@@ -188,17 +197,21 @@ fn build(text: Str, take heard: List<HeardWord>, viewer: Viewer, wanted: [Correc
   }
 }
 
-fn check_unchanged(lesson: Lesson?, version: Text?) {
-  if lesson?.version != version {
-    fail error.conflict(
-      "a lesson changed during this upload, so send it again",
-      code: "lesson_changed",
-    )
-  }
+pub fn check_unchanged(lesson: Lesson?, version: Text?) {
+  if lesson?.version != version { fail lesson_changed() }
+}
+
+pub fn lesson_changed() -> error.Error {
+  error.conflict("a lesson changed during this upload, so send it again", code: "lesson_changed")
 }
 
 pub fn save_built(edit state: State, viewer: Viewer, built: Built, version: Str) {
   viewer.put_draft(edit state, built.id, built.sourced)
+  save_summary(edit state, viewer, built, version)
+}
+
+// Brings a lesson's other rows in step with the draft that was just saved.
+pub fn save_summary(edit state: State, viewer: Viewer, built: Built, version: Str) {
   save_lesson(edit state, viewer, built.id, Lesson {
     ..built.lesson,
     version,
