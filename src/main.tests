@@ -1168,6 +1168,134 @@ test "only the teacher changes the limits, and a refused change leaves everythin
   })
 }
 
+// What Bia or Ana does while Ana changes the limits. Only the first lesson has a script.
+type Rival = new_script | first_script | new_transcript | first_transcript | deletion
+
+test "whatever races with a change of limits, every draft follows the course's" with scenarios {
+  with_server(() => {
+    (ana, bia, course, lesson) = react_lesson()
+    _ = put_words(bia, course, "aula-02", paced(react_heard))
+    (rival, text, reheard) = (each(Rival.all), "{react_script} Fim.", paced("… {react_heard}"))
+    replies = simulate(only: [], () => tasks.map_index(2, i => {
+      if i == 0 { return set_limits(ana, course, narrower) }
+      match rival {
+        :new_script => post_scripts(bia, course, [("aula-01", text)])
+        :first_script => post_scripts(bia, course, [("aula-02", text)])
+        :new_transcript => put_words(bia, course, "aula-01", reheard)
+        :first_transcript => put_words(bia, course, "aula-03", reheard)
+        :deletion => ana.delete(lesson)
+      }
+    }))
+
+    (is_changed, is_done) = (replies[0].status() == 200, replies[1].status() is 200 | 201 | 204)
+    expect is_changed or (is_done and rival is not :first_transcript)
+    expect is_done or rival is :new_script | :first_script | :new_transcript
+    for reply in replies.filter(it => it.status() > 204) {
+      expect reply.status() == 409 and reply.text_at("error") == "lesson_changed"
+    }
+
+    chosen = limits.Limits { line_characters: if is_changed { 32 } else { 42 } }
+    expect ana.get(course).json_at("limits") == json.encode(chosen)
+
+    var sources: List<(Text, List<HeardWord>)> = [(react_script, paced(react_heard))]
+    if is_done {
+      match rival {
+        :new_script => sources[0].0 = text
+        :first_script => sources.push((text, paced(react_heard)))
+        :new_transcript => sources[0].1 = reheard
+        :first_transcript => {}
+        :deletion => sources.clear()
+      }
+    }
+
+    for at in 0..2 {
+      shown = ana.get("{course}/lessons/aula-0{at + 1}/draft")
+      if sources.get(at) is some((script, heard)) {
+        expect shown.text_at("id") == draft.build(script, heard, chosen).id
+      } else {
+        expect shown.status() == 404
+      }
+    }
+  })
+}
+
+test "changes of limits and a correction at the same time take turns, so none is lost"
+    with scenarios {
+  with_server(() => {
+    (ana, _, course, lesson) = react_lesson()
+    _ = correct(ana, lesson, 0, 0, [cue(0, 3000, "Agora a gente importa o")])
+    path = correction_path(ana, lesson)
+    statuses = simulate(only: [], () => tasks.map_index(3, i => match i {
+      0 => set_limits(ana, course, narrower).status()
+      1 => set_limits(ana, course, `"agreement_percent":0`).status()
+      else => ana.delete(path).status()
+    }))
+
+    expect statuses == [200, 200, 204]
+    expect ana.get(course).json_at("limits") == limits_json(32, 17, 0)
+    chosen = limits.Limits { line_characters: 32, agreement_percent: 0 }
+    expect ana.get("{lesson}/draft").text_at("id")
+      == draft.build(react_script, paced(react_heard), chosen).id
+  })
+}
+
+test "limits that stay the same never get in an upload's way" with scenarios {
+  with_server(() => {
+    (ana, bia, course, _) = react_lesson()
+    statuses = simulate(only: [], () => tasks.map_index(2, i => {
+      if i == 0 {
+        set_limits(ana, course, `"line_characters":42`).status()
+      } else {
+        post_scripts(bia, course, [("aula-01", "Boa noite.")]).status()
+      }
+    }))
+
+    expect statuses == [200, 200]
+  })
+}
+
+test "a change of limits that has waited a minute for its turn is refused" with scenarios {
+  with_server(() => {
+    (teacher, _, course, lesson) = react_lesson()
+    (ana, other) = (teacher.with_timeout(5m), add_course(teacher))
+    before = all_shown(ana, course, lesson)
+
+    // On a slow disk, this upload has the turn for over a minute.
+    set_disk_fault(:slow(70s))
+    replies = tasks.map_index(2, i => {
+      if i == 0 { return put_transcript(ana, other, "aula-01", "bom dia") }
+      wait(1s)
+      set_limits(ana, course, narrower)
+    })
+
+    set_disk_fault(:ok)
+    expect replies[1].status() == 429 and replies[1].text_at("error") == "uploads_waiting"
+    expect all_shown(ana, course, lesson) == before
+  })
+}
+
+test "whatever fails, a change of limits reaches all of the lessons or none" with scenarios {
+  with_server(() => {
+    (ana, bia, course, _) = react_lesson()
+    _ = put_words(bia, course, "aula-02", paced(react_heard))
+    _ = post_scripts(bia, course, [("aula-02", react_script)])
+    before = ana.get("{course}/lessons").body
+    reply = simulate(() => set_limits(ana, course, narrower))
+
+    is_saved = ana.get(course).int_at("limits.line_characters") == 32
+    if reply.end is :status(200..=299) { expect is_saved }
+    if reply.end is :status(400..=499) | :status(507) { expect not is_saved }
+    if is_saved {
+      for id in ["aula-01", "aula-02"] {
+        expect ana.get("{course}/lessons/{id}/draft").json_at("captions")
+          == json.encode(narrow_captions)
+      }
+    } else {
+      expect ana.get("{course}/lessons").body == before
+    }
+  })
+}
+
 test "an old session needs the password to delete the account" with scenarios {
   with_server(() => {
     ana = sign_up("ana")

@@ -135,6 +135,9 @@ fn post_scripts(
       viewer = access.writer_for(state, tx, course, :upload)
       for built in all_built {
         check_unchanged(viewer.row(state.lessons, built.id), built.lesson.version)
+
+        // A change of limits leaves the version of a lesson that had no draft.
+        if built.sourced.limits != viewer.course.limits { fail lesson_changed() }
         save_built(edit state, viewer, built, tx.new_id())
       }
 
