@@ -117,7 +117,7 @@ fn as_built(run: [Caption], corrections: [Correction]) -> List<Cue> {
   built + cues_of(run[done..])
 }
 
-// The starts of those corrections in `before` that an upload didn't keep in `after`.
+// The starts of those corrections in `before` that a rebuilt draft didn't keep in `after`.
 pub fn dropped(before: [Correction], after: [Correction]) -> List<Int> {
   kept_starts = Set.of(after.flat_map(it => it.captions.map(cue => cue.start_ms)))
   before.map(it => it.start_ms()).filter(start_ms => not kept_starts.has(start_ms))

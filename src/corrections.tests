@@ -192,7 +192,7 @@ test "corrections stay apart until another meets them both" {
     == [Correction { replaced: cues_of(built_from()), captions: first.captions + [third, last] }]
 }
 
-// The rest compares any series of corrections and uploads with a plain model.
+// The rest compares any series of corrections, uploads and changes of limits with a plain model.
 
 table Sentence | written: Str             | heard: Str              | name: Str {
   first        | "Abra o terminal agora." | "abra o terminal agora" | "o terminal"
@@ -213,13 +213,18 @@ type Step =
   | correct(first: u8, more: u8, breaks: u16, pace: Pace)
   | remove(u8)
   | upload(Sentence, Wording)
+  | change_limits(is_narrow: Bool, is_slow: Bool)
 
 type Steps = List<Step> where it.size <= 16
 
 // One built caption, or a correction.
 data Part { built: List<Cue>, shown: List<Cue>, is_corrected: Bool }
 
-data Model { wordings: List<Wording> = List.filled(4, Wording.plain), parts: List<Part> = [] }
+data Model {
+  wordings: List<Wording> = List.filled(4, Wording.plain),
+  parts: List<Part> = [],
+  limits: Limits = Limits {},
+}
 
 fn Model.build(self, wanted: [Correction]) -> Draft {
   var text = "Olá.", heard = paced("olá")
@@ -235,7 +240,7 @@ fn Model.build(self, wanted: [Correction]) -> Draft {
     if @wordings[at] is :drawn_out { heard[heard.size - 1].end_ms += 100 }
   }
 
-  draft.build(text, heard, Limits {}, wanted) catch _ { panic("the script is valid") }
+  draft.build(text, heard, @limits, wanted) catch _ { panic("the script is valid") }
 }
 
 fn Model.refusal(self, before: [Cue], own: [Cue], after: [Cue]) -> Refusal? {
@@ -337,11 +342,11 @@ fn Model.check(self, saved: Draft) {
   var at = 0
   for part in @parts {
     for caption in part.shown {
-      is_too_fast =
-        caption.lines.join(" ").char_count() * 1000 > 17 * (caption.end_ms - caption.start_ms)
+      is_too_fast = caption.lines.join(" ").char_count() * 1000
+        > @limits.characters_per_second * (caption.end_ms - caption.start_ms)
       expect is_flagged(saved, at)
         == if part.is_corrected {
-          is_too_fast or caption.lines.any(it => it.char_count() > 42)
+          is_too_fast or caption.lines.any(it => it.char_count() > @limits.line_characters)
         } else {
           is_flagged(plain, cues_of(plain.captions).find(caption) else panic("it was built"))
         }
@@ -355,7 +360,7 @@ fn is_flagged(saved: Draft, at: Int) -> Bool {
   saved.flagged.any(it => it.passage.from <= at < it.passage.to)
 }
 
-test "corrections and uploads follow a plain model" (steps: Steps) {
+test "corrections, uploads and changes of limits follow a plain model" (steps: Steps) {
   var model = Model {}, saved = model.build([])
   _ = model.upload()
   for step in steps {
@@ -394,8 +399,13 @@ test "corrections and uploads follow a plain model" (steps: Steps) {
 
         saved = model.build(wanted)
       }
-      :upload(sentence, wording) => {
-        model.wordings[Int(sentence)] = wording
+      :upload(_, _) | :change_limits(_, _) => {
+        if step is :upload(sentence, wording) { model.wordings[Int(sentence)] = wording }
+        if step is :change_limits(is_narrow, is_slow) {
+          model.limits.line_characters = if is_narrow { 20 } else { 42 }
+          model.limits.characters_per_second = if is_slow { 8 } else { 17 }
+        }
+
         next = model.build(saved.corrections)
         expect dropped(saved.corrections, next.corrections) == model.upload()
         saved = next

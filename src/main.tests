@@ -420,6 +420,8 @@ type Step =
   | rewrite(Sentence)
   | rehear(Sentence)
   | polish
+  | change_agreement
+  | change_speed
   | approve(Sentence)
   | reject(Sentence)
   | approve_both
@@ -431,11 +433,13 @@ type Steps = List<Step> where it.size <= 12
 
 data ModelPassage { is_rewritten: Bool = false, is_reheard: Bool = false, verdict: Text? = none }
 
-// `accepted` is the wording that the teacher accepted, and `file` is what they saw then.
+// `accepted` is the wording and the agreement limit that the teacher accepted, and `file` is what
+// they saw then.
 data ModelLesson {
   passages: List<ModelPassage> = [ModelPassage {}, ModelPassage {}],
   is_polished: Bool = false,
-  accepted: (Text, Text)? = none,
+  limits: limits.Limits = limits.Limits {},
+  accepted: ((Text, Text), Int)? = none,
   file: Text? = none,
 }
 
@@ -456,7 +460,7 @@ fn ModelLesson.wording(self) -> (Text, Text) {
 
 fn ModelLesson.status(self) -> Str {
   if @passages.any(it => it.verdict == "needs_changes") { return "needs_changes" }
-  if @accepted == @wording() { return "accepted" }
+  if @accepted == (@wording(), Int(@limits.agreement_percent)) { return "accepted" }
   if @passages.any(it => it.verdict is none) { "in_review" } else { "ready" }
 }
 
@@ -468,7 +472,7 @@ fn ModelLesson.review(edit self, teacher: TestClient, lesson: Str, at: Int, verd
 
 fn ModelLesson.check(self, client: TestClient, course: Str, lesson: Str) {
   (text, heard) = @wording()
-  built = draft.build(text, spoken(heard), limits.Limits {})
+  built = draft.build(text, spoken(heard), @limits)
   shown = client.get("{lesson}/draft")
   expect shown.text_at("id") == built.id and shown.text_at("script") == text
   expect shown.int_at("passages.size") == 2
@@ -504,6 +508,18 @@ test "a lesson's reviews and accepted captions follow a plain model" (steps: Ste
           passage.verdict = none
         }
         :polish => model.is_polished = not model.is_polished
+        // Both passages agree too little for 60, and neither is too fast for 17.
+        :change_agreement => {
+          model.limits.agreement_percent = if model.limits.agreement_percent == 60 { 0 } else { 60 }
+          for edit passage in model.passages { passage.verdict = none }
+        }
+        :change_speed => {
+          model.limits.characters_per_second = if model.limits.characters_per_second == 17 {
+            20
+          } else {
+            17
+          }
+        }
         :approve(sentence) => model.review(ana, lesson, Int(sentence), "approved")
         :reject(sentence) => model.review(ana, lesson, Int(sentence), "needs_changes")
         :approve_both => for at in 0..2 { model.review(ana, lesson, at, "approved") }
@@ -512,12 +528,15 @@ test "a lesson's reviews and accepted captions follow a plain model" (steps: Ste
           reply = accept(ana, lesson, ana.get("{lesson}/draft").text_at("id"))
           is_ready = model.passages.all(it => it.verdict == "approved")
           expect reply.status() == if is_ready { 200 } else { 409 }
-          if is_ready { (model.accepted, model.file) = (model.wording(), seen) }
+          if is_ready {
+            model.accepted = (model.wording(), Int(model.limits.agreement_percent))
+            model.file = seen
+          }
         }
         :start_over => {
           expect ana.delete(lesson).status() == 204
           _ = add_lesson(bia, course)
-          model = ModelLesson {}
+          model = ModelLesson { limits: model.limits }
         }
         :crash => {
           kill()
@@ -532,6 +551,10 @@ test "a lesson's reviews and accepted captions follow a plain model" (steps: Ste
 
       if step is :rewrite(_) | :polish {
         expect post_scripts(bia, course, [("aula-01", text)]).status() == 200
+      }
+
+      if step is :change_agreement | :change_speed {
+        expect ana.patch(course, json.object().put("limits", model.limits).finish()).status() == 200
       }
 
       model.check(ana, course, lesson)
@@ -1164,6 +1187,56 @@ test "only the teacher changes the limits, and a refused change leaves everythin
       expect set_limits(ana, course, fields).status() == 400
     }
 
+    expect all_shown(ana, course, lesson) == before
+  })
+}
+
+test "new limits keep a correction whose built captions are the same, and flag it" with scenarios {
+  with_server(() => {
+    (ana, _, course, lesson) = react_lesson()
+    own = cue(0, 3000, "Agora a gente importa o")
+    _ = correct(ana, lesson, 0, 0, [own])
+    before = ana.get("{lesson}/draft").json_at("corrections")
+    _ = set_limits(ana, course, narrower)
+    expect ana.get("{lesson}/draft").json_at("captions")
+      == json.encode([own] + narrow_captions[1..])
+
+    _ = set_limits(ana, course, `"characters_per_second":7`)
+    shown = ana.get("{lesson}/draft")
+    expect shown.json_at("corrections") == before and shown.json_at("dropped_corrections") == "[]"
+    expect shown.json_at("passages.0.captions.0") == json.encode(own)
+    expect shown.json_at("passages.0.flags.too_fast") == "true"
+
+    // The draft isn't outdated, so it can be corrected further.
+    expect ana.delete(correction_path(ana, lesson)).status() == 204
+  })
+}
+
+test "new limits list a correction that they drop, and leave the accepted captions" with scenarios {
+  with_server(() => {
+    (ana, _, course, lesson) = corrected_lesson()
+    file = ana.get("{lesson}/captions.vtt").body
+    _ = set_limits(ana, course, narrower)
+    expect ana.get("{lesson}/draft").json_at("captions") == json.encode(narrow_captions)
+    listed = ana.get("{course}/lessons")
+    expect listed.text_at("lessons.0.status") == "in_review"
+    expect listed.int_at("lessons.0.dropped_corrections") == 1
+    expect ana.get("{lesson}/captions.vtt").body == file
+
+    _ = set_limits(ana, course, `"line_characters":42`)
+    expect_dropped(ana, lesson, react_script, paced(react_heard), "[0]")
+  })
+}
+
+test "a change of limits that's repeated under its idempotency key undoes no later one"
+    with scenarios {
+  with_server(() => {
+    (ana, _, course, lesson) = react_lesson()
+    keyed = ana.with_header("idempotency-key", "k")
+    first = set_limits(keyed, course, narrower)
+    _ = set_limits(ana, course, `"line_characters":50`)
+    before = all_shown(ana, course, lesson)
+    expect set_limits(keyed, course, narrower).body == first.body
     expect all_shown(ana, course, lesson) == before
   })
 }
