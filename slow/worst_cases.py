@@ -1,5 +1,5 @@
 #!/usr/bin/env python3
-"""Uploads the scripts that cost the most, for a course of the largest size.
+"""Uploads the scripts that cost the most, for a course of the largest size, and changes its limits.
 
 Run it in an empty folder, with the built server's path in PROGRAM, a free port in PORT, and that
 port's address in URL.
@@ -8,7 +8,7 @@ import pathlib
 import sys
 
 sys.path.insert(0, str(pathlib.Path(__file__).resolve().parent.parent / "test"))
-from course import LESSONS, add_course, call, correct, join, make_lesson, start, upload
+from course import LESSONS, add_course, call, correct, join, make_lesson, set_limits, start, upload
 
 server = start()
 try:
@@ -19,11 +19,13 @@ try:
     # The slowest alignment, and then the most captions and passages.
     lessons = upload("wrong lessons", ana, course, scripts[1:] + scripts[:1])
     assert all(lesson["passages"] for lesson in lessons)
+    set_limits("their longest lines", ana, course, line_characters=120)
     spread = [
         "\n\n".join(word["text"] if n % 2 else "x" for n, word in enumerate(words))
         for words in transcripts
     ]
     upload("a caption for each word", ana, course, spread)
+    set_limits("their shortest lines", ana, course, line_characters=16)
 
     # The most built captions that corrections can replace, in an upload that keeps half and drops half.
     for n in range(LESSONS):
@@ -32,6 +34,7 @@ try:
         run = draft["captions"]
         whole = dict(run[-1], start_ms=0, lines=[" ".join(caption["lines"][0] for caption in run)])
         correct("a whole lesson's correction", ana, lesson, draft["id"], run, [whole])
+    set_limits("limits of corrected lessons", ana, course, line_characters=42)
     upload("corrected lessons", ana, course, [text + "!" * (n % 2) for n, text in enumerate(spread)])
     for n in range(LESSONS):
         assert call(ana, "GET", f"{course}/lessons/{n:02}/draft")["dropped_corrections"] == [0] * (n % 2)
@@ -42,6 +45,8 @@ try:
         + [dict(words[-1], text="fim")]
         for words in transcripts
     ]
-    upload("restarts", ana, add_course(ana, restarted), ["a " + "x " * 198 + "fim"] * LESSONS)
+    course = add_course(ana, restarted)
+    upload("restarts", ana, course, ["a " + "x " * 198 + "fim"] * LESSONS)
+    set_limits("their limits", ana, course, line_characters=16)
 finally:
     server.kill()

@@ -101,12 +101,17 @@ def upload(label, token, course, texts):
     return timed(label, token, "POST", course + "/scripts", body)["lessons"]
 
 
+def set_limits(label, token, course, **limits):
+    shown = timed(label, token, "PATCH", course, {"limits": limits})["limits"]
+    assert limits.items() <= shown.items()
+
+
 def milliseconds(timestamp):
     hours, minutes, seconds, ms = map(int, re.split("[:.]", timestamp))
     return ((hours * 60 + minutes) * 60 + seconds) * 1000 + ms
 
 
-def check_file(file, script, spoken_at):
+def check_file(file, script, spoken_at, width=42):
     words, last_end, in_time = [], 0, 0
     cues = file.split("\n\n")[1:]
     for cue in cues:
@@ -116,7 +121,7 @@ def check_file(file, script, spoken_at):
         last_end = end_ms
         in_time += abs(start_ms - spoken_at[len(words)]) <= 400
         for line in map(html.unescape, lines):
-            assert len(line) <= 42, cue
+            assert len(line) <= width, cue
             words += line.split()
     assert words == script.replace("`", "").split()
     assert file.count("git commit --amend") == script.count("git commit --amend")
@@ -171,6 +176,11 @@ def check_most_lessons(token):
     longer = {"scripts": [{"lesson": "0", "text": "palavra " * 1001}]}
     assert refusal(token, "POST", course + "/scripts", longer) == "course_full"
 
+    before = call(token, "GET", course + "/lessons")["lessons"]
+    set_limits("limits of most lessons", token, course, line_characters=16)
+    after = call(token, "GET", course + "/lessons")["lessons"]
+    assert all(old["draft"] != new["draft"] for old, new in zip(before, after, strict=True))
+
 
 def main():
     server = start()
@@ -200,6 +210,14 @@ def main():
             check_file(call(ana, "GET", f"{course}/lessons/{n:02}/draft.vtt"), scripts[n], spoken_at[n])
 
         check_corrections(ana, course + "/lessons/01", transcripts[1])
+
+        accepted = call(bia, "GET", lesson + "/captions.vtt")
+        set_limits("limits of whole course", ana, course, line_characters=24)
+        assert call(bia, "GET", lesson + "/captions.vtt") == accepted
+        for n in range(LESSONS):
+            file = call(ana, "GET", f"{course}/lessons/{n:02}/draft.vtt")
+            check_file(file, scripts[n], spoken_at[n], width=24)
+
         timed("delete", ana, "DELETE", course)
         check_most_lessons(ana)
         server.terminate()
