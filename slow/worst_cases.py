@@ -48,5 +48,17 @@ try:
     course = add_course(ana, restarted)
     upload("restarts", ana, course, ["a " + "x " * 198 + "fim"] * LESSONS)
     set_limits("their limits", ana, course, line_characters=16)
+
+    # These scripts take many uploads, and their drafts are 400 MB in one change.
+    course = add_course(ana, [transcripts[0][:1]] * 200)
+    for n in range(200):
+        script = {"lesson": f"{n:02}", "text": ("a" * 999 + " ") * 1000}
+        call(ana, "POST", course + "/scripts", {"scripts": [script]})
+    set_limits("limits of the longest scripts", ana, course, agreement_percent=0)
+    lessons = call(ana, "GET", course + "/lessons")
+    server.kill()
+    server.wait()
+    server = start()
+    assert call(ana, "GET", course + "/lessons") == lessons
 finally:
     server.kill()

@@ -1,6 +1,7 @@
 // The route by which the teacher changes a course's limits. Like an upload, it builds drafts in a
 // read, and saves them in one change if their lessons are still as they were.
 import json { Json }
+import system
 import server/http { Request, Response, SignedIn }
 import server/saved_state
 import server/verbs { Verbs }
@@ -12,8 +13,11 @@ import ./limits { Limits, LineWidth, ReadingSpeed }
 import ./state { database, State }
 import ./uploads { Built }
 
+// Unlike an upload, this can't be sent in parts, so it has to have room for the largest course.
+const route_options = http.Options { cpu: 60s, memory: system.no_limit, time_limit: 10m }
+
 pub fn add_routes(edit router: http.Router<Text>) {
-  router.with(uploads.route_options, group => group.write("PATCH /courses/:course", patch_course))
+  router.with(route_options, group => group.write("PATCH /courses/:course", patch_course))
 }
 
 data LimitsChange {

@@ -1292,23 +1292,24 @@ test "whatever races with a change of limits, every draft follows the course's" 
   })
 }
 
-test "changes of limits and a correction at the same time take turns, so none is lost"
+test "the teacher's changes of limits, corrections and uploads take turns, so none is lost"
     with scenarios {
   with_server(() => {
     (ana, _, course, lesson) = react_lesson()
     _ = correct(ana, lesson, 0, 0, [cue(0, 3000, "Agora a gente importa o")])
-    path = correction_path(ana, lesson)
-    statuses = simulate(only: [], () => tasks.map_index(3, i => match i {
+    (path, text) = (correction_path(ana, lesson), "{react_script} Fim.")
+    statuses = simulate(only: [], () => tasks.map_index(4, i => match i {
       0 => set_limits(ana, course, narrower).status()
       1 => set_limits(ana, course, `"agreement_percent":0`).status()
+      2 => post_scripts(ana, course, [("aula-01", text)]).status()
       else => ana.delete(path).status()
     }))
 
-    expect statuses == [200, 200, 204]
+    expect statuses == [200, 200, 200, 204]
     expect ana.get(course).json_at("limits") == limits_json(32, 17, 0)
     chosen = limits.Limits { line_characters: 32, agreement_percent: 0 }
     expect ana.get("{lesson}/draft").text_at("id")
-      == draft.build(react_script, paced(react_heard), chosen).id
+      == draft.build(text, paced(react_heard), chosen).id
   })
 }
 
@@ -1329,21 +1330,25 @@ test "limits that stay the same never get in an upload's way" with scenarios {
 
 test "a change of limits that has waited a minute for its turn is refused" with scenarios {
   with_server(() => {
-    (teacher, _, course, lesson) = react_lesson()
-    (ana, other) = (teacher.with_timeout(5m), add_course(teacher))
-    before = all_shown(ana, course, lesson)
+    ana = sign_up("ana").with_timeout(5m)
+    paths = List.filled_by(5, _ => add_course(ana))
 
-    // On a slow disk, this upload has the turn for over a minute.
-    set_disk_fault(:slow(70s))
-    replies = tasks.map_index(2, i => {
-      if i == 0 { return put_transcript(ana, other, "aula-01", "bom dia") }
-      wait(1s)
-      set_limits(ana, course, narrower)
+    // On a slow disk, the first few of these take over a minute together.
+    set_disk_fault(:slow(25s))
+    began = Clock.monotonic()
+    replies = tasks.map_index(paths.size, at => {
+      reply = set_limits(ana, paths[at], narrower)
+      if reply.status() == 429 { expect Clock.monotonic() - began >= 1m }
+      reply
     })
 
     set_disk_fault(:ok)
-    expect replies[1].status() == 429 and replies[1].text_at("error") == "uploads_waiting"
-    expect all_shown(ana, course, lesson) == before
+    expect replies.any(reply => reply.status() == 429)
+    for at, reply in replies {
+      is_saved = reply.status() == 200
+      expect is_saved or (reply.status() == 429 and reply.text_at("error") == "uploads_waiting")
+      expect ana.get(paths[at]).int_at("limits.line_characters") == if is_saved { 32 } else { 42 }
+    }
   })
 }
 
