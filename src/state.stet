@@ -181,9 +181,32 @@ pub fn State.put_limits(
   limits: Limits,
   rebuilt: Map<Text, Frozen<Sourced>>,
 ) {
+  claim @courses.row(reader.owner)?.limits == limits
+  claim every lesson_id: Text { @has_true_draft(reader, (reader.owner, lesson_id)) }
+
+  // No draft is lost, and no other course is touched.
+  claim every key: (Text, Text) {
+    if key.0 == reader.owner {
+      (@drafts.row(key) is none) == ((old @drafts).row(key) is none)
+    } else {
+      identical(@drafts.row(key), (old @drafts).row(key))
+    }
+  }
+
+  claim @courses.differs_only_at(old @courses, reader.owner)
+  claim identical(self, State { ..old self, courses: @courses, drafts: @drafts })
+
   course = @courses.get(reader.owner) else panic("a reader's course exists")
   @courses.put(reader.owner, Course { ..course, limits })
-  for (_, lesson_id) in @drafts.keys_in(:under(reader.owner)) {
+  keys = @drafts.keys_in(:under(reader.owner))
+  for done, (_, lesson_id) in keys {
+    invariant every at in 0..done { @has_true_draft(reader, keys[at]) }
+    invariant every key: (Text, Text) {
+      keys.has(key) or identical(@drafts.row(key), (old @drafts).row(key))
+    }
+
+    invariant every key in keys { @drafts.row(key) is not none }
+
     built = rebuilt.get(lesson_id) else panic("every draft is rebuilt with its course's limits")
     @put_draft(reader, lesson_id, built)
   }
