@@ -67,6 +67,7 @@ course's teacher alone. A refusal looks like `{"error":"open_passages","message"
 | `POST /logout`, `DELETE /me` | | Ends the session, or deletes the account and its courses. Deleting needs `password` from ten minutes after logging in |
 | `POST /courses` | `title`, and optional `limits` with `line_characters`, `characters_per_second` and `agreement_percent` | Creates a course |
 | `GET /courses`, `GET C`, `DELETE C`* | | Lists, shows or deletes courses |
+| `PATCH C`* | `limits`, with any of those three | Changes the limits, and rebuilds all of the course's drafts |
 | `POST C/assistants`* | `name` | Adds an assistant |
 | `GET C/assistants`, `DELETE C/assistants/:member`* | | Lists or removes them. An assistant may remove themselves |
 | `PUT L/transcript` | `words`, each with `text`, `start_ms` and `end_ms` | Creates a lesson, or replaces its transcript and rebuilds its draft |
@@ -123,6 +124,19 @@ An upload keeps a correction if the captions that it replaced are built again wi
 times, and its own are still allowed there. Otherwise it drops the whole correction for good, and the
 draft's `dropped_corrections` lists the start of its first caption until the lesson is accepted.
 
+## Changing the limits
+
+    curl -s -X PATCH $course -H "$ana" --json '{"limits":{"line_characters":32}}'
+
+`line_characters` may be 16 to 120, `characters_per_second` 1 to 100, and `agreement_percent` 0 to
+100. A limit that's left out stays, and if all of them would, nothing changes. The reply is the course.
+
+Every draft is cut and flagged again at once, all or none, as if its script had been uploaded again.
+So a passage that comes out the same keeps its review, and accepted captions stay until the teacher
+accepts others. **A correction whose built captions are now cut differently is dropped,** and listed,
+and going back to the old limits brings back neither it nor a review. The change takes its turn among
+the teacher's uploads, and may get their 429 `uploads_waiting` or 409 `lesson_changed`.
+
 ## What's proved, and what's only tested
 
 **Proved of every draft that's built,** with or without corrections (src/draft.stet):
@@ -160,7 +174,8 @@ draft's `dropped_corrections` lists the start of its first caption until the les
   change's reply (src/uploads.stet). That the change holds what was uploaded, that a refusal saves
   nothing, and the 429 after a minute's wait, are only tested. After a crash or a failed sync, an
   upload that got no answer or a 5xx may have been saved. The same goes for making or removing a
-  correction (src/correcting.stet), whose 429 has no test of its own.
+  correction (src/correcting.stet), whose 429 has no test of its own, and for changing the limits
+  (src/limit_changes.stet).
 
 **Where the proofs stop.** They're about calls that return, so they don't rule out a panic or running
 out of time. They trust the library's sign-in and store, and its way of splitting text into lines and
@@ -168,19 +183,23 @@ words and of counting characters. They take the alignment as given: which words 
 a pair agrees, and the times of words that weren't heard.
 
 **Checked on every change to the data** (src/state.stet), whichever route makes it:
-- Only a course's members upload to it, and only its teacher reviews passages or deletes lessons.
+- Only a course's members upload to it, and only its teacher changes its limits, reviews passages or
+  deletes lessons.
 - Accepted captions change only when the teacher accepts the current draft with all its passages
   approved, or deletes the lesson.
 - A review is of a passage in the current draft, and is dropped just when that passage goes.
 - Corrected captions stay as they are, unless their whole correction goes and is listed as dropped.
-  Only the teacher can get around that, in a change that leaves the script and the transcript alone.
-  Only the teacher takes one off that list, in a change that leaves the current draft accepted.
+  Only the teacher can get around that, in a change that leaves the script, the transcript and the
+  limits alone. Only the teacher takes one off that list, in a change that leaves the current draft
+  accepted.
 - A lesson's summary fits its transcript and its draft. Its rows are deleted together, and with their
-  course. A course's limits never change.
+  course.
 - A saved draft is the one that's built from its script, the saved transcript and the course's limits,
-  with some corrections. Routes have only two ways to save a draft or a transcript, and both compare
-  the transcript and the limits that the draft was built from with what's saved. It's proved that
-  this comparison is enough.
+  with some corrections. Routes have only three ways to save a draft, a transcript or new limits, and
+  all compare the transcript and the limits that a draft was built from with what's saved. It's proved
+  that this comparison is enough.
+- New limits are saved together with all of the course's drafts, or not at all. It's proved that this
+  step leaves each of them built with those limits, loses none, and touches no other course.
 
 Rows that an earlier release saved aren't checked until they change.
 
@@ -193,7 +212,10 @@ Rows that an earlier release saved aren't checked until they change.
 - which words are inside doubled marks (src/code_spans.stet) and the library's part in reading a
   script, both against a plain model, and reading a whole WebVTT file back
 - which corrections are refused and why, that an allowed one is listed as it was sent, how they're
-  joined and removed, and which ones an upload keeps. Those are compared with a plain model
+  joined and removed, and which ones an upload or a change of limits keeps. Those are compared with a
+  plain model
+- that a change of limits saves the numbers that were sent, rebuilds each draft from its own script,
+  and changes nothing if they're the same
 - the JSON replies, that an id changes with what the teacher sees, and that valid requests succeed. A
   lesson's reviews, status and accepted captions are compared with a plain model
 - that no route's reply tells an outsider anything about a course
@@ -204,3 +226,8 @@ that upload took 2 to 3 seconds, or 13 to 26 for another lesson's scripts or a c
 Input that's made to be as costly as possible took a minute. Those are in slow/worst_cases.py. A
 correction aligns its lesson twice, which took half a second for 50,000 words, or 2 to 3 seconds if
 the script was badly matched.
+
+A change of limits takes as long as uploading the whole course. Other writers wait while it's saved,
+which took over a second with a caption for each word. It may run for ten minutes, and use whatever
+memory the server has: a thousand scripts of 1 MB each took half a minute and 9 GB. With too little
+memory, it gets a 5xx.
