@@ -140,47 +140,47 @@ the teacher's uploads, and may get their 429 `uploads_waiting` or 409 `lesson_ch
 ## What's proved, and what's only tested
 
 **Proved of every draft that's built,** with or without corrections (src/draft.stet):
-- A script is refused just if it has no words, over 50,000, a control character or an unclosed mark.
-- Its captions have every word of the script, without the marks, exactly once and in order.
+- The captions have every word of the script, without its backticks, exactly once and in order.
 - Each caption ends after it starts, and no two overlap in time.
-- No line or caption begins between two words that are inside one pair of single marks, or that were
-  found to be inside doubled ones. On a line without doubled backticks, those in single marks are the
-  only words that are tied together. Which others are tied on a line that has some is only tested.
-- Its corrected captions are just those of the corrections that it lists, with their times and their
-  words on each line. Every other caption is a built one, as it would be without corrections.
-- A built caption appears with its first word, or when the built one before it goes if that's later.
-  It goes a second after its last word, or when the next word starts if that's sooner, but lasts at
-  least a millisecond.
+- A code name in single backticks is never split between lines or captions. Nor is one that was found
+  in doubled backticks, but finding those is only tested.
+- The corrected captions have just the times and lines of the corrections that the draft lists. Every
+  other caption is a *built* one, as it would be without corrections.
+- A built caption appears with its first word, or once the built one before it has gone. It goes a
+  second after its last word, or when the next word starts if that's sooner, but lasts at least a
+  millisecond.
 - Outside a code name, a built caption ends at a blank line, and wherever its next word is 2 seconds
   or more away. It has at most 7 seconds of speech, unless it's one word or code name.
-- A caption is in a flagged passage just if it's too fast or has a long line, or is a built one that
-  agrees too little or has an unsure word. Each passage is a whole run of such captions, and has their
-  flags and no others.
+- A caption is flagged if it's too fast or has a long line, and a built one also if it agrees too
+  little or has an unsure word. No other is flagged. A passage is a whole run of flagged captions, and
+  has just their flags.
+- No draft is built from a script that has no words, over 50,000, a control character, or a line with
+  an odd number of backticks. Any other script gives one. So a doubled backtick that's never closed
+  isn't refused, and marks nothing.
 
 **Proved of the steps around that:**
-- A word's width is its number of characters, as the library counts them (src/script.stet).
+- A word's width is its number of characters (src/script.stet).
 - A written word that's matched with transcribed words starts with the first of them and ends with
-  the last, and there's no long pause between them. Agreement counts each transcribed word once
-  (src/timing.stet).
-- The WebVTT file has one cue for each caption, with its times and lines, and nothing else. Each time
-  reads back exactly. So does each line, and nothing in it can be taken for a tag or a cue's arrow
-  (src/webvtt.stet).
-- A route can only open a lesson's stored rows for the teacher or an assistant of its course. The
-  check lets each of them do just what their role allows, and gives everyone else the same 404,
-  whether or not the course exists (src/access.stet).
-- A route only builds a draft to save after waiting for a turn (src/main.stet). That an account has
-  one turn at a time, and so leaves memory for the others, is only tested (test/crowd.py).
-- An upload's route succeeds just if the store says that its change was saved, and then gives that
-  change's reply (src/uploads.stet). That the change holds what was uploaded, that a refusal saves
-  nothing, and the 429 after a minute's wait, are only tested. After a crash or a failed sync, an
-  upload that got no answer or a 5xx may have been saved. The same goes for making or removing a
-  correction (src/correcting.stet), whose 429 has no test of its own, and for changing the limits
-  (src/limit_changes.stet).
+  the last, and there's no long pause between them. Each transcribed word is counted in just one
+  caption's total for agreement (src/timing.stet).
+- A WebVTT file has one cue for each caption, and nothing else. Its times and lines read back exactly,
+  and no text can be taken for a tag or a cue's arrow (src/webvtt.stet).
+- A lesson can only be read for its course's teacher or assistants. The access check allows just what
+  the caller's role does, and gives everyone else the same 404, whether or not the course exists
+  (src/access.stet).
+- A request waits for a turn before it builds a draft to save (src/main.stet).
+- An upload, a change of limits, or making or removing a correction succeeds just if the store says
+  that its change was saved (src/uploads.stet, src/limit_changes.stet, src/correcting.stet). After a
+  crash or a failed sync, one that got no answer or a 5xx may still have been saved.
 
-**Where the proofs stop.** They're about calls that return, so they don't rule out a panic or running
-out of time. They trust the library's sign-in and store, and its way of splitting text into lines and
-words and of counting characters. They take the alignment as given: which words are matched, whether
-a pair agrees, and the times of words that weren't heard.
+**Where the proofs stop:**
+- **It isn't proved that a caption is shown when its words were spoken.** The proofs take the
+  alignment as given: which words are matched, whether a pair agrees, and the times that are guessed
+  for words that weren't heard. So a caption can be many seconds off and have no flag, and guessed
+  times can carry one over a long pause. REVIEWS.md has examples of captions that are off.
+- They don't rule out a panic, or running out of time or memory.
+- They trust the library's sign-in and store, and how it splits text into lines and words and counts
+  characters.
 
 **Checked on every change to the data** (src/state.stet), whichever route makes it:
 - Only a course's members upload to it, and only its teacher changes its limits, reviews passages or
@@ -188,37 +188,41 @@ a pair agrees, and the times of words that weren't heard.
 - Accepted captions change only when the teacher accepts the current draft with all its passages
   approved, or deletes the lesson.
 - A review is of a passage in the current draft, and is dropped just when that passage goes.
-- Corrected captions stay as they are, unless their whole correction goes and is listed as dropped.
-  Only the teacher can get around that, in a change that leaves the script, the transcript and the
-  limits alone. Only the teacher takes one off that list, in a change that leaves the current draft
-  accepted.
-- A lesson's summary fits its transcript and its draft. Its rows are deleted together, and with their
-  course.
+- Only the teacher makes, changes or removes a correction. A new script, transcript or limit either
+  keeps a correction as it is, or drops all of it and lists it as dropped. It stays on that list until
+  the teacher accepts the lesson.
+- A lesson's summary fits its transcript and its draft. All of a lesson is deleted together, and with
+  its course.
 - A saved draft is the one that's built from its script, the saved transcript and the course's limits,
-  with some corrections. Routes have only three ways to save a draft, a transcript or new limits, and
-  all compare the transcript and the limits that a draft was built from with what's saved. It's proved
-  that this comparison is enough.
+  with some corrections. Saving compares that transcript and those limits with the ones that the draft
+  was built from, and it's proved that this is enough.
 - New limits are saved together with all of the course's drafts, or not at all. It's proved that this
-  step leaves each of them built with those limits, loses none, and touches no other course.
+  step leaves each of them built with those limits, loses none, and changes no other course's limits
+  or drafts.
 
-Rows that an earlier release saved aren't checked until they change.
+Data that an earlier release saved isn't checked until it changes.
 
 **Only tested:**
-- how well words are aligned, that a restarted sentence follows its last take, where words that weren't
+- how well words are aligned, that matches stay in order and share no word, where words that weren't
   heard are timed, which caption answers for speech that the script leaves out, and the heard text
   that's shown beside a passage
+- that a restarted sentence follows its last take. REVIEWS.md has cases where it doesn't
 - which of the allowed breaks are chosen, that only a single word or code name makes a long line, and
   that a caption is held up by at most a millisecond for each one before it
-- which words are inside doubled marks (src/code_spans.stet) and the library's part in reading a
-  script, both against a plain model, and reading a whole WebVTT file back
+- which words are kept together on a line that has doubled backticks, beyond those in single ones
+  (src/code_spans.stet), the library's part in reading a script, and reading a whole WebVTT file back
 - which corrections are refused and why, that an allowed one is listed as it was sent, how they're
   joined and removed, and which ones an upload or a change of limits keeps. Those are compared with a
   plain model
-- that a change of limits saves the numbers that were sent, rebuilds each draft from its own script,
-  and changes nothing if they're the same
-- the JSON replies, that an id changes with what the teacher sees, and that valid requests succeed. A
-  lesson's reviews, status and accepted captions are compared with a plain model
-- that no route's reply tells an outsider anything about a course
+- that valid requests succeed, that what's saved is what was sent, and that a refusal saves nothing
+- that a change of limits rebuilds each draft from its own script, and changes nothing if the limits
+  are the same
+- that each route asks the access check for the right role, and that no reply tells an outsider
+  anything about a course
+- the JSON replies, and that an id changes with what the teacher sees. A lesson's reviews, status and
+  accepted captions are compared with a plain model
+- that an account has one turn at a time, and so leaves memory for the others (test/crowd.py), and the
+  429 after a minute's wait. A correction's 429 has no test of its own
 - that races, crashes and disk faults lose nothing that was acknowledged
 
 test/course.py takes a course of a million words through the built server. On a four-core machine
