@@ -58,7 +58,7 @@ The rules allow each of these, but they could hurt.
 2. **Should a one-character edit drop a whole run of corrections?** I retimed all four captions of that
    lesson. An assistant then changed the last "." to "!", and all four were dropped, as one.
 3. **Should a caption be flagged when its words were heard twice and the choice is a guess?** These
-   are all 13 seconds or more off, with no flag:
+   are all over 12 seconds off, with no flag:
    - An aside passes for a retake. "Vamos salvar o arquivo. Esse é o React. Depois abra o terminal.",
      heard as "vamos salvar o arquivo esse é o riéqui … desculpa esse é o gato depois abra o terminal",
      shows "Esse é o React." at 15600, though it was said at 1600.
