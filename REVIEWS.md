@@ -73,3 +73,68 @@ The rules allow each of these, but they could hurt.
 5. **Is it all right that a course may be too large for its limits to change?** With
    `STET_MEMORY=384M`, a million-word course uploaded lesson by lesson, and then every `PATCH C` got
    503. With 768M it worked. Nothing was changed or lost.
+
+## 2027-01-07, second review, of commit 8dd11e6
+
+Three more bugs, all in timing. None loses data. The code is the same as in the review above.
+
+**Tried on the built server, with nothing else found:**
+- data from two earlier releases (7be63cb and f5c8e52), then corrected, given new limits and accepted.
+  Going back to those releases is refused
+- a log that's cut short or has a flipped bit, a file that can't grow, and a data folder that's linked,
+  replaced while in use or opened twice. A log that's cut after a kill starts from an earlier whole
+  change, and the server logs that it removed a torn end
+- million-word uploads and a change of limits beside 14 busy readers, a course of 1,000 lessons, a
+  SIGTERM during its change of limits, and deleting an account that has 30 million words
+- corrections with extreme times and odd whitespace, a deleted assistant's name taken by someone else,
+  odd JSON, nested marks, and other kinds of line ending
+- 30,000 small lessons with a sentence never spoken, an aside or misheard words, compared with when
+  each word was really said
+
+The limits, the times and "…" are as in the review above.
+
+### Bugs
+
+**1. A sentence that was never spoken takes the time of a similar one that was, with no flag.**
+- Script: "Esse aqui é o `Header` de novo. Esse aqui é o `useState` de novo. Esse aqui é o teste de
+  novo."
+- Heard: "esse aqui é o use state de novo … esse aqui é o teste de novo"
+- Right: the `useState` sentence is on screen from 0, where every word of it was heard. NOTES.md says
+  that the captions around words that were never spoken stay in time with the speech. It comes out
+  right if the first sentence is "Vamos abrir o `Header` com calma."
+- Got: "Esse aqui é o Header de novo." alone from 0 to 4150, so the viewer reads the wrong code name.
+  The `useState` sentence is shown from 15200, 15 seconds late. There's no passage, and the lesson is
+  `ready`. Of 6,000 lessons of sentences that open alike, with one never spoken, 715 had an unflagged
+  caption over 1.5 seconds off, and 236 of those had no passage at all.
+
+**2. In a passage that's said again, a one-word sentence keeps all those before it in the first take.**
+- Script: "Abra o terminal e entre na pasta do projeto. Depois instale todas as dependências com calma.
+  Pronto. Agora vamos rodar o servidor."
+- Heard: just those words, then "…", then all of them again
+- Right: the first two sentences start at 20800 and 24400, as they do with "Pronto, agora". NOTES.md
+  says that a sentence that's said again in full is timed by its last take. Its exception is for the
+  one-word sentence itself, and neither of these is one.
+- Got: they start at 0 and 3600, and the last sentence at 27600. Nothing is on screen while they're
+  said again. Only the caption that has "Pronto." is flagged. With ten sentences before it, six
+  unflagged captions were 45 seconds early.
+
+**3. A restart isn't followed if the sentence opens with a code name that ends in ! or ?.**
+- Script: "Abra o modelo. `save!` grava o registro no banco."
+- Heard: "abra o modelo save grava o … save grava o registro no banco"
+- Right: the second sentence starts at 14400, as it does with `save`. README.md says that an opening
+  that's repeated word for word takes its time from the repeat, and the ! is part of the name.
+- Got: "Abra o modelo. save!" from 0 to 2550, and "grava o registro no banco." from 14800. There's no
+  passage, and the lesson is `ready`. It's the same with `empty?`.
+
+Bug 2 of the review above also happens after a sentence in Markdown's bold, as in `**Abra o terminal.**`.
+
+### For the owner to decide
+
+1. **Should a transcribed word that's blank count as silence?** One is accepted, and if it spans a
+   pause, that's no longer a long pause, so rule 8 and `unsure_timing` don't apply. Take "Abra o
+   terminal do projeto. `useState` guarda o valor na tela.", heard as "abra o terminal do projeto é …
+   iuse esteite guarda o valor na tela". It shows `useState` from 14800, flagged. With a word whose
+   `text` is "" in the pause, it's shown from 2000 to 15200, and the lesson is `ready`.
+2. **Should a whole sentence that was never spoken always be flagged?** It isn't if it shares a caption
+   with enough words that agree. With "Vamos abrir o `Header` com calma." as the first sentence in
+   bug 1, that's shown, and the lesson is `ready`.
