@@ -89,7 +89,9 @@ Three more bugs, all in timing. None loses data. The code is the same as in the 
 - corrections with extreme times and odd whitespace, a deleted assistant's name taken by someone else,
   odd JSON, nested marks, and other kinds of line ending
 - 30,000 small lessons with a sentence never spoken, an aside or misheard words, compared with when
-  each word was really said
+  each word was really said. Besides bug 1, an unflagged caption was off in 153 of the 12,000 that
+  had speech to leave out. The six that I read were asides that pass for a retake, as in question 3
+  above. One of the 9,000 with misheard words had such a caption too, beside flagged ones
 
 The limits, the times and "…" are as in the review above.
 
