@@ -129,6 +129,34 @@ test "a transcript's times are checked, and a recognizer's extra fields are igno
   })
 }
 
+test "a blank transcribed word doesn't hide a long pause" with scenarios {
+  with_server(() => {
+    (_, bia, course) = staffed_course()
+    text = "Abra o terminal do projeto. `useState` guarda o valor na tela."
+    heard = paced("abra o terminal do projeto é … iuse esteite guarda o valor na tela")
+    blank = HeardWord { text: each("", " "), start_ms: 2350, end_ms: 14_400 }
+    expect put_words(bia, course, "aula-01", heard[..6] + [blank] + heard[6..])
+        .int_at("transcript_words")
+      == 13
+
+    _ = post_scripts(bia, course, [("aula-01", text)])
+    shown = bia.get("{course}/lessons/aula-01/draft")
+    expect shown.text_at("id") == draft.build(text, heard, limits.Limits {}).id
+    expect shown.json_at("passages.0.captions")
+      == json.encode([cue(14_800, 18_150, "useState guarda o valor na tela.")])
+    expect shown.json_at("passages.0.flags.unsure_timing") == "true"
+  })
+}
+
+test "a transcript that has only blank words is refused, and saves nothing" with scenarios {
+  with_server(() => {
+    (_, bia, course) = staffed_course()
+    blank = HeardWord { text: " ", start_ms: 0, end_ms: 350 }
+    expect put_words(bia, course, "aula-01", [blank]).status() == 400
+    expect bia.get("{course}/lessons").int_at("lessons.size") == 0
+  })
+}
+
 data Script is json.Json { lesson: Text, text: Text }
 
 fn post_scripts(client: TestClient, course: Str, scripts: [(Text, Text)]) -> Reply {
