@@ -11,7 +11,7 @@ import ./captions { Cue, cues_of }
 import ./helpers { cue, paced, react_heard, react_script, spoken, third_line }
 import ./draft
 import ./limits
-import ./transcript { HeardWord }
+import ./transcript { HeardText, HeardWord, Millis }
 
 fn with_server(scenario: fn()) { scenarios.run(main, scenario) }
 
@@ -154,6 +154,39 @@ test "a transcript that has only blank words is refused, and saves nothing" with
     blank = HeardWord { text: " ", start_ms: 0, end_ms: 350 }
     expect put_words(bia, course, "aula-01", [blank]).status() == 400
     expect bia.get("{course}/lessons").int_at("lessons.size") == 0
+  })
+}
+
+table Spacing | text: HeardText {
+  empty       | ""
+  space       | " "
+  controls    | "\t\r\n"
+  no_break    | "\u{a0}"
+  wide        | " \u{3000}\u{2003}"
+}
+
+// It goes before the word at `place`, counting round the transcript. Its times may be anything.
+data Blank { spacing: Spacing, place: u8, start_ms: Millis, end_ms: Millis }
+
+test "blank words in a transcript make no difference to its lesson" (blanks: List<Blank>)
+    with scenarios {
+  with_server(() => {
+    (ana, bia, course, lesson) = react_lesson()
+    before = all_shown(ana, course, lesson)
+    var words = paced(react_heard)
+    for Blank { spacing, place, start_ms, end_ms } in blanks {
+      words.insert(Int(place) % (words.size + 1), HeardWord {
+        text: spacing.text,
+        start_ms,
+        end_ms,
+      })
+    }
+
+    // The first draft is built from the upload, and the second from what that saved.
+    expect put_words(bia, course, "aula-01", words).status() == 200
+    expect all_shown(ana, course, lesson) == before
+    expect post_scripts(bia, course, [("aula-01", react_script)]).status() == 200
+    expect all_shown(ana, course, lesson) == before
   })
 }
 

@@ -163,6 +163,15 @@ def check_corrections(token, lesson, transcript):
     assert call(token, "GET", lesson + "/draft") == built
 
 
+def check_blanks(token, lesson, transcript):
+    """Blank words count toward no quota, even in a full lesson of a full course."""
+    before = call(token, "GET", lesson + "/draft")
+    words = [part for word in transcript for part in (word, dict(word, text=" "))]
+    timed("transcript with blanks", token, "PUT", lesson + "/transcript", {"words": words})
+    assert call(token, "GET", lesson + "/draft") == before
+    assert refusal(token, "PUT", lesson + "/transcript", {"words": words + transcript[-1:]}) == "bad_request"
+
+
 def check_most_lessons(token):
     course = "/courses/" + call(token, "POST", "/courses", {"title": "Git"})["id"]
     transcript = {"words": [{"text": "oi", "start_ms": 0, "end_ms": 86_400_000}]}
@@ -196,6 +205,7 @@ def main():
 
         lesson = course + "/lessons/00"
         timed("new transcript", bia, "PUT", lesson + "/transcript", {"words": transcripts[0]})
+        check_blanks(bia, lesson, transcripts[0])
         draft = timed("draft", ana, "GET", lesson + "/draft")
         print(f"{len(draft['passages'])} passages in {len(draft['captions'])} captions")
         for passage in draft["passages"]:
