@@ -34,6 +34,7 @@
 16. Only I change my course's limits, and a change reaches all of its lessons or none of them.
 17. A course whose limits I don't change keeps its captions, flags and ids, whatever limits another
     course gets. So does one whose limits I set to what they already are.
+18. Blank words in an uploaded transcript make no difference to the draft.
 
 ## Other rules
 - A code name is marked with backticks, as in Markdown, opened and closed on one line. The marks
@@ -53,7 +54,9 @@
   space, even in a code name. A blank line in a script starts a new built caption.
 - A script is refused if it has no words, a control character, or a line with an odd number of
   backticks.
-- A transcript's words have to be in order of their starts. They may overlap, or take no time.
+- A transcript's words have to be in order of their starts. They may overlap, or take no time. Blank
+  ones may be in any order and count toward no quota, but still have to be well formed. A zero-width
+  space counts as blank.
 - Words are compared without case, accents or punctuation. One written word may stand for up to four
   transcribed ones, and they agree if 70% of their letters are in common.
 - What a written word leaves on the other side of a long pause is free for another word, or is speech

@@ -83,6 +83,10 @@ course's teacher alone. A refusal looks like `{"error":"open_passages","message"
 A passage is flagged for `low_agreement` with the transcript, for being `too_fast` to read, for a
 `long_line`, or for `unsure_timing`. NOTES.md has the details and the quotas.
 
+A transcribed word that's empty or only whitespace is silence. It's left out when the transcript is
+uploaded, and a transcript that has no other words gets 400. One that an earlier release saved keeps
+its blank words, which can hide a pause, until it's uploaded again.
+
 A written word takes its time from just one side of a long pause, which is 2 seconds or more between
 two transcribed words. So if the teacher really paused in the middle of one, as in "use … state" for
 `useState`, it's shown on one side of the pause, and that may be either side. A code name of several

@@ -9,6 +9,9 @@ pub type HeardText = Text where it.size <= 200
 pub data HeardWord { text: HeardText, start_ms: Millis, end_ms: Millis }
 pub HeardWord is Json
 
+// Some recognizers fill their pauses with words that are empty, or only whitespace.
+pub fn HeardWord.is_silence(self) -> Bool { @text.is_blank() }
+
 // A silence of this length or more, from one word's end to the next one's start, is a long pause.
 pub const long_pause_ms = 2000
 
@@ -34,12 +37,14 @@ pub fn has_long_pause(words: [HeardWord], from: Size, to: Size) -> Bool {
 }
 
 // Returns the position of the first word that ends before it starts, or starts before the word
-// ahead of it does. Words may overlap or take no time, since recognizers do report those.
+// ahead of it does. Words may overlap or take no time, since recognizers do report those. Silence
+// may be anywhere.
 pub fn find_out_of_order(words: [HeardWord]) -> Size? {
+  var last_start_ms = 0
   for at, word in words {
-    if word.end_ms < word.start_ms or (at > 0 and word.start_ms < words[at - 1].start_ms) {
-      return at
-    }
+    if word.is_silence() { continue }
+    if word.end_ms < word.start_ms or word.start_ms < last_start_ms { return at }
+    last_start_ms = word.start_ms
   }
 
   none

@@ -46,8 +46,28 @@ pub fn in_turn(caller: SignedIn<Text>, upload: fn() -> Response fails error.Erro
     else fail error.new(429, "your other uploads are still running", code: "uploads_waiting")
 }
 
-type HeardWords = List<HeardWord> where 1 <= it.size <= max_lesson_words
-data NewTranscript is Json { words: HeardWords }
+data NewTranscript is Json { words: List<HeardWord> }
+
+type SpokenWords = List<HeardWord> where 1 <= it.size <= max_lesson_words
+
+// Returns the words to save, which leave out silence so that it can't hide a pause.
+fn NewTranscript.spoken_words(self) -> SpokenWords {
+  spoken = error.check_field(
+    "words",
+    SpokenWords.of(@words.filter(word => not word.is_silence())),
+    "must have 1 to 50000 items that aren't blank",
+  )
+
+  if transcript.find_out_of_order(@words) is some(at) {
+    refusal = error.bad_request(
+      "ends before it starts, or starts before the previous word",
+      code: "out_of_order",
+    )
+    fail error.with_field(refusal, "words[{at}]")
+  }
+
+  spoken
+}
 
 fn put_transcript(
   caller: SignedIn<Text>,
@@ -62,19 +82,12 @@ fn put_transcript(
     succeeds and identical(result, reply)
   }
 
-  if transcript.find_out_of_order(new.words) is some(at) {
-    refusal = error.bad_request(
-      "ends before it starts, or starts before the previous word",
-      code: "out_of_order",
-    )
-    fail error.with_field(refusal, "words[{at}]")
-  }
-
+  words = new.spoken_words()
   in_turn(caller, () => {
     (version, rebuilt, dropped) = database.read(request, state => {
       viewer = access.viewer_for(state, caller, course)
       built = viewer.row(state.drafts, lesson).map(saved => {
-        Frozen.of(build(saved.script, new.words, viewer.course.limits, saved.corrections) catch _ {
+        Frozen.of(build(saved.script, words, viewer.course.limits, saved.corrections) catch _ {
           panic("a saved script is valid")
         })
       })
@@ -87,10 +100,10 @@ fn put_transcript(
     database.write(request, caller, (state, tx) => {
       viewer = access.writer_for(state, tx, course, :upload)
       check_unchanged(viewer.row(state.lessons, lesson), version)
-      viewer.put_transcript(edit state, lesson, new.words, rebuilt)
+      viewer.put_transcript(edit state, lesson, words, rebuilt)
       save_lesson(edit state, viewer, lesson, Lesson {
         version: tx.new_id(),
-        transcript_words: new.words.size,
+        transcript_words: words.size,
         draft: rebuilt.map(built => DraftSummary.of(built.draft)),
         dropped_corrections: dropped,
       })
