@@ -244,6 +244,20 @@ test "an opening that the script has twice is shown twice" {
     == [(0, "Agora vamos."), (12_800, "Agora vamos criar o componente de botão.")]
 }
 
+test "a restart is followed after a sentence in quotes, bold or italics" {
+  quoted =
+    each("“Tudo certo.”", "‘Tudo certo.’", "«Tudo certo.»", "**Tudo certo.**", "_Tudo certo._")
+  heard = "aparece tudo certo vamos rodar … vamos rodar o teste agora"
+  expect starts("Aparece {quoted} Vamos rodar o teste agora.", heard)
+    == [(0, "Aparece {quoted}"), (14_000, "Vamos rodar o teste agora.")]
+}
+
+test "a code name's own star doesn't end a sentence" {
+  heard = "abra o modelo java util traz todas … java util traz todas as classes"
+  expect starts("Abra o modelo. `java.util.*` traz todas as classes.", heard)
+    == [(0, "Abra o modelo."), (14_800, "java.util.* traz todas as classes.")]
+}
+
 // These limits flag as little as any can.
 const lax = Limits { line_characters: 120, characters_per_second: 100, agreement_percent: 0 }
 
