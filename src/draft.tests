@@ -258,6 +258,29 @@ test "a code name's own star doesn't end a sentence" {
     == [(0, "Abra o modelo."), (14_800, "java.util.* traz todas as classes.")]
 }
 
+// When each word is timed, if the second sentence is started again after `ending`.
+fn times_after(ending: Str) -> List<Int> {
+  heard = paced("aparece tudo certo vamos rodar … vamos rodar o teste agora")
+  timing.carry_over(script.parse("Aparece tudo {ending} Vamos rodar o teste agora."), heard)
+    .map(it => it.start_ms)
+}
+
+const closers: List<Char> = "\"'”’»›“‘«)]}>）」』⟩*_".char_list()
+
+test "a sentence ends, or goes on, in the same way whichever closers follow its last mark" (
+  drawn: List<u8>,
+) {
+  last = each("certo.", "certo!", "certo?", "certo…", "certo,", "certo", "`certo`.", "`certo.*`")
+  closing = drawn.map(at => "{closers[Int(at) % closers.size]}").join("")
+  expect times_after("{last}{closing}") == times_after(last)
+}
+
+test "a star, an underscore or a brace in a code name closes no sentence, however it's marked" {
+  name = each("certo.*", "certo._", "\{certo...}", "certo<?>")
+  (mark, padding) = (each("`", "``"), each("", " "))
+  expect times_after("{mark}{padding}{name}{padding}{mark}") == times_after("`certo`")
+}
+
 // These limits flag as little as any can.
 const lax = Limits { line_characters: 120, characters_per_second: 100, agreement_percent: 0 }
 
