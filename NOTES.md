@@ -52,6 +52,9 @@
   an assistant by name, without asking them. The assistant may leave.
 - A word is what stands between whitespace, with its punctuation. Any run of whitespace becomes one
   space, even in a code name. A blank line in a script starts a new built caption.
+- A sentence ends at a blank line, or with `.`, `!`, `?` or `…` and any closing quotes, brackets, `*`
+  or `_`. Of the closers that are part of a code name, only `"`, `'`, `”`, `)` and `]` count, so
+  `java.util.*` ends none.
 - A script is refused if it has no words, a control character, or a line with an odd number of
   backticks.
 - A transcript's words have to be in order of their starts. They may overlap, or take no time. Blank

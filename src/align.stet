@@ -5,7 +5,7 @@
 // across a long pause. Then each sentence that was started again moves to its last take.
 import diff
 import ./likeness { Comparison, Pattern }
-import ./script { starts_sentence, Word }
+import ./script { Script }
 import ./transcript { HeardWord }
 
 // A shorter run, such as "a gente vai", is too often the same by chance.
@@ -33,8 +33,8 @@ pub fn Span.size(self) -> Size { @to - @from }
 pub data Match { heard: Span, agrees: Bool }
 
 // Returns the match of each word in `script`, or none for a word that wasn't heard.
-pub fn match_words(script: [Word], heard: [HeardWord]) -> List<Match?> {
-  claim result.size == script.size
+pub fn match_words(script: Script, heard: [HeardWord]) -> List<Match?> {
+  claim result.size == script.words.size
   claim every found in result {
     if found is some(it) {
       transcript.has_no_long_pause(heard, it.heard.from, it.heard.to)
@@ -42,23 +42,23 @@ pub fn match_words(script: [Word], heard: [HeardWord]) -> List<Match?> {
   }
 
   var aligner = Aligner {
-    script: script.map(word => likeness.key(word.text)),
+    script: script.words.map(word => likeness.key(word.text)),
     heard: heard_keys(heard),
   }
 
   aligner.matches =
-    aligner.align(Span { from: 0, to: script.size }, Span { from: 0, to: heard.size })
+    aligner.align(Span { from: 0, to: script.words.size }, Span { from: 0, to: heard.size })
 
   // This goes backward, since a sentence that moves may free speech that the one before it needs.
-  var to = script.size
-  for from in reverse 0..script.size {
-    if from > 0 and not starts_sentence(script, from) { continue }
+  var to = script.words.size
+  for from in reverse 0..script.words.size {
+    if from > 0 and not script.starts_sentence(from) { continue }
     aligner.follow_last_take(Span { from, to })
     to = from
   }
 
-  for second in 1..script.size {
-    if starts_sentence(script, second - 1) and not starts_sentence(script, second) {
+  for second in 1..script.words.size {
+    if script.starts_sentence(second - 1) and not script.starts_sentence(second) {
       aligner.rejoin_sentence(second - 1)
     }
   }

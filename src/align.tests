@@ -2,8 +2,8 @@ import random
 import ./helpers { spoken }
 
 // Unlike `script.parse`, this takes a text that has no words.
-fn written(text: Str) -> List<Word> {
-  text.words().map(word => Word { text: word, width: word.char_count(), gap: :space })
+fn written(text: Str) -> Script {
+  if text.is_empty() { Script { words: [], ends_sentence: [] } } else { script.parse(text) }
 }
 
 // Shows what each word of the script was heard as, with "?" after a pair that doesn't agree.
@@ -92,9 +92,9 @@ test "matches go forward when there are sentences and pauses too" (
   check_order(written(text), spoken(said))
 }
 
-fn check_order(script: [Word], heard: [HeardWord]) {
+fn check_order(script: Script, heard: [HeardWord]) {
   matches = match_words(script, heard)
-  expect matches.size == script.size
+  expect matches.size == script.words.size
   var reached = 0
   for found in matches {
     some(it) = found else continue

@@ -33,7 +33,10 @@ pub fn Draft.word_count(self) -> Size { @captions.sum(it => it.top.size + it.bot
 
 // The draft has those of the `wanted` corrections that still apply.
 pub fn build(text: Str, heard: [HeardWord], limits: Limits, wanted: [Correction] = []) -> Draft {
-  claim if succeeds { captions.words_in(result.captions) == script.parse(text) }
+  claim if succeeds {
+    captions.words_in(result.captions) == script.parse(text).words
+  }
+
   claim if succeeds { result.script == text }
   claim if succeeds {
     script.as_written(captions.words_in(result.captions)) == script.written_in(text.lines())
@@ -88,10 +91,10 @@ pub fn build(text: Str, heard: [HeardWord], limits: Limits, wanted: [Correction]
     passages.are_runs_of(result.flagged.map(it => it.passage), faults, result.captions.size)
   }
 
-  words = script.parse(text)
-  if words.size > max_lesson_words { fail TooManyWords {} }
+  parsed = script.parse(text)
+  if parsed.words.size > max_lesson_words { fail TooManyWords {} }
 
-  timed = timing.carry_over(words, heard)
+  timed = timing.carry_over(parsed, heard)
   Corrected { captions: cut, kept } = corrections.apply(wanted, captions.cut(timed, limits))
   flagged = passages.find(cut, timed, heard, limits)
     .map(passage => Flagged { id: passage_id(passage, cut), passage })

@@ -161,7 +161,7 @@ fn must_break_before(words: [TimedWord], at: Size) -> Bool {
 fn seam_after(words: [TimedWord], at: Size) -> Seam {
   timed = words[at]
   next = words.get(at + 1) else return :sentence
-  if timed.word.ends_sentence() or next.word.gap is :paragraph { return :sentence }
+  if timed.ends_sentence or next.word.gap is :paragraph { return :sentence }
   if timed.word.text.last_bytes(1) is "," | ";" | ":" { return :clause }
   if leans(timed) { return :leaning_word }
   if next.start_ms - timed.end_ms >= short_pause_ms { return :clause }

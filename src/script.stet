@@ -10,6 +10,9 @@ pub type Gap = space | paragraph | inside_code
 // number of characters that a viewer sees.
 pub data Word { text: Text, width: Size, gap: Gap }
 
+// `ends_sentence` has an entry for each word. That takes the marks to tell, so a Word can't.
+pub data Script { words: List<Word>, ends_sentence: List<Bool> }
+
 pub type Fault = unclosed_mark(line: Int) | control_character(line: Int) | no_words
 
 // What a script says, for the claims. A token is what stands between whitespace, with its marks.
@@ -74,15 +77,15 @@ pub spec fn is_valid(lines: [Str]) -> Bool {
   written_in(lines).size > 0 and every line in lines { is_valid_line(line) }
 }
 
-pub fn parse(text: Str) -> List<Word> {
+pub fn parse(text: Str) -> Script {
   claim succeeds == is_valid(text.lines())
-  claim if succeeds { result.size > 0 and result[0].gap is :paragraph }
-  claim if succeeds { as_written(result) == written_in(text.lines()) }
+  claim if succeeds { result.words.size > 0 and result.words[0].gap is :paragraph }
+  claim if succeeds { as_written(result.words) == written_in(text.lines()) }
   claim if succeeds {
-    every word in result { word.width == unicode.grapheme_count(word.text) }
+    every word in result.words { word.width == unicode.grapheme_count(word.text) }
   }
 
-  var words = List<Word>(), gap = Gap.paragraph
+  var words = List<Word>(), ends_sentence = List<Bool>(), gap = Gap.paragraph
   lines = text.lines()
   for index, line in lines {
     invariant (if words.is_empty() { gap } else { words[0].gap }) is :paragraph
@@ -95,24 +98,25 @@ pub fn parse(text: Str) -> List<Word> {
     if line.chars.any(is_control) { fail Fault.control_character(index + 1) }
 
     tokens = unicode.words(line)
-    line_words = parse_line(tokens, gap) else fail Fault.unclosed_mark(index + 1)
+    parsed = parse_line(tokens, gap) else fail Fault.unclosed_mark(index + 1)
     if tokens.is_empty() { gap = :paragraph }
-    if not line_words.is_empty() { gap = :space }
-    words.append(line_words)
+    if not parsed.words.is_empty() { gap = :space }
+    words.append(take parsed.words)
+    ends_sentence.extend(parsed.ends_sentence)
   }
 
   if words.is_empty() { fail Fault.no_words }
 
-  words
+  Script { words, ends_sentence }
 }
 
 // Returns none if a mark is left open. If it could close on a later line, one slip would swap code
 // and prose for the whole rest.
-fn parse_line(tokens: [Str], first_gap: Gap) -> List<Word>? {
+fn parse_line(tokens: [Str], first_gap: Gap) -> Script? {
   require first_gap is not :inside_code
   proved require every token in tokens { not token.is_empty() }
   claim (result is none) == is_inside_marks(tokens)
-  claim if result is some(words) {
+  claim if result is some(Script { words, .. }) {
     as_written(words) == written_on_line(tokens, doubled_ties(tokens), first_gap)
       and (words.size > 0) == (any token in tokens { unmarked(token).size > 0 })
       and (words.is_empty() or words[0].gap == first_gap)
@@ -120,7 +124,7 @@ fn parse_line(tokens: [Str], first_gap: Gap) -> List<Word>? {
   }
 
   continues = code_spans.continued_by(tokens)
-  var words = List<Word>(), gap = first_gap, is_in_code = false
+  var words = List<Word>(), ends_sentence = List<Bool>(), gap = first_gap, is_in_code = false
   for at, token in tokens {
     invariant is_in_code == is_inside_marks(tokens[..at])
     invariant gap == if words.is_empty() { first_gap } else { gap_after(tokens[..at]) }
@@ -136,29 +140,37 @@ fn parse_line(tokens: [Str], first_gap: Gap) -> List<Word>? {
 
     if continues[at] and not words.is_empty() { gap = :inside_code }
     words.push(Word { text: shown, width: Size(unicode.grapheme_count(shown)), gap })
+    ends_sentence.push(has_last_mark(token, is_in_code: continues.get(at + 1) == true))
     gap = if is_in_code { :inside_code } else { :space }
   }
 
-  if is_in_code { none } else { words }
+  if is_in_code { none } else { Script { words, ends_sentence } }
 }
 
 fn is_control(c: Char) -> Bool {
   c is '\u{0}'..='\u{1f}' | '\u{7f}'..='\u{9f}' and not c.is_space()
 }
 
-const closers = ascii_set("\"')]")
-
-pub fn Word.ends_sentence(self) -> Bool {
-  text = @text.trim_chars(closers).trim_suffix("”")
+// Whether a token ends with the mark that ends a sentence, apart from any closers. Fewer count
+// inside a code name, where they're likelier to be code, as in `java.util.*` or `{...}`.
+fn has_last_mark(token: Str, is_in_code: Bool) -> Bool {
+  unclosed = if is_in_code { token } else { unicode.split_suffix_where(token, is_closer).0 }
+  (text, _) = unicode.split_suffix_where(unclosed, c => c is '`' | '"' | '\'' | '”' | ')' | ']')
   text.last_bytes(1) is "." | "!" | "?" or text.ends_with("…")
+}
+
+// A quote that opens in one language closes in another.
+fn is_closer(c: Char) -> Bool {
+  c is '"' | '\'' | '>' | '*' | '_'
+    or unicode.category(c) is :close_punctuation | :final_punctuation | :initial_punctuation
 }
 
 // Whether the word at `at` is the first of a sentence. None starts inside a code name, such as
 // `find . -name`.
-pub fn starts_sentence(words: [Word], at: Size) -> Bool {
-  match words[at].gap {
+pub fn Script.starts_sentence(self, at: Size) -> Bool {
+  match @words[at].gap {
     :paragraph => true
-    :space => at == 0 or words[at - 1].ends_sentence()
+    :space => at == 0 or @ends_sentence[at - 1]
     :inside_code => false
   }
 }

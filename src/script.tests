@@ -1,7 +1,7 @@
 // Shows a space as itself, a gap inside a code name as "_", and a new paragraph as "¶".
 fn shown(text: Str) -> Text {
   var out = ""
-  for word in parse(text) {
+  for word in parse(text).words {
     out.add(match word.gap {
       :space => " "
       :paragraph => "¶"
@@ -71,7 +71,7 @@ test "a name's words are tied together, and no others, however Markdown lets it 
 }
 
 test "an accent adds no width, however it's encoded" {
-  expect parse("ação ac\u{327}a\u{303}o").map(word => word.width) == [4, 4]
+  expect parse("ação ac\u{327}a\u{303}o").words.map(word => word.width) == [4, 4]
 }
 
 test "a faulty script is refused, with the line" {
@@ -169,15 +169,15 @@ test "any script is read as a plain model reads it" (drawn: List<Symbol>) {
     }
   }
 
-  expect parse(symbols.map(it => it.spelled).join("")) == expected
+  expect parse(symbols.map(it => it.spelled).join("")).words == expected
 }
 
 test "no sentence starts inside a code name" {
-  words = parse("Rode `find . -name`. Pronto")
-  expect List.filled_by(5, at => starts_sentence(words, at)) == [true, false, false, false, true]
+  parsed = parse("Rode `find . -name`. Pronto")
+  expect List.filled_by(5, at => parsed.starts_sentence(at)) == [true, false, false, false, true]
 }
 
 test "a sentence ends with its punctuation, even inside quotes" {
-  words = parse("fim. viu?) “não!” então… console.log mas,")
-  expect words.map(word => word.ends_sentence()) == [true, true, true, true, false, false]
+  parsed = parse("fim. viu?) “não!” então… console.log mas,")
+  expect parsed.ends_sentence == [true, true, true, true, false, false]
 }

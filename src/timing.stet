@@ -1,6 +1,6 @@
 // Carries a transcript's timings over to a script's words.
 import ./align { Span }
-import ./script { starts_sentence, Word }
+import ./script { Script, Word }
 import ./transcript { HeardWord }
 
 // The pace that's assumed for words that weren't heard, which is that of ordinary speech.
@@ -11,6 +11,7 @@ const unheard_ms_per_character = 70
 // many of them agree with it. If it `is_unsure`, it may be timed on the wrong side of a long pause.
 pub data TimedWord {
   word: Word,
+  ends_sentence: Bool,
   start_ms: Int,
   end_ms: Int,
   heard: Span,
@@ -54,12 +55,13 @@ pub spec fn is_unsure(matches: [align.Match?], at: Int, heard: [HeardWord]) -> B
   not transcript.has_no_long_pause(heard, before, after + 1)
 }
 
-pub fn carry_over(words: [Word], heard: [HeardWord]) -> List<TimedWord> {
-  claim result.size == words.size and every at, timed in result { timed.word == words[at] }
+pub fn carry_over(script: Script, heard: [HeardWord]) -> List<TimedWord> {
+  claim result.size == script.words.size
+  claim every at, timed in result { timed.word == script.words[at] }
 
   // A word that was heard takes its time from transcribed words on one side of any long pause.
   claim every at, timed in result {
-    if align.match_words(words, heard).get(at) is some(some(it)) {
+    if align.match_words(script, heard).get(at) is some(some(it)) {
       transcript.has_no_long_pause(heard, it.heard.from, it.heard.to)
         and is_time_of(timed.start_ms, timed.end_ms, heard, it.heard)
     }
@@ -68,22 +70,23 @@ pub fn carry_over(words: [Word], heard: [HeardWord]) -> List<TimedWord> {
   // Agreement counts every transcribed word once, and only counts a match that agrees as agreeing.
   claim covers_once(result.map(timed => timed.heard), heard.size)
   claim every at, timed in result {
-    timed.agreeing_heard == match align.match_words(words, heard).get(at) {
+    timed.agreeing_heard == match align.match_words(script, heard).get(at) {
       some(some(it)) if it.agrees => it.heard.to - it.heard.from
       else => 0
     }
   }
 
   claim every at, timed in result {
-    timed.is_unsure == is_unsure(align.match_words(words, heard), at, heard)
+    timed.is_unsure == is_unsure(align.match_words(script, heard), at, heard)
   }
 
-  matches = align.match_words(words, heard)
-  times = times_of(words, matches, heard)
+  matches = align.match_words(script, heard)
+  times = times_of(script, matches, heard)
   spans = answered_for(matches, heard.size)
   unsure = find_unsure(matches, heard)
-  List.filled_by(words.size, at => TimedWord {
-    word: words[at],
+  List.filled_by(script.words.size, at => TimedWord {
+    word: script.words[at],
+    ends_sentence: script.ends_sentence[at],
     start_ms: times[at].start_ms,
     end_ms: times[at].end_ms,
     heard: spans[at],
@@ -124,7 +127,7 @@ fn find_unsure(matches: [align.Match?], heard: [HeardWord]) -> List<Bool> {
 
 data Period { start_ms: Int, end_ms: Int }
 
-fn times_of(words: [Word], matches: [align.Match?], heard: [HeardWord]) -> List<Period> {
+fn times_of(script: Script, matches: [align.Match?], heard: [HeardWord]) -> List<Period> {
   claim every at, found in matches {
     if found is some(it) {
       at < result.size and is_time_of(result[at].start_ms, result[at].end_ms, heard, it.heard)
@@ -135,11 +138,11 @@ fn times_of(words: [Word], matches: [align.Match?], heard: [HeardWord]) -> List<
   for at, found in matches {
     some(align.Match { heard: span, .. }) = found else continue
     start_ms = heard[span.from].start_ms
-    add_unheard(edit times, words, at, start_ms, transcript.follows_long_pause(heard, span.from))
+    add_unheard(edit times, script, at, start_ms, transcript.follows_long_pause(heard, span.from))
     times.push(Period { start_ms, end_ms: heard[span.to - 1].end_ms })
   }
 
-  add_unheard(edit times, words, words.size, none, is_long_pause: false)
+  add_unheard(edit times, script, script.words.size, none, is_long_pause: false)
   times
 }
 
@@ -147,7 +150,7 @@ fn times_of(words: [Word], matches: [align.Match?], heard: [HeardWord]) -> List<
 // They're squeezed to fit, since moving that word would put the captions out of time.
 fn add_unheard(
   edit times: List<Period>,
-  words: [Word],
+  script: Script,
   to: Size,
   next_start_ms: Int?,
   is_long_pause: Bool,
@@ -155,7 +158,7 @@ fn add_unheard(
   from = times.size
   if from == to { return }
 
-  characters = words[from..to].sum(word => word.width + 1)
+  characters = script.words[from..to].sum(word => word.width + 1)
   var start_ms = times.last()?.end_ms else 0, duration = characters * unheard_ms_per_character
 
   // What's left of the silence goes before the word at `resumes_at`.
@@ -164,8 +167,8 @@ fn add_unheard(
     start_ms = min(start_ms, next)
     duration = min(duration, next - start_ms)
     spare_ms = next - start_ms - duration
-    if is_long_pause or starts_sentence(words, from) {
-      resumes_at = first_to_lead_in(words, from, to)
+    if is_long_pause or script.starts_sentence(from) {
+      resumes_at = first_to_lead_in(script, from, to)
     }
   }
 
@@ -173,19 +176,19 @@ fn add_unheard(
   for at in from..to {
     if at == resumes_at { start_ms += spare_ms }
     word_start_ms = start_ms + duration * done / characters
-    done += words[at].width + 1
+    done += script.words[at].width + 1
     times.push(Period { start_ms: word_start_ms, end_ms: start_ms + duration * done / characters })
   }
 }
 
 // Returns the first word in `from..to` that belongs with the word at `to`, because it starts a
 // sentence or that word's code name. If none does, it returns `to`.
-fn first_to_lead_in(words: [Word], from: Size, to: Size) -> Size {
+fn first_to_lead_in(script: Script, from: Size, to: Size) -> Size {
   for at in from..to {
-    if starts_sentence(words, at) { return at }
+    if script.starts_sentence(at) { return at }
   }
 
-  name_start = words[from..=to].find_last_where(word => word.gap is not :inside_code)
+  name_start = script.words[from..=to].find_last_where(word => word.gap is not :inside_code)
   from + (name_start else return to)
 }
 

@@ -60,7 +60,8 @@ test "no written word lasts through a long pause, whatever was said" (
 // Says which stretch of speech each word is timed in, if all but the words in `dropped` are heard
 // and rightly matched. The stretches are ten seconds apart.
 fn stretches(text: Str, spoken_in: [Int], dropped: [Bool]) -> List<Int> {
-  words = script.parse(text)
+  parsed = script.parse(text)
+  words = parsed.words
   var heard = List<HeardWord>(), matches = List<align.Match?>.filled(words.size, none)
   for at, word in words {
     if dropped[at] { continue }
@@ -69,7 +70,7 @@ fn stretches(text: Str, spoken_in: [Int], dropped: [Bool]) -> List<Int> {
     heard.push(HeardWord { text: word.text, start_ms, end_ms: start_ms + 300 })
   }
 
-  times_of(words, matches, heard).map(period => (period.start_ms + 4000) / 10_000)
+  times_of(parsed, matches, heard).map(period => (period.start_ms + 4000) / 10_000)
 }
 
 test "a sentence keeps to its side of a long pause, whichever of its words weren't heard" {

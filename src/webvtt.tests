@@ -7,8 +7,8 @@ test "code that looks like markup is escaped" {
   caption = Caption {
     start_ms: 500,
     end_ms: 61_000,
-    top: script.parse("`<div>` e `&lt;`"),
-    bottom: script.parse("`-->`"),
+    top: script.parse("`<div>` e `&lt;`").words,
+    bottom: script.parse("`-->`").words,
   }
 
   expect write([caption])
