@@ -4,7 +4,7 @@ import collections
 import os
 import threading
 
-from course import add_course, call, join, make_lesson, refusal, start
+from course import LESSONS, add_course, call, join, make_lesson, refusal, start
 
 os.environ["STET_MEMORY"] = "1G"
 
@@ -60,6 +60,10 @@ def main():
     server = start()
     try:
         ana, caio = join("ana"), join("caio")
+        ordinary = add_lessons(caio, [make_lesson(seed)[:2] for seed in range(LESSONS)])
+        assert change_limits(caio, ordinary, 16), "an ordinary course was refused"
+        call(caio, "DELETE", ordinary)
+
         change_beside_uploads(ana, caio, add_lessons(caio, [(LONGEST_SCRIPT, ONE_WORD)] * 200))
     finally:
         server.kill()
