@@ -1,9 +1,7 @@
 # Notes
 
 ## Open questions
-- **Should a correction outlast a change of limits that cuts its captions differently?** For now the
-  change treats it as an upload does (rule 15). So shorter lines may drop a correction that would fit
-  them. It's listed as dropped, and setting the old limits again doesn't bring it back.
+None.
 
 ## Rules that must always hold
 1. My captions have every word of the corrected script, exactly once and in order.
@@ -35,6 +33,7 @@
 17. A course whose limits I don't change keeps its captions, flags and ids, whatever limits another
     course gets. So does one whose limits I set to what they already are.
 18. Blank words in an uploaded transcript make no difference to the draft.
+19. One account's change of limits leaves memory for other accounts' requests.
 
 ## Other rules
 - A code name is marked with backticks, as in Markdown, opened and closed on one line. The marks

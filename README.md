@@ -141,6 +141,13 @@ accepts others. **A correction whose built captions are now cut differently is d
 and going back to the old limits brings back neither it nor a review. The change takes its turn among
 the teacher's uploads, and may get their 429 `uploads_waiting` or 409 `lesson_changed`.
 
+**A course can be too large for its limits to change.** The change then gets 413 `course_too_large`,
+and saves nothing. That happens if the course has over 50 MB of scripts, or if rebuilding it could
+take the server past three quarters of its memory, where others' uploads would fail. An ordinary
+course of a million words needs 300 to 500 MB to be free below that mark, which a server with 1 GB has.
+The same course with a caption for each word needs about 800 MB. Any one change may also save at most
+256 MiB, or it gets 413.
+
 ## What's proved, and what's only tested
 
 **Proved of every draft that's built,** with or without corrections (src/draft.stet):
@@ -227,6 +234,8 @@ Data that an earlier release saved isn't checked until it changes.
   accepted captions are compared with a plain model
 - that an account has one turn at a time, and so leaves memory for the others (test/crowd.py), and the
   429 after a minute's wait. A correction's 429 has no test of its own
+- that a change of limits leaves memory for the others (test/crowded_limits.py, slow/large_courses.py).
+  What it needs is an estimate, from measurements
 - that races, crashes and disk faults lose nothing that was acknowledged
 
 test/course.py takes a course of a million words through the built server. On a four-core machine
@@ -236,6 +245,4 @@ correction aligns its lesson twice, which took half a second for 50,000 words, o
 the script was badly matched.
 
 A change of limits takes as long as uploading the whole course. Other writers wait while it's saved,
-which took over a second with a caption for each word. It may run for ten minutes, and use whatever
-memory the server has: a thousand scripts of 1 MB each took half a minute and 9 GB. With too little
-memory, it gets a 5xx.
+which took over a second with a caption for each word. It may run for ten minutes.

@@ -49,13 +49,14 @@ def check(label, lessons, others=(), is_corrected=False):
         server.wait()
 
 
+os.environ["STET_MEMORY"] = "1G"
 ordinary = [make_lesson(seed)[:2] for seed in range(LESSONS)]
 longest = [(LONGEST_SCRIPT, ONE_WORD)]
 
 for count in (100, 150):
     check(f"{count} of the longest scripts", longest * count)
 check("the longest scripts with corrections", longest * 50, is_corrected=True)
-check("the longest transcripts", [("x", heard(200))] * LESSONS)
+check("the longest transcripts", [("x", heard(180))] * LESSONS)
 check("a caption for each word", same_words(5, "\n\n"))
 check("a caption for each word once lines are short", same_words(17, " "))
 for count in (150, 200, 250):

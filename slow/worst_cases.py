@@ -9,6 +9,7 @@ import sys
 
 sys.path.insert(0, str(pathlib.Path(__file__).resolve().parent.parent / "test"))
 from course import LESSONS, add_course, call, correct, join, make_lesson, set_limits, start, upload
+from crowded_limits import LONGEST_SCRIPT, ONE_WORD, add_lessons, change_limits
 
 server = start()
 try:
@@ -49,11 +50,10 @@ try:
     upload("restarts", ana, course, ["a " + "x " * 198 + "fim"] * LESSONS)
     set_limits("their limits", ana, course, line_characters=16)
 
-    # These scripts take many uploads, and their drafts are 400 MB in one change.
-    course = add_course(ana, [transcripts[0][:1]] * 200)
-    for n in range(200):
-        script = {"lesson": f"{n:02}", "text": ("a" * 999 + " ") * 1000}
-        call(ana, "POST", course + "/scripts", {"scripts": [script]})
+    # A change of limits takes 50 MB of scripts, and not a byte more.
+    course = add_lessons(ana, [(LONGEST_SCRIPT, ONE_WORD)] * 50 + [("a", ONE_WORD)])
+    assert not change_limits(ana, course, 16)
+    call(ana, "DELETE", course + "/lessons/50")
     set_limits("limits of the longest scripts", ana, course, agreement_percent=0)
     lessons = call(ana, "GET", course + "/lessons")
     server.kill()

@@ -1,20 +1,28 @@
-// The route by which the teacher changes a course's limits. Like an upload, it builds drafts in a
-// read, and saves them in one change if their lessons are still as they were.
+// The route by which the teacher changes a course's limits. Like an upload, it builds drafts in
+// reads, and saves them in one change if their lessons are still as they were.
+import error
 import json { Json }
-import system
+import serving
 import server/http { Request, Response, SignedIn }
 import server/saved_state
 import server/verbs { Verbs }
 import ./access { Viewer }
 import ./courses
+import ./draft { Sourced }
 import ./lessons
 import ./likeness { Percent }
 import ./limits { Limits, LineWidth, ReadingSpeed }
 import ./state { database, State }
 import ./uploads { Built }
 
-// Unlike an upload, this can't be sent in parts, so it has to have room for the largest course.
-const route_options = http.Options { cpu: 60s, memory: system.no_limit, time_limit: 10m }
+// Unlike an upload, this can't be sent in parts, so it has time for a whole course.
+const route_options = http.Options { cpu: 60s, memory: 1 << 30, time_limit: 10m }
+
+// An ordinary course of a million words has under a fifth of this.
+const max_script_bytes = 50_000_000
+
+// Once this much of the server's memory is in use, the store refuses everyone's uploads.
+const full_percent = 75
 
 pub fn add_routes(edit router: http.Router<Text>) {
   router.with(route_options, group => group.write("PATCH /courses/:course", patch_course))
@@ -51,13 +59,7 @@ fn patch_course(
   }
 
   uploads.in_turn(caller, () => {
-    all_built = database.read(request, state => {
-      viewer = access.viewer_for(state, caller, course)
-      viewer.check_may(:manage)  // so that a whole course isn't built just to be refused
-      limits = change.limits.applied_to(viewer.course.limits)
-      if limits == viewer.course.limits { [] } else { rebuild_all(state, viewer, limits) }
-    })
-
+    all_built = rebuild_all(caller, request, course, change.limits)
     database.write(request, caller, (state, tx) => {
       viewer = access.writer_for(state, tx, course, :manage)
       limits = change.limits.applied_to(viewer.course.limits)
@@ -70,11 +72,56 @@ fn patch_course(
   })
 }
 
-fn rebuild_all(state: State, viewer: Viewer, limits: Limits) -> List<Built> {
-  lessons.ids(state, viewer).filter_map(id => {
-    text = try viewer.script(state, id)
-    uploads.build_one(state, viewer, id, text, limits, viewer.corrections(state, id))
+// A route's memory limit doesn't count the drafts that it holds, which are Frozen. So this builds
+// one at a time, and gives up as soon as saving them could fill the server.
+fn rebuild_all(
+  caller: SignedIn<Text>,
+  request: Request,
+  course: Str,
+  change: LimitsChange,
+) -> List<Built> {
+  (limits, ids) = database.read(request, state => {
+    viewer = access.viewer_for(state, caller, course)
+    viewer.check_may(:manage)  // so that a whole course isn't built just to be refused
+    wanted = change.applied_to(viewer.course.limits)
+    (wanted, if wanted == viewer.course.limits { [] } else { lessons.ids(state, viewer) })
   })
+
+  var all_built = List<Built>(), script_bytes = 0, saving_bytes = 0
+  for id in ids {
+    built = database.read(request, state => {
+      viewer = access.viewer_for(state, caller, course)
+      text = try viewer.script(state, id)
+      some(uploads.build_one(state, viewer, id, text, limits, viewer.corrections(state, id)))
+    }) else continue
+
+    script_bytes += built.sourced.draft.script.size
+    saving_bytes += memory_to_save(built.sourced)
+    if script_bytes > max_script_bytes {
+      fail error.new(413, "the course has over 50 MB of scripts", code: "course_too_large")
+    }
+
+    if serving.lasts_past(full_percent, pages: saving_bytes / 4096) {
+      fail error.new(413, "the server has too little free memory", code: "course_too_large")
+    }
+
+    all_built.push(built)
+  }
+
+  all_built
+}
+
+// Saving a draft was measured to take about three times the size of its row. This allows four, so
+// that there's some left for other requests.
+fn memory_to_save(sourced: Sourced) -> Int {
+  draft = sourced.draft
+
+  // The script's words are there again in the captions, and twice more if those are corrected. The
+  // transcript's may all be in passages.
+  text = draft.script.size * (if draft.corrections.is_empty() { 2 } else { 4 })
+    + sourced.heard.sum(word => word.text.size)
+  captions = draft.captions.size + draft.corrections.sum(it => it.replaced.size + it.captions.size)
+  4 * (text + 20 * draft.word_count() + 100 * captions)
 }
 
 fn save_all(edit state: State, viewer: Viewer, limits: Limits, all_built: [Built], version: Str) {

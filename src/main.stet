@@ -62,9 +62,8 @@ fn main() {
   // Check the settings first, since opening the data may upgrade it, and that can't be undone.
   http_config.validate(host)
 
-  // A whole course's drafts are saved in one change, so only its quotas limit that.
-  with saved_state.Store =
-      database.open(saved_state.Options { max_change_bytes: system.no_limit }) {
+  // A whole course's drafts are saved in one change.
+  with saved_state.Store = database.open(saved_state.Options { max_change_bytes: 256 << 20 }) {
     // Up to four cores serve requests. They share what's provided above, and each has its own
     // copy of anything that's created inside this call.
     cores.each(config.core_count(port), _ => {

@@ -1,5 +1,6 @@
 // These tests run the real server on a simulated network, disk and clock.
 import json
+import runtime
 import tasks
 import server/access_test { Customer }
 import server/request_search
@@ -1410,6 +1411,21 @@ test "a change of limits that has waited a minute for its turn is refused" with 
       expect is_saved or (reply.status() == 429 and reply.text_at("error") == "uploads_waiting")
       expect ana.get(paths[at]).int_at("limits.line_characters") == if is_saved { 32 } else { 42 }
     }
+  })
+}
+
+test "a change of limits is refused if memory is short, and saves nothing" with scenarios {
+  with_server(() => {
+    (ana, _, course, lesson) = react_lesson()
+    before = all_shown(ana, course, lesson)
+    runtime.simulate_memory_shortage(true)
+    refused = set_limits(ana, course, narrower)
+    expect refused.status() == 413 and refused.text_at("error") == "course_too_large"
+    expect set_limits(ana, course, `"line_characters":42`).status() == 200
+    expect all_shown(ana, course, lesson) == before
+
+    runtime.simulate_memory_shortage(false)
+    expect set_limits(ana, course, narrower).status() == 200
   })
 }
 

@@ -6,8 +6,6 @@ import threading
 
 from course import LESSONS, add_course, call, join, make_lesson, refusal, start
 
-os.environ["STET_MEMORY"] = "1G"
-
 ONE_WORD = [{"text": "a", "start_ms": 0, "end_ms": 350}]
 LONGEST_SCRIPT = ("a" * 999 + " ") * 1000
 
@@ -47,7 +45,7 @@ def change_beside_uploads(ana, caio, course):
     uploader = threading.Thread(target=keep_uploading)
     uploader.start()
     try:
-        saved = [change_limits(caio, course, width) for width in (16, 120, 17, 42)]
+        saved = [change_limits(caio, course, width) for width in (16, 100, 17, 42)]
         assert uploader.is_alive(), "an upload got no answer"
     finally:
         is_done.set()
@@ -57,6 +55,7 @@ def change_beside_uploads(ana, caio, course):
 
 
 def main():
+    os.environ["STET_MEMORY"] = "1G"
     server = start()
     try:
         ana, caio = join("ana"), join("caio")
