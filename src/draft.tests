@@ -258,6 +258,23 @@ test "a code name's own star doesn't end a sentence" {
     == [(0, "Abra o modelo."), (14_800, "java.util.* traz todas as classes.")]
 }
 
+// When the one caption that has `words` is on screen.
+fn on_screen(text: Str, heard: Str, words: Str) -> (Int, Int) {
+  [caption] = build(text, paced(heard), Limits {}).captions
+      .filter(it => it.lines().join(" ").contains(words))
+    else panic("not one caption")
+  (caption.start_ms, caption.end_ms)
+}
+
+test "a sentence that was said once doesn't move into the next one's abandoned take" {
+  text = "Agora salve o arquivo e abra o terminal. Rode o teste. Se falhar, rode o teste de novo."
+  heard = "agora salve o arquivo e abra o terminal rode o teste … se falhar rode o teste "
+    + "se falhar rode o teste de novo"
+  (start_ms, end_ms) = on_screen(text, heard, "Rode o teste.")
+  expect start_ms <= 3200 and 4350 <= end_ms <= 5350
+  expect on_screen(text, heard, "Se falhar,").0 == 18_400
+}
+
 // When each word is timed, if the second sentence is started again after `ending`.
 fn times_after(ending: Str) -> List<Int> {
   heard = paced("aparece tudo certo vamos rodar … vamos rodar o teste agora")
