@@ -263,3 +263,61 @@ test "an opening may be of any length" {
   found = positions(words.join(" "), (words[..450] + words).join(" "))
   expect found == List.filled_by(500, at => 450 + at)
 }
+
+// A lesson that's put together as it's spoken, so it knows where each written word was really said.
+type Recording { text: Text = "", heard: Text = "", truth: List<Int> = [] }
+
+// Adds speech that the script leaves out.
+fn Recording.say(edit self, speech: Str) { @heard.add(" {speech.replace("+", " ")}") }
+
+// Adds a part of the script, and its last take, which has "+" between the parts of a word.
+fn Recording.read(edit self, text: Str, speech: Str) {
+  @text.add(" {text}")
+  for word in speech.words() {
+    @truth.push(spoken(@heard).size)
+    @say(word)
+  }
+}
+
+fn Recording.check(self) { expect positions(@text, @heard) == @truth }
+
+// Text that's heard just as it's written.
+fn as_heard(text: Str) -> Text { text.words().map(word => likeness.key(word)).join(" ") }
+
+// A misheard word or a filler changes which of two equal runs the diff prefers.
+table Lead | written: Str            | heard: Str              | after: Str {
+  nothing  | ""                      | ""                      | ""
+  plain    | "Veja esse projeto."    | "veja esse projeto"     | ""
+  misheard | "Veja nosso React bem." | "veja nosso riéqui bem" | ""
+  filler   | "Veja esse projeto."    | "veja esse projeto"     | "né"
+}
+
+test "no sentence is matched in an abandoned take of the next, wherever that has its words" {
+  (text, heard) = each(
+    ("Pronto.", "pronto"),
+    ("Salve isso.", "salve isso"),
+    ("Rode o teste.", "rode o teste"),
+    ("Chame o `useState` aqui.", "chame o use+state aqui"),
+    ("Abra o modelo. Rode o teste.", "abra o modelo rode o teste"),
+  )
+
+  (opening, ending) = (each("Depois", "Se falhar,"), each("", "de novo"))
+  next = "{opening} {text.replace(".", "").lower_ascii()} {ending}".trim() + "."
+  next_heard = "{as_heard(opening)} {heard} {ending}".words().list()
+
+  var recording = Recording {}
+  lead = each(Lead.all)
+  recording.read(lead.written, lead.heard)
+  recording.say(lead.after)
+  recording.read(text, heard)
+  recording.say(each("", "…"))
+
+  // There are one or two abandoned takes, which may stop anywhere, or even be complete.
+  gap = each("", "não pera …")
+  for count in [each(0, next_heard.size - 1), each(1..=next_heard.size)] {
+    recording.say("{next_heard[..count].join(" ")} {gap}")
+  }
+
+  recording.read(next, next_heard.join(" "))
+  recording.check()
+}
