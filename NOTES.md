@@ -69,6 +69,9 @@ None.
   where it is.
 - A sentence that's said again in full is timed by its last take too, unless it's one word, or the
   next sentence opens with the same words. A restart in the middle of a sentence isn't followed.
+- Speech that repeats the next sentence's opening, give or take a word here and there, is an abandoned
+  take of that one if it has more than this sentence's own words. This sentence only stays in it if
+  half or more of its words there were heard nowhere else.
 - A retake that's heard worse than the abandoned take counts as reworded.
 - Other words need a repeat if fewer words would agree without it. They also do if the repeated words
   don't outnumber those that would be left unheard, or with a worse match than they have in or after

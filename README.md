@@ -100,8 +100,9 @@ stands in. Its caption is flagged for `unsure_timing`, whatever the course's lim
 If the teacher starts a sentence again, the last take counts. When the transcript repeats a sentence's
 opening word for word, directly before the rest of it, the opening takes its time from the repeat,
 with or without a pause, unless other written words need the repeat. The abandoned take is speech that
-the script leaves out. A reworded retake may still be timed by the first take, with no flag. So may
-one that has a filler between the opening and the rest.
+the script leaves out, and is no retake of the sentence before, even if it has that one's words. A
+reworded retake may still be timed by the first take, with no flag. So may one that has a filler
+between the opening and the rest.
 
 ## Correcting captions
 

@@ -3,6 +3,8 @@
 // Runs of words that are the same on both sides are anchors, which a diff finds quickly. Between
 // two anchors, a search pairs the words that are most alike. It never joins transcribed words
 // across a long pause. Then each sentence that was started again moves to its last take.
+part earlier_takes
+
 import diff
 import ./likeness { Comparison, Pattern }
 import ./script { Script }
@@ -43,6 +45,7 @@ pub fn match_words(script: Script, heard: [HeardWord]) -> List<Match?> {
 
   var aligner = Aligner {
     script: script.words.map(word => likeness.key(word.text)),
+    sentences: sentences_of(script),
     heard: heard_keys(heard),
   }
 
@@ -50,11 +53,9 @@ pub fn match_words(script: Script, heard: [HeardWord]) -> List<Match?> {
     aligner.align(Span { from: 0, to: script.words.size }, Span { from: 0, to: heard.size })
 
   // This goes backward, since a sentence that moves may free speech that the one before it needs.
-  var to = script.words.size
-  for from in reverse 0..script.words.size {
-    if from > 0 and not script.starts_sentence(from) { continue }
-    aligner.follow_last_take(Span { from, to })
-    to = from
+  for at in reverse 0..aligner.sentences.size {
+    aligner.follow_last_take(aligner.sentences[at])
+    aligner.leave_next_takes(aligner.sentences[at])
   }
 
   for second in 1..script.words.size {
@@ -64,6 +65,17 @@ pub fn match_words(script: Script, heard: [HeardWord]) -> List<Match?> {
   }
 
   aligner.matches
+}
+
+fn sentences_of(script: Script) -> List<Span> {
+  var sentences = List<Span>(), from = 0
+  for to in 1..=script.words.size {
+    if to < script.words.size and not script.starts_sentence(to) { continue }
+    sentences.push(Span { from, to })
+    from = to
+  }
+
+  sentences
 }
 
 // What the search knows of a transcribed word.
@@ -106,8 +118,25 @@ fn anchors(script: [Text], heard: [Text]) -> List<Anchor> {
 }
 
 // The keys of both sides, and the matches of the script's words.
-type Aligner { script: List<Text>, heard: List<HeardKey>, matches: List<Match?> = [] }
+type Aligner {
+  script: List<Text>,
+  sentences: List<Span>,
+  heard: List<HeardKey>,
+  matches: List<Match?> = [],
+}
   claim are_unbroken(@heard, @matches)
+
+fn Aligner.sentence_of(self, word: Size) -> Span {
+  @sentences[@sentences.partition_point(sentence => sentence.to <= word)]
+}
+
+// Replaces the matches of the words that start at `from`.
+fn Aligner.put(edit self, from: Size, matches: [Match?]) {
+  proved require are_unbroken(@heard, matches)
+  claim @heard == old @heard and @matches.size == old @matches.size
+
+  for at, found in matches { @matches[from + at] = found }
+}
 
 // Returns the matches of a part of the script within a part of the transcript.
 fn Aligner.align(self, script: Span, heard: Span) -> List<Match?> {

@@ -321,3 +321,38 @@ test "no sentence is matched in an abandoned take of the next, wherever that has
   recording.read(next, next_heard.join(" "))
   recording.check()
 }
+
+test "a sentence that was said again keeps its own last take, before an abandoned one of the next" {
+  heard = "rode o teste … rode o teste se falhar rode o teste … se falhar rode o teste de novo"
+  expect positions("Rode o teste. Se falhar, rode o teste de novo.", heard)[..3] == [3, 4, 5]
+}
+
+test "an abandoned take of the next sentence is left alone though a word was misheard" {
+  (heard, abandoned) = each(
+    ("rode o gato", "se falhar rode o teste"),
+    ("rode o teste", "si falhar rode o teste"),
+    ("rode o teste", "se calhar rode o teste"),
+    ("rode o teste", "se né falhar rode o teste"),
+  )
+
+  said = "{heard} … {abandoned} se falhar rode o teste de novo"
+  expect positions("Rode o teste. Se falhar, rode o teste de novo.", said)[..3] == [0, 1, 2]
+}
+
+test "only the first time counts as a sentence that the next one opens with" {
+  expect positions(
+    "Salve isso. Salve isso de novo.",
+    "né salve isso … salve isso salve isso de novo",
+  ) == [1, 2, 5, 6, 7, 8]
+}
+
+test "a filler doesn't turn a sentence into an abandoned take of the next" {
+  expect positions(
+    "Rode o teste. Agora rode o teste de novo.",
+    "agora rode o teste … agora rode o teste de novo",
+  ) == [1, 2, 3, 4, 5, 6, 7, 8, 9]
+  expect positions(
+    "Vamos salvar o arquivo. Então vamos abrir o arquivo.",
+    "vamos salvar o … então vamos salvar o arquivo então vamos abrir o arquivo",
+  )[..4] == [4, 5, 6, 7]
+}
