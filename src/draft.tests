@@ -275,6 +275,23 @@ test "a sentence that was said once doesn't move into the next one's abandoned t
   expect on_screen(text, heard, "Se falhar,").0 == 18_400
 }
 
+test "a passage that's said again is timed by its last take, with its one-word sentence" {
+  text = "Abra o terminal e entre na pasta do projeto. Depois instale todas as dependências com "
+    + "calma. Pronto. Agora vamos rodar o servidor."
+  once = text.replace(".", "").lower_ascii()
+  heard = "{once} … {once}"
+  expect on_screen(text, heard, "Abra o terminal").0 == 20_800
+  expect on_screen(text, heard, "Depois instale").0 == 24_400
+  (start_ms, end_ms) = on_screen(text, heard, "Pronto.")
+  expect start_ms <= 27_200 and 27_550 <= end_ms
+
+  expect on_screen(
+    "Abra o modelo. Pronto.",
+    "abra o modelo pronto … abra o modelo pronto",
+    "Abra",
+  ).0 == 13_600
+}
+
 // When each word is timed, if the second sentence is started again after `ending`.
 fn times_after(ending: Str) -> List<Int> {
   heard = paced("aparece tudo certo vamos rodar … vamos rodar o teste agora")
