@@ -356,3 +356,34 @@ test "a filler doesn't turn a sentence into an abandoned take of the next" {
     "vamos salvar o … então vamos salvar o arquivo então vamos abrir o arquivo",
   )[..4] == [4, 5, 6, 7]
 }
+
+// Sentences that say little by themselves, since they're one word or open the next, and others.
+table Part | written: Str                         | heard: Str {
+  done     | "Pronto."                            | "pronto"
+  right    | "Certo?"                             | "certo"
+  name     | "`useState`."                        | "use+state"
+  opening  | "Salve isso. Salve isso de novo."    | "salve isso salve isso de novo"
+  short    | "Abra o modelo."                     | "abra o modelo"
+  long     | "Agora vamos rodar o servidor hoje." | "agora vamos rodar o servidor hoje"
+}
+
+test "every word of a passage that's said again is matched in its last take" {
+  parts = [each(Part.all), each(Part.all), each(Part.all)][..each(2, 3)]
+  if parts.any(part => parts.count(other => other == part) > 1) { return }
+
+  var recording = Recording {}
+  lead = each(Lead.nothing, Lead.misheard)
+  recording.read(lead.written, lead.heard)
+  for _ in 0..each(1, 2) {
+    recording.say("{parts.map(it => it.heard).join(" ")} não pera …")
+  }
+
+  between = each("", "né", "…")
+  for part in parts {
+    recording.read(part.written, part.heard)
+    recording.say(between)
+  }
+
+  if each(false, true) { recording.read("Ficou tudo bem.", "ficou tudo bem") }
+  recording.check()
+}
