@@ -67,8 +67,9 @@ None.
   it, that word moves to where it was heard exactly, between the pause and the end of the second
   word. Failing that, it moves to any left-out word that directly precedes the rest, unless it agrees
   where it is.
-- A sentence that's said again in full is timed by its last take too, unless it's one word, or the
-  next sentence opens with the same words. A restart in the middle of a sentence isn't followed.
+- A sentence that's said again in full is timed by its last take too. One that's a single word, or
+  that the next sentence opens with, only moves if the sentence before or after it is said again with
+  it. A restart in the middle of a sentence isn't followed.
 - Speech that repeats the next sentence's opening, give or take a word here and there, is an abandoned
   take of that one if it has more than this sentence's own words. This sentence only stays in it if
   half or more of its words there were heard nowhere else.

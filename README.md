@@ -104,6 +104,9 @@ the script leaves out, and is no retake of the sentence before, even if it has t
 reworded retake may still be timed by the first take, with no flag. So may one that has a filler
 between the opening and the rest.
 
+A passage that's said again in full is timed by its last take too, with any one-word sentences in it.
+A one-word sentence that's repeated alone may stay where it was first said.
+
 ## Correcting captions
 
 The teacher may set the times and breaks of any run of captions. Words are still changed in the

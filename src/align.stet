@@ -191,39 +191,67 @@ fn Aligner.follow_last_take(edit self, sentence: Span) {
   own = @matches[sentence.from..sentence.to]
   last_agreeing = own.find_last_where(agrees) else return
   last = own.filter_map(found => found).last() else panic("a word agrees")
+  opens_next = @is_repeated_at(sentence.to, sentence)
   @move_to_retake(sentence, sentence.to, last.heard.to)
 
-  // All of the sentence may be matched in abandoned takes, so look at the speech after it too. But
-  // one word could come up there by chance, and words that also open the next sentence could be an
-  // abandoned take of that one.
-  known = @script[sentence.from..=sentence.from + last_agreeing]
-  if known.size == 1 or @script[sentence.to..].starts_with(known) { return }
-
-  // The words after it that don't agree may have been matched with that speech.
+  // All of the sentence may be matched in abandoned takes, so look at the speech after it too. The
+  // words after it that don't agree may have been matched with that speech.
   var next = sentence.to
   while next < @matches.size and not agrees(@matches[next]) { next += 1 }
   until = if @matches.get(next) is some(some(found)) { found.heard.from } else { @heard.size }
-  @move_to_retake(sentence, next, until)
+
+  if last_agreeing > 0 and not opens_next { return @move_to_retake(sentence, next, until) }
+
+  // One word could come up there by chance, and words that also open the next sentence could be an
+  // abandoned take of that one. So these only move with a passage that's said again, which shows in
+  // an earlier take of the next sentence, or in a retake of the one before.
+  end = @agreed_until(sentence.to)
+  earlier = @next_takes(sentence).filter(it => it.heard.from >= end)
+  if earlier.first_where(it => it.is_whole) is some(whole) {
+    @move_to_retake(sentence, next, until, passage_from: whole.heard.to)
+  } else if not opens_next and not earlier.is_empty() {
+    @move_to_retake(sentence, next, until, passage_from: max(end, until - max_span))
+  }
+
+  previous = @sentence_of(@matches[..sentence.from].find_last_where(agrees) else return)
+  if not @is_repeated_at(sentence.to, previous) {
+    @move_to_retake(previous, next, until, passage_from: @agreed_until(sentence.to))
+  }
+}
+
+// Whether the script has a sentence's words again at `at`, as far as the last one that agrees.
+fn Aligner.is_repeated_at(self, at: Size, sentence: Span) -> Bool {
+  last = @matches[sentence.from..sentence.to].find_last_where(agrees) else panic("a word agrees")
+  @script[at..].starts_with(@script[sentence.from..=sentence.from + last])
 }
 
 fn agrees(found: Match?) -> Bool { found?.agrees else false }
 
 // Moves a sentence to its last retake that ends by `until`, if it has one. The words after it, up
-// to `next`, make way for it.
-fn Aligner.move_to_retake(edit self, sentence: Span, next: Size, until: Size) {
+// to `next`, make way for it. With `passage_from`, the retake is that of a passage, after there.
+fn Aligner.move_to_retake(
+  edit self,
+  sentence: Span,
+  next: Size,
+  until: Size,
+  passage_from: Size? = none,
+) {
   claim @heard == old @heard and @matches.size == old @matches.size
 
   words = Span { ..sentence, to: next }
-  for repeat in @last_repeats(sentence, until) {
+  for repeat in @last_repeats(words, until) {
+    if repeat.from < (passage_from else 0) { continue }
     retake = @align(words, Span { ..repeat, to: until })
     own = retake[..sentence.size()].filter_map(found => found)
 
     // Other words need the repeat if fewer would agree without it. And a word or two may repeat by
-    // chance, so the opening has to outnumber the words that would be worse off.
+    // chance, so outside a passage the opening has to outnumber the words that would be worse off.
     if retake.count(agrees) < @matches[words.from..words.to].count(agrees) { continue }
     var worse_off = 0
     for at, found in retake {
-      if @would_lose(words.from + at, found, repeat.from) { worse_off += 1 }
+      if passage_from is none and @would_lose(words.from + at, found, repeat.from) {
+        worse_off += 1
+      }
     }
 
     if count_opening(own, repeat) <= worse_off { continue }
@@ -274,7 +302,8 @@ fn Aligner.find_repeat(self, at: Size, limit: Size, within: Size = Size.max_item
 // Returns how many of a sentence's matches are in `repeat`, if that's its opening and comes
 // directly before any rest of it. Otherwise it returns 0, as it does if no word there agrees.
 fn count_opening(matches: [Match], repeat: Span) -> Int {
-  count = matches.count(found => found.heard.to <= repeat.to)
+  // A sentence's only word may have taken in a filler that follows the repeat.
+  count = if matches.size == 1 { 1 } else { matches.count(found => found.heard.to <= repeat.to) }
   is_opening = matches.first()?.heard.from == repeat.from
     and (count == matches.size or matches[count].heard.from <= repeat.to)
     and matches.first_items(count + 1).any(found => found.agrees)

@@ -378,12 +378,28 @@ test "every word of a passage that's said again is matched in its last take" {
     recording.say("{parts.map(it => it.heard).join(" ")} não pera …")
   }
 
-  between = each("", "né", "…")
-  for part in parts {
+  between = each("", "deixa eu ver", "…")
+  for at, part in parts {
+    if at > 0 { recording.say(between) }
     recording.read(part.written, part.heard)
-    recording.say(between)
   }
 
   if each(false, true) { recording.read("Ficou tudo bem.", "ficou tudo bem") }
   recording.check()
+}
+
+test "a one-word sentence follows a passage that was abandoned in the next sentence" {
+  expect positions("Pronto. Agora vamos rodar.", "pronto agora vamos … pronto agora vamos rodar")
+    == [3, 4, 5, 6]
+}
+
+test "a one-word sentence stays if just its word comes up again" {
+  heard = "abra o modelo pronto … veja se ficou pronto mesmo … agora vamos rodar"
+  expect positions("Abra o modelo. Pronto. Agora vamos rodar.", heard) == [0, 1, 2, 3, 9, 10, 11]
+}
+
+test "sentences that open alike don't take the next one's abandoned takes for their passage" {
+  heard = "importe o viu importe o riéqui … importe o … importe o … importe o modal"
+  expect positions("Importe o Vue. Importe o React. Importe o `Modal`.", heard)
+    == [0, 1, 2, 3, 4, 5, 10, 11, 12]
 }

@@ -14,7 +14,7 @@ fn Aligner.leave_next_takes(edit self, sentence: Span) {
   restart = takes[holder].from
   kept = @matches[..sentence.from].find_last_where(found => agrees_before(found, restart))
   words = Span { from: (kept else -1) + 1, to: sentence.to }
-  current = @matches[words.from..words.to]
+  current = copy @matches[words.from..words.to]
   outside = current.count(found => agrees_before(found, restart))
 
   // Most of the words in the take have to be heard elsewhere, or it only looks like one.
@@ -23,8 +23,13 @@ fn Aligner.leave_next_takes(edit self, sentence: Span) {
   for abandoned in takes[..=holder] {
     if abandoned.from - from >= needed {
       elsewhere = @align(words, Span { from, to: abandoned.from })
-      if elsewhere.count(agrees) >= needed {
-        (needed, until) = (elsewhere.count(agrees), abandoned.from)
+      var still_agreeing = 0
+      for at, found in elsewhere {
+        if agrees(found) and agrees(current[at]) { still_agreeing += 1 }
+      }
+
+      if still_agreeing >= needed {
+        (needed, until) = (still_agreeing, abandoned.from)
         @put(words.from, elsewhere)
       }
     }
