@@ -292,6 +292,26 @@ test "a passage that's said again is timed by its last take, with its one-word s
   ).0 == 13_600
 }
 
+test "a sentence that was never spoken doesn't take the time of one that opens alike" {
+  text = "Esse aqui é o `Header` de novo. Esse aqui é o `useState` de novo. "
+    + "Esse aqui é o teste de novo."
+  heard = "esse aqui é o use state de novo … esse aqui é o teste de novo"
+  (start_ms, end_ms) = on_screen(text, heard, "useState")
+  expect start_ms <= 1600 and 3150 <= end_ms <= 4150
+  expect captions.cues_of(build(text, paced(heard), Limits {}).captions).last()
+    == cue(15_200, 18_950, "Esse aqui é o teste de novo.")
+}
+
+test "a sentence that was never spoken leaves the time of one that differs in its last word" {
+  text = "Agora a gente importa o `Header`. Agora a gente importa o `useState`. "
+    + "Agora a gente importa o `Footer`."
+  heard = "agora a gente importa o use state … agora a gente importa o footer"
+  (start_ms, end_ms) = on_screen(text, heard, "useState.")
+  expect start_ms <= 2000 and 2750 <= end_ms <= 3750
+  expect captions.cues_of(build(text, paced(heard), Limits {}).captions).last()
+    == cue(14_800, 18_150, "Agora a gente importa o Footer.")
+}
+
 // When each word is timed, if the second sentence is started again after `ending`.
 fn times_after(ending: Str) -> List<Int> {
   heard = paced("aparece tudo certo vamos rodar … vamos rodar o teste agora")
