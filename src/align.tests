@@ -279,6 +279,12 @@ fn Recording.read(edit self, text: Str, speech: Str) {
   }
 }
 
+// Adds a part of the script that's never spoken.
+fn Recording.skip(edit self, text: Str) {
+  @text.add(" {text}")
+  for _ in text.words() { @truth.push(-1) }
+}
+
 fn Recording.check(self) { expect positions(@text, @heard) == @truth }
 
 // Text that's heard just as it's written.
@@ -402,4 +408,47 @@ test "sentences that open alike don't take the next one's abandoned takes for th
   heard = "importe o viu importe o riéqui … importe o … importe o … importe o modal"
   expect positions("Importe o Vue. Importe o React. Importe o `Modal`.", heard)
     == [0, 1, 2, 3, 4, 5, 10, 11, 12]
+}
+
+// The diff only knows the names that are heard exactly. Some agree with each other's speech too.
+table Name | written: Str    | heard: Str {
+  header   | "`Header`"      | "header"
+  state    | "`useState`"    | "use+state"
+  setter   | "`setState`"    | "set+state"
+  store    | "`useStore`"    | "use+store"
+  effect   | "`useEffect`"   | "iuse+efect"
+  log      | "`console.log`" | "console+ponto+log"
+}
+
+const frames: List<Text> = [
+  "Esse aqui é o _ de novo.",
+  "Agora a gente importa o _.",
+  "_ guarda o valor na tela.",
+  "Importe o _.",
+]
+
+// Checks a lesson of sentences that differ only in their names, each with whether it was spoken.
+fn check_alike(frame: Str, sentences: [(Name, Bool)], between: Str) {
+  var recording = Recording {}
+  for (name, was_spoken) in sentences {
+    text = frame.replace("_", name.written)
+    if was_spoken {
+      recording.read(text, as_heard(frame.replace("_", "NAME")).replace("name", name.heard))
+      recording.say(between)
+    } else {
+      recording.skip(text)
+    }
+  }
+
+  recording.check()
+}
+
+test "every sentence that was heard in full has its own speech, whichever others were skipped" (
+  order: [u8; 6],
+  were_spoken: [Bool; 6],
+) {
+  names = Name.all.sorted_by(name => order[Int(name)])
+  sentences = List.filled_by(names.size, at => (names[at], were_spoken[at]))
+  between = each("", "…")
+  for frame in frames { check_alike(frame, sentences, between) }
 }
