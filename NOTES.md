@@ -63,6 +63,8 @@ None.
   transcribed ones, and they agree if 70% of their letters are in common.
 - What a written word leaves on the other side of a long pause is free for another word, or is speech
   that the script leaves out. A code name of several written words may span a long pause.
+- A sentence is heard in full if every word agrees, with at most two fillers between one and the next.
+  Another fits the same speech worse if its agreeing words have less in common with it.
 - If a sentence's first word is matched before a long pause, and the rest of the sentence comes after
   it, that word moves to where it was heard exactly, between the pause and the end of the second
   word. Failing that, it moves to any left-out word that directly precedes the rest, unless it agrees

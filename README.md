@@ -107,6 +107,11 @@ between the opening and the rest.
 A passage that's said again in full is timed by its last take too, with any one-word sentences in it.
 A one-word sentence that's repeated alone may stay where it was first said.
 
+A sentence that was heard in full, with every word agreeing, doesn't lose that speech to one that fits
+it worse, such as a similar sentence that the teacher skipped. **Where the words can't tell two
+sentences apart, either may get the speech,** with no flag. That's so if they're the same, or differ
+only in a word that was misheard.
+
 ## Correcting captions
 
 The teacher may set the times and breaks of any run of captions. Words are still changed in the

@@ -2,8 +2,9 @@
 //
 // Runs of words that are the same on both sides are anchors, which a diff finds quickly. Between
 // two anchors, a search pairs the words that are most alike. It never joins transcribed words
-// across a long pause. Then each sentence that was started again moves to its last take.
-part earlier_takes
+// across a long pause. Then a sentence that was heard in full takes its speech back from any
+// similar one, and each sentence that was started again moves to its last take.
+part earlier_takes, rivals
 
 import diff
 import ./likeness { Comparison, Pattern }
@@ -51,6 +52,8 @@ pub fn match_words(script: Script, heard: [HeardWord]) -> List<Match?> {
 
   aligner.matches =
     aligner.align(Span { from: 0, to: script.words.size }, Span { from: 0, to: heard.size })
+
+  aligner.settle_rivals()
 
   // This goes backward, since a sentence that moves may free speech that the one before it needs.
   for at in reverse 0..aligner.sentences.size {

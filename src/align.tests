@@ -452,3 +452,43 @@ test "every sentence that was heard in full has its own speech, whichever others
   between = each("", "…")
   for frame in frames { check_alike(frame, sentences, between) }
 }
+
+test "a long run of similar sentences stays in step, though many are skipped" {
+  var rng = random.new(each(1, 2, 3))
+  var sentences = List<(Name, Bool)>()
+  for at in 0..200 {
+    // A skipped sentence has a name of its own, or it couldn't be told from a neighbor.
+    if rng.below(10) == 0 { sentences.push((:header, false)) }
+    sentences.push((Name.all[1 + at % 5], true))
+  }
+
+  check_alike(frames[each(0..frames.size)], sentences, "")
+}
+
+test "a sentence gets its speech back despite a filler, a restart or a misheard neighbor" {
+  text = "Agora importe o `Header`. Agora importe o `useState`. Agora importe o React."
+  (heard, expected) = each(
+    ("agora né importe o use state … agora importe o riéqui", [0, 2, 3, 4, 6, 7, 8, 9]),
+    ("agora importe … agora importe o use state agora importe o riéqui", [2, 3, 4, 5, 7, 8, 9, 10]),
+  )
+
+  expect positions(text, heard)[4..] == expected
+}
+
+test "a sentence that's heard in full wins its speech from a shorter or a longer one" {
+  text = "Rode o teste. Rode o teste de novo."
+  expect positions(text, "rode o teste de novo") == [-1, -1, -1, 0, 1, 2, 3, 4]
+  expect positions("Rode o teste de novo. Rode o teste.", "rode o teste")
+    == [-1, -1, -1, -1, -1, 0, 1, 2]
+}
+
+test "a misheard sentence doesn't make itself whole out of its neighbor's speech" {
+  expect positions("Rode o teste React. Rode o teste.", "rode o teste riéqui … rode o gato")
+    == [0, 1, 2, 3, 4, 5, 6]
+  expect positions("Importe o Vue. Importe o `useRef`.", "importe o viu … corte o use ref")
+    == [0, 1, 2, 3, 4, 5]
+  expect positions(
+    "Importe o Vue. O botão mostra o valor.",
+    "importe o viu … hum botão mostra o valor",
+  ) == [0, 1, 2, 3, 4, 5, 6, 7]
+}

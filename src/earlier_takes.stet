@@ -59,18 +59,22 @@ data EarlierTake { heard: Span, is_whole: Bool }
 fn Aligner.next_takes(self, sentence: Span) -> List<EarlierTake> {
   next = @sentence_of(sentence.to + (@matches[sentence.to..].find_where(agrees) else return []))
   (said, last_take) = (@keys_heard_as(sentence), @keys_heard_as(next))
-  own = Set.of(said + @script[sentence.from..sentence.to])
+  own = Set.of(said + @script[sentence.from..sentence.to].map(key => key[..]))
   opens_next = last_take.starts_with(said) and @matches[sentence.from..sentence.to].all(agrees)
   free_from = @agreed_until(sentence.from)
   until = @matches[next.from..next.to].filter_map(found => found)[0].heard.from
 
   // A take may lack its first word, unless an earlier sentence could then pass for one.
   before = @script[..sentence.from].last_items(next.size())
-  openers = if last_take.get(1) is some(second) and not before.has(second) { 2 } else { 1 }
+  openers = if last_take.get(1) is some(second) and before.all(key => key != second) {
+    2
+  } else {
+    1
+  }
 
   var takes = List<EarlierTake>(), at = max(free_from - last_take.size, 0), was_said = false
   while at < until {
-    if not last_take[..openers].has(@heard[at].key) {
+    if not last_take[..openers].has(@heard[at].key[..]) {
       at += 1
       continue
     }
@@ -91,19 +95,23 @@ fn Aligner.next_takes(self, sentence: Span) -> List<EarlierTake> {
   takes
 }
 
-fn Aligner.keys_heard_as(self, words: Span) -> List<Text> {
-  @matches[words.from..words.to]
-    .filter_map(found => found?.heard)
-    .flat_map(span => @heard[span.from..span.to].map(it => it.key))
+fn Aligner.keys_heard_as(self, words: Span) -> List<Str> {
+  var keys = List<Str>()
+  for found in @matches[words.from..words.to] {
+    span = found?.heard else continue
+    for at in span.from..span.to { keys.push(@heard[at].key) }
+  }
+
+  keys
 }
 
 // A run of `size` transcribed words, and those of them that are the same as in what it repeats.
-data Repeat { size: Size, same: List<Text>, is_whole: Bool }
+data Repeat { size: Size, same: List<Str>, is_whole: Bool }
 
 // Finds how far the start of `heard` repeats `keys`. A word here and there may be missing, extra or
 // different, unless it starts another repeat or is one of `own`.
-fn repeat_of(keys: [Text], heard: [HeardKey], own: Set<Text>) -> Repeat {
-  var done = 0, size = 0, same = List<Text>()
+fn repeat_of(keys: [Str], heard: [HeardKey], own: Set<Str>) -> Repeat {
+  var done = 0, size = 0, same = List<Str>()
   while done < keys.size and size < heard.size {
     word = heard[size].key
     if done > 0 and word == keys[0] and word != keys[done] { break }

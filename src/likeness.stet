@@ -50,8 +50,16 @@ pub fn Comparison.add(edit self, pattern: Pattern, key: Str) {
   @heard_size += key.size
 }
 
+pub fn Comparison.in_common(self) -> Int { Int((~@unmatched).count_ones()) }
+
 // The share of the bytes, on both sides together, that are in common.
 pub fn Comparison.likeness(self, pattern: Pattern) -> Percent {
   total = pattern.size + @heard_size
-  if total == 0 { 100 } else { 200 * Int((~@unmatched).count_ones()) / total }
+  if total == 0 { 100 } else { 200 * @in_common() / total }
+}
+
+// Whether adding more keys could bring the likeness to `percent`. At best they'd supply just the
+// bytes that are missing.
+pub fn Comparison.may_reach(self, pattern: Pattern, percent: Percent) -> Bool {
+  200 * pattern.size >= percent * (2 * pattern.size + @heard_size - @in_common())
 }

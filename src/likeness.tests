@@ -47,3 +47,16 @@ test "the bit-parallel comparison agrees with a plain one" (
   expected = 200 * plain_common(start, heard) / (start.size + heard.size)
   expect likeness_of(written.map(it => it.name).join(""), heard.map(it => it.name)) == expected
 }
+
+test "a likeness is only given up on if no more keys could reach it" (
+  written: List<Letter>,
+  heard: List<Letter>,
+  more: List<Letter>,
+) {
+  pattern = Pattern(written.first_items(max_key_size).map(it => it.name).join(""))
+  var comparison = Comparison()
+  comparison.add(pattern, heard.map(it => it.name).join(""))
+  earlier = comparison
+  comparison.add(pattern, more.map(it => it.name).join(""))
+  expect earlier.may_reach(pattern, comparison.likeness(pattern))
+}
