@@ -492,3 +492,21 @@ test "a misheard sentence doesn't make itself whole out of its neighbor's speech
     "importe o viu … hum botão mostra o valor",
   ) == [0, 1, 2, 3, 4, 5, 6, 7]
 }
+
+test "a sentence with a misheard name isn't matched in an abandoned take of a similar one" {
+  (frame, name) = (frames[each(0..frames.size)], each(Name.all))
+  heard_as = as_heard(frame.replace("_", "NAME"))
+  next_heard = heard_as.replace("name", name.heard).words().list()
+
+  var recording = Recording {}
+  lead = each(Lead.nothing, Lead.misheard)
+  recording.read(lead.written, lead.heard)
+  recording.read(frame.replace("_", "Vue"), heard_as.replace("name", "viu"))
+  gap = each("", "…")
+  for count in [each(0, next_heard.size), each(1..=next_heard.size)] {
+    recording.say("{gap} {next_heard[..count].join(" ")}")
+  }
+
+  recording.read(frame.replace("_", name.written), next_heard.join(" "))
+  recording.check()
+}
