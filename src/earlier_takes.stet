@@ -59,32 +59,32 @@ data EarlierTake { heard: Span, is_whole: Bool }
 fn Aligner.next_takes(self, sentence: Span) -> List<EarlierTake> {
   next = @sentence_of(sentence.to + (@matches[sentence.to..].find_where(agrees) else return []))
   (said, last_take) = (@keys_heard_as(sentence), @keys_heard_as(next))
-  own = Set.of(said + @script[sentence.from..sentence.to].map(key => key[..]))
-  opens_next = last_take.starts_with(said) and @matches[sentence.from..sentence.to].all(agrees)
+  own = @own_keys(sentence, next)
   free_from = @agreed_until(sentence.from)
   until = @matches[next.from..next.to].filter_map(found => found)[0].heard.from
+  opens_next = @is_repeated_at(next.from, sentence)
+  ends_agreeing = agrees(@matches[sentence.to - 1])
 
   // A take may lack its first word, unless an earlier sentence could then pass for one.
   before = @script[..sentence.from].last_items(next.size())
-  openers = if last_take.get(1) is some(second) and before.all(key => key != second) {
-    2
-  } else {
-    1
-  }
+  may_lack_first = last_take.get(1) is some(second) and before.all(key => key != second)
+  openers = last_take.first_items(if may_lack_first { 2 } else { 1 })
 
   var takes = List<EarlierTake>(), at = max(free_from - last_take.size, 0), was_said = false
   while at < until {
-    if not last_take[..openers].has(@heard[at].key[..]) {
+    if not openers.has(@heard[at].key[..]) {
       at += 1
       continue
     }
 
     Repeat { size, same, is_whole } = repeat_of(last_take, @heard[at..until], own)
-
-    // If the next sentence opens with all of this one, only the first time counts as this one.
-    is_just_own = opens_next and same == said and at >= free_from
     has_more = same.size > said.size or same.any(key => not own.has(key))
-    if (is_just_own and was_said) or (has_more and (is_whole or same.size > 1)) {
+
+    // If the next sentence opens with all of this one, only the first time counts as this one. If
+    // it lacks just a misheard ending, a take of this one has some speech in that place.
+    is_just_own = opens_next and ends_agreeing and same == said and at >= free_from
+    lacks_ending = opens_next and not ends_agreeing and @heard[at + size].key == last_take[0]
+    if (is_just_own and was_said) or ((has_more or lacks_ending) and (is_whole or same.size > 1)) {
       takes.push(EarlierTake { heard: Span { from: at, to: at + size }, is_whole })
     }
 
@@ -93,6 +93,22 @@ fn Aligner.next_takes(self, sentence: Span) -> List<EarlierTake> {
   }
 
   takes
+}
+
+// The words that a take of this sentence may have. What a misheard word is paired with may really
+// be the next sentence's, so that only counts if both have the written word.
+fn Aligner.own_keys(self, sentence: Span, next: Span) -> Set<Str> {
+  opening = @script[next.from..next.to].first_items(max_search_side)  // A sentence may be huge.
+  var own = Set<Str>()
+  for at in sentence.from..sentence.to {
+    own.add(@script[at])
+    found = @matches[at] else continue
+    if found.agrees or opening.has(@script[at]) {
+      for part in found.heard.from..found.heard.to { own.add(@heard[part].key) }
+    }
+  }
+
+  own
 }
 
 fn Aligner.keys_heard_as(self, words: Span) -> List<Str> {
