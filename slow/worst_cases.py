@@ -50,6 +50,11 @@ try:
     upload("restarts", ana, course, ["a " + "x " * 198 + "fim"] * LESSONS)
     set_limits("their limits", ana, course, line_characters=16)
 
+    # Half of these one-word sentences were skipped, and each agrees with all of the speech.
+    course = add_course(ana, [[dict(word, text="aa") for word in words[:25_000]] for words in transcripts])
+    upload("rivals", ana, course, ["aab. " * 50_000] * LESSONS)
+    set_limits("their limits", ana, course, line_characters=16)
+
     # A change of limits takes 50 MB of scripts, and not a byte more.
     course = add_lessons(ana, [(LONGEST_SCRIPT, ONE_WORD)] * 50 + [("a", ONE_WORD)])
     assert not change_limits(ana, course, 16)

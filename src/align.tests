@@ -510,3 +510,13 @@ test "a sentence with a misheard name isn't matched in an abandoned take of a si
   recording.read(frame.replace("_", name.written), next_heard.join(" "))
   recording.check()
 }
+
+test "a sentence that gets its speech back leaves a long, badly heard stretch as it was" {
+  (rest, heard) = ("xxx ".repeat(300), "yyy ".repeat(300))
+  found = positions(
+    "Agora importe o `Header`. Agora importe o `useState`. {rest}",
+    "agora importe o use state {heard}",
+  )
+  expect found[..8] == [-1, -1, -1, -1, 0, 1, 2, 3]
+  expect found[8..].filter(at => at >= 0).is_sorted() and found[8..].count(at => at >= 5) > 290
+}

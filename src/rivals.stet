@@ -62,7 +62,16 @@ fn Aligner.match_up_to(edit self, next: Place?, previous: Place?, holders: [Hold
 
   words = Span { from: previous?.sentence.to else 0, to: next?.sentence.from else @script.size }
   heard = Span { from: previous?.fit.heard.to else 0, to: next?.fit.heard.from else @heard.size }
-  @put(words.from, @align(words, heard))
+  if min(words.size(), heard.size()) <= max_search_side {
+    @put(words.from, @align(words, heard))
+  } else {
+    // So much without a full take would be slow to search again, and would come out no better.
+    for at in words.from..words.to {
+      found = @matches[at] else continue
+      if found.heard.from < heard.from or found.heard.to > heard.to { @matches[at] = none }
+    }
+  }
+
   if next is some(place) and place.merit is not :current {
     matches =
       @full_take(@patterns(place.sentence), heard.to, holders) else panic("it was found there")
