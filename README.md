@@ -100,9 +100,7 @@ stands in. Its caption is flagged for `unsure_timing`, whatever the course's lim
 If the teacher starts a sentence again, the last take counts. When the transcript repeats a sentence's
 opening word for word, directly before the rest of it, the opening takes its time from the repeat,
 with or without a pause, unless other written words need the repeat. The abandoned take is speech that
-the script leaves out, and is no retake of the sentence before, even if it has that one's words. A
-reworded retake may still be timed by the first take, with no flag. So may one that has a filler
-between the opening and the rest.
+the script leaves out, and is no retake of the sentence before, even if it has that one's words.
 
 A passage that's said again in full is timed by its last take too, with any one-word sentences in it.
 A one-word sentence that's repeated alone may stay where it was first said.
@@ -111,6 +109,32 @@ A sentence that was heard in full, with every word agreeing, doesn't lose that s
 it worse, such as a similar sentence that the teacher skipped. **Where the words can't tell two
 sentences apart, either may get the speech,** with no flag. That's so if they're the same, or differ
 only in a word that was misheard.
+
+## Limits of the timing
+
+Each of these can leave a caption many seconds off, **with no flag**:
+- **A retake that isn't word for word** may be timed by the first take. That includes one that's
+  reworded, one that's heard worse than the first, and one with a filler inside it. In a passage that's
+  said again, such a sentence holds those before it in the first take too.
+- **A retake may be missed** if the next sentence is badly heard, and its words match parts of the
+  retake by chance, or if the next sentence was restarted too and has this one's words.
+- **A restart in the middle of a sentence** isn't followed, as after a comma, or after a line break
+  with no period.
+- **A code name that ends in `.`, `!` or `?`,** such as `save!`, ends its sentence. So a restart of a
+  sentence that has one may be followed only from after that name.
+- **An aside can pass for a retake,** if it opens like the sentence before it. So can an abandoned take
+  of the next sentence, if it's badly heard or reworded.
+- **Similar sentences can change places** if one was skipped and the words can't tell them apart. So
+  can those of over 200 words, and those that skipped ones have put over 300 words out of step.
+- **A sentence that was never spoken** is shown without a flag if it shares a caption with enough words
+  that agree, or is matched with an abandoned take of a similar one.
+- **A doubled backtick that's never closed** marks nothing, so that name may be split between captions.
+- **Blank words that an earlier release saved** hide pauses until the transcript is uploaded again.
+
+These can also be off, though they're usually flagged:
+- A restart isn't followed if the sentence ends in a misheard name, and the next one opens with the
+  same words.
+- A misheard one-word sentence at the start of a repeated passage stays in the first take.
 
 ## Correcting captions
 
@@ -197,7 +221,7 @@ The same course with a caption for each word needs about 800 MB. Any one change 
 - **It isn't proved that a caption is shown when its words were spoken.** The proofs take the
   alignment as given: which words are matched, whether a pair agrees, and the times that are guessed
   for words that weren't heard. So a caption can be many seconds off and have no flag, and guessed
-  times can carry one over a long pause. REVIEWS.md has examples of captions that are off.
+  times can carry one over a long pause. The limits of the timing, above, list known ways.
 - They don't rule out a panic, or running out of time or memory.
 - They trust the library's sign-in and store, and how it splits text into lines and words and counts
   characters.
@@ -226,7 +250,9 @@ Data that an earlier release saved isn't checked until it changes.
 - how well words are aligned, that matches stay in order and share no word, where words that weren't
   heard are timed, which caption answers for speech that the script leaves out, and the heard text
   that's shown beside a passage
-- that a restarted sentence follows its last take. REVIEWS.md has cases where it doesn't
+- where a sentence ends, that a restarted sentence or passage follows its last take, that no sentence
+  stays in the next one's abandoned take, and that one that was heard in full keeps its speech
+- that blank words are left out of a transcript, and make no difference
 - which of the allowed breaks are chosen, that only a single word or code name makes a long line, and
   that a caption is held up by at most a millisecond for each one before it
 - which words are kept together on a line that has doubled backticks, beyond those in single ones
@@ -248,8 +274,8 @@ Data that an earlier release saved isn't checked until it changes.
 - that races, crashes and disk faults lose nothing that was acknowledged
 
 test/course.py takes a course of a million words through the built server. On a four-core machine
-that upload took 2 to 3 seconds, or 13 to 26 for another lesson's scripts or a caption for each word.
-Input that's made to be as costly as possible took a minute. Those are in slow/worst_cases.py. A
+that upload took about 3 seconds, or about 25 for another lesson's scripts or a caption for each word.
+Input that's made to be as costly as possible took 80 seconds. Those are in slow/worst_cases.py. A
 correction aligns its lesson twice, which took half a second for 50,000 words, or 2 to 3 seconds if
 the script was badly matched.
 
