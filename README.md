@@ -274,8 +274,8 @@ Data that an earlier release saved isn't checked until it changes.
 - that races, crashes and disk faults lose nothing that was acknowledged
 
 test/course.py takes a course of a million words through the built server. On a four-core machine
-that upload took about 3 seconds, or about 25 for another lesson's scripts or a caption for each word.
-Input that's made to be as costly as possible took 80 seconds. Those are in slow/worst_cases.py. A
+that upload took about 3 seconds, or 20 to 30 for another lesson's scripts or a caption for each word.
+Input that's made to be as costly as possible took 90 seconds. Those are in slow/worst_cases.py. A
 correction aligns its lesson twice, which took half a second for 50,000 words, or 2 to 3 seconds if
 the script was badly matched.
 
