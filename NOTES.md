@@ -1,10 +1,5 @@
 # Notes
 
-## Open questions
-- **Is it a passage said twice, or two abandoned takes?** "Salve isso. Salve isso de novo." may be
-  heard as "salve isso, salve isso de novo … salve isso, salve isso de novo". The words can't tell.
-  For now it's a passage, so "Salve isso." is timed by its last take.
-
 ## Rules that must always hold
 1. My captions have every word of the corrected script, exactly once and in order.
 2. Two captions are never on screen at the same time.

@@ -124,6 +124,9 @@ Each of these can leave a caption many seconds off, **with no flag**:
   sentence that has one may be followed only from after that name.
 - **An aside can pass for a retake,** if it opens like the sentence before it. So can an abandoned take
   of the next sentence, if it's badly heard or reworded.
+- **Two abandoned takes can pass for a passage that's said twice.** If "Salve isso. Salve isso de novo."
+  is heard as "salve isso, salve isso de novo … salve isso, salve isso de novo", the words can't tell
+  which it was. It counts as a passage, so "Salve isso." is timed by its last take.
 - **Similar sentences can change places** if one was skipped and the words can't tell them apart. So
   can those of over 200 words, and those that skipped ones have put over 300 words out of step.
 - **A sentence that was never spoken** is shown without a flag if it shares a caption with enough words
