@@ -2,7 +2,7 @@ import ./helpers { spoken }
 import ./transcript { HeardWord }
 
 fn captions_of(text: Str, heard: Str, limits: Limits = Limits {}) -> List<Caption> {
-  cut(timing.carry_over(script.parse(text), spoken(heard, word_ms: 400)), limits)
+  cut(timing.carry_over(script.parse(text), spoken(heard, word_ms: 400, gap_ms: 0)), limits)
 }
 
 // The captions of a script that was heard perfectly, with "/" between a caption's lines.
@@ -40,7 +40,7 @@ test "a paragraph starts a caption" { expect laid_out("Um.\n\nDois.") == ["Um.",
 
 test "a long pause ends a caption, which lingers for a second" {
   captions = captions_of("vamos esperar pronto", "vamos esperar … pronto")
-  expect captions.map(it => (it.start_ms, it.end_ms)) == [(0, 1800), (10_800, 12_200)]
+  expect captions.map(it => (it.start_ms, it.end_ms)) == [(0, 1800), (12_800, 14_200)]
   expect captions_of("`npm start`", "npm … start").size == 1
 }
 

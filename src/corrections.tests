@@ -1,10 +1,10 @@
 import ./draft { Draft }
-import ./helpers { cue, paced, react_heard, react_script, third_line }
+import ./helpers { cue, react_heard, react_script, spoken, third_line }
 import ./limits { Limits }
 import ./timing
 
 fn built_from(text: Str = react_script, heard: Str = react_heard) -> List<Caption> {
-  captions.cut(timing.carry_over(script.parse(text), paced(heard)), Limits {})
+  captions.cut(timing.carry_over(script.parse(text), spoken(heard)), Limits {})
 }
 
 fn fit_third(cues: [Cue]) -> List<Cue> { cues_of(fit(cues, built_from()[2..3], 18_150, 44_000)) }
@@ -227,7 +227,7 @@ data Model {
 }
 
 fn Model.build(self, wanted: [Correction]) -> Draft {
-  var text = "Olá.", heard = paced("olá")
+  var text = "Olá.", heard = spoken("olá")
   for at, sentence in Sentence.all {
     text += " " + match @wordings[at] {
       :plain | :drawn_out => Text(sentence.written)
@@ -236,7 +236,7 @@ fn Model.build(self, wanted: [Correction]) -> Draft {
       :omitted => ""
     }
 
-    heard += paced("… {sentence.heard}", delay_ms: 10_000 * (at + 1))
+    heard += spoken("… {sentence.heard}", delay_ms: 10_000 * (at + 1))
     if @wordings[at] is :drawn_out { heard[heard.size - 1].end_ms += 100 }
   }
 

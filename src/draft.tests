@@ -1,5 +1,5 @@
 import unicode
-import ./helpers { cue, paced, react_heard, react_script, spoken }
+import ./helpers { cue, react_heard, react_script, spoken }
 import ./passages { Flags }
 
 test "an id changes with what the teacher would see, and with nothing else" {
@@ -21,7 +21,11 @@ test "an id changes with what the teacher would see, and with nothing else" {
 
 test "a passage whose timing becomes unsure gets a new id" {
   [sure, unsure] = [1949, 1950].map(delay_ms => {
-    build("Instale tudo.\n\nAté mais.", paced("baixa os pacotes … até mais", delay_ms), Limits {})
+    build(
+      "Instale tudo.\n\nAté mais.",
+      spoken("baixa os pacotes … até mais", delay_ms: delay_ms),
+      Limits {},
+    )
   }) else panic("two drafts")
 
   expect sure.captions[0] == unsure.captions[0]
@@ -31,7 +35,11 @@ test "a passage whose timing becomes unsure gets a new id" {
 // Reviews and acceptances are saved by these ids, so a release that changed them would drop those.
 test "ids are the ones that earlier releases saved" {
   text = "Instale tudo.\n\nBom dia.\n\n`npm install eslint`\n\nBom dia.\n\nConfigurações."
-  heard = spoken("baixa os pacotes bom dia npm install eslint bom dia configurações", word_ms: 600)
+  heard = spoken(
+    "baixa os pacotes bom dia npm install eslint bom dia configurações",
+    word_ms: 600,
+    gap_ms: 0,
+  )
   built = build(text, heard, Limits { line_characters: 17, characters_per_second: 8 })
   expect built.flagged.map(it => (it.passage.flags, it.id)) == [
     (Flags { low_agreement: true }, "08906490f8ed0f61f842bbb124b4723d"),
@@ -43,13 +51,13 @@ test "ids are the ones that earlier releases saved" {
 }
 
 test "a corrected caption is only flagged if it's too fast or has a long line" {
-  built = build(react_script, paced(react_heard), Limits {})
+  built = build(react_script, spoken(react_heard), Limits {})
   expect built.flagged[1].passage.flags == Flags { low_agreement: true, unsure_timing: true }
 
   replaced = captions.cues_of(built.captions[3..])
   [timed, rushed] = [45_750, 44_100].map(end_ms => {
     wanted = Correction { replaced, captions: [cue(44_000, end_ms, "Pronto, subiu.")] }
-    build(react_script, paced(react_heard), Limits {}, [wanted])
+    build(react_script, spoken(react_heard), Limits {}, [wanted])
   }) else panic("two drafts")
 
   expect timed.flagged == built.flagged[..1] and timed.id != built.id
@@ -181,12 +189,13 @@ table Filler | heard: Str {
 
 // Speaks a sentence that ends with `last`, and after a long pause one that starts as given.
 fn check_sides(last: Term, next_written: Str, next_heard: Str) {
-  before = spoken("agora chame {last.heard} {each(Filler.all).heard}", word_ms: 400)
+  before = spoken("agora chame {last.heard} {each(Filler.all).heard}", word_ms: 400, gap_ms: 0)
   paused_ms = before[before.size - 1].end_ms
   resumed_ms = paused_ms + each(2000, 20_000)
-  after = spoken("{each(Filler.all).heard} {next_heard} guarda isso", word_ms: 400).map(word => {
-    HeardWord { ..word, start_ms: resumed_ms + word.start_ms, end_ms: resumed_ms + word.end_ms }
-  })
+  after = spoken("{each(Filler.all).heard} {next_heard} guarda isso", word_ms: 400, gap_ms: 0)
+    .map(word => {
+      HeardWord { ..word, start_ms: resumed_ms + word.start_ms, end_ms: resumed_ms + word.end_ms }
+    })
 
   (opening, closing) = ("Agora chame {last.written}.", "{next_written} guarda isso.")
   [first, second] =
@@ -222,7 +231,7 @@ test "a first word that was heard exactly starts after the pause, however the se
 
 // When each caption starts and what it says, in a draft that has no passage.
 fn starts(text: Str, heard: Str) -> List<(Int, Text)> {
-  built = build(text, paced(heard), Limits {})
+  built = build(text, spoken(heard), Limits {})
   expect built.flagged.is_empty()
   built.captions.map(it => (it.start_ms, it.lines().join(" ")))
 }
@@ -260,7 +269,7 @@ test "a code name's own star doesn't end a sentence" {
 
 // When the one caption that has `words` is on screen.
 fn on_screen(text: Str, heard: Str, words: Str) -> (Int, Int) {
-  [caption] = build(text, paced(heard), Limits {}).captions
+  [caption] = build(text, spoken(heard), Limits {}).captions
       .filter(it => it.lines().join(" ").contains(words))
     else panic("not one caption")
   (caption.start_ms, caption.end_ms)
@@ -298,7 +307,7 @@ test "a sentence that was never spoken doesn't take the time of one that opens a
   heard = "esse aqui é o use state de novo … esse aqui é o teste de novo"
   (start_ms, end_ms) = on_screen(text, heard, "useState")
   expect start_ms <= 1600 and 3150 <= end_ms <= 4150
-  expect captions.cues_of(build(text, paced(heard), Limits {}).captions).last()
+  expect captions.cues_of(build(text, spoken(heard), Limits {}).captions).last()
     == cue(15_200, 18_950, "Esse aqui é o teste de novo.")
 }
 
@@ -308,13 +317,13 @@ test "a sentence that was never spoken leaves the time of one that differs in it
   heard = "agora a gente importa o use state … agora a gente importa o footer"
   (start_ms, end_ms) = on_screen(text, heard, "useState.")
   expect start_ms <= 2000 and 2750 <= end_ms <= 3750
-  expect captions.cues_of(build(text, paced(heard), Limits {}).captions).last()
+  expect captions.cues_of(build(text, spoken(heard), Limits {}).captions).last()
     == cue(14_800, 18_150, "Agora a gente importa o Footer.")
 }
 
 // When each word is timed, if the second sentence is started again after `ending`.
 fn times_after(ending: Str) -> List<Int> {
-  heard = paced("aparece tudo certo vamos rodar … vamos rodar o teste agora")
+  heard = spoken("aparece tudo certo vamos rodar … vamos rodar o teste agora")
   timing.carry_over(script.parse("Aparece tudo {ending} Vamos rodar o teste agora."), heard)
     .map(it => it.start_ms)
 }
@@ -365,7 +374,7 @@ test "a word that isn't flagged is timed between the same long pauses as it was 
     }
   }
 
-  heard = paced(said, delay_ms: 100_000)
+  heard = spoken(said, delay_ms: 100_000)
   (built, timed) = (build(text, heard, lax), timing.carry_over(script.parse(text), heard))
   var from = 0
   for at, caption in built.captions {

@@ -9,7 +9,7 @@ import server/scenarios {
 }
 import server/two_worlds
 import ./captions { Cue, cues_of }
-import ./helpers { cue, paced, react_heard, react_script, spoken, third_line }
+import ./helpers { cue, react_heard, react_script, spoken, third_line }
 import ./draft
 import ./limits
 import ./transcript { HeardText, HeardWord, Millis }
@@ -134,7 +134,7 @@ test "a blank transcribed word doesn't hide a long pause" with scenarios {
   with_server(() => {
     (_, bia, course) = staffed_course()
     text = "Abra o terminal do projeto. `useState` guarda o valor na tela."
-    heard = paced("abra o terminal do projeto é … iuse esteite guarda o valor na tela")
+    heard = spoken("abra o terminal do projeto é … iuse esteite guarda o valor na tela")
     blank = HeardWord { text: each("", " "), start_ms: 2350, end_ms: 14_400 }
     expect put_words(bia, course, "aula-01", heard[..6] + [blank] + heard[6..])
         .int_at("transcript_words")
@@ -174,7 +174,7 @@ test "blank words in a transcript make no difference to its lesson" (blanks: Lis
   with_server(() => {
     (ana, bia, course, lesson) = react_lesson()
     before = all_shown(ana, course, lesson)
-    var words = paced(react_heard)
+    var words = spoken(react_heard)
     for Blank { spacing, place, start_ms, end_ms } in blanks {
       words.insert(Int(place) % (words.size + 1), HeardWord {
         text: spacing.text,
@@ -343,7 +343,7 @@ test "the teacher sees each flagged passage beside what was heard, and reviews i
     (ana, bia, course) = staffed_course()
     lesson = add_lesson(bia, course)
     shown = ana.get("{lesson}/draft")
-    expect shown.json_at("captions.0") == `{"start_ms":0,"end_ms":2500,"lines":["Use useState."]}`
+    expect shown.json_at("captions.0") == `{"start_ms":0,"end_ms":2150,"lines":["Use useState."]}`
     expect shown.text_at("passages.0.captions.0.lines.0") == "Instale tudo."
     expect shown.text_at("passages.0.heard") == "baixa os pacotes"
     expect shown.json_at("passages.0.flags")
@@ -425,7 +425,7 @@ test "the teacher accepts a lesson once every passage is approved" with scenario
 
     file = bia.get("{lesson}/captions.vtt")
     expect file.header("content-type") == "text/vtt; charset=utf-8"
-    expect file.body.starts_with("WEBVTT\n\n00:00:00.000 --> 00:00:02.500\nUse useState.\n")
+    expect file.body.starts_with("WEBVTT\n\n00:00:00.000 --> 00:00:02.150\nUse useState.\n")
     expect file.body == bia.get("{lesson}/draft.vtt").body
   })
 }
@@ -435,7 +435,7 @@ test "a word that may be on the wrong side of a long pause has to be approved" w
     (ana, bia, course) = staffed_course()
     lesson = "{course}/lessons/aula-01"
     heard = "agora a gente importa o riéqui … então vamos salvar e olhar o navegador"
-    _ = put_words(bia, course, "aula-01", paced(heard))
+    _ = put_transcript(bia, course, "aula-01", heard)
     text = "Agora a gente importa o React. Vamos salvar e olhar o navegador."
     _ = post_scripts(bia, course, [("aula-01", text)])
 
@@ -446,7 +446,7 @@ test "a word that may be on the wrong side of a long pause has to be approved" w
     expect shown.json_at("passages.0.captions").contains("React.")
     expect accept(ana, lesson, approve_all(ana, lesson)).text_at("status") == "accepted"
 
-    reheard = paced(heard.replace("riéqui", "react"))
+    reheard = spoken(heard.replace("riéqui", "react"))
     expect put_words(bia, course, "aula-01", reheard).int_at("passages") == 0
   })
 }
@@ -641,13 +641,13 @@ test "both uploads use the course's own limits, and the JSON shows what the file
     }
 
     shown = ana.get("{lesson}/draft")
-    fast = `{"start_ms":10500,"end_ms":14000,"lines":["Agora rode","git add <file>."]}`
+    fast = `{"start_ms":12400,"end_ms":15350,"lines":["Agora rode","git add <file>."]}`
     expect shown.int_at("captions.size") == 2 and shown.json_at("captions.1") == fast
     expect shown.int_at("passages.size") == 1 and shown.json_at("passages.0.captions") == "[{fast}]"
     expect shown.json_at("passages.0.flags")
       == `{"low_agreement":false,"too_fast":true,"long_line":false,"unsure_timing":false}`
     expect ana.get("{lesson}/draft.vtt").body
-      .ends_with("\n\n00:00:10.500 --> 00:00:14.000\nAgora rode\ngit add &lt;file&gt;.\n")
+      .ends_with("\n\n00:00:12.400 --> 00:00:15.350\nAgora rode\ngit add &lt;file&gt;.\n")
   })
 }
 
@@ -738,7 +738,7 @@ test "whatever fails, an upload that succeeds was saved, and one that's refused 
 // Ana, Bia, the course's path and the lesson's, whose two passages Ana has approved.
 fn react_lesson() -> (TestClient, TestClient, Text, Text) {
   (ana, bia, course) = staffed_course()
-  _ = put_words(bia, course, "aula-01", paced(react_heard))
+  _ = put_transcript(bia, course, "aula-01", react_heard)
   _ = post_scripts(bia, course, [("aula-01", react_script)])
   lesson = "{course}/lessons/aula-01"
   _ = approve_all(ana, lesson)
@@ -897,7 +897,7 @@ test "corrections that meet are one, and removing it brings back the built capti
     expect ana.delete(path).status() == 204
     expect ana.delete(path).status() == 404
 
-    built = draft.build(react_script, paced(react_heard), limits.Limits {})
+    built = draft.build(react_script, spoken(react_heard), limits.Limits {})
     shown = ana.get("{lesson}/draft")
     expect shown.text_at("id") == built.id and shown.json_at("corrections") == "[]"
     expect shown.json_at("captions") == json.encode(cues_of(built.captions))
@@ -912,7 +912,7 @@ test "a correction outlasts uploads that leave its captions alone" with scenario
   with_server(() => {
     (ana, bia, course, lesson) = corrected_lesson()
     before = ana.get("{lesson}/draft")
-    expect put_words(bia, course, "aula-01", paced(react_heard)).text_at("status") == "accepted"
+    expect put_transcript(bia, course, "aula-01", react_heard).text_at("status") == "accepted"
     expect post_scripts(bia, course, [("aula-01", react_script)]).text_at("lessons.0.status")
       == "accepted"
     expect ana.get("{lesson}/draft").body == before.body
@@ -939,15 +939,15 @@ test "a dropped correction never comes back, and is listed until the lesson is a
     (ana, bia, course, lesson) = corrected_lesson()
     for text in [react_script.replace("salvar", "gravar"), react_script] {
       _ = post_scripts(bia, course, [("aula-01", text)])
-      expect_dropped(ana, lesson, text, paced(react_heard), "[0]")
+      expect_dropped(ana, lesson, text, spoken(react_heard), "[0]")
     }
 
-    _ = put_words(bia, course, "aula-01", paced(react_heard))
+    _ = put_transcript(bia, course, "aula-01", react_heard)
     expect accept(ana, lesson, ana.get("{lesson}/draft").text_at("id")).status() == 409
-    expect_dropped(ana, lesson, react_script, paced(react_heard), "[0]")
+    expect_dropped(ana, lesson, react_script, spoken(react_heard), "[0]")
 
     expect accept(ana, lesson, approve_all(ana, lesson)).text_at("status") == "accepted"
-    expect_dropped(ana, lesson, react_script, paced(react_heard), "[]")
+    expect_dropped(ana, lesson, react_script, spoken(react_heard), "[]")
   })
 }
 
@@ -977,9 +977,9 @@ test "a correction is dropped if it would split a new code name" with scenarios 
   with_server(() => {
     (ana, bia, course, lesson) = corrected_lesson()
     _ = post_scripts(bia, course, [("aula-01", tied_script)])
-    expect_dropped(ana, lesson, tied_script, paced(react_heard), "[0]")
+    expect_dropped(ana, lesson, tied_script, spoken(react_heard), "[0]")
     expect ana.get("{lesson}/draft").text_at("id")
-      == draft.build(react_script, paced(react_heard), limits.Limits {}).id
+      == draft.build(react_script, spoken(react_heard), limits.Limits {}).id
   })
 }
 
@@ -988,7 +988,7 @@ test "a correction is dropped if its neighbor now overlaps it, and drops are lis
   with_server(() => {
     (ana, bia, course, lesson) = react_lesson()
     _ = correct(ana, lesson, 29_200, 29_200, [cue(18_150, 32_950, third_line)])
-    var heard = paced(react_heard)
+    var heard = spoken(react_heard)
     heard[heard.find_where(it => it.text == "navegador") else panic("it's heard")].end_ms += 100
     _ = put_words(bia, course, "aula-01", heard)
     expect_dropped(ana, lesson, react_script, heard, "[18150]")
@@ -1021,11 +1021,11 @@ test "corrections, and the list of dropped ones, go with their lesson" with scen
     expect correct(ana, lesson, 29_200, 29_200, [cue(29_000, 32_950, third_line)]).status() == 201
     expect ana.delete(lesson).status() == 204
 
-    _ = put_words(bia, course, "aula-01", paced(react_heard))
+    _ = put_transcript(bia, course, "aula-01", react_heard)
     expect ana.post("{lesson}/corrections", correction_body("", 0, 14_400, first_two)).status()
       == 404
     _ = post_scripts(bia, course, [("aula-01", react_script)])
-    expect_dropped(ana, lesson, react_script, paced(react_heard), "[]")
+    expect_dropped(ana, lesson, react_script, spoken(react_heard), "[]")
   })
 }
 
@@ -1198,16 +1198,16 @@ test "limits that leave a draft the same, or stay the same themselves, keep its 
 test "new limits apply to later uploads, and to no other course" with scenarios {
   with_server(() => {
     (ana, bia, course, _) = react_lesson()
-    _ = put_words(bia, course, "aula-02", paced(react_heard))
+    _ = put_transcript(bia, course, "aula-02", react_heard)
     other = add_course(ana)
-    _ = put_words(ana, other, "aula-01", paced(react_heard))
+    _ = put_transcript(ana, other, "aula-01", react_heard)
     _ = post_scripts(ana, other, [("aula-01", react_script)])
     before = all_shown(ana, other, "{other}/lessons/aula-01")
 
     expect set_limits(ana, course, narrower).status() == 200
     expect ana.get("{course}/lessons").text_at("lessons.1.status") == "needs_script"
     expect post_scripts(bia, course, [("aula-02", react_script)]).status() == 200
-    expect put_words(bia, course, "aula-01", paced(react_heard)).status() == 200
+    expect put_transcript(bia, course, "aula-01", react_heard).status() == 200
     for id in ["aula-01", "aula-02"] {
       expect ana.get("{course}/lessons/{id}/draft").json_at("captions")
         == json.encode(narrow_captions)
@@ -1286,7 +1286,7 @@ test "new limits list a correction that they drop, and leave the accepted captio
     expect ana.get("{lesson}/captions.vtt").body == file
 
     _ = set_limits(ana, course, `"line_characters":42`)
-    expect_dropped(ana, lesson, react_script, paced(react_heard), "[0]")
+    expect_dropped(ana, lesson, react_script, spoken(react_heard), "[0]")
   })
 }
 
@@ -1309,8 +1309,8 @@ type Rival = new_script | first_script | new_transcript | first_transcript | del
 test "whatever races with a change of limits, every draft follows the course's" with scenarios {
   with_server(() => {
     (ana, bia, course, lesson) = react_lesson()
-    _ = put_words(bia, course, "aula-02", paced(react_heard))
-    (rival, text, reheard) = (each(Rival.all), "{react_script} Fim.", paced("… {react_heard}"))
+    _ = put_transcript(bia, course, "aula-02", react_heard)
+    (rival, text, reheard) = (each(Rival.all), "{react_script} Fim.", spoken("… {react_heard}"))
     replies = simulate(only: [], () => tasks.map_index(2, i => {
       if i == 0 { return set_limits(ana, course, narrower) }
       match rival {
@@ -1332,11 +1332,11 @@ test "whatever races with a change of limits, every draft follows the course's" 
     chosen = limits.Limits { line_characters: if is_changed { 32 } else { 42 } }
     expect ana.get(course).json_at("limits") == json.encode(chosen)
 
-    var sources: List<(Text, List<HeardWord>)> = [(react_script, paced(react_heard))]
+    var sources: List<(Text, List<HeardWord>)> = [(react_script, spoken(react_heard))]
     if is_done {
       match rival {
         :new_script => sources[0].0 = text
-        :first_script => sources.push((text, paced(react_heard)))
+        :first_script => sources.push((text, spoken(react_heard)))
         :new_transcript => sources[0].1 = reheard
         :first_transcript => {}
         :deletion => sources.clear()
@@ -1371,7 +1371,7 @@ test "the teacher's changes of limits, corrections and uploads take turns, so no
     expect ana.get(course).json_at("limits") == limits_json(32, 17, 0)
     chosen = limits.Limits { line_characters: 32, agreement_percent: 0 }
     expect ana.get("{lesson}/draft").text_at("id")
-      == draft.build(text, paced(react_heard), chosen).id
+      == draft.build(text, spoken(react_heard), chosen).id
   })
 }
 
@@ -1432,7 +1432,7 @@ test "a change of limits is refused if memory is short, and saves nothing" with 
 test "whatever fails, a change of limits reaches all of the lessons or none" with scenarios {
   with_server(() => {
     (ana, bia, course, _) = react_lesson()
-    _ = put_words(bia, course, "aula-02", paced(react_heard))
+    _ = put_transcript(bia, course, "aula-02", react_heard)
     _ = post_scripts(bia, course, [("aula-02", react_script)])
     before = ana.get("{course}/lessons").body
     reply = simulate(() => set_limits(ana, course, narrower))

@@ -1,4 +1,4 @@
-import ./helpers { paced, spoken }
+import ./helpers { spoken }
 
 fn passages_of(text: Str, heard: [HeardWord], limits: Limits = Limits {}) -> List<Passage> {
   words = timing.carry_over(script.parse(text), heard)
@@ -12,9 +12,15 @@ test "mangled code names and a filler aren't worth the teacher's time" {
 
 test "captions that were rewritten make one passage, with what was heard there" {
   text = "Bom dia.\n\nInstale tudo.\n\nReinicie logo.\n\nAté mais."
-  expect passages_of(text, spoken("bom dia baixa os pacotes viu até mais", word_ms: 900)) == [
-    Passage { from: 1, to: 3, flags: Flags { low_agreement: true }, heard: "baixa os pacotes viu" },
-  ]
+  expect passages_of(text, spoken("bom dia baixa os pacotes viu até mais", word_ms: 900, gap_ms: 0))
+    == [
+      Passage {
+        from: 1,
+        to: 3,
+        flags: Flags { low_agreement: true },
+        heard: "baixa os pacotes viu",
+      },
+    ]
 }
 
 test "speech that the script leaves out is flagged" {
@@ -33,9 +39,9 @@ test "agreement that's exactly at the limit is enough" {
 test "a caption is flagged once it's a millisecond too fast" {
   // The first caption has 17 characters, and ends when the next word starts.
   text = "ação configurável\n\nfim"
-  expect passages_of(text, spoken(text, word_ms: 500)).is_empty()
+  expect passages_of(text, spoken(text, word_ms: 500, gap_ms: 0)).is_empty()
 
-  var heard = spoken(text, word_ms: 500)
+  var heard = spoken(text, word_ms: 500, gap_ms: 0)
   heard[2].start_ms -= 1
   expect passages_of(text, heard).map(it => (it.from, it.to, it.flags))
     == [(0, 1, Flags { too_fast: true })]
@@ -71,20 +77,20 @@ test "a misheard word is unsure beside a pause of two seconds, whatever the limi
   limits = each(Limits {}, Limits { characters_per_second: 100, agreement_percent: 0 })
 
   // There are already 50 ms between one word and the next.
-  expect flagged(text, paced(heard, delay_ms: 1949), limits).is_empty()
-  expect flagged(text, paced(heard, delay_ms: 1950), limits)
+  expect flagged(text, spoken(heard, delay_ms: 1949), limits).is_empty()
+  expect flagged(text, spoken(heard, delay_ms: 1950), limits)
     == [(unsure, "Agora a gente importa o React.")]
 }
 
 test "a word that wasn't heard is unsure beside a long pause, with or without a filler" {
   text = "Vamos esperar o servidor. Eu vou abrir o navegador agora."
-  heard = paced("vamos esperar o servidor {each("né", "")} … vou abrir o navegador agora")
+  heard = spoken("vamos esperar o servidor {each("né", "")} … vou abrir o navegador agora")
   [(flags, shown)] = flagged(text, heard) else panic("not one passage")
   expect flags.unsure_timing and shown.contains("Eu")
 }
 
 test "a passage isn't unsure for a long pause that agreeing words part it from" {
-  heard = paced("bom dia … vamos baixar os pacotes agora … até mais")
+  heard = spoken("bom dia … vamos baixar os pacotes agora … até mais")
   expect flagged("Bom dia. Vamos instalar tudo agora. Até mais.", heard, Limits {
     agreement_percent: 80,
   }) == [(Flags { low_agreement: true }, "Vamos instalar tudo agora.")]

@@ -1,19 +1,21 @@
 import ./helpers { spoken }
 
+// Each transcribed word takes half a second, with no silence before the next.
 fn times(text: Str, heard: Str) -> List<(Int, Int)> {
-  carry_over(script.parse(text), spoken(heard)).map(it => (it.start_ms, it.end_ms))
+  carry_over(script.parse(text), spoken(heard, word_ms: 500, gap_ms: 0))
+    .map(it => (it.start_ms, it.end_ms))
 }
 
 test "a word takes the time of all that it was heard as" {
   expect times("Use `console.log` aqui.", "use console ponto log … aqui")
-    == [(0, 500), (500, 2000), (12_000, 12_500)]
+    == [(0, 500), (500, 2000), (14_000, 14_500)]
 }
 
 test "an unheard word stays with its own sentence" {
   expect times("Terminamos por hoje. Vamos", "terminamos por … vamos")[2] == (1000, 1420)
-  expect times("Terminamos. E vamos", "terminamos … vamos")[1] == (10_360, 10_500)
+  expect times("Terminamos. E vamos", "terminamos … vamos")[1] == (12_360, 12_500)
   expect times("E vamos lá já", "… vamos lá")
-    == [(9860, 10_000), (10_000, 10_500), (10_500, 11_000), (11_000, 11_210)]
+    == [(11_860, 12_000), (12_000, 12_500), (12_500, 13_000), (13_000, 13_210)]
 }
 
 test "unheard words never delay the ones that were heard" {
@@ -97,7 +99,7 @@ test "a code name that's said at one go is timed there, whichever of its words w
 }
 
 test "speech that the script leaves out isn't a long pause, so it parts no unheard words" {
-  heard = spoken("salve um dois três quatro cinco vamos")
+  heard = spoken("salve um dois três quatro cinco vamos", word_ms: 500, gap_ms: 0)
   matches = [0, -1, -1, 6].map(at => if at < 0 {
     none
   } else {
