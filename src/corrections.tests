@@ -1,5 +1,5 @@
 import ./draft { Draft }
-import ./helpers { cue, react_heard, react_script, spoken, third_line }
+import ./helpers { cue, first_two, react_heard, react_script, spoken, third_line }
 import ./limits { Limits }
 import ./timing
 
@@ -79,15 +79,8 @@ test "the first refusal that applies is given, whichever caption it's about" {
   ]) fails :splits_code_name
 }
 
-// Moves "React." back before the pause.
 fn first_two_corrected() -> Correction {
-  Correction {
-    replaced: cues_of(built_from()[..2]),
-    captions: [
-      cue(0, 3350, "Agora a gente importa o React."),
-      cue(14_800, 18_150, "Vamos salvar e olhar o navegador."),
-    ],
-  }
+  Correction { replaced: cues_of(built_from()[..2]), captions: first_two }
 }
 
 test "a correction takes the place of its built captions, wherever an upload has moved them" {
@@ -164,7 +157,7 @@ fn added(corrections: [Correction], first_ms: Int, last_ms: Int, cues: [Cue]) ->
 }
 
 test "a run is named by the starts of its first and last captions" {
-  expect added([], 0, 14_400, first_two_corrected().captions) == [first_two_corrected()]
+  expect added([], 0, 14_400, first_two) == [first_two_corrected()]
   (first_ms, last_ms) = each((29_201, 29_200), (29_200, 29_201), (29_200, 14_400), (-1, 50_000))
   expect added([], first_ms, last_ms, [cue(5, 5, "")]) fails :no_such_captions
 }

@@ -37,3 +37,9 @@ pub const react_heard = "agora a gente importa o riéqui … então vamos salvar
 
 // Its third caption, which is shown from 29200 to 32950.
 pub const third_line = "Depois rode npm run dev no terminal."
+
+// The teacher's own first two captions, which move "React." back before the pause.
+pub const first_two: List<Cue> = [
+  cue(0, 3350, "Agora a gente importa o React."),
+  cue(14_800, 18_150, "Vamos salvar e olhar o navegador."),
+]

@@ -9,21 +9,21 @@ import server/scenarios {
 }
 import server/two_worlds
 import ./captions { Cue, cues_of }
-import ./helpers { cue, react_heard, react_script, spoken, third_line }
+import ./helpers { cue, first_two, react_heard, react_script, spoken, third_line }
 import ./draft
 import ./limits
+import ./scenes/requests {
+  accept, add_assistant, add_course, all_shown, approval, approve_all, correct, correction_body,
+  correction_path, log_in, post_scripts, put_transcript, put_words, review_path, set_limits,
+  sign_up,
+}
+import ./scenes/samples {
+  add_flagged_lesson, expect_dropped, flagged_heard, flagged_script, hand_corrected_lesson,
+  narrow_captions, narrower, react_lesson, staffed_course,
+}
 import ./transcript { HeardText, HeardWord, Millis }
 
 fn with_server(scenario: fn()) { scenarios.run(main, scenario) }
-
-fn sign_up(name: Str) -> TestClient {
-  as_user(name).with_login(anonymous().post("/join", "name={name}&password={name}+password", :form))
-}
-
-fn log_in(name: Str) -> TestClient {
-  as_user(name)
-    .with_login(anonymous().post("/login", "name={name}&password={name}+password", :form))
-}
 
 test "a course is created once for each idempotency key, even across a crash" with scenarios {
   with_server(() => {
@@ -33,11 +33,6 @@ test "a course is created once for each idempotency key, even across a crash" wi
     start([])
     expect ana.post("/courses", `{"title":"React"}`).text_at("id") == id
   })
-}
-
-// Returns the course's path.
-fn add_course(teacher: TestClient) -> Text {
-  "/courses/{teacher.post("/courses", json.object().put("title", "React, by {teacher.name}").finish()).text_at("id")}"
 }
 
 test "a teacher creates, lists and deletes courses" with scenarios {
@@ -58,12 +53,6 @@ test "a teacher creates, lists and deletes courses" with scenarios {
   })
 }
 
-// Returns the path that removes them again.
-fn add_assistant(teacher: TestClient, course: Str, assistant: TestClient) -> Text {
-  added = teacher.post("{course}/assistants", json.object().put("name", assistant.name).finish())
-  "{course}/assistants/{added.text_at("id")}"
-}
-
 test "an assistant has the course until they're removed or leave" with scenarios {
   with_server(() => {
     (ana, bia) = (sign_up("ana"), sign_up("bia"))
@@ -82,22 +71,6 @@ test "an assistant has the course until they're removed or leave" with scenarios
       expect bia.get(course).status() == 404
     }
   })
-}
-
-fn put_words(client: TestClient, course: Str, lesson: Str, words: List<HeardWord>) -> Reply {
-  client.put("{course}/lessons/{lesson}/transcript", json.object().put("words", words).finish())
-}
-
-fn put_transcript(client: TestClient, course: Str, lesson: Str, heard: Str) -> Reply {
-  put_words(client, course, lesson, spoken(heard))
-}
-
-// Ana teaches a new course, whose path is last, and Bia assists her.
-fn staffed_course() -> (TestClient, TestClient, Text) {
-  (ana, bia) = (sign_up("ana"), sign_up("bia"))
-  course = add_course(ana)
-  _ = add_assistant(ana, course, bia)
-  (ana, bia, course)
 }
 
 test "a transcript creates a lesson, which only the teacher can delete" with scenarios {
@@ -191,23 +164,12 @@ test "blank words in a transcript make no difference to its lesson" (blanks: Lis
   })
 }
 
-data Script is json.Json { lesson: Text, text: Text }
-
-fn post_scripts(client: TestClient, course: Str, scripts: [(Text, Text)]) -> Reply {
-  listed = scripts.map(((lesson, text)) => Script { lesson, text })
-  client.post("{course}/scripts", json.object().put("scripts", listed).finish())
-}
-
-// The second and fourth sentences of this script are flagged, as separate passages.
-const rough = "use iuse esteite … baixa os pacotes … muito bem … tchau"
-const corrected = "Use `useState`. Instale tudo. Muito bem. Encerramos aqui."
-
 test "one upload builds the drafts of a whole course" with scenarios {
   with_server(() => {
     (_, bia, course) = staffed_course()
-    _ = put_transcript(bia, course, "aula-01", rough)
+    _ = put_transcript(bia, course, "aula-01", flagged_heard)
     _ = put_transcript(bia, course, "aula-02", "bom dia")
-    built = post_scripts(bia, course, [("aula-01", corrected), ("aula-02", "Bom dia!")])
+    built = post_scripts(bia, course, [("aula-01", flagged_script), ("aula-02", "Bom dia!")])
     expect built.int_at("lessons.0.passages") == 2 and built.int_at("lessons.1.passages") == 0
     expect bia.get("{course}/lessons").body == built.body
 
@@ -219,15 +181,15 @@ test "one upload builds the drafts of a whole course" with scenarios {
 test "an upload with one faulty script saves nothing, and says what's wrong" with scenarios {
   with_server(() => {
     (_, bia, course) = staffed_course()
-    for lesson in ["aula-01", "aula-02"] { _ = put_transcript(bia, course, lesson, rough) }
+    for lesson in ["aula-01", "aula-02"] { _ = put_transcript(bia, course, lesson, flagged_heard) }
     for (lesson, text, code) in [
       ("aula-02", "Certo.\nUse `useState aqui.", "unclosed_mark"),
       ("aula-02", "a\u{7}", "control_character"),
       ("aula-02", " ", "no_words"),
-      ("aula-01", corrected, "repeated_lesson"),
-      ("aula-03", corrected, "no_transcript"),
+      ("aula-01", flagged_script, "repeated_lesson"),
+      ("aula-03", flagged_script, "no_transcript"),
     ] {
-      refused = post_scripts(bia, course, [("aula-01", corrected), (lesson, text)])
+      refused = post_scripts(bia, course, [("aula-01", flagged_script), (lesson, text)])
       expect refused.status() == 400 and refused.text_at("error") == code
       expect refused.text_at("field") == "scripts[1]"
       if code == "unclosed_mark" { expect refused.contains("line 2") }
@@ -282,7 +244,7 @@ test "an upload that has waited a minute for its turn is refused, and saves noth
     (_, assistant, course) = staffed_course()
     (bia, upload) = (assistant.with_timeout(5m), each(Upload.all))
     ids = List.filled_by(5, at => "aula-0{at}")
-    drafts = ids.map(id => "{add_lesson(bia, course, id)}/draft")
+    drafts = ids.map(id => "{add_flagged_lesson(bia, course, id)}/draft")
     before = bia.get(drafts[0]).body
 
     // On a slow disk, the first few of these take over a minute together.
@@ -308,7 +270,7 @@ test "an upload that has waited a minute for its turn is refused, and saves noth
   })
 }
 
-// The two ways to change the draft that `add_lesson` builds.
+// The two ways to change the draft that `add_flagged_lesson` builds.
 type Upload = script | transcript
 
 fn Upload.send(self, client: TestClient, course: Str, lesson: Str) -> Reply {
@@ -320,28 +282,15 @@ fn Upload.send(self, client: TestClient, course: Str, lesson: Str) -> Reply {
 
 fn Upload.draft_id(self) -> Text {
   match self {
-    :script => draft.build("Boa noite.", spoken(rough), limits.Limits {}).id
-    :transcript => draft.build(corrected, spoken("boa noite"), limits.Limits {}).id
+    :script => draft.build("Boa noite.", spoken(flagged_heard), limits.Limits {}).id
+    :transcript => draft.build(flagged_script, spoken("boa noite"), limits.Limits {}).id
   }
 }
-
-// Adds a lesson with the corrected script, and returns its path.
-fn add_lesson(client: TestClient, course: Str, id: Str = "aula-01") -> Text {
-  _ = put_transcript(client, course, id, rough)
-  _ = post_scripts(client, course, [(id, corrected)])
-  "{course}/lessons/{id}"
-}
-
-fn review_path(client: TestClient, lesson: Str, passage: Int) -> Text {
-  "{lesson}/passages/{client.get("{lesson}/draft").text_at("passages.{passage}.id")}/review"
-}
-
-const approval = `{"verdict":"approved"}`
 
 test "the teacher sees each flagged passage beside what was heard, and reviews it" with scenarios {
   with_server(() => {
     (ana, bia, course) = staffed_course()
-    lesson = add_lesson(bia, course)
+    lesson = add_flagged_lesson(bia, course)
     shown = ana.get("{lesson}/draft")
     expect shown.json_at("captions.0") == `{"start_ms":0,"end_ms":2150,"lines":["Use useState."]}`
     expect shown.text_at("passages.0.captions.0.lines.0") == "Instale tudo."
@@ -362,11 +311,11 @@ test "the teacher sees each flagged passage beside what was heard, and reviews i
 test "a new script keeps the reviews of only the passages that it leaves alone" with scenarios {
   with_server(() => {
     (ana, bia, course) = staffed_course()
-    lesson = add_lesson(bia, course)
+    lesson = add_flagged_lesson(bia, course)
     (first, second) = (review_path(ana, lesson, 0), review_path(ana, lesson, 1))
     for path in [first, second] { _ = ana.put(path, approval) }
 
-    changed = post_scripts(bia, course, [("aula-01", corrected.replace("aqui", "assim"))])
+    changed = post_scripts(bia, course, [("aula-01", flagged_script.replace("aqui", "assim"))])
     expect changed.int_at("lessons.0.passages") == 2
       and changed.int_at("lessons.0.open_passages") == 1
     expect ana.get("{lesson}/draft").json_at("passages.1.review") == "null"
@@ -377,15 +326,15 @@ test "a new script keeps the reviews of only the passages that it leaves alone" 
 test "a dropped review doesn't come back with its passage" with scenarios {
   with_server(() => {
     (ana, bia, course) = staffed_course()
-    lesson = add_lesson(bia, course)
+    lesson = add_flagged_lesson(bia, course)
     id = approve_all(ana, lesson)
     if each(true, false) {
-      _ = post_scripts(bia, course, [("aula-01", corrected.replace("aqui", "assim"))])
+      _ = post_scripts(bia, course, [("aula-01", flagged_script.replace("aqui", "assim"))])
     } else {
-      _ = put_transcript(bia, course, "aula-01", rough.replace("tchau", "falou"))
+      _ = put_transcript(bia, course, "aula-01", flagged_heard.replace("tchau", "falou"))
     }
 
-    _ = add_lesson(bia, course)
+    _ = add_flagged_lesson(bia, course)
     shown = ana.get("{lesson}/draft")
     expect shown.text_at("id") == id
     expect shown.text_at("passages.0.review.verdict") == "approved"
@@ -394,24 +343,10 @@ test "a dropped review doesn't come back with its passage" with scenarios {
   })
 }
 
-fn accept(client: TestClient, lesson: Str, draft_id: Str) -> Reply {
-  client.post("{lesson}/accept", json.object().put("draft", draft_id).finish())
-}
-
-// Approves every passage, and returns the draft's id.
-fn approve_all(teacher: TestClient, lesson: Str) -> Text {
-  shown = teacher.get("{lesson}/draft")
-  for at in 0..shown.int_at("passages.size") {
-    expect teacher.put(review_path(teacher, lesson, at), approval).status() == 200
-  }
-
-  shown.text_at("id")
-}
-
 test "the teacher accepts a lesson once every passage is approved" with scenarios {
   with_server(() => {
     (ana, bia, course) = staffed_course()
-    lesson = add_lesson(bia, course)
+    lesson = add_flagged_lesson(bia, course)
     id = ana.get("{lesson}/draft").text_at("id")
     _ = ana.put(review_path(ana, lesson, 0), approval)
     expect accept(ana, lesson, id).text_at("error") == "open_passages"
@@ -454,15 +389,15 @@ test "a word that may be on the wrong side of a long pause has to be approved" w
 test "accepted captions outlast later uploads, until the teacher accepts others" with scenarios {
   with_server(() => {
     (ana, bia, course) = staffed_course()
-    lesson = add_lesson(bia, course)
+    lesson = add_flagged_lesson(bia, course)
     first = approve_all(ana, lesson)
     _ = accept(ana, lesson, first)
     file = ana.get("{lesson}/captions.vtt").body
-    expect post_scripts(bia, course, [("aula-01", corrected)]).text_at("lessons.0.status")
+    expect post_scripts(bia, course, [("aula-01", flagged_script)]).text_at("lessons.0.status")
       == "accepted"
 
-    _ = post_scripts(bia, course, [("aula-01", corrected.replace("bem.", "bem!"))])
-    expect put_transcript(bia, course, "aula-01", rough).text_at("status") == "ready"
+    _ = post_scripts(bia, course, [("aula-01", flagged_script.replace("bem.", "bem!"))])
+    expect put_transcript(bia, course, "aula-01", flagged_heard).text_at("status") == "ready"
     expect accept(ana, lesson, first).text_at("error") == "draft_changed"
     expect ana.get("{lesson}/captions.vtt").body == file
 
@@ -507,8 +442,8 @@ data ModelLesson {
 
 // The script and the transcript.
 fn ModelLesson.wording(self) -> (Text, Text) {
-  var text = corrected.replace("bem.", if @is_polished { "bem!" } else { "bem." })
-  var heard = Text(rough)
+  var text = flagged_script.replace("bem.", if @is_polished { "bem!" } else { "bem." })
+  var heard = Text(flagged_heard)
   for at, sentence in Sentence.all {
     if @passages[at].is_rewritten {
       text = text.replace(sentence.written, sentence.written.upper_ascii())
@@ -554,7 +489,7 @@ test "a lesson's reviews and accepted captions follow a plain model" (steps: Ste
   set_time_limit(2m)
   with_server(() => {
     (ana, bia, course) = staffed_course()
-    lesson = add_lesson(bia, course)
+    lesson = add_flagged_lesson(bia, course)
     var model = ModelLesson {}
     for step in steps {
       match step {
@@ -597,7 +532,7 @@ test "a lesson's reviews and accepted captions follow a plain model" (steps: Ste
         }
         :start_over => {
           expect ana.delete(lesson).status() == 204
-          _ = add_lesson(bia, course)
+          _ = add_flagged_lesson(bia, course)
           model = ModelLesson { limits: model.limits }
         }
         :crash => {
@@ -654,13 +589,13 @@ test "both uploads use the course's own limits, and the JSON shows what the file
 test "an upload that races with the teacher is never accepted unseen" with scenarios {
   with_server(() => {
     (ana, bia, course) = staffed_course()
-    lesson = add_lesson(bia, course)
+    lesson = add_flagged_lesson(bia, course)
     (id, seen) = (approve_all(ana, lesson), ana.get("{lesson}/draft.vtt").body)
     replies = simulate(only: [], () => tasks.map_index(2, i => {
       if i == 0 {
         accept(ana, lesson, id)
       } else {
-        post_scripts(bia, course, [("aula-01", corrected.replace("bem.", "bem!"))])
+        post_scripts(bia, course, [("aula-01", flagged_script.replace("bem.", "bem!"))])
       }
     }))
 
@@ -677,18 +612,18 @@ test "an upload that races with the teacher is never accepted unseen" with scena
 test "a review that races with an upload doesn't outlast its passage" with scenarios {
   with_server(() => {
     (ana, bia, course) = staffed_course()
-    lesson = add_lesson(bia, course)
+    lesson = add_flagged_lesson(bia, course)
     paths = [review_path(ana, lesson, 0), review_path(ana, lesson, 1)]
     statuses = simulate(only: [], () => tasks.map_index(3, i => {
       if i < 2 {
         ana.put(paths[i], approval).status()
       } else {
-        post_scripts(bia, course, [("aula-01", corrected.replace("aqui", "assim"))]).status()
+        post_scripts(bia, course, [("aula-01", flagged_script.replace("aqui", "assim"))]).status()
       }
     }))
 
     expect statuses[0] == 200 and statuses[1] is 200 | 404 and statuses[2] == 200
-    _ = add_lesson(bia, course)
+    _ = add_flagged_lesson(bia, course)
     shown = ana.get("{lesson}/draft")
     expect shown.text_at("passages.0.review.verdict") == "approved"
     expect shown.json_at("passages.1.review") == "null"
@@ -700,7 +635,7 @@ test "whatever fails, an upload is saved whole or not at all, and what's acknowl
     with scenarios {
   with_server(() => {
     (ana, bia, course) = staffed_course()
-    lesson = add_lesson(bia, course)
+    lesson = add_flagged_lesson(bia, course)
     for id in ["aula-02", "aula-03"] { _ = put_transcript(bia, course, id, "bom dia") }
     (draft_id, seen) = (approve_all(ana, lesson), ana.get("{lesson}/draft.vtt").body)
     (upload, acceptance) = simulate(
@@ -721,7 +656,7 @@ test "whatever fails, an upload that succeeds was saved, and one that's refused 
     with scenarios {
   with_server(() => {
     (ana, bia, course) = staffed_course()
-    lesson = add_lesson(bia, course)
+    lesson = add_flagged_lesson(bia, course)
     (before, upload) = (ana.get("{lesson}/draft").text_at("id"), each(Upload.all))
     reply = simulate(() => upload.send(bia, course, "aula-01"))
     saved = ana.get("{lesson}/draft").text_at("id")
@@ -734,37 +669,6 @@ test "whatever fails, an upload that succeeds was saved, and one that's refused 
     }
   })
 }
-
-// Ana, Bia, the course's path and the lesson's, whose two passages Ana has approved.
-fn react_lesson() -> (TestClient, TestClient, Text, Text) {
-  (ana, bia, course) = staffed_course()
-  _ = put_transcript(bia, course, "aula-01", react_heard)
-  _ = post_scripts(bia, course, [("aula-01", react_script)])
-  lesson = "{course}/lessons/aula-01"
-  _ = approve_all(ana, lesson)
-  (ana, bia, course, lesson)
-}
-
-fn correction_body(draft_id: Str, first_ms: Int, last_ms: Int, cues: List<Cue>) -> Text {
-  json.object()
-    .put("draft", draft_id)
-    .put("first_ms", first_ms)
-    .put("last_ms", last_ms)
-    .put("captions", cues)
-    .finish()
-}
-
-// Corrects the lesson's current draft.
-fn correct(client: TestClient, lesson: Str, first_ms: Int, last_ms: Int, cues: List<Cue>) -> Reply {
-  draft_id = client.get("{lesson}/draft").text_at("id")
-  client.post("{lesson}/corrections", correction_body(draft_id, first_ms, last_ms, cues))
-}
-
-// These move "React." back before the pause.
-const first_two: List<Cue> = [
-  cue(0, 3350, "Agora a gente importa o React."),
-  cue(14_800, 18_150, "Vamos salvar e olhar o navegador."),
-]
 
 test "the teacher alone corrects a run of captions, and accepts them" with scenarios {
   with_server(() => {
@@ -868,22 +772,10 @@ test "a corrected caption may span a long pause, and is flagged for a long line"
   })
 }
 
-// The same, once Ana has corrected the first two captions and accepted the lesson.
-fn corrected_lesson() -> (TestClient, TestClient, Text, Text) {
-  (ana, bia, course, lesson) = react_lesson()
-  draft_id = correct(ana, lesson, 0, 14_400, first_two).text_at("draft")
-  expect accept(ana, lesson, draft_id).status() == 200
-  (ana, bia, course, lesson)
-}
-
-fn correction_path(client: TestClient, lesson: Str) -> Text {
-  "{lesson}/corrections/{client.get("{lesson}/draft").text_at("corrections.0.id")}"
-}
-
 test "corrections that meet are one, and removing it brings back the built captions"
     with scenarios {
   with_server(() => {
-    (ana, bia, _, lesson) = corrected_lesson()
+    (ana, bia, _, lesson) = hand_corrected_lesson()
     (smaller, file) = (correction_path(ana, lesson), ana.get("{lesson}/captions.vtt").body)
     third = cue(29_000, 32_950, third_line)
     _ = correct(ana, lesson, 29_200, 29_200, [third])
@@ -910,7 +802,7 @@ test "corrections that meet are one, and removing it brings back the built capti
 
 test "a correction outlasts uploads that leave its captions alone" with scenarios {
   with_server(() => {
-    (ana, bia, course, lesson) = corrected_lesson()
+    (ana, bia, course, lesson) = hand_corrected_lesson()
     before = ana.get("{lesson}/draft")
     expect put_transcript(bia, course, "aula-01", react_heard).text_at("status") == "accepted"
     expect post_scripts(bia, course, [("aula-01", react_script)]).text_at("lessons.0.status")
@@ -924,19 +816,10 @@ test "a correction outlasts uploads that leave its captions alone" with scenario
   })
 }
 
-// Checks that the lesson has just the captions that are built from these, and lists these drops.
-fn expect_dropped(client: TestClient, lesson: Str, text: Str, heard: [HeardWord], starts: Str) {
-  built = draft.build(text, heard, limits.Limits {})
-  shown = client.get("{lesson}/draft")
-  expect shown.text_at("id") == built.id and shown.int_at("passages.size") == 2
-  expect shown.json_at("captions") == json.encode(cues_of(built.captions))
-  expect shown.json_at("corrections") == "[]" and shown.json_at("dropped_corrections") == starts
-}
-
 test "a dropped correction never comes back, and is listed until the lesson is accepted"
     with scenarios {
   with_server(() => {
-    (ana, bia, course, lesson) = corrected_lesson()
+    (ana, bia, course, lesson) = hand_corrected_lesson()
     for text in [react_script.replace("salvar", "gravar"), react_script] {
       _ = post_scripts(bia, course, [("aula-01", text)])
       expect_dropped(ana, lesson, text, spoken(react_heard), "[0]")
@@ -975,7 +858,7 @@ const tied_script = react_script.replace("React. Vamos", "`React. Vamos`")
 
 test "a correction is dropped if it would split a new code name" with scenarios {
   with_server(() => {
-    (ana, bia, course, lesson) = corrected_lesson()
+    (ana, bia, course, lesson) = hand_corrected_lesson()
     _ = post_scripts(bia, course, [("aula-01", tied_script)])
     expect_dropped(ana, lesson, tied_script, spoken(react_heard), "[0]")
     expect ana.get("{lesson}/draft").text_at("id")
@@ -1016,7 +899,7 @@ test "a correction that's repeated under its idempotency key gets its first repl
 
 test "corrections, and the list of dropped ones, go with their lesson" with scenarios {
   with_server(() => {
-    (ana, bia, course, lesson) = corrected_lesson()
+    (ana, bia, course, lesson) = hand_corrected_lesson()
     _ = post_scripts(bia, course, [("aula-01", tied_script)])
     expect correct(ana, lesson, 29_200, 29_200, [cue(29_000, 32_950, third_line)]).status() == 201
     expect ana.delete(lesson).status() == 204
@@ -1076,7 +959,7 @@ test "a correction that races with an upload is kept, refused or listed as dropp
 
 test "an upload that races with a removal or an acceptance brings nothing back" with scenarios {
   with_server(() => {
-    (ana, bia, course, lesson) = corrected_lesson()
+    (ana, bia, course, lesson) = hand_corrected_lesson()
     _ = post_scripts(bia, course, [("aula-01", tied_script)])
     _ = correct(ana, lesson, 29_200, 29_200, [cue(29_000, 32_950, third_line)])
     (path, draft_id, removes) =
@@ -1115,31 +998,12 @@ test "whatever fails, a correction that succeeds was saved, and one that's refus
   })
 }
 
-fn set_limits(client: TestClient, course: Str, fields: Str) -> Reply {
-  client.patch(course, "\{\"limits\":\{{fields}}}")
-}
-
 fn limits_json(line: Int, speed: Int, agreement: Int) -> Text {
   json.object()
     .put("line_characters", line)
     .put("characters_per_second", speed)
     .put("agreement_percent", agreement)
     .finish()
-}
-
-const narrower = `"line_characters":32`
-
-// What `react_lesson`'s captions become with those lines.
-const narrow_captions: List<Cue> = [
-  cue(0, 2950, "Agora a gente importa o"),
-  cue(14_400, 18_150, "React. Vamos salvar/e olhar o navegador."),
-  cue(29_200, 32_950, "Depois rode npm run dev/no terminal."),
-  cue(44_000, 45_750, "Pronto, subiu."),
-]
-
-// All that's shown of a course that has just this lesson.
-fn all_shown(client: TestClient, course: Str, lesson: Str) -> List<Text> {
-  [Text(course), "{course}/lessons", "{lesson}/draft"].map(path => client.get(path).body)
 }
 
 test "new limits cut a draft again at once, and a passage that's the same keeps its review"
@@ -1276,7 +1140,7 @@ test "new limits keep a correction whose built captions are the same, and flag i
 
 test "new limits list a correction that they drop, and leave the accepted captions" with scenarios {
   with_server(() => {
-    (ana, _, course, lesson) = corrected_lesson()
+    (ana, _, course, lesson) = hand_corrected_lesson()
     file = ana.get("{lesson}/captions.vtt").body
     _ = set_limits(ana, course, narrower)
     expect ana.get("{lesson}/draft").json_at("captions") == json.encode(narrow_captions)
