@@ -4,221 +4,23 @@ import runtime
 import tasks
 import server/access_test { Customer }
 import server/request_search
-import server/scenarios {
-  Reply, TestClient, anonymous, as_user, day, kill, set_disk_fault, start, wait,
-}
+import server/scenarios { anonymous, kill, Reply, set_disk_fault, start, TestClient }
 import server/two_worlds
 import ./captions { Cue, cues_of }
-import ./helpers { cue, first_two, react_heard, react_script, spoken, third_line }
 import ./draft
-import ./limits
+import ./helpers { cue, first_two, react_heard, react_script, spoken, third_line }
+import ./limits { Limits }
+import ./transcript { HeardWord }
 import ./scenes/requests {
-  accept, add_assistant, add_course, all_shown, approval, approve_all, correct, correction_body,
-  correction_path, log_in, post_scripts, put_transcript, put_words, review_path, set_limits,
-  sign_up,
+  accept, add_assistant, add_course, all_shown, approve_all, correct, correction_body,
+  correction_path, log_in, post_scripts, put_transcript, put_words, set_limits, sign_up,
 }
 import ./scenes/samples {
   add_flagged_lesson, expect_dropped, flagged_heard, flagged_script, hand_corrected_lesson,
   narrow_captions, narrower, react_lesson, staffed_course,
 }
-import ./transcript { HeardText, HeardWord, Millis }
 
-fn with_server(scenario: fn()) { scenarios.run(main, scenario) }
-
-test "a course is created once for each idempotency key, even across a crash" with scenarios {
-  with_server(() => {
-    ana = sign_up("ana").with_header("idempotency-key", "k")
-    id = ana.post("/courses", `{"title":"React"}`).text_at("id")
-    kill()
-    start([])
-    expect ana.post("/courses", `{"title":"React"}`).text_at("id") == id
-  })
-}
-
-test "a teacher creates, lists and deletes courses" with scenarios {
-  with_server(() => {
-    ana = sign_up("ana")
-    course = add_course(ana)
-    expect ana.get(course).int_at("limits.characters_per_second") == 17
-
-    narrow = ana.post("/courses", `{"title":"Git","limits":{"line_characters":32}}`)
-    expect narrow.int_at("limits.line_characters") == 32
-    expect ana.post("/courses", `{"title":"Git","limits":{"characters_per_second":0}}`).status()
-      == 400
-    expect ana.get("/courses").int_at("courses.size") == 2
-
-    expect ana.delete(course).status() == 204
-    expect ana.get(course).status() == 404
-    expect ana.get("/courses").text_at("courses.0.title") == "Git"
-  })
-}
-
-test "an assistant has the course until they're removed or leave" with scenarios {
-  with_server(() => {
-    (ana, bia) = (sign_up("ana"), sign_up("bia"))
-    course = add_course(ana)
-    for name in ["nobody", "ana"] {
-      expect ana.post("{course}/assistants", json.object().put("name", name).finish()).status()
-        == 400
-    }
-
-    for remover in [ana, bia] {
-      seat = add_assistant(ana, course, bia)
-      expect ana.get("{course}/assistants").text_at("assistants.0.name") == "bia"
-      expect bia.get("/courses").text_at("courses.0.role") == "assistant"
-      expect bia.delete(course).status() == 403
-      expect remover.delete(seat).status() == 204
-      expect bia.get(course).status() == 404
-    }
-  })
-}
-
-test "a transcript creates a lesson, which only the teacher can delete" with scenarios {
-  with_server(() => {
-    (ana, bia, course) = staffed_course()
-    expect put_transcript(bia, course, "aula-02", "boa noite").status() == 201
-    expect put_transcript(bia, course, "aula-01", "bom").status() == 201
-    expect put_transcript(bia, course, "aula-01", "bom dia turma").status() == 200
-    expect put_transcript(bia, course, "Aula%201", "bom").status() == 404
-    expect ana.get("{course}/lessons").int_at("lessons.0.transcript_words") == 3
-
-    expect bia.delete("{course}/lessons/aula-01").status() == 403
-    expect ana.delete("{course}/lessons/aula-01").status() == 204
-    expect ana.delete("{course}/lessons/aula-01").status() == 404
-    expect ana.get("{course}/lessons").text_at("lessons.0.id") == "aula-02"
-  })
-}
-
-test "a transcript's times are checked, and a recognizer's extra fields are ignored"
-    with scenarios {
-  with_server(() => {
-    (_, bia, course) = staffed_course()
-    path = "{course}/lessons/aula-01/transcript"
-    expect bia.put(path, `{"words":[]}`).status() == 400
-    expect bia.put(path, `{"words":[{"text":"a","start_ms":-1,"end_ms":5}]}`).status() == 400
-    expect bia.put(path, `{"words":[{"text":"a","start_ms":9,"end_ms":5}]}`).text_at("field")
-      == "words[0]"
-    expect bia.put(path, `{"words":[{"text":"a","start_ms":0,"end_ms":5,"score":0.9}]}`).status()
-      == 201
-  })
-}
-
-test "a blank transcribed word doesn't hide a long pause" with scenarios {
-  with_server(() => {
-    (_, bia, course) = staffed_course()
-    text = "Abra o terminal do projeto. `useState` guarda o valor na tela."
-    heard = spoken("abra o terminal do projeto é … iuse esteite guarda o valor na tela")
-    blank = HeardWord { text: each("", " "), start_ms: 2350, end_ms: 14_400 }
-    expect put_words(bia, course, "aula-01", heard[..6] + [blank] + heard[6..])
-        .int_at("transcript_words")
-      == 13
-
-    _ = post_scripts(bia, course, [("aula-01", text)])
-    shown = bia.get("{course}/lessons/aula-01/draft")
-    expect shown.text_at("id") == draft.build(text, heard, limits.Limits {}).id
-    expect shown.json_at("passages.0.captions")
-      == json.encode([cue(14_800, 18_150, "useState guarda o valor na tela.")])
-    expect shown.json_at("passages.0.flags.unsure_timing") == "true"
-  })
-}
-
-test "a transcript that has only blank words is refused, and saves nothing" with scenarios {
-  with_server(() => {
-    (_, bia, course) = staffed_course()
-    blank = HeardWord { text: " ", start_ms: 0, end_ms: 350 }
-    expect put_words(bia, course, "aula-01", [blank]).status() == 400
-    expect bia.get("{course}/lessons").int_at("lessons.size") == 0
-  })
-}
-
-table Spacing | text: HeardText {
-  empty       | ""
-  space       | " "
-  controls    | "\t\r\n"
-  no_break    | "\u{a0}"
-  wide        | " \u{3000}\u{2003}"
-}
-
-// It goes before the word at `place`, counting round the transcript. Its times may be anything.
-data Blank { spacing: Spacing, place: u8, start_ms: Millis, end_ms: Millis }
-
-test "blank words in a transcript make no difference to its lesson" (blanks: List<Blank>)
-    with scenarios {
-  with_server(() => {
-    (ana, bia, course, lesson) = react_lesson()
-    before = all_shown(ana, course, lesson)
-    var words = spoken(react_heard)
-    for Blank { spacing, place, start_ms, end_ms } in blanks {
-      words.insert(Int(place) % (words.size + 1), HeardWord {
-        text: spacing.text,
-        start_ms,
-        end_ms,
-      })
-    }
-
-    // The first draft is built from the upload, and the second from what that saved.
-    expect put_words(bia, course, "aula-01", words).status() == 200
-    expect all_shown(ana, course, lesson) == before
-    expect post_scripts(bia, course, [("aula-01", react_script)]).status() == 200
-    expect all_shown(ana, course, lesson) == before
-  })
-}
-
-test "one upload builds the drafts of a whole course" with scenarios {
-  with_server(() => {
-    (_, bia, course) = staffed_course()
-    _ = put_transcript(bia, course, "aula-01", flagged_heard)
-    _ = put_transcript(bia, course, "aula-02", "bom dia")
-    built = post_scripts(bia, course, [("aula-01", flagged_script), ("aula-02", "Bom dia!")])
-    expect built.int_at("lessons.0.passages") == 2 and built.int_at("lessons.1.passages") == 0
-    expect bia.get("{course}/lessons").body == built.body
-
-    // A new transcript is aligned with the script that's already there.
-    expect put_transcript(bia, course, "aula-02", "outra coisa").int_at("passages") == 1
-  })
-}
-
-test "an upload with one faulty script saves nothing, and says what's wrong" with scenarios {
-  with_server(() => {
-    (_, bia, course) = staffed_course()
-    for lesson in ["aula-01", "aula-02"] { _ = put_transcript(bia, course, lesson, flagged_heard) }
-    for (lesson, text, code) in [
-      ("aula-02", "Certo.\nUse `useState aqui.", "unclosed_mark"),
-      ("aula-02", "a\u{7}", "control_character"),
-      ("aula-02", " ", "no_words"),
-      ("aula-01", flagged_script, "repeated_lesson"),
-      ("aula-03", flagged_script, "no_transcript"),
-    ] {
-      refused = post_scripts(bia, course, [("aula-01", flagged_script), (lesson, text)])
-      expect refused.status() == 400 and refused.text_at("error") == code
-      expect refused.text_at("field") == "scripts[1]"
-      if code == "unclosed_mark" { expect refused.contains("line 2") }
-    }
-
-    expect bia.get("{course}/lessons").json_at("lessons.0.draft") == "null"
-  })
-}
-
-test "uploads at the same time never leave a draft that was built from old inputs" with scenarios {
-  with_server(() => {
-    (ana, bia, course) = staffed_course()
-    _ = put_transcript(bia, course, "aula-01", "bom dia")
-    _ = post_scripts(bia, course, [("aula-01", "Bom dia.")])
-    statuses = simulate(only: [], () => tasks.map_index(2, i => {
-      if i == 0 {
-        put_transcript(ana, course, "aula-01", "… boa noite").status()
-      } else {
-        post_scripts(bia, course, [("aula-01", "Boa noite.")]).status()
-      }
-    }))
-
-    expect statuses.has(200) and statuses.all(status => status is 200 | 409)
-    heard = spoken(if statuses[0] == 200 { "… boa noite" } else { "bom dia" })
-    text = if statuses[1] == 200 { "Boa noite." } else { "Bom dia." }
-    expect ana.get("{course}/lessons").text_at("lessons.0.draft")
-      == draft.build(text, heard, limits.Limits {}).id
-  })
-}
+pub fn with_server(scenario: fn()) { scenarios.run(main, scenario) }
 
 test "one account's uploads at the same time take turns, so all are saved" with scenarios {
   with_server(() => {
@@ -234,7 +36,7 @@ test "one account's uploads at the same time take turns, so all are saved" with 
 
     expect statuses == [200, 200, 200]
     expect bia.get("{course}/lessons").text_at("lessons.0.draft")
-      == draft.build("Boa noite.", spoken("boa noite"), limits.Limits {}).id
+      == draft.build("Boa noite.", spoken("boa noite"), Limits {}).id
   })
 }
 
@@ -282,352 +84,9 @@ fn Upload.send(self, client: TestClient, course: Str, lesson: Str) -> Reply {
 
 fn Upload.draft_id(self) -> Text {
   match self {
-    :script => draft.build("Boa noite.", spoken(flagged_heard), limits.Limits {}).id
-    :transcript => draft.build(flagged_script, spoken("boa noite"), limits.Limits {}).id
+    :script => draft.build("Boa noite.", spoken(flagged_heard), Limits {}).id
+    :transcript => draft.build(flagged_script, spoken("boa noite"), Limits {}).id
   }
-}
-
-test "the teacher sees each flagged passage beside what was heard, and reviews it" with scenarios {
-  with_server(() => {
-    (ana, bia, course) = staffed_course()
-    lesson = add_flagged_lesson(bia, course)
-    shown = ana.get("{lesson}/draft")
-    expect shown.json_at("captions.0") == `{"start_ms":0,"end_ms":2150,"lines":["Use useState."]}`
-    expect shown.text_at("passages.0.captions.0.lines.0") == "Instale tudo."
-    expect shown.text_at("passages.0.heard") == "baixa os pacotes"
-    expect shown.json_at("passages.0.flags")
-      == `{"low_agreement":true,"too_fast":false,"long_line":false,"unsure_timing":true}`
-
-    (first, second) = (review_path(ana, lesson, 0), review_path(ana, lesson, 1))
-    expect bia.put(first, approval).status() == 403
-    expect ana.put(first, approval).text_at("status") == "in_review"
-    expect ana.put(second, `{"verdict":"needs_changes","note":"É tchau."}`).text_at("status")
-      == "needs_changes"
-    expect bia.get("{lesson}/draft").text_at("passages.1.review.note") == "É tchau."
-    expect ana.put(second, approval).text_at("status") == "ready"
-  })
-}
-
-test "a new script keeps the reviews of only the passages that it leaves alone" with scenarios {
-  with_server(() => {
-    (ana, bia, course) = staffed_course()
-    lesson = add_flagged_lesson(bia, course)
-    (first, second) = (review_path(ana, lesson, 0), review_path(ana, lesson, 1))
-    for path in [first, second] { _ = ana.put(path, approval) }
-
-    changed = post_scripts(bia, course, [("aula-01", flagged_script.replace("aqui", "assim"))])
-    expect changed.int_at("lessons.0.passages") == 2
-      and changed.int_at("lessons.0.open_passages") == 1
-    expect ana.get("{lesson}/draft").json_at("passages.1.review") == "null"
-    expect ana.put(second, approval).status() == 404
-  })
-}
-
-test "a dropped review doesn't come back with its passage" with scenarios {
-  with_server(() => {
-    (ana, bia, course) = staffed_course()
-    lesson = add_flagged_lesson(bia, course)
-    id = approve_all(ana, lesson)
-    if each(true, false) {
-      _ = post_scripts(bia, course, [("aula-01", flagged_script.replace("aqui", "assim"))])
-    } else {
-      _ = put_transcript(bia, course, "aula-01", flagged_heard.replace("tchau", "falou"))
-    }
-
-    _ = add_flagged_lesson(bia, course)
-    shown = ana.get("{lesson}/draft")
-    expect shown.text_at("id") == id
-    expect shown.text_at("passages.0.review.verdict") == "approved"
-    expect shown.json_at("passages.1.review") == "null"
-    expect accept(ana, lesson, id).text_at("error") == "open_passages"
-  })
-}
-
-test "the teacher accepts a lesson once every passage is approved" with scenarios {
-  with_server(() => {
-    (ana, bia, course) = staffed_course()
-    lesson = add_flagged_lesson(bia, course)
-    id = ana.get("{lesson}/draft").text_at("id")
-    _ = ana.put(review_path(ana, lesson, 0), approval)
-    expect accept(ana, lesson, id).text_at("error") == "open_passages"
-    _ = ana.put(review_path(ana, lesson, 1), `{"verdict":"needs_changes"}`)
-    expect accept(ana, lesson, id).text_at("error") == "open_passages"
-
-    _ = approve_all(ana, lesson)
-    expect accept(bia, lesson, id).status() == 403
-    expect ana.get("{lesson}/captions.vtt").status() == 404
-    expect accept(ana, lesson, id).text_at("status") == "accepted"
-
-    file = bia.get("{lesson}/captions.vtt")
-    expect file.header("content-type") == "text/vtt; charset=utf-8"
-    expect file.body.starts_with("WEBVTT\n\n00:00:00.000 --> 00:00:02.150\nUse useState.\n")
-    expect file.body == bia.get("{lesson}/draft.vtt").body
-  })
-}
-
-test "a word that may be on the wrong side of a long pause has to be approved" with scenarios {
-  with_server(() => {
-    (ana, bia, course) = staffed_course()
-    lesson = "{course}/lessons/aula-01"
-    heard = "agora a gente importa o riéqui … então vamos salvar e olhar o navegador"
-    _ = put_transcript(bia, course, "aula-01", heard)
-    text = "Agora a gente importa o React. Vamos salvar e olhar o navegador."
-    _ = post_scripts(bia, course, [("aula-01", text)])
-
-    shown = ana.get("{lesson}/draft")
-    refused = accept(ana, lesson, shown.text_at("id"))
-    expect refused.status() == 409 and refused.text_at("error") == "open_passages"
-    expect shown.json_at("passages.0.flags.unsure_timing") == "true"
-    expect shown.json_at("passages.0.captions").contains("React.")
-    expect accept(ana, lesson, approve_all(ana, lesson)).text_at("status") == "accepted"
-
-    reheard = spoken(heard.replace("riéqui", "react"))
-    expect put_words(bia, course, "aula-01", reheard).int_at("passages") == 0
-  })
-}
-
-test "accepted captions outlast later uploads, until the teacher accepts others" with scenarios {
-  with_server(() => {
-    (ana, bia, course) = staffed_course()
-    lesson = add_flagged_lesson(bia, course)
-    first = approve_all(ana, lesson)
-    _ = accept(ana, lesson, first)
-    file = ana.get("{lesson}/captions.vtt").body
-    expect post_scripts(bia, course, [("aula-01", flagged_script)]).text_at("lessons.0.status")
-      == "accepted"
-
-    _ = post_scripts(bia, course, [("aula-01", flagged_script.replace("bem.", "bem!"))])
-    expect put_transcript(bia, course, "aula-01", flagged_heard).text_at("status") == "ready"
-    expect accept(ana, lesson, first).text_at("error") == "draft_changed"
-    expect ana.get("{lesson}/captions.vtt").body == file
-
-    _ = accept(ana, lesson, approve_all(ana, lesson))
-    expect ana.get("{lesson}/captions.vtt").contains("Muito bem!")
-  })
-}
-
-// A lesson's script and transcript each have two wordings for either flagged sentence. The script
-// also has two for a sentence that isn't flagged.
-table Sentence | written: Str | heard: Str {
-  first        | "tudo"       | "pacotes"
-  second       | "aqui"       | "tchau"
-}
-
-type Step =
-  | rewrite(Sentence)
-  | rehear(Sentence)
-  | polish
-  | change_agreement
-  | change_speed
-  | approve(Sentence)
-  | reject(Sentence)
-  | approve_both
-  | accept
-  | start_over
-  | crash
-
-type Steps = List<Step> where it.size <= 12
-
-data ModelPassage { is_rewritten: Bool = false, is_reheard: Bool = false, verdict: Text? = none }
-
-// `accepted` is the wording and the agreement limit that the teacher accepted, and `file` is what
-// they saw then.
-data ModelLesson {
-  passages: List<ModelPassage> = [ModelPassage {}, ModelPassage {}],
-  is_polished: Bool = false,
-  limits: limits.Limits = limits.Limits {},
-  accepted: ((Text, Text), Int)? = none,
-  file: Text? = none,
-}
-
-// The script and the transcript.
-fn ModelLesson.wording(self) -> (Text, Text) {
-  var text = flagged_script.replace("bem.", if @is_polished { "bem!" } else { "bem." })
-  var heard = Text(flagged_heard)
-  for at, sentence in Sentence.all {
-    if @passages[at].is_rewritten {
-      text = text.replace(sentence.written, sentence.written.upper_ascii())
-    }
-
-    if @passages[at].is_reheard { heard = heard.replace(sentence.heard, "{sentence.heard}?") }
-  }
-
-  (text, heard)
-}
-
-fn ModelLesson.status(self) -> Str {
-  if @passages.any(it => it.verdict == "needs_changes") { return "needs_changes" }
-  if @accepted == (@wording(), Int(@limits.agreement_percent)) { return "accepted" }
-  if @passages.any(it => it.verdict is none) { "in_review" } else { "ready" }
-}
-
-fn ModelLesson.review(edit self, teacher: TestClient, lesson: Str, at: Int, verdict: Str) {
-  body = json.object().put("verdict", verdict).finish()
-  expect teacher.put(review_path(teacher, lesson, at), body).status() == 200
-  @passages[at].verdict = verdict
-}
-
-fn ModelLesson.check(self, client: TestClient, course: Str, lesson: Str) {
-  (text, heard) = @wording()
-  built = draft.build(text, spoken(heard), @limits)
-  shown = client.get("{lesson}/draft")
-  expect shown.text_at("id") == built.id and shown.text_at("script") == text
-  expect shown.int_at("passages.size") == 2
-  for at, passage in @passages {
-    expect shown.json_at("passages.{at}.review") == match passage.verdict {
-      some(verdict) => json.object().put("verdict", verdict).put("note", "").finish()
-      none => "null"
-    }
-  }
-
-  expect client.get("{course}/lessons").text_at("lessons.0.status") == @status()
-  served = client.get("{lesson}/captions.vtt")
-  if @file is some(file) { expect served.body == file } else { expect served.status() == 404 }
-}
-
-test "a lesson's reviews and accepted captions follow a plain model" (steps: Steps) with scenarios {
-  set_time_limit(2m)
-  with_server(() => {
-    (ana, bia, course) = staffed_course()
-    lesson = add_flagged_lesson(bia, course)
-    var model = ModelLesson {}
-    for step in steps {
-      match step {
-        :rewrite(sentence) | :rehear(sentence) => {
-          edit passage = model.passages[Int(sentence)]
-          edit is_changed = if step is :rewrite(_) {
-            passage.is_rewritten
-          } else {
-            passage.is_reheard
-          }
-
-          is_changed = not is_changed
-          passage.verdict = none
-        }
-        :polish => model.is_polished = not model.is_polished
-        // Both passages agree too little for 60, and neither is too fast for 17.
-        :change_agreement => {
-          model.limits.agreement_percent = if model.limits.agreement_percent == 60 { 0 } else { 60 }
-          for edit passage in model.passages { passage.verdict = none }
-        }
-        :change_speed => {
-          model.limits.characters_per_second = if model.limits.characters_per_second == 17 {
-            20
-          } else {
-            17
-          }
-        }
-        :approve(sentence) => model.review(ana, lesson, Int(sentence), "approved")
-        :reject(sentence) => model.review(ana, lesson, Int(sentence), "needs_changes")
-        :approve_both => for at in 0..2 { model.review(ana, lesson, at, "approved") }
-        :accept => {
-          seen = ana.get("{lesson}/draft.vtt").body
-          reply = accept(ana, lesson, ana.get("{lesson}/draft").text_at("id"))
-          is_ready = model.passages.all(it => it.verdict == "approved")
-          expect reply.status() == if is_ready { 200 } else { 409 }
-          if is_ready {
-            model.accepted = (model.wording(), Int(model.limits.agreement_percent))
-            model.file = seen
-          }
-        }
-        :start_over => {
-          expect ana.delete(lesson).status() == 204
-          _ = add_flagged_lesson(bia, course)
-          model = ModelLesson { limits: model.limits }
-        }
-        :crash => {
-          kill()
-          start([])
-        }
-      }
-
-      (text, heard) = model.wording()
-      if step is :rehear(_) {
-        expect put_transcript(bia, course, "aula-01", heard).status() == 200
-      }
-
-      if step is :rewrite(_) | :polish {
-        expect post_scripts(bia, course, [("aula-01", text)]).status() == 200
-      }
-
-      if step is :change_agreement | :change_speed {
-        expect ana.patch(course, json.object().put("limits", model.limits).finish()).status() == 200
-      }
-
-      model.check(ana, course, lesson)
-    }
-  })
-}
-
-test "both uploads use the course's own limits, and the JSON shows what the file does"
-    with scenarios {
-  with_server(() => {
-    ana = sign_up("ana")
-    created = ana.post(
-      "/courses",
-      `{"title":"Git","limits":{"line_characters":16,"characters_per_second":5}}`,
-    )
-    course = "/courses/{created.text_at("id")}"
-    lesson = "{course}/lessons/aula-01"
-    _ = put_transcript(ana, course, "aula-01", "oi … agora rode git add file")
-    _ = post_scripts(ana, course, [("aula-01", "Oi. Agora rode `git add <file>`.")])
-    if each(false, true) {
-      expect put_transcript(ana, course, "aula-01", "Oi … agora rode git add file").status() == 200
-    }
-
-    shown = ana.get("{lesson}/draft")
-    fast = `{"start_ms":12400,"end_ms":15350,"lines":["Agora rode","git add <file>."]}`
-    expect shown.int_at("captions.size") == 2 and shown.json_at("captions.1") == fast
-    expect shown.int_at("passages.size") == 1 and shown.json_at("passages.0.captions") == "[{fast}]"
-    expect shown.json_at("passages.0.flags")
-      == `{"low_agreement":false,"too_fast":true,"long_line":false,"unsure_timing":false}`
-    expect ana.get("{lesson}/draft.vtt").body
-      .ends_with("\n\n00:00:12.400 --> 00:00:15.350\nAgora rode\ngit add &lt;file&gt;.\n")
-  })
-}
-
-test "an upload that races with the teacher is never accepted unseen" with scenarios {
-  with_server(() => {
-    (ana, bia, course) = staffed_course()
-    lesson = add_flagged_lesson(bia, course)
-    (id, seen) = (approve_all(ana, lesson), ana.get("{lesson}/draft.vtt").body)
-    replies = simulate(only: [], () => tasks.map_index(2, i => {
-      if i == 0 {
-        accept(ana, lesson, id)
-      } else {
-        post_scripts(bia, course, [("aula-01", flagged_script.replace("bem.", "bem!"))])
-      }
-    }))
-
-    expect replies[1].status() == 200
-    file = ana.get("{lesson}/captions.vtt")
-    if replies[0].status() == 200 {
-      expect file.body == seen
-    } else {
-      expect replies[0].text_at("error") == "draft_changed" and file.status() == 404
-    }
-  })
-}
-
-test "a review that races with an upload doesn't outlast its passage" with scenarios {
-  with_server(() => {
-    (ana, bia, course) = staffed_course()
-    lesson = add_flagged_lesson(bia, course)
-    paths = [review_path(ana, lesson, 0), review_path(ana, lesson, 1)]
-    statuses = simulate(only: [], () => tasks.map_index(3, i => {
-      if i < 2 {
-        ana.put(paths[i], approval).status()
-      } else {
-        post_scripts(bia, course, [("aula-01", flagged_script.replace("aqui", "assim"))]).status()
-      }
-    }))
-
-    expect statuses[0] == 200 and statuses[1] is 200 | 404 and statuses[2] == 200
-    _ = add_flagged_lesson(bia, course)
-    shown = ana.get("{lesson}/draft")
-    expect shown.text_at("passages.0.review.verdict") == "approved"
-    expect shown.json_at("passages.1.review") == "null"
-  })
 }
 
 // This runs with a crash, a power loss, a full disk or a failed sync at each write in turn.
@@ -789,7 +248,7 @@ test "corrections that meet are one, and removing it brings back the built capti
     expect ana.delete(path).status() == 204
     expect ana.delete(path).status() == 404
 
-    built = draft.build(react_script, spoken(react_heard), limits.Limits {})
+    built = draft.build(react_script, spoken(react_heard), Limits {})
     shown = ana.get("{lesson}/draft")
     expect shown.text_at("id") == built.id and shown.json_at("corrections") == "[]"
     expect shown.json_at("captions") == json.encode(cues_of(built.captions))
@@ -862,7 +321,7 @@ test "a correction is dropped if it would split a new code name" with scenarios 
     _ = post_scripts(bia, course, [("aula-01", tied_script)])
     expect_dropped(ana, lesson, tied_script, spoken(react_heard), "[0]")
     expect ana.get("{lesson}/draft").text_at("id")
-      == draft.build(react_script, spoken(react_heard), limits.Limits {}).id
+      == draft.build(react_script, spoken(react_heard), Limits {}).id
   })
 }
 
@@ -1193,7 +652,7 @@ test "whatever races with a change of limits, every draft follows the course's" 
       expect reply.status() == 409 and reply.text_at("error") == "lesson_changed"
     }
 
-    chosen = limits.Limits { line_characters: if is_changed { 32 } else { 42 } }
+    chosen = Limits { line_characters: if is_changed { 32 } else { 42 } }
     expect ana.get(course).json_at("limits") == json.encode(chosen)
 
     var sources: List<(Text, List<HeardWord>)> = [(react_script, spoken(react_heard))]
@@ -1233,7 +692,7 @@ test "the teacher's changes of limits, corrections and uploads take turns, so no
 
     expect statuses == [200, 200, 200, 204]
     expect ana.get(course).json_at("limits") == limits_json(32, 17, 0)
-    chosen = limits.Limits { line_characters: 32, agreement_percent: 0 }
+    chosen = Limits { line_characters: 32, agreement_percent: 0 }
     expect ana.get("{lesson}/draft").text_at("id")
       == draft.build(text, spoken(react_heard), chosen).id
   })
@@ -1315,15 +774,6 @@ test "whatever fails, a change of limits reaches all of the lessons or none" wit
   })
 }
 
-test "an old session needs the password to delete the account" with scenarios {
-  with_server(() => {
-    ana = sign_up("ana")
-    wait(day)
-    expect ana.delete("/me").status() == 403
-    expect ana.call("DELETE", "/me", `{"password":"ana password"}`).status() == 204
-  })
-}
-
 // The next two tests find each route by themselves, starting from this.
 fn set_up_customer(name: Str) -> Customer {
   (teacher, spare_session) = (sign_up(name), log_in(name))
@@ -1386,7 +836,7 @@ test "nobody else can tell that Ana has a course" with scenarios {
     })
 
     lesson = "/courses/{secret.text_at("id")}/lessons/aula-01"
-    draft_id = draft.build("Oi!", spoken("tchau"), limits.Limits {}).id
+    draft_id = draft.build("Oi!", spoken("tchau"), Limits {}).id
     for outsider in [caio, anonymous()] {
       _ = set_limits(outsider, "/courses/{secret.text_at("id")}", narrower)
       _ = accept(outsider, lesson, draft_id)
