@@ -12,7 +12,9 @@ import ./requests {
   add_course, all_shown, correct, correction_path, post_scripts, put_transcript, put_words,
   set_limits, sign_up,
 }
-import ./samples { expect_dropped, hand_corrected_lesson, narrow_captions, narrower, react_lesson }
+import ./samples {
+  add_react_lesson, expect_dropped, hand_corrected_lesson, narrow_captions, narrower, react_lesson,
+}
 
 with scenarios
 
@@ -79,9 +81,8 @@ test "new limits apply to later uploads, and to no other course" {
     (ana, bia, course, _) = react_lesson()
     _ = put_transcript(bia, course, "aula-02", react_heard)
     other = add_course(ana)
-    _ = put_transcript(ana, other, "aula-01", react_heard)
-    _ = post_scripts(ana, other, [("aula-01", react_script)])
-    before = all_shown(ana, other, "{other}/lessons/aula-01")
+    other_lesson = add_react_lesson(ana, other)
+    before = all_shown(ana, other, other_lesson)
 
     expect set_limits(ana, course, narrower).status() == 200
     expect ana.get("{course}/lessons").text_at("lessons.1.status") == "needs_script"
@@ -92,7 +93,7 @@ test "new limits apply to later uploads, and to no other course" {
         == json.encode(narrow_captions)
     }
 
-    expect all_shown(ana, other, "{other}/lessons/aula-01") == before
+    expect all_shown(ana, other, other_lesson) == before
   })
 }
 

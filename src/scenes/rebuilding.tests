@@ -8,30 +8,63 @@ import ../helpers { first_two, react_heard, react_script, spoken }
 import ../limits { Limits }
 import ../main { with_server }
 import ./requests {
-  accept, add_course, approve_all, correction_body, post_scripts, put_transcript, set_limits,
-  sign_up,
+  accept, add_assistant, add_course, all_shown, approve_all, correction_body, post_scripts,
+  put_transcript, set_limits, sign_up,
 }
-import ./samples {
-  add_flagged_lesson, flagged_heard, flagged_script, narrow_captions, narrower, react_lesson,
-  staffed_course,
-}
+import ./samples { add_flagged_lesson, add_react_lesson, narrow_captions, narrower, staffed_course }
 
 with scenarios
 
-// The two ways to change the draft that `add_flagged_lesson` builds.
-type Upload = script | transcript
+// A course of two lessons that have `react_script`. The first one's passages are approved.
+data Subject { course: Text, lessons: List<Text>, draft_id: Text }
 
-fn Upload.send(self, client: TestClient, course: Str, lesson: Str) -> Reply {
+fn add_subject(teacher: TestClient, assistant: TestClient) -> Subject {
+  course = add_course(teacher)
+  _ = add_assistant(teacher, course, assistant)
+  lessons: List<Text> = [
+    add_react_lesson(assistant, course),
+    add_react_lesson(assistant, course, "aula-02"),
+  ]
+  Subject { course, lessons, draft_id: approve_all(teacher, lessons[0]) }
+}
+
+fn Subject.shown_to(self, client: TestClient) -> List<Text> {
+  @lessons.flat_map(lesson => all_shown(client, @course, lesson))
+}
+
+// The requests that rebuild drafts, and their statuses if they succeed.
+table Rebuild | success: Int | is_teacher_only: Bool {
+  script      | 200          | false
+  transcript  | 200          | false
+  correction  | 201          | true
+  limits      | 200          | true
+}
+
+fn Rebuild.send(self, client: TestClient, subject: Subject) -> Reply {
+  Subject { course, lessons, draft_id } = subject
   match self {
-    :script => post_scripts(client, course, [(lesson, "Boa noite.")])
-    :transcript => put_transcript(client, course, lesson, "boa noite")
+    :script => post_scripts(client, course, [("aula-01", "Boa noite.")])
+    :transcript => put_transcript(client, course, "aula-01", "boa noite")
+    :correction =>
+      client.post("{lessons[0]}/corrections", correction_body(draft_id, 0, 14_400, first_two))
+    :limits => set_limits(client, course, narrower)
   }
 }
 
-fn Upload.draft_id(self) -> Text {
+fn Rebuild.expect_saved(self, client: TestClient, subject: Subject) {
+  shown = client.get("{subject.lessons[0]}/draft")
   match self {
-    :script => draft.build("Boa noite.", spoken(flagged_heard), Limits {}).id
-    :transcript => draft.build(flagged_script, spoken("boa noite"), Limits {}).id
+    :script =>
+      expect shown.text_at("id") == draft.build("Boa noite.", spoken(react_heard), Limits {}).id
+    :transcript =>
+      expect shown.text_at("id") == draft.build(react_script, spoken("boa noite"), Limits {}).id
+    :correction => expect shown.json_at("corrections.0.captions") == json.encode(first_two)
+    :limits => {
+      expect client.get(subject.course).int_at("limits.line_characters") == 32
+      for lesson in subject.lessons {
+        expect client.get("{lesson}/draft").json_at("captions") == json.encode(narrow_captions)
+      }
+    }
   }
 }
 
@@ -53,19 +86,18 @@ test "one account's uploads at the same time take turns, so all are saved" {
   })
 }
 
-test "an upload that has waited a minute for its turn is refused, and saves nothing" {
+test "a request that has waited a minute for its turn is refused, and saves nothing" {
   with_server(() => {
-    (_, assistant, course) = staffed_course()
-    (bia, upload) = (assistant.with_timeout(5m), each(Upload.all))
-    ids = List.filled_by(5, at => "aula-0{at}")
-    drafts = ids.map(id => "{add_flagged_lesson(bia, course, id)}/draft")
-    before = bia.get(drafts[0]).body
+    (ana, bia, rebuild) = (sign_up("ana"), sign_up("bia"), each(Rebuild.all))
+    sender = (if rebuild.is_teacher_only { ana } else { bia }).with_timeout(5m)
+    subjects = List.filled_by(5, _ => add_subject(ana, bia))
+    before = subjects.map(subject => subject.shown_to(ana))
 
     // On a slow disk, the first few of these take over a minute together.
     set_disk_fault(:slow(25s))
     began = Clock.monotonic()
-    replies = tasks.map_index(ids.size, at => {
-      reply = upload.send(bia, course, ids[at])
+    replies = tasks.map_index(subjects.size, at => {
+      reply = rebuild.send(sender, subjects[at])
       if reply.status() == 429 { expect Clock.monotonic() - began >= 1m }
       reply
     })
@@ -73,43 +105,37 @@ test "an upload that has waited a minute for its turn is refused, and saves noth
     set_disk_fault(:ok)
     expect replies.any(reply => reply.status() == 429)
     for at, reply in replies {
-      if reply.status() != 200 {
+      if reply.status() != rebuild.success {
         expect reply.status() == 429 and reply.text_at("error") == "uploads_waiting"
-        expect bia.get(drafts[at]).body == before
-        expect upload.send(bia, course, ids[at]).status() == 200
+        expect subjects[at].shown_to(ana) == before[at]
+        expect rebuild.send(sender, subjects[at]).status() == rebuild.success
       }
 
-      expect bia.get(drafts[at]).text_at("id") == upload.draft_id()
-    }
-  })
-}
-
-test "a change of limits that has waited a minute for its turn is refused" {
-  with_server(() => {
-    ana = sign_up("ana").with_timeout(5m)
-    paths = List.filled_by(5, _ => add_course(ana))
-
-    // On a slow disk, the first few of these take over a minute together.
-    set_disk_fault(:slow(25s))
-    began = Clock.monotonic()
-    replies = tasks.map_index(paths.size, at => {
-      reply = set_limits(ana, paths[at], narrower)
-      if reply.status() == 429 { expect Clock.monotonic() - began >= 1m }
-      reply
-    })
-
-    set_disk_fault(:ok)
-    expect replies.any(reply => reply.status() == 429)
-    for at, reply in replies {
-      is_saved = reply.status() == 200
-      expect is_saved or (reply.status() == 429 and reply.text_at("error") == "uploads_waiting")
-      expect ana.get(paths[at]).int_at("limits.line_characters") == if is_saved { 32 } else { 42 }
+      rebuild.expect_saved(ana, subjects[at])
     }
   })
 }
 
 // This runs with a crash, a power loss, a full disk or a failed sync at each write in turn.
-test "whatever fails, an upload is saved whole or not at all, and what's acknowledged is kept" {
+test "whatever fails, a request that succeeds was saved whole, and one that's refused wasn't saved" {
+  with_server(() => {
+    (ana, bia, rebuild) = (sign_up("ana"), sign_up("bia"), each(Rebuild.all))
+    (sender, subject) = (if rebuild.is_teacher_only { ana } else { bia }, add_subject(ana, bia))
+    before = subject.shown_to(ana)
+    reply = simulate(() => rebuild.send(sender, subject))
+    is_saved = subject.shown_to(ana) != before
+    if is_saved { rebuild.expect_saved(ana, subject) }
+    match reply.end {
+      :status(200..=299) => expect is_saved
+      :status(400..=499) | :status(507) => expect not is_saved
+
+      // After a crash or a failed sync, the server itself can't say.
+      else => {}
+    }
+  })
+}
+
+test "whatever fails, all of an upload's scripts are saved or none, and an acknowledged acceptance is kept" {
   with_server(() => {
     (ana, bia, course) = staffed_course()
     lesson = add_flagged_lesson(bia, course)
@@ -126,58 +152,5 @@ test "whatever fails, an upload is saved whole or not at all, and what's acknowl
     expect saved.text_at("lessons.1.status") == saved.text_at("lessons.2.status")
     if upload.end is :status(200) { expect saved.text_at("lessons.1.status") == "ready" }
     if acceptance.end is :status(200) { expect ana.get("{lesson}/captions.vtt").body == seen }
-  })
-}
-
-test "whatever fails, an upload that succeeds was saved, and one that's refused wasn't" {
-  with_server(() => {
-    (ana, bia, course) = staffed_course()
-    lesson = add_flagged_lesson(bia, course)
-    (before, upload) = (ana.get("{lesson}/draft").text_at("id"), each(Upload.all))
-    reply = simulate(() => upload.send(bia, course, "aula-01"))
-    saved = ana.get("{lesson}/draft").text_at("id")
-    match reply.end {
-      :status(200..=299) => expect saved == upload.draft_id()
-      :status(400..=499) | :status(507) => expect saved == before
-
-      // After a crash or a failed sync, the server itself can't say.
-      else => expect saved == upload.draft_id() or saved == before
-    }
-  })
-}
-
-test "whatever fails, a correction that succeeds was saved, and one that's refused wasn't" {
-  with_server(() => {
-    (ana, _, _, lesson) = react_lesson()
-    before = ana.get("{lesson}/draft")
-    body = correction_body(before.text_at("id"), 0, 14_400, first_two)
-    reply = simulate(() => ana.post("{lesson}/corrections", body))
-    shown = ana.get("{lesson}/draft")
-    is_saved = shown.json_at("corrections").contains(json.encode(first_two))
-    expect is_saved or shown.body == before.body
-    if reply.end is :status(200..=299) { expect is_saved }
-    if reply.end is :status(400..=499) | :status(507) { expect not is_saved }
-  })
-}
-
-test "whatever fails, a change of limits reaches all of the lessons or none" {
-  with_server(() => {
-    (ana, bia, course, _) = react_lesson()
-    _ = put_transcript(bia, course, "aula-02", react_heard)
-    _ = post_scripts(bia, course, [("aula-02", react_script)])
-    before = ana.get("{course}/lessons").body
-    reply = simulate(() => set_limits(ana, course, narrower))
-
-    is_saved = ana.get(course).int_at("limits.line_characters") == 32
-    if reply.end is :status(200..=299) { expect is_saved }
-    if reply.end is :status(400..=499) | :status(507) { expect not is_saved }
-    if is_saved {
-      for id in ["aula-01", "aula-02"] {
-        expect ana.get("{course}/lessons/{id}/draft").json_at("captions")
-          == json.encode(narrow_captions)
-      }
-    } else {
-      expect ana.get("{course}/lessons").body == before
-    }
   })
 }

@@ -29,12 +29,17 @@ pub fn add_flagged_lesson(client: TestClient, course: Str, id: Str = "aula-01") 
   "{course}/lessons/{id}"
 }
 
+// Adds a lesson that has `react_script`, and returns its path.
+pub fn add_react_lesson(client: TestClient, course: Str, id: Str = "aula-01") -> Text {
+  _ = put_transcript(client, course, id, react_heard)
+  _ = post_scripts(client, course, [(id, react_script)])
+  "{course}/lessons/{id}"
+}
+
 // Ana, Bia, the course's path and the lesson's, whose two passages Ana has approved.
 pub fn react_lesson() -> (TestClient, TestClient, Text, Text) {
   (ana, bia, course) = staffed_course()
-  _ = put_transcript(bia, course, "aula-01", react_heard)
-  _ = post_scripts(bia, course, [("aula-01", react_script)])
-  lesson = "{course}/lessons/aula-01"
+  lesson = add_react_lesson(bia, course)
   _ = approve_all(ana, lesson)
   (ana, bia, course, lesson)
 }
