@@ -1,6 +1,41 @@
 import unicode
+import ./captions { Cue }
 import ./helpers { cue, react_heard, react_script, spoken }
 import ./passages { Flags }
+
+// The captions of a draft with the default limits, as in "0-2000 top line/bottom line". One that's
+// in a passage ends with that passage's flags.
+fn shown(text: Str, heard: [HeardWord]) -> List<Text> {
+  Draft { captions: cut, flagged, .. } = build(text, heard, Limits {})
+  var lines = cut.map(it => "{it.start_ms}-{it.end_ms} {it.lines().join("/")}")
+  for Flagged { passage, .. } in flagged {
+    for at in passage.from..passage.to { lines[at].add(flag_names(passage.flags)) }
+  }
+
+  lines
+}
+
+fn flag_names(flags: Flags) -> Text {
+  Flags { low_agreement, too_fast, long_line, unsure_timing } = flags
+  var names = ""
+  if low_agreement { names.add(" (low_agreement)") }
+  if too_fast { names.add(" (too_fast)") }
+  if long_line { names.add(" (long_line)") }
+  if unsure_timing { names.add(" (unsure_timing)") }
+  names
+}
+
+// Reads a transcript such as "bom 0-400, dia 400-900", whose times are in milliseconds.
+fn transcribed(text: Str) -> List<HeardWord> {
+  text.split(',').map(entry => {
+    [word, start, end] = entry.replace("-", " ").words().list() else panic("a word and two times")
+    HeardWord {
+      text: word,
+      start_ms: start.to_int() else panic("a number"),
+      end_ms: end.to_int() else panic("a number"),
+    }
+  })
+}
 
 test "an id changes with what the teacher would see, and with nothing else" {
   heard = spoken("bom dia … baixa os pacotes … até mais")
@@ -70,105 +105,80 @@ test "a script has at most 50,000 words" {
   expect build("a ".repeat(50_001), spoken("a"), Limits {}) fails TooManyWords {}
 }
 
-// Reads a transcript such as "bom 0-400, dia 400-900", whose times are in milliseconds.
-fn transcribed(text: Str) -> List<HeardWord> {
-  text.split(',').map(entry => {
-    [word, start, end] = entry.replace("-", " ").words().list() else panic("a word and two times")
-    HeardWord {
-      text: word,
-      start_ms: start.to_int() else panic("a number"),
-      end_ms: end.to_int() else panic("a number"),
-    }
-  })
-}
-
-// A draft's captions, with "/" between a caption's lines. Only unsure timing may be flagged, and
-// those captions end with " (unsure)".
-fn shown_captions(text: Str, heard: Str) -> List<Text> {
-  built = build(text, transcribed(heard), Limits {})
-  var shown = built.captions.map(it => "{it.start_ms}-{it.end_ms} {it.lines().join("/")}")
-  for flagged in built.flagged {
-    expect flagged.passage.flags == Flags { unsure_timing: true }
-    for at in flagged.passage.from..flagged.passage.to { shown[at].add(" (unsure)") }
-  }
-
-  shown
-}
-
 test "a filler before a long pause doesn't bring the next code name forward" {
   heard = "vamos 0-400, esperar 400-1000, né 1000-1200, use 21000-21300, state 21300-21800, "
     + "guarda 21800-22300, o 22300-22400, valor 22400-23000"
-  expect shown_captions("Vamos esperar. `useState` guarda o valor.", heard)
+  expect shown("Vamos esperar. `useState` guarda o valor.", transcribed(heard))
     == ["0-2000 Vamos esperar.", "21000-24000 useState guarda o valor."]
 }
 
 test "a filler after a long pause doesn't keep the last code name on screen" {
   heard = "agora 0-400, chame 400-800, o 800-900, use 900-1200, state 1200-1700, "
     + "é 21000-21200, terminou 21200-21800, sem 21800-22000, erros 22000-22600"
-  expect shown_captions("Agora chame o `useState`. Terminou sem erros.", heard)
+  expect shown("Agora chame o `useState`. Terminou sem erros.", transcribed(heard))
     == ["0-2700 Agora chame o useState.", "21200-23600 Terminou sem erros."]
 }
 
 test "a filler before a long pause doesn't bring an ordinary word forward" {
   heard = "vamos 0-400, esperar 400-1000, tá 1000-1200, pra 21000-21300, terminar 21300-21800, "
     + "salve 21800-22300"
-  expect shown_captions("Vamos esperar. Para terminar, salve.", heard)
+  expect shown("Vamos esperar. Para terminar, salve.", transcribed(heard))
     == ["0-2000 Vamos esperar.", "21000-23300 Para terminar, salve."]
 }
 
 test "a pause of exactly two seconds is long" {
   heard = "vamos 0-400, esperar 400-1000, né 1000-1200, use 3200-3500, state 3500-4000, "
     + "guarda 4000-4500, o 4500-4600, valor 4600-5200"
-  expect shown_captions("Vamos esperar. `useState` guarda o valor.", heard)
+  expect shown("Vamos esperar. `useState` guarda o valor.", transcribed(heard))
     == ["0-2000 Vamos esperar.", "3200-6200 useState guarda o valor."]
 }
 
 test "a word may span a pause of just under two seconds" {
   heard = "vou 0-300, digitar 300-900, use 900-1500, state 3499-4200, aqui 4200-4600"
-  expect shown_captions("Vou digitar `useState` aqui.", heard)
+  expect shown("Vou digitar `useState` aqui.", transcribed(heard))
     == ["0-5600 Vou digitar useState aqui."]
 }
 
 test "a word with a long pause in its middle is shown on one side of it" {
   heard = "vou 0-300, digitar 300-900, use 900-1500, state 21000-21700, aqui 21700-22100"
-  shown = build("Vou digitar `useState` aqui.", transcribed(heard), Limits {}).captions
-  expect shown.flat_map(it => it.lines()).join(" ") == "Vou digitar useState aqui."
-  expect shown.all(it => it.end_ms <= 2500 or it.start_ms >= 21_000)
+  cut = build("Vou digitar `useState` aqui.", transcribed(heard), Limits {}).captions
+  expect cut.flat_map(it => it.lines()).join(" ") == "Vou digitar useState aqui."
+  expect cut.all(it => it.end_ms <= 2500 or it.start_ms >= 21_000)
 }
 
 test "a code name of several words may span a long pause" {
   heard = "vou 0-300, digitar 300-900, npm 900-1500, run 5000-5300, dev 5300-5700, aqui 5700-6100"
-  expect shown_captions("Vou digitar `npm run dev` aqui.", heard)
+  expect shown("Vou digitar `npm run dev` aqui.", transcribed(heard))
     == ["0-7100 Vou digitar npm run dev aqui."]
 }
 
 test "a misheard word stays with its sentence, though a filler across the pause is more like it" {
   heard = "agora 0-400, salve 400-800, tudo 800-1200, então 1200-1600, riéqui 21000-21500, "
     + "mostra 21500-22000, o 22000-22100, valor 22100-22600"
-  expect shown_captions("Agora salve tudo. React mostra o valor.", heard)
-    == ["0-2200 Agora salve tudo.", "21000-23600 React mostra o valor. (unsure)"]
+  expect shown("Agora salve tudo. React mostra o valor.", transcribed(heard))
+    == ["0-2200 Agora salve tudo.", "21000-23600 React mostra o valor. (unsure_timing)"]
 }
 
 test "a filler doesn't take the place of a sentence's first word that was heard exactly" {
   heard = "agora 0-400, salve 400-800, tudo 800-1200, tá 1200-1400, a 21000-21100, "
     + "própis 21100-21700, guarda 21700-22200, o 22200-22300, valor 22300-22800"
-  expect shown_captions("Agora salve tudo. A `props` guarda o valor.", heard)
+  expect shown("Agora salve tudo. A `props` guarda o valor.", transcribed(heard))
     == ["0-2200 Agora salve tudo.", "21000-23800 A props guarda o valor."]
 }
 
 test "words that weren't heard around a long pause stay with their own sentences" {
   heard = "agora 0-400, salve 400-800, o 800-900, arquivo 900-1600, vamos 21600-22000, "
     + "rodar 22000-22400, o 22400-22500, teste 22500-23000"
-  expect shown_captions("Agora salve o arquivo todo. E vamos rodar o teste.", heard) == [
-    "0-3020 Agora salve o arquivo todo. (unsure)",
-    "21460-24000 E vamos rodar o teste. (unsure)",
+  expect shown("Agora salve o arquivo todo. E vamos rodar o teste.", transcribed(heard)) == [
+    "0-3020 Agora salve o arquivo todo. (unsure_timing)",
+    "21460-24000 E vamos rodar o teste. (unsure_timing)",
   ]
 }
 
 test "a word that wasn't heard doesn't stretch its code name across a long pause" {
   heard = "agora 0-400, digite 400-1000, run 21000-21400, dev 21400-21800, aqui 21800-22200"
-  expect shown_captions("Agora digite `npm run dev` aqui.", heard)
-    == ["0-2000 Agora digite", "20720-23200 npm run dev aqui. (unsure)"]
+  expect shown("Agora digite `npm run dev` aqui.", transcribed(heard))
+    == ["0-2000 Agora digite", "20720-23200 npm run dev aqui. (unsure_timing)"]
 }
 
 table Term | written: Str    | heard: Str {
@@ -229,13 +239,6 @@ test "a first word that was heard exactly starts after the pause, however the se
   check_sides(:exact, "{first} {written}", "{first} {heard}")
 }
 
-// When each caption starts and what it says, in a draft that has no passage.
-fn starts(text: Str, heard: Str) -> List<(Int, Text)> {
-  built = build(text, spoken(heard), Limits {})
-  expect built.flagged.is_empty()
-  built.captions.map(it => (it.start_ms, it.lines().join(" ")))
-}
-
 test "a sentence that's started again is timed by its last take" {
   text = "Agora vamos criar o componente de botão."
   (abandoned, start_ms) = each(
@@ -244,81 +247,71 @@ test "a sentence that's started again is timed by its last take" {
     ("agora vamos criar o não pera", 2400),
   )
 
-  expect starts(text, "{abandoned} agora vamos criar o componente de botão") == [(start_ms, text)]
+  expect shown(text, spoken("{abandoned} agora vamos criar o componente de botão"))
+    == ["{start_ms}-{start_ms + 3750} {text}"]
 }
 
 test "an opening that the script has twice is shown twice" {
   heard = "agora vamos … agora vamos criar o componente de botão"
-  expect starts("Agora vamos. Agora vamos criar o componente de botão.", heard)
-    == [(0, "Agora vamos."), (12_800, "Agora vamos criar o componente de botão.")]
+  expect shown("Agora vamos. Agora vamos criar o componente de botão.", spoken(heard))
+    == ["0-1750 Agora vamos.", "12800-16550 Agora vamos criar o componente de botão."]
 }
 
 test "a restart is followed after a sentence in quotes, bold or italics" {
   quoted =
     each("“Tudo certo.”", "‘Tudo certo.’", "«Tudo certo.»", "**Tudo certo.**", "_Tudo certo._")
   heard = "aparece tudo certo vamos rodar … vamos rodar o teste agora"
-  expect starts("Aparece {quoted} Vamos rodar o teste agora.", heard)
-    == [(0, "Aparece {quoted}"), (14_000, "Vamos rodar o teste agora.")]
+  expect shown("Aparece {quoted} Vamos rodar o teste agora.", spoken(heard))
+    == ["0-2150 Aparece {quoted}", "14000-16950 Vamos rodar o teste agora."]
 }
 
 test "a code name's own star doesn't end a sentence" {
   heard = "abra o modelo java util traz todas … java util traz todas as classes"
-  expect starts("Abra o modelo. `java.util.*` traz todas as classes.", heard)
-    == [(0, "Abra o modelo."), (14_800, "java.util.* traz todas as classes.")]
-}
-
-// When the one caption that has `words` is on screen.
-fn on_screen(text: Str, heard: Str, words: Str) -> (Int, Int) {
-  [caption] = build(text, spoken(heard), Limits {}).captions
-      .filter(it => it.lines().join(" ").contains(words))
-    else panic("not one caption")
-  (caption.start_ms, caption.end_ms)
+  expect shown("Abra o modelo. `java.util.*` traz todas as classes.", spoken(heard))
+    == ["0-2150 Abra o modelo.", "14800-18150 java.util.* traz todas as classes."]
 }
 
 test "a sentence that was said once doesn't move into the next one's abandoned take" {
   text = "Agora salve o arquivo e abra o terminal. Rode o teste. Se falhar, rode o teste de novo."
   heard = "agora salve o arquivo e abra o terminal rode o teste … se falhar rode o teste "
     + "se falhar rode o teste de novo"
-  (start_ms, end_ms) = on_screen(text, heard, "Rode o teste.")
-  expect start_ms <= 3200 and 4350 <= end_ms <= 5350
-  expect on_screen(text, heard, "Se falhar,").0 == 18_400
+  expect shown(text, spoken(heard)) == [
+    "0-5350 Agora salve o arquivo e abra o terminal./Rode o teste.",
+    "18400-22150 Se falhar, rode o teste de novo.",
+  ]
 }
 
 test "a passage that's said again is timed by its last take, with its one-word sentence" {
   text = "Abra o terminal e entre na pasta do projeto. Depois instale todas as dependências com "
     + "calma. Pronto. Agora vamos rodar o servidor."
   once = text.replace(".", "").lower_ascii()
-  heard = "{once} … {once}"
-  expect on_screen(text, heard, "Abra o terminal").0 == 20_800
-  expect on_screen(text, heard, "Depois instale").0 == 24_400
-  (start_ms, end_ms) = on_screen(text, heard, "Pronto.")
-  expect start_ms <= 27_200 and 27_550 <= end_ms
-
-  expect on_screen(
-    "Abra o modelo. Pronto.",
-    "abra o modelo pronto … abra o modelo pronto",
-    "Abra",
-  ).0 == 13_600
+  expect shown(text, spoken("{once} … {once}")) == [
+    "20800-24400 Abra o terminal e entre/na pasta do projeto. (low_agreement)",
+    "24400-27200 Depois instale todas/as dependências com calma.",
+    "27200-30550 Pronto. Agora vamos rodar o servidor.",
+  ]
+  expect shown("Abra o modelo. Pronto.", spoken("abra o modelo pronto … abra o modelo pronto"))
+    == ["13600-16150 Abra o modelo. Pronto."]
 }
 
 test "a sentence that was never spoken doesn't take the time of one that opens alike" {
   text = "Esse aqui é o `Header` de novo. Esse aqui é o `useState` de novo. "
     + "Esse aqui é o teste de novo."
   heard = "esse aqui é o use state de novo … esse aqui é o teste de novo"
-  (start_ms, end_ms) = on_screen(text, heard, "useState")
-  expect start_ms <= 1600 and 3150 <= end_ms <= 4150
-  expect captions.cues_of(build(text, spoken(heard), Limits {}).captions).last()
-    == cue(15_200, 18_950, "Esse aqui é o teste de novo.")
+  expect shown(text, spoken(heard)) == [
+    "0-4150 Esse aqui é o Header de novo./Esse aqui é o useState de novo.",
+    "15200-18950 Esse aqui é o teste de novo.",
+  ]
 }
 
 test "a sentence that was never spoken leaves the time of one that differs in its last word" {
   text = "Agora a gente importa o `Header`. Agora a gente importa o `useState`. "
     + "Agora a gente importa o `Footer`."
   heard = "agora a gente importa o use state … agora a gente importa o footer"
-  (start_ms, end_ms) = on_screen(text, heard, "useState.")
-  expect start_ms <= 2000 and 2750 <= end_ms <= 3750
-  expect captions.cues_of(build(text, spoken(heard), Limits {}).captions).last()
-    == cue(14_800, 18_150, "Agora a gente importa o Footer.")
+  expect shown(text, spoken(heard)) == [
+    "0-3750 Agora a gente importa o Header./Agora a gente importa o useState. (too_fast)",
+    "14800-18150 Agora a gente importa o Footer.",
+  ]
 }
 
 // When each word is timed, if the second sentence is started again after `ending`.
@@ -348,6 +341,7 @@ test "a star, an underscore or a brace in a code name closes no sentence, howeve
 const lax = Limits { line_characters: 120, characters_per_second: 100, agreement_percent: 0 }
 
 type Event = heard | misheard | unheard | filler | full_stop | long_pause
+
 type Events = List<Event> where it.size <= 20
 
 test "a word that isn't flagged is timed between the same long pauses as it was spoken" (
@@ -410,8 +404,6 @@ table Pace    | word_ms: Int | step_ms: Int {
   overlapping | 5000         | 100
   pausing     | 300          | 9000
 }
-
-data Cue { start_ms: Int, end_ms: Int, lines: List<Text> }
 
 fn read_time(text: Str) -> Int {
   [hours, minutes, ms] = text.replace(".", "")
