@@ -18,6 +18,43 @@ fn aligned(script: Str, heard: Str) -> Text {
   shown.join(" ")
 }
 
+// Where each word's match starts, or -1 if it has none.
+fn positions(text: Str, heard: Str) -> List<Int> {
+  match_words(script.parse(text), spoken(heard)).map(found => found?.heard.from else -1)
+}
+
+// A lesson that's put together as it's spoken, so it knows where each written word was really said.
+type Recording { text: Text = "", heard: Text = "", truth: List<Span?> = [] }
+
+// Adds speech that the script leaves out.
+fn Recording.say(edit self, speech: Str) { @heard.add(" {speech.replace("+", " ")}") }
+
+// Adds a part of the script, and its last take, which has "+" between the parts of a word.
+fn Recording.read(edit self, text: Str, speech: Str) {
+  @text.add(" {text}")
+  for word in speech.words() {
+    from = spoken(@heard).size
+    @say(word)
+    @truth.push(Span { from, to: spoken(@heard).size })
+  }
+}
+
+// Adds a part of the script that's never spoken.
+fn Recording.skip(edit self, text: Str) {
+  @text.add(" {text}")
+  for _ in text.words() { @truth.push(none) }
+}
+
+// Checks where each word's match starts. It may go on past that word's speech, if it was misheard.
+fn Recording.check_starts(self) {
+  expect positions(@text, @heard) == @truth.map(span => span?.from else -1)
+}
+
+// Checks that each word is matched with just its own speech.
+fn Recording.check_spans(self) {
+  expect match_words(script.parse(@text), spoken(@heard)).map(found => found?.heard) == @truth
+}
+
 test "case, accents and punctuation don't matter" {
   expect aligned("Olá, essa é a função.", "ola essa e a funcao") == "ola essa e a funcao"
 }
@@ -171,14 +208,9 @@ table Line        | written: Str                               | heard: Str {
   misheard_last   | "Depois a gente importa o React."          | "depois a gente importa o riéqui"
 }
 
-// The first `count` words of a line, as they're heard.
-fn Line.take_of(self, count: Int) -> Text {
-  @heard.words().list()[..count].join(" ").replace("+", " ")
-}
-
 test "every word of a restarted sentence is matched in its last take" {
   line = each(Line.all)
-  size = line.heard.words().count()
+  line_heard = line.heard.words().list()
   (text_before, heard_before) = each(("", ""), ("Salve esse projeto.", "salve esse projeto"))
   (text_after, heard_after) = each(
     ("", ""),
@@ -187,26 +219,18 @@ test "every word of a restarted sentence is matched in its last take" {
     ("Agora vamos testar isso.", "agora vamos testar isso"),
   )
 
+  var recording = Recording {}
+  recording.read(text_before, heard_before)
+
   // There are one or two abandoned takes, which may stop anywhere, or even be complete.
   ending = each("", "…", "não pera", "não pera …")
-  counts = [each(0, 1, size - 1), each(1..=size)].filter(count => count > 0)
-  abandoned = "{heard_before} {counts.map(it => "{line.take_of(it)} {ending}").join(" ")}"
-  matches = match_words(
-    script.parse("{text_before} {line.written} {text_after}"),
-    spoken("{abandoned} {line.take_of(size)} {heard_after}"),
-  )
-
-  var from = spoken(abandoned).size
-  for at, word in line.heard.words().list() {
-    to = from + word.split('+').count()
-    expect matches[text_before.words().count() + at]?.heard == Span { from, to }
-    from = to
+  for count in [each(0, 1, line_heard.size - 1), each(1..=line_heard.size)] {
+    if count > 0 { recording.say("{line_heard[..count].join(" ")} {ending}") }
   }
-}
 
-// Where each word's match starts, or -1 if it has none.
-fn positions(text: Str, heard: Str) -> List<Int> {
-  match_words(script.parse(text), spoken(heard)).map(found => found?.heard.from else -1)
+  recording.read(line.written, line.heard)
+  recording.read(text_after, heard_after)
+  recording.check_spans()
 }
 
 test "an opening stays where it is if other words need its repeat" {
@@ -264,29 +288,6 @@ test "an opening may be of any length" {
   expect found == List.filled_by(500, at => 450 + at)
 }
 
-// A lesson that's put together as it's spoken, so it knows where each written word was really said.
-type Recording { text: Text = "", heard: Text = "", truth: List<Int> = [] }
-
-// Adds speech that the script leaves out.
-fn Recording.say(edit self, speech: Str) { @heard.add(" {speech.replace("+", " ")}") }
-
-// Adds a part of the script, and its last take, which has "+" between the parts of a word.
-fn Recording.read(edit self, text: Str, speech: Str) {
-  @text.add(" {text}")
-  for word in speech.words() {
-    @truth.push(spoken(@heard).size)
-    @say(word)
-  }
-}
-
-// Adds a part of the script that's never spoken.
-fn Recording.skip(edit self, text: Str) {
-  @text.add(" {text}")
-  for _ in text.words() { @truth.push(-1) }
-}
-
-fn Recording.check(self) { expect positions(@text, @heard) == @truth }
-
 // Text that's heard just as it's written.
 fn as_heard(text: Str) -> Text { text.words().map(word => likeness.key(word)).join(" ") }
 
@@ -325,7 +326,7 @@ test "no sentence is matched in an abandoned take of the next, wherever that has
   }
 
   recording.read(next, next_heard.join(" "))
-  recording.check()
+  recording.check_starts()
 }
 
 test "a sentence that was said again keeps its own last take, before an abandoned one of the next" {
@@ -391,7 +392,7 @@ test "every word of a passage that's said again is matched in its last take" {
   }
 
   if each(false, true) { recording.read("Ficou tudo bem.", "ficou tudo bem") }
-  recording.check()
+  recording.check_starts()
 }
 
 test "a one-word sentence follows a passage that was abandoned in the next sentence" {
@@ -440,7 +441,7 @@ fn check_alike(frame: Str, sentences: [(Name, Bool)], between: Str) {
     }
   }
 
-  recording.check()
+  recording.check_starts()
 }
 
 test "every sentence that was heard in full has its own speech, whichever others were skipped" (
@@ -508,7 +509,7 @@ test "a sentence with a misheard name isn't matched in an abandoned take of a si
   }
 
   recording.read(frame.replace("_", name.written), next_heard.join(" "))
-  recording.check()
+  recording.check_starts()
 }
 
 test "a sentence that gets its speech back leaves a long, badly heard stretch as it was" {
