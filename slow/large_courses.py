@@ -8,8 +8,10 @@ import pathlib
 import sys
 
 sys.path.insert(0, str(pathlib.Path(__file__).resolve().parent.parent / "test"))
-from course import LESSON_WORDS, LESSONS, call, correct, join, make_lesson, start
-from crowded_limits import LONGEST_SCRIPT, ONE_WORD, add_lessons, change_beside_uploads
+from helpers import (
+    LESSON_WORDS, LESSONS, LONGEST_SCRIPT, ONE_WORD, add_lessons, call, change_beside_uploads,
+    correct, join, make_lesson, start,
+)
 
 
 def heard(letters):

@@ -8,8 +8,10 @@ import pathlib
 import sys
 
 sys.path.insert(0, str(pathlib.Path(__file__).resolve().parent.parent / "test"))
-from course import LESSONS, add_course, call, correct, join, make_lesson, set_limits, start, upload
-from crowded_limits import LONGEST_SCRIPT, ONE_WORD, add_lessons, change_limits
+from helpers import (
+    LESSONS, LONGEST_SCRIPT, ONE_WORD, add_course, add_lessons, call, correct, join, make_lesson,
+    set_limits, start, try_limits, upload,
+)
 
 server = start()
 try:
@@ -57,7 +59,7 @@ try:
 
     # A change of limits takes 50 MB of scripts, and not a byte more.
     course = add_lessons(ana, [(LONGEST_SCRIPT, ONE_WORD)] * 50 + [("a", ONE_WORD)])
-    assert not change_limits(ana, course, 16)
+    assert not try_limits(ana, course, 16)
     call(ana, "DELETE", course + "/lessons/50")
     set_limits("limits of the longest scripts", ana, course, agreement_percent=0)
     lessons = call(ana, "GET", course + "/lessons")

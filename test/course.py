@@ -1,109 +1,11 @@
 #!/usr/bin/env python3
 """Takes the largest course that the quotas allow through the built server."""
 import html
-import itertools
-import json
-import os
-import random
 import re
-import subprocess
-import time
-import urllib.error
-import urllib.request
 
-LESSON_WORDS = 50_000
-LESSONS = 20
-
-# Each code name, and what a recognizer makes of it.
-CODE = [
-    ("`useState`", "iuse esteite"),
-    ("`console.log`", "console ponto log"),
-    ("`<div>`", "divi"),
-    ("`git commit --amend`", "guite comite amende"),
-]
-SYLLABLES = "de a con ta mos ri que pa lu ção".split()
-WORDS = ["".join(parts) for n in (1, 2, 3) for parts in itertools.product(SYLLABLES, repeat=n)]
-WEIGHTS = list(itertools.accumulate(1 / rank for rank in range(1, len(WORDS) + 1)))
-
-
-def start():
-    server = subprocess.Popen([os.environ["PROGRAM"]], stdout=subprocess.PIPE)
-    assert server.stdout.readline(), "the server didn't start"
-    return server
-
-
-def call(token, method, path, body=None):
-    """Returns the reply's JSON or text, and raises unless its status is a 2xx."""
-    headers = {"content-type": "application/json"}
-    if token:
-        headers["authorization"] = "Bearer " + token
-    data = None if body is None else json.dumps(body, ensure_ascii=False).encode()
-    request = urllib.request.Request(os.environ["URL"] + path, data, headers, method=method)
-    with urllib.request.urlopen(request, timeout=300) as reply:
-        text = reply.read().decode()
-        return json.loads(text) if "json" in reply.headers.get("content-type", "") else text
-
-
-def join(name):
-    return call(None, "POST", "/join", {"name": name, "password": "a long password"})["token"]
-
-
-def refusal(*request):
-    try:
-        call(*request)
-    except urllib.error.HTTPError as reply:
-        return json.load(reply)["error"]
-
-
-def timed(label, *request):
-    began = time.monotonic()
-    reply = call(*request)
-    print(f"{label}: {time.monotonic() - began:.2f} s", flush=True)
-    return reply
-
-
-def make_lesson(seed):
-    """Returns a script, a noisy transcript, and the time at which each written word was spoken."""
-    rng = random.Random(seed)
-    script, heard, spoken_at = [], [], []
-
-    def common_word():
-        return rng.choices(WORDS, cum_weights=WEIGHTS)[0]
-
-    while len(heard) < LESSON_WORDS:
-        roll, word = rng.random(), common_word()
-        if len(heard) > LESSON_WORDS - 5:
-            written, said = word, word
-        elif roll < 0.04:
-            written, said = rng.choice(CODE)
-        elif roll < 0.10:
-            written, said = word, common_word()
-        elif roll < 0.13:
-            written, said = word + ",", word + " né"
-        else:
-            written, said = word + ("." if roll > 0.92 else ""), word
-        script.append(written)
-        spoken_at += [400 * (len(heard) + n) for n in range(len(written.split()))]
-        for text in said.split():
-            heard.append({"text": text, "start_ms": 400 * len(heard), "end_ms": 400 * len(heard) + 350})
-    return " ".join(script), heard, spoken_at
-
-
-def add_course(token, transcripts):
-    course = "/courses/" + call(token, "POST", "/courses", {"title": "React"})["id"]
-    for n, words in enumerate(transcripts):
-        call(token, "PUT", f"{course}/lessons/{n:02}/transcript", {"words": words})
-    return course
-
-
-def upload(label, token, course, texts):
-    body = {"scripts": [{"lesson": f"{n:02}", "text": text} for n, text in enumerate(texts)]}
-    return timed(label, token, "POST", course + "/scripts", body)["lessons"]
-
-
-def set_limits(label, token, course, **limits):
-    shown = timed(label, token, "PATCH", course, {"limits": limits})["limits"]
-    assert limits.items() <= shown.items()
+from helpers import (
+    LESSONS, add_course, call, correct, join, make_lesson, refusal, set_limits, start, timed, upload,
+)
 
 
 def milliseconds(timestamp):
@@ -126,11 +28,6 @@ def check_file(file, script, spoken_at, width=42):
     assert words == script.replace("`", "").split()
     assert file.count("git commit --amend") == script.count("git commit --amend")
     assert in_time >= 0.99 * len(cues), (in_time, len(cues))
-
-
-def correct(label, token, lesson, draft_id, run, captions):
-    body = {"draft": draft_id, "first_ms": run[0]["start_ms"], "last_ms": run[-1]["start_ms"]}
-    return timed(label, token, "POST", lesson + "/corrections", dict(body, captions=captions))["draft"]
 
 
 def check_corrections(token, lesson, transcript):

@@ -4,7 +4,7 @@ import contextlib
 import os
 import threading
 
-from course import LESSONS, add_course, call, join, make_lesson, start, upload
+from helpers import LESSONS, add_course, call, join, make_lesson, start, upload
 
 
 def upload_costly(token, course):
