@@ -85,6 +85,13 @@ test "ids are the ones that earlier releases saved" {
   expect built.id == "eefac55ec91dd5e2cdda8238b0c6650a"
 }
 
+test "passages with unsure timing have the ids that earlier releases saved too" {
+  draft = build(react_script, spoken(react_heard), Limits {})
+  expect draft.id == "735e3a4446cb1b5998475962972d4cb2"
+  expect draft.flagged.map(it => (it.passage.flags.unsure_timing, it.id))
+    == [(true, "c17255237d2ebde84e935b589e071057"), (true, "76463a308d95d9e5d7c534549c6eade1")]
+}
+
 test "a corrected caption is only flagged if it's too fast or has a long line" {
   built = build(react_script, spoken(react_heard), Limits {})
   expect built.flagged[1].passage.flags == Flags { low_agreement: true, unsure_timing: true }
@@ -311,6 +318,24 @@ test "a sentence that was never spoken leaves the time of one that differs in it
   expect shown(text, spoken(heard)) == [
     "0-3750 Agora a gente importa o Header./Agora a gente importa o useState. (too_fast)",
     "14800-18150 Agora a gente importa o Footer.",
+  ]
+}
+
+test "a lesson follows a skipped sentence, a repeated passage and an abandoned take together" {
+  text = "Agora a gente importa o `Header`. Agora a gente importa o `useState`. "
+    + "Aparece «Tudo certo.» Abra o modelo. Pronto. Rode o teste. Se falhar, rode o teste de novo."
+  heard = spoken(
+    "agora a gente importa o use state … aparece tudo certo abra o modelo pronto … "
+      + "abra o modelo pronto … rode o teste … se falhar rode o teste se falhar rode o teste de novo"
+  )
+
+  expect build(text, heard, Limits {}).flagged.size == 2
+  expect shown(text, heard) == [
+    "0-3750 Agora a gente importa o Header./Agora a gente importa o useState. (too_fast)",
+    "14800-16950 Aparece «Tudo certo.»",
+    "29600-32150 Abra o modelo. Pronto.",
+    "43200-45350 Rode o teste. (low_agreement)",
+    "58400-62150 Se falhar, rode o teste de novo.",
   ]
 }
 

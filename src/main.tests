@@ -1,5 +1,5 @@
-// These tests run the real server on a simulated network, disk and clock. The ones here cover every
-// route at once, and scenes/ has a file for each feature.
+// These tests run the real server on a simulated network, disk and clock. The ones here are about
+// the server as a whole, and scenes/ has a file for each feature.
 import server/access_test { Customer }
 import server/request_search
 import server/scenarios { anonymous }
@@ -14,6 +14,10 @@ import ./scenes/requests {
 import ./scenes/samples { narrower }
 
 pub fn with_server(scenario: fn()) { scenarios.run(main, scenario) }
+
+test "the health check needs no token" with scenarios {
+  with_server(() => { expect anonymous().get("/healthz").status() == 200 })
+}
 
 // The next two tests find each route by themselves, starting from this.
 fn set_up_customer(name: Str) -> Customer {

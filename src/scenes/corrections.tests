@@ -158,6 +158,24 @@ test "a correction that's repeated under its idempotency key gets its first repl
   })
 }
 
+test "a correction that changes nothing is listed and kept, and leaves the lesson accepted" {
+  with_server(() => {
+    (ana, bia, course, lesson) = react_lesson()
+    draft_id = "735e3a4446cb1b5998475962972d4cb2"
+    expect accept(ana, lesson, draft_id).status() == 200
+    reply = correct(ana, lesson, 29_200, 29_200, [cue(29_200, 32_950, third_line)])
+    expect reply.status() == 201 and reply.text_at("draft") == draft_id
+
+    shown = ana.get("{lesson}/draft")
+    expect shown.text_at("id") == draft_id and shown.int_at("corrections.size") == 1
+    expect shown.text_at("corrections.0.id") == "bb560e21d3a82add98e4e6aa80e862cf"
+
+    uploaded = post_scripts(bia, course, [("aula-01", react_script)])
+    expect uploaded.text_at("lessons.0.status") == "accepted"
+    expect ana.get("{lesson}/draft").body == shown.body
+  })
+}
+
 test "a correction outlasts uploads that leave its captions alone" {
   with_server(() => {
     (ana, bia, course, lesson) = hand_corrected_lesson()

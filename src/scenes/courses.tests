@@ -33,6 +33,16 @@ test "a teacher creates, lists and deletes courses" {
   })
 }
 
+test "a course's title has 1 to 200 characters" {
+  with_server(() => {
+    ana = sign_up("ana")
+    for (size, status) in [(200, 201), (201, 400), (0, 400)] {
+      body = json.object().put("title", "é".repeat(size)).finish()
+      expect ana.post("/courses", body).status() == status
+    }
+  })
+}
+
 test "a course is created once for each idempotency key, even across a crash" {
   with_server(() => {
     ana = sign_up("ana").with_header("idempotency-key", "k")

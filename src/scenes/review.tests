@@ -1,4 +1,5 @@
 // Reviewing passages, and accepting a lesson.
+import json
 import tasks
 import server/scenarios
 import ../helpers { spoken }
@@ -28,6 +29,17 @@ test "the teacher sees each flagged passage beside what was heard, and reviews i
       == "needs_changes"
     expect bia.get("{lesson}/draft").text_at("passages.1.review.note") == "É tchau."
     expect ana.put(second, approval).text_at("status") == "ready"
+  })
+}
+
+test "a review's note has at most 2,000 characters" {
+  with_server(() => {
+    (ana, bia, course) = staffed_course()
+    path = review_path(ana, add_flagged_lesson(bia, course), 0)
+    for (size, status) in [(2000, 200), (2001, 400)] {
+      body = json.object().put("verdict", "approved").put("note", "é".repeat(size)).finish()
+      expect ana.put(path, body).status() == status
+    }
   })
 }
 

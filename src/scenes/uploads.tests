@@ -28,6 +28,34 @@ test "a transcript creates a lesson, which only the teacher can delete" {
   })
 }
 
+test "lessons are listed in the order of their ids as text" {
+  with_server(() => {
+    (_, bia, course) = staffed_course()
+    for id in ["aula-2", "aula-10", "aula-02"] { _ = put_transcript(bia, course, id, "oi") }
+    listed = bia.get("{course}/lessons")
+    expect List.filled_by(listed.int_at("lessons.size"), at => listed.text_at("lessons.{at}.id"))
+      == ["aula-02", "aula-10", "aula-2"]
+  })
+}
+
+test "a lesson's id has at most 100 letters" {
+  with_server(() => {
+    (_, bia, course) = staffed_course()
+    expect put_transcript(bia, course, "a".repeat(100), "oi").status() == 201
+    expect put_transcript(bia, course, "a".repeat(101), "oi").status() == 404
+  })
+}
+
+test "a transcribed word has at most 200 bytes" {
+  with_server(() => {
+    (_, bia, course) = staffed_course()
+    for (text, status) in [("é".repeat(100), 201), ("é".repeat(100) + "a", 400)] {
+      body = `{"words":[{"text":"WORD","start_ms":0,"end_ms":350}]}`.replace("WORD", text)
+      expect bia.put("{course}/lessons/aula-01/transcript", body).status() == status
+    }
+  })
+}
+
 test "a transcript's times are checked, and a recognizer's extra fields are ignored" {
   with_server(() => {
     (_, bia, course) = staffed_course()
@@ -66,6 +94,18 @@ test "a transcript that has only blank words is refused, and saves nothing" {
     blank = HeardWord { text: " ", start_ms: 0, end_ms: 350 }
     expect put_words(bia, course, "aula-01", [blank]).status() == 400
     expect bia.get("{course}/lessons").int_at("lessons.size") == 0
+  })
+}
+
+test "a zero-width space is blank, and a blank word still has to be well formed" {
+  with_server(() => {
+    (_, bia, course) = staffed_course()
+    heard = spoken("oi") + [HeardWord { text: "\u{200b}", start_ms: 400, end_ms: 750 }]
+    expect put_words(bia, course, "aula-01", heard).int_at("transcript_words") == 1
+
+    body =
+      `{"words":[{"text":"oi","start_ms":0,"end_ms":350},{"text":" ","start_ms":-1,"end_ms":750}]}`
+    expect bia.put("{course}/lessons/aula-01/transcript", body).status() == 400
   })
 }
 
@@ -133,6 +173,20 @@ test "an upload with one faulty script saves nothing, and says what's wrong" {
     }
 
     expect bia.get("{course}/lessons").json_at("lessons.0.draft") == "null"
+  })
+}
+
+test "a script of over 50,000 words is refused, and leaves the draft as it was" {
+  with_server(() => {
+    (_, bia, course) = staffed_course()
+    _ = put_transcript(bia, course, "aula-01", "oi")
+    expect post_scripts(bia, course, [("aula-01", "oi ".repeat(50_000))]).status() == 200
+    before = bia.get("{course}/lessons/aula-01/draft").body
+
+    refused = post_scripts(bia, course, [("aula-01", "oi ".repeat(50_001))])
+    expect refused.status() == 400 and refused.text_at("error") == "too_many_words"
+    expect refused.text_at("field") == "scripts[0]"
+    expect bia.get("{course}/lessons/aula-01/draft").body == before
   })
 }
 
