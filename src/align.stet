@@ -9,6 +9,7 @@ part earlier_takes, rivals
 import diff
 import ./likeness { Comparison, Pattern }
 import ./script { Script }
+import ./spans { Span }
 import ./transcript { HeardWord }
 
 // A shorter run, such as "a gente vai", is too often the same by chance.
@@ -28,10 +29,6 @@ const extra_word_cost = 10
 // A search takes time for every two words that it could pair, so one side has to be this short.
 const max_search_side = 200
 
-pub data Span { from: Size, to: Size } where from <= to
-
-pub fn Span.size(self) -> Size { @to - @from }
-
 // The transcribed words that a written word was heard as.
 pub data Match { heard: Span, agrees: Bool }
 
@@ -45,8 +42,8 @@ pub fn match_words(script: Script, heard: [HeardWord]) -> List<Match?> {
   }
 
   var aligner = Aligner {
-    script: script.words.map(word => likeness.key(word.text)),
-    sentences: sentences_of(script),
+    script,
+    written: script.words.map(word => likeness.key(word.text)),
     heard: heard_keys(heard),
   }
 
@@ -56,29 +53,16 @@ pub fn match_words(script: Script, heard: [HeardWord]) -> List<Match?> {
   aligner.settle_rivals()
 
   // This goes backward, since a sentence that moves may free speech that the one before it needs.
-  for at in reverse 0..aligner.sentences.size {
-    aligner.follow_last_take(aligner.sentences[at])
-    aligner.leave_next_takes(aligner.sentences[at])
+  for sentence in reverse script.sentences {
+    aligner.follow_last_take(sentence)
+    aligner.leave_next_takes(sentence)
   }
 
-  for second in 1..script.words.size {
-    if script.starts_sentence(second - 1) and not script.starts_sentence(second) {
-      aligner.rejoin_sentence(second - 1)
-    }
+  for sentence in script.sentences {
+    if sentence.size() > 1 { aligner.rejoin_sentence(sentence.from) }
   }
 
   aligner.matches
-}
-
-fn sentences_of(script: Script) -> List<Span> {
-  var sentences = List<Span>(), from = 0
-  for to in 1..=script.words.size {
-    if to < script.words.size and not script.starts_sentence(to) { continue }
-    sentences.push(Span { from, to })
-    from = to
-  }
-
-  sentences
 }
 
 // What the search knows of a transcribed word.
@@ -120,18 +104,14 @@ fn anchors(script: [Text], heard: [Text]) -> List<Anchor> {
   runs.filter(run => run.size >= min_anchor_words)
 }
 
-// The keys of both sides, and the matches of the script's words.
+// `written` and `heard` are the keys of both sides, and `matches` has one for each written word.
 type Aligner {
-  script: List<Text>,
-  sentences: List<Span>,
+  script: read Script,
+  written: List<Text>,
   heard: List<HeardKey>,
   matches: List<Match?> = [],
 }
   claim are_unbroken(@heard, @matches)
-
-fn Aligner.sentence_of(self, word: Size) -> Span {
-  @sentences[@sentences.partition_point(sentence => sentence.to <= word)]
-}
 
 // Replaces the matches of the words that start at `from`.
 fn Aligner.put(edit self, from: Size, matches: [Match?]) {
@@ -147,7 +127,7 @@ fn Aligner.align(self, script: Span, heard: Span) -> List<Match?> {
 
   keys = @heard[heard.from..heard.to].map(it => it.key)
   var matches = List<Match?>(), heard_at = heard.from
-  for anchor in anchors(@script[script.from..script.to], keys) {
+  for anchor in anchors(@written[script.from..script.to], keys) {
     anchor_from = heard.from + anchor.heard_at
     matches.append(
       @align_unanchored(
@@ -173,7 +153,7 @@ fn Aligner.align_unanchored(self, script: Span, heard: Span) -> List<Match?> {
   claim result.size == script.size() and are_unbroken(@heard, result)
 
   if min(script.size(), heard.size()) <= max_search_side {
-    return search(@script[script.from..script.to], @heard[heard.from..heard.to], heard.from)
+    return search(@written[script.from..script.to], @heard[heard.from..heard.to], heard.from)
   }
 
   // So many words without an anchor have little in common, as when a script is another lesson's.
@@ -216,7 +196,7 @@ fn Aligner.follow_last_take(edit self, sentence: Span) {
     @move_to_retake(sentence, next, until, passage_from: max(end, until - max_span))
   }
 
-  previous = @sentence_of(@matches[..sentence.from].find_last_where(agrees) else return)
+  previous = @script.sentence_of(@matches[..sentence.from].find_last_where(agrees) else return)
   if not @is_repeated_at(sentence.to, previous) {
     @move_to_retake(previous, next, until, passage_from: @agreed_until(sentence.to))
   }
@@ -225,7 +205,7 @@ fn Aligner.follow_last_take(edit self, sentence: Span) {
 // Whether the script has a sentence's words again at `at`, as far as the last one that agrees.
 fn Aligner.is_repeated_at(self, at: Size, sentence: Span) -> Bool {
   last = @matches[sentence.from..sentence.to].find_last_where(agrees) else panic("a word agrees")
-  @script[at..].starts_with(@script[sentence.from..=sentence.from + last])
+  @written[at..].starts_with(@written[sentence.from..=sentence.from + last])
 }
 
 fn agrees(found: Match?) -> Bool { found?.agrees else false }
@@ -277,7 +257,7 @@ fn Aligner.last_repeats(self, sentence: Span, until: Size) -> List<Span> {
     some(Match { heard: span, agrees: true }) = @matches[at] else continue
     parts = @heard[span.from..span.to]
     limit = @heard[..limit].find_last_where(word => {
-      parts.any(part => part.key == word.key) or are_alike(@script[at], [word])
+      parts.any(part => part.key == word.key) or are_alike(@written[at], [word])
     }) else panic("matches go forward")
   }
 
@@ -319,8 +299,8 @@ fn Aligner.would_lose(self, at: Size, new: Match?, restart: Size) -> Bool {
   current = (@matches[at] else return false).heard
   moved = (new else return true).heard
   current.to > restart
-    and likeness_to(@script[at], @heard[moved.from..moved.to])
-      < likeness_to(@script[at], @heard[current.from..current.to])
+    and likeness_to(@written[at], @heard[moved.from..moved.to])
+      < likeness_to(@written[at], @heard[current.from..current.to])
 }
 
 // The text alone can't tell a misheard or repeated word from a filler, but a teacher seldom stops
@@ -337,12 +317,12 @@ fn Aligner.rejoin_sentence(edit self, first: Size) {
   resumed = found.heard.to + (pause else return)
 
   // If the second word was misheard, it may have taken in the first as a part of itself.
-  exact = @heard[resumed..second.to - 1].find_last_where(it => it.key == @script[first])
+  exact = @heard[resumed..second.to - 1].find_last_where(it => it.key == @written[first])
   if exact is some(offset) {
     to = resumed + offset + 1
     @matches[first] = Match { heard: Span { from: to - 1, to }, agrees: true }
     if to > second.from {
-      agrees = are_alike(@script[first + 1], @heard[to..second.to])
+      agrees = are_alike(@written[first + 1], @heard[to..second.to])
       @matches[first + 1] = Match { heard: Span { ..second, from: to }, agrees }
     }
   } else if resumed < second.from and not found.agrees {

@@ -3,7 +3,7 @@ import ./helpers { spoken }
 
 // Unlike `script.parse`, this takes a text that has no words.
 fn written(text: Str) -> Script {
-  if text.is_empty() { Script { words: [], ends_sentence: [] } } else { script.parse(text) }
+  if text.is_empty() { Script { words: [], sentences: [] } } else { script.parse(text) }
 }
 
 // Shows what each word of the script was heard as, with "?" after a pair that doesn't agree.

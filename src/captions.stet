@@ -3,6 +3,7 @@ import json { Json }
 import ./layout { Layout }
 import ./limits { Limits }
 import ./script { Word }
+import ./spans { Span }
 import ./timing { TimedWord }
 
 // It's on screen from `start_ms` until just before `end_ms`. `bottom` is empty if it has one line.
@@ -85,14 +86,14 @@ spec fn shows_in_time(caption: Caption, words: [TimedWord], from: Int, free_from
     and caption.end_ms == max(due, caption.start_ms + 1)
 }
 
-pub fn cut(words: [TimedWord], limits: Limits) -> List<Caption> {
+pub fn cut(words: [TimedWord], sentences: [Span], limits: Limits) -> List<Caption> {
   require words.is_empty() or words[0].word.gap is not :inside_code
   claim words_in(result) == words.map(timed => timed.word)
   claim never_overlap(result)
   claim every caption in result { keeps_code_whole(caption) and not caption.is_corrected }
   claim every at in 0..result.size { follows_speech(result, at, words) }
 
-  plan = Layout(words, limits)
+  plan = Layout(words, sentences, limits)
   var captions = List<Caption>(), from = 0, free_from_ms = 0
   while from < words.size {
     invariant from == words_before(captions, captions.size)

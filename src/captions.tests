@@ -1,8 +1,8 @@
-import ./helpers { spoken }
+import ./helpers { built_captions, spoken }
 import ./transcript { HeardWord }
 
 fn captions_of(text: Str, heard: Str, limits: Limits = Limits {}) -> List<Caption> {
-  cut(timing.carry_over(script.parse(text), spoken(heard, word_ms: 400, gap_ms: 0)), limits)
+  built_captions(text, spoken(heard, word_ms: 400, gap_ms: 0), limits)
 }
 
 // The captions of a script that was heard perfectly, with "/" between a caption's lines.
@@ -50,7 +50,7 @@ test "words that weren't heard can fill enough of a long pause to carry a captio
   })
 
   for (text, count) in [("vamos criar", 2), ("vamos logo criar", 1)] {
-    expect cut(timing.carry_over(script.parse(text), heard), Limits {}).size == count
+    expect built_captions(text, heard).size == count
   }
 }
 

@@ -1,10 +1,9 @@
 import ./draft { Draft }
-import ./helpers { cue, first_two, react_heard, react_script, spoken, third_line }
+import ./helpers { built_captions, cue, first_two, react_heard, react_script, spoken, third_line }
 import ./limits { Limits }
-import ./timing
 
 fn built_from(text: Str = react_script, heard: Str = react_heard) -> List<Caption> {
-  captions.cut(timing.carry_over(script.parse(text), spoken(heard)), Limits {})
+  built_captions(text, spoken(heard))
 }
 
 fn fit_third(cues: [Cue]) -> List<Cue> { cues_of(fit(cues, built_from()[2..3], 18_150, 44_000)) }

@@ -75,7 +75,7 @@ pub fn build(text: Str, heard: [HeardWord], limits: Limits, wanted: [Correction]
   // The draft has no other captions but corrected ones.
   claim if succeeds {
     timed_words = timing.carry_over(script.parse(text), heard)
-    built = captions.cut(timed_words, limits)
+    built = captions.cut(timed_words, script.parse(text).sentences, limits)
     (every at in 0..built.size { captions.follows_speech(built, at, timed_words) })
       and (every caption in result.captions { caption.is_corrected or built.has(caption) })
       and (wanted.size > 0 or result.captions == built)
@@ -95,7 +95,8 @@ pub fn build(text: Str, heard: [HeardWord], limits: Limits, wanted: [Correction]
   if parsed.words.size > max_lesson_words { fail TooManyWords {} }
 
   timed = timing.carry_over(parsed, heard)
-  Corrected { captions: cut, kept } = corrections.apply(wanted, captions.cut(timed, limits))
+  built = captions.cut(timed, parsed.sentences, limits)
+  Corrected { captions: cut, kept } = corrections.apply(wanted, built)
   flagged = passages.find(cut, timed, heard, limits)
     .map(passage => Flagged { id: passage_id(passage, cut), passage })
   Draft { id: draft_id(cut, flagged), script: text, captions: cut, flagged, corrections: kept }

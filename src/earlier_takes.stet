@@ -57,7 +57,8 @@ data EarlierTake { heard: Span, is_whole: Bool }
 // Returns the earlier takes of the next sentence that was heard, from about where this one could
 // start. Those that could just as well be takes of this one are left out.
 fn Aligner.next_takes(self, sentence: Span) -> List<EarlierTake> {
-  next = @sentence_of(sentence.to + (@matches[sentence.to..].find_where(agrees) else return []))
+  next =
+    @script.sentence_of(sentence.to + (@matches[sentence.to..].find_where(agrees) else return []))
   (said, last_take) = (@keys_heard_as(sentence), @keys_heard_as(next))
   own = @own_keys(sentence, next)
   free_from = @agreed_until(sentence.from)
@@ -66,7 +67,7 @@ fn Aligner.next_takes(self, sentence: Span) -> List<EarlierTake> {
   ends_agreeing = agrees(@matches[sentence.to - 1])
 
   // A take may lack its first word, unless an earlier sentence could then pass for one.
-  before = @script[..sentence.from].last_items(next.size())
+  before = @written[..sentence.from].last_items(next.size())
   may_lack_first = last_take.get(1) is some(second) and before.all(key => key != second)
   openers = last_take.first_items(if may_lack_first { 2 } else { 1 })
 
@@ -98,12 +99,12 @@ fn Aligner.next_takes(self, sentence: Span) -> List<EarlierTake> {
 // The words that a take of this sentence may have. What a misheard word is paired with may really
 // be the next sentence's, so that only counts if both have the written word.
 fn Aligner.own_keys(self, sentence: Span, next: Span) -> Set<Str> {
-  opening = @script[next.from..next.to].first_items(max_search_side)  // A sentence may be huge.
+  opening = @written[next.from..next.to].first_items(max_search_side)  // A sentence may be huge.
   var own = Set<Str>()
   for at in sentence.from..sentence.to {
-    own.add(@script[at])
+    own.add(@written[at])
     found = @matches[at] else continue
-    if found.agrees or opening.has(@script[at]) {
+    if found.agrees or opening.has(@written[at]) {
       for part in found.heard.from..found.heard.to { own.add(@heard[part].key) }
     }
   }

@@ -1,5 +1,8 @@
 // Helpers that several modules' tests share.
-import ./captions { Cue }
+import ./captions { Caption, Cue }
+import ./limits { Limits }
+import ./script
+import ./timing
 import ./transcript { HeardWord }
 
 // A transcript whose words each last `word_ms`, with `gap_ms` of silence after each. A "…" delays
@@ -21,6 +24,12 @@ pub fn spoken(
   }
 
   words
+}
+
+// The captions that are built for a script, before any corrections.
+pub fn built_captions(text: Str, heard: [HeardWord], limits: Limits = Limits {}) -> List<Caption> {
+  parsed = script.parse(text)
+  captions.cut(timing.carry_over(parsed, heard), parsed.sentences, limits)
 }
 
 // A caption with "/" between its lines.

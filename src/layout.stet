@@ -2,6 +2,7 @@
 // whose total is lowest.
 import unicode
 import ./limits { Limits }
+import ./spans { Span }
 import ./timing { TimedWord }
 import ./transcript { long_pause_ms }
 
@@ -45,11 +46,11 @@ pub data Cut { middle: Size, to: Size }
 // lowest cost of laying out the words from `at` on.
 pub type Layout { limits: Limits, offsets: List<Int>, seams: List<Seam>, costs: List<Int> }
 
-pub fn Layout.new(words: [TimedWord], limits: Limits) -> Layout {
+pub fn Layout.new(words: [TimedWord], sentences: [Span], limits: Limits) -> Layout {
   var offsets: List<Int> = [0]
   for at, timed in words { offsets.push(offsets[at] + timed.word.width + 1) }
 
-  seams = List.filled_by(words.size, at => seam_after(words, at))
+  seams = seams_of(words, sentences)
   var layout = Layout { limits, offsets, seams, costs: List.filled(words.size + 1, 0) }
   for from in reverse 0..words.size {
     if can_break_before(words, from) {
@@ -158,10 +159,19 @@ fn must_break_before(words: [TimedWord], at: Size) -> Bool {
   }
 }
 
-fn seam_after(words: [TimedWord], at: Size) -> Seam {
-  timed = words[at]
-  next = words.get(at + 1) else return :sentence
-  if timed.ends_sentence or next.word.gap is :paragraph { return :sentence }
+// Returns the seam after each word.
+fn seams_of(words: [TimedWord], sentences: [Span]) -> List<Seam> {
+  var seams = List.filled(words.size, Seam.sentence)
+  for sentence in sentences {
+    for at in sentence.from..sentence.to - 1 {
+      seams[at] = seam_in_sentence(words[at], words[at + 1])
+    }
+  }
+
+  seams
+}
+
+fn seam_in_sentence(timed: TimedWord, next: TimedWord) -> Seam {
   if timed.word.text.last_bytes(1) is "," | ";" | ":" { return :clause }
   if leans(timed) { return :leaning_word }
   if next.start_ms - timed.end_ms >= short_pause_ms { return :clause }

@@ -1,8 +1,8 @@
-import ./helpers { spoken }
+import ./helpers { built_captions, spoken }
 
 fn passages_of(text: Str, heard: [HeardWord], limits: Limits = Limits {}) -> List<Passage> {
   words = timing.carry_over(script.parse(text), heard)
-  find(captions.cut(words, limits), words, heard, limits)
+  find(built_captions(text, heard, limits), words, heard, limits)
 }
 
 test "mangled code names and a filler aren't worth the teacher's time" {
@@ -63,7 +63,7 @@ test "a passage has the flags of all its captions" {
 
 // Each passage's flags and text.
 fn flagged(text: Str, heard: [HeardWord], limits: Limits = Limits {}) -> List<(Flags, Text)> {
-  cut = captions.cut(timing.carry_over(script.parse(text), heard), limits)
+  cut = built_captions(text, heard, limits)
   passages_of(text, heard, limits).map(passage => {
     (passage.flags, cut[passage.from..passage.to].flat_map(it => it.lines()).join(" "))
   })

@@ -39,7 +39,7 @@ data Holder { sentence: Span, fit: Fit?, agrees: Bool }
 fn Aligner.settle_rivals(edit self) {
   claim @heard == old @heard and @matches.size == old @matches.size
 
-  fits = @sentences.map(it => @fit(it, @matches[it.from..it.to]))
+  fits = @script.sentences.map(it => @fit(it, @matches[it.from..it.to]))
   holders = @holders(fits)
   full = best_places(@places(fits, holders)).filter(it => it.fit.is_full)
 
@@ -60,7 +60,7 @@ fn Aligner.settle_rivals(edit self) {
 fn Aligner.match_up_to(edit self, next: Place?, previous: Place?, holders: [Holder?]) {
   claim @heard == old @heard and @matches.size == old @matches.size
 
-  words = Span { from: previous?.sentence.to else 0, to: next?.sentence.from else @script.size }
+  words = Span { from: previous?.sentence.to else 0, to: next?.sentence.from else @written.size }
   heard = Span { from: previous?.fit.heard.to else 0, to: next?.fit.heard.from else @heard.size }
   if min(words.size(), heard.size()) <= max_search_side {
     @put(words.from, @align(words, heard))
@@ -96,7 +96,7 @@ fn Aligner.fit(self, sentence: Span, matches: [Match?]) -> Fit? {
 
     parts = @heard[it.heard.from..it.heard.to]
     score += if it.agrees {
-      likeness_to(@script[sentence.from + at], parts) + extra_part_credit * (parts.size - 1)
+      likeness_to(@written[sentence.from + at], parts) + extra_part_credit * (parts.size - 1)
     } else {
       1
     }
@@ -109,7 +109,7 @@ fn Aligner.fit(self, sentence: Span, matches: [Match?]) -> Fit? {
 
 fn Aligner.holders(self, fits: [Fit?]) -> List<Holder?> {
   var holders = List<Holder?>.filled(@heard.size, none)
-  for at, sentence in @sentences {
+  for at, sentence in @script.sentences {
     for found in @matches[sentence.from..sentence.to] {
       some(Match { heard: span, agrees }) = found else continue
       holders[span.from..span.to].fill(Holder { sentence, fit: fits[at], agrees })
@@ -126,7 +126,7 @@ fn Aligner.places(self, fits: [Fit?], holders: [Holder?]) -> List<List<Place>> {
   agreed = fits.filter_map(fit => fit?.heard)
 
   var all_places = List<List<Place>>(), done = 0
-  for at, sentence in @sentences {
+  for at, sentence in @script.sentences {
     // The search starts from the speech of the sentences on either side.
     previous_end = agreed.get(done - 1)?.to else 0
     if fits[at] is not none { done += 1 }
@@ -206,7 +206,7 @@ fn Holder.keeps_from(self, other: Span, heard: Span, score: Int) -> Bool {
 }
 
 fn Aligner.patterns(self, sentence: Span) -> List<Pattern> {
-  @script[sentence.from..sentence.to].map(key => Pattern(key))
+  @written[sentence.from..sentence.to].map(key => Pattern(key))
 }
 
 // Matches every word of a sentence with speech that agrees, from `start`.

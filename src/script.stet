@@ -2,6 +2,7 @@
 // a paragraph.
 import unicode
 import ./code_spans
+import ./spans { Span }
 
 // What separates a word from the one before it.
 pub type Gap = space | paragraph | inside_code
@@ -10,8 +11,14 @@ pub type Gap = space | paragraph | inside_code
 // number of characters that a viewer sees.
 pub data Word { text: Text, width: Size, gap: Gap }
 
-// `ends_sentence` has an entry for each word. That takes the marks to tell, so a Word can't.
-pub data Script { words: List<Word>, ends_sentence: List<Bool> }
+// `sentences` has every word once, in order. It's kept beside the words because a Word is saved in
+// each draft. With a new field there, no saved draft would match the one that's built again, so a
+// correction to any of them would get `draft_outdated`.
+pub data Script { words: List<Word>, sentences: List<Span> }
+
+pub fn Script.sentence_of(self, word: Size) -> Span {
+  @sentences[@sentences.partition_point(sentence => sentence.to <= word)]
+}
 
 pub type Fault = unclosed_mark(line: Int) | control_character(line: Int) | no_words
 
@@ -85,7 +92,7 @@ pub fn parse(text: Str) -> Script {
     every word in result.words { word.width == unicode.grapheme_count(word.text) }
   }
 
-  var words = List<Word>(), ends_sentence = List<Bool>(), gap = Gap.paragraph
+  var words = List<Word>(), have_stops = List<Bool>(), gap = Gap.paragraph
   lines = text.lines()
   for index, line in lines {
     invariant (if words.is_empty() { gap } else { words[0].gap }) is :paragraph
@@ -102,21 +109,25 @@ pub fn parse(text: Str) -> Script {
     if tokens.is_empty() { gap = :paragraph }
     if not parsed.words.is_empty() { gap = :space }
     words.append(take parsed.words)
-    ends_sentence.extend(parsed.ends_sentence)
+    have_stops.extend(parsed.have_stops)
   }
 
   if words.is_empty() { fail Fault.no_words }
 
-  Script { words, ends_sentence }
+  sentences = find_sentences(words, have_stops)
+  Script { words, sentences }
 }
+
+// `have_stops` says for each word whether it `has_stop`, which takes its marks to tell.
+data Line { words: List<Word>, have_stops: List<Bool> }
 
 // Returns none if a mark is left open. If it could close on a later line, one slip would swap code
 // and prose for the whole rest.
-fn parse_line(tokens: [Str], first_gap: Gap) -> Script? {
+fn parse_line(tokens: [Str], first_gap: Gap) -> Line? {
   require first_gap is not :inside_code
   proved require every token in tokens { not token.is_empty() }
   claim (result is none) == is_inside_marks(tokens)
-  claim if result is some(Script { words, .. }) {
+  claim if result is some(Line { words, .. }) {
     as_written(words) == written_on_line(tokens, doubled_ties(tokens), first_gap)
       and (words.size > 0) == (any token in tokens { unmarked(token).size > 0 })
       and (words.is_empty() or words[0].gap == first_gap)
@@ -124,7 +135,7 @@ fn parse_line(tokens: [Str], first_gap: Gap) -> Script? {
   }
 
   continues = code_spans.continued_by(tokens)
-  var words = List<Word>(), ends_sentence = List<Bool>(), gap = first_gap, is_in_code = false
+  var words = List<Word>(), have_stops = List<Bool>(), gap = first_gap, is_in_code = false
   for at, token in tokens {
     invariant is_in_code == is_inside_marks(tokens[..at])
     invariant gap == if words.is_empty() { first_gap } else { gap_after(tokens[..at]) }
@@ -140,37 +151,51 @@ fn parse_line(tokens: [Str], first_gap: Gap) -> Script? {
 
     if continues[at] and not words.is_empty() { gap = :inside_code }
     words.push(Word { text: shown, width: Size(unicode.grapheme_count(shown)), gap })
-    ends_sentence.push(has_last_mark(token, is_in_code: continues.get(at + 1) == true))
+    have_stops.push(has_stop(token, is_in_code: continues.get(at + 1) == true))
     gap = if is_in_code { :inside_code } else { :space }
   }
 
-  if is_in_code { none } else { Script { words, ends_sentence } }
+  if is_in_code { none } else { Line { words, have_stops } }
 }
 
 fn is_control(c: Char) -> Bool {
   c is '\u{0}'..='\u{1f}' | '\u{7f}'..='\u{9f}' and not c.is_space()
 }
 
-// Whether a token ends with the mark that ends a sentence, apart from any closers. Fewer count
-// inside a code name, where they're likelier to be code, as in `java.util.*` or `{...}`.
-fn has_last_mark(token: Str, is_in_code: Bool) -> Bool {
+// A sentence ends at a blank line, or with a stop. None ends inside a code name, such as
+// `find . -name`.
+fn find_sentences(words: [Word], have_stops: [Bool]) -> List<Span> {
+  var sentences = List<Span>(), from = 0
+  for to in 1..=words.size {
+    is_end = match words.get(to)?.gap {
+      none | some(:paragraph) => true
+      some(:space) => have_stops[to - 1]
+      some(:inside_code) => false
+    }
+
+    if is_end {
+      sentences.push(Span { from, to })
+      from = to
+    }
+  }
+
+  sentences
+}
+
+// Whether a token ends with a period or the like, apart from any closers. Those come in two layers:
+// the ones after a code name's last backtick, and then the name's own.
+fn has_stop(token: Str, is_in_code: Bool) -> Bool {
   unclosed = if is_in_code { token } else { unicode.split_suffix_where(token, is_closer).0 }
-  (text, _) = unicode.split_suffix_where(unclosed, c => c is '`' | '"' | '\'' | '”' | ')' | ']')
+  (text, _) = unicode.split_suffix_where(unclosed, c => c == '`' or is_closer_in_code(c))
   text.last_bytes(1) is "." | "!" | "?" or text.ends_with("…")
 }
 
-// A quote that opens in one language closes in another.
+// Opening quotes count too, since a quote that opens in one language closes in another.
 fn is_closer(c: Char) -> Bool {
-  c is '"' | '\'' | '>' | '*' | '_'
+  is_closer_in_code(c)
+    or c is '>' | '*' | '_'
     or unicode.category(c) is :close_punctuation | :final_punctuation | :initial_punctuation
 }
 
-// Whether the word at `at` is the first of a sentence. None starts inside a code name, such as
-// `find . -name`.
-pub fn Script.starts_sentence(self, at: Size) -> Bool {
-  match @words[at].gap {
-    :paragraph => true
-    :space => at == 0 or @ends_sentence[at - 1]
-    :inside_code => false
-  }
-}
+// Inside a code name, other closers are likelier to be code, as in `java.util.*` or `{...}`.
+fn is_closer_in_code(c: Char) -> Bool { c is '"' | '\'' | '”' | ')' | ']' }

@@ -172,12 +172,16 @@ test "any script is read as a plain model reads it" (drawn: List<Symbol>) {
   expect parse(symbols.map(it => it.spelled).join("")).words == expected
 }
 
+fn sentence_sizes(text: Str) -> List<Int> { parse(text).sentences.map(it => it.size()) }
+
 test "no sentence starts inside a code name" {
-  parsed = parse("Rode `find . -name`. Pronto")
-  expect List.filled_by(5, at => parsed.starts_sentence(at)) == [true, false, false, false, true]
+  expect sentence_sizes("Rode `find . -name`. Pronto") == [4, 1]
 }
 
 test "a sentence ends with its punctuation, even inside quotes" {
-  parsed = parse("fim. viu?) “não!” então… console.log mas,")
-  expect parsed.ends_sentence == [true, true, true, true, false, false]
+  expect sentence_sizes("fim. viu?) “não!” então… console.log mas, depois") == [1, 1, 1, 1, 3]
+}
+
+test "a sentence ends at a blank line, and with the script" {
+  expect sentence_sizes("um dois\ntrês\n\nquatro cinco") == [3, 2]
 }

@@ -1,6 +1,7 @@
 // Carries a transcript's timings over to a script's words.
-import ./align { Span }
+import ./align
 import ./script { Script, Word }
+import ./spans { Span }
 import ./transcript { HeardWord }
 
 // The pace that's assumed for words that weren't heard, which is that of ordinary speech.
@@ -11,7 +12,6 @@ const unheard_ms_per_character = 70
 // many of them agree with it. If it `is_unsure`, it may be timed on the wrong side of a long pause.
 pub data TimedWord {
   word: Word,
-  ends_sentence: Bool,
   start_ms: Int,
   end_ms: Int,
   heard: Span,
@@ -86,7 +86,6 @@ pub fn carry_over(script: Script, heard: [HeardWord]) -> List<TimedWord> {
   unsure = find_unsure(matches, heard)
   List.filled_by(script.words.size, at => TimedWord {
     word: script.words[at],
-    ends_sentence: script.ends_sentence[at],
     start_ms: times[at].start_ms,
     end_ms: times[at].end_ms,
     heard: spans[at],
@@ -167,7 +166,7 @@ fn add_unheard(
     start_ms = min(start_ms, next)
     duration = min(duration, next - start_ms)
     spare_ms = next - start_ms - duration
-    if is_long_pause or script.starts_sentence(from) {
+    if is_long_pause or script.sentence_of(from).from == from {
       resumes_at = first_to_lead_in(script, from, to)
     }
   }
@@ -184,9 +183,9 @@ fn add_unheard(
 // Returns the first word in `from..to` that belongs with the word at `to`, because it starts a
 // sentence or that word's code name. If none does, it returns `to`.
 fn first_to_lead_in(script: Script, from: Size, to: Size) -> Size {
-  for at in from..to {
-    if script.starts_sentence(at) { return at }
-  }
+  sentence = script.sentence_of(from)
+  if sentence.from == from { return from }
+  if sentence.to < to { return sentence.to }
 
   name_start = script.words[from..=to].find_last_where(word => word.gap is not :inside_code)
   from + (name_start else return to)
