@@ -1,0 +1,287 @@
+// If the teacher starts a sentence again, the last take counts. The search can't see to that, since
+// an abandoned take matches just as well. So this moves each sentence to its last take, and keeps
+// it out of the next one's abandoned takes.
+part of align
+
+fn Aligner.follow_retakes(edit self) {
+  claim @heard == old @heard and @matches.size == old @matches.size
+
+  // This goes backward, since a sentence that moves may free speech that the one before it needs.
+  for at in reverse 0..@script.sentences.size {
+    sentence = @script.sentences[at]
+    @follow_last_take(sentence)
+    @leave_next_takes(sentence)
+  }
+}
+
+fn Aligner.follow_last_take(edit self, sentence: Span) {
+  claim @heard == old @heard and @matches.size == old @matches.size
+
+  own = @matches[sentence.from..sentence.to]
+  last_agreeing = own.find_last_where(agrees) else return
+  last = own.filter_map(found => found).last() else panic("a word agrees")
+  opens_next = @is_repeated_at(sentence.to, sentence)
+  @move_to_retake(sentence, sentence.to, last.heard.to)
+
+  // All of the sentence may be matched in abandoned takes, so look at the speech after it too. The
+  // words after it that don't agree may have been matched with that speech.
+  var next = sentence.to
+  while next < @matches.size and not agrees(@matches[next]) { next += 1 }
+  until = if @matches.get(next) is some(some(found)) { found.heard.from } else { @heard.size }
+
+  if last_agreeing > 0 and not opens_next { return @move_to_retake(sentence, next, until) }
+
+  // One word could come up there by chance, and words that also open the next sentence could be an
+  // abandoned take of that one. So these only move with a passage that's said again, which shows in
+  // an earlier take of the next sentence, or in a retake of the one before.
+  end = @agreed_until(sentence.to)
+  earlier = @next_takes(sentence).filter(it => it.heard.from >= end)
+  if earlier.first_where(it => it.is_whole) is some(whole) {
+    @move_to_retake(sentence, next, until, passage_from: whole.heard.to)
+  } else if not opens_next and not earlier.is_empty() {
+    @move_to_retake(sentence, next, until, passage_from: max(end, until - max_span))
+  }
+
+  previous = @script.sentence_of(@matches[..sentence.from].find_last_where(agrees) else return)
+  if not @is_repeated_at(sentence.to, previous) {
+    @move_to_retake(previous, next, until, passage_from: @agreed_until(sentence.to))
+  }
+}
+
+// An abandoned take is speech that the script leaves out, but it may well have the words of the
+// sentence before. If that sentence ends in one, it goes back to where else it was last heard.
+fn Aligner.leave_next_takes(edit self, sentence: Span) {
+  claim @heard == old @heard and @matches.size == old @matches.size
+
+  some(some(last)) = @matches[sentence.from..sentence.to].last_where(agrees) else return
+  takes = @next_takes(sentence).map(it => it.heard)
+  holder = takes.find_where(it => it.from <= last.heard.from < it.to) else return
+
+  // The end of an earlier sentence may be in that take too.
+  restart = takes[holder].from
+  kept = @matches[..sentence.from].find_last_where(found => agrees_before(found, restart))
+  words = Span { from: (kept else -1) + 1, to: sentence.to }
+  current = copy @matches[words.from..words.to]
+  outside = current.count(found => agrees_before(found, restart))
+
+  // Most of the words in the take have to be heard elsewhere, or it only looks like one.
+  var needed = outside + (current.count(agrees) - outside) / 2 + 1
+  var from = @agreed_until(words.from), until: Size? = none
+  for abandoned in takes[..=holder] {
+    if abandoned.from - from >= needed {
+      elsewhere = @align(words, Span { from, to: abandoned.from })
+      var still_agreeing = 0
+      for at, found in elsewhere {
+        if agrees(found) and agrees(current[at]) { still_agreeing += 1 }
+      }
+
+      if still_agreeing >= needed {
+        (needed, until) = (still_agreeing, abandoned.from)
+        @put(words.from, elsewhere)
+      }
+    }
+
+    from = max(from, abandoned.to)
+  }
+
+  if until is some(limit) and @matches[sentence.from..sentence.to].count(agrees) > 1 {
+    @move_to_retake(sentence, sentence.to, limit)
+  }
+}
+
+fn agrees_before(found: Match?, end: Size) -> Bool {
+  found is some(it) and it.agrees and it.heard.to <= end
+}
+
+// Where the speech of the last agreeing word before `to` ends.
+fn Aligner.agreed_until(self, to: Size) -> Size {
+  if @matches[..to].last_where(agrees) is some(some(found)) { found.heard.to } else { 0 }
+}
+
+// Moves a sentence to its last retake that ends by `until`, if it has one. The words after it, up
+// to `next`, make way for it. With `passage_from`, the retake is that of a passage, after there.
+fn Aligner.move_to_retake(
+  edit self,
+  sentence: Span,
+  next: Size,
+  until: Size,
+  passage_from: Size? = none,
+) {
+  claim @heard == old @heard and @matches.size == old @matches.size
+
+  words = Span { ..sentence, to: next }
+  for repeat in @last_repeats(words, until) {
+    if repeat.from < (passage_from else 0) { continue }
+    retake = @align(words, Span { ..repeat, to: until })
+    own = retake[..sentence.size()].filter_map(found => found)
+
+    // Other words need the repeat if fewer would agree without it. And a word or two may repeat by
+    // chance, so outside a passage the opening has to outnumber the words that would be worse off.
+    if retake.count(agrees) < @matches[words.from..words.to].count(agrees) { continue }
+    var worse_off = 0
+    for at, found in retake {
+      if passage_from is none and @would_lose(words.from + at, found, repeat.from) {
+        worse_off += 1
+      }
+    }
+
+    if count_opening(own, repeat) <= worse_off { continue }
+
+    end = own[own.size - 1].heard.to
+    are_in_way = @matches[sentence.to..next].any(found => found is some(it) and it.heard.from < end)
+    for at, found in retake {
+      if at < sentence.size() or are_in_way { @matches[words.from + at] = found }
+    }
+  }
+}
+
+// Returns the last place before `until` where the transcript repeats the speech that the sentence
+// starts with, and still has the sentence's other agreeing words to come. That place may be inside
+// a misheard word, as in "a a rei" for "A `array`", so a repeat just before it comes first.
+fn Aligner.last_repeats(self, sentence: Span, until: Size) -> List<Span> {
+  var first = sentence.from, limit = until
+  while @matches[first] is none { first += 1 }
+  for at in reverse first + 1..sentence.to {
+    some(Match { heard: span, agrees: true }) = @matches[at] else continue
+    parts = @heard[span.from..span.to]
+    limit = @heard[..limit].find_last_where(word => {
+      parts.any(part => part.key == word.key) or are_alike(@written[at], [word])
+    }) else panic("matches go forward")
+  }
+
+  // A first word that was misheard may have taken in a filler, so it may start at any of its parts.
+  parts = (@matches[first] else panic("it was found above")).heard
+  for start in parts.from..parts.to {
+    last = @find_repeat(start, limit) else continue
+    return [@find_repeat(start, last, within: max_span), last].filter_map(place => {
+      from = try place
+      var to = from + 1
+      while to < until and @heard[to].key == @heard[start + to - from].key { to += 1 }
+      Span { from, to }
+    })
+  }
+
+  []
+}
+
+// Returns where the word at `at` is last heard again, among the `within` words before `limit`.
+fn Aligner.find_repeat(self, at: Size, limit: Size, within: Size = Size.max_items()) -> Size? {
+  from = max(at + 1, limit - within)
+  from + try @heard[from..limit].find_last_where(word => word.key == @heard[at].key)
+}
+
+// Returns how many of a sentence's matches are in `repeat`, if that's its opening and comes
+// directly before any rest of it. Otherwise it returns 0, as it does if no word there agrees.
+fn count_opening(matches: [Match], repeat: Span) -> Int {
+  // A sentence's only word may have taken in a filler that follows the repeat.
+  count = if matches.size == 1 { 1 } else { matches.count(found => found.heard.to <= repeat.to) }
+  is_opening = matches.first()?.heard.from == repeat.from
+    and (count == matches.size or matches[count].heard.from <= repeat.to)
+    and matches.first_items(count + 1).any(found => found.agrees)
+  if is_opening { count } else { 0 }
+}
+
+// Whether the word at `at` would be worse off with `new`, its match in a retake that starts at
+// `restart`. How alike it is to speech before that doesn't count, since that take is abandoned.
+fn Aligner.would_lose(self, at: Size, new: Match?, restart: Size) -> Bool {
+  current = (@matches[at] else return false).heard
+  moved = (new else return true).heard
+  current.to > restart
+    and likeness_to(@written[at], @heard[moved.from..moved.to])
+      < likeness_to(@written[at], @heard[current.from..current.to])
+}
+
+// Speech that repeats the opening of a sentence's last take, or all of it.
+data EarlierTake { heard: Span, is_whole: Bool }
+
+// Returns the earlier takes of the next sentence that was heard, from about where this one could
+// start. Those that could just as well be takes of this one are left out.
+fn Aligner.next_takes(self, sentence: Span) -> List<EarlierTake> {
+  next =
+    @script.sentence_of(sentence.to + (@matches[sentence.to..].find_where(agrees) else return []))
+  (said, last_take) = (@keys_heard_as(sentence), @keys_heard_as(next))
+  own = @own_keys(sentence, next)
+  free_from = @agreed_until(sentence.from)
+  until = @matches[next.from..next.to].filter_map(found => found)[0].heard.from
+  opens_next = @is_repeated_at(next.from, sentence)
+  ends_agreeing = agrees(@matches[sentence.to - 1])
+
+  // A take may lack its first word, unless an earlier sentence could then pass for one.
+  before = @written[..sentence.from].last_items(next.size())
+  may_lack_first = last_take.get(1) is some(second) and before.all(key => key != second)
+  openers = last_take.first_items(if may_lack_first { 2 } else { 1 })
+
+  var takes = List<EarlierTake>(), at = max(free_from - last_take.size, 0), was_said = false
+  while at < until {
+    if not openers.has(@heard[at].key[..]) {
+      at += 1
+      continue
+    }
+
+    Repeat { size, same, is_whole } = repeat_of(last_take, @heard[at..until], own)
+    has_more = same.size > said.size or same.any(key => not own.has(key))
+
+    // If the next sentence opens with all of this one, only the first time counts as this one. If
+    // it lacks just a misheard ending, a take of this one has some speech in that place.
+    is_just_own = opens_next and ends_agreeing and same == said and at >= free_from
+    lacks_ending = opens_next and not ends_agreeing and @heard[at + size].key == last_take[0]
+    if (is_just_own and was_said) or ((has_more or lacks_ending) and (is_whole or same.size > 1)) {
+      takes.push(EarlierTake { heard: Span { from: at, to: at + size }, is_whole })
+    }
+
+    was_said = (was_said or is_just_own) and not is_whole
+    at += size
+  }
+
+  takes
+}
+
+// The words that a take of this sentence may have. What a misheard word is paired with may really
+// be the next sentence's, so that only counts if both have the written word.
+fn Aligner.own_keys(self, sentence: Span, next: Span) -> Set<Str> {
+  opening = @written[next.from..next.to].first_items(max_search_side)  // A sentence may be huge.
+  var own = Set<Str>()
+  for at in sentence.from..sentence.to {
+    own.add(@written[at])
+    found = @matches[at] else continue
+    if found.agrees or opening.has(@written[at]) {
+      for part in found.heard.from..found.heard.to { own.add(@heard[part].key) }
+    }
+  }
+
+  own
+}
+
+fn Aligner.keys_heard_as(self, words: Span) -> List<Str> {
+  var keys = List<Str>()
+  for found in @matches[words.from..words.to] {
+    span = found?.heard else continue
+    for at in span.from..span.to { keys.push(@heard[at].key) }
+  }
+
+  keys
+}
+
+// A run of `size` transcribed words, and those of them that are the same as in what it repeats.
+data Repeat { size: Size, same: List<Str>, is_whole: Bool }
+
+// Finds how far the start of `heard` repeats `keys`. A word here and there may be missing, extra or
+// different, unless it starts another repeat or is one of `own`.
+fn repeat_of(keys: [Str], heard: [HeardKey], own: Set<Str>) -> Repeat {
+  var done = 0, size = 0, same = List<Str>()
+  while done < keys.size and size < heard.size {
+    word = heard[size].key
+    if done > 0 and word == keys[0] and word != keys[done] { break }
+
+    (missing, extra) = [(0, 0), (1, 1), (0, 1), (1, 0)].first_where(slip => {
+      keys.get(done + slip.0) is some(key)
+        and heard.get(size + slip.1)?.key == key
+        and (slip.1 == 0 or not own.has(word))
+    }) else break
+
+    same.push(keys[done + missing])
+    (done, size) = (done + missing + 1, size + extra + 1)
+  }
+
+  Repeat { size, same, is_whole: done == keys.size }
+}
