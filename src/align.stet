@@ -67,11 +67,13 @@ type Aligner {
   matches: List<Match?> = [],
 }
   claim are_unbroken(@heard, @matches)
+  claim every method except [match_all] {
+    @heard == old @heard and @matches.size == old @matches.size
+  }
 
 // Replaces the matches of the words that start at `from`.
 fn Aligner.put(edit self, from: Size, matches: [Match?]) {
   proved require are_unbroken(@heard, matches)
-  claim @heard == old @heard and @matches.size == old @matches.size
 
   for at, found in matches { @matches[from + at] = found }
 }

@@ -2,8 +2,6 @@
 part of align
 
 fn Aligner.rejoin_first_words(edit self) {
-  claim @heard == old @heard and @matches.size == old @matches.size
-
   for at in 0..@script.sentences.size {
     sentence = @script.sentences[at]
     if sentence.size() > 1 { @rejoin_first_word(sentence.from) }
@@ -16,8 +14,6 @@ fn Aligner.rejoin_first_words(edit self) {
 //
 // A last word has no such rule, since a teacher often types something and then names it.
 fn Aligner.rejoin_first_word(edit self, first: Size) {
-  claim @heard == old @heard and @matches.size == old @matches.size
-
   found = @matches[first] else return
   second = (@matches[first + 1] else return).heard
   pause = @heard[found.heard.to..=second.from].find_last_where(it => it.follows_long_pause)

@@ -3,9 +3,18 @@
 // it out of the next one's abandoned takes.
 part of align
 
-fn Aligner.follow_retakes(edit self) {
-  claim @heard == old @heard and @matches.size == old @matches.size
+// In a passage that was abandoned in the next sentence, a retake starts at most this many
+// transcribed words before that one's last take.
+const max_lead_in = 4
 
+// How many transcribed words after a repeat its first word may come up again, as a part of a
+// misheard one.
+const max_echo_distance = 4
+
+// How much of the next sentence is searched for this one's words, since a sentence may be huge.
+const max_opening_words = 200
+
+fn Aligner.follow_retakes(edit self) {
   // This goes backward, since a sentence that moves may free speech that the one before it needs.
   for at in reverse 0..@script.sentences.size {
     sentence = @script.sentences[at]
@@ -15,44 +24,52 @@ fn Aligner.follow_retakes(edit self) {
 }
 
 fn Aligner.follow_last_take(edit self, sentence: Span) {
-  claim @heard == old @heard and @matches.size == old @matches.size
-
   own = @matches[sentence.from..sentence.to]
   last_agreeing = own.find_last_where(agrees) else return
   last = own.filter_map(found => found).last() else panic("a word agrees")
   opens_next = @is_repeated_at(sentence.to, sentence)
-  @move_to_retake(sentence, sentence.to, last.heard.to)
+  @follow_restart(sentence, until: last.heard.to)
 
-  // All of the sentence may be matched in abandoned takes, so look at the speech after it too. The
-  // words after it that don't agree may have been matched with that speech.
-  var next = sentence.to
-  while next < @matches.size and not agrees(@matches[next]) { next += 1 }
-  until = if @matches.get(next) is some(some(found)) { found.heard.from } else { @heard.size }
+  // All of the sentence may be matched in abandoned takes, so look at the speech after it too. But
+  // one word could come up there by chance, and words that also open the next sentence could be an
+  // abandoned take of that one. So those only move with a passage that's said again.
+  room = @room_after(sentence)
+  if last_agreeing > 0 and not opens_next {
+    @move_to_retake(sentence, room, :alone)
+  } else {
+    @follow_passage_with_next(sentence, room, opens_next)
+    @follow_passage_with_previous(sentence, room)
+  }
+}
 
-  if last_agreeing > 0 and not opens_next { return @move_to_retake(sentence, next, until) }
+// The sentence's opening is said again directly before the rest of it, which ends by `until`.
+fn Aligner.follow_restart(edit self, sentence: Span, until: Size) {
+  @move_to_retake(sentence, Room { next_word: sentence.to, until }, :alone)
+}
 
-  // One word could come up there by chance, and words that also open the next sentence could be an
-  // abandoned take of that one. So these only move with a passage that's said again, which shows in
-  // an earlier take of the next sentence, or in a retake of the one before.
+// An earlier take of the next sentence shows that the teacher went back, and said this one again.
+fn Aligner.follow_passage_with_next(edit self, sentence: Span, room: Room, opens_next: Bool) {
   end = @agreed_until(sentence.to)
   earlier = @next_takes(sentence).filter(it => it.heard.from >= end)
   if earlier.first_where(it => it.is_whole) is some(whole) {
-    @move_to_retake(sentence, next, until, passage_from: whole.heard.to)
+    @move_to_retake(sentence, Room { ..room, from: whole.heard.to }, :in_passage)
   } else if not opens_next and not earlier.is_empty() {
-    @move_to_retake(sentence, next, until, passage_from: max(end, until - max_span))
+    // A take that was cut short shows less, so this one has to come just before the last take.
+    from = max(end, room.until - max_lead_in)
+    @move_to_retake(sentence, Room { ..room, from }, :in_passage)
   }
+}
 
+// If the sentence before is said again after this one, it moves there and takes this one along.
+fn Aligner.follow_passage_with_previous(edit self, sentence: Span, room: Room) {
   previous = @script.sentence_of(@matches[..sentence.from].find_last_where(agrees) else return)
-  if not @is_repeated_at(sentence.to, previous) {
-    @move_to_retake(previous, next, until, passage_from: @agreed_until(sentence.to))
-  }
+  if @is_repeated_at(sentence.to, previous) { return }
+  @move_to_retake(previous, Room { ..room, from: @agreed_until(sentence.to) }, :in_passage)
 }
 
 // An abandoned take is speech that the script leaves out, but it may well have the words of the
 // sentence before. If that sentence ends in one, it goes back to where else it was last heard.
 fn Aligner.leave_next_takes(edit self, sentence: Span) {
-  claim @heard == old @heard and @matches.size == old @matches.size
-
   some(some(last)) = @matches[sentence.from..sentence.to].last_where(agrees) else return
   takes = @next_takes(sentence).map(it => it.heard)
   holder = takes.find_where(it => it.from <= last.heard.from < it.to) else return
@@ -85,7 +102,7 @@ fn Aligner.leave_next_takes(edit self, sentence: Span) {
   }
 
   if until is some(limit) and @matches[sentence.from..sentence.to].count(agrees) > 1 {
-    @move_to_retake(sentence, sentence.to, limit)
+    @follow_restart(sentence, until: limit)
   }
 }
 
@@ -98,40 +115,45 @@ fn Aligner.agreed_until(self, to: Size) -> Size {
   if @matches[..to].last_where(agrees) is some(some(found)) { found.heard.to } else { 0 }
 }
 
-// Moves a sentence to its last retake that ends by `until`, if it has one. The words after it, up
-// to `next`, make way for it. With `passage_from`, the retake is that of a passage, after there.
-fn Aligner.move_to_retake(
-  edit self,
-  sentence: Span,
-  next: Size,
-  until: Size,
-  passage_from: Size? = none,
-) {
-  claim @heard == old @heard and @matches.size == old @matches.size
+// Where a sentence's retake may be: in the transcribed words from `from` to `until`. The written
+// words after the sentence, up to `next_word`, make way for it.
+data Room { next_word: Size, from: Size = 0, until: Size }
 
-  words = Span { ..sentence, to: next }
-  for repeat in @last_repeats(words, until) {
-    if repeat.from < (passage_from else 0) { continue }
-    retake = @align(words, Span { ..repeat, to: until })
+// The room reaches as far as the next word that agrees. Those that don't may have been matched with
+// the retake's speech.
+fn Aligner.room_after(self, sentence: Span) -> Room {
+  var next_word = sentence.to
+  while next_word < @matches.size and not agrees(@matches[next_word]) { next_word += 1 }
+  until = if @matches.get(next_word) is some(some(found)) { found.heard.from } else { @heard.size }
+  Room { next_word, until }
+}
+
+// Whether a sentence is said again by itself, or with a neighbor that shows it to be a retake.
+type Retake = alone | in_passage
+
+// Moves a sentence to its last retake in `room`, if it has one.
+fn Aligner.move_to_retake(edit self, sentence: Span, room: Room, kind: Retake) {
+  words = Span { ..sentence, to: room.next_word }
+  for repeat in @last_repeats(words, room.until) {
+    if repeat.from < room.from { continue }
+    retake = @align(words, Span { ..repeat, to: room.until })
     own = retake[..sentence.size()].filter_map(found => found)
 
-    // Other words need the repeat if fewer would agree without it. And a word or two may repeat by
-    // chance, so outside a passage the opening has to outnumber the words that would be worse off.
+    // Other words need the repeat if fewer would agree without it.
     if retake.count(agrees) < @matches[words.from..words.to].count(agrees) { continue }
-    var worse_off = 0
-    for at, found in retake {
-      if passage_from is none and @would_lose(words.from + at, found, repeat.from) {
-        worse_off += 1
-      }
+
+    // Outside a passage, a word or two may repeat by chance.
+    to_outnumber = match kind {
+      :alone => @count_worse_off(words, retake, repeat.from)
+      :in_passage => 0
     }
 
-    if count_opening(own, repeat) <= worse_off { continue }
+    if count_opening(own, repeat) <= to_outnumber { continue }
 
     end = own[own.size - 1].heard.to
-    are_in_way = @matches[sentence.to..next].any(found => found is some(it) and it.heard.from < end)
-    for at, found in retake {
-      if at < sentence.size() or are_in_way { @matches[words.from + at] = found }
-    }
+    are_in_way =
+      @matches[sentence.to..words.to].any(found => found is some(it) and it.heard.from < end)
+    @put(words.from, if are_in_way { retake[..] } else { retake[..sentence.size()] })
   }
 }
 
@@ -153,7 +175,7 @@ fn Aligner.last_repeats(self, sentence: Span, until: Size) -> List<Span> {
   parts = (@matches[first] else panic("it was found above")).heard
   for start in parts.from..parts.to {
     last = @find_repeat(start, limit) else continue
-    return [@find_repeat(start, last, within: max_span), last].filter_map(place => {
+    return [@find_repeat(start, last, within: max_echo_distance), last].filter_map(place => {
       from = try place
       var to = from + 1
       while to < until and @heard[to].key == @heard[start + to - from].key { to += 1 }
@@ -179,6 +201,15 @@ fn count_opening(matches: [Match], repeat: Span) -> Int {
     and (count == matches.size or matches[count].heard.from <= repeat.to)
     and matches.first_items(count + 1).any(found => found.agrees)
   if is_opening { count } else { 0 }
+}
+
+fn Aligner.count_worse_off(self, words: Span, retake: [Match?], restart: Size) -> Int {
+  var count = 0
+  for at, found in retake {
+    if @would_lose(words.from + at, found, restart) { count += 1 }
+  }
+
+  count
 }
 
 // Whether the word at `at` would be worse off with `new`, its match in a retake that starts at
@@ -239,7 +270,7 @@ fn Aligner.next_takes(self, sentence: Span) -> List<EarlierTake> {
 // The words that a take of this sentence may have. What a misheard word is paired with may really
 // be the next sentence's, so that only counts if both have the written word.
 fn Aligner.own_keys(self, sentence: Span, next: Span) -> Set<Str> {
-  opening = @written[next.from..next.to].first_items(max_search_side)  // A sentence may be huge.
+  opening = @written[next.from..next.to].first_items(max_opening_words)
   var own = Set<Str>()
   for at in sentence.from..sentence.to {
     own.add(@written[at])

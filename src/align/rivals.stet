@@ -10,6 +10,9 @@ part of align
 const min_reach = 30
 const max_reach = 300
 
+// A longer sentence isn't looked for elsewhere, since each try compares all of its words.
+const max_sentence_words = 200
+
 // Only a sentence's best takes are weighed, which bounds the memory that choosing needs.
 const max_takes = 16
 
@@ -37,8 +40,6 @@ data Place { sentence: Span, fit: Fit, merit: Merit }
 data Holder { sentence: Span, fit: Fit?, agrees: Bool }
 
 fn Aligner.settle_rivals(edit self) {
-  claim @heard == old @heard and @matches.size == old @matches.size
-
   fits = @script.sentences.map(it => @fit(it, @matches[it.from..it.to]))
   holders = @holders(fits)
   full = best_places(@places(fits, holders)).filter(it => it.fit.is_full)
@@ -58,8 +59,6 @@ fn Aligner.settle_rivals(edit self) {
 // Matches the words after one full take again, as far as the end of the next. Where there's no such
 // take, the lesson starts or ends.
 fn Aligner.match_up_to(edit self, next: Place?, previous: Place?, holders: [Holder?]) {
-  claim @heard == old @heard and @matches.size == old @matches.size
-
   words = Span { from: previous?.sentence.to else 0, to: next?.sentence.from else @written.size }
   heard = Span { from: previous?.fit.heard.to else 0, to: next?.fit.heard.from else @heard.size }
   if min(words.size(), heard.size()) <= max_search_side {
@@ -161,7 +160,7 @@ fn Aligner.full_takes(
   starts: Span,
   holders: [Holder?],
 ) -> List<Place> {
-  if sentence.size() > max_search_side { return [] }
+  if sentence.size() > max_sentence_words { return [] }
 
   // If just the words that open the next sentence agree, they may be an abandoned take of that one.
   is_lost = current.map(it => not it.is_full and @is_repeated_at(sentence.to, sentence)) else true
