@@ -222,54 +222,69 @@ fn Aligner.would_lose(self, at: Size, new: Match?, restart: Size) -> Bool {
       < likeness_to(@written[at], @heard[current.from..current.to])
 }
 
-// Speech that repeats the opening of a sentence's last take, or all of it.
-data EarlierTake { heard: Span, is_whole: Bool }
-
 // Returns the earlier takes of the next sentence that was heard, from about where this one could
 // start. Those that could just as well be takes of this one are left out.
-fn Aligner.next_takes(self, sentence: Span) -> List<EarlierTake> {
+fn Aligner.next_takes(self, sentence: Span) -> List<PossibleTake> {
   next =
     @script.sentence_of(sentence.to + (@matches[sentence.to..].find_where(agrees) else return []))
-  (said, last_take) = (@keys_heard_as(sentence), @keys_heard_as(next))
-  own = @own_keys(sentence, next)
-  free_from = @agreed_until(sentence.from)
-  until = @matches[next.from..next.to].filter_map(found => found)[0].heard.from
-  opens_next = @is_repeated_at(next.from, sentence)
-  ends_agreeing = agrees(@matches[sentence.to - 1])
+  own = OwnSpeech {
+    keys: @keys_heard_as(sentence),
+    vocabulary: @vocabulary(sentence, next),
+    free_from: @agreed_until(sentence.from),
+    overlap: @overlap(sentence, next),
+  }
 
-  // A take may lack its first word, unless an earlier sentence could then pass for one.
-  before = @written[..sentence.from].last_items(next.size())
-  may_lack_first = last_take.get(1) is some(second) and before.all(key => key != second)
-  openers = last_take.first_items(if may_lack_first { 2 } else { 1 })
-
-  var takes = List<EarlierTake>(), at = max(free_from - last_take.size, 0), was_said = false
-  while at < until {
-    if not openers.has(@heard[at].key[..]) {
-      at += 1
-      continue
+  all_possible = @possible_takes(sentence, next, own)
+  var takes = List<PossibleTake>()
+  for at, possible in all_possible {
+    if own.is_exceeded_by(possible)
+        or own.is_cut_short_in(possible)
+        or own.is_said_again_in(possible, all_possible[..at]) {
+      takes.push(possible)
     }
-
-    Repeat { size, same, is_whole } = repeat_of(last_take, @heard[at..until], own)
-    has_more = same.size > said.size or same.any(key => not own.has(key))
-
-    // If the next sentence opens with all of this one, only the first time counts as this one. If
-    // it lacks just a misheard ending, a take of this one has some speech in that place.
-    is_just_own = opens_next and ends_agreeing and same == said and at >= free_from
-    lacks_ending = opens_next and not ends_agreeing and @heard[at + size].key == last_take[0]
-    if (is_just_own and was_said) or ((has_more or lacks_ending) and (is_whole or same.size > 1)) {
-      takes.push(EarlierTake { heard: Span { from: at, to: at + size }, is_whole })
-    }
-
-    was_said = (was_said or is_just_own) and not is_whole
-    at += size
   }
 
   takes
 }
 
+// How much of a sentence the next one opens with.
+type Overlap = less | all_but_misheard_ending | all
+
+fn Aligner.overlap(self, sentence: Span, next: Span) -> Overlap {
+  if not @is_repeated_at(next.from, sentence) { return :less }
+  if agrees(@matches[sentence.to - 1]) { :all } else { :all_but_misheard_ending }
+}
+
+// What tells a take of a sentence from one of the next. `keys` is the speech that it's matched
+// with, and `free_from` is where the sentences before it end.
+data OwnSpeech { keys: List<Str>, vocabulary: Set<Str>, free_from: Size, overlap: Overlap }
+
+// It has more words than this sentence, or other ones.
+fn OwnSpeech.is_exceeded_by(self, possible: PossibleTake) -> Bool {
+  possible.is_more_than_chance()
+    and (possible.same.size > @keys.size or possible.same.any(key => not @vocabulary.has(key)))
+}
+
+// A take of this sentence would have some speech in the place of its misheard ending.
+fn OwnSpeech.is_cut_short_in(self, possible: PossibleTake) -> Bool {
+  possible.is_more_than_chance() and @overlap is :all_but_misheard_ending and possible.is_restarted
+}
+
+// If the next sentence opens with all of this one, only the first time counts as this one. A whole
+// take of the next sentence ends a passage, so the count starts again after it.
+fn OwnSpeech.is_said_again_in(self, possible: PossibleTake, earlier: [PossibleTake]) -> Bool {
+  @is_all_of(possible)
+    and earlier.last_where(it => it.is_whole or @is_all_of(it)) is some(last)
+    and not last.is_whole
+}
+
+fn OwnSpeech.is_all_of(self, possible: PossibleTake) -> Bool {
+  @overlap is :all and possible.same == @keys and possible.heard.from >= @free_from
+}
+
 // The words that a take of this sentence may have. What a misheard word is paired with may really
 // be the next sentence's, so that only counts if both have the written word.
-fn Aligner.own_keys(self, sentence: Span, next: Span) -> Set<Str> {
+fn Aligner.vocabulary(self, sentence: Span, next: Span) -> Set<Str> {
   opening = @written[next.from..next.to].first_items(max_opening_words)
   var own = Set<Str>()
   for at in sentence.from..sentence.to {
@@ -293,12 +308,40 @@ fn Aligner.keys_heard_as(self, words: Span) -> List<Str> {
   keys
 }
 
-// A run of `size` transcribed words, and those of them that are the same as in what it repeats.
-data Repeat { size: Size, same: List<Str>, is_whole: Bool }
+// Speech that repeats the opening of a sentence's last take, or all of it. `same` is the words that
+// both have. If it `is_restarted`, the take's first word comes again directly after it.
+data PossibleTake { heard: Span, same: List<Str>, is_whole: Bool, is_restarted: Bool }
 
-// Finds how far the start of `heard` repeats `keys`. A word here and there may be missing, extra or
-// different, unless it starts another repeat or is one of `own`.
-fn repeat_of(keys: [Str], heard: [HeardKey], own: Set<Str>) -> Repeat {
+fn PossibleTake.is_more_than_chance(self) -> Bool { @is_whole or @same.size > 1 }
+
+// Returns the speech before the last take of `next` that may be an earlier one, in order.
+fn Aligner.possible_takes(self, sentence: Span, next: Span, own: OwnSpeech) -> List<PossibleTake> {
+  last_take = @keys_heard_as(next)
+  until = @matches[next.from..next.to].filter_map(found => found)[0].heard.from
+
+  // A take may lack its first word, unless an earlier sentence could then pass for one.
+  before = @written[..sentence.from].last_items(next.size())
+  may_lack_first = last_take.get(1) is some(second) and before.all(key => key != second)
+  openers = last_take.first_items(if may_lack_first { 2 } else { 1 })
+
+  var all_possible = List<PossibleTake>(), at = max(own.free_from - last_take.size, 0)
+  while at < until {
+    if openers.has(@heard[at].key[..]) {
+      possible = @possible_take(last_take, Span { from: at, to: until }, own.vocabulary)
+      at = possible.heard.to
+      all_possible.push(possible)
+    } else {
+      at += 1
+    }
+  }
+
+  all_possible
+}
+
+// Finds how far the start of `within` repeats `keys`. A word here and there may be missing, extra
+// or different, unless it starts another take or is one of `own`.
+fn Aligner.possible_take(self, keys: [Str], within: Span, own: Set<Str>) -> PossibleTake {
+  heard = @heard[within.from..within.to]
   var done = 0, size = 0, same = List<Str>()
   while done < keys.size and size < heard.size {
     word = heard[size].key
@@ -314,5 +357,11 @@ fn repeat_of(keys: [Str], heard: [HeardKey], own: Set<Str>) -> Repeat {
     (done, size) = (done + missing + 1, size + extra + 1)
   }
 
-  Repeat { size, same, is_whole: done == keys.size }
+  to = within.from + size
+  PossibleTake {
+    heard: Span { ..within, to },
+    same,
+    is_whole: done == keys.size,
+    is_restarted: @heard[to].key == keys[0],
+  }
 }
