@@ -80,6 +80,11 @@ pub fn Viewer.accepted_draft(self, state: State, lesson_id: Str) -> Text? {
   try state.accepted.read(@key(lesson_id), stored => stored.read(@reader)?.draft)
 }
 
+// Returns none if there's no such lesson.
+pub fn Viewer.version(self, state: State, lesson_id: Str) -> Text? {
+  state.version(@reader, lesson_id)
+}
+
 pub fn Viewer.script(self, state: State, lesson_id: Str) -> Text? {
   state.script(@reader, lesson_id)
 }

@@ -10,11 +10,11 @@ import ./captions { Cue }
 import ./corrections { Correction, Refusal }
 import ./draft { correction_id, Draft }
 import ./lessons
+import ./rebuilding { Revision }
 import ./state { database, State }
-import ./uploads { Built }
 
 pub fn add_routes(edit router: http.Router<Text>) {
-  router.with(uploads.route_options, group => {
+  router.with(rebuilding.route_options, group => {
     group.write("POST /courses/:course/lessons/:lesson/corrections", post_correction)
     group.write(
       "DELETE /courses/:course/lessons/:lesson/corrections/:correction",
@@ -33,7 +33,7 @@ fn post_correction(
   lesson: Str,
   new: NewCorrection,
 ) -> Response {
-  revise(
+  save_corrections(
     caller,
     request,
     course,
@@ -79,7 +79,7 @@ fn delete_correction(
   lesson: Str,
   correction: Str,
 ) -> Response {
-  revise(
+  save_corrections(
     caller,
     request,
     course,
@@ -96,11 +96,11 @@ fn without_correction(saved: Draft, id: Str) -> List<Correction> {
 
 // A refusal is left for the change to give, so that a wrong role comes before it, and a repeat
 // under an idempotency key gets its first reply.
-type Outcome = built(Built) | refused(error.Error)
+type Outcome = prepared(Revision) | refused(error.Error)
 
 // Saves the lesson's draft with the corrections that `change` returns for it. If an upload is saved
 // meanwhile, it starts again, since the teacher's request may still be good.
-fn revise(
+fn save_corrections(
   caller: SignedIn<Text>,
   request: Request,
   course: Str,
@@ -114,26 +114,28 @@ fn revise(
     succeeds and identical(result, response)
   }
 
-  uploads.in_turn(caller, () => {
+  rebuilding.in_turn(caller, () => {
     loop {
-      (version, outcome) = database.read(request, state => {
+      (read_version, outcome) = database.read(request, state => {
         viewer = access.viewer_for(state, caller, course)
-        rebuilt = Outcome.built(rebuild(state, viewer, lesson, change)) catch refusal {
+        attempt = Outcome.prepared(
+          prepare_corrections(state, viewer, lesson, change)
+        ) catch refusal {
           Outcome.refused(refusal)
         }
 
-        (viewer.row(state.lessons, lesson)?.version, rebuilt)
+        (viewer.version(state, lesson), attempt)
       })
 
       return database.write(request, caller, (state, tx) => {
         viewer = access.writer_for(state, tx, course, :correct)
-        if viewer.row(state.lessons, lesson)?.version != version {
+        if viewer.version(state, lesson) != read_version {
           tx.rollback()  // so that this request may write again
-          fail error.conflict(code: "lesson_changed")
+          fail rebuilding.lesson_changed()
         }
 
         match outcome {
-          :built(built) => uploads.save_built(edit state, viewer, built, tx.new_id())
+          :prepared(revision) => revision.save(edit state, viewer, tx.new_id())
           :refused(refusal) => fail refusal
         }
 
@@ -146,22 +148,21 @@ fn revise(
   })
 }
 
-pub fn rebuild(
+pub fn prepare_corrections(
   state: State,
   viewer: Viewer,
   lesson: Str,
   change: fn(Draft) -> List<Correction> fails error.Error,
-) -> Built {
+) -> Revision {
   saved = error.found(viewer.row(state.drafts, lesson))
-  (wanted, limits) = (change(saved), viewer.course.limits)
+  wanted = change(saved)
 
   // If an earlier release built the draft differently, rebuilding it would change other captions.
-  if uploads.build_one(state, viewer, lesson, saved.script, limits, saved.corrections).sourced.draft
-      != saved {
+  if rebuilding.prepare(state, viewer, lesson, saved.script).sourced.draft != saved {
     fail error.conflict("upload this lesson's script again first", code: "draft_outdated")
   }
 
-  built = uploads.build_one(state, viewer, lesson, saved.script, limits, wanted)
-  if built.sourced.draft.corrections != wanted { panic("an allowed correction is kept") }
-  built
+  revision = rebuilding.prepare(state, viewer, lesson, saved.script, wanted: wanted)
+  if revision.sourced.draft.corrections != wanted { panic("an allowed correction is kept") }
+  revision
 }

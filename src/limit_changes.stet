@@ -12,8 +12,8 @@ import ./draft { Sourced }
 import ./lessons
 import ./likeness { Percent }
 import ./limits { Limits, LineWidth, ReadingSpeed }
+import ./rebuilding { Revision }
 import ./state { database, State }
-import ./uploads { Built }
 
 // Unlike an upload, this can't be sent in parts, so it has time for a whole course.
 const route_options = http.Options { cpu: 60s, memory: 1 << 30, time_limit: 10m }
@@ -58,13 +58,13 @@ fn patch_course(
     succeeds and identical(result, reply)
   }
 
-  uploads.in_turn(caller, () => {
-    all_built = rebuild_all(caller, request, course, change.limits)
+  rebuilding.in_turn(caller, () => {
+    revisions = prepare_course(caller, request, course, change.limits)
     database.write(request, caller, (state, tx) => {
       viewer = access.writer_for(state, tx, course, :manage)
       limits = change.limits.applied_to(viewer.course.limits)
       if limits != viewer.course.limits {
-        save_all(edit state, viewer, limits, all_built, tx.new_id())
+        save_course(edit state, viewer, limits, revisions, tx.new_id())
       }
 
       http.json_of(200, courses.course_view(course, access.writer_for(state, tx, course, :manage)))
@@ -74,12 +74,12 @@ fn patch_course(
 
 // A route's memory limit doesn't count the drafts that it holds, which are Frozen. So this builds
 // one at a time, and gives up as soon as saving them could fill the server.
-fn rebuild_all(
+fn prepare_course(
   caller: SignedIn<Text>,
   request: Request,
   course: Str,
   change: LimitsChange,
-) -> List<Built> {
+) -> List<Revision> {
   (limits, ids) = database.read(request, state => {
     viewer = access.viewer_for(state, caller, course)
     viewer.check_may(:manage)  // so that a whole course isn't built just to be refused
@@ -87,16 +87,16 @@ fn rebuild_all(
     (wanted, if wanted == viewer.course.limits { [] } else { lessons.ids(state, viewer) })
   })
 
-  var all_built = List<Built>(), script_bytes = 0, saving_bytes = 0
+  var revisions = List<Revision>(), script_bytes = 0, saving_bytes = 0
   for id in ids {
-    built = database.read(request, state => {
+    revision = database.read(request, state => {
       viewer = access.viewer_for(state, caller, course)
       text = try viewer.script(state, id)
-      some(uploads.build_one(state, viewer, id, text, limits, viewer.corrections(state, id)))
+      some(rebuilding.prepare(state, viewer, id, text, limits: limits))
     }) else continue
 
-    script_bytes += built.sourced.draft.script.size
-    saving_bytes += memory_to_save(built.sourced)
+    script_bytes += revision.sourced.draft.script.size
+    saving_bytes += memory_to_save(revision.sourced)
     if script_bytes > max_script_bytes {
       fail error.new(413, "the course has over 50 MB of scripts", code: "course_too_large")
     }
@@ -105,10 +105,10 @@ fn rebuild_all(
       fail error.new(413, "the server has too little free memory", code: "course_too_large")
     }
 
-    all_built.push(built)
+    revisions.push(revision)
   }
 
-  all_built
+  revisions
 }
 
 // Saving a draft was measured to take about three times the size of its row. This allows four, so
@@ -124,16 +124,26 @@ fn memory_to_save(sourced: Sourced) -> Int {
   4 * (text + 20 * draft.word_count() + 100 * captions)
 }
 
-fn save_all(edit state: State, viewer: Viewer, limits: Limits, all_built: [Built], version: Str) {
-  for built in all_built {
-    uploads.check_unchanged(viewer.row(state.lessons, built.id), built.lesson.version)
+fn save_course(
+  edit state: State,
+  viewer: Viewer,
+  limits: Limits,
+  revisions: [Revision],
+  version: Str,
+) {
+  for revision in revisions {
+    rebuilding.check_unchanged(state, viewer, revision.lesson_id, revision.read_version)
   }
 
   // A lesson may also have been given its first draft meanwhile.
-  if state.drafts.count_under(viewer.course_id()) != all_built.size {
-    fail uploads.lesson_changed()
+  if state.drafts.count_under(viewer.course_id()) != revisions.size {
+    fail rebuilding.lesson_changed()
   }
 
-  viewer.put_limits(edit state, limits, Map.of(all_built, built => (built.id, built.sourced)))
-  for built in all_built { uploads.save_summary(edit state, viewer, built, version) }
+  viewer.put_limits(
+    edit state,
+    limits,
+    Map.of(revisions, revision => (revision.lesson_id, revision.sourced)),
+  )
+  for revision in revisions { revision.update_lesson(edit state, viewer, version) }
 }

@@ -308,7 +308,7 @@ fn State.fits(self, reader: Reader, key: (Text, Text), lesson: Lesson) -> Bool {
     and (fits_draft else (lesson.draft is none))
 }
 
-fn State.version(self, reader: Reader, lesson_id: Str) -> Text? {
+pub fn State.version(self, reader: Reader, lesson_id: Str) -> Text? {
   try @lessons.read((reader.owner, lesson_id), stored => stored.read(reader)?.version)
 }
 

@@ -370,9 +370,12 @@ test "a lesson's view doesn't copy its accepted file" {
 test "a draft that an earlier release built differently can't be corrected" {
   var state = sample_state()
   viewer = access.writer_for(state, saved_state.fake_tx("ana", Moment.epoch()), "react", :correct)
-  expect correcting.rebuild(state, viewer, "aula-01", _ => []).sourced.draft
+  expect correcting.prepare_corrections(state, viewer, "aula-01", _ => []).sourced.draft
     == draft_of("Instale tudo.")
 
   state.drafts.put(key, Private("react", Draft { ..draft_of("Instale tudo."), flagged: [] }))
-  expect correcting.rebuild(state, viewer, "aula-01", _ => []) fails error.Error { status: 409, .. }
+  expect correcting.prepare_corrections(state, viewer, "aula-01", _ => []) fails error.Error {
+    status: 409,
+    ..,
+  }
 }
