@@ -98,8 +98,8 @@ pub fn Viewer.review(self, state: State, lesson_id: Str, passage_id: Str) -> Rev
   stored.read(@reader)
 }
 
-pub fn Viewer.put_draft(self, edit state: State, lesson_id: Str, built: Sourced) {
-  state.put_draft(@reader, lesson_id, built)
+pub fn Viewer.put_draft(self, edit state: State, lesson_id: Str, sourced: Sourced) {
+  state.put_draft(@reader, lesson_id, sourced)
 }
 
 pub fn Viewer.put_transcript(

@@ -46,10 +46,7 @@ fn post_correction(
 }
 
 fn with_correction(saved: Draft, new: NewCorrection) -> List<Correction> {
-  if saved.id != new.draft {
-    fail error.conflict("that isn't the lesson's current draft", code: "draft_changed")
-  }
-
+  lessons.check_current(saved, new.draft)
   corrections.add(
     saved.corrections, saved.captions, new.first_ms, new.last_ms, new.captions,
   ) catch refusal {

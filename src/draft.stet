@@ -113,7 +113,7 @@ pub type Sourced {
 
 pub spec fn is_built_from(draft: Draft, heard: [HeardWord], limits: Limits) -> Bool {
   heard.size <= Size.max_items() and any wanted: List<Correction> {
-    build(draft.script, heard, limits, wanted) returns built and built == draft
+    build(draft.script, heard, limits, wanted) returns outcome and outcome == draft
   }
 }
 

@@ -75,14 +75,14 @@ test "ids are the ones that earlier releases saved" {
     word_ms: 600,
     gap_ms: 0,
   )
-  built = build(text, heard, Limits { line_characters: 17, characters_per_second: 8 })
-  expect built.flagged.map(it => (it.passage.flags, it.id)) == [
+  draft = build(text, heard, Limits { line_characters: 17, characters_per_second: 8 })
+  expect draft.flagged.map(it => (it.passage.flags, it.id)) == [
     (Flags { low_agreement: true }, "08906490f8ed0f61f842bbb124b4723d"),
     (Flags { too_fast: true, long_line: true }, "bdfeeec129d139a945d228287088403f"),
     (Flags { too_fast: true }, "afe73ccc72739eff36969a7696d296bb"),
   ]
 
-  expect built.id == "eefac55ec91dd5e2cdda8238b0c6650a"
+  expect draft.id == "eefac55ec91dd5e2cdda8238b0c6650a"
 }
 
 test "passages with unsure timing have the ids that earlier releases saved too" {
@@ -93,17 +93,17 @@ test "passages with unsure timing have the ids that earlier releases saved too" 
 }
 
 test "a corrected caption is only flagged if it's too fast or has a long line" {
-  built = build(react_script, spoken(react_heard), Limits {})
-  expect built.flagged[1].passage.flags == Flags { low_agreement: true, unsure_timing: true }
+  draft = build(react_script, spoken(react_heard), Limits {})
+  expect draft.flagged[1].passage.flags == Flags { low_agreement: true, unsure_timing: true }
 
-  replaced = captions.cues_of(built.captions[3..])
+  replaced = captions.cues_of(draft.captions[3..])
   [timed, rushed] = [45_750, 44_100].map(end_ms => {
     wanted = Correction { replaced, captions: [cue(44_000, end_ms, "Pronto, subiu.")] }
     build(react_script, spoken(react_heard), Limits {}, [wanted])
   }) else panic("two drafts")
 
-  expect timed.flagged == built.flagged[..1] and timed.id != built.id
-  expect rushed.flagged[0] == built.flagged[0]
+  expect timed.flagged == draft.flagged[..1] and timed.id != draft.id
+  expect rushed.flagged[0] == draft.flagged[0]
   expect rushed.flagged[1].passage
     == Passage { from: 3, to: 4, flags: Flags { too_fast: true }, heard: "tá bom" }
 }
@@ -394,11 +394,11 @@ test "a word that isn't flagged is timed between the same long pauses as it was 
   }
 
   heard = spoken(said, delay_ms: 100_000)
-  (built, timed) = (build(text, heard, lax), timing.carry_over(script.parse(text), heard))
+  (draft, timed) = (build(text, heard, lax), timing.carry_over(script.parse(text), heard))
   var from = 0
-  for at, caption in built.captions {
+  for at, caption in draft.captions {
     to = from + caption.top.size + caption.bottom.size
-    if not built.flagged.any(it => it.passage.from <= at < it.passage.to) {
+    if not draft.flagged.any(it => it.passage.from <= at < it.passage.to) {
       expect timed[from..to].map(it => it.start_ms / 100_000) == pauses_before[from..to]
     }
 
@@ -467,8 +467,8 @@ test "the file keeps the spec's promises, whatever the timings" (
     }
   }
 
-  built = build(text, heard, limits)
-  cues = read_cues(webvtt.write(built.captions))
+  draft = build(text, heard, limits)
+  cues = read_cues(webvtt.write(draft.captions))
   lines = cues.flat_map(cue => cue.lines)
   expect lines.join(" ") == text.replace("`", "").words().list().join(" ")
 
@@ -486,7 +486,7 @@ test "the file keeps the spec's promises, whatever the timings" (
     expect cue.start_ms < cue.end_ms and 1 <= cue.lines.size <= 2
     if at > 0 { expect cues[at - 1].end_ms <= cue.start_ms }
 
-    flags = built.flagged.first_where(it => it.passage.from <= at < it.passage.to)?.passage.flags
+    flags = draft.flagged.first_where(it => it.passage.from <= at < it.passage.to)?.passage.flags
       else Flags {}
     characters = unicode.grapheme_count(cue.lines.join(" "))
     if characters * 1000 > limits.characters_per_second * (cue.end_ms - cue.start_ms) {

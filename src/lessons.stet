@@ -1,9 +1,10 @@
-// The routes that list and delete a course's lessons.
+// How a lesson stands, and the routes that list and delete a course's lessons.
 import error
 import json { Json }
 import server/http { Request, Response, SignedIn }
 import server/verbs { Verbs }
 import ./access { Viewer }
+import ./draft { Draft }
 import ./state { database, State, Verdict }
 
 pub fn add_routes(edit router: http.Router<Text>) {
@@ -49,6 +50,13 @@ fn status(draft: Text?, accepted_draft: Text?, verdicts: [Verdict?]) -> Status {
   if verdicts.has(:needs_changes) { return :needs_changes }
   if draft == accepted_draft { return :accepted }
   if verdicts.has(none) { :in_review } else { :ready }
+}
+
+// The teacher names the draft that they looked at, in case an upload has replaced it since.
+pub fn check_current(saved: Draft, seen_id: Str) {
+  if saved.id != seen_id {
+    fail error.conflict("that isn't the lesson's current draft", code: "draft_changed")
+  }
 }
 
 pub data LessonList { lessons: List<LessonView> }

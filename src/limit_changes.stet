@@ -24,6 +24,12 @@ const max_script_bytes = 50_000_000
 // Once this much of the server's memory is in use, the store refuses everyone's uploads.
 const full_percent = 75
 
+// What a word and a caption add to a draft's saved row, beside their text. A word's width, gap and
+// length were measured at 5 bytes. A caption took 25, or 75 if every other one is a passage, which
+// has an id and flags. Both are rounded well up, since too low an estimate could fill the server.
+const saved_bytes_per_word = 20
+const saved_bytes_per_caption = 100
+
 pub fn add_routes(edit router: http.Router<Text>) {
   router.with(route_options, group => group.write("PATCH /courses/:course", patch_course))
 }
@@ -121,7 +127,7 @@ fn memory_to_save(sourced: Sourced) -> Int {
   text = draft.script.size * (if draft.corrections.is_empty() { 2 } else { 4 })
     + sourced.heard.sum(word => word.text.size)
   captions = draft.captions.size + draft.corrections.sum(it => it.replaced.size + it.captions.size)
-  4 * (text + 20 * draft.word_count() + 100 * captions)
+  4 * (text + saved_bytes_per_word * draft.word_count() + saved_bytes_per_caption * captions)
 }
 
 fn save_course(
@@ -140,10 +146,6 @@ fn save_course(
     fail rebuilding.lesson_changed()
   }
 
-  viewer.put_limits(
-    edit state,
-    limits,
-    Map.of(revisions, revision => (revision.lesson_id, revision.sourced)),
-  )
+  viewer.put_limits(edit state, limits, Map.of(revisions, it => (it.lesson_id, it.sourced)))
   for revision in revisions { revision.update_lesson(edit state, viewer, version) }
 }

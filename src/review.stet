@@ -82,7 +82,6 @@ fn put_review(
   })
 }
 
-// The teacher names the draft that they looked at, in case an upload has replaced it since.
 data Acceptance is Json { draft: Text }
 
 fn accept(
@@ -95,10 +94,7 @@ fn accept(
   database.write(request, caller, (state, tx) => {
     viewer = access.writer_for(state, tx, course, :review)
     draft = error.found(viewer.row(state.drafts, lesson))
-    if draft.id != seen.draft {
-      fail error.conflict("that isn't the lesson's current draft", code: "draft_changed")
-    }
-
+    lessons.check_current(draft, seen.draft)
     if lessons.lesson_view(state, viewer, lesson).open_passages > 0 {
       fail error.conflict("some flagged passages aren't approved", code: "open_passages")
     }

@@ -50,11 +50,11 @@ pub data Lesson {
 
 pub data DraftSummary { id: Text, words: Size, passage_ids: List<Text> }
 
-pub fn DraftSummary.of(built: Draft) -> DraftSummary {
+pub fn DraftSummary.of(draft: Draft) -> DraftSummary {
   DraftSummary {
-    id: built.id,
-    words: built.word_count(),
-    passage_ids: built.flagged.map(it => it.id),
+    id: draft.id,
+    words: draft.word_count(),
+    passage_ids: draft.flagged.map(it => it.id),
   }
 }
 
@@ -139,18 +139,19 @@ spec fn State.has_true_draft(self, reader: Reader, key: (Text, Text)) -> Bool {
 }
 
 // Building the draft again would take too long for a change, so this compares its sources instead.
-pub fn State.put_draft(edit self, reader: Reader, lesson_id: Str, built: Sourced) {
+pub fn State.put_draft(edit self, reader: Reader, lesson_id: Str, sourced: Sourced) {
   claim @has_true_draft(reader, (reader.owner, lesson_id))
   claim @drafts.differs_only_at(old @drafts, (reader.owner, lesson_id))
   claim identical(self, State { ..old self, drafts: @drafts })
 
   key = (Text(reader.owner), Text(lesson_id))
-  is_same = @transcripts.read(key, row => row.read(reader) is some(it) and it.words == built.heard)
-  if is_same != true or @courses.get(key.0)?.limits != built.limits {
+  is_same =
+    @transcripts.read(key, row => row.read(reader) is some(it) and it.words == sourced.heard)
+  if is_same != true or @courses.get(key.0)?.limits != sourced.limits {
     panic("a draft is built from its lesson's transcript and its course's limits")
   }
 
-  @drafts.put(key, Private(reader.owner, built.draft))
+  @drafts.put(key, Private(reader.owner, sourced.draft))
 }
 
 // If the lesson has a draft, `rebuilt` has to replace it with one that's built from `words`.
@@ -167,8 +168,8 @@ pub fn State.put_transcript(
   claim identical(self, State { ..old self, transcripts: @transcripts, drafts: @drafts })
 
   @transcripts.put((reader.owner, lesson_id), Private(reader.owner, Transcript { words }))
-  if rebuilt is some(built) {
-    @put_draft(reader, lesson_id, built)
+  if rebuilt is some(sourced) {
+    @put_draft(reader, lesson_id, sourced)
   } else if @drafts.has((reader.owner, lesson_id)) {
     panic("a draft is rebuilt with its transcript")
   }
@@ -207,8 +208,8 @@ pub fn State.put_limits(
 
     invariant every key in keys { @drafts.row(key) is not none }
 
-    built = rebuilt.get(lesson_id) else panic("every draft is rebuilt with its course's limits")
-    @put_draft(reader, lesson_id, built)
+    sourced = rebuilt.get(lesson_id) else panic("every draft is rebuilt with its course's limits")
+    @put_draft(reader, lesson_id, sourced)
   }
 }
 

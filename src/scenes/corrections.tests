@@ -136,10 +136,10 @@ test "corrections that meet are one, and removing it brings back the built capti
     expect ana.delete(path).status() == 204
     expect ana.delete(path).status() == 404
 
-    built = draft.build(react_script, spoken(react_heard), Limits {})
+    expected = draft.build(react_script, spoken(react_heard), Limits {})
     shown = ana.get("{lesson}/draft")
-    expect shown.text_at("id") == built.id and shown.json_at("corrections") == "[]"
-    expect shown.json_at("captions") == json.encode(cues_of(built.captions))
+    expect shown.text_at("id") == expected.id and shown.json_at("corrections") == "[]"
+    expect shown.json_at("captions") == json.encode(cues_of(expected.captions))
     expect shown.json_at("passages.0.review") == "null"
     expect shown.text_at("passages.1.review.verdict") == "approved"
     expect shown.json_at("dropped_corrections") == "[]"

@@ -73,9 +73,9 @@ fn ModelLesson.review(edit self, teacher: TestClient, lesson: Str, at: Int, verd
 
 fn ModelLesson.check(self, client: TestClient, course: Str, lesson: Str) {
   (text, heard) = @wording()
-  built = draft.build(text, spoken(heard), @limits)
+  expected = draft.build(text, spoken(heard), @limits)
   shown = client.get("{lesson}/draft")
-  expect shown.text_at("id") == built.id and shown.text_at("script") == text
+  expect shown.text_at("id") == expected.id and shown.text_at("script") == text
   expect shown.int_at("passages.size") == 2
   for at, passage in @passages {
     expect shown.json_at("passages.{at}.review") == match passage.verdict {

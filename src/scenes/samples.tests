@@ -64,9 +64,9 @@ pub const narrow_captions: List<Cue> = [
 
 // Checks that the lesson has just the captions that are built from these, and lists these drops.
 pub fn expect_dropped(client: TestClient, lesson: Str, text: Str, heard: [HeardWord], starts: Str) {
-  built = draft.build(text, heard, limits.Limits {})
+  expected = draft.build(text, heard, limits.Limits {})
   shown = client.get("{lesson}/draft")
-  expect shown.text_at("id") == built.id and shown.int_at("passages.size") == 2
-  expect shown.json_at("captions") == json.encode(cues_of(built.captions))
+  expect shown.text_at("id") == expected.id and shown.int_at("passages.size") == 2
+  expect shown.json_at("captions") == json.encode(cues_of(expected.captions))
   expect shown.json_at("corrections") == "[]" and shown.json_at("dropped_corrections") == starts
 }

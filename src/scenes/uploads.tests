@@ -146,9 +146,9 @@ test "one upload builds the drafts of a whole course" {
     (_, bia, course) = staffed_course()
     _ = put_transcript(bia, course, "aula-01", flagged_heard)
     _ = put_transcript(bia, course, "aula-02", "bom dia")
-    built = post_scripts(bia, course, [("aula-01", flagged_script), ("aula-02", "Bom dia!")])
-    expect built.int_at("lessons.0.passages") == 2 and built.int_at("lessons.1.passages") == 0
-    expect bia.get("{course}/lessons").body == built.body
+    uploaded = post_scripts(bia, course, [("aula-01", flagged_script), ("aula-02", "Bom dia!")])
+    expect uploaded.int_at("lessons.0.passages") == 2 and uploaded.int_at("lessons.1.passages") == 0
+    expect bia.get("{course}/lessons").body == uploaded.body
 
     // A new transcript is aligned with the script that's already there.
     expect put_transcript(bia, course, "aula-02", "outra coisa").int_at("passages") == 1
