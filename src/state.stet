@@ -1,5 +1,7 @@
-// The stored data, and the rules that it follows. Rows are kept in memory, and each change is
+// The stored data, and what the routes do with it. Rows are kept in memory, and each change is
 // synced to a log on disk before its response is sent.
+part state_rules
+
 import json
 import server/private_rows { Private, Reader }
 import server/saved_state { Tx }
@@ -8,10 +10,6 @@ import ./corrections { Correction }
 import ./draft { Draft, Sourced }
 import ./limits { Limits }
 import ./transcript { HeardWord }
-import ./webvtt
-
-const max_courses = 50
-const max_assistants = 50
 
 pub type Title = Text where 1 <= it.char_count() <= 200
 
@@ -56,13 +54,6 @@ pub fn DraftSummary.of(draft: Draft) -> DraftSummary {
     words: draft.word_count(),
     passage_ids: draft.flagged.map(it => it.id),
   }
-}
-
-fn DraftSummary.describes(self, saved: Draft) -> Bool {
-  @id == saved.id
-    and @words == saved.word_count()
-    and @passage_ids.size == saved.flagged.size
-    and every at, flagged in saved.flagged { @passage_ids[at] == flagged.id }
 }
 
 pub data Transcript { words: List<HeardWord> }
@@ -248,91 +239,8 @@ pub fn State.remove_assistant(edit self, course_id: Str, member: Str) {
   @assistants.remove((course_id, member))
 }
 
-fn State.teaches(self, member: Str, course_id: Str) -> Bool {
-  @membership(course_id, member) is some((_, :teacher))
-}
-
-// A change to one of a lesson's rows. `owner` is that of the new row, or none if it was removed.
-data RowChange { key: (Text, Text), owner: Text? }
-
-// Comparing large rows is slow, so the rules share this list.
-fn row_changes<T: Copy + Owned + Equal + store.Row>(
-  before: store.Table<(Text, Text), Private<T>>,
-  after: store.Table<(Text, Text), Private<T>>,
-) -> List<RowChange> {
-  var changes = List<RowChange>()
-  _ = after.all_changes(before, (key, _, row) => {
-    changes.push(RowChange { key, owner: row?.owner })
-    true
-  })
-
-  changes
-}
-
-fn State.allows_upload(self, member: Str, change: RowChange) -> Bool {
-  (course_id, _) = change.key
-  match change.owner {
-    some(owner) => owner == course_id and @membership(course_id, member) is not none
-    none => @teaches(member, course_id)
-  }
-}
-
-// Whether `row` holds the lesson's draft, and every passage of that draft is approved.
-fn State.is_approved_draft(self, reader: Reader, lesson_id: Str, row: Private<Accepted>) -> Bool {
-  accepted = row.read(reader) else return false
-  stored = @drafts.get((reader.owner, lesson_id)) else return false
-  current = stored.read(reader) else return false
-  accepted == Accepted { draft: current.id, file: webvtt.write(current.captions) }
-    and current.flagged.all(passage => {
-      @reviews.get((reader.owner, lesson_id, passage.id)) is some(review)
-        and review.read(reader)?.verdict == :approved
-    })
-}
-
-// Whether a lesson's rows belong together: either it has none, or it has a course and a transcript,
-// and its summary describes that transcript and its draft.
-fn State.is_whole(self, reader: Reader, lesson_id: Str) -> Bool {
-  key = (Text(reader.owner), Text(lesson_id))
-  fits = @lessons.read(key, row => row.read(reader) is some(lesson) and @fits(reader, key, lesson))
-  fits else (not (@transcripts.has(key) or @drafts.has(key) or @accepted.has(key)))
-}
-
-// This reads the rows where they are, since a whole course's are too large to copy in a change.
-fn State.fits(self, reader: Reader, key: (Text, Text), lesson: Lesson) -> Bool {
-  heard_count = @transcripts.read(key, row => row.read(reader)?.words.size) else none
-  fits_draft = @drafts.read(key, row => {
-    row.read(reader) is some(saved) and lesson.draft is some(summary) and summary.describes(saved)
-  })
-
-  @courses.has(key.0)
-    and heard_count == lesson.transcript_words
-    and (fits_draft else (lesson.draft is none))
-}
-
 pub fn State.version(self, reader: Reader, lesson_id: Str) -> Text? {
   try @lessons.read((reader.owner, lesson_id), stored => stored.read(reader)?.version)
-}
-
-// The ids of the flagged passages in a lesson's draft.
-fn State.passage_ids(self, reader: Reader, lesson_id: Str) -> List<Text> {
-  stored = @lessons.get((reader.owner, lesson_id)) else return []
-  stored.read(reader)?.draft?.passage_ids else []
-}
-
-// Whether a change leaves a lesson with reviews of only its draft's passages, carries over none
-// that was already out of date, and drops no other.
-fn reviews_follow_draft(before: State, after: State, reader: Reader, lesson_id: Str) -> Bool {
-  if not after.lessons.has((reader.owner, lesson_id)) {
-    return after.reviews.count_under((reader.owner, lesson_id)) == 0
-  }
-
-  keys = before.reviews.keys_in(:under((reader.owner, lesson_id)))
-    + after.reviews.keys_in(:under((reader.owner, lesson_id)))
-  if keys.is_empty() { return true }
-
-  old_ids = Set.of(before.passage_ids(reader, lesson_id))
-  new_ids = Set.of(after.passage_ids(reader, lesson_id))
-  keys.all(key => after.reviews.has(key) == (old_ids.has(key.2) and new_ids.has(key.2)))
 }
 
 // The corrections in a lesson's draft. This doesn't copy the rest of that.
@@ -345,157 +253,9 @@ pub fn State.script(self, reader: Reader, lesson_id: Str) -> Text? {
   try @drafts.read((reader.owner, lesson_id), row => row.read(reader)?.script)
 }
 
-fn State.dropped_starts(self, reader: Reader, lesson_id: Str) -> Set<Int> {
-  stored = @lessons.get((reader.owner, lesson_id)) else return Set()
-  Set.of(stored.read(reader)?.dropped_corrections else [])
-}
-
-// Whether a change leaves a lesson's corrected captions just as they were, apart from whole
-// corrections that it lists as dropped.
-fn keeps_corrections(before: State, after: State, reader: Reader, lesson_id: Str) -> Bool {
-  earlier = before.corrections_in(reader, lesson_id)
-  later = after.corrections_in(reader, lesson_id)
-  if earlier == later { return true }
-
-  dropped = Set.of(corrections.dropped(earlier, later))
-  kept = earlier.filter(it => not dropped.has(it.start_ms()))
-  after.dropped_starts(reader, lesson_id).has_all(dropped)
-    and later.flat_map(it => it.captions) == kept.flat_map(it => it.captions)
-}
-
-fn State.is_accepted(self, reader: Reader, lesson_id: Str) -> Bool {
-  key = (Text(reader.owner), Text(lesson_id))
-  accepted_id = @accepted.read(key, row => row.read(reader)?.draft) else none
-  accepted_id is not none
-    and accepted_id == (@drafts.read(key, row => row.read(reader)?.id) else none)
-}
-
 // Deletes the courses that a removed member taught, and takes them off the others. The library
 // calls it as that member.
 pub fn State.remove_member(edit self, edit tx: Tx, _member_id: Str) {
   for id in @courses.all_with_key(it => it.teacher, tx.user_id).keys() { @remove_course(id) }
   for id in @course_ids(tx.user_id) { @remove_assistant(id, tx.user_id) }
-}
-
-pub State is saved_state.Stored {
-  keeps_members = true
-
-  // This runs after every change, whichever route made it. If a rule is broken, nothing is saved.
-  fn rules(before: State, after: State, edit tx: Tx) {
-    // A new table won't compile until it's listed here.
-    State { courses, assistants, lessons, transcripts, drafts, accepted, reviews } = after
-
-    by_teacher = courses.all_old_rows(before.courses, course => course.teacher == tx.user_id)
-      and courses.all_new_values(before.courses, course => course.teacher, id => id == tx.user_id)
-    tx.guard_rule("only its teacher changes a course", by_teacher)
-
-    // A draft may come out the same, so its lesson's version is what shows that it was rebuilt.
-    reaches_all = courses.all_changes(before.courses, (id, old_row, new_row) => {
-      reader = private_rows.read_as(id)
-      old_row?.limits == new_row?.limits or drafts.keys_in(:under(id)).all(((_, lesson_id)) => {
-        before.version(reader, lesson_id) != after.version(reader, lesson_id)
-      })
-    })
-
-    tx.guard_rule("a change of limits reaches all of the course's drafts", reaches_all)
-
-    tx.guard_rule(
-      "a teacher's courses are within the quota",
-      courses.count_by(it => it.teacher, tx.user_id) <= max_courses,
-      message: "You have too many courses.",
-    )
-
-    chosen = assistants.all_changes(before.assistants, ((course_id, member), _, seat) => {
-      before.teaches(tx.user_id, course_id) or (member == tx.user_id and seat is none)
-    })
-
-    tx.guard_rule("a teacher chooses the assistants, who may only leave", chosen)
-
-    few_enough = assistants.all_changes(before.assistants, ((course_id, _), _, _) => {
-      assistants.count_under(course_id) <= max_assistants
-    })
-
-    tx.guard_rule(
-      "a course's assistants are within the quota",
-      few_enough,
-      message: "The course has too many assistants.",
-    )
-
-    reheard = row_changes(before.transcripts, transcripts)
-    rebuilt = row_changes(before.drafts, drafts)
-    uploaded = row_changes(before.lessons, lessons) + reheard + rebuilt
-    by_members = uploaded.all(change => before.allows_upload(tx.user_id, change))
-    tx.guard_rule("only a course's members upload to it, and only its teacher deletes", by_members)
-
-    touched = Set.of((uploaded + row_changes(before.accepted, accepted)).map(change => change.key))
-    are_whole = touched.all(((course_id, lesson_id)) => {
-      after.is_whole(private_rows.read_as(course_id), lesson_id)
-    })
-
-    tx.guard_rule("a lesson's rows are saved and deleted together", are_whole)
-
-    leaves_nothing = courses.all_changes(before.courses, (id, _, course) => {
-      course is not none or lessons.count_under(id) + assistants.count_under(id) == 0
-    })
-
-    tx.guard_rule("a course is deleted with its lessons and assistants", leaves_nothing)
-
-    // An assistant's upload removes the reviews of the passages that it replaces.
-    reviewed = reviews.all_changes(before.reviews, ((course_id, _, _), _, row) => match row {
-      some(saved) => saved.owner == course_id and before.teaches(tx.user_id, course_id)
-      none => before.membership(course_id, tx.user_id) is not none
-    })
-
-    tx.guard_rule("only the teacher reviews a passage", reviewed)
-
-    // An upload may drop thousands of reviews, so a changed lesson's are all checked together.
-    are_current = lessons.all_changes(before.lessons, ((course_id, lesson_id), _, _) => {
-      reviews_follow_draft(before, after, private_rows.read_as(course_id), lesson_id)
-    })
-      and reviews.all_changes(before.reviews, ((course_id, lesson_id, passage_id), _, row) => {
-        reader = private_rows.read_as(course_id)
-        before.version(reader, lesson_id) != after.version(reader, lesson_id)
-          or (row is not none) == after.passage_ids(reader, lesson_id).has(passage_id)
-      })
-
-    tx.guard_rule("a review lasts for just as long as its passage is in the draft", are_current)
-
-    // A teacher's change that leaves the script, the transcript and the limits alone counts as made
-    // by hand.
-    corrections_stay = rebuilt.filter(change => change.owner is not none).all(change => {
-      (course_id, lesson_id) = change.key
-      reader = private_rows.read_as(course_id)
-      is_by_hand = before.teaches(tx.user_id, course_id)
-        and before.courses.get(course_id)?.limits == courses.get(course_id)?.limits
-        and not reheard.any(other => other.key == change.key)
-        and before.script(reader, lesson_id) == after.script(reader, lesson_id)
-      is_by_hand or keeps_corrections(before, after, reader, lesson_id)
-    })
-
-    tx.guard_rule(
-      "only the teacher changes a correction, unless it's listed as dropped",
-      corrections_stay,
-    )
-
-    drops_stay = lessons.all_changes(before.lessons, ((course_id, lesson_id), _, row) => {
-      reader = private_rows.read_as(course_id)
-      row is none
-        or after.dropped_starts(reader, lesson_id).has_all(before.dropped_starts(reader, lesson_id))
-        or (before.teaches(tx.user_id, course_id) and after.is_accepted(reader, lesson_id))
-    })
-
-    tx.guard_rule("a dropped correction is listed until the teacher accepts the lesson", drops_stay)
-
-    approved = accepted.all_changes(before.accepted, ((course_id, lesson_id), _, row) => {
-      before.teaches(tx.user_id, course_id) and match row {
-        some(saved) => before.is_approved_draft(private_rows.read_as(course_id), lesson_id, saved)
-        none => not lessons.has((course_id, lesson_id))
-      }
-    })
-
-    tx.guard_rule(
-      "accepted captions change only when the teacher accepts an approved draft",
-      approved,
-    )
-  }
 }
