@@ -10,18 +10,48 @@ import ./lessons as views
 
 fn course_by(teacher: Str) -> Course { Course { title: "React", teacher, limits: Limits {} } }
 
-fn draft_of(text: Str) -> Draft {
-  draft.build(text, spoken("baixa os pacotes"), Limits {}) catch _ { panic("the script is valid") }
-}
-
 const key: (Text, Text) = ("react", "aula-01")
 
-// Saves the draft of `text`, and leaves the reviews alone.
-fn upload(edit state: State, text: Str, id: Str = "aula-01") {
-  lesson = Lesson { version: text, transcript_words: 3, draft: DraftSummary.of(draft_of(text)) }
-  state.lessons.put(("react", id), Private("react", lesson))
-  state.drafts.put(("react", id), Private("react", draft_of(text)))
+const sample_heard = "baixa os pacotes"
+const sample_script = "Instale tudo."
+
+// Another script that gives the same captions and passage.
+const respaced_script = "Instale  tudo."
+
+// A lesson that was heard as `sample_heard`. If it has a `corrected_end_ms`, its only caption is
+// corrected to start at 7 and end then.
+data Sample { script: Text = sample_script, corrected_end_ms: Int? = none, dropped: List<Int> = [] }
+
+fn draft_of(text: Str, wanted: [Correction] = []) -> Draft {
+  draft.build(text, spoken(sample_heard), Limits {}, wanted) catch _ {
+    panic("the script is valid")
+  }
 }
+
+fn Sample.draft(self) -> Draft {
+  end_ms = @corrected_end_ms else return draft_of(@script)
+  replaced = captions.cues_of(draft_of(@script).captions)
+  draft_of(@script, [Correction { replaced, captions: [cue(7, end_ms, sample_script)] }])
+}
+
+// Its version changes with its script or its correction.
+fn Sample.lesson(self) -> Lesson {
+  Lesson {
+    version: "{@script} {@corrected_end_ms else 0}",
+    transcript_words: 3,
+    draft: DraftSummary.of(@draft()),
+    dropped_corrections: @dropped,
+  }
+}
+
+// Saves a lesson and its draft, and leaves the transcript and the reviews alone.
+fn save(edit state: State, sample: Sample, id: Str = "aula-01") {
+  state.lessons.put(("react", id), Private("react", sample.lesson()))
+  state.drafts.put(("react", id), Private("react", sample.draft()))
+}
+
+// The same lesson's row before it has a script.
+const unscripted = Lesson { version: "no script", transcript_words: 3 }
 
 // Ana teaches the course "react", and Bia assists her. It has one lesson, whose passage is
 // approved.
@@ -29,8 +59,8 @@ fn sample_state() -> State {
   var state = State {}
   state.add_course("react", course_by("ana"))
   state.add_assistant("react", "bia", "bia")
-  state.transcripts.put(key, Private("react", Transcript { words: spoken("baixa os pacotes") }))
-  upload(edit state, "Instale tudo.")
+  state.transcripts.put(key, Private("react", Transcript { words: spoken(sample_heard) }))
+  save(edit state, Sample {})
   review(edit state, :approved)
   state
 }
@@ -71,13 +101,13 @@ fn narrow_course(edit state: State) {
 // The sample with a second lesson like the first, and a third that has no script.
 fn three_lessons() -> State {
   var state = sample_state()
-  heard = Private("react", Transcript { words: spoken("baixa os pacotes") })
+  heard = Private("react", Transcript { words: spoken(sample_heard) })
   for id in ["aula-02", "aula-03"] {
     state.transcripts.put(("react", id), heard)
-    state.lessons.put(("react", id), Private("react", Lesson { version: "1", transcript_words: 3 }))
+    state.lessons.put(("react", id), Private("react", unscripted))
   }
 
-  upload(edit state, "Instale tudo.", "aula-02")
+  save(edit state, Sample {}, "aula-02")
   state
 }
 
@@ -85,16 +115,16 @@ test "only the teacher changes a course's limits, and that reaches all of its dr
   renamed = Course { ..course_by("ana"), title: "Vue" }
   expect is_allowed("ana", state => state.courses.put("react", renamed))
 
-  (user_id, rebuilt) = (each("ana", "bia"), each(0..4))
+  user_id = each("ana", "bia")
+  rebuilt = ["aula-01", "aula-02"].filter(_ => each(false, true))
   broken = broken_rule(three_lessons(), user_id, state => {
     narrow_course(edit state)
-    if rebuilt is 1 | 3 { upload(edit state, "Instale  tudo.", "aula-01") }
-    if rebuilt is 2 | 3 { upload(edit state, "Instale  tudo.", "aula-02") }
+    for id in rebuilt { save(edit state, Sample { script: respaced_script }, id) }
   })
 
   if user_id == "bia" {
     expect broken == "only its teacher changes a course"
-  } else if rebuilt < 3 {
+  } else if rebuilt.size < 2 {
     expect broken == "a change of limits reaches all of the course's drafts"
   } else {
     expect broken is none
@@ -104,8 +134,8 @@ test "only the teacher changes a course's limits, and that reaches all of its dr
 test "new limits are saved with the drafts that were built with them" {
   var state = three_lessons()
   (reader, limits) = (private_rows.read_as("react"), Limits { agreement_percent: 0 })
-  built = Frozen.of(Sourced("Instale tudo.", spoken("baixa os pacotes"), limits, []))
-  state.put_limits(reader, limits, Map.of_pairs([("aula-01", built), ("aula-02", built)]))
+  sourced = Frozen.of(Sourced(sample_script, spoken(sample_heard), limits, []))
+  state.put_limits(reader, limits, Map.of_pairs([("aula-01", sourced), ("aula-02", sourced)]))
   expect state.courses.get("react") == Course { ..course_by("ana"), limits }
   expect state.drafts.all().values().map(row => row.read(reader)?.flagged.size) == [0, 0]
 }
@@ -130,40 +160,55 @@ test "a course has at most 50 assistants" {
   expect not is_allowed("ana", state => for i in 1..51 { state.add_assistant("react", "{i}", "") })
 }
 
+type LessonRow = lesson | transcript | draft
+
 // Changes one of the lesson's rows, in a way that still fits the others.
-fn save_lesson_row(edit state: State, table: Int, owner: Str) {
-  built = draft_of("Instale  tudo.")
-  lesson = Lesson { version: "2", transcript_words: 3, draft: DraftSummary.of(built) }
-  match table {
-    0 => state.lessons.put(key, Private(owner, lesson))
-    1 => state.transcripts.put(key, Private(owner, Transcript { words: spoken("boa noite turma") }))
-    else => state.drafts.put(key, Private(owner, built))
+fn LessonRow.change(self, edit state: State, owner: Str) {
+  respaced = Sample { script: respaced_script }
+  match self {
+    :lesson => state.lessons.put(key, Private(owner, respaced.lesson()))
+    :transcript =>
+      state.transcripts.put(key, Private(owner, Transcript { words: spoken("boa noite turma") }))
+    :draft => state.drafts.put(key, Private(owner, respaced.draft()))
   }
 }
 
 test "only a course's members upload to it, and only its teacher deletes" {
-  table = each(0..3)
-  expect is_allowed(each("ana", "bia"), state => save_lesson_row(edit state, table, "react"))
-  expect not is_allowed("caio", state => save_lesson_row(edit state, table, "react"))
-  expect broken_rule(sample_state(), "ana", state => save_lesson_row(edit state, table, "vue"))
+  row = each(LessonRow.all)
+  expect is_allowed(each("ana", "bia"), state => row.change(edit state, owner: "react"))
+  expect not is_allowed("caio", state => row.change(edit state, owner: "react"))
+  expect broken_rule(sample_state(), "ana", state => row.change(edit state, owner: "vue"))
     == "only a course's members upload to it, and only its teacher deletes"
   expect is_allowed("ana", state => state.remove_lesson("react", "aula-01"))
   expect not is_allowed("bia", state => state.remove_lesson("react", "aula-01"))
 }
 
+// The ways in which a lesson's rows could stop fitting each other.
+type Slip =
+  | lesson_removed
+  | transcript_removed
+  | draft_removed
+  | draft_missing_from_summary
+  | transcript_of_other_size
+  | draft_unlike_summary
+  | draft_without_lesson
+  | accepted_without_lesson
+
 test "a lesson's rows are saved and deleted together" {
   var before = sample_state()
   accept(edit before)
-  slip = each(0..8)
+  slip = each(Slip.all)
   broken = broken_rule(before, "ana", state => match slip {
-    0 => state.lessons.remove(key)
-    1 => state.transcripts.remove(key)
-    2 => state.drafts.remove(key)
-    3 => state.lessons.put(key, Private("react", Lesson { version: "2", transcript_words: 3 }))
-    4 => state.transcripts.put(key, Private("react", Transcript { words: spoken("boa noite") }))
-    5 => state.drafts.put(key, Private("react", draft_of("Boa noite.")))
-    6 => state.drafts.put(("react", "aula-02"), Private("react", draft_of("Boa noite.")))
-    else => {
+    :lesson_removed => state.lessons.remove(key)
+    :transcript_removed => state.transcripts.remove(key)
+    :draft_removed => state.drafts.remove(key)
+    :draft_missing_from_summary => state.lessons.put(key, Private("react", unscripted))
+    :transcript_of_other_size =>
+      state.transcripts.put(key, Private("react", Transcript { words: spoken("boa noite") }))
+    :draft_unlike_summary => state.drafts.put(key, Private("react", draft_of("Boa noite.")))
+    :draft_without_lesson =>
+      state.drafts.put(("react", "aula-02"), Private("react", draft_of("Boa noite.")))
+    :accepted_without_lesson => {
       state.remove_lesson("react", "aula-01")
       accept(edit state)
     }
@@ -187,7 +232,7 @@ test "a course is deleted with its lessons and assistants" {
 // Reviews the draft's only passage.
 fn review(edit state: State, verdict: Verdict) {
   state.reviews.put(
-    ("react", "aula-01", draft_of("Instale tudo.").flagged[0].id),
+    ("react", "aula-01", draft_of(sample_script).flagged[0].id),
     Private("react", Review { verdict }),
   )
 }
@@ -199,12 +244,12 @@ test "only the teacher reviews a passage" {
 }
 
 test "a review lasts for just as long as its passage is in the draft" {
-  expect is_allowed("bia", state => upload(edit state, "Instale  tudo."))
-  expect not is_allowed("bia", state => upload(edit state, "Boa noite."))
+  expect is_allowed("bia", state => save(edit state, Sample { script: respaced_script }))
+  expect not is_allowed("bia", state => save(edit state, Sample { script: "Boa noite." }))
   expect not is_allowed(each("ana", "bia"), state => state.reviews.clear())
-  for (text, is_replaced) in [("Boa noite.", true), ("Instale  tudo.", false)] {
+  for (text, is_replaced) in [("Boa noite.", true), (respaced_script, false)] {
     expect is_replaced == is_allowed("bia", state => {
-      upload(edit state, text)
+      save(edit state, Sample { script: text })
       state.reviews.clear()
     })
   }
@@ -221,100 +266,78 @@ test "a review lasts for just as long as its passage is in the draft" {
 
 test "a review that an earlier release left behind may be dropped, and can't come back" {
   var before = sample_state()
-  upload(edit before, "Boa noite.")
+  save(edit before, Sample { script: "Boa noite." })
   expect is_allowed_from(before, "bia", state => state.reviews.clear())
   expect not is_allowed_from(before, "caio", state => state.reviews.clear())
-  expect not is_allowed_from(before, "bia", state => upload(edit state, "Instale tudo."))
+  expect not is_allowed_from(before, "bia", state => save(edit state, Sample {}))
 }
 
-// Saves a draft of `text`, whose only caption is corrected to end at `end_ms` if that's given.
-fn save_corrected(edit state: State, text: Str, end_ms: Int?, dropped: List<Int> = []) {
-  var wanted = List<Correction>()
-  if end_ms is some(end) {
-    replaced = captions.cues_of(draft_of(text).captions)
-    wanted.push(Correction { replaced, captions: [cue(7, end, "Instale tudo.")] })
-  }
-
-  built = draft.build(text, spoken("baixa os pacotes"), Limits {}, wanted) catch _ {
-    panic("the script is valid")
-  }
-
-  lesson = Lesson {
-    version: "{text} {end_ms else 0}",
-    transcript_words: 3,
-    draft: DraftSummary.of(built),
-    dropped_corrections: dropped,
-  }
-
-  state.lessons.put(key, Private("react", lesson))
-  state.drafts.put(key, Private("react", built))
+// A correction takes away the sample's passage, and so its review has to go too.
+fn save_corrected(edit state: State, sample: Sample) {
+  save(edit state, sample)
   state.reviews.clear()
 }
 
 test "only the teacher changes a correction, unless it's listed as dropped" {
-  (same, uploaded) = ("Instale tudo.", "Instale  tudo.")
   rule = "only the teacher changes a correction, unless it's listed as dropped"
-  expect is_allowed("ana", state => save_corrected(edit state, same, 3000))
-  expect broken_rule(sample_state(), "bia", state => save_corrected(edit state, same, 3000)) == rule
+  corrected = Sample { corrected_end_ms: 3000 }
+  expect is_allowed("ana", state => save_corrected(edit state, corrected))
+  expect broken_rule(sample_state(), "bia", state => save_corrected(edit state, corrected)) == rule
 
   var before = sample_state()
-  save_corrected(edit before, same, 3000)
+  save_corrected(edit before, corrected)
   uploader = each("ana", "bia")
-  expect is_allowed_from(before, uploader, state => save_corrected(edit state, uploaded, 3000))
-  expect is_allowed_from(before, uploader, state => save_corrected(edit state, uploaded, none, [7]))
-  expect broken_rule(before, uploader, state => save_corrected(edit state, uploaded, 4000, [7]))
-    == rule
+  kept = Sample { ..corrected, script: respaced_script }
+  dropped = Sample { script: respaced_script, dropped: [7] }
+  replaced = Sample { ..dropped, corrected_end_ms: 4000 }
+  expect is_allowed_from(before, uploader, state => save(edit state, kept))
+  expect is_allowed_from(before, uploader, state => save(edit state, dropped))
+  expect broken_rule(before, uploader, state => save(edit state, replaced)) == rule
 
-  end_ms: Int? = each(some(4000), none)
-  expect is_allowed_from(before, "ana", state => save_corrected(edit state, same, end_ms))
-  expect broken_rule(before, "bia", state => save_corrected(edit state, same, end_ms)) == rule
-  expect broken_rule(before, uploader, state => save_corrected(edit state, uploaded, end_ms, [0]))
-    == rule
+  // The correction is changed or removed, and isn't listed as dropped.
+  changed = Sample { corrected_end_ms: each(some(4000), none) }
+  mislisted = Sample { ..changed, script: respaced_script, dropped: [0] }
+  expect is_allowed_from(before, "ana", state => save(edit state, changed))
+  expect broken_rule(before, "bia", state => save(edit state, changed)) == rule
+  expect broken_rule(before, uploader, state => save(edit state, mislisted)) == rule
   expect broken_rule(before, uploader, state => {
-    state.transcripts.put(key, Private("react", Transcript { words: spoken("baixa os pacotes!") }))
-    save_corrected(edit state, same, end_ms)
+    state.transcripts.put(key, Private("react", Transcript { words: spoken("{sample_heard}!") }))
+    save(edit state, changed)
   }) == rule
 
   expect broken_rule(before, "ana", state => {
     narrow_course(edit state)
-    save_corrected(edit state, same, end_ms)
+    save(edit state, changed)
   }) == rule
 
   expect is_allowed_from(before, "ana", state => {
     narrow_course(edit state)
-    save_corrected(edit state, same, none, [7])
+    save(edit state, Sample { dropped: [7] })
   })
-}
-
-fn list_dropped(edit state: State, dropped_corrections: List<Int>) {
-  draft = DraftSummary.of(draft_of("Instale tudo."))
-  state.lessons.put(key, Private("react", Lesson {
-    version: "2",
-    transcript_words: 3,
-    draft,
-    dropped_corrections,
-  }))
 }
 
 test "a dropped correction is listed until the teacher accepts the lesson" {
   var before = sample_state()
-  list_dropped(edit before, [7])
-  expect is_allowed_from(before, "bia", state => list_dropped(edit state, [7, 9]))
-  expect not is_allowed_from(before, each("ana", "bia"), state => list_dropped(edit state, [9]))
+  save(edit before, Sample { dropped: [7] })
+  expect is_allowed_from(before, "bia", state => save(edit state, Sample { dropped: [7, 9] }))
+  expect not is_allowed_from(before, each("ana", "bia"), state => save(edit state, Sample {
+    dropped: [9],
+  }))
+
   expect is_allowed_from(before, "ana", state => state.remove_lesson("react", "aula-01"))
   expect is_allowed_from(before, "ana", state => {
     accept(edit state)
-    list_dropped(edit state, [])
+    save(edit state, Sample { dropped: [] })
   })
 
   accept(edit before)
-  expect not is_allowed_from(before, "bia", state => list_dropped(edit state, []))
+  expect not is_allowed_from(before, "bia", state => save(edit state, Sample { dropped: [] }))
 }
 
 // Accepts the captions of `text` under the id of the lesson's draft.
-fn accept(edit state: State, text: Str = "Instale tudo.") {
+fn accept(edit state: State, text: Str = sample_script) {
   accepted = Accepted {
-    draft: draft_of("Instale tudo.").id,
+    draft: draft_of(sample_script).id,
     file: webvtt.write(draft_of(text).captions),
   }
 
@@ -371,9 +394,9 @@ test "a draft that an earlier release built differently can't be corrected" {
   var state = sample_state()
   viewer = access.writer_for(state, saved_state.fake_tx("ana", Moment.epoch()), "react", :correct)
   expect correcting.prepare_corrections(state, viewer, "aula-01", _ => []).sourced.draft
-    == draft_of("Instale tudo.")
+    == draft_of(sample_script)
 
-  state.drafts.put(key, Private("react", Draft { ..draft_of("Instale tudo."), flagged: [] }))
+  state.drafts.put(key, Private("react", Draft { ..draft_of(sample_script), flagged: [] }))
   expect correcting.prepare_corrections(state, viewer, "aula-01", _ => []) fails error.Error {
     status: 409,
     ..,
