@@ -1,11 +1,17 @@
 # Course Caption Corrections
 
-An HTTP service that aligns a teacher's corrected scripts with rough timed transcripts, and rebuilds
-a whole course's captions without breaking code names. An assistant uploads the transcripts and the
-scripts. The teacher reviews the flagged passages, corrects any captions by hand, and accepts the
-captions lesson by lesson.
+Automatic transcripts mangle a Brazilian teacher's mix of Portuguese and programming terms, but their
+timings are good. This HTTP service takes the words from the teacher's corrected scripts and the times
+from those transcripts, and rebuilds a whole course's captions without breaking code names.
+
+An assistant uploads each lesson's transcript and script. The service cuts the script into captions,
+which make up the lesson's *draft*, and flags the *passages* that need a look. The teacher reviews
+those, corrects any captions by hand, and accepts the draft. The accepted captions are then served as a
+WebVTT file.
 
 ## Running it
+
+Build the server and start it:
 
     stet build
     tmp/main
@@ -17,37 +23,50 @@ those.
 kept in memory, so a stranger can fill the memory without passing a quota. Fifty full courses take
 6 GB. Once memory is three quarters full, everyone's uploads are refused.
 
-In another shell:
+## Captioning a lesson
+
+This example takes one lesson from its transcript to its accepted captions. Run it in another shell,
+while a server with no data is running. It needs curl 7.82 or later.
 
 ```sh
 api=127.0.0.1:8080
+send() { curl -sS -w '\n' "$@"; }
 field() { grep -o "\"$1\":\"[^\"]*" | sed -n "${2:-1}s/.*\"//p"; }
-join() { curl -s $api/join --json "{\"name\":\"$1\",\"password\":\"a long password\"}" | field token; }
+join() { send $api/join --json "{\"name\":\"$1\",\"password\":\"a long password\"}" | field token; }
 ana="Authorization: Bearer $(join ana)"
 bia="Authorization: Bearer $(join bia)"
 
 # Ana teaches a course, and Bia assists her.
-course=$api/courses/$(curl -s $api/courses -H "$ana" --json '{"title":"React"}' | field id)
-curl -s $course/assistants -H "$ana" --json '{"name":"bia"}'
+course=$api/courses/$(send $api/courses -H "$ana" --json '{"title":"React"}' | field id)
+send $course/assistants -H "$ana" --json '{"name":"bia"}' | field name
 
 # Bia uploads each lesson's transcript, and then all the scripts. Backticks mark a code name.
 lesson=$course/lessons/aula-01
-curl -s -X PUT $lesson/transcript -H "$bia" --json '{"words":[
+send -X PUT $lesson/transcript -H "$bia" --json '{"words":[
   {"text":"chama","start_ms":0,"end_ms":400},     {"text":"o","start_ms":400,"end_ms":500},
   {"text":"iuse","start_ms":500,"end_ms":900},    {"text":"esteite","start_ms":900,"end_ms":1500},
-  {"text":"roda","start_ms":4000,"end_ms":4400},  {"text":"aquilo","start_ms":4400,"end_ms":5200}]}'
-curl -s $course/scripts -H "$bia" --json '{"scripts":[
-  {"lesson":"aula-01","text":"Chama o `useState`. Rode `npm run dev`."}]}'
+  {"text":"roda","start_ms":4000,"end_ms":4400},  {"text":"aquilo","start_ms":4400,"end_ms":5200}
+]}' | field status
+send $course/scripts -H "$bia" --json '{"scripts":[
+  {"lesson":"aula-01","text":"Chama o `useState`. Rode `npm run dev`."}
+]}' | field status
 
-# The second sentence is flagged. Ana approves it, and accepts the lesson.
-draft=$(curl -s $lesson/draft -H "$ana")
-curl -s -X PUT $lesson/passages/$(echo "$draft" | field id 2)/review -H "$ana" --json '{"verdict":"approved"}'
-curl -s $lesson/accept -H "$ana" --json "{\"draft\":\"$(echo "$draft" | field id)\"}"
-curl -s $lesson/captions.vtt -H "$ana"
+# The second sentence is flagged. Ana approves that passage, and accepts the draft.
+draft=$(send $lesson/draft -H "$ana")
+draft_id=$(echo "$draft" | field id)
+passage_id=$(echo "$draft" | field id 2)
+send -X PUT $lesson/passages/$passage_id/review -H "$ana" --json '{"verdict":"approved"}' | field status
+send $lesson/accept -H "$ana" --json "{\"draft\":\"$draft_id\"}" | field status
+send $lesson/captions.vtt -H "$ana"
 ```
 
-The last command prints:
+It prints the assistant's name, the lesson's status after each step, and then the captions:
 
+    bia
+    needs_script
+    in_review
+    ready
+    accepted
     WEBVTT
 
     00:00:00.000 --> 00:00:02.500
@@ -58,8 +77,10 @@ The last command prints:
 
 ## Routes
 
-`C` stands for `/courses/:course`, and `L` for `C/lessons/:lesson`. Those marked * are for the
-course's teacher alone. A refusal looks like `{"error":"open_passages","message":"…"}`.
+`C` stands for `/courses/:course`, and `L` for `C/lessons/:lesson`. Every route needs a token, except
+for joining, logging in and the health check. Those marked * are for the course's teacher, who is the
+one who created it. A refusal looks like `{"error":"open_passages","message":"…"}`. NOTES.md has the
+quotas.
 
 | Route | Body | What it does |
 |-|-|-|
@@ -79,18 +100,34 @@ course's teacher alone. A refusal looks like `{"error":"open_passages","message"
 | `DELETE L/corrections/:correction`* | | Brings back the built captions |
 | `POST L/accept`* | `draft`, the id of the one that was reviewed | Accepts the captions, once every passage is approved |
 | `GET L/captions.vtt` | | Returns the accepted captions |
+| `GET /healthz` | | Answers 200 while the server is up |
 
-A passage is flagged for `low_agreement` with the transcript, for being `too_fast` to read, for a
-`long_line`, or for `unsure_timing`. NOTES.md has the details and the quotas.
+## What gets flagged
+
+A caption has one or two lines. Captions that are flagged and follow each other make one passage. The
+first three flags depend on the course's limits, which the teacher may choose.
+
+| Flag | A caption gets it if | Limit | Default | Range |
+|-|-|-|-|-|
+| `low_agreement` | Too few of its words agree with the transcript | `agreement_percent` | 60 | 0 to 100 |
+| `too_fast` | It's too fast to read | `characters_per_second` | 17 | 1 to 100 |
+| `long_line` | One of its lines is too long | `line_characters` | 42 | 16 to 120 |
+| `unsure_timing` | It has a word that may be on the wrong side of a long pause | | | |
+
+## How captions are timed
+
+Each written word is matched with the transcribed words that it was heard as, and takes their time.
+The two *agree* if they're spelled much alike. NOTES.md has the finer rules.
 
 A transcribed word that's empty or only whitespace is silence. It's left out when the transcript is
 uploaded, and a transcript that has no other words gets 400. One that an earlier release saved keeps
 its blank words, which can hide a pause, until it's uploaded again.
 
-A written word takes its time from just one side of a long pause, which is 2 seconds or more between
-two transcribed words. So if the teacher really paused in the middle of one, as in "use … state" for
-`useState`, it's shown on one side of the pause, and that may be either side. A code name of several
-written words, such as `npm run dev`, may span a long pause, and stays whole.
+A written word takes its time from just one side of a long pause, which is 2 seconds or more from the
+end of one transcribed word to the start of the next. So if the teacher really paused in the middle of
+a word, as in "use … state" for `useState`, it's shown on one side of the pause, and that may be either
+side. A code name of several written words, such as `npm run dev`, may span a long pause, and stays
+whole.
 
 A word that was misheard, or not heard at all, can be timed on the wrong side of a long pause. So a
 written word is *unsure* if it doesn't agree, and the transcript has a long pause between the nearest
@@ -102,8 +139,8 @@ opening word for word, directly before the rest of it, the opening takes its tim
 with or without a pause, unless other written words need the repeat. The abandoned take is speech that
 the script leaves out, and is no retake of the sentence before, even if it has that one's words.
 
-A passage that's said again in full is timed by its last take too, with any one-word sentences in it.
-A one-word sentence that's repeated alone may stay where it was first said.
+A sentence or a passage that's said again in full is timed by its last take too, with any one-word
+sentences in it. A one-word sentence that's repeated alone may stay where it was first said.
 
 A sentence that was heard in full, with every word agreeing, doesn't lose that speech to one that fits
 it worse, such as a similar sentence that the teacher skipped. **Where the words can't tell two
@@ -166,10 +203,12 @@ draft's `dropped_corrections` lists the start of its first caption until the les
 
 ## Changing the limits
 
-    curl -s -X PATCH $course -H "$ana" --json '{"limits":{"line_characters":32}}'
+The teacher may change a course's limits at any time. After the example above, this shortens its lines:
 
-`line_characters` may be 16 to 120, `characters_per_second` 1 to 100, and `agreement_percent` 0 to
-100. A limit that's left out stays, and if all of them would, nothing changes. The reply is the course.
+    send -X PATCH $course -H "$ana" --json '{"limits":{"line_characters":32}}'
+
+A limit that's left out stays, and if all of them would stay, nothing changes. The reply is the course.
+No other course is affected.
 
 Every draft is cut and flagged again at once, all or none, as if its script had been uploaded again.
 So a passage that comes out the same keeps its review, and accepted captions stay until the teacher
@@ -186,7 +225,7 @@ The same course with a caption for each word needs about 800 MB. Any one change 
 
 ## What's proved, and what's only tested
 
-**Proved of every draft that's built,** with or without corrections (src/draft.stet):
+**These are proved of every draft that's built,** with or without corrections (src/draft.stet):
 - The captions have every word of the script, without its backticks, exactly once and in order.
 - Each caption ends after it starts, and no two overlap in time.
 - A code name in single backticks is never split between lines or captions. Nor is one that was found
@@ -205,7 +244,7 @@ The same course with a caption for each word needs about 800 MB. Any one change 
   an odd number of backticks. Any other script gives one. So a doubled backtick that's never closed
   isn't refused, and marks nothing.
 
-**Proved of the steps around that:**
+**These are proved of the steps around that:**
 - A word's width is its number of characters (src/script.stet).
 - A written word that's matched with transcribed words starts with the first of them and ends with
   the last, and there's no long pause between them. Each transcribed word is counted in just one
@@ -220,7 +259,7 @@ The same course with a caption for each word needs about 800 MB. Any one change 
   that its change was saved (src/uploads.stet, src/limit_changes.stet, src/correcting.stet). After a
   crash or a failed sync, one that got no answer or a 5xx may still have been saved.
 
-**Where the proofs stop:**
+**The proofs stop here:**
 - **It isn't proved that a caption is shown when its words were spoken.** The proofs take the
   alignment as given: which words are matched, whether a pair agrees, and the times that are guessed
   for words that weren't heard. So a caption can be many seconds off and have no flag, and guessed
@@ -229,7 +268,8 @@ The same course with a caption for each word needs about 800 MB. Any one change 
 - They trust the library's sign-in and store, and how it splits text into lines and words and counts
   characters.
 
-**Checked on every change to the data** (src/state.stet), whichever route makes it:
+**These are checked on every change to the data,** whichever route makes it (src/state_rules.stet, and
+src/state.stet for the last two):
 - Only a course's members upload to it, and only its teacher changes its limits, reviews passages or
   deletes lessons.
 - Accepted captions change only when the teacher accepts the current draft with all its passages
@@ -249,32 +289,37 @@ The same course with a caption for each word needs about 800 MB. Any one change 
 
 Data that an earlier release saved isn't checked until it changes.
 
-**Only tested:**
-- how well words are aligned, that matches stay in order and share no word, where words that weren't
-  heard are timed, which caption answers for speech that the script leaves out, and the heard text
-  that's shown beside a passage
-- where a sentence ends, that a restarted sentence or passage follows its last take, that no sentence
-  stays in the next one's abandoned take, and that one that was heard in full keeps its speech
-- that blank words are left out of a transcript, and make no difference
-- which of the allowed breaks are chosen, that only a single word or code name makes a long line, and
-  that a caption is held up by at most a millisecond for each one before it
-- which words are kept together on a line that has doubled backticks, beyond those in single ones
-  (src/code_spans.stet), the library's part in reading a script, and reading a whole WebVTT file back
-- which corrections are refused and why, that an allowed one is listed as it was sent, how they're
-  joined and removed, and which ones an upload or a change of limits keeps. Those are compared with a
-  plain model
-- that valid requests succeed, that what's saved is what was sent, and that a refusal saves nothing
-- that a change of limits rebuilds each draft from its own script, and changes nothing if the limits
-  are the same
-- that each route asks the access check for the right role, and that no reply tells an outsider
-  anything about a course
-- the JSON replies, and that an id changes with what the teacher sees. A lesson's reviews, status and
-  accepted captions are compared with a plain model
-- that an account has one turn at a time, and so leaves memory for the others (test/crowd.py), and the
-  429 after a minute's wait. A correction's 429 has no test of its own
-- that a change of limits leaves memory for the others (test/crowded_limits.py, slow/large_courses.py).
-  What it needs is an estimate, from measurements
-- that races, crashes and disk faults lose nothing that was acknowledged
+**These are only tested:**
+- Words are aligned well, and matches stay in order and share no word. Tests also check where words
+  that weren't heard are timed, which caption answers for speech that the script leaves out, and the
+  heard text that's shown beside a passage.
+- Sentences end where they should, and a restarted sentence or passage follows its last take. No
+  sentence stays in the next one's abandoned take, and one that was heard in full keeps its speech.
+- Blank words are left out of a transcript, and make no difference.
+- Captions and lines break at sentences and clauses where they can. Only a single word or code name
+  makes a long line, and a caption is held up by at most a millisecond for each one before it.
+- The right words are kept together on a line that has doubled backticks (src/code_spans.stet). Tests
+  also check the library's part in reading a script, and read whole WebVTT files back.
+- A correction is refused for the right reason, or is listed as it was sent. That's compared with a
+  plain model, as is how corrections are joined and removed, and which ones an upload or a change of
+  limits keeps.
+- Valid requests succeed, what's saved is what was sent, and a refusal saves nothing.
+- A change of limits rebuilds each draft from its own script, and changes nothing if the limits are the
+  same.
+- Each route asks the access check for the right role, and no reply tells an outsider anything about a
+  course.
+- The JSON replies are right, and an id changes with what the teacher sees. A lesson's reviews, status
+  and accepted captions are compared with a plain model.
+- An account has one turn at a time, and so leaves memory for the others (test/crowd.py). A request
+  that has waited a minute for its turn gets 429.
+- A change of limits leaves memory for the others (test/crowded_limits.py, slow/large_courses.py). What
+  it needs is an estimate, from measurements.
+- Races, crashes and disk faults lose nothing that was acknowledged.
+
+To check all of this, run `stet prove --thorough` and then `stet test --thorough --scripts`. Those leave
+out the scripts in slow/, which say how to run them.
+
+## How long it takes
 
 test/course.py takes a course of a million words through the built server. On a four-core machine
 that upload took about 3 seconds, or 20 to 30 for another lesson's scripts or a caption for each word.
