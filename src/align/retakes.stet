@@ -222,29 +222,49 @@ fn Aligner.would_lose(self, at: Size, new: Match?, restart: Size) -> Bool {
       < likeness_to(@written[at], @heard[current.from..current.to])
 }
 
+// Speech that repeats the opening of a sentence's last take, or all of it.
+data EarlierTake { heard: Span, is_whole: Bool }
+
 // Returns the earlier takes of the next sentence that was heard, from about where this one could
 // start. Those that could just as well be takes of this one are left out.
-fn Aligner.next_takes(self, sentence: Span) -> List<PossibleTake> {
+fn Aligner.next_takes(self, sentence: Span) -> List<EarlierTake> {
   next =
     @script.sentence_of(sentence.to + (@matches[sentence.to..].find_where(agrees) else return []))
-  own = OwnSpeech {
+  last_take = @keys_heard_as(next)
+  openers = last_take.first_items(if @may_lack_first(sentence, next, last_take) { 2 } else { 1 })
+  until = @matches[next.from..next.to].filter_map(found => found)[0].heard.from
+  var own = OwnSpeech {
     keys: @keys_heard_as(sentence),
     vocabulary: @vocabulary(sentence, next),
     free_from: @agreed_until(sentence.from),
     overlap: @overlap(sentence, next),
   }
 
-  all_possible = @possible_takes(sentence, next, own)
-  var takes = List<PossibleTake>()
-  for at, possible in all_possible {
-    if own.is_exceeded_by(possible)
-        or own.is_cut_short_in(possible)
-        or own.is_said_again_in(possible, all_possible[..at]) {
-      takes.push(possible)
+  var takes = List<EarlierTake>(), at = max(own.free_from - last_take.size, 0)
+  while at < until {
+    if not openers.has(@heard[at].key[..]) {
+      at += 1
+      continue
     }
+
+    possible = @possible_take(last_take, Span { from: at, to: until }, own.vocabulary)
+    if own.is_exceeded_by(possible)
+        or own.is_cut_short_in(possible, @heard[possible.heard.to].key, last_take[0])
+        or own.is_said_again_in(possible) {
+      takes.push(EarlierTake { heard: possible.heard, is_whole: possible.is_whole })
+    }
+
+    own.move_past(possible)
+    at = possible.heard.to
   }
 
   takes
+}
+
+// A take of `next` may lack its first word, unless an earlier sentence could then pass for one.
+fn Aligner.may_lack_first(self, sentence: Span, next: Span, last_take: [Str]) -> Bool {
+  before = @written[..sentence.from].last_items(next.size())
+  last_take.get(1) is some(second) and before.all(key => key != second)
 }
 
 // How much of a sentence the next one opens with.
@@ -256,8 +276,15 @@ fn Aligner.overlap(self, sentence: Span, next: Span) -> Overlap {
 }
 
 // What tells a take of a sentence from one of the next. `keys` is the speech that it's matched
-// with, and `free_from` is where the sentences before it end.
-data OwnSpeech { keys: List<Str>, vocabulary: Set<Str>, free_from: Size, overlap: Overlap }
+// with, and `free_from` is where the sentences before it end. It `has_take` once the search has
+// passed one of its own.
+data OwnSpeech {
+  keys: List<Str>,
+  vocabulary: Set<Str>,
+  free_from: Size,
+  overlap: Overlap,
+  has_take: Bool = false,
+}
 
 // It has more words than this sentence, or other ones.
 fn OwnSpeech.is_exceeded_by(self, possible: PossibleTake) -> Bool {
@@ -265,17 +292,27 @@ fn OwnSpeech.is_exceeded_by(self, possible: PossibleTake) -> Bool {
     and (possible.same.size > @keys.size or possible.same.any(key => not @vocabulary.has(key)))
 }
 
-// A take of this sentence would have some speech in the place of its misheard ending.
-fn OwnSpeech.is_cut_short_in(self, possible: PossibleTake) -> Bool {
-  possible.is_more_than_chance() and @overlap is :all_but_misheard_ending and possible.is_restarted
+// The next sentence starts again directly after it, where a take of this one would have some speech
+// for its misheard ending.
+fn OwnSpeech.is_cut_short_in(
+  self,
+  possible: PossibleTake,
+  following: Str,
+  next_opener: Str,
+) -> Bool {
+  @overlap is :all_but_misheard_ending
+    and possible.is_more_than_chance()
+    and following == next_opener
 }
 
-// If the next sentence opens with all of this one, only the first time counts as this one. A whole
-// take of the next sentence ends a passage, so the count starts again after it.
-fn OwnSpeech.is_said_again_in(self, possible: PossibleTake, earlier: [PossibleTake]) -> Bool {
-  @is_all_of(possible)
-    and earlier.last_where(it => it.is_whole or @is_all_of(it)) is some(last)
-    and not last.is_whole
+// If the next sentence opens with all of this one, only the first time counts as this one.
+fn OwnSpeech.is_said_again_in(self, possible: PossibleTake) -> Bool {
+  @has_take and @is_all_of(possible)
+}
+
+// A whole take of the next sentence ends a passage, so this one may have a new take after it.
+fn OwnSpeech.move_past(edit self, possible: PossibleTake) {
+  @has_take = not possible.is_whole and (@has_take or @is_all_of(possible))
 }
 
 fn OwnSpeech.is_all_of(self, possible: PossibleTake) -> Bool {
@@ -308,35 +345,11 @@ fn Aligner.keys_heard_as(self, words: Span) -> List<Str> {
   keys
 }
 
-// Speech that repeats the opening of a sentence's last take, or all of it. `same` is the words that
-// both have. If it `is_restarted`, the take's first word comes again directly after it.
-data PossibleTake { heard: Span, same: List<Str>, is_whole: Bool, is_restarted: Bool }
+// Speech that opens like a sentence's last take, and may be an earlier one. `same` is the words
+// that both have.
+data PossibleTake { heard: Span, same: List<Str>, is_whole: Bool }
 
 fn PossibleTake.is_more_than_chance(self) -> Bool { @is_whole or @same.size > 1 }
-
-// Returns the speech before the last take of `next` that may be an earlier one, in order.
-fn Aligner.possible_takes(self, sentence: Span, next: Span, own: OwnSpeech) -> List<PossibleTake> {
-  last_take = @keys_heard_as(next)
-  until = @matches[next.from..next.to].filter_map(found => found)[0].heard.from
-
-  // A take may lack its first word, unless an earlier sentence could then pass for one.
-  before = @written[..sentence.from].last_items(next.size())
-  may_lack_first = last_take.get(1) is some(second) and before.all(key => key != second)
-  openers = last_take.first_items(if may_lack_first { 2 } else { 1 })
-
-  var all_possible = List<PossibleTake>(), at = max(own.free_from - last_take.size, 0)
-  while at < until {
-    if openers.has(@heard[at].key[..]) {
-      possible = @possible_take(last_take, Span { from: at, to: until }, own.vocabulary)
-      at = possible.heard.to
-      all_possible.push(possible)
-    } else {
-      at += 1
-    }
-  }
-
-  all_possible
-}
 
 // Finds how far the start of `within` repeats `keys`. A word here and there may be missing, extra
 // or different, unless it starts another take or is one of `own`.
@@ -357,11 +370,9 @@ fn Aligner.possible_take(self, keys: [Str], within: Span, own: Set<Str>) -> Poss
     (done, size) = (done + missing + 1, size + extra + 1)
   }
 
-  to = within.from + size
   PossibleTake {
-    heard: Span { ..within, to },
+    heard: Span { ..within, to: within.from + size },
     same,
     is_whole: done == keys.size,
-    is_restarted: @heard[to].key == keys[0],
   }
 }
